@@ -1,0 +1,39 @@
+# Notes
+
+## Open questions
+1. **May one square be published on its own, if enough boats fished it?** We say no. If every boat that reported was in that square, everyone would know each boat's spot. So the smallest area is two squares by two.
+2. **Should a stray boat widen its neighbors' area?** We say no. Boats that still fall short are merged with each other, and are withheld if that isn't enough. Otherwise one stray would blur the day's best news.
+3. **What becomes of a late report?** It's refused, and its skipper is told why. If it were kept, the day's totals would no longer add up to its reports.
+4. **Should an area be withheld if one boat landed nearly all of it?** The brief counts boats and not their shares, so it's published. Someone who watched every boat being weighed could often work out which area a boat was in, though never which square.
+
+## Who may see and do what
+| Person | Sees | Does |
+|-|-|-|
+| A visitor | How the merging works | Signs in. Nobody joins without an invitation |
+| A member | Each closed day's areas, the agreed number, and the boats with their skippers | Changes their password |
+| A skipper, who is a member with a boat | Also their own reports, and whether each was published | Reports a catch, and corrects or withdraws it until its day is closed |
+| The secretary | Also each day's boats, reports and weight landed, how much was withheld, and members' email addresses | Closes days, records the agreed number, keeps the list of boats, and invites and disables members |
+| An admin | What the secretary sees | What the secretary does, and gives out roles |
+
+## Rules that must always hold
+- Nobody but me sees the square that I reported, not even the secretary or an admin.
+- Nobody but me can send, correct or withdraw a report in my name, and it counts for my own boat.
+- Published areas never overlap.
+- Each published area draws on at least the agreed number of different boats. Several reports from one boat count as one boat.
+- A skipper counts for only one boat in a day.
+- Lowering the agreed number never weakens what I was promised when I reported.
+- A day's published and withheld kilograms add up to those reported.
+- Only the secretary or an admin closes a day, records the agreed number or changes the boats.
+- A closed day never changes, and nor do its reports.
+
+## Other rules that people will notice
+- The grid has columns A to H and rows 1 to 8. An area is 2 by 2 squares, 2 by 4 either way, or a quarter of the grid.
+- An area names a species only if the agreed number of boats caught it there, and never gives its weight. Otherwise the one boat that landed thiof would give itself away.
+- Nobody can preview a day's areas before it's closed, since two previews would show where the latest report was.
+- The agreed number is from 2 to 10, and starts at 3. A day is closed with the highest of the current number and those that its reports were promised.
+- A report is for today or one of the six days before, in Senegal's time, which is UTC.
+- A report is of 1 to 30,000 whole kilograms, and a skipper sends at most 12 for a day.
+- A day with no reports can't be closed.
+- If reports change while the secretary is closing a day, they're shown the new figures and asked again.
+- No two boats have the same name. A boat may have several skippers, and can be removed only when it has none.
+- A skipper keeps their logbook when they change boats, and the boat's next skipper doesn't get it.
