@@ -4,14 +4,16 @@ import calls { Edit, Seen }
 import unicode
 import extra/text_order
 import server/backend { Staff, Tx, User }
+import ./account
 import ./state { State }
 
 pub type BoatName = state.BoatName
 
-pub data Boat { key id: Text, name: BoatName }
+pub data Skipper { key id: Text, name: Text }
+pub data Boat { key id: Text, name: BoatName, skippers: List<Skipper> }
 
 export query list(_user: User, db: State) -> List<Boat> {
-  var boats = db.boats.all().map(row => Boat { id: row.key(), name: row.value().name })
+  var boats = db.boats.all().keys().map(id => saved_boat(db, id))
   text_order.sort_by(edit boats, boat => boat.name)
   boats
 }
@@ -30,13 +32,33 @@ export mutation rename_boat(_: Staff, edit db: State, id: Text, name: Edit<BoatN
 
 export mutation remove_boat(_: Staff, edit db: State, seen: Seen<Boat>) {
   id = seen.value.id
-  seen.check_unchanged(saved_boat(db, id))
+  boat = saved_boat(db, id)
+  seen.check_unchanged(boat)
+  if not boat.skippers.is_empty() { fail calls.invalid("Take its skippers off the boat first.") }
   db.boats.remove(id)
+}
+
+export mutation add_skipper(_: Staff, edit db: State, boat_id: Text, member_id: Text) {
+  _ = saved_boat(db, boat_id)
+  if not db.names.has(member_id) { fail calls.not_found("They're no longer a member.") }
+  if db.skippers.get(member_id) is some(skipper) and skipper.boat_id != boat_id {
+    fail calls.invalid("They already skipper another boat.")
+  }
+
+  db.skippers.put(member_id, state.Skipper { boat_id })
+}
+
+// This names the boat too, so that an old screen can't take someone off the boat they've moved to.
+export mutation remove_skipper(_: Staff, edit db: State, boat_id: Text, member_id: Text) {
+  if db.skippers.get(member_id)?.boat_id == boat_id { db.skippers.remove(member_id) }
 }
 
 fn saved_boat(db: State, id: Str) -> Boat {
   saved = db.boats.get(id) else fail calls.not_found("That boat has been removed.")
-  Boat { id, name: saved.name }
+  member_ids = db.skippers.all_with_key(it => it.boat, id).keys()
+  skippers =
+    member_ids.map(member_id => Skipper { id: member_id, name: account.name_of(db, member_id) })
+  Boat { id, name: saved.name, skippers }
 }
 
 // Returns the name without spaces around it, or refuses if another boat has it.

@@ -41,8 +41,8 @@ test "no two boats have the same name, however it's typed" with scenarios {
 
 test "a member sees the boats but can't change them" with scenarios, test_tabs {
   play(() => {
-    ((fatou, _), (ami, _)) = (invited("fatou", :secretary), invited("ami"))
-    boat = Boat { id: fatou.send(Server.fleet.add_boat("Jàmm")), name: "Jàmm" }
+    ((fatou, _), (ami, ami_id)) = (invited("fatou", :secretary), invited("ami"))
+    boat = Boat { id: fatou.send(Server.fleet.add_boat("Jàmm")), name: "Jàmm", skippers: [] }
     tab = ami.open_tab("/fleet")
     expect tab.texts(css(".boat h2")) == ["Jàmm"] and tab.count(css("main button")) == 0
 
@@ -50,6 +50,41 @@ test "a member sees the boats but can't change them" with scenarios, test_tabs {
     expect ami.send(Server.fleet.rename_boat(boat.id, Edit.of("Jàmm", "Ndar"))) fails e
       and e.kind is :forbidden
     expect ami.send(Server.fleet.remove_boat(Seen.of(boat))) fails e and e.kind is :forbidden
+    expect ami.send(Server.fleet.add_skipper(boat.id, ami_id)) fails e and e.kind is :forbidden
+    expect ami.send(Server.fleet.remove_skipper(boat.id, ami_id)) fails e and e.kind is :forbidden
     expect anonymous().send(Server.fleet.list()) fails e and e.kind is :signed_out
+  })
+}
+
+test "the secretary puts a member on a boat, and takes them off" with scenarios, test_tabs {
+  play(() => {
+    ((fatou, _), (_, ami_id)) = (invited("fatou", :secretary), invited("ami"))
+    _ = fatou.send(Server.fleet.add_boat("Jàmm"))
+    tab = fatou.open_tab("/fleet")
+    tab.click("Add a skipper to Jàmm")
+    tab.type("Member", ami_id)
+    tab.click("Add skipper")
+    expect tab.texts(css(".boat .skipper-name")) == ["ami"]
+    tab.click("Take ami off Jàmm")
+    expect tab.is_visible("No skipper")
+  })
+}
+
+test "a skipper has one boat, which stays in the fleet, whatever an old screen sends"
+    with scenarios {
+  play(() => {
+    ((fatou, _), (_, ami_id)) = (invited("fatou", :secretary), invited("ami"))
+    (jamm, ndar) =
+      (fatou.send(Server.fleet.add_boat("Jàmm")), fatou.send(Server.fleet.add_boat("Ndar")))
+    fatou.send(Server.fleet.add_skipper(jamm, ami_id))
+    expect fatou.send(Server.fleet.add_skipper(ndar, ami_id)) fails e
+      and e.message == "They already skipper another boat."
+    expect fatou.send(Server.fleet.add_skipper(ndar, "nobody")) fails e and e.kind is :not_found
+
+    fatou.send(Server.fleet.remove_skipper(ndar, ami_id))
+    boats = fatou.send(Server.fleet.list())
+    expect boats.map(boat => boat.skippers.size) == [1, 0]
+    expect fatou.send(Server.fleet.remove_boat(Seen.of(boats[0]))) fails e
+      and e.message == "Take its skippers off the boat first."
   })
 }

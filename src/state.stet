@@ -22,10 +22,21 @@ pub BoatIndexes is store.Indexes<Text, Boat> {
   fn add_keys(edit self, _id: Text, boat: Boat) { @name.add_unique(unicode.name_key(boat.name)) }
 }
 
+pub data Skipper { boat_id: Text }
+
+pub data SkipperIndexes { boat: store.Index<Text> }
+
+pub SkipperIndexes is store.Indexes<Text, Skipper> {
+  fn add_keys(edit self, _id: Text, skipper: Skipper) { @boat.add(skipper.boat_id) }
+}
+
 pub type State {
   // By user id. Show these to others, and not email addresses.
   pub names: store.Table<Text, UserName> = store.Table(),
   pub boats: store.Table<Text, Boat, store.InMemory, BoatIndexes> = store.Table(),  // by id
+
+  // By user id.
+  pub skippers: store.Table<Text, Skipper, store.InMemory, SkipperIndexes> = store.Table(),
 }
 
 pub State is store.Tables
@@ -51,14 +62,32 @@ pub State is saved_state.Stored {
   // This runs after every change, whichever mutation made it. If a rule is broken, nothing is
   // saved. `stet prove` shows that no mutation can break one that has a `proved require`.
   fn rules(before: State, after: State, edit tx: saved_state.Tx) {
-    State { names, boats } = after
+    State { names, boats, skippers } = after
     is_secretary = tx.role >= Role.secretary.rank()
 
     only_own_name = names.all_changes(before.names, (member_id, _, _) => member_id == tx.user_id)
     tx.guard_rule("only the secretary can set someone else's name", only_own_name or is_secretary)
 
     same_fleet = boats.all_changes(before.boats, (_, _, _) => false)
+      and skippers.all_changes(before.skippers, (_, _, _) => false)
     kept_fleet = tx.keeps_rule("only the secretary changes the fleet", same_fleet or is_secretary)
     proved require kept_fleet
   }
+
+  fn invariants(before: State, after: State, edit checks: saved_state.Checks) {
+    State { boats, skippers, .. } = after
+
+    has_boat = skippers.all_new_values(before.skippers, it => it.boat_id, id => boats.has(id))
+      and boats.all_changes(before.boats, (id, _, _) => {
+        boats.has(id) or skippers.count_by(it => it.boat, id) == 0
+      })
+
+    checks.guard_rule("a skipper's boat is in the fleet", has_boat)
+  }
+}
+
+// Returns none if this member isn't a skipper.
+pub fn State.boat_name_of(self, member_id: Str) -> Text? {
+  skipper = try @skippers.get(member_id)
+  @boats.get(skipper.boat_id)?.name
 }

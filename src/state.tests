@@ -6,6 +6,8 @@ const secretary = Role.secretary.rank()
 fn sample_state() -> State {
   var sample = State {}
   sample.boats.insert("jamm", Boat { name: "Jàmm" })
+  sample.boats.insert("ndar", Boat { name: "Ndar" })
+  sample.skippers.insert("ami", Skipper { boat_id: "jamm" })
   sample
 }
 
@@ -27,7 +29,18 @@ test "only the secretary can set someone else's name" {
 
 test "only the secretary changes the fleet" {
   rule = "only the secretary changes the fleet"
-  expect broken_rule("fatou", secretary, db => db.boats.put("new", Boat { name: "Ndar" })) is none
-  expect broken_rule("ami", db => db.boats.put(each("new", "jamm"), Boat { name: "Ndar" })) == rule
-  expect broken_rule("ami", db => db.boats.remove("jamm")) == rule
+  expect broken_rule("fatou", secretary, db => db.boats.put("new", Boat { name: "Teranga" }))
+    is none
+  expect broken_rule("ami", db => db.boats.put(each("new", "jamm"), Boat { name: "Teranga" }))
+    == rule
+  expect broken_rule("ami", db => db.boats.remove("ndar")) == rule
+  expect broken_rule("ami", db => db.skippers.put("ami", Skipper { boat_id: "ndar" })) == rule
+}
+
+test "a skipper's boat is in the fleet" {
+  rule = "a skipper's boat is in the fleet"
+  expect broken_rule("fatou", secretary, db => db.boats.remove("ndar")) is none
+  expect broken_rule("fatou", secretary, db => db.boats.remove("jamm")) == rule
+  expect broken_rule("fatou", secretary, db => db.skippers.put("ami", Skipper { boat_id: "gone" }))
+    == rule
 }

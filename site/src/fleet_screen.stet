@@ -1,29 +1,31 @@
 // The cooperative's boats. Only the secretary gets the buttons.
+import avatar { Avatar }
 import calls
-import editing { Draft }
 import icons { Icon }
 import messages
 import widgets/dialog
 import widgets/menus
 import ../../src/account
 import ../../src/fleet { Boat }
-import ./layout { Field, Shell }
+import ./fleet_dialogs { RenameDialog, SkipperDialog }
+import ./layout { Shell }
 
-table Say                | text: Literal? {
-  title                  | `The fleet`
-  boat_count(count: Int) | `{count, plural, =0 {No boats} one {# boat} other {# boats}} in the cooperative`
-  no_boats               | `No boats are listed yet.`
-  new_name               | `New boat's name`
-  add                    | `Add boat`
-  options(boat: Text)    | `Options for {boat}`
-  rename                 | `Rename`
-  name                   | `Boat's name`
-  save                   | `Save`
-  cancel                 | `Cancel`
-  remove                 | `Remove`
-  ask_remove(boat: Text) | `Remove {boat}?`
-  remove_detail          | `Its past reports still count.`
-  accept_remove          | `Remove boat`
+table Say                             | text: Literal? {
+  title                               | `The fleet`
+  boat_count(count: Int)              | `{count, plural, =0 {No boats} one {# boat} other {# boats}} in the cooperative`
+  no_boats                            | `No boats are listed yet.`
+  new_name                            | `New boat's name`
+  add                                 | `Add boat`
+  options(boat: Text)                 | `Options for {boat}`
+  rename                              | `Rename`
+  remove                              | `Remove`
+  ask_remove(boat: Text)              | `Remove {boat}?`
+  remove_detail                       | `Its past reports still count.`
+  accept_remove                       | `Remove boat`
+  no_skipper                          | `No skipper`
+  add_skipper                         | `Add a skipper`
+  add_skipper_to(boat: Text)          | `Add a skipper to {boat}`
+  take_off(skipper: Text, boat: Text) | `Take {skipper} off {boat}`
 }
 
 Say is translated
@@ -67,6 +69,7 @@ view NewBoatForm() {
 view BoatCard(boat: Boat, may_change: Bool) {
   live decision = calls.deciding_on(boat)
   var is_renaming = false
+  var is_adding_skipper = false
 
   action remove() {
     skip if running
@@ -89,33 +92,46 @@ view BoatCard(boat: Boat, may_change: Bool) {
         <menus.Menu class="ghost icon small" aria-label={say(:options(boat.name))}>
           view label() { <Icon name={icons.ellipsis}/> }
           <menus.MenuItem on.click={@is_renaming = true}>{say(:rename)}</menus.MenuItem>
-          <menus.MenuItem on.click={remove()}>{say(:remove)}</menus.MenuItem>
+          if boat.skippers.is_empty() {
+            <menus.MenuItem on.click={remove()}>{say(:remove)}</menus.MenuItem>
+          }
         </menus.Menu>
       }
     </header>
+    <Skippers boat={boat} may_change={may_change}/>
+    if may_change {
+      <button
+        class="link"
+        aria-label={say(:add_skipper_to(boat.name))}
+        on.click={@is_adding_skipper = true}
+      >
+        {say(:add_skipper)}
+      </button>
+    }
+    if @is_adding_skipper {
+      <SkipperDialog boat={boat} on.close={@is_adding_skipper = false}/>
+    }
     if @is_renaming {
       <RenameDialog boat={boat} on.close={@is_renaming = false}/>
     }
   </li>
 }
 
-view RenameDialog(boat: Boat, on.close) {
-  var draft = Draft.of(boat.name)
-
-  <dialog.Dialog aria-label={say(:rename)} on.close={on.close()}>
-    <form
-      edits={edit @draft}
-      key={boat.id}
-      on.submit={
-        await Server.fleet.rename_boat(boat.id, form)
-        on.close()
+view Skippers(boat: Boat, may_change: Bool) {
+  if boat.skippers.is_empty() { <p class="muted">{say(:no_skipper)}</p> }
+  for skipper in boat.skippers {
+    <div class="skipper">
+      <Avatar name={skipper.name}/>
+      <span class="skipper-name">{skipper.name}</span>
+      if may_change {
+        <button
+          class="ghost icon small"
+          aria-label={say(:take_off(skipper.name, boat.name))}
+          on.click={await Server.fleet.remove_skipper(boat.id, skipper.id)}
+        >
+          <Icon name={icons.x}/>
+        </button>
       }
-    >
-      <Field label={say(:name)} value={edit @draft} required autofocus/>
-      <footer>
-        <button type="button" on.click={on.close()}>{say(:cancel)}</button>
-        <button class="primary">{say(:save)}</button>
-      </footer>
-    </form>
-  </dialog.Dialog>
+    </div>
+  }
 }
