@@ -1,0 +1,73 @@
+// The lettered grid. A skipper reports a square, and everyone else is only told about blocks.
+
+pub const squares_across = 8
+pub const patches_across = 4
+
+pub type SquareLine = Int where 0 <= it < squares_across
+pub type PatchLine = Int where 0 <= it < patches_across
+
+// Columns run from A in the west to H in the east, and rows from 1 in the north to 8 in the south.
+pub data Square { column: SquareLine, row: SquareLine }
+
+pub Square is Shown {
+  fn text(self) -> Text { "{column_letter(@column)}{@row + 1}" }
+}
+
+pub Square is FromText {
+  fn read(text: Str) -> Square? {
+    [letter, digit] = text.bytes else return none
+    Square {
+      column: try SquareLine.of(Int(letter) - 'A'),
+      row: try SquareLine.of(Int(digit) - '1'),
+    }
+  }
+}
+
+pub fn column_letter(column: SquareLine) -> Str {
+  letters: [Str; 8] = ["A", "B", "C", "D", "E", "F", "G", "H"]
+  letters[column]
+}
+
+// Two squares by two. Areas are made of whole patches, so none can point to one square.
+pub data Patch { column: PatchLine, row: PatchLine }
+
+pub fn Square.patch(self) -> Patch {
+  claim result.column * 2 <= @column <= result.column * 2 + 1
+  claim result.row * 2 <= @row <= result.row * 2 + 1
+
+  Patch { column: @column / 2, row: @row / 2 }
+}
+
+// A rectangle of patches, with its edges included.
+pub data Block { west: PatchLine, east: PatchLine, north: PatchLine, south: PatchLine }
+  where west <= east and north <= south
+
+pub fn Block.has(self, patch: Patch) -> Bool {
+  @west <= patch.column <= @east and @north <= patch.row <= @south
+}
+
+pub fn Block.overlaps(self, other: Block) -> Bool {
+  @west <= other.east and other.west <= @east and @north <= other.south and other.north <= @south
+}
+
+pub fn Block.first_square(self) -> Square { Square { column: @west * 2, row: @north * 2 } }
+pub fn Block.last_square(self) -> Square { Square { column: @east * 2 + 1, row: @south * 2 + 1 } }
+
+// The block's opposite corners, as in "C3–D4".
+pub fn Block.name(self) -> Text { "{@first_square()}–{@last_square()}" }
+
+// Every block that may be published, from the smallest to the largest: single patches, pairs that
+// lie along the coast, pairs that lie across it, and quarters of the grid.
+pub const blocks: List<Block> = tiles(1, 1) + tiles(1, 2) + tiles(2, 1) + tiles(2, 2)
+
+// Covers the grid with blocks of one shape.
+fn tiles(width: Int, height: Int) -> List<Block> {
+  var found = List<Block>()
+  for north in 0..patches_across by height {
+    for west in 0..patches_across by width {
+      found.push(Block { west, east: west + width - 1, north, south: north + height - 1 })
+    }
+  }
+
+  found
+}

@@ -1,0 +1,89 @@
+import ./grid { square }
+
+fn caught(boat_id: Text, at: Str, kilos: Kilos, species: Species = :sardinella) -> Catch {
+  Catch { boat_id, patch: square(at).patch(), species, kilos }
+}
+
+// Gives one line for each area, and then what was withheld.
+fn outcome(catches: [Catch], least: LeastBoats = 3) -> List<Text> {
+  summary = summarize(catches, least)
+  areas = summary.areas.map(area => "{area.block.name()}: {area.boats} boats, {area.kilos} kg")
+  areas + ["{summary.withheld_kilos} kg withheld"]
+}
+
+// Each of these boats lands twice as much as the one before, so a total shows who is in it.
+fn boats_at(squares: [Str]) -> List<Catch> {
+  List.filled_by(squares.size, i => caught("boat {i}", squares[i], 1 << i))
+}
+
+test "even boats that share a square are published as four squares" {
+  expect outcome(boats_at(["C3", "C3", "C3"])) == ["C3–D4: 3 boats, 7 kg", "0 kg withheld"]
+}
+
+test "an area widens until it has enough boats, and no further" {
+  expect outcome(boats_at(["A1", "B2", "A3"])) == ["A1–B4: 3 boats, 7 kg", "0 kg withheld"]
+  expect outcome(boats_at(["A1", "B2", "D1"])) == ["A1–D2: 3 boats, 7 kg", "0 kg withheld"]
+  expect outcome(boats_at(["A1", "B2", "D4"])) == ["A1–D4: 3 boats, 7 kg", "0 kg withheld"]
+}
+
+test "what's still short in a quarter of the grid is withheld" {
+  expect outcome(boats_at(["D4", "D4", "E4", "E5"])) == ["15 kg withheld"]
+  expect outcome([]) == ["0 kg withheld"]
+}
+
+test "a stray boat is withheld, and doesn't blur its neighbors' area" {
+  expect outcome(boats_at(["A1", "A2", "B1", "C1"])) == ["A1–B2: 3 boats, 7 kg", "8 kg withheld"]
+}
+
+test "enough strays take in the area that they surround" {
+  expect outcome(boats_at(["A1", "A1", "A1", "C1", "A3", "C3"]))
+    == ["A1–D4: 6 boats, 63 kg", "0 kg withheld"]
+}
+
+test "one boat's reports count as one boat" {
+  catches = [caught("a", "A1", 1), caught("a", "A2", 2), caught("a", "B1", 4), caught("b", "A1", 8)]
+  expect outcome(catches) == ["15 kg withheld"]
+  expect outcome(catches, least: 2) == ["A1–B2: 2 boats, 15 kg", "0 kg withheld"]
+}
+
+test "a species is named only if enough boats caught it in that area" {
+  catches = [
+    caught("a", "A1", 10), caught("b", "A1", 10),
+    caught("a", "A1", 900, :grouper), caught("a", "B1", 900, :grouper),
+    caught("c", "H8", 5, :grouper),
+    caught("a", "A1", 1, :other), caught("b", "A1", 1, :other),
+  ]
+  expect summarize(catches, 2).areas.map(area => area.species) == [[:sardinella]]
+}
+
+// Few boats and a small agreed number make it likely that a generated day has areas.
+type FewBoats = Int where 0 <= it <= 5
+type SmallLeast = Int where 2 <= it <= 4
+
+fn generated_day(reports: [(FewBoats, Patch, Kilos)]) -> List<Catch> {
+  reports.map(((boat, patch, kilos)) => Catch { boat_id: "{boat}", patch, species: :bonga, kilos })
+}
+
+test "nothing is withheld that could have made an area" (
+  reports: [(FewBoats, Patch, Kilos)],
+  least: SmallLeast,
+) {
+  catches = generated_day(reports)
+  areas = summarize(catches, least).areas
+  var withheld_by_quarter = Map<(Int, Int), Set<Text>>()
+  for one in catches {
+    if areas.any(area => area.block.has(one.patch)) { continue }
+    withheld_by_quarter.get_or_insert((one.patch.column / 2, one.patch.row / 2), Set())
+      .add(one.boat_id)
+  }
+
+  expect withheld_by_quarter.all((_, boats) => boats.size < least)
+}
+
+test "the order of the reports makes no difference" (
+  reports: [(FewBoats, Patch, Kilos)],
+  least: SmallLeast,
+) {
+  catches = generated_day(reports)
+  expect summarize(catches, least) == summarize(catches.reversed(), least)
+}
