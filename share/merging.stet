@@ -39,6 +39,7 @@ pub fn summarize(catches: [Catch], least: LeastBoats) -> Summary {
   claim result.areas.sum(area => area.kilos) + result.withheld_kilos == catches.sum(it => it.kilos)
 
   chosen = choose_blocks(catches, least)
+  proof kilos_add_up(catches, chosen)
   Summary {
     areas: chosen.map(block => describe(block, catches, least)),
     withheld_kilos: total_kilos(outside(catches, chosen)),
@@ -49,14 +50,20 @@ pub fn summarize(catches: [Catch], least: LeastBoats) -> Summary {
 // come from enough boats. A block that's taken replaces any smaller ones inside it.
 fn choose_blocks(catches: [Catch], least: LeastBoats) -> List<Block> {
   claim are_apart(result)
-  claim every block in result { boats_in(catches, block) >= least }
+  claim every block in result {
+    if count_boats(inside(catches, block)) returns boats { boats >= least }
+  }
 
   var chosen = List<Block>()
   for block in grid.blocks {
     invariant are_apart(chosen)
-    invariant every taken in chosen { boats_in(catches, taken) >= least }
+    invariant every taken in chosen {
+      if count_boats(inside(catches, taken)) returns boats { boats >= least }
+    }
 
-    if count_boats(inside(outside(catches, chosen), block)) >= least {
+    waiting = inside(outside(catches, chosen), block)
+    if count_boats(waiting) >= least {
+      proof fewer_catches_fewer_boats(waiting, inside(catches, block))
       chosen.retain(smaller => not smaller.overlaps(block))
       chosen.push(block)
     }
@@ -104,4 +111,43 @@ spec fn are_apart(blocks: [Block]) -> Bool {
   every i in 0..blocks.size {
     every j in 0..i { not blocks[i].overlaps(blocks[j]) }
   }
+}
+
+proof fn fewer_catches_fewer_boats(some_catches: [Catch], all_catches: [Catch]) {
+  require every one in some_catches { all_catches.has(one) }
+  claim Set.of(some_catches.map(it => it.boat_id)).size
+    <= Set.of(all_catches.map(it => it.boat_id)).size
+
+  few = Set.of(some_catches.map(it => it.boat_id))
+  many = Set.of(all_catches.map(it => it.boat_id))
+  pigeonhole(few.keys(), id => id, many.keys())
+}
+
+spec fn kilos_in(catches: [Catch], block: Block) -> Int {
+  catches.filter(it => block.has(it.patch)).sum(it => it.kilos)
+}
+
+spec fn kilos_outside(catches: [Catch], blocks: [Block]) -> Int {
+  catches.filter(it => not blocks.any(block => block.has(it.patch))).sum(it => it.kilos)
+}
+
+// Each block moves its own kilograms, and no others, out of what's withheld.
+proof fn kilos_add_up(catches: [Catch], blocks: [Block]) {
+  require are_apart(blocks)
+  claim blocks.sum(block => kilos_in(catches, block)) + kilos_outside(catches, blocks)
+    == catches.sum(it => it.kilos)
+
+  if blocks.size > 0 {
+    earlier = blocks[..blocks.size - 1]
+    kilos_add_up(catches, earlier)
+    last_block_adds_up(catches, blocks)
+  }
+}
+
+proof fn last_block_adds_up(catches: [Catch], blocks: [Block]) {
+  require blocks.size > 0 and are_apart(blocks)
+  claim kilos_outside(catches, blocks[..blocks.size - 1])
+    == kilos_outside(catches, blocks) + kilos_in(catches, blocks[blocks.size - 1])
+
+  if catches.size > 0 { last_block_adds_up(catches[..catches.size - 1], blocks) }
 }
