@@ -1,9 +1,12 @@
+import calls { Edit, Seen }
 import server/access_test { Customer }
-import server/scenarios { anonymous }
+import server/scenarios { TestClient, anonymous }
 import server/two_worlds
 import ./account { joined, signed_in }
+import ./cooperative { details, report, secretary, skipper, today }
 import ./main { play }
 import ./people { invited }
+import ./reports
 
 // This fails if a user can see or change what's another's, or use what's only for staff. It finds
 // each export by itself. What the app is meant to share is listed here.
@@ -21,14 +24,39 @@ test "each route keeps users apart" with scenarios {
 test "only staff can tell what a member's email address is" with scenarios {
   set_time_limit(5m)
   two_worlds.run(play, worlds => {
-    (admin, (bo, _)) = (signed_in("admin"), invited("bo"))
+    admin = signed_in("admin")
+    bo = skipper(admin, "bo")
     _ = worlds.secretly_either(
       owner: admin,
       outsiders: [bo, anonymous()],
       () => admin.post_call(Server.people.invite("Ann", "ann@example.com", :member)),
       () => admin.post_call(Server.people.invite("Ann", "amy@example.com", :member)),
     )
+    use_reports(bo)
   })
+}
+
+test "nobody else can tell where a skipper has reported" with scenarios {
+  set_time_limit(5m)
+  two_worlds.run(play, worlds => {
+    fatou = secretary()
+    (ami, badou) = (skipper(fatou, "ami"), skipper(fatou, "badou"))
+    _ = worlds.secretly_either(
+      owner: ami,
+      outsiders: [copy badou, fatou, signed_in("admin"), anonymous()],
+      () => ami.post_call(Server.reports.send(3, today, details("C3", 120))),
+      () => ami.post_call(Server.reports.send(3, today, details("H8", 120))),
+    )
+    use_reports(badou)
+  })
+}
+
+// The tests above can't make up a square, so they copy these calls. One report is left.
+fn use_reports(by: TestClient) {
+  _ = report(by, "C4", 70)
+  id = report(by, "C3", 50)
+  _ = by.send(Server.reports.correct(today, id, Edit.of(details("C3", 50), details("D3", 60))))
+  by.send(Server.reports.withdraw(Seen.of(by.send(Server.reports.one(today, id)))))
 }
 
 // List what a lower role may use after `except`, so that a route that's added later is refused too.
@@ -40,10 +68,12 @@ const only_for_admins = """
 // This is called for each of two users, on one server. If the test can't make an export work, it
 // prints a line to add here, and a release waits for that.
 fn set_up_users(name: Str) -> Customer {
-  (user, signed_out, admin) = (joined(name), joined("old-{name}"), signed_in("admin"))
+  admin = signed_in("admin")
+  (user, signed_out) = (skipper(admin, name), joined("old-{name}"))
   expect signed_out.post("/_calls/sign_out", "").status() == 204
   ((clerk, _), (leaver, leaver_id)) =
     (invited("clerk-{name}", :secretary), invited("left-{name}", :secretary))
+  use_reports(user)
   Customer {
     people: [user],
     staff: [copy admin, copy clerk],  // They may see every user's data.

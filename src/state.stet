@@ -1,9 +1,16 @@
-// What the server saves, and the rules that it follows. Rows are held in memory, and each change is
-// synced to a log on disk before the reply is sent.
+// What the server saves. Rows are held in memory, and each change is synced to a log on disk before
+// the reply is sent.
+part rules
+
+import time { Date }
 import unicode
 import server/members
+import server/private_rows { Private }
 import server/saved_state
 import server/store
+import ../share/grid { Square }
+import ../share/merging { Kilos, LeastBoats }
+import ../share/species { Species }
 import ./roles { Role }
 
 // A form shows the message that follows each `where`.
@@ -30,6 +37,15 @@ pub SkipperIndexes is store.Indexes<Text, Skipper> {
   fn add_keys(edit self, _id: Text, skipper: Skipper) { @boat.add(skipper.boat_id) }
 }
 
+// `promised_boats` is the agreed number that its skipper was shown when they sent it.
+pub data Report {
+  boat_id: Text,
+  square: Square,
+  species: Species,
+  kilos: Kilos,
+  promised_boats: LeastBoats,
+}
+
 pub type State {
   // By user id. Show these to others, and not email addresses.
   pub names: store.Table<Text, UserName> = store.Table(),
@@ -37,6 +53,11 @@ pub type State {
 
   // By user id.
   pub skippers: store.Table<Text, Skipper, store.InMemory, SkipperIndexes> = store.Table(),
+
+  pub agreed_boats: LeastBoats = 3,
+
+  // By day, skipper and id. Only access.stet and the rules can look inside these.
+  pub reports: store.Table<(Date, Text, Text), Private<Report>> = store.Table(),
 }
 
 pub State is store.Tables
@@ -52,38 +73,6 @@ pub const store_options: saved_state.Options = saved_state.Options {
     // the rest.
     top_role: Role.admin.rank(),
   },
-}
-
-pub State is saved_state.Stored {
-  keeps_members = true
-  keeps_jobs = true
-  staff_role = Role.secretary.rank()  // The lowest rank for an export that takes `Staff`.
-
-  // This runs after every change, whichever mutation made it. If a rule is broken, nothing is
-  // saved. `stet prove` shows that no mutation can break one that has a `proved require`.
-  fn rules(before: State, after: State, edit tx: saved_state.Tx) {
-    State { names, boats, skippers } = after
-    is_secretary = tx.role >= Role.secretary.rank()
-
-    only_own_name = names.all_changes(before.names, (member_id, _, _) => member_id == tx.user_id)
-    tx.guard_rule("only the secretary can set someone else's name", only_own_name or is_secretary)
-
-    same_fleet = boats.all_changes(before.boats, (_, _, _) => false)
-      and skippers.all_changes(before.skippers, (_, _, _) => false)
-    kept_fleet = tx.keeps_rule("only the secretary changes the fleet", same_fleet or is_secretary)
-    proved require kept_fleet
-  }
-
-  fn invariants(before: State, after: State, edit checks: saved_state.Checks) {
-    State { boats, skippers, .. } = after
-
-    has_boat = skippers.all_new_values(before.skippers, it => it.boat_id, id => boats.has(id))
-      and boats.all_changes(before.boats, (id, _, _) => {
-        boats.has(id) or skippers.count_by(it => it.boat, id) == 0
-      })
-
-    checks.guard_rule("a skipper's boat is in the fleet", has_boat)
-  }
 }
 
 // Returns none if this member isn't a skipper.

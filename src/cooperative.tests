@@ -1,0 +1,38 @@
+// The people and the steps that scenes share.
+import time { Date }
+import server/scenarios { TestClient }
+import ../share/grid { square }
+import ../share/merging { Kilos }
+import ../share/species { Species }
+import ./fleet
+import ./people { invited }
+import ./reports { Details }
+
+// A scene starts on the morning of this Monday.
+pub const today = Date { year: 2027, month: 3, day: 1 }
+pub const yesterday = Date { year: 2027, month: 2, day: 28 }
+
+pub fn secretary() -> TestClient { invited("fatou", :secretary).0 }
+
+// Returns a new member, who skippers a new boat.
+pub fn skipper(office: TestClient, name: Str) -> TestClient {
+  (member, id) = invited(name)
+  boat_name = fleet.BoatName.of("Boat of {name}") else panic("that name is too long")
+  office.send(Server.fleet.add_skipper(office.send(Server.fleet.add_boat(boat_name)), id))
+  member
+}
+
+pub fn details(at: Str, kilos: Kilos, species: Species = :sardinella) -> Details {
+  Details { species, kilos, square: square(at) }
+}
+
+// Returns the report's id.
+pub fn report(
+  by: TestClient,
+  at: Str,
+  kilos: Kilos,
+  species: Species = :sardinella,
+  day: Date = today,
+) -> Text {
+  by.send(Server.reports.send(2, day, details(at, kilos, species)))
+}

@@ -1,0 +1,103 @@
+// Sending, correcting and withdrawing a skipper's own reports.
+import calls { Edit, Seen }
+import time { Date }
+import server/backend { Now, Tx, User }
+import server/private_rows { Private }
+import ../share/grid { Square }
+import ../share/merging { Kilos }
+import ../share/species { Species }
+import ./access
+import ./state { Report, State }
+
+const days_to_report = 7
+const most_reports_a_day = 12
+
+// What a skipper fills in.
+pub data Details { species: Species, kilos: Kilos, square: Square }
+
+pub data OwnReport { key id: Text, day: Date, details: Details }
+
+pub fn shown(id: Text, day: Date, report: Report) -> OwnReport {
+  OwnReport {
+    id,
+    day,
+    details: Details { species: report.species, kilos: report.kilos, square: report.square },
+  }
+}
+
+// Senegal keeps UTC all year.
+pub fn date_in_senegal(now: Moment) -> Date { time.date(now) }
+
+export query one(user: User, db: State, day: Date, id: Text) -> OwnReport {
+  shown(id, day, access.own_report(db, user, day, id))
+}
+
+// `promised_boats` is the agreed number that the skipper's screen showed.
+export mutation send(
+  user: User,
+  edit db: State,
+  edit tx: Tx,
+  now: Now,
+  promised_boats: Int,
+  day: Date,
+  details: Details,
+) -> Text {
+  boat_id = access.own_boat_id(db, user)
+  check_is_recent(day, date_in_senegal(now))
+  check_has_room(access.own_reports(db, user, day), boat_id)
+  if db.agreed_boats < promised_boats {
+    fail calls.invalid(
+      "The agreed number of boats has just been lowered. Read it, and send again if you're content."
+    )
+  }
+
+  Details { species, kilos, square } = details
+  id = tx.new_id()
+  report = Report { boat_id, square, species, kilos, promised_boats: db.agreed_boats }
+  db.reports.insert((day, user.id, id), Private(user.id, report))
+  id
+}
+
+export mutation correct(
+  user: User,
+  edit db: State,
+  day: Date,
+  id: Text,
+  change: Edit<Details>,
+) -> Details {
+  saved = access.own_report(db, user, day, id)
+  details = change.over(shown(id, day, saved).details)
+  Details { species, kilos, square } = details
+  promised_boats = max(saved.promised_boats, db.agreed_boats)
+  report = Report { boat_id: saved.boat_id, square, species, kilos, promised_boats }
+  db.reports.put((day, user.id, id), Private(user.id, report))
+  details
+}
+
+export mutation withdraw(user: User, edit db: State, seen: Seen<OwnReport>) {
+  OwnReport { id, day, .. } = seen.value
+  seen.check_unchanged(shown(id, day, access.own_report(db, user, day, id)))
+  db.reports.remove((day, user.id, id))
+}
+
+fn check_is_recent(day: Date, today: Date) {
+  days_ago = time.days_between(day, today)
+  if days_ago < 0 {
+    fail calls.invalid("That day hasn't come yet.", field: "day")
+  }
+
+  if days_ago >= days_to_report {
+    fail calls.invalid("A catch has to be reported within a week.", field: "day")
+  }
+}
+
+fn check_has_room(earlier: [(Text, Report)], boat_id: Str) {
+  if earlier.size >= most_reports_a_day {
+    fail calls.invalid("You've sent all 12 reports for that day. Correct one of them instead.")
+  }
+
+  // Otherwise one skipper could pass for several boats.
+  if earlier.any(((_, report)) => report.boat_id != boat_id) {
+    fail calls.invalid("You've reported that day for another boat. Withdraw those reports first.")
+  }
+}

@@ -1,0 +1,99 @@
+import server/scenarios { anonymous, stored_rows }
+import ./account { signed_in }
+import ./cooperative { details, report, secretary, skipper, today, yesterday }
+import ./fleet
+import ./main { play }
+import ./people { invited }
+
+test "a skipper sends a report, corrects it and withdraws it" with scenarios {
+  play(() => {
+    ami = skipper(secretary(), "ami")
+    id = report(ami, "C3", 120)
+    first = ami.send(Server.reports.one(today, id))
+    expect first.details == details("C3", 120)
+
+    _ = ami.send(
+      Server.reports.correct(first.day, id, Edit.of(first.details, details("D5", 90, :bonga)))
+    )
+    expect ami.send(Server.reports.withdraw(Seen.of(first))) fails e
+      and e.message.contains("changed since you saw it")
+
+    second = ami.send(Server.reports.one(first.day, id))
+    expect second.details == details("D5", 90, :bonga)
+    ami.send(Server.reports.withdraw(Seen.of(second)))
+    expect stored_rows("reports").is_empty()
+  })
+}
+
+test "nobody else can read or change a report, not even its boat's other skipper" with scenarios {
+  play(() => {
+    fatou = secretary()
+    (ami, (badou, badou_id)) = (skipper(fatou, "ami"), invited("badou"))
+    fatou.send(Server.fleet.add_skipper(fatou.send(Server.fleet.list())[0].id, badou_id))
+    own = ami.send(Server.reports.one(yesterday, report(ami, "C3", 120, day: yesterday)))
+
+    for other in [badou, fatou, signed_in("admin")] {
+      change = Edit.of(own.details, details("A1", 1))
+      expect other.send(Server.reports.one(own.day, own.id)) fails e and e.kind is :not_found
+      expect other.send(Server.reports.correct(own.day, own.id, change)) fails e
+        and e.kind is :not_found
+      expect other.send(Server.reports.withdraw(Seen.of(own))) fails e and e.kind is :not_found
+    }
+
+    expect anonymous().send(Server.reports.one(own.day, own.id)) fails e and e.kind is :signed_out
+  })
+}
+
+test "a member with no boat can't report" with scenarios {
+  play(() => {
+    expect report(invited("ami").0, "C3", 120) fails e and e.kind is :forbidden
+  })
+}
+
+test "a report is for today or the six days before" with scenarios {
+  play(() => {
+    ami = skipper(secretary(), "ami")
+    _ = report(ami, "C3", 1, day: Date { year: 2027, month: 2, day: 23 })
+    expect report(ami, "C3", 1, day: Date { year: 2027, month: 2, day: 22 }) fails e
+      and e.message == "A catch has to be reported within a week."
+    expect report(ami, "C3", 1, day: Date { year: 2027, month: 3, day: 2 }) fails e
+      and e.message == "That day hasn't come yet."
+  })
+}
+
+test "a skipper sends at most 12 reports for a day" with scenarios {
+  play(() => {
+    ami = skipper(secretary(), "ami")
+    for _ in 0..12 { _ = report(ami, "C3", 1) }
+    expect report(ami, "C3", 1) fails e and e.message.contains("all 12 reports")
+    _ = report(ami, "C3", 1, day: yesterday)
+  })
+}
+
+test "a skipper who changes boats can't count as two that day" with scenarios {
+  play(() => {
+    fatou = secretary()
+    ami = skipper(fatou, "ami")
+    _ = report(ami, "C3", 120)
+    first_boat = copy fatou.send(Server.fleet.list())[0]
+    ami_id = first_boat.skippers[0].id
+    fatou.send(Server.fleet.remove_skipper(first_boat.id, ami_id))
+    fatou.send(Server.fleet.add_skipper(fatou.send(Server.fleet.add_boat("Ndar")), ami_id))
+
+    expect report(ami, "C3", 80) fails e and e.message.contains("for another boat")
+    _ = report(ami, "C3", 80, day: yesterday)
+  })
+}
+
+test "a caller can't send a weight or a square that the form wouldn't" with scenarios {
+  play(() => {
+    ami = skipper(secretary(), "ami")
+    good = Server.reports.send(3, yesterday, details("C3", 120))
+    for (valid, invalid) in [("120", "0"), ("120", "-5"), ("120", "30001"), ("C3", "I9")] {
+      expect good.body.contains(valid)
+      expect ami.post(good.path, good.body.replace(valid, invalid)).status() == 400
+    }
+
+    expect stored_rows("reports").is_empty()
+  })
+}
