@@ -1,9 +1,12 @@
 // Who may look inside a report. Queries and mutations get their reports from these functions.
 import calls
 import time { Date }
-import server/backend { User }
+import server/backend { Staff, User }
 import server/private_rows { Private }
-import ./state { Report, State }
+import ../share/merging { Catch, LeastBoats }
+import ./state { ClosedDay, Report, State, Tally }
+
+// ## A skipper's own reports
 
 // Returns none if the report is someone else's, whatever the user's role.
 pub fn opened_by(user: User, stored: Private<Report>) -> Report? {
@@ -35,4 +38,48 @@ pub fn own_boat_id(db: State, user: User) -> Text {
   db.skippers.get(user.id)?.boat_id else fail calls.forbidden(
     "Only skippers report catches. Ask the secretary to put you on a boat."
   )
+}
+
+// ## Everyone's reports
+// The secretary gets figures that are made from these, and never a report.
+
+// Returns a report's catch, and the number of boats that it was promised.
+fn without_square(stored: Private<Report>) -> (Catch, LeastBoats) {
+  report =
+    stored.read(private_rows.read_as(stored.owner)) else panic("an owner can read their own row")
+  Report { boat_id, square, species, kilos, promised_boats } = report
+  (Catch { boat_id, patch: square.patch(), species, kilos }, promised_boats)
+}
+
+// A day's catches, and the fewest boats that its areas may have.
+fn catches_on(db: State, day: Date) -> (List<Catch>, LeastBoats) {
+  var catches = List<Catch>(), least_boats = db.agreed_boats
+  for row in db.reports.all().under(day) {
+    (one, promised_boats) = without_square(row.value())
+    catches.push(one)
+    least_boats = max(least_boats, promised_boats)
+  }
+
+  (catches, least_boats)
+}
+
+pub fn tally(db: State, _: Staff, day: Date) -> Tally {
+  (catches, least_boats) = catches_on(db, day)
+  Tally {
+    boats: merging.count_boats(catches),
+    reports: catches.size,
+    kilos: merging.total_kilos(catches),
+    least_boats,
+  }
+}
+
+// This saves the areas and doesn't return them, so that no query can use it for a preview.
+pub fn close_day(edit db: State, staff: Staff, day: Date) {
+  (catches, least_boats) = catches_on(db, day)
+  closed = ClosedDay {
+    tally: tally(db, staff, day),
+    summary: merging.summarize(catches, least_boats),
+  }
+
+  db.closed_days.insert(day, closed)
 }

@@ -3,7 +3,7 @@ import server/access_test { Customer }
 import server/scenarios { TestClient, anonymous }
 import server/two_worlds
 import ./account { joined, signed_in }
-import ./cooperative { details, report, secretary, skipper, today }
+import ./cooperative { close, day_before, details, report, secretary, skipper, today, yesterday }
 import ./main { play }
 import ./people { invited }
 import ./reports
@@ -73,11 +73,18 @@ fn set_up_users(name: Str) -> Customer {
   expect signed_out.post("/_calls/sign_out", "").status() == 204
   ((clerk, _), (leaver, leaver_id)) =
     (invited("clerk-{name}", :secretary), invited("left-{name}", :secretary))
+  day = if name == access_test.names[0] { yesterday } else { day_before }
+  _ = report(user, "C3", 40, day: day)
+  close(admin, day)
   use_reports(user)
   Customer {
     people: [user],
     staff: [copy admin, copy clerk],  // They may see every user's data.
-    staff_only: ["/_calls/people/*", "/_calls/fleet/* except /_calls/fleet/list"],
+    staff_only: [
+      "/_calls/people/*",
+      "/_calls/office/*",
+      "/_calls/fleet/* except /_calls/fleet/list",
+    ],
     refused: [(signed_out, "/_calls/account/my_name"), (clerk, only_for_admins)],
     leavers: [(leaver, admin.new_call(Server.people.set_disabled(leaver_id, true)))],
   }

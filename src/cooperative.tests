@@ -1,16 +1,19 @@
 // The people and the steps that scenes share.
+import calls { Seen }
 import time { Date }
 import server/scenarios { TestClient }
 import ../share/grid { square }
 import ../share/merging { Kilos }
 import ../share/species { Species }
 import ./fleet
+import ./office { OpenDay }
 import ./people { invited }
 import ./reports { Details }
 
 // A scene starts on the morning of this Monday.
 pub const today = Date { year: 2027, month: 3, day: 1 }
 pub const yesterday = Date { year: 2027, month: 2, day: 28 }
+pub const day_before = Date { year: 2027, month: 2, day: 27 }
 
 pub fn secretary() -> TestClient { invited("fatou", :secretary).0 }
 
@@ -35,4 +38,13 @@ pub fn report(
   day: Date = today,
 ) -> Text {
   by.send(Server.reports.send(2, day, details(at, kilos, species)))
+}
+
+pub fn open_day(by: TestClient, day: Date = today) -> OpenDay {
+  open_days = by.send(Server.office.open_days())
+  copy (open_days.first_where(it => it.day == day) else panic("{day} has no reports to close"))
+}
+
+pub fn close(by: TestClient, day: Date = today) {
+  by.send(Server.office.close(Seen.of(open_day(by, day))))
 }

@@ -43,6 +43,7 @@ export mutation send(
   details: Details,
 ) -> Text {
   boat_id = access.own_boat_id(db, user)
+  check_is_open(db, day)
   check_is_recent(day, date_in_senegal(now))
   check_has_room(access.own_reports(db, user, day), boat_id)
   if db.agreed_boats < promised_boats {
@@ -66,6 +67,7 @@ export mutation correct(
   change: Edit<Details>,
 ) -> Details {
   saved = access.own_report(db, user, day, id)
+  check_is_open(db, day)
   details = change.over(shown(id, day, saved).details)
   Details { species, kilos, square } = details
   promised_boats = max(saved.promised_boats, db.agreed_boats)
@@ -76,8 +78,18 @@ export mutation correct(
 
 export mutation withdraw(user: User, edit db: State, seen: Seen<OwnReport>) {
   OwnReport { id, day, .. } = seen.value
-  seen.check_unchanged(shown(id, day, access.own_report(db, user, day, id)))
+  saved = access.own_report(db, user, day, id)
+  check_is_open(db, day)
+  seen.check_unchanged(shown(id, day, saved))
   db.reports.remove((day, user.id, id))
+}
+
+fn check_is_open(db: State, day: Date) {
+  if db.closed_days.has(day) {
+    fail calls.invalid(
+      "The secretary has closed that day, so nothing can be added to it or changed."
+    )
+  }
 }
 
 fn check_is_recent(day: Date, today: Date) {

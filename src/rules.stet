@@ -9,7 +9,7 @@ pub State is saved_state.Stored {
   // This runs after every change, whichever mutation made it. If a rule is broken, nothing is
   // saved. `stet prove` shows that no mutation can break one that has a `proved require`.
   fn rules(before: State, after: State, edit tx: saved_state.Tx) {
-    State { names, boats, skippers, agreed_boats, reports } = after
+    State { names, boats, skippers, agreed_boats, reports, closed_days } = after
     is_secretary = tx.role >= Role.secretary.rank()
 
     only_own_name = names.all_changes(before.names, (member_id, _, _) => member_id == tx.user_id)
@@ -58,6 +58,23 @@ pub State is saved_state.Stored {
     })
 
     tx.guard_rule("a report is promised the agreed number, and keeps it", keeps_promises)
+
+    closes_nothing = closed_days.all_changes(before.closed_days, (_, _, _) => false)
+    kept_closing = tx.keeps_rule("only the secretary closes a day", closes_nothing or is_secretary)
+    proved require kept_closing
+
+    is_fixed = closed_days.all_old_rows(before.closed_days, _ => false)
+      and reports.all_changes(before.reports, (key, _, _) => not closed_days.has(key.0))
+    kept_fixed = tx.keeps_rule("a closed day never changes, and nor do its reports", is_fixed)
+    proved require kept_fixed
+
+    is_fair = closed_days.all_changes(before.closed_days, (day, _, now) => {
+      closed = now else return true
+      sent = reports.all().under(day).map(row => opened(row.value()))
+      closed.tally.least_boats >= agreed_boats and is_fair_to(closed, sent)
+    })
+
+    tx.guard_rule("a day's news is true to its reports, and keeps their promises", is_fair)
   }
 
   fn invariants(before: State, after: State, edit checks: saved_state.Checks) {
@@ -71,6 +88,35 @@ pub State is saved_state.Stored {
     checks.guard_rule("a skipper's boat is in the fleet", has_boat)
   }
 }
+
+// This works each figure out again from the squares, and shares no code with the merging.
+fn is_fair_to(closed: ClosedDay, sent: [Report]) -> Bool {
+  ClosedDay { tally, summary } = closed
+  areas = summary.areas
+  withheld = sent.filter(report => not areas.any(area => lies_in(report, area)))
+
+  sent.all(report => report.promised_boats <= tally.least_boats)
+    and areas.all(area => areas.count(other => other.block.overlaps(area.block)) == 1)
+    and areas.all(area => is_true_of(area, sent.filter(it => lies_in(it, area)), tally.least_boats))
+    and summary.withheld_kilos == withheld.sum(it => it.kilos)
+    and tally.kilos == sent.sum(it => it.kilos)
+}
+
+fn is_true_of(area: Area, inside: [Report], least_boats: Int) -> Bool {
+  area.boats == count_boats(inside)
+    and area.boats >= least_boats
+    and area.kilos == inside.sum(it => it.kilos)
+    and area.species.all(
+      named => count_boats(inside.filter(it => it.species == named)) >= least_boats
+    )
+}
+
+fn lies_in(report: Report, area: Area) -> Bool {
+  (first, last) = (area.block.first_square(), area.block.last_square())
+  first.column <= report.square.column <= last.column and first.row <= report.square.row <= last.row
+}
+
+fn count_boats(sent: [Report]) -> Int { Set.of(sent.map(it => it.boat_id)).size }
 
 // Only the rules may call this, as a claim in main.stet makes sure.
 fn opened(stored: Private<Report>) -> Report {

@@ -9,7 +9,7 @@ import server/private_rows { Private }
 import server/saved_state
 import server/store
 import ../share/grid { Square }
-import ../share/merging { Kilos, LeastBoats }
+import ../share/merging { Area, Kilos, LeastBoats, Summary }
 import ../share/species { Species }
 import ./roles { Role }
 
@@ -46,6 +46,11 @@ pub data Report {
   promised_boats: LeastBoats,
 }
 
+// A day's figures, which say nothing of where anyone fished.
+pub data Tally { boats: Int, reports: Int, kilos: Int, least_boats: LeastBoats }
+
+pub data ClosedDay { tally: Tally, summary: Summary }
+
 pub type State {
   // By user id. Show these to others, and not email addresses.
   pub names: store.Table<Text, UserName> = store.Table(),
@@ -58,6 +63,8 @@ pub type State {
 
   // By day, skipper and id. Only access.stet and the rules can look inside these.
   pub reports: store.Table<(Date, Text, Text), Private<Report>> = store.Table(),
+
+  pub closed_days: store.Table<Date, ClosedDay> = store.Table(),
 }
 
 pub State is store.Tables

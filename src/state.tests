@@ -31,7 +31,10 @@ fn put_report(edit db: State, skipper_id: Str, id: Str, report: Report) {
 
 // Returns the name of the rule that stops `user_id` from making this edit to the sample.
 fn broken_rule(user_id: Str, role: Int = 0, make_edit: fn(edit State)) -> Text? {
-  before = sample_state()
+  broken_rule_in(sample_state(), user_id, role, make_edit)
+}
+
+fn broken_rule_in(before: State, user_id: Str, role: Int, make_edit: fn(edit State)) -> Text? {
   var after = copy before, tx = saved_state.fake_tx(user_id, Moment.epoch(), role)
   make_edit(edit after)
   saved_state.run_rules(before, after, edit tx)
@@ -116,4 +119,78 @@ test "a report is promised the agreed number, and keeps it" {
     "ami",
     db => put_report(edit db, "ami", "first", report_from("jamm", promised_boats: 3)),
   ) == rule
+}
+
+// ## Closing a day
+
+const around_c3 = grid.Block { west: 1, east: 1, north: 1, south: 1 }
+
+// Monday's news, once three more boats have reported from Ami's square and one from far away.
+const fair_day = ClosedDay {
+  tally: Tally { boats: 5, reports: 5, kilos: 250, least_boats: 4 },
+  summary: Summary {
+    areas: [Area { block: around_c3, boats: 4, kilos: 200, species: [:bonga] }],
+    withheld_kilos: 50,
+  },
+}
+
+fn busy_monday() -> State {
+  var db = sample_state()
+  for name in ["b", "c", "d"] {
+    put_report(edit db, name, "first", report_from(name, promised_boats: 3))
+  }
+
+  put_report(edit db, "e", "first", Report {
+    ..report_from("e"),
+    square: Square { column: 4, row: 2 },
+  })
+
+  db
+}
+
+fn closed_monday() -> State {
+  var db = busy_monday()
+  db.closed_days.insert(monday, fair_day)
+  db
+}
+
+fn broken_by_closing(spoil: fn(edit ClosedDay)) -> Text? {
+  var closed = copy fair_day
+  spoil(edit closed)
+  broken_rule_in(busy_monday(), "fatou", secretary, db => db.closed_days.put(monday, closed))
+}
+
+test "only the secretary closes a day" {
+  expect broken_by_closing(_ => {}) is none
+  expect broken_rule_in(busy_monday(), "ami", 0, db => db.closed_days.put(monday, fair_day))
+    == "only the secretary closes a day"
+}
+
+test "a closed day never changes, and nor do its reports" {
+  rule = "a closed day never changes, and nor do its reports"
+  expect broken_rule_in(closed_monday(), "fatou", secretary, db => db.closed_days.remove(monday))
+    == rule
+  expect broken_rule_in(
+    closed_monday(),
+    "ami",
+    0,
+    db => db.reports.remove((monday, "ami", "first")),
+  ) == rule
+  expect broken_rule_in(
+    closed_monday(),
+    "ami",
+    0,
+    db => put_report(edit db, "ami", "late", report_from("jamm")),
+  ) == rule
+}
+
+test "a day's news is true to its reports, and keeps their promises" {
+  rule = "a day's news is true to its reports, and keeps their promises"
+  expect broken_by_closing(it => { it.tally.least_boats = each(3, 5) }) == rule
+  expect broken_by_closing(it => { it.tally.kilos = 200 }) == rule
+  expect broken_by_closing(it => { it.summary.withheld_kilos = 0 }) == rule
+  expect broken_by_closing(it => { it.summary.areas[0].kilos = 250 }) == rule
+  expect broken_by_closing(it => { it.summary.areas[0].boats = 5 }) == rule
+  expect broken_by_closing(it => it.summary.areas[0].species.push(:grouper)) == rule
+  expect broken_by_closing(it => it.summary.areas.push(fair_day.summary.areas[0])) == rule
 }

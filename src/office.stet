@@ -1,0 +1,42 @@
+// The secretary's work: closing days, and recording the agreed number of boats.
+import calls { Edit, Seen }
+import time { Date }
+import server/backend { Staff }
+import ../share/merging { LeastBoats }
+import ./access
+import ./state { State, Tally }
+
+pub data OpenDay { key day: Date, tally: Tally }
+
+// The days that have reports and haven't been closed, oldest first.
+export query open_days(staff: Staff, db: State) -> List<OpenDay> {
+  days = reported_days(db).filter(day => not db.closed_days.has(day))
+  days.map(day => OpenDay { day, tally: access.tally(db, staff, day) })
+}
+
+// Steps from each day to the next, without reading the reports in between.
+fn reported_days(db: State) -> List<Date> {
+  var days = List<Date>(), next = db.reports.all().limit(1).keys()
+  while next is [(day, _, _)] {
+    days.push(day)
+    next = db.reports.all().after(day).limit(1).keys()
+  }
+
+  days
+}
+
+export mutation close(staff: Staff, edit db: State, seen: Seen<OpenDay>) {
+  day = seen.value.day
+  if db.closed_days.has(day) { fail calls.invalid("That day has already been closed.") }
+
+  tally = access.tally(db, staff, day)
+  if tally.reports == 0 { fail calls.invalid("That day has no reports to publish.") }
+
+  seen.check_unchanged(OpenDay { day, tally })
+  access.close_day(edit db, staff, day)
+}
+
+export mutation set_agreed_boats(_: Staff, edit db: State, boats: Edit<LeastBoats>) -> LeastBoats {
+  db.agreed_boats = boats.over(db.agreed_boats)
+  db.agreed_boats
+}
