@@ -1,7 +1,59 @@
 @import "stet/look";
 
-/* The build works out the page's colors from this one. `stet doc PAGE-PARTS.look` has the other settings, and the classes. */
-@palette { color: #0f766e }
+@palette { color: #0b6580 }
+
+:root {
+  --font-size: 15px;
+  --radius: 0.7rem;
+  --font-heading: "Iowan Old Style", "Palatino Linotype", Palatino, Georgia, serif;
+
+  --sea: #dff0f4;
+  --sea-line: #b4d6df;
+  --sand: #efdfb8;
+  --shore: #d3bc85;
+  --on-sand: #6b5623;
+}
+
+@media screen and (prefers-color-scheme: dark) {
+  :root { --sea: #0e2a35; --sea-line: #204654; --sand: #4d442f; --shore: #756745; --on-sand: #d9c894 }
+}
+
+/* A pirogue's painted gunwale. */
+body::before {
+  content: "";
+  display: block;
+  height: 6px;
+  background: repeating-linear-gradient(
+    115deg,
+    #12875a 0 28px, #fff 0 32px, #f3bd2e 0 60px, #fff 0 64px,
+    #d9402f 0 92px, #fff 0 96px, #0b6580 0 124px, #fff 0 128px
+  );
+}
+
+.shell { min-height: calc(100dvh - 6px) }
+
+/* The grid beside whatever goes with it, or above it on a phone. */
+.beside-chart { display: grid; gap: 1.5rem 2.5rem; align-items: start }
+.beside-chart > * { min-width: 0; margin: 0 }
+@media (min-width: 52rem) { .beside-chart { grid-template-columns: minmax(0, 6fr) minmax(0, 5fr) } }
+
+/* A row of radio buttons that look like buttons. */
+.chips { display: flex; flex-wrap: wrap; gap: 0.4rem }
+.chip-choice {
+  position: relative;
+  display: block;
+  padding: 0.45rem 0.8rem;
+  border: 1px solid var(--border);
+  border-radius: var(--radius);
+  background: var(--card);
+  line-height: 1.25;
+  cursor: pointer;
+}
+.chip-choice input { position: absolute; inset: 0; width: 100%; height: 100%; margin: 0; opacity: 0; cursor: inherit }
+.chip-choice small { display: block; color: inherit; font-weight: 400; opacity: 0.8 }
+.chip-choice:hover { border-color: var(--primary) }
+.chip-choice:has(:checked) { border-color: var(--primary); background: var(--primary); color: var(--primary-foreground) }
+.chip-choice:has(:focus-visible) { outline: 2px solid var(--ring); outline-offset: 2px }
 
 .sign-in { width: 100%; max-width: 24rem; margin-inline: auto }
 .signed-out { visibility: hidden }

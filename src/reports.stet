@@ -28,6 +28,23 @@ pub fn shown(id: Text, day: Date, report: Report) -> OwnReport {
 // Senegal keeps UTC all year.
 pub fn date_in_senegal(now: Moment) -> Date { time.date(now) }
 
+pub data RecentDay { key day: Date, is_closed: Bool, reports: List<OwnReport> }
+
+// What the form needs. `boat` is none for a member who isn't a skipper, and `days` are those that
+// are recent enough to report, starting with today.
+pub data Setup { boat: Text?, agreed_boats: Int, today: Date, days: List<RecentDay> }
+
+export query setup(user: User, db: State, now: Now) -> Setup {
+  today = date_in_senegal(now)
+  days = List.filled_by(days_to_report, days_ago => {
+    day = Date.from_day_number(today.day_number() - days_ago)
+    reports = access.own_reports(db, user, day).map(((id, report)) => shown(id, day, report))
+    RecentDay { day, is_closed: db.closed_days.has(day), reports }
+  })
+
+  Setup { boat: db.boat_name_of(user.id), agreed_boats: db.agreed_boats, today, days }
+}
+
 export query one(user: User, db: State, day: Date, id: Text) -> OwnReport {
   shown(id, day, access.own_report(db, user, day, id))
 }

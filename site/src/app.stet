@@ -7,6 +7,7 @@ import ./account_screen
 import ./fleet_screen
 import ./news_screen
 import ./people_screen
+import ./report_screen
 import ./reset_screens
 import ./sign_in { SignInForm }
 

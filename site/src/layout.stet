@@ -12,6 +12,7 @@ table Say       | text: Literal? {
   app_name      | `Catch News`
   sign_in_again | `Sign in again`
   news          | `News`
+  report        | `Report`
   fleet         | `Fleet`
   account       | `Your account`
 }
@@ -45,6 +46,9 @@ pub view Shell(children: view()) in Layout {
       <Brand/>
       <nav>
         <NavLink to="/" section=""><Icon name={icons.map}/>{say(:news)}</NavLink>
+        <NavLink to="/report" section="report">
+          <Icon name={icons.circle_plus}/>{say(:report)}
+        </NavLink>
         <NavLink to="/fleet" section="fleet"><Icon name={icons.sailboat}/>{say(:fleet)}</NavLink>
       </nav>
       <a class="me" href="/account" aria-label={say(:account)}>

@@ -1,0 +1,99 @@
+// Where a skipper reports a catch.
+import editing { Draft }
+import icons { Icon }
+import messages
+import time { Date }
+import widgets/toasts
+import ../../src/reports { Details, RecentDay, Setup }
+import ./layout { Shell }
+import ./report_fields { ReportFields }
+import ./words
+
+table Say                               | text: Literal? {
+  title                                 | `Report a catch`
+  for_boat(boat: Text)                  | `For {boat}. Send one report for each species and square.`
+  no_boat                               | `Only skippers report catches. Ask the secretary to put you on a boat.`
+  day                                   | `Day of the catch`
+  today(day: Text)                      | `Today, {day}`
+  closed_day(day: Text)                 | `{day} (closed)`
+  is_closed                             | `That day has been closed, and takes no more reports.`
+  promise(boats: Int)                   | `Your catch is only shared as part of a wider area that at least {boats} boats fished. Otherwise it's withheld.`
+  send                                  | `Send report`
+  sent                                  | `Your report has been sent.`
+  sent_for(day: Text)                   | `Your reports for {day}`
+  catch_in(species: Text, square: Text) | `{species} in {square}`
+}
+
+Say is translated
+
+view ReportScreen() at "/report" in Shell {
+  live setup = await Server.reports.setup()
+
+  <title>{say(:title)}</title>
+  <hgroup>
+    <h1>{say(:title)}</h1>
+    if @setup.boat is some(boat) { <p>{say(:for_boat(boat))}</p> }
+  </hgroup>
+  if @setup.boat is none {
+    <p class="empty">{say(:no_boat)}</p>
+  } else {
+    <ReportForm setup={@setup}/>
+  }
+}
+
+view ReportForm(setup: Setup) {
+  var draft = Draft<Details>.blank()
+
+  // Until another day is chosen this follows today's date, since a phone may be left on overnight.
+  var chosen_day: Date? = none
+  live day = @chosen_day else setup.today
+  live recent = setup.days.first_where(it => it.day == @day)
+
+  <form
+    edits={edit @draft}
+    key={1}
+    on.submit={
+      _ = await Server.reports.send(setup.agreed_boats, @day, form)
+      form.reset()
+      toasts.show(say(:sent), kind: :success)
+    }
+  >
+    <ReportFields draft={edit @draft}>
+      <DayPicker setup={setup} day={@day} on.change={@chosen_day = value}/>
+      if @recent?.is_closed == true { <p class="alert warning">{say(:is_closed)}</p> }
+      <p class="promise"><Icon name={icons.shield_check}/>{say(:promise(setup.agreed_boats))}</p>
+      <button class="primary send">{say(:send)}</button>
+    </ReportFields>
+  </form>
+  if @recent is some(recent) and not recent.reports.is_empty() { <SentReports recent={recent}/> }
+}
+
+view DayPicker(setup: Setup, day: Date, on.change: Date) {
+  <label>
+    {say(:day)}
+    <select value={day} on.change={on.change(value)}>
+      for recent in setup.days {
+        date = words.short_day(recent.day)
+        name = if recent.day == setup.today { say(:today(date)) } else { date }
+        <option value="{recent.day}">
+          if recent.is_closed { {say(:closed_day(name))} } else { {name} }
+        </option>
+      }
+    </select>
+  </label>
+}
+
+view SentReports(recent: RecentDay) {
+  <section>
+    <h2>{say(:sent_for(words.short_day(recent.day)))}</h2>
+    <ul class="list sent">
+      for report in recent.reports {
+        details = report.details
+        <li>
+          <div>{say(:catch_in(words.local_name(details.species), "{details.square}"))}</div>
+          <strong>{words.kilos(details.kilos)}</strong>
+        </li>
+      }
+    </ul>
+  </section>
+}

@@ -1,0 +1,85 @@
+// The form for reporting a catch, as a skipper uses it.
+import test_tabs { BrowserTab, css }
+import server/scenarios { move_clock, stored_rows, wait }
+import ./cooperative { close, open_day, report, secretary, skipper, today, yesterday }
+import ./main { play }
+import ./office
+import ./people { invited }
+
+pub fn fill_in(tab: BrowserTab, species: Str, kilos: Str, square: Str) {
+  tab.click(species)
+  tab.type("How many kilograms?", kilos)
+  tab.click(square)
+}
+
+test "a skipper reports for today and for yesterday" with scenarios, test_tabs {
+  play(() => {
+    fatou = secretary()
+    tab = skipper(fatou, "ami").open_tab("/report")
+    expect tab.has_text(css("main"), "at least 3 boats")
+    fill_in(tab, "Thiof", "1250", "C5")
+    tab.click("Send report")
+    expect tab.texts(css(".sent li > *")) == ["Thiof in C5", "1,250 kg"]
+    expect tab.value("How many kilograms?") == "" and not tab.is_checked("C5")
+
+    tab.type("Day of the catch", "{yesterday}")
+    fill_in(tab, "Yaboy", "40", "H1")
+    tab.click("Send report")
+    expect tab.texts(css(".sent li > *")) == ["Yaboy in H1", "40 kg"]
+    expect open_day(fatou, today).tally.kilos == 1250
+      and open_day(fatou, yesterday).tally.kilos == 40
+  })
+}
+
+test "a report needs a species, a whole weight and a square" with scenarios, test_tabs {
+  play(() => {
+    tab = skipper(secretary(), "ami").open_tab("/report")
+    tab.type("How many kilograms?", "0")
+    tab.click("Send report")
+    expect tab.is_visible("Enter whole kilograms, from 1 to 30,000.")
+    expect tab.count(css(".field-error")) == 3 and stored_rows("reports").is_empty()
+  })
+}
+
+test "a report whose reply is lost is saved once" with scenarios, test_tabs {
+  play(() => {
+    tab = skipper(secretary(), "ami").open_tab("/report")
+    fill_in(tab, "Thiof", "30", "C5")
+    tab.set_network(:lost_reply(1))
+    tab.click("Send report")
+    wait(20s)
+    expect tab.texts(css(".sent li > *")) == ["Thiof in C5", "30 kg"]
+  })
+}
+
+test "a skipper is told if the day closes while they fill in the form" with scenarios, test_tabs {
+  play(() => {
+    fatou = secretary()
+    tab = skipper(fatou, "ami").open_tab("/report")
+    _ = report(skipper(fatou, "badou"), "A1", 5)
+    fill_in(tab, "Thiof", "30", "C5")
+    close(fatou)
+    tab.click("Send report")
+    expect tab.has_text(css(".form-error"), "The secretary has closed that day")
+    expect tab.value("How many kilograms?") == "30" and stored_rows("reports").size == 1
+  })
+}
+
+test "a form that's left open overnight reports for the new day" with scenarios, test_tabs {
+  play(() => {
+    fatou = secretary()
+    tab = skipper(fatou, "ami").open_tab("/report")
+    move_clock(20h)
+    wait(5s)
+    fill_in(tab, "Thiof", "30", "C5")
+    tab.click("Send report")
+    expect fatou.send(Server.office.open_days()).map(it => "{it.day}") == ["2027-03-02"]
+  })
+}
+
+test "a member with no boat is told whom to ask" with scenarios, test_tabs {
+  play(() => {
+    tab = invited("ami").0.open_tab("/report")
+    expect tab.has_text(css(".empty"), "Ask the secretary") and not tab.is_visible("Send report")
+  })
+}
