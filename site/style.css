@@ -37,8 +37,7 @@ body::before {
 .beside-chart > * { min-width: 0; margin: 0 }
 @media (min-width: 52rem) { .beside-chart { grid-template-columns: minmax(0, 6fr) minmax(0, 5fr) } }
 
-/* A row of radio buttons that look like buttons. */
-.chips { display: flex; flex-wrap: wrap; gap: 0.4rem }
+/* A radio button that looks like a button. */
 .chip-choice {
   position: relative;
   display: block;
@@ -63,3 +62,11 @@ body::before {
 .sign-in-again::backdrop { background: var(--background) }
 fieldset[name=code] { display: contents }
 .me { display: flex; align-items: center; gap: 0.5rem; color: inherit; text-decoration: none }
+
+/* From a light catch to a heavy one. */
+.shade-0 { background: #fdf3c4; color: #3b2405 }
+.shade-1 { background: #fbd978; color: #3b2405 }
+.shade-2 { background: #f6a643; color: #301a02 }
+.shade-3 { background: #cc4a1c; color: #fff }
+.shade-4 { background: #8f1a24; color: #fff }
+.swatch { flex: none; width: 0.9rem; height: 0.9rem; border-radius: 0.25rem; box-shadow: inset 0 0 0 1px rgb(90 40 0 / 0.25) }

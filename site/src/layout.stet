@@ -5,6 +5,7 @@ import messages
 import router
 import widgets/dialog
 import widgets/toasts
+import widgets/tooltips
 import ../../src/account
 import ./sign_in { SignInAgain }
 
@@ -29,6 +30,7 @@ pub view Layout(children: view()) {
     children()
     <dialog.ConfirmDialog/>
     <toasts.ToastList/>
+    <tooltips.Tooltips/>
   </div>
 
   // The last title wins, and the screen's may be private.
@@ -45,7 +47,7 @@ pub view Shell(children: view()) in Layout {
     <header>
       <Brand/>
       <nav>
-        <NavLink to="/" section=""><Icon name={icons.map}/>{say(:news)}</NavLink>
+        <NavLink to="/" section="days"><Icon name={icons.map}/>{say(:news)}</NavLink>
         <NavLink to="/report" section="report">
           <Icon name={icons.circle_plus}/>{say(:report)}
         </NavLink>
@@ -69,9 +71,10 @@ pub view Brand() {
   <a class="brand" href="/"><Icon name={icons.fish}/>{say(:app_name)}</a>
 }
 
-// `section` is the first part of the addresses that this link is marked at.
+// `section` is the first part of the addresses that this link is marked at. The latest news, at
+// "/", counts as one of the days.
 view NavLink(to: Href, section: Str, children: view()) {
-  live is_current = (router.segments().first() else "") == section
+  live is_current = (router.segments().first() else "days") == section
 
   <a href={to} aria-current={if @is_current { "page" }}>
     children()
