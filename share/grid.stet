@@ -50,6 +50,13 @@ pub fn Block.overlaps(self, other: Block) -> Bool {
   @west <= other.east and other.west <= @east and @north <= other.south and other.north <= @south
 }
 
+// Whether this block takes in part of the other, but not all of it.
+pub fn Block.cuts(self, other: Block) -> Bool {
+  is_inside =
+    @west <= other.west and other.east <= @east and @north <= other.north and other.south <= @south
+  @overlaps(other) and not is_inside
+}
+
 pub fn Block.first_square(self) -> Square { Square { column: @west * 2, row: @north * 2 } }
 pub fn Block.last_square(self) -> Square { Square { column: @east * 2 + 1, row: @south * 2 + 1 } }
 
@@ -57,14 +64,14 @@ pub fn Block.last_square(self) -> Square { Square { column: @east * 2 + 1, row: 
 pub fn Block.name(self) -> Text { "{@first_square()}–{@last_square()}" }
 
 // Every block that may be published, from the smallest to the largest: single patches, pairs that
-// lie along the coast, pairs that lie across it, and quarters of the grid.
-pub const blocks: List<Block> = tiles(1, 1) + tiles(1, 2) + tiles(2, 1) + tiles(2, 2)
+// lie along the coast, pairs that lie across it, and two by two.
+pub const blocks: List<Block> = shaped(1, 1) + shaped(1, 2) + shaped(2, 1) + shaped(2, 2)
 
-// Covers the grid with blocks of one shape.
-fn tiles(width: Int, height: Int) -> List<Block> {
+// Blocks of one shape in every position, since a shoal pays no heed to where the grid's middle is.
+fn shaped(width: Int, height: Int) -> List<Block> {
   var found = List<Block>()
-  for north in 0..patches_across by height {
-    for west in 0..patches_across by width {
+  for north in 0..=patches_across - height {
+    for west in 0..=patches_across - width {
       found.push(Block { west, east: west + width - 1, north, south: north + height - 1 })
     }
   }

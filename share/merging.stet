@@ -47,7 +47,8 @@ pub fn summarize(catches: [Catch], least: LeastBoats) -> Summary {
 }
 
 // Tries each block, from the smallest up, and takes it if the catches that are still waiting in it
-// come from enough boats. A block that's taken replaces any smaller ones inside it.
+// come from enough boats. A block that's taken replaces any smaller ones inside it, so one that
+// would cut through an area is passed over.
 fn choose_blocks(catches: [Catch], least: LeastBoats) -> List<Block> {
   claim are_apart(result)
   claim every block in result {
@@ -61,6 +62,7 @@ fn choose_blocks(catches: [Catch], least: LeastBoats) -> List<Block> {
       if count_boats(inside(catches, taken)) returns boats { boats >= least }
     }
 
+    if chosen.any(earlier => block.cuts(earlier)) { continue }
     waiting = inside(outside(catches, chosen), block)
     if count_boats(waiting) >= least {
       proof fewer_catches_fewer_boats(waiting, inside(catches, block))

@@ -26,8 +26,12 @@ test "an area widens until it has enough boats, and no further" {
   expect outcome(boats_at(["A1", "B2", "D4"])) == ["A1–D4: 3 boats, 7 kg", "0 kg withheld"]
 }
 
-test "what's still short in a quarter of the grid is withheld" {
-  expect outcome(boats_at(["D4", "D4", "E4", "E5"])) == ["15 kg withheld"]
+test "boats on each side of the grid's middle are merged too" {
+  expect outcome(boats_at(["D4", "E4", "E5"])) == ["C3–F6: 3 boats, 7 kg", "0 kg withheld"]
+}
+
+test "boats that are too far apart for any block are withheld" {
+  expect outcome(boats_at(["A1", "A1", "E1", "H8"])) == ["15 kg withheld"]
   expect outcome([]) == ["0 kg withheld"]
 }
 
@@ -38,6 +42,11 @@ test "a stray boat is withheld, and doesn't blur its neighbors' area" {
 test "enough strays take in the area that they surround" {
   expect outcome(boats_at(["A1", "A1", "A1", "C1", "A3", "C3"]))
     == ["A1–D4: 6 boats, 63 kg", "0 kg withheld"]
+}
+
+test "strays never cut an area in two" {
+  expect outcome(boats_at(["C1", "E1", "E1", "A3", "C3", "A1"]))
+    == ["C1–F2: 3 boats, 7 kg", "56 kg withheld"]
 }
 
 test "one boat's reports count as one boat" {
@@ -70,14 +79,11 @@ test "nothing is withheld that could have made an area" (
 ) {
   catches = generated_day(reports)
   areas = summarize(catches, least).areas
-  var withheld_by_quarter = Map<(Int, Int), Set<Text>>()
-  for one in catches {
-    if areas.any(area => area.block.has(one.patch)) { continue }
-    withheld_by_quarter.get_or_insert((one.patch.column / 2, one.patch.row / 2), Set())
-      .add(one.boat_id)
+  withheld = catches.filter(one => not areas.any(area => area.block.has(one.patch)))
+  for block in grid.blocks {
+    if areas.any(area => block.cuts(area.block)) { continue }
+    expect Set.of(withheld.filter(it => block.has(it.patch)).map(it => it.boat_id)).size < least
   }
-
-  expect withheld_by_quarter.all((_, boats) => boats.size < least)
 }
 
 test "the order of the reports makes no difference" (
