@@ -36,6 +36,8 @@ export mutation close(staff: Staff, edit db: State, seen: Seen<OpenDay>) {
   access.close_day(edit db, staff, day)
 }
 
+export query agreed_boats(_: Staff, db: State) -> LeastBoats { db.agreed_boats }
+
 export mutation set_agreed_boats(_: Staff, edit db: State, boats: Edit<LeastBoats>) -> LeastBoats {
   db.agreed_boats = boats.over(db.agreed_boats)
   db.agreed_boats

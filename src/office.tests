@@ -1,8 +1,10 @@
-import server/scenarios { TestClient, stored_rows }
+import test_tabs { css }
+import server/scenarios { TestClient, stored_rows, wait }
 import ./cooperative {
   close, day_before, details, open_day, report, secretary, skipper, today, yesterday,
 }
 import ./main { play }
+import ./news { busy_day }
 import ./reports
 
 fn agree_on(office: TestClient, was: LeastBoats, now: LeastBoats) {
@@ -99,5 +101,66 @@ test "a report is refused if its skipper was shown a higher number than today's"
     agree_on(fatou, 3, 2)
     expect ami.send(Server.reports.send(3, today, details("C3", 100))) fails e
       and e.message.contains("has just been lowered")
+  })
+}
+
+// ## Through the page
+
+test "the secretary reads a day's weight, and closes it" with scenarios, test_tabs {
+  play(() => {
+    (fatou, ami) = busy_day()
+    _ = report(ami, "C3", 8, day: yesterday)
+    tab = fatou.open_tab("/")
+    tab.click("Office")
+    expect tab.texts(css(".open-day :is(h3, p)")) == [
+      "Sunday, February 28, 2027",
+      "8 kg landed, in 1 report from 1 boat",
+      "An area needs 3 boats, so all of this would be withheld.",
+      "Monday, March 1, 2027",
+      "1,376 kg landed, in 8 reports from 4 boats",
+      "Each area will draw on at least 3 boats.",
+    ]
+
+    tab.click("Close Mon Mar 1")
+    tab.click("Cancel")
+    expect stored_rows("closed_days").is_empty()
+    tab.click("Close Mon Mar 1")
+    tab.click("Close the day")
+    expect tab.is_visible("Mon Mar 1 has been closed.")
+    expect tab.texts(css(".open-day h3")) == ["Sunday, February 28, 2027"]
+    expect not ami.open_tab("/").is_visible("Office")
+  })
+}
+
+test "the secretary is asked again if a report comes in as they close" with scenarios, test_tabs {
+  play(() => {
+    fatou = secretary()
+    ami = skipper(fatou, "ami")
+    _ = report(ami, "C3", 100)
+    tab = fatou.open_tab("/office")
+    tab.click("Close Mon Mar 1")
+    _ = report(ami, "C3", 50)
+    wait(2s)
+    tab.click("Close the day")
+    expect tab.has_text(css("body"), "has changed since") and stored_rows("closed_days").is_empty()
+    expect tab.is_visible("150 kg")
+
+    tab.click("Close Mon Mar 1")
+    tab.click("Close the day")
+    expect tab.is_visible("No reports are waiting.")
+  })
+}
+
+test "the secretary records a new agreed number, and skippers see it" with scenarios, test_tabs {
+  play(() => {
+    fatou = secretary()
+    (tab, ami) = (fatou.open_tab("/office"), skipper(fatou, "ami"))
+    tab.type("Fewest boats in an area", "1")
+    tab.click("Save")
+    expect tab.count(css(".field-error")) == 1
+    tab.type("Fewest boats in an area", "4")
+    tab.click("Save")
+    expect tab.is_visible("The agreed number is now 4.")
+    expect ami.open_tab("/report").has_text(css(".promise"), "at least 4 boats")
   })
 }

@@ -6,6 +6,7 @@ import ./layout { Layout }
 import ./account_screen
 import ./fleet_screen
 import ./news_screen
+import ./office_screen
 import ./people_screen
 import ./report_screen
 import ./reset_screens

@@ -15,6 +15,7 @@ table Say       | text: Literal? {
   news          | `News`
   report        | `Report`
   fleet         | `Fleet`
+  office        | `Office`
   account       | `Your account`
 }
 
@@ -40,6 +41,7 @@ pub view Layout(children: view()) {
 // Goes around the screens that need an account.
 pub view Shell(children: view()) in Layout {
   live name = await Server.account.my_name()
+  live is_secretary = await Server.account.is_staff()
 
   task live { await Server.follow_changes() }
 
@@ -52,6 +54,9 @@ pub view Shell(children: view()) in Layout {
           <Icon name={icons.circle_plus}/>{say(:report)}
         </NavLink>
         <NavLink to="/fleet" section="fleet"><Icon name={icons.sailboat}/>{say(:fleet)}</NavLink>
+        if @is_secretary {
+          <NavLink to="/office" section="office"><Icon name={icons.stamp}/>{say(:office)}</NavLink>
+        }
       </nav>
       <a class="me" href="/account" aria-label={say(:account)}>
         <span class="wide-only">{@name}</span>

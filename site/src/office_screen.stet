@@ -1,0 +1,117 @@
+// The secretary's days to close, and the agreed number of boats.
+import calls
+import editing { Draft }
+import locale
+import messages
+import widgets/dialog
+import widgets/toasts
+import ../../share/merging { LeastBoats }
+import ../../src/office { OpenDay }
+import ./layout { Shell }
+import ./words
+
+table Say                              | text: Literal? {
+  title                                | `The office`
+  people                               | `People`
+  open_days                            | `Days to close`
+  none_open                            | `No reports are waiting.`
+  from_boats(reports: Int, boats: Int) | `landed, in {reports, plural, one {# report} other {# reports}} from {boats, plural, one {# boat} other {# boats}}`
+  too_few(boats: Int)                  | `An area needs {boats} boats, so all of this would be withheld.`
+  promised(boats: Int)                 | `Each area will draw on at least {boats} boats.`
+  close                                | `Close and publish`
+  close_day(day: Text)                 | `Close {day}`
+  ask_close(day: Text)                 | `Close {day} for good?`
+  close_detail                         | `Its areas are published at once. Boats that haven't reported yet will be left out, and nothing can be corrected afterward.`
+  accept_close                         | `Close the day`
+  closed(day: Text)                    | `{day} has been closed.`
+  agreement                            | `The agreed number`
+  least_boats                          | `Fewest boats in an area`
+  agreement_hint                       | `A higher number hides boats better, but gives wider areas and withholds more. With 2, each of the pair can work out the other's catch. Lowering it doesn't affect a day whose reports were promised more.`
+  save                                 | `Save`
+  saved(boats: Int)                    | `The agreed number is now {boats}.`
+}
+
+Say is translated
+
+view OfficeScreen() at "/office" in Shell {
+  live open_days = await Server.office.open_days()
+  live agreed_boats = await Server.office.agreed_boats()
+
+  <title>{say(:title)}</title>
+  <header>
+    <h1>{say(:title)}</h1>
+    <a class="button" href="/people">{say(:people)}</a>
+  </header>
+  <div class="columns">
+    <section class="wide">
+      <h2>{say(:open_days)}</h2>
+      if @open_days.is_empty() { <p class="empty">{say(:none_open)}</p> }
+      for open_day in @open_days { <OpenDayCard open_day={open_day}/> }
+    </section>
+    <section>
+      <h2>{say(:agreement)}</h2>
+      <AgreementForm boats={@agreed_boats}/>
+    </section>
+  </div>
+}
+
+view OpenDayCard(open_day: OpenDay) {
+  live decision = calls.deciding_on(open_day)
+  live day_name = words.short_day(open_day.day)
+  live tally = open_day.tally
+
+  <article class="open-day card">
+    <div>
+      <h3>{locale.date(open_day.day, :full)}</h3>
+      <p class="landed">
+        <strong>{words.kilos(@tally.kilos)}</strong>
+        " {say(:from_boats(@tally.reports, @tally.boats))}"
+      </p>
+      if @tally.boats < @tally.least_boats {
+        <p class="warning">{say(:too_few(@tally.least_boats))}</p>
+      } else {
+        <p class="muted">{say(:promised(@tally.least_boats))}</p>
+      }
+    </div>
+    <button
+      class="primary"
+      aria-label={say(:close_day(@day_name))}
+      on.click={
+        done = say(:closed(@day_name))
+        if await dialog.confirm(
+          say(:ask_close(@day_name)),
+          detail: say(:close_detail),
+          accept: say(:accept_close),
+        ) {
+          await Server.office.close(@decision.seen)
+          toasts.show(done, kind: :success)
+        }
+      }
+    >
+      {say(:close)}
+    </button>
+  </article>
+}
+
+view AgreementForm(boats: LeastBoats) {
+  var draft = Draft.of(boats)
+
+  <form
+    edits={edit @draft}
+    key={1}
+    on.submit={
+      await Server.office.set_agreed_boats(form)
+      toasts.show(say(:saved(@draft.value() else boats)), kind: :success)
+    }
+  >
+    <div class="agreement row">
+      <div>
+        <label>
+          {say(:least_boats)} <input type="number" min="2" max="10" required value={edit @draft}/>
+        </label>
+      </div>
+      <button>{say(:save)}</button>
+    </div>
+    <small class="muted">{say(:agreement_hint)}</small>
+  </form>
+}
