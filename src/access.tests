@@ -2,6 +2,7 @@ import calls { Edit, Seen }
 import server/access_test { Customer }
 import server/scenarios { TestClient, anonymous }
 import server/two_worlds
+import ../share/species { Species }
 import ./account { joined, signed_in }
 import ./cooperative { close, day_before, details, report, secretary, skipper, today, yesterday }
 import ./main { play }
@@ -16,6 +17,7 @@ test "each route keeps users apart" with scenarios {
     :shared("/_calls/account/join"),
     :shared("/_calls/reset/*"),
     :shared("/_calls/fleet/list"),
+    :shared_reply("/_calls/news/*"),
   ])
 }
 
@@ -74,15 +76,17 @@ fn set_up_users(name: Str) -> Customer {
   ((clerk, _), (leaver, leaver_id)) =
     (invited("clerk-{name}", :secretary), invited("left-{name}", :secretary))
   day = if name == access_test.names[0] { yesterday } else { day_before }
-  _ = report(user, "C3", 40, day: day)
+  for species in Species.all { _ = report(user, "C3", 40, species, day: day) }
   close(admin, day)
   use_reports(user)
+  changed = user.post_call(Server.account.change_password("a-password", "a-password"))
   Customer {
-    people: [user],
+    people: [user.with_login(changed)],
     staff: [copy admin, copy clerk],  // They may see every user's data.
     staff_only: [
       "/_calls/people/*",
       "/_calls/office/*",
+      "/_calls/ledger/*",
       "/_calls/fleet/* except /_calls/fleet/list",
     ],
     refused: [(signed_out, "/_calls/account/my_name"), (clerk, only_for_admins)],

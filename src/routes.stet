@@ -4,6 +4,7 @@ import server/http
 import ./account
 import ./account_mail
 import ./fleet
+import ./ledger
 import ./news
 import ./office
 import ./people
@@ -22,6 +23,7 @@ pub fn config() -> http.Config {
 pub fn add(edit router: backend.Router) {
   account.add_routes(edit router)
   fleet.add_routes(edit router)
+  ledger.add_routes(edit router)
   news.add_routes(edit router)
   office.add_routes(edit router)
   people.add_routes(edit router)

@@ -3,11 +3,14 @@ import calls
 import editing { Draft }
 import locale
 import messages
+import time { YearMonth }
 import widgets/dialog
 import widgets/toasts
 import ../../share/merging { LeastBoats }
+import ../../src/ledger
 import ../../src/office { OpenDay }
 import ./layout { Shell }
+import ./ledger_section { LedgerSection }
 import ./words
 
 table Say                              | text: Literal? {
@@ -33,9 +36,10 @@ table Say                              | text: Literal? {
 
 Say is translated
 
-view OfficeScreen() at "/office" in Shell {
+view OfficeScreen(edit month: YearMonth? = none) at "/office" in Shell {
   live open_days = await Server.office.open_days()
   live agreed_boats = await Server.office.agreed_boats()
+  live landings = await Server.ledger.of_month(@month)
 
   <title>{say(:title)}</title>
   <header>
@@ -53,6 +57,9 @@ view OfficeScreen() at "/office" in Shell {
       <AgreementForm boats={@agreed_boats}/>
     </section>
   </div>
+  if @landings is some(landings) {
+    <LedgerSection ledger={landings} on.pick={@month = value}/>
+  }
 }
 
 view OpenDayCard(open_day: OpenDay) {

@@ -1,0 +1,88 @@
+// A month of closed days, with what was landed, published and withheld.
+import browser
+import csv
+import icons { Icon }
+import locale
+import messages
+import time { YearMonth }
+import extra/data_table
+import ../../src/ledger { Entry, Ledger }
+import ./month_picker { MonthPicker }
+import ./words
+
+table Say                 | text: Literal? {
+  title                   | `Closed days`
+  no_days                 | `No day has been closed in this month.`
+  download                | `Download`
+  landed                  | `Landed`
+  published               | `Published`
+  withheld                | `Withheld`
+  day                     | `Day`
+  boats                   | `Boats`
+  reports                 | `Reports`
+  in_kilos(heading: Text) | `{heading} (kg)`
+}
+
+Say is translated
+
+pub view LedgerSection(ledger: Ledger, on.pick: YearMonth) {
+  var query = data_table.Query { page_size: 31 }  // so that a month is one page
+  live entries = ledger.entries
+  live columns = [
+    data_table.column("day", say(:day)),
+    data_table.column("boats", say(:boats)),
+    data_table.column("reports", say(:reports)),
+    data_table.column("published", say(:in_kilos(say(:published)))),
+    data_table.column("withheld", say(:in_kilos(say(:withheld)))),
+    data_table.column("landed", say(:in_kilos(say(:landed)))),
+  ]
+  live days = data_table.table(
+    @entries,
+    entry => "{entry.day}",
+    @columns,
+    @query,
+    default_sort: "-day",
+    on.query: @query = value,
+  )
+
+  <section>
+    <header>
+      <h2>{say(:title)}</h2>
+      <MonthPicker months={ledger.months} on.pick={on.pick(value)}/>
+      <button
+        disabled={@entries.is_empty()}
+        on.click={download(ledger, @columns.map(it => it.label))}
+      >
+        <Icon name={icons.download}/>{say(:download)}
+      </button>
+    </header>
+    <dl class="stats">
+      <div><dt>{say(:landed)}</dt><dd>{words.kilos(@entries.sum(it => it.landed))}</dd></div>
+      <div><dt>{say(:published)}</dt><dd>{words.kilos(@entries.sum(it => it.published))}</dd></div>
+      <div><dt>{say(:withheld)}</dt><dd>{words.kilos(@entries.sum(it => it.withheld))}</dd></div>
+    </dl>
+    <data_table.Table table={@days} label={say(:title)} empty={say(:no_days)}>
+      view cell(entry, field) {
+        match field {
+          "day" => <a href="/days/{entry.day}">{words.short_day(entry.day)}</a>
+          "published" => "{locale.number(entry.published)}"
+          "withheld" => "{locale.number(entry.withheld)}"
+          "landed" => "{locale.number(entry.landed)}"
+          else => "{@days.cell_text(entry, field)}"
+        }
+      }
+    </data_table.Table>
+  </section>
+}
+
+fn download(ledger: Ledger, headings: [Text]) {
+  var sheet = csv.Writer.for_people(',')
+  sheet.write_row(headings)
+  for entry in ledger.entries.reversed() {
+    Entry { day, boats, reports, published, withheld, landed } = entry
+    sheet.write_row(["{day}", "{boats}", "{reports}", "{published}", "{withheld}", "{landed}"])
+  }
+
+  // Without this mark at the start, Excel garbles accented letters.
+  Files.download(File(["\u{feff}{sheet.take_text()}"], "landings-{ledger.months.shown}.csv"))
+}
