@@ -19,13 +19,13 @@ test "a skipper reports for today and for yesterday" with scenarios, test_tabs {
     expect tab.has_text(css("main"), "at least 3 boats")
     fill_in(tab, "Thiof", "1250", "C5")
     tab.click("Send report")
-    expect tab.texts(css(".sent li > *")) == ["Thiof in C5", "1,250 kg"]
+    expect tab.texts(css(".sent :is(div, strong)")) == ["Thiof in C5", "1,250 kg"]
     expect tab.value("How many kilograms?") == "" and not tab.is_checked("C5")
 
     tab.type("Day of the catch", "{yesterday}")
     fill_in(tab, "Yaboy", "40", "H1")
     tab.click("Send report")
-    expect tab.texts(css(".sent li > *")) == ["Yaboy in H1", "40 kg"]
+    expect tab.texts(css(".sent :is(div, strong)")) == ["Yaboy in H1", "40 kg"]
     expect open_day(fatou, today).tally.kilos == 1250
       and open_day(fatou, yesterday).tally.kilos == 40
   })
@@ -48,7 +48,7 @@ test "a report whose reply is lost is saved once" with scenarios, test_tabs {
     tab.set_network(:lost_reply(1))
     tab.click("Send report")
     wait(20s)
-    expect tab.texts(css(".sent li > *")) == ["Thiof in C5", "30 kg"]
+    expect tab.texts(css(".sent :is(div, strong)")) == ["Thiof in C5", "30 kg"]
   })
 }
 

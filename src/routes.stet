@@ -5,6 +5,7 @@ import ./account
 import ./account_mail
 import ./fleet
 import ./ledger
+import ./logbook
 import ./news
 import ./office
 import ./people
@@ -24,6 +25,7 @@ pub fn add(edit router: backend.Router) {
   account.add_routes(edit router)
   fleet.add_routes(edit router)
   ledger.add_routes(edit router)
+  logbook.add_routes(edit router)
   news.add_routes(edit router)
   office.add_routes(edit router)
   people.add_routes(edit router)

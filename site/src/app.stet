@@ -4,7 +4,9 @@ import calls { CallError }
 import site
 import ./layout { Layout }
 import ./account_screen
+import ./correction_screen
 import ./fleet_screen
+import ./logbook_screen
 import ./news_screen
 import ./office_screen
 import ./people_screen

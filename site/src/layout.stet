@@ -14,6 +14,7 @@ table Say       | text: Literal? {
   sign_in_again | `Sign in again`
   news          | `News`
   report        | `Report`
+  logbook       | `Logbook`
   fleet         | `Fleet`
   office        | `Office`
   account       | `Your account`
@@ -52,6 +53,9 @@ pub view Shell(children: view()) in Layout {
         <NavLink to="/" section="days"><Icon name={icons.map}/>{say(:news)}</NavLink>
         <NavLink to="/report" section="report">
           <Icon name={icons.circle_plus}/>{say(:report)}
+        </NavLink>
+        <NavLink to="/logbook" section="logbook">
+          <Icon name={icons.notebook_pen}/>{say(:logbook)}
         </NavLink>
         <NavLink to="/fleet" section="fleet"><Icon name={icons.sailboat}/>{say(:fleet)}</NavLink>
         if @is_secretary {

@@ -20,6 +20,7 @@ table Say                               | text: Literal? {
   promise(boats: Int)                   | `Your catch is only shared as part of a wider area that at least {boats} boats fished. Otherwise it's withheld.`
   send                                  | `Send report`
   sent                                  | `Your report has been sent.`
+  correct                               | `Correct`
   sent_for(day: Text)                   | `Your reports for {day}`
   catch_in(species: Text, square: Text) | `{species} in {square}`
 }
@@ -92,6 +93,9 @@ view SentReports(recent: RecentDay) {
         <li>
           <div>{say(:catch_in(words.local_name(details.species), "{details.square}"))}</div>
           <strong>{words.kilos(details.kilos)}</strong>
+          if not recent.is_closed {
+            <a href="/logbook/{report.day}/{report.id}">{say(:correct)}</a>
+          }
         </li>
       }
     </ul>

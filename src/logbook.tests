@@ -1,0 +1,67 @@
+import test_tabs { css, role }
+import server/scenarios { stored_rows }
+import ./cooperative { close, report, secretary, skipper, today, yesterday }
+import ./main { play }
+import ./news { busy_day }
+import ./report_screen { fill_in }
+
+test "a logbook has its skipper's reports, and what became of each" with scenarios, test_tabs {
+  play(() => {
+    (fatou, ami) = busy_day()
+    _ = (
+      report(ami, "A1", 4),
+      report(ami, "A8", 1_200, :other),
+      report(ami, "C3", 8, day: yesterday),
+    )
+    close(fatou)
+
+    tab = ami.open_tab("/logbook")
+    expect tab.texts(css(".stats dd")) == ["1,823 kg", "1"]
+    expect tab.texts(css("tbody td")).chunks(5).map(cells => cells.join(" | ")) == [
+      "Mon Mar 1 | Other | A8 | 1,200 kg | Withheld",
+      "Mon Mar 1 | Yaboy | A1 | 4 kg | A1–B2",
+      "Mon Mar 1 | Cobo | G5 | 500 kg | G5–H8",
+      "Mon Mar 1 | Thiof | B1 | 19 kg | A1–B2",
+      "Mon Mar 1 | Yaboy | A1 | 100 kg | A1–B2",
+    ]
+    expect tab.texts(css(".ground")) == ["104", "19", "500", "1,200"]
+    expect tab.is_visible(role(:img, "A1: 104 kg"))
+
+    tab.click("Earlier month")
+    expect tab.texts(css("tbody td")) == ["Sun Feb 28", "Yaboy", "C3", "8 kg", "Correct"]
+    expect fatou.open_tab("/logbook").is_visible("You have no reports in this month.")
+  })
+}
+
+test "a skipper corrects a report, and then withdraws it" with scenarios, test_tabs {
+  play(() => {
+    ami = skipper(secretary(), "ami")
+    _ = report(ami, "C3", 120)
+    tab = ami.open_tab("/logbook")
+    tab.click("Correct Yaboy in C3")
+    expect tab.is_checked("Yaboy") and tab.is_checked("C3")
+    fill_in(tab, "Kong", "75", "D7")
+    tab.click("Save")
+    expect tab.texts(css("tbody td")) == ["Mon Mar 1", "Kong", "D7", "75 kg", "Correct"]
+
+    tab.click("Correct Kong in D7")
+    tab.click("Withdraw")
+    tab.click("Withdraw report")
+    expect tab.is_visible("You have no reports in this month.")
+      and stored_rows("reports").is_empty()
+  })
+}
+
+test "a correction that comes after the day has closed is refused" with scenarios, test_tabs {
+  play(() => {
+    fatou = secretary()
+    ami = skipper(fatou, "ami")
+    address: Text = "/logbook/{today}/{report(ami, "C3", 120)}"
+    tab = ami.open_tab(address)
+    tab.type("How many kilograms?", "75")
+    close(fatou)
+    tab.click("Save")
+    expect tab.has_text(css(".form-error"), "The secretary has closed that day")
+    expect fatou.open_tab(address).is_visible("That report isn't in your logbook.")
+  })
+}
