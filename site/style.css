@@ -54,13 +54,14 @@ body::before {
 .chip-choice:has(:checked) { border-color: var(--primary); background: var(--primary); color: var(--primary-foreground) }
 .chip-choice:has(:focus-visible) { outline: 2px solid var(--ring); outline-offset: 2px }
 
-.sign-in { width: 100%; max-width: 24rem; margin-inline: auto }
 .signed-out { visibility: hidden }
 .sign-in-again { width: 26rem; border: 0; background: none; box-shadow: none }
 .sign-in-again[open] { display: grid; gap: 1rem }
 .sign-in-again > .row { order: -1 }
 .sign-in-again::backdrop { background: var(--background) }
 fieldset[name=code] { display: contents }
+main .brand { display: flex; align-items: center; gap: 0.5rem; color: inherit; font: 700 1.1rem var(--font-heading); text-decoration: none }
+main .brand svg { box-sizing: content-box; padding: 0.35rem; border-radius: var(--radius); background: var(--primary); color: var(--primary-foreground) }
 .me { display: flex; align-items: center; gap: 0.5rem; color: inherit; text-decoration: none }
 
 /* From a light catch to a heavy one. */

@@ -1,18 +1,26 @@
 // The page. Each screen is a view with an address. To add one, write it in a file of its own and
 // import that file here.
 import calls { CallError }
+import messages
 import site
-import ./layout { Layout }
+import ./layout { Brand, Layout }
 import ./account_screen
 import ./correction_screen
 import ./fleet_screen
+import ./how_screen
 import ./logbook_screen
 import ./news_screen
 import ./office_screen
 import ./people_screen
 import ./report_screen
 import ./reset_screens
-import ./sign_in { SignInForm }
+import ./welcome { Welcome }
+
+table Say | text: Literal? {
+  back    | `Back to the news`
+}
+
+Say is translated
 
 // The page's settings, which an ordinary app leaves as they are.
 const config = site.Config {}
@@ -20,13 +28,14 @@ const config = site.Config {}
 // This takes a screen's place if there's no such address, or if a query that the screen awaits is
 // refused.
 view ErrorPage(error: CallError) at else in Layout {
-  <main class="flow narrow">
-    // If a session has just ended, the layout is already offering a sign-in.
-    if error.kind is :signed_out and not Server.session_ended {
-      <SignInForm/>
-    } else {
+  // If a session has just ended, the layout is already offering a sign-in.
+  if error.kind is :signed_out and not Server.session_ended {
+    <Welcome/>
+  } else {
+    <main class="flow narrow">
+      <Brand/>
       <h1>{error.message}</h1>
-      <a href="/">"Back to the news"</a>
-    }
-  </main>
+      <a href="/">{say(:back)}</a>
+    </main>
+  }
 }

@@ -20,6 +20,7 @@ table Say                           | text: Literal? {
   published(kilos: Int, areas: Int) | `{kilos, number} kg in {areas, plural, one {# area} other {# areas}}`
   all_withheld                      | `Too few boats fished near each other for any area to be shared.`
   per_boat(boats: Int, kilos: Int)  | `{boats} boats, about {kilos, number} kg each`
+  how                               | `How your spot stays yours`
   mixed                             | `Mixed catch`
   blanks(boats: Int)                | `Each area draws on at least {boats} boats. A blank square may have been fished by fewer, or by nobody.`
 }
@@ -33,7 +34,7 @@ view LatestNews(edit species: Species? = none) at "/" in Shell {
     <DayNews news={latest} sought={edit @species}/>
   } else {
     <h1>{say(:title)}</h1>
-    <p class="empty">{say(:no_news)}</p>
+    <div class="empty"><p>{say(:no_news)}</p><a href="/how">{say(:how)}</a></div>
   }
 }
 
@@ -61,7 +62,7 @@ view DayNews(news: News, edit sought: Species?) {
           for area in news.areas key area.block.name() { <AreaRow area={area} sought={@sought}/> }
         </ol>
       }
-      <p class="muted">{say(:blanks(news.least_boats))}</p>
+      <p class="muted">"{say(:blanks(news.least_boats))} " <a href="/how">{say(:how)}</a></p>
     </div>
   </div>
 }
