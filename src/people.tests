@@ -1,6 +1,8 @@
-import test_tabs { open_tab }
+import test_tabs { css, open_tab }
 import server/scenarios { TestClient, anonymous, checkpoint }
 import ./account { mailed_code, signed_in }
+import ./cooperative { secretary, skipper }
+import ./fleet
 import ./main { play }
 import ./people
 import ./reset
@@ -32,9 +34,11 @@ test "an admin invites someone as secretary, demotes them, and disables them"
 
     ann = signed_in("ann")
     expect ann.send(Server.people.list()).size == 2
-    office.click("Make ann@example.com member")
+    office.click("Options for ann@example.com")
+    office.click("Change role to Member")
     expect ann.send(Server.people.list()) fails e and e.kind is :forbidden
-    office.click("Disable ann@example.com")
+    office.click("Options for ann@example.com")
+    office.click("Disable")
     expect ann.send(Server.people.list()) fails e and e.kind is :signed_out
   })
 }
@@ -56,5 +60,29 @@ test "an admin can disable another, even the first, but not themselves" with sce
     ann.send(Server.people.set_disabled(id_of(ann, "admin"), true))
     expect first.send(Server.people.list()) fails e and e.kind is :signed_out
     expect ann.send(Server.people.set_disabled(ann_id, true)) fails e and e.kind is :forbidden
+  })
+}
+
+test "the secretary sees each person's boat, and withdraws an invitation"
+    with scenarios, test_tabs {
+  play(() => {
+    fatou = secretary()
+    _ = skipper(fatou, "ami")
+    fatou.send(Server.people.invite("bo", "bo@example.com", :member))
+    fatou.send(
+      Server.fleet.add_skipper(fatou.send(Server.fleet.add_boat("Ndar")), id_of(fatou, "bo"))
+    )
+
+    tab = fatou.open_tab("/people")
+    expect tab.texts(css("tbody td")).chunks(5).map(cells => cells[..4].join(" | ")) == [
+      "Admin | admin@example.com |  | Admin",
+      "ami | ami@example.com | Boat of ami | Member",
+      "bo | bo@example.com | Ndar | Member Invited",
+      "fatou | fatou@example.com |  | Secretary",
+    ]
+
+    tab.click("Options for bo@example.com")
+    tab.click("Withdraw invitation")
+    expect fatou.send(Server.fleet.list()).map(boat => boat.skippers.size) == [1, 0]
   })
 }
