@@ -28,7 +28,7 @@ test "a logbook has its skipper's reports, and what became of each" with scenari
     expect tab.is_visible(role(:img, "A1: 104 kg"))
 
     tab.click("Earlier month")
-    expect tab.texts(css("tbody td")) == ["Sun Feb 28", "Yaboy", "C3", "8 kg", "Correct"]
+    expect tab.texts(css("tbody td")) == ["Sun Feb 28", "Yaboy", "C3", "8 kg", "Not yet Edit"]
     expect fatou.open_tab("/logbook").is_visible("You have no reports in this month.")
   })
 }
@@ -38,13 +38,13 @@ test "a skipper corrects a report, and then withdraws it" with scenarios, test_t
     ami = skipper(secretary(), "ami")
     _ = report(ami, "C3", 120)
     tab = ami.open_tab("/logbook")
-    tab.click("Correct Yaboy in C3")
+    tab.click("Edit Yaboy in C3")
     expect tab.is_checked("Yaboy") and tab.is_checked("C3")
     fill_in(tab, "Kong", "75", "D7")
     tab.click("Save")
-    expect tab.texts(css("tbody td")) == ["Mon Mar 1", "Kong", "D7", "75 kg", "Correct"]
+    expect tab.texts(css("tbody td")) == ["Mon Mar 1", "Kong", "D7", "75 kg", "Not yet Edit"]
 
-    tab.click("Correct Kong in D7")
+    tab.click("Edit Kong in D7")
     tab.click("Withdraw")
     tab.click("Withdraw report")
     expect tab.is_visible("You have no reports in this month.")

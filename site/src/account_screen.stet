@@ -14,7 +14,7 @@ view AccountScreen() at "/account" in Shell {
     <button on.click={Server.sign_out("/")}>"Sign out"</button>
   </header>
   <form
-    class="card"
+    class="card narrow-form"
     on.submit={
       @is_changed = false
       await Server.account.change_password(form)

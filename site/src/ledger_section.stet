@@ -31,7 +31,7 @@ pub view LedgerSection(ledger: Ledger, on.pick: YearMonth) {
   live columns = [
     data_table.column("day", say(:day)),
     data_table.column("boats", say(:boats)),
-    data_table.column("reports", say(:reports)),
+    data_table.column("reports", say(:reports), cell_class: "wide-only"),
     data_table.column("published", say(:in_kilos(say(:published)))),
     data_table.column("withheld", say(:in_kilos(say(:withheld)))),
     data_table.column("landed", say(:in_kilos(say(:landed)))),

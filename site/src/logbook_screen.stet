@@ -26,8 +26,9 @@ table Say                                     | text: Literal? {
   square                                      | `Square`
   outcome                                     | `Shared as`
   withheld                                    | `Withheld`
-  correct                                     | `Correct`
-  correct_report(species: Text, square: Text) | `Correct {species} in {square}`
+  correct                                     | `Edit`
+  not_yet                                     | `Not yet`
+  correct_report(species: Text, square: Text) | `Edit {species} in {square}`
 }
 
 Say is translated
@@ -87,9 +88,9 @@ view Grounds(lines: [Line]) {
 view Lines(lines: List<Line>) {
   live columns = [
     data_table.column("day", say(:day)),
-    data_table.column("species", say(:species), sortable: false),
+    data_table.column("species", say(:species), sortable: false, cell_class: "card-top"),
     data_table.column("square", say(:square)),
-    data_table.column("kilos", say(:kilos)),
+    data_table.column("kilos", say(:kilos), cell_class: "card-top"),
     data_table.column("area", say(:outcome), sortable: false),
   ]
   live table = data_table.table(lines, line => line.id, @columns, default_sort: "-day")
@@ -114,6 +115,7 @@ view Outcome(line: Line) {
   } else if line.is_closed {
     <span class="badge">{say(:withheld)}</span>
   } else {
+    <span class="muted">"{say(:not_yet)} "</span>
     <a
       class="button small"
       href="/logbook/{line.day}/{line.id}"

@@ -20,7 +20,7 @@ table Say                               | text: Literal? {
   promise(boats: Int)                   | `Your catch is only shared as part of a wider area that at least {boats} boats fished. Otherwise it's withheld.`
   send                                  | `Send report`
   sent                                  | `Your report has been sent.`
-  correct                               | `Correct`
+  correct                               | `Edit`
   sent_for(day: Text)                   | `Your reports for {day}`
   catch_in(species: Text, square: Text) | `{species} in {square}`
 }
