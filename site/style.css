@@ -63,6 +63,7 @@ fieldset[name=code] { display: contents }
 main .brand { display: flex; align-items: center; gap: 0.5rem; color: inherit; font: 700 1.1rem var(--font-heading); text-decoration: none }
 main .brand svg { box-sizing: content-box; padding: 0.35rem; border-radius: var(--radius); background: var(--primary); color: var(--primary-foreground) }
 .narrow-form { max-width: 26rem }
+.language { margin-inline-end: 0.5rem; color: var(--muted-foreground); font-size: 0.85rem }
 .me { display: flex; align-items: center; gap: 0.5rem; color: inherit; text-decoration: none }
 
 /* From a light catch to a heavy one. */

@@ -65,7 +65,7 @@ export mutation send(
   check_has_room(access.own_reports(db, user, day), boat_id)
   if db.agreed_boats < promised_boats {
     fail calls.invalid(
-      "The agreed number of boats has just been lowered. Read it, and send again if you're content."
+      "The agreed number of boats has just been lowered. Check it before you send again."
     )
   }
 

@@ -1,17 +1,30 @@
 // A user's own account.
+import messages
 import ../../src/account
 import ./layout { Field, Shell }
+
+table Say      | text: Literal? {
+  title        | `Your account`
+  people       | `People`
+  sign_out     | `Sign out`
+  old_password | `Current password`
+  new_password | `New password`
+  change       | `Change password`
+  changed      | `Your password has been changed.`
+}
+
+Say is translated
 
 view AccountScreen() at "/account" in Shell {
   live is_staff = await Server.account.is_staff()
   var is_changed = false
 
-  <title>"Your account"</title>
+  <title>{say(:title)}</title>
   <header>
-    <h1>"Your account"</h1>
-    if @is_staff { <a class="button" href="/people">"People"</a> }
+    <h1>{say(:title)}</h1>
+    if @is_staff { <a class="button" href="/people">{say(:people)}</a> }
     // This waits for unfinished saves itself, and holds even if the tab is closed meanwhile.
-    <button on.click={Server.sign_out("/")}>"Sign out"</button>
+    <button on.click={Server.sign_out("/")}>{say(:sign_out)}</button>
   </header>
   <form
     class="card narrow-form"
@@ -23,22 +36,22 @@ view AccountScreen() at "/account" in Shell {
     }
   >
     <Field
-      label="Current password"
+      label={say(:old_password)}
       name="old_password"
       type="password"
       required
       autocomplete="current-password"
     />
     <Field
-      label="New password"
+      label={say(:new_password)}
       name="new_password"
       type="password"
       required
       autocomplete="new-password"
     />
-    <button class="primary">"Change password"</button>
+    <button class="primary">{say(:change)}</button>
     <p role="status">
-      if @is_changed { "Your password has been changed." }
+      if @is_changed { "{say(:changed)}" }
     </p>
   </form>
 }

@@ -1,6 +1,7 @@
 // What the screens share.
 import avatar { Avatar }
 import icons { Icon }
+import locale
 import messages
 import router
 import widgets/dialog
@@ -62,10 +63,13 @@ pub view Shell(children: view()) in Layout {
           <NavLink to="/office" section="office"><Icon name={icons.stamp}/>{say(:office)}</NavLink>
         }
       </nav>
-      <a class="me" href="/account" aria-label={say(:account)}>
-        <span class="wide-only">{@name}</span>
-        <Avatar name={@name}/>
-      </a>
+      <div class="row">
+        <LanguageLink/>
+        <a class="me" href="/account" aria-label={say(:account)}>
+          <span class="wide-only">{@name}</span>
+          <Avatar name={@name}/>
+        </a>
+      </div>
     </header>
     <main class="flow">children()</main>
   </div>
@@ -78,6 +82,15 @@ pub view Doorstep(children: view()) in Layout {
 
 pub view Brand() {
   <a class="brand" href="/"><Icon name={icons.fish}/>{say(:app_name)}</a>
+}
+
+// Each language is offered in its own words, for someone who can't read the other.
+pub view LanguageLink() {
+  if locale.language().starts_with("fr") {
+    <a class="language" href="?lang=en" lang="en">"English"</a>
+  } else {
+    <a class="language" href="?lang=fr" lang="fr">"Français"</a>
+  }
 }
 
 // `section` is the first part of the addresses that this link is marked at. The latest news, at

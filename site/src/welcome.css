@@ -11,3 +11,4 @@
 
 h1 { margin: 0; font-size: clamp(1.9rem, 4vw, 2.8rem); line-height: 1.1 }
 .summary { margin: 0; color: var(--muted-foreground); font-size: 1.1rem }
+.masthead { justify-content: space-between }

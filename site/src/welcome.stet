@@ -3,7 +3,7 @@ import messages
 import ../../share/grid { Block }
 import ../../share/merging { Area }
 import ./chart { Chart }
-import ./layout { Brand }
+import ./layout { Brand, LanguageLink }
 import ./shading { ShadedArea }
 import ./sign_in { SignInForm }
 
@@ -30,7 +30,7 @@ const example: List<Area> = [
 pub view Welcome() {
   <main class="welcome">
     <div class="stack">
-      <Brand/>
+      <div class="row masthead"><Brand/><LanguageLink/></div>
       <h1>{say(:headline)}</h1>
       <p class="summary">{say(:summary)}</p>
       <SignInForm/>
