@@ -6,6 +6,7 @@ import ../share/species { Species }
 import ./account { joined, signed_in }
 import ./cooperative { close, day_before, details, report, secretary, skipper, today, yesterday }
 import ./main { play }
+import ./news
 import ./people { invited }
 import ./reports
 
@@ -53,6 +54,41 @@ test "nobody else can tell where a skipper has reported" with scenarios {
   })
 }
 
+test "a published area doesn't tell anyone which of its squares a boat was in" with scenarios {
+  set_time_limit(5m)
+  two_worlds.run(play, worlds => {
+    fatou = secretary()
+    (ami, badou, coumba) =
+      (skipper(fatou, "ami"), skipper(fatou, "badou"), skipper(fatou, "coumba"))
+    _ = (report(badou, "C3", 10, day: yesterday), report(coumba, "C3", 20, day: yesterday))
+    _ = worlds.secretly_either(
+      owner: ami,
+      outsiders: [copy badou, copy fatou],
+      () => ami.post_call(Server.reports.send(3, yesterday, details("C3", 120))),
+      () => ami.post_call(Server.reports.send(3, yesterday, details("D4", 120))),
+    )
+    close(fatou, yesterday)
+    expect badou.send(Server.news.of_day(yesterday)).areas.size == 1
+    use_reports(badou)
+  })
+}
+
+test "members can't tell where a withheld catch was, or how heavy" with scenarios {
+  set_time_limit(5m)
+  two_worlds.run(play, worlds => {
+    fatou = secretary()
+    (ami, badou) = (skipper(fatou, "ami"), skipper(fatou, "badou"))
+    _ = worlds.secretly_either(
+      owner: ami,
+      outsiders: [copy badou],
+      () => ami.post_call(Server.reports.send(3, yesterday, details("A1", 120, :grouper))),
+      () => ami.post_call(Server.reports.send(3, yesterday, details("H8", 900, :octopus))),
+    )
+    close(fatou, yesterday)
+    use_reports(badou)
+  })
+}
+
 // The tests above can't make up a square, so they copy these calls. One report is left.
 fn use_reports(by: TestClient) {
   _ = report(by, "C4", 70)
@@ -75,11 +111,13 @@ fn set_up_users(name: Str) -> Customer {
   expect signed_out.post("/_calls/sign_out", "").status() == 204
   ((clerk, _), (leaver, leaver_id)) =
     (invited("clerk-{name}", :secretary), invited("left-{name}", :secretary))
+
+  // A day can only be closed once, so each user has their own.
   day = if name == access_test.names[0] { yesterday } else { day_before }
   for species in Species.all { _ = report(user, "C3", 40, species, day: day) }
-  close(admin, day)
   use_reports(user)
   changed = user.post_call(Server.account.change_password("a-password", "a-password"))
+  close(admin, day)
   Customer {
     people: [user.with_login(changed)],
     staff: [copy admin, copy clerk],  // They may see every user's data.

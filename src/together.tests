@@ -1,0 +1,126 @@
+// What happens when people act at the same time, and when the server or the network fails.
+import calls { Seen }
+import tasks
+import server/scenarios { TestClient, kill, power_loss, start, stored_rows }
+import ../share/merging { Kilos }
+import ./cooperative { close, details, open_day, report, secretary, skipper, today }
+import ./fleet
+import ./ledger
+import ./main { play }
+import ./news { busy_day }
+import ./office
+import ./people { invited }
+
+// Returns the weight that was accepted.
+fn try_to_report(by: TestClient, kilos: Kilos) -> Int {
+  _ = report(by, "C3", kilos) catch refusal {
+    expect refusal.message.contains("has closed that day")
+    return 0
+  }
+
+  kilos
+}
+
+// Keeps reading the day's figures and closing it, as the secretary would, until that works.
+fn close_despite_changes(by: TestClient) {
+  loop {
+    close(by) catch refusal {
+      expect refusal.message.contains("changed since you saw it")
+      continue
+    }
+
+    return
+  }
+}
+
+test "a report that races the closing is either counted or refused" with scenarios {
+  set_time_limit(3m)
+  play(() => {
+    fatou = secretary()
+    crew = ["ami", "badou", "coumba"].map(name => skipper(fatou, name))
+    _ = report(crew[0], "C3", 100)
+
+    simulate(only: [], () => {
+      accepted = tasks.map_index(4, i => {
+        if i < 3 { return try_to_report(crew[i], 1 << i) }
+        close_despite_changes(fatou)
+        0
+      })
+
+      entry =
+        copy (fatou.send(Server.ledger.of_month(none)) else panic("there are reports")).entries[0]
+      expect entry.landed == 100 + accepted.sum()
+        and entry.published + entry.withheld == entry.landed
+      expect entry.published == if accepted[1] > 0 and accepted[2] > 0 { entry.landed } else { 0 }
+    })
+  })
+}
+
+test "of two people who close a day at once, one is told that it's done" with scenarios {
+  set_time_limit(3m)
+  play(() => {
+    closers = [secretary(), invited("gora", :secretary).0]
+    _ = report(skipper(closers[0], "ami"), "C3", 100)
+    seen = Seen.of(open_day(closers[0]))
+
+    simulate(only: [], () => {
+      replies = tasks.map_index(2, i => closers[i].post_call(Server.office.close(seen)))
+      expect replies.count(reply => reply.status() < 300) == 1
+      expect replies.count(reply => reply.contains("That day has already been closed.")) == 1
+    })
+  })
+}
+
+test "a report that's sent again after a crash is counted once" with scenarios {
+  play(() => {
+    fatou = secretary()
+    same_call = skipper(fatou, "ami").with_header("idempotency-key", "k1")
+    _ = report(same_call, "C3", 100)
+    kill()
+    start([])
+    _ = report(same_call, "C3", 100)
+    expect open_day(fatou).tally.kilos == 100
+  })
+}
+
+test "whatever fails as a day is closed, it's closed whole or not at all" with scenarios {
+  set_time_limit(3m)
+  play(() => {
+    (fatou, ami) = busy_day()
+    closing = Server.office.close(Seen.of(open_day(fatou)))
+    simulate(() => { _ = fatou.post_call(closing) })
+
+    if stored_rows("closed_days").is_empty() { fatou.send(closing) }
+    expect ami.send(Server.news.of_day(today)).areas.map(area => area.kilos) == [1_000, 299]
+  })
+}
+
+test "a closed day outlasts a power cut, and changes to the fleet" with scenarios {
+  play(() => {
+    (fatou, ami) = busy_day()
+    close(fatou)
+    published = ami.send(Server.news.of_day(today))
+    power_loss()
+    start([])
+    expect report(ami, "A1", 5) fails e and e.message.contains("has closed that day")
+
+    for boat in fatou.send(Server.fleet.list()) {
+      fatou.send(Server.fleet.remove_skipper(boat.id, boat.skippers[0].id))
+      fatou.send(Server.fleet.remove_boat(Seen.of(fleet.Boat { ..boat, skippers: [] })))
+    }
+
+    expect ami.send(Server.news.of_day(today)) == published
+  })
+}
+
+test "two skippers of one boat count as one" with scenarios {
+  play(() => {
+    fatou = secretary()
+    (ami, badou, (coumba, coumba_id)) =
+      (skipper(fatou, "ami"), skipper(fatou, "badou"), invited("coumba"))
+    fatou.send(Server.fleet.add_skipper(fatou.send(Server.fleet.list())[0].id, coumba_id))
+    for member in [copy ami, badou, coumba] { _ = report(member, "C3", 100) }
+    close(fatou)
+    expect ami.send(Server.news.of_day(today)).areas.is_empty()
+  })
+}
