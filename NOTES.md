@@ -4,7 +4,7 @@
 1. **May one square be published on its own, if enough boats fished it?** We say no. If every boat that reported was in that square, everyone would know each boat's spot. So the smallest area is two squares by two.
 2. **Should a stray boat widen its neighbors' area?** We say no. Boats that still fall short are merged with each other, and are withheld if that isn't enough. Otherwise one stray would blur the day's best news.
 3. **What becomes of a late report?** It's refused, and its skipper is told why. If it were kept, the day's totals would no longer add up to its reports.
-4. **Should an area be withheld if one boat landed nearly all of it?** The brief counts boats and not their shares, so it's published. Someone who watched every boat being weighed could often work out which area a boat was in, though never which square.
+4. **Should an area be withheld if one boat landed nearly all of it?** The brief counts boats and not their shares, so it's published. Someone who watched every boat being weighed could often work out which area a boat was in, though never which square. An area's shape also hints at which of its 2 by 2 parts were fished, but not by whom.
 
 ## Who may see and do what
 | Person | Sees | Does |
@@ -23,6 +23,7 @@
 - A skipper counts for only one boat in a day.
 - Lowering the agreed number never weakens what I was promised when I reported.
 - A day's published and withheld kilograms add up to those reported.
+- A skipper's boat is always in the fleet.
 - Only the secretary or an admin closes a day, records the agreed number or changes the boats.
 - A closed day never changes, and nor do its reports.
 
@@ -33,6 +34,8 @@
 - The agreed number is from 2 to 10, and starts at 3. A day is closed with the highest of the current number and those that its reports were promised.
 - A report is for today or one of the six days before, in Senegal's time, which is UTC.
 - A report is of 1 to 30,000 whole kilograms, and a skipper sends at most 12 for a day.
+- Members aren't told how much was withheld, since that may be one boat's catch. Each skipper is told whether their own was.
+- A report is refused if the agreed number is lower than the one that its form showed.
 - A day with no reports can't be closed.
 - If reports change while the secretary is closing a day, they're shown the new figures and asked again.
 - No two boats have the same name. A boat may have several skippers, and can be removed only when it has none.
