@@ -32,6 +32,12 @@ body::before {
 
 .shell { min-height: calc(100dvh - 6px) }
 
+/* A tablet's bar has no room for the name or the icons. */
+@media (max-width: 64rem) { .me .wide-only { display: none } }
+@media (48rem <= width <= 58rem) { .shell > header nav svg { display: none } }
+
+form:has(.report-fields) { max-width: none }
+
 /* The grid beside whatever goes with it, or above it on a phone. */
 .beside-chart { display: grid; gap: 1.5rem 2.5rem; align-items: start }
 .beside-chart > * { min-width: 0; margin: 0 }
@@ -62,7 +68,6 @@ body::before {
 fieldset[name=code] { display: contents }
 main .brand { display: flex; align-items: center; gap: 0.5rem; color: inherit; font: 700 1.1rem var(--font-heading); text-decoration: none }
 main .brand svg { box-sizing: content-box; padding: 0.35rem; border-radius: var(--radius); background: var(--primary); color: var(--primary-foreground) }
-.narrow-form { max-width: 26rem }
 .language { margin-inline-end: 0.5rem; color: var(--muted-foreground); font-size: 0.85rem }
 .me { display: flex; align-items: center; gap: 0.5rem; color: inherit; text-decoration: none }
 

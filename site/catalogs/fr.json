@@ -116,6 +116,7 @@
   "site/src/logbook_screen.Say.title: Your logbook": "Votre carnet",
   "site/src/month_picker.Say.earlier: Earlier month": "Mois précédent",
   "site/src/month_picker.Say.later: Later month": "Mois suivant",
+  "site/src/news_screen.Say.all_species: The weights are for all species together.": "Les poids comptent toutes les espèces ensemble.",
   "site/src/news_screen.Say.all_withheld: Too few boats fished near each other for any area to be shared.": "Trop peu de pirogues ont pêché les unes près des autres pour publier une zone.",
   "site/src/news_screen.Say.blanks: Each area draws on at least {boats} boats. A blank square may have been fished by fewer, or by nobody.": "Chaque zone réunit au moins {boats} pirogues. Une case vide a pu être pêchée par moins de pirogues, ou par aucune.",
   "site/src/news_screen.Say.how: How your spot stays yours": "Comment votre coin reste secret",

@@ -27,7 +27,7 @@ view AccountScreen() at "/account" in Shell {
     <button on.click={Server.sign_out("/")}>{say(:sign_out)}</button>
   </header>
   <form
-    class="card narrow-form"
+    class="card"
     on.submit={
       @is_changed = false
       await Server.account.change_password(form)

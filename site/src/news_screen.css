@@ -20,4 +20,5 @@ h2 { margin: 0; font-size: 1.2rem }
 .named { color: var(--primary-text); font-weight: 600 }
 .faded { opacity: 0.4 }
 
-.mine { z-index: 1; margin: 2px; border: 3px solid #0b6580; border-radius: 0.45rem; box-shadow: 0 0 0 2px #fff }
+.mine { z-index: 1; display: grid; place-items: center }
+.mine::after { content: ""; width: 22%; aspect-ratio: 1; border-radius: 50%; background: #0b6580; box-shadow: 0 0 0 2px #fff }

@@ -21,6 +21,7 @@ table Say                           | text: Literal? {
   all_withheld                      | `Too few boats fished near each other for any area to be shared.`
   per_boat(boats: Int, kilos: Int)  | `{boats} boats, about {kilos, number} kg each`
   how                               | `How your spot stays yours`
+  all_species                       | `The weights are for all species together.`
   mixed                             | `Mixed catch`
   blanks(boats: Int)                | `Each area draws on at least {boats} boats. A blank square may have been fished by fewer, or by nobody.`
 }
@@ -58,6 +59,7 @@ view DayNews(news: News, edit sought: Species?) {
         <p class="empty">{say(:all_withheld)}</p>
       } else {
         <h2>{say(:published(news.areas.sum(area => area.kilos), news.areas.size))}</h2>
+        if @sought is not none { <p class="muted">{say(:all_species)}</p> }
         <ol class="areas">
           for area in news.areas key area.block.name() { <AreaRow area={area} sought={@sought}/> }
         </ol>

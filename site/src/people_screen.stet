@@ -53,8 +53,8 @@ view PeopleScreen() at "/people" in Shell {
   <title>{say(:title)}</title>
   <h1>{say(:title)}</h1>
   <div class="columns">
-    <section class="wide"><PeopleTable everyone={@everyone} is_admin={@is_admin}/></section>
     <section><h2>{say(:invite_someone)}</h2><InviteForm is_admin={@is_admin}/></section>
+    <section class="wide"><PeopleTable everyone={@everyone} is_admin={@is_admin}/></section>
   </div>
 }
 
@@ -69,7 +69,7 @@ view PeopleTable(everyone: List<Person>, is_admin: Bool) {
   live table = data_table.table(everyone, person => person.id, @columns, default_sort: "name")
 
   <data_table.Search table={@table}/>
-  <data_table.Table table={@table} label={say(:title)}>
+  <data_table.Table table={@table} label={say(:title)} class="in-pane">
     view cell(person, field) {
       match field {
         "role" => <Standing person={person}/>

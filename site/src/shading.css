@@ -9,7 +9,9 @@
   line-height: 1.25;
   transition: opacity 0.2s;
 }
+.area > * { z-index: 2 }
 .area strong { font-size: 1.25em; white-space: nowrap }
+@media (max-width: 30rem) { .area-name { display: none } }
 .faded { opacity: 0.2 }
 
 .thumbnail {

@@ -2,6 +2,7 @@
   display: grid;
   gap: 2.5rem 4rem;
   align-items: center;
+  align-content: center;
   max-width: 68rem;
   min-height: calc(100dvh - 6px);
   margin-inline: auto;
