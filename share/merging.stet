@@ -35,15 +35,25 @@ pub fn summarize(catches: [Catch], least: LeastBoats) -> Summary {
     area.kilos == catches.filter(it => area.block.has(it.patch)).sum(it => it.kilos)
   }
 
+  // No species is named that few boats landed, since that would show where those boats were.
+  claim every area in result.areas {
+    every named in area.species {
+      boats_in(catches.filter(it => it.species == named), area.block) >= least
+    }
+  }
+
   // No kilogram is lost or counted twice.
   claim result.areas.sum(area => area.kilos) + result.withheld_kilos == catches.sum(it => it.kilos)
 
   chosen = choose_blocks(catches, least)
+  areas = chosen.map(block => describe(block, catches, least))
+  withheld_kilos = total_kilos(outside(catches, chosen))
+
+  // These tie the figures to the sums that the lemma adds up.
+  prove areas.sum(area => area.kilos) == chosen.sum(block => kilos_in(catches, block))
+  prove withheld_kilos == kilos_outside(catches, chosen)
   proof kilos_add_up(catches, chosen)
-  Summary {
-    areas: chosen.map(block => describe(block, catches, least)),
-    withheld_kilos: total_kilos(outside(catches, chosen)),
-  }
+  Summary { areas, withheld_kilos }
 }
 
 // Tries each block, from the smallest up, and takes it if the catches that are still waiting in it
@@ -58,9 +68,6 @@ fn choose_blocks(catches: [Catch], least: LeastBoats) -> List<Block> {
   var chosen = List<Block>()
   for block in grid.blocks {
     invariant are_apart(chosen)
-    invariant every taken in chosen {
-      if count_boats(inside(catches, taken)) returns boats { boats >= least }
-    }
 
     if chosen.any(earlier => block.cuts(earlier)) { continue }
     waiting = inside(outside(catches, chosen), block)
@@ -75,7 +82,7 @@ fn choose_blocks(catches: [Catch], least: LeastBoats) -> List<Block> {
 }
 
 fn describe(block: Block, catches: [Catch], least: LeastBoats) -> Area {
-  // A species that few boats landed would show where those boats were.
+  claim result.block == block and result.kilos == kilos_in(catches, block)
   claim every named in result.species {
     boats_in(catches.filter(it => it.species == named), block) >= least
   }
