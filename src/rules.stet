@@ -34,30 +34,12 @@ pub State is saved_state.Stored {
       tx.keeps_rule("only its skipper sends, corrects or withdraws a report", only_own_reports)
     proved require kept_own_reports
 
-    is_for_own_boat = reports.all_changes(before.reports, (key, was, now) => {
-      boat_id = if was is some(saved) {
-        some(opened(saved).boat_id)
-      } else {
-        skippers.get(key.1)?.boat_id
-      }
-
-      now is not some(stored) or opened(stored).boat_id == boat_id
-    })
-
-    tx.guard_rule("a report counts for its skipper's boat", is_for_own_boat)
-
-    is_for_one_boat = reports.all_changes(before.reports, (key, _, _) => {
-      Set.of(reports.all().under((key.0, key.1)).map(row => opened(row.value()).boat_id)).size <= 1
-    })
-
-    tx.guard_rule("a skipper counts for only one boat in a day", is_for_one_boat)
-
-    keeps_promises = reports.all_changes(before.reports, (_, was, now) => {
-      least = max(agreed_boats, was.map(saved => opened(saved).promised_boats) else 0)
-      now is not some(stored) or opened(stored).promised_boats >= least
-    })
-
-    tx.guard_rule("a report is promised the agreed number, and keeps it", keeps_promises)
+    tx.guard_rule("a report counts for its skipper's boat", are_for_own_boats(before, after))
+    tx.guard_rule("a skipper counts for only one boat in a day", are_for_one_boat(before, after))
+    tx.guard_rule(
+      "a report is promised the agreed number, and keeps it",
+      keep_their_promises(before, after),
+    )
 
     closes_nothing = closed_days.all_changes(before.closed_days, (_, _, _) => false)
     kept_closing = tx.keeps_rule("only the secretary closes a day", closes_nothing or is_secretary)
@@ -68,13 +50,10 @@ pub State is saved_state.Stored {
     kept_fixed = tx.keeps_rule("a closed day never changes, and nor do its reports", is_fixed)
     proved require kept_fixed
 
-    is_fair = closed_days.all_changes(before.closed_days, (day, _, now) => {
-      closed = now else return true
-      sent = reports.all().under(day).map(row => opened(row.value()))
-      closed.tally.least_boats >= agreed_boats and is_fair_to(closed, sent)
-    })
-
-    tx.guard_rule("a day's news is true to its reports, and keeps their promises", is_fair)
+    tx.guard_rule(
+      "a day's news is true to its reports, and keeps their promises",
+      are_closed_fairly(before, after),
+    )
   }
 
   fn invariants(before: State, after: State, edit checks: saved_state.Checks) {
@@ -89,7 +68,44 @@ pub State is saved_state.Stored {
   }
 }
 
-// This works each figure out again from the squares, and shares no code with the merging.
+// ## Reports
+
+// A correction keeps the boat that the report was sent for.
+fn are_for_own_boats(before: State, after: State) -> Bool {
+  after.reports.all_changes(before.reports, (key, was, now) => {
+    boat_id = opened(now else return true).boat_id
+    if was is some(saved) {
+      opened(saved).boat_id == boat_id
+    } else {
+      after.skippers.get(key.1)?.boat_id == boat_id
+    }
+  })
+}
+
+fn are_for_one_boat(before: State, after: State) -> Bool {
+  after.reports.all_changes(before.reports, (key, _, _) => {
+    count_boats(after.reports.all().under((key.0, key.1)).map(row => opened(row.value()))) <= 1
+  })
+}
+
+fn keep_their_promises(before: State, after: State) -> Bool {
+  after.reports.all_changes(before.reports, (_, was, now) => {
+    least = max(after.agreed_boats, was.map(saved => opened(saved).promised_boats) else 0)
+    now is not some(stored) or opened(stored).promised_boats >= least
+  })
+}
+
+// ## Closed days
+
+fn are_closed_fairly(before: State, after: State) -> Bool {
+  after.closed_days.all_changes(before.closed_days, (day, _, now) => {
+    closed = now else return true
+    sent = after.reports.all().under(day).map(row => opened(row.value()))
+    closed.tally.least_boats >= after.agreed_boats and is_fair_to(closed, sent)
+  })
+}
+
+// This works the figures out again from the squares, without calling the merging.
 fn is_fair_to(closed: ClosedDay, sent: [Report]) -> Bool {
   ClosedDay { tally, summary } = closed
   areas = summary.areas
