@@ -40,6 +40,7 @@ test "a member reads each area's place, shade and figures" with scenarios, test_
       "G5–H8", "1,000 kg", "Mixed catch", "3 boats, about 333 kg each",
       "A1–B2", "299 kg", "Yaboy", "3 boats, about 100 kg each",
     ]
+    expect tab.has_text(css("main"), "Each area draws on at least 3 boats.")
     expect not tab.is_visible("Show my squares") and not tab.is_visible("Thiof")
   })
 }
@@ -114,6 +115,7 @@ test "a member steps from week to week, past the days that have no news" with sc
 
     tab = ami.open_tab("/")
     expect tab.texts(css(".week a.day")) == ["Sun 28", "Sat 6"] and not tab.is_visible("Later days")
+    expect tab.texts(css(".week [aria-current]")) == ["Sat 6"]
     tab.click("Earlier days")
     expect tab.texts(css(".week a.day")) == ["Sat 27"] and not tab.is_visible("Earlier days")
     tab.click("Later days")

@@ -1,4 +1,5 @@
 // The form for reporting a catch, as a skipper uses it.
+import calls { Edit }
 import test_tabs { BrowserTab, css }
 import server/scenarios { move_clock, stored_rows, wait }
 import ./cooperative { close, open_day, report, secretary, skipper, today, yesterday }
@@ -62,6 +63,23 @@ test "a skipper is told if the day closes while they fill in the form" with scen
     tab.click("Send report")
     expect tab.has_text(css(".form-error"), "The secretary has closed that day")
     expect tab.value("How many kilograms?") == "30" and stored_rows("reports").size == 1
+    expect tab.is_visible("That day has been closed, and takes no more reports.")
+  })
+}
+
+test "a report isn't sent under a weaker promise than its form showed" with scenarios, test_tabs {
+  play(() => {
+    fatou = secretary()
+    tab = skipper(fatou, "ami").open_tab("/report")
+    fill_in(tab, "Thiof", "30", "C5")
+    tab.set_network(:late_request(5s))
+    tab.click("Send report")
+    _ = fatou.send(Server.office.set_agreed_boats(Edit.of(3, 2)))
+    tab.set_network(:ok)
+    wait(20s)
+    expect tab.has_text(css(".form-error"), "has just been lowered")
+      and stored_rows("reports").is_empty()
+    expect tab.has_text(css(".promise"), "at least 2 boats")
   })
 }
 
