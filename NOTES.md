@@ -9,7 +9,7 @@
 ## Who may see and do what
 | Person | Sees | Does |
 |-|-|-|
-| A visitor | How the merging works | Signs in. Nobody joins without an invitation |
+| A visitor | How the merging works, on a made-up day | Signs in. Nobody joins without an invitation |
 | A member | Each closed day's areas, the agreed number, and the boats with their skippers | Changes their password |
 | A skipper, who is a member with a boat | Also their own reports, and whether each was published | Reports a catch, and corrects or withdraws it until its day is closed |
 | The secretary | Also each day's boats, reports and weight landed, how much was withheld, and members' email addresses | Closes days, records the agreed number, keeps the list of boats, and invites and disables members |
