@@ -4,9 +4,12 @@ import server/scenarios { TestClient, anonymous }
 import server/two_worlds
 import ../share/species { Species }
 import ./account { joined, signed_in }
-import ./cooperative { close, day_before, details, report, secretary, skipper, today, yesterday }
+import ./cooperative {
+  close, day_before, details, open_day, report, secretary, skipper, today, yesterday,
+}
 import ./main { play }
 import ./news
+import ./office
 import ./people { invited }
 import ./reports
 
@@ -54,6 +57,29 @@ test "nobody else can tell where a skipper has reported" with scenarios {
   })
 }
 
+// Badou is in C3 and Coumba in D4, so Ami's report decides what closing the day would publish:
+// C3–D4 if she's in C3, a wider area if she's in E3, and nothing if she's in H8. Closing is meant
+// to tell, so it's left out, but being refused a closing mustn't.
+test "nobody can tell what an open day's areas would be" with scenarios {
+  set_time_limit(5m)
+  elsewhere = each("E3", "H8")
+  two_worlds.run(play, except: ["POST /_calls/office/close"], scene: worlds => {
+    fatou = secretary()
+    (ami, badou, coumba) =
+      (skipper(fatou, "ami"), skipper(fatou, "badou"), skipper(fatou, "coumba"))
+    _ = (report(badou, "C3", 10, day: yesterday), report(coumba, "D4", 20, day: yesterday))
+    out_of_date = Seen.of(open_day(fatou, yesterday))
+    _ = worlds.secretly_either(
+      owner: ami,
+      outsiders: [copy badou, copy fatou],
+      () => ami.post_call(Server.reports.send(3, yesterday, details("C3", 120))),
+      () => ami.post_call(Server.reports.send(3, yesterday, details(elsewhere, 120))),
+    )
+    expect fatou.post_call(Server.office.close(out_of_date)).contains("changed since you saw it")
+    use_reports(badou)
+  })
+}
+
 test "a published area doesn't tell anyone which of its squares a boat was in" with scenarios {
   set_time_limit(5m)
   two_worlds.run(play, worlds => {
@@ -83,6 +109,23 @@ test "members can't tell where a withheld catch was, or how heavy" with scenario
       outsiders: [copy badou],
       () => ami.post_call(Server.reports.send(3, yesterday, details("A1", 120, :grouper))),
       () => ami.post_call(Server.reports.send(3, yesterday, details("H8", 900, :octopus))),
+    )
+    close(fatou, yesterday)
+    use_reports(badou)
+  })
+}
+
+test "the secretary, who is told how much was withheld, can't tell where it was" with scenarios {
+  set_time_limit(5m)
+  two_worlds.run(play, worlds => {
+    fatou = secretary()
+    (ami, badou) = (skipper(fatou, "ami"), skipper(fatou, "badou"))
+    _ = report(badou, "A1", 10, day: yesterday)
+    _ = worlds.secretly_either(
+      owner: ami,
+      outsiders: [copy badou, copy fatou],
+      () => ami.post_call(Server.reports.send(3, yesterday, details("A1", 120, :grouper))),
+      () => ami.post_call(Server.reports.send(3, yesterday, details("H8", 120, :octopus))),
     )
     close(fatou, yesterday)
     use_reports(badou)
