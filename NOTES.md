@@ -29,6 +29,7 @@
 
 ## Other rules that people will notice
 - The grid has columns A to H and rows 1 to 8. An area is 2 by 2 squares, 2 by 4 either way, or 4 by 4. Its corner is in column A, C, E or G and an odd row.
+- Smaller areas are tried first. Of those of one size, tall ones come before wide ones, and then the northernmost and the westernmost. None may cut through an area that's already made.
 - An area names a species only if the agreed number of boats caught it there, and never gives its weight. Otherwise the one boat that landed thiof would give itself away.
 - Nobody can preview a day's areas before it's closed, since two previews would show where the latest report was.
 - The agreed number is from 2 to 10, and starts at 3. A day is closed with the highest of the current number and those that its reports were promised.

@@ -1,4 +1,5 @@
-import ./grid { square }
+import random
+import ./grid { Square, square }
 
 fn caught(boat_id: Text, at: Str, kilos: Kilos, species: Species = :sardinella) -> Catch {
   Catch { boat_id, patch: square(at).patch(), species, kilos }
@@ -80,7 +81,8 @@ test "nothing is withheld that could have made an area" (
   catches = generated_day(reports)
   areas = summarize(catches, least).areas
   withheld = catches.filter(one => not areas.any(area => area.block.has(one.patch)))
-  for block in grid.blocks {
+  for frame in allowed_frames() {
+    block = frame.as_block()
     if areas.any(area => block.cuts(area.block)) { continue }
     expect Set.of(withheld.filter(it => block.has(it.patch)).map(it => it.boat_id)).size < least
   }
@@ -92,4 +94,113 @@ test "the order of the reports makes no difference" (
 ) {
   catches = generated_day(reports)
   expect summarize(catches, least) == summarize(catches.reversed(), least)
+}
+
+// ## A plain model
+// This follows NOTES.md square by square. It has its own list of shapes and its own geometry, so
+// that a slip in grid.stet isn't in both.
+
+data Landing { boat: Int, at: Square, species: Species, kilos: Kilos }
+
+// A rectangle, measured in squares.
+data Frame { left: Int, top: Int, width: Int, height: Int }
+
+fn Frame.holds(self, at: Square) -> Bool {
+  @left <= at.column < @left + @width and @top <= at.row < @top + @height
+}
+
+fn Frame.squares(self) -> List<Square> {
+  List.filled_by(@width * @height, i => Square {
+    column: @left + i % @width,
+    row: @top + i / @width,
+  })
+}
+
+fn Frame.as_block(self) -> Block {
+  Block {
+    west: @left / 2,
+    east: (@left + @width) / 2 - 1,
+    north: @top / 2,
+    south: (@top + @height) / 2 - 1,
+  }
+}
+
+fn allowed_frames() -> List<Frame> {
+  var frames = List<Frame>()
+  for (width, height) in [(2, 2), (2, 4), (4, 2), (4, 4)] {
+    for top in [0, 2, 4, 6] {
+      for left in [0, 2, 4, 6] {
+        if left + width <= 8 and top + height <= 8 {
+          frames.push(Frame { left, top, width, height })
+        }
+      }
+    }
+  }
+
+  frames
+}
+
+fn boats_among(landings: [Landing]) -> Int { Set.of(landings.map(it => it.boat)).size }
+
+fn plain_summary(landings: [Landing], least: Int) -> Summary {
+  var taken = List<Frame>(), waiting: List<Landing> = landings
+  for frame in allowed_frames() {
+    touched = taken.filter(other => other.squares().any(at => frame.holds(at)))
+    if not touched.all(other => other.squares().all(at => frame.holds(at))) { continue }
+    if boats_among(waiting.filter(it => frame.holds(it.at))) < least { continue }
+    taken = taken.filter(other => not touched.has(other)) + [frame]
+    waiting.retain(it => not frame.holds(it.at))
+  }
+
+  Summary {
+    areas: taken.map(frame => plain_area(frame, landings.filter(it => frame.holds(it.at)), least)),
+    withheld_kilos: waiting.sum(it => it.kilos),
+  }
+}
+
+fn plain_area(frame: Frame, landings: [Landing], least: Int) -> Area {
+  common =
+    Species.all.filter(named => boats_among(landings.filter(it => it.species == named)) >= least)
+  Area {
+    block: frame.as_block(),
+    boats: boats_among(landings),
+    kilos: landings.sum(it => it.kilos),
+    species: common.filter(named => named is not :other),
+  }
+}
+
+fn real_summary(landings: [Landing], least: LeastBoats) -> Summary {
+  catches = landings.map(it => caught("{it.boat}", "{it.at}", it.kilos, it.species))
+  summarize(catches, least)
+}
+
+// Generated lists are mostly too short to fill an area, so this draws a day of up to 60 reports.
+test "a busy day is merged as the plain model merges it" (seed: u64, least: LeastBoats) {
+  var rng = random.new(seed)
+  (boats, spread) = (least + rng.below(12), 3 + rng.below(6))
+  (left, top) = (rng.below(9 - spread), rng.below(9 - spread))
+  kinds: [Species; 3] = [:bonga, :grouper, :other]
+  landings = List.filled_by(rng.below(61), _ => Landing {
+    boat: rng.below(boats),
+    at: Square { column: left + rng.below(spread), row: top + rng.below(spread) },
+    species: kinds[rng.below(3)],
+    kilos: 1 + rng.below(30_000),
+  })
+
+  expect real_summary(landings, least) == plain_summary(landings, least)
+}
+
+test "three boats are merged as the plain model merges them, wherever they are" {
+  set_time_limit(2m)
+  for placing in 0..16 * 16 * 16 {
+    landings = List.filled_by(3, boat => {
+      patch = placing / 16.pow(boat) % 16
+      at = Square { column: patch % 4 * 2 + boat % 2, row: patch / 4 * 2 + boat / 2 }
+      Landing { boat, at, species: :bonga, kilos: 1 << boat }
+    })
+
+    for least in 2..=3 {
+      expect real_summary(landings, least) == plain_summary(landings, least)
+    }
+  }
 }
