@@ -47,11 +47,23 @@ pub fn Block.has(self, patch: Patch) -> Bool {
 }
 
 pub fn Block.overlaps(self, other: Block) -> Bool {
+  claim result == any patch: Patch { @has(patch) and other.has(patch) }
+
+  spec corner = Patch { column: max(@west, other.west), row: max(@north, other.north) }
+  prove if @west <= other.east
+      and other.west <= @east
+      and @north <= other.south
+      and other.north <= @south {
+    @has(corner) and other.has(corner)
+  }
+
   @west <= other.east and other.west <= @east and @north <= other.south and other.north <= @south
 }
 
 // Whether this block takes in part of the other, but not all of it.
 pub fn Block.cuts(self, other: Block) -> Bool {
+  claim result == (@overlaps(other) and not other.lies_in(self))
+
   is_inside =
     @west <= other.west and other.east <= @east and @north <= other.north and other.south <= @south
   @overlaps(other) and not is_inside
@@ -77,4 +89,38 @@ fn shaped(width: Int, height: Int) -> List<Block> {
   }
 
   found
+}
+
+// ## For the proofs
+
+pub spec fn Block.lies_in(self, other: Block) -> Bool {
+  other.west <= @west and @east <= other.east and other.north <= @north and @south <= other.south
+}
+
+pub spec fn Block.is_one_patch(self) -> Bool { @west == @east and @north == @south }
+
+// At most two patches each way, which is four squares by four.
+pub spec fn Block.may_be_published(self) -> Bool { @east - @west <= 1 and @south - @north <= 1 }
+
+pub spec fn Patch.alone(self) -> Block {
+  Block { west: @column, east: @column, north: @row, south: @row }
+}
+
+// A block has just the squares between the two corners that it's named by.
+pub proof fn corners_are_true(block: Block, square: Square) {
+  claim block.has(square.patch())
+    == (block.first_square().column <= square.column <= block.last_square().column
+      and block.first_square().row <= square.row <= block.last_square().row)
+}
+
+// `blocks` has all those that may be published, and no others.
+pub proof fn blocks_are_complete(block: Block) {
+  claim blocks.has(block) == block.may_be_published()
+}
+
+pub spec fn Block.span(self) -> Int { @east - @west + @south - @north }
+
+pub proof fn blocks_get_larger(i: Int, j: Int) {
+  require 0 <= i <= j < blocks.size
+  claim blocks[i].span() <= blocks[j].span()
 }

@@ -1,5 +1,7 @@
 // Turns a day's catches into areas that are safe to publish. The server closes days with this, and
 // the page uses it to show how that works.
+part merging_lemmas
+
 import ./grid { Block, Patch }
 import ./species { Species }
 
@@ -42,8 +44,28 @@ pub fn summarize(catches: [Catch], least: LeastBoats) -> Summary {
     }
   }
 
+  // Each of the others is named.
+  claim every area in result.areas {
+    every named: Species {
+      if is_common(named, area.block, catches, least) { area.species.has(named) }
+    }
+  }
+
   // No kilogram is lost or counted twice.
   claim result.areas.sum(area => area.kilos) + result.withheld_kilos == catches.sum(it => it.kilos)
+
+  // An area is at most four squares each way, and widens no further than it must.
+  claim every area in result.areas {
+    area.block.may_be_published() and is_no_wider_than_needed(area.block, catches, least)
+  }
+
+  // Only what falls short is withheld.
+  claim leaves_only_too_few(result.areas.map(area => area.block), catches, least)
+
+  // Where enough boats fished side by side, members are always told.
+  claim every patch: Patch {
+    if boats_in(catches, patch.alone()) >= least { result.areas.any(area => area.block.has(patch)) }
+  }
 
   chosen = choose_blocks(catches, least)
   areas = chosen.map(block => describe(block, catches, least))
@@ -53,6 +75,7 @@ pub fn summarize(catches: [Catch], least: LeastBoats) -> Summary {
   prove areas.sum(area => area.kilos) == chosen.sum(block => kilos_in(catches, block))
   prove withheld_kilos == kilos_outside(catches, chosen)
   proof kilos_add_up(catches, chosen)
+  prove areas.map(area => area.block) == chosen
   Summary { areas, withheld_kilos }
 }
 
@@ -61,44 +84,71 @@ pub fn summarize(catches: [Catch], least: LeastBoats) -> Summary {
 // would cut through an area is passed over.
 fn choose_blocks(catches: [Catch], least: LeastBoats) -> List<Block> {
   claim are_apart(result)
+  claim every block in result { boats_in(catches, block) >= least }
+
   claim every block in result {
-    if count_boats(inside(catches, block)) returns boats { boats >= least }
+    block.may_be_published() and is_no_wider_than_needed(block, catches, least)
   }
 
-  var chosen = List<Block>()
-  for block in grid.blocks {
-    invariant are_apart(chosen)
+  claim leaves_only_too_few(result, catches, least)
+  claim covers_busy_patches(result, catches, least)
 
-    if chosen.any(earlier => block.cuts(earlier)) { continue }
+  var chosen = List<Block>()
+  for at, block in grid.blocks {
+    invariant are_apart(chosen)
+    invariant are_justified(chosen, catches, least)
+    invariant are_settled(grid.blocks[..at], chosen, catches, least)
+
+    proof next_block(at)
+    if chosen.any(earlier => block.cuts(earlier)) {
+      proof passing_over(block, grid.blocks[..at], chosen, catches, least)
+      continue
+    }
+
     waiting = inside(outside(catches, chosen), block)
     if count_boats(waiting) >= least {
-      proof fewer_catches_fewer_boats(waiting, inside(catches, block))
+      proof taking(block, grid.blocks[..at], chosen, catches, least)
       chosen.retain(smaller => not smaller.overlaps(block))
       chosen.push(block)
+    } else {
+      proof passing_over(block, grid.blocks[..at], chosen, catches, least)
     }
   }
 
+  proof all_settled(chosen, catches, least)
   chosen
 }
 
 fn describe(block: Block, catches: [Catch], least: LeastBoats) -> Area {
   claim result.block == block and result.kilos == kilos_in(catches, block)
-  claim every named in result.species {
-    boats_in(catches.filter(it => it.species == named), block) >= least
+  claim every named: Species {
+    result.species.has(named) == is_common(named, block, catches, least)
   }
 
   Area {
     block,
     boats: count_boats(inside(catches, block)),
     kilos: total_kilos(inside(catches, block)),
-    species: Species.all.filter(named => {
-      named is not :other
-        and count_boats(inside(catches.filter(it => it.species == named), block)) >= least
-    }),
+    species: Species.all.filter(named => may_be_named(named, block, catches, least)),
   }
 }
 
-pub fn count_boats(catches: [Catch]) -> Int { Set.of(catches.map(it => it.boat_id)).size }
+fn may_be_named(named: Species, block: Block, catches: [Catch], least: LeastBoats) -> Bool {
+  claim result == is_common(named, block, catches, least)
+
+  named is not :other
+    and count_boats(inside(catches.filter(it => it.species == named), block)) >= least
+}
+
+pub fn count_boats(catches: [Catch]) -> Int {
+  claim result == different_boats(catches)
+
+  boats = Set.of(catches.map(it => it.boat_id))
+  spec ids = SpecSet.of(catches.map(it => it.boat_id)).keys()
+  proof pigeonhole(boats.keys(), id => id, ids)
+  proof pigeonhole(ids, id => id, boats.keys())
+  boats.size
+}
 
 pub fn total_kilos(catches: [Catch]) -> Int { catches.sum(it => it.kilos) }
 
@@ -110,53 +160,48 @@ fn outside(catches: [Catch], blocks: [Block]) -> List<Catch> {
   catches.filter(it => not blocks.any(block => block.has(it.patch)))
 }
 
-// ## For the proofs
+// ## What the claims mean
+
+pub spec fn different_boats(catches: [Catch]) -> Int {
+  opaque
+  SpecSet.of(catches.map(it => it.boat_id)).size()
+}
 
 spec fn boats_in(catches: [Catch], block: Block) -> Int {
-  Set.of(catches.filter(it => block.has(it.patch)).map(it => it.boat_id)).size
+  different_boats(catches.filter(it => block.has(it.patch)))
 }
 
-spec fn are_apart(blocks: [Block]) -> Bool {
-  every i in 0..blocks.size {
-    every j in 0..i { not blocks[i].overlaps(blocks[j]) }
+spec fn is_common(named: Species, block: Block, catches: [Catch], least: Int) -> Bool {
+  opaque
+  named is not :other and boats_in(catches.filter(it => it.species == named), block) >= least
+}
+
+spec fn left_out(catches: [Catch], blocks: [Block]) -> [Catch] {
+  catches.filter(it => not blocks.any(block => block.has(it.patch)))
+}
+
+// The catches in patches that have too few boats to be an area by themselves.
+spec fn strays(catches: [Catch], least: Int) -> [Catch] {
+  catches.filter(it => boats_in(catches, it.patch.alone()) < least)
+}
+
+// No more areas can be made from what's left out, without cutting through one.
+spec fn leaves_only_too_few(blocks: [Block], catches: [Catch], least: Int) -> Bool {
+  every other: Block {
+    if other.may_be_published() and not blocks.any(block => other.cuts(block)) {
+      boats_in(left_out(catches, blocks), other) < least
+    }
   }
 }
 
-proof fn fewer_catches_fewer_boats(some_catches: [Catch], all_catches: [Catch]) {
-  require every one in some_catches { all_catches.has(one) }
-  claim Set.of(some_catches.map(it => it.boat_id)).size
-    <= Set.of(all_catches.map(it => it.boat_id)).size
-
-  few = Set.of(some_catches.map(it => it.boat_id))
-  many = Set.of(all_catches.map(it => it.boat_id))
-  pigeonhole(few.keys(), id => id, many.keys())
-}
-
-spec fn kilos_in(catches: [Catch], block: Block) -> Int {
-  catches.filter(it => block.has(it.patch)).sum(it => it.kilos)
-}
-
-spec fn kilos_outside(catches: [Catch], blocks: [Block]) -> Int {
-  catches.filter(it => not blocks.any(block => block.has(it.patch))).sum(it => it.kilos)
-}
-
-// Each block moves its own kilograms, and no others, out of what's withheld.
-proof fn kilos_add_up(catches: [Catch], blocks: [Block]) {
-  require are_apart(blocks)
-  claim blocks.sum(block => kilos_in(catches, block)) + kilos_outside(catches, blocks)
-    == catches.sum(it => it.kilos)
-
-  if blocks.size > 0 {
-    earlier = blocks[..blocks.size - 1]
-    kilos_add_up(catches, earlier)
-    last_block_adds_up(catches, blocks)
-  }
-}
-
-proof fn last_block_adds_up(catches: [Catch], blocks: [Block]) {
-  require blocks.size > 0 and are_apart(blocks)
-  claim kilos_outside(catches, blocks[..blocks.size - 1])
-    == kilos_outside(catches, blocks) + kilos_in(catches, blocks[blocks.size - 1])
-
-  if catches.size > 0 { last_block_adds_up(catches[..catches.size - 1], blocks) }
+// A block is only wider than a patch for the sake of its strays. There are enough of them in it,
+// and too few in each smaller part of it.
+spec fn is_no_wider_than_needed(block: Block, catches: [Catch], least: Int) -> Bool {
+  opaque
+  (block.is_one_patch() or boats_in(strays(catches, least), block) >= least)
+    and every smaller: Block {
+      if smaller.lies_in(block) and smaller != block {
+        boats_in(strays(catches, least), smaller) < least
+      }
+    }
 }

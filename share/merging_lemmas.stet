@@ -1,0 +1,288 @@
+// The steps that prove the claims in merging.stet. None of this runs.
+part of merging
+
+// ## The kilograms add up
+
+spec fn are_apart(blocks: [Block]) -> Bool {
+  every i in 0..blocks.size {
+    every j in 0..i { not blocks[i].overlaps(blocks[j]) }
+  }
+}
+
+spec fn kilos_in(catches: [Catch], block: Block) -> Int {
+  catches.filter(it => block.has(it.patch)).sum(it => it.kilos)
+}
+
+spec fn kilos_outside(catches: [Catch], blocks: [Block]) -> Int {
+  catches.filter(it => not blocks.any(block => block.has(it.patch))).sum(it => it.kilos)
+}
+
+// Each block moves its own kilograms, and no others, out of what's withheld.
+proof fn kilos_add_up(catches: [Catch], blocks: [Block]) {
+  require are_apart(blocks)
+  claim blocks.sum(block => kilos_in(catches, block)) + kilos_outside(catches, blocks)
+    == catches.sum(it => it.kilos)
+
+  if blocks.size > 0 {
+    earlier = blocks[..blocks.size - 1]
+    kilos_add_up(catches, earlier)
+    last_block_adds_up(catches, blocks)
+  }
+}
+
+proof fn last_block_adds_up(catches: [Catch], blocks: [Block]) {
+  require blocks.size > 0 and are_apart(blocks)
+  claim kilos_outside(catches, blocks[..blocks.size - 1])
+    == kilos_outside(catches, blocks) + kilos_in(catches, blocks[blocks.size - 1])
+
+  if catches.size > 0 { last_block_adds_up(catches[..catches.size - 1], blocks) }
+}
+
+// ## Counting boats
+
+proof fn fewer_catches_fewer_boats(few: [Catch], small: Block, many: [Catch], large: Block) {
+  require every one in few {
+    if small.has(one.patch) { many.has(one) and large.has(one.patch) }
+  }
+
+  claim boats_in(few, small) <= boats_in(many, large)
+
+  subset_has_fewer_boats(
+    few.filter(it => small.has(it.patch)),
+    many.filter(it => large.has(it.patch)),
+  )
+}
+
+proof fn subset_has_fewer_boats(few: [Catch], many: [Catch]) {
+  require every one in few { many.has(one) }
+  claim different_boats(few) <= different_boats(many)
+
+  few_boats = SpecSet.of(few.map(it => it.boat_id))
+  many_boats = SpecSet.of(many.map(it => it.boat_id))
+  pigeonhole(few_boats.keys(), id => id, many_boats.keys())
+}
+
+proof fn no_catches_no_boats(catches: [Catch], block: Block) {
+  require every one in catches { not block.has(one.patch) }
+  claim boats_in(catches, block) == 0
+}
+
+proof fn strays_fill_no_patch(block: Block, catches: [Catch], least: LeastBoats) {
+  require block.is_one_patch()
+  claim boats_in(strays(catches, least), block) < least
+
+  if boats_in(catches, block) < least {
+    fewer_catches_fewer_boats(strays(catches, least), block, catches, block)
+  } else {
+    no_catches_no_boats(strays(catches, least), block)
+  }
+}
+
+// ## What choose_blocks keeps true
+
+spec fn are_justified(chosen: [Block], catches: [Catch], least: Int) -> Bool {
+  every block in chosen {
+    block.may_be_published()
+      and boats_in(catches, block) >= least
+      and is_no_wider_than_needed(block, catches, least)
+  }
+}
+
+// A block that has been tried can't be taken now. If it has enough strays, a wide area is in it.
+spec fn is_settled(block: Block, chosen: [Block], catches: [Catch], least: Int) -> Bool {
+  opaque
+  (chosen.any(area => block.cuts(area)) or boats_in(left_out(catches, chosen), block) < least)
+    and (boats_in(strays(catches, least), block) < least
+      or chosen.any(area => not area.is_one_patch() and area.overlaps(block)))
+}
+
+spec fn are_settled(tried: [Block], chosen: [Block], catches: [Catch], least: Int) -> Bool {
+  every block in tried { is_settled(block, chosen, catches, least) }
+}
+
+spec fn covers_busy_patches(chosen: [Block], catches: [Catch], least: Int) -> Bool {
+  every patch: Patch {
+    if boats_in(catches, patch.alone()) >= least { chosen.any(area => area.has(patch)) }
+  }
+}
+
+spec fn has_all_smaller(tried: [Block], block: Block) -> Bool {
+  every other: Block {
+    if other.may_be_published() and other.span() < block.span() { tried.has(other) }
+  }
+}
+
+spec fn can_be_taken(block: Block, chosen: [Block], catches: [Catch], least: Int) -> Bool {
+  not chosen.any(area => block.cuts(area)) and boats_in(left_out(catches, chosen), block) >= least
+}
+
+spec fn after_taking(block: Block, chosen: [Block]) -> [Block] {
+  chosen.filter(smaller => not smaller.overlaps(block)) + [block]
+}
+
+proof fn next_block(at: Int) {
+  require 0 <= at < grid.blocks.size
+  claim grid.blocks[at].may_be_published() and has_all_smaller(grid.blocks[..at], grid.blocks[at])
+
+  grid.blocks_are_complete(grid.blocks[at])
+  prove every other: Block {
+    if other.may_be_published() { grid.blocks.has(other) }
+  } by {
+    grid.blocks_are_complete(other)
+  }
+
+  prove every later in at..grid.blocks.size {
+    grid.blocks[at].span() <= grid.blocks[later].span()
+  } by {
+    grid.blocks_get_larger(at, later)
+  }
+}
+
+proof fn passing_over(
+  block: Block,
+  tried: [Block],
+  chosen: [Block],
+  catches: [Catch],
+  least: LeastBoats,
+) {
+  require are_justified(chosen, catches, least) and are_settled(tried, chosen, catches, least)
+  require not can_be_taken(block, chosen, catches, least)
+  claim are_settled(tried + [block], chosen, catches, least)
+
+  if not chosen.any(area => not area.is_one_patch() and area.overlaps(block)) {
+    // The only areas here are busy patches, so every stray is still waiting.
+    fewer_catches_fewer_boats(strays(catches, least), block, left_out(catches, chosen), block)
+  }
+
+  prove is_settled(block, chosen, catches, least)
+}
+
+proof fn taking(
+  block: Block,
+  tried: [Block],
+  chosen: [Block],
+  catches: [Catch],
+  least: LeastBoats,
+) {
+  require block.may_be_published() and has_all_smaller(tried, block) and are_apart(chosen)
+  require are_justified(chosen, catches, least) and are_settled(tried, chosen, catches, least)
+  require can_be_taken(block, chosen, catches, least)
+  claim are_justified(after_taking(block, chosen), catches, least)
+  claim are_settled(tried + [block], after_taking(block, chosen), catches, least)
+
+  fewer_catches_fewer_boats(left_out(catches, chosen), block, catches, block)
+  if not block.is_one_patch() {
+    prove every patch: Patch { is_settled(patch.alone(), chosen, catches, least) }
+    busy_patches_are_covered(chosen, catches, least)
+    fewer_catches_fewer_boats(left_out(catches, chosen), block, strays(catches, least), block)
+  }
+
+  prove every smaller: Block {
+    if smaller.lies_in(block) and smaller != block {
+      boats_in(strays(catches, least), smaller) < least
+    }
+  } by {
+    no_smaller_block_would_do(smaller, block, tried, chosen, catches, least)
+  }
+
+  prove is_no_wider_than_needed(block, catches, least)
+  taken_is_settled(block, chosen, catches, least)
+  prove every other in tried {
+    is_settled(other, after_taking(block, chosen), catches, least)
+  } by {
+    stays_settled(other, block, chosen, catches, least)
+  }
+}
+
+proof fn taken_is_settled(block: Block, chosen: [Block], catches: [Catch], least: LeastBoats) {
+  claim is_settled(block, after_taking(block, chosen), catches, least)
+
+  prove after_taking(block, chosen).has(block)
+
+  no_catches_no_boats(left_out(catches, after_taking(block, chosen)), block)
+  if block.is_one_patch() { strays_fill_no_patch(block, catches, least) }
+}
+
+// Taking a block only makes areas larger, and leaves fewer catches waiting.
+proof fn stays_settled(
+  other: Block,
+  block: Block,
+  chosen: [Block],
+  catches: [Catch],
+  least: LeastBoats,
+) {
+  require is_settled(other, chosen, catches, least) and not chosen.any(area => block.cuts(area))
+  claim is_settled(other, after_taking(block, chosen), catches, least)
+
+  now = after_taking(block, chosen)
+  prove now.has(block)
+  prove every area in chosen { now.has(area) or area.lies_in(block) }
+  fewer_catches_fewer_boats(left_out(catches, now), other, left_out(catches, chosen), other)
+}
+
+proof fn busy_patches_are_covered(chosen: [Block], catches: [Catch], least: LeastBoats) {
+  require every patch: Patch { is_settled(patch.alone(), chosen, catches, least) }
+  claim covers_busy_patches(chosen, catches, least)
+
+  prove every patch: Patch {
+    if not chosen.any(area => area.has(patch)) { boats_in(catches, patch.alone()) < least }
+  } by {
+    prove is_settled(patch.alone(), chosen, catches, least)
+    fewer_catches_fewer_boats(catches, patch.alone(), left_out(catches, chosen), patch.alone())
+  }
+}
+
+// If half of a block had enough strays, a pair of patches in it would be an area already. What's
+// still waiting would then all be in the other pair, which has been tried and has too few.
+proof fn no_smaller_block_would_do(
+  smaller: Block,
+  block: Block,
+  tried: [Block],
+  chosen: [Block],
+  catches: [Catch],
+  least: LeastBoats,
+) {
+  require block.may_be_published() and has_all_smaller(tried, block) and are_apart(chosen)
+  require are_settled(tried, chosen, catches, least) and can_be_taken(block, chosen, catches, least)
+  require smaller.lies_in(block) and smaller != block
+  claim boats_in(strays(catches, least), smaller) < least
+
+  if smaller.is_one_patch() {
+    strays_fill_no_patch(smaller, catches, least)
+  } else {
+    prove is_settled(smaller, chosen, catches, least)
+    if chosen.first_where(area => not area.is_one_patch() and area.overlaps(smaller))
+        is some(area) {
+      prove area.lies_in(block)
+      if area == block {
+        no_catches_no_boats(left_out(catches, chosen), block)
+      } else {
+        rest = other_half(block, area)
+        prove is_settled(rest, chosen, catches, least)
+        prove every other in chosen { other == area or not other.overlaps(area) }
+        prove not chosen.any(other => rest.cuts(other))
+        fewer_catches_fewer_boats(left_out(catches, chosen), block, left_out(catches, chosen), rest)
+      }
+    }
+  }
+}
+
+spec fn other_half(block: Block, half: Block) -> Block {
+  if half.west > block.west { return Block { ..block, east: block.west } }
+  if half.east < block.east { return Block { ..block, west: block.east } }
+  if half.north > block.north { return Block { ..block, south: block.north } }
+  Block { ..block, north: block.south }
+}
+
+proof fn all_settled(chosen: [Block], catches: [Catch], least: LeastBoats) {
+  require are_settled(grid.blocks, chosen, catches, least)
+  claim leaves_only_too_few(chosen, catches, least) and covers_busy_patches(chosen, catches, least)
+
+  prove every block: Block {
+    if block.may_be_published() { is_settled(block, chosen, catches, least) }
+  } by {
+    grid.blocks_are_complete(block)
+  }
+
+  busy_patches_are_covered(chosen, catches, least)
+}
