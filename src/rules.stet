@@ -101,8 +101,17 @@ fn are_closed_fairly(before: State, after: State) -> Bool {
   after.closed_days.all_changes(before.closed_days, (day, _, now) => {
     closed = now else return true
     sent = after.reports.all().under(day).map(row => opened(row.value()))
-    closed.tally.least_boats >= after.agreed_boats and is_fair_to(closed, sent)
+    is_tally_of(closed.tally, sent, after.agreed_boats) and is_fair_to(closed, sent)
   })
+}
+
+fn is_tally_of(tally: Tally, sent: [Report], agreed_boats: Int) -> Bool {
+  highest_promise = sent.map(it => it.promised_boats).max() else return false
+
+  tally.least_boats == max(agreed_boats, highest_promise)
+    and tally.boats == count_boats(sent)
+    and tally.reports == sent.size
+    and tally.kilos == sent.sum(it => it.kilos)
 }
 
 // This works the figures out again from the squares, without calling the merging.
@@ -111,11 +120,9 @@ fn is_fair_to(closed: ClosedDay, sent: [Report]) -> Bool {
   areas = summary.areas
   withheld = sent.filter(report => not areas.any(area => lies_in(report, area)))
 
-  sent.all(report => report.promised_boats <= tally.least_boats)
-    and areas.all(area => areas.count(other => other.block.overlaps(area.block)) == 1)
+  areas.all(area => areas.count(other => other.block.overlaps(area.block)) == 1)
     and areas.all(area => is_true_of(area, sent.filter(it => lies_in(it, area)), tally.least_boats))
     and summary.withheld_kilos == withheld.sum(it => it.kilos)
-    and tally.kilos == sent.sum(it => it.kilos)
 }
 
 fn is_true_of(area: Area, inside: [Report], least_boats: Int) -> Bool {

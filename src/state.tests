@@ -188,9 +188,53 @@ test "a day's news is true to its reports, and keeps their promises" {
   rule = "a day's news is true to its reports, and keeps their promises"
   expect broken_by_closing(it => { it.tally.least_boats = each(3, 5) }) == rule
   expect broken_by_closing(it => { it.tally.kilos = 200 }) == rule
+  expect broken_by_closing(it => { it.tally.boats = each(4, 6) }) == rule
+  expect broken_by_closing(it => { it.tally.reports = each(4, 6) }) == rule
   expect broken_by_closing(it => { it.summary.withheld_kilos = 0 }) == rule
   expect broken_by_closing(it => { it.summary.areas[0].kilos = 250 }) == rule
   expect broken_by_closing(it => { it.summary.areas[0].boats = 5 }) == rule
   expect broken_by_closing(it => it.summary.areas[0].species.push(:grouper)) == rule
   expect broken_by_closing(it => it.summary.areas.push(fair_day.summary.areas[0])) == rule
+}
+
+test "a day isn't closed with a higher number than anyone was promised, or with no reports" {
+  rule = "a day's news is true to its reports, and keeps their promises"
+  all_withheld = ClosedDay {
+    tally: Tally { ..fair_day.tally, least_boats: 10 },
+    summary: Summary { areas: [], withheld_kilos: 250 },
+  }
+
+  expect broken_by_closing(it => { it = all_withheld }) == rule
+
+  nothing = ClosedDay {
+    tally: Tally { boats: 0, reports: 0, kilos: 0, least_boats: 3 },
+    summary: Summary { areas: [], withheld_kilos: 0 },
+  }
+
+  expect broken_rule_in(State {}, "fatou", secretary, db => db.closed_days.put(monday, nothing))
+    == rule
+}
+
+test "a day isn't closed with a lower number than the one that's agreed by then" {
+  var db = busy_monday()
+  db.agreed_boats = 5
+  expect broken_rule_in(db, "fatou", secretary, it => it.closed_days.put(monday, fair_day))
+    == "a day's news is true to its reports, and keeps their promises"
+}
+
+test "a closed day's figures can't be replaced, even by true ones" {
+  without_species = ClosedDay {
+    ..fair_day,
+    summary: Summary {
+      ..fair_day.summary,
+      areas: [Area { ..fair_day.summary.areas[0], species: [] }],
+    },
+  }
+
+  expect broken_rule_in(
+    closed_monday(),
+    "fatou",
+    secretary,
+    db => db.closed_days.put(monday, without_species),
+  ) == "a closed day never changes, and nor do its reports"
 }
