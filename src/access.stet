@@ -4,7 +4,7 @@ import time { Date }
 import server/backend { Staff, User }
 import server/private_rows { Private }
 import ../share/merging { Catch, LeastBoats }
-import ./state { ClosedDay, Report, State, Tally }
+import ./state { ClosedDay, Report, State, Tally, catch_in, is_highest_promise, report_in }
 
 // ## A skipper's own reports
 
@@ -45,6 +45,8 @@ pub fn own_boat_id(db: State, user: User) -> Text {
 
 // Returns a report's catch, and the number of boats that it was promised.
 fn without_square(stored: Private<Report>) -> (Catch, LeastBoats) {
+  claim result == (catch_in(report_in(stored)), report_in(stored).promised_boats)
+
   report =
     stored.read(private_rows.read_as(stored.owner)) else panic("an owner can read their own row")
   Report { boat_id, square, species, kilos, promised_boats } = report
@@ -53,9 +55,18 @@ fn without_square(stored: Private<Report>) -> (Catch, LeastBoats) {
 
 // A day's catches, and the fewest boats that its areas may have.
 fn catches_on(db: State, day: Date) -> (List<Catch>, LeastBoats) {
+  claim result.0 == db.reports_on(day).map(catch_in)
+  claim is_highest_promise(result.1, db.reports_on(day), db.agreed_boats)
+
+  rows = db.reports.all().under(day).to_list()
+  proof state.walk_is_filter(db, rows, key => key.0 == day)
+  prove identical(rows, db.rows_on(day))
   var catches = List<Catch>(), least_boats = db.agreed_boats
-  for row in db.reports.all().under(day) {
-    (one, promised_boats) = without_square(row.value())
+  for at, (_, stored) in rows {
+    invariant catches == db.reports_on(day)[..at].map(catch_in)
+    invariant is_highest_promise(least_boats, db.reports_on(day)[..at], db.agreed_boats)
+
+    (one, promised_boats) = without_square(stored)
     catches.push(one)
     least_boats = max(least_boats, promised_boats)
   }
@@ -64,6 +75,8 @@ fn catches_on(db: State, day: Date) -> (List<Catch>, LeastBoats) {
 }
 
 pub fn tally(db: State, _: Staff, day: Date) -> Tally {
+  claim result.is_true_of(db.reports_on(day), db.agreed_boats)
+
   (catches, least_boats) = catches_on(db, day)
   Tally {
     boats: merging.count_boats(catches),
@@ -75,6 +88,9 @@ pub fn tally(db: State, _: Staff, day: Date) -> Tally {
 
 // This saves the areas and doesn't return them, so that no query can use it for a preview.
 pub fn close_day(edit db: State, staff: Staff, day: Date) {
+  claim db.closed_days.row(day) is some(saved)
+    and saved.is_true_of(db.reports_on(day), db.agreed_boats)
+
   (catches, least_boats) = catches_on(db, day)
   closed = ClosedDay {
     tally: tally(db, staff, day),

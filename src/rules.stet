@@ -54,6 +54,15 @@ pub State is saved_state.Stored {
       "a day's news is true to its reports, and keeps their promises",
       are_closed_fairly(before, after),
     )
+
+    // Whichever mutation closes a day, it saves the merging of all that day's reports.
+    if not tx.skips_proof {
+      proved require every day: Date {
+        if before.closed_days.row(day) is none and closed_days.row(day) is some(closed) {
+          closed.tally.reports > 0 and closed.is_true_of(after.reports_on(day), agreed_boats)
+        }
+      }
+    }
   }
 
   fn invariants(before: State, after: State, edit checks: saved_state.Checks) {

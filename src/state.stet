@@ -1,6 +1,7 @@
 // What the server saves. Rows are held in memory, and each change is synced to a log on disk before
 // the reply is sent.
 part rules
+part specs
 
 import time { Date }
 import unicode
@@ -9,7 +10,7 @@ import server/private_rows { Private }
 import server/saved_state
 import server/store
 import ../share/grid { Square }
-import ../share/merging { Area, Kilos, LeastBoats, Summary }
+import ../share/merging { Area, Catch, Kilos, LeastBoats, Summary }
 import ../share/species { Species }
 import ./roles { Role }
 

@@ -1,0 +1,96 @@
+// What the claims about saved reports mean. These read the tables row by row, and share nothing
+// with the walks in access.stet. None of this runs.
+part of state
+
+pub type ReportKey = (Date, Text, Text)
+pub type ReportRow = (ReportKey, Private<Report>)
+
+pub spec fn report_in(stored: Private<Report>) -> Report { opened(stored) }
+
+pub spec fn State.rows_on(self, day: Date) -> [ReportRow] {
+  @reports.entries().filter(((key, _)) => key.0 == day)
+}
+
+// Every report for this day, once each, and no other day's.
+pub spec fn State.reports_on(self, day: Date) -> [Report] {
+  opaque
+  @rows_on(day).map(((_, stored)) => report_in(stored))
+}
+
+// All that the merging may know of a report.
+pub spec fn catch_in(report: Report) -> Catch {
+  Report { boat_id, square, species, kilos, .. } = report
+  Catch { boat_id, patch: square.patch(), species, kilos }
+}
+
+// The highest of the number that's agreed now and those that the reports were promised.
+pub spec fn is_highest_promise(least: Int, sent: [Report], agreed_boats: Int) -> Bool {
+  least >= agreed_boats
+    and sent.all(report => report.promised_boats <= least)
+    and (least == agreed_boats or sent.any(report => report.promised_boats == least))
+}
+
+pub spec fn Tally.is_true_of(self, sent: [Report], agreed_boats: Int) -> Bool {
+  @boats == merging.different_boats(sent.map(catch_in))
+    and @reports == sent.size
+    and @kilos == sent.sum(report => report.kilos)
+    and is_highest_promise(@least_boats, sent, agreed_boats)
+}
+
+// The summary is the one that `summarize` makes, so all of that function's claims hold of it.
+pub spec fn ClosedDay.is_true_of(self, sent: [Report], agreed_boats: Int) -> Bool {
+  @tally.is_true_of(sent, agreed_boats) and any catches: List<Catch> {
+    catches == sent.map(catch_in)
+      and merging.summarize(catches, @tally.least_boats) returns _
+      and merging.summarize(catches, @tally.least_boats) == @summary
+  }
+}
+
+// ## Walks
+
+pub spec fn are_in_order(keys: [ReportKey]) -> Bool {
+  every i in 0..keys.size {
+    every j in 0..i { keys[j] < keys[i] }
+  }
+}
+
+pub proof fn same_keys_same_list(a: [ReportKey], b: [ReportKey]) {
+  require are_in_order(a) and are_in_order(b)
+  require every key in a { b.has(key) }
+  require every key in b { a.has(key) }
+  claim identical(a, b)
+
+  same_members_sorted(a, b, (x, y) => x < y)
+}
+
+// Whether these are the table's rows with the wanted keys, in order.
+pub spec fn State.are_just(self, rows: [ReportRow], is_wanted: fn(ReportKey) -> Bool) -> Bool {
+  are_in_order(rows.map(row => row.0))
+    and (every row in rows {
+      is_wanted(row.0) and identical(@reports.row(row.0), some(row.1))
+    })
+    and every key: ReportKey {
+      if is_wanted(key) and @reports.row(key) is not none { rows.map(row => row.0).has(key) }
+    }
+}
+
+pub proof fn walk_is_filter(db: State, rows: [ReportRow], is_wanted: fn(ReportKey) -> Bool) {
+  require db.are_just(rows, is_wanted)
+  claim identical(rows, db.reports.entries().filter(row => is_wanted(row.0)))
+
+  all = db.reports.entries()
+  wanted = all.filter(row => is_wanted(row.0))
+  prove every i in 0..all.size {
+    every j in 0..i { all[j].0 < all[i].0 }
+  }
+
+  prove every i in 0..wanted.size {
+    every j in 0..i { wanted[j].0 < wanted[i].0 }
+  }
+
+  prove db.are_just(wanted, is_wanted)
+  same_keys_same_list(rows.map(row => row.0), wanted.map(row => row.0))
+  prove rows.size == wanted.size
+  prove every i in 0..rows.size { rows[i].0 == wanted[i].0 }
+  prove every i in 0..rows.size { identical(rows[i], wanted[i]) }
+}
