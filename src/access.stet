@@ -11,6 +11,7 @@ import ./state { ClosedDay, Report, State, Tally, catch_in, is_highest_promise, 
 // Returns none if the report is someone else's, whatever the user's role.
 pub fn opened_by(user: User, stored: Private<Report>) -> Report? {
   claim (result is not none) == (stored.owner == user.id)
+  claim if result is some(report) { report == report_in(stored) }
 
   stored.read(private_rows.read_as(user.id))
 }
@@ -27,10 +28,17 @@ pub fn own_report(db: State, user: User, day: Date, id: Str) -> Report {
 
 // The user's reports for a day, with their ids, oldest first.
 pub fn own_reports(db: State, user: User, day: Date) -> List<(Text, Report)> {
-  db.reports.all()
-    .under((day, user.id))
-    .keys()
-    .map(key => (key.2, own_report(db, user, day, key.2)))
+  claim result == db.reports_by(user.id, day)
+  claim every id: Text {
+    if db.reports.row((day, user.id, id)) is some(stored) { result.has((id, report_in(stored))) }
+  }
+
+  rows = db.reports.all().under((day, user.id)).to_list()
+  proof state.walk_is_filter(db, rows, key => key.0 == day and key.1 == user.id)
+  prove identical(rows, db.rows_by(user.id, day))
+  rows.map(((key, stored)) => {
+    (key.2, opened_by(user, stored) else panic("a report is saved under its owner's id"))
+  })
 }
 
 // The id of the boat that the user reports for.

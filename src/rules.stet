@@ -13,7 +13,9 @@ pub State is saved_state.Stored {
     is_secretary = tx.role >= Role.secretary.rank()
 
     only_own_name = names.all_changes(before.names, (member_id, _, _) => member_id == tx.user_id)
-    tx.guard_rule("only the secretary can set someone else's name", only_own_name or is_secretary)
+    kept_names =
+      tx.keeps_rule("only the secretary can set someone else's name", only_own_name or is_secretary)
+    proved require kept_names
 
     same_fleet = boats.all_changes(before.boats, (_, _, _) => false)
       and skippers.all_changes(before.skippers, (_, _, _) => false)
@@ -34,12 +36,20 @@ pub State is saved_state.Stored {
       tx.keeps_rule("only its skipper sends, corrects or withdraws a report", only_own_reports)
     proved require kept_own_reports
 
-    tx.guard_rule("a report counts for its skipper's boat", are_for_own_boats(before, after))
+    kept_own_boats =
+      tx.keeps_rule("a report counts for its skipper's boat", are_for_own_boats(before, after))
+    proved require kept_own_boats
+
     tx.guard_rule("a skipper counts for only one boat in a day", are_for_one_boat(before, after))
-    tx.guard_rule(
+    if not tx.skips_proof {
+      proved require adds_no_second_boat(before, after)
+    }
+
+    kept_promises = tx.keeps_rule(
       "a report is promised the agreed number, and keeps it",
       keep_their_promises(before, after),
     )
+    proved require kept_promises
 
     closes_nothing = closed_days.all_changes(before.closed_days, (_, _, _) => false)
     kept_closing = tx.keeps_rule("only the secretary closes a day", closes_nothing or is_secretary)
@@ -73,7 +83,8 @@ pub State is saved_state.Stored {
         boats.has(id) or skippers.count_by(it => it.boat, id) == 0
       })
 
-    checks.guard_rule("a skipper's boat is in the fleet", has_boat)
+    kept_boats = checks.keeps_rule("a skipper's boat is in the fleet", has_boat)
+    proved require kept_boats
   }
 }
 

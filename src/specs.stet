@@ -17,6 +17,16 @@ pub spec fn State.reports_on(self, day: Date) -> [Report] {
   @rows_on(day).map(((_, stored)) => report_in(stored))
 }
 
+pub spec fn State.rows_by(self, skipper_id: Str, day: Date) -> [ReportRow] {
+  @reports.entries().filter(((key, _)) => key.0 == day and key.1 == skipper_id)
+}
+
+// One skipper's reports for this day, with their ids.
+pub spec fn State.reports_by(self, skipper_id: Str, day: Date) -> [(Text, Report)] {
+  opaque
+  @rows_by(skipper_id, day).map(((key, stored)) => (key.2, report_in(stored)))
+}
+
 // All that the merging may know of a report.
 pub spec fn catch_in(report: Report) -> Catch {
   Report { boat_id, square, species, kilos, .. } = report
@@ -43,6 +53,19 @@ pub spec fn ClosedDay.is_true_of(self, sent: [Report], agreed_boats: Int) -> Boo
     catches == sent.map(catch_in)
       and merging.summarize(catches, @tally.least_boats) returns _
       and merging.summarize(catches, @tally.least_boats) == @summary
+  }
+}
+
+// Each new report is for the same boat as its skipper's other reports that day.
+spec fn adds_no_second_boat(before: State, after: State) -> Bool {
+  every key: ReportKey {
+    if before.reports.row(key) is none and after.reports.row(key) is some(added) {
+      every id: Text {
+        if after.reports.row((key.0, key.1, id)) is some(other) {
+          report_in(other).boat_id == report_in(added).boat_id
+        }
+      }
+    }
   }
 }
 
