@@ -26,6 +26,19 @@ fn reported_days(db: State) -> List<Date> {
 }
 
 export mutation close(staff: Staff, edit db: State, seen: Seen<OpenDay>) {
+  // It closes the day that the secretary chose, with the figures that they were shown.
+  claim if succeeds {
+    db.closed_days.differs_only_at((old db).closed_days, seen.value.day)
+      and db.closed_days.row(seen.value.day)?.tally == seen.value.tally
+  }
+
+  // An open day that has reports can always be closed on its true figures.
+  claim if (old db).closed_days.row(seen.value.day) is none
+      and seen.value.tally.reports > 0
+      and seen.value.tally.is_true_of((old db).reports_on(seen.value.day), (old db).agreed_boats) {
+    succeeds
+  }
+
   day = seen.value.day
   if db.closed_days.has(day) { fail calls.invalid("That day has already been closed.") }
 

@@ -7,13 +7,17 @@ import ../share/grid { Square }
 import ../share/merging { Kilos }
 import ../share/species { Species }
 import ./access
-import ./state { Report, State }
+import ./state { Report, State, report_in }
 
 const days_to_report = 7
 const most_reports_a_day = 12
 
 // What a skipper fills in.
 pub data Details { species: Species, kilos: Kilos, square: Square }
+
+spec fn Details.are_those_of(self, report: Report) -> Bool {
+  @species == report.species and @kilos == report.kilos and @square == report.square
+}
 
 pub data OwnReport { key id: Text, day: Date, details: Details }
 
@@ -59,6 +63,25 @@ export mutation send(
   day: Date,
   details: Details,
 ) -> Text {
+  spec earlier = (old db).reports_by(user.id, day)
+
+  // The rules would all hold if every report were refused, so this says just when one is taken.
+  claim succeeds
+    == ((old db).skippers.row(user.id) is some(skipper)
+      and (old db).closed_days.row(day) is none
+      and 0 <= time.date(now).day_number() - day.day_number() <= 6
+      and earlier.size < 12
+      and earlier.all(((_, other)) => other.boat_id == skipper.boat_id)
+      and promised_boats <= (old db).agreed_boats)
+
+  // It's saved as it was sent, and is promised no less than its skipper was shown.
+  claim if succeeds {
+    db.reports.differs_only_at((old db).reports, (day, user.id, result))
+      and db.reports.row((day, user.id, result)) is some(stored)
+      and details.are_those_of(report_in(stored))
+      and report_in(stored).promised_boats >= promised_boats
+  }
+
   boat_id = access.own_boat_id(db, user)
   check_is_open(db, day)
   check_is_recent(day, date_in_senegal(now))
@@ -83,6 +106,13 @@ export mutation correct(
   id: Text,
   change: Edit<Details>,
 ) -> Details {
+  // The report is saved as its skipper is told it was, and no other changes.
+  claim if succeeds {
+    db.reports.differs_only_at((old db).reports, (day, user.id, id))
+      and db.reports.row((day, user.id, id)) is some(stored)
+      and result.are_those_of(report_in(stored))
+  }
+
   saved = access.own_report(db, user, day, id)
   check_is_open(db, day)
   details = change.over(shown(id, day, saved).details)
@@ -94,6 +124,11 @@ export mutation correct(
 }
 
 export mutation withdraw(user: User, edit db: State, seen: Seen<OwnReport>) {
+  claim if succeeds {
+    db.reports.differs_only_at((old db).reports, (seen.value.day, user.id, seen.value.id))
+      and db.reports.row((seen.value.day, user.id, seen.value.id)) is none
+  }
+
   OwnReport { id, day, .. } = seen.value
   saved = access.own_report(db, user, day, id)
   check_is_open(db, day)
