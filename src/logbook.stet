@@ -3,6 +3,7 @@ import fields
 import time { Date, YearMonth }
 import server/backend { User }
 import ../share/grid { Square }
+import ../share/merging { Area }
 import ../share/species { Species }
 import ./access
 import ./months { Months }
@@ -27,19 +28,20 @@ pub data Logbook { months: Months, lines: List<Line> }
 // Returns none until the cooperative's first report has come.
 export query of_month(user: User, db: State, month: YearMonth?) -> Logbook? {
   around = try months.around(db, month)
-  var lines = List<Line>()
-  for day in around.days() {
-    for (id, report) in reverse access.own_reports(db, user, day) {
-      lines.push(line(db, id, day, report))
-    }
-  }
+  lines_by_day = around.days().map(day => {
+    areas = db.closed_days.get(day)?.summary.areas
+    lines_of(access.own_reports(db, user, day), day, areas)
+  })
 
-  Logbook { months: around, lines }
+  Logbook { months: around, lines: lines_by_day.flatten() }
 }
 
-fn line(db: State, id: Text, day: Date, report: Report) -> Line {
-  Report { species, kilos, square, .. } = report
-  areas = db.closed_days.get(day)?.summary.areas else []
-  area = areas.first_where(it => it.block.has(square.patch())).map(it => it.block.name())
-  Line { id, day, species, kilos, square, is_closed: db.closed_days.has(day), area }
+// Newest first. `areas` is none if the day is still open.
+fn lines_of(own: [(Text, Report)], day: Date, areas: List<Area>?) -> List<Line> {
+  own.reversed().map(((id, report)) => {
+    Report { species, kilos, square, .. } = report
+    area =
+      (areas else []).first_where(it => it.block.has(square.patch())).map(it => it.block.name())
+    Line { id, day, species, kilos, square, is_closed: areas is not none, area }
+  })
 }

@@ -7,17 +7,15 @@ pub data Months { shown: YearMonth, earlier: YearMonth?, later: YearMonth? }
 
 // If no month is asked for, this picks the latest that has reports, and is none if there are none.
 pub fn around(db: State, asked: YearMonth?) -> Months? {
-  shown = asked else try month_of(db.reports.all().reversed().limit(1).keys())
+  shown = asked else try month_of(db.reported_day_before(none))
   Months {
     shown,
-    earlier: month_of(db.reports.all().before(shown.first_day()).reversed().limit(1).keys()),
-    later: month_of(db.reports.all().after(shown.last_day()).limit(1).keys()),
+    earlier: month_of(db.reported_day_before(shown.first_day())),
+    later: month_of(db.reported_day_after(shown.last_day())),
   }
 }
 
 // From the last to the first.
 pub fn Months.days(self) -> List<Date> { @shown.first_day().through(@shown.last_day()).reversed() }
 
-fn month_of(report_keys: [(Date, Text, Text)]) -> YearMonth? {
-  report_keys.first().map(key => key.0.year_month())
-}
+fn month_of(day: Date?) -> YearMonth? { day.map(it => it.year_month()) }

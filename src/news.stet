@@ -29,7 +29,7 @@ export query latest(user: User, db: State) -> News? {
 
 export query of_day(user: User, db: State, day: Date) -> News { news_of(db, user, day) }
 
-fn latest_day(db: State) -> Date? { db.closed_days.all().reversed().limit(1).keys().first() }
+fn latest_day(db: State) -> Date? { db.closed_day_before(none) }
 
 fn news_of(db: State, user: User, day: Date) -> News {
   closed = db.closed_days.get(day)
@@ -55,7 +55,7 @@ fn week_around(db: State, day: Date) -> Week {
   Week {
     days: first.through(last)
       .map(it => WeekDay { day: it, areas: db.closed_days.get(it)?.summary.areas }),
-    earlier: db.closed_days.all().before(first).reversed().limit(1).keys().first(),
-    later: db.closed_days.all().after(last).limit(1).keys().first(),
+    earlier: db.closed_day_before(first),
+    later: db.closed_day_after(last),
   }
 }

@@ -10,19 +10,8 @@ pub data OpenDay { key day: Date, tally: Tally }
 
 // The days that have reports and haven't been closed, oldest first.
 export query open_days(staff: Staff, db: State) -> List<OpenDay> {
-  days = reported_days(db).filter(day => not db.closed_days.has(day))
+  days = db.reported_days().filter(day => not db.closed_days.has(day))
   days.map(day => OpenDay { day, tally: access.tally(db, staff, day) })
-}
-
-// Steps from each day to the next, without reading the reports in between.
-fn reported_days(db: State) -> List<Date> {
-  var days = List<Date>(), next = db.reports.all().limit(1).keys()
-  while next is [(day, _, _)] {
-    days.push(day)
-    next = db.reports.all().after(day).limit(1).keys()
-  }
-
-  days
 }
 
 export mutation close(staff: Staff, edit db: State, seen: Seen<OpenDay>) {

@@ -71,6 +71,10 @@ spec fn adds_no_second_boat(before: State, after: State) -> Bool {
 
 // ## Walks
 
+pub spec fn State.has_step(self, from: Date?, to: Date?) -> Bool {
+  @reported_day_after(from) returns _ and @reported_day_after(from) == to
+}
+
 pub spec fn are_in_order(keys: [ReportKey]) -> Bool {
   every i in 0..keys.size {
     every j in 0..i { keys[j] < keys[i] }
@@ -97,9 +101,8 @@ pub spec fn State.are_just(self, rows: [ReportRow], is_wanted: fn(ReportKey) -> 
     }
 }
 
-pub proof fn walk_is_filter(db: State, rows: [ReportRow], is_wanted: fn(ReportKey) -> Bool) {
-  require db.are_just(rows, is_wanted)
-  claim identical(rows, db.reports.entries().filter(row => is_wanted(row.0)))
+pub proof fn filter_is_walk(db: State, is_wanted: fn(ReportKey) -> Bool) {
+  claim db.are_just(db.reports.entries().filter(row => is_wanted(row.0)), is_wanted)
 
   all = db.reports.entries()
   wanted = all.filter(row => is_wanted(row.0))
@@ -110,8 +113,14 @@ pub proof fn walk_is_filter(db: State, rows: [ReportRow], is_wanted: fn(ReportKe
   prove every i in 0..wanted.size {
     every j in 0..i { wanted[j].0 < wanted[i].0 }
   }
+}
 
-  prove db.are_just(wanted, is_wanted)
+pub proof fn walk_is_filter(db: State, rows: [ReportRow], is_wanted: fn(ReportKey) -> Bool) {
+  require db.are_just(rows, is_wanted)
+  claim identical(rows, db.reports.entries().filter(row => is_wanted(row.0)))
+
+  wanted = db.reports.entries().filter(row => is_wanted(row.0))
+  filter_is_walk(db, is_wanted)
   same_keys_same_list(rows.map(row => row.0), wanted.map(row => row.0))
   prove rows.size == wanted.size
   prove every i in 0..rows.size { rows[i].0 == wanted[i].0 }

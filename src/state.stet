@@ -88,3 +88,37 @@ pub fn State.boat_name_of(self, member_id: Str) -> Text? {
   skipper = try @skippers.get(member_id)
   @boats.get(skipper.boat_id)?.name
 }
+
+// ## Stepping from day to day
+// Each of these reads one key, and never a row. With no limit, it gives the last or first of all.
+
+pub fn State.reported_day_before(self, limit: Date?) -> Date? {
+  @reports.all().before(limit).reversed().limit(1).keys().first().map(key => key.0)
+}
+
+pub fn State.reported_day_after(self, limit: Date?) -> Date? {
+  @reports.all().after(limit).limit(1).keys().first().map(key => key.0)
+}
+
+pub fn State.closed_day_before(self, limit: Date?) -> Date? {
+  @closed_days.all().before(limit).reversed().limit(1).keys().first()
+}
+
+pub fn State.closed_day_after(self, limit: Date?) -> Date? {
+  @closed_days.all().after(limit).limit(1).keys().first()
+}
+
+// Steps from each day to the next, without reading the reports in between.
+pub fn State.reported_days(self) -> List<Date> {
+  claim every i in 0..=result.size { @has_step(result.get(i - 1), result.get(i)) }
+
+  var days = List<Date>(), next = @reported_day_after(none)
+  while next is some(day) {
+    invariant @has_step(days.last(), next)
+
+    days.push(day)
+    next = @reported_day_after(day)
+  }
+
+  days
+}

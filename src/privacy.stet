@@ -1,0 +1,257 @@
+// Proves that no reply depends on what its reader may not see, by making each call on two States
+// that differ in it. Nothing calls this code. Add a function for each new export that reads reports
+// or closed days.
+part privacy_lemmas
+
+import calls { Edit, Seen }
+import time { Date, YearMonth }
+import server/backend { Now, Staff, Tx, User }
+import server/private_rows { Private }
+import ../share/grid { Square }
+import ../share/merging { Summary }
+import ../share/species { Species }
+import ./ledger
+import ./logbook
+import ./news
+import ./office
+import ./office { OpenDay }
+import ./reports
+import ./reports { Details, OwnReport }
+import ./state { ClosedDay, Report, ReportKey, State, Tally, report_in }
+
+// The two may differ in all that's inside other skippers' reports, and in each closed day's
+// withheld weight and totals.
+spec fn look_alike_to_member(member_id: Str, a: State, b: State) -> Bool {
+  identical(a.names, b.names)
+    and identical(a.boats, b.boats)
+    and identical(a.skippers, b.skippers)
+    and a.agreed_boats == b.agreed_boats
+    and have_same_report_keys(a, b)
+    and (every key: ReportKey {
+      if key.1 == member_id { identical(a.reports.row(key), b.reports.row(key)) }
+    })
+    and every day: Date {
+      identical(a.closed_days.row(day)?.summary.areas, b.closed_days.row(day)?.summary.areas)
+        and a.closed_days.row(day)?.tally.least_boats == b.closed_days.row(day)?.tally.least_boats
+    }
+}
+
+// The two may differ in the square and the species of every report.
+spec fn look_alike_to_office(a: State, b: State) -> Bool {
+  a.agreed_boats == b.agreed_boats
+    and identical(a.closed_days, b.closed_days)
+    and have_same_report_keys(a, b)
+    and every key: ReportKey {
+      if a.reports.row(key) is some(one) and b.reports.row(key) is some(other) {
+        weigh_the_same(report_in(one), report_in(other))
+      }
+    }
+}
+
+spec fn have_same_report_keys(a: State, b: State) -> Bool {
+  every key: ReportKey { (a.reports.row(key) is none) == (b.reports.row(key) is none) }
+}
+
+spec fn weigh_the_same(one: Report, other: Report) -> Bool {
+  one.boat_id == other.boat_id
+    and one.kilos == other.kilos
+    and one.promised_boats == other.promised_boats
+}
+
+// These two show that the conditions above really do let the secrets differ.
+pub fn squares_may_differ(
+  edit a: State,
+  edit b: State,
+  member_id: Str,
+  key: ReportKey,
+  report: Report,
+  square: Square,
+  species: Species,
+) -> ProofOnly<Bool> {
+  proved require identical(a, b) and key.1 != member_id
+  claim result
+
+  a.reports.put(key, Private(key.1, report))
+  b.reports.put(key, Private(key.1, Report { ..report, square, species }))
+  proof_only(look_alike_to_member(member_id, a, b) and look_alike_to_office(a, b))
+}
+
+pub fn withheld_weights_may_differ(
+  edit a: State,
+  edit b: State,
+  member_id: Str,
+  day: Date,
+  closed: ClosedDay,
+  kilos: Int,
+  withheld_kilos: Int,
+) -> ProofOnly<Bool> {
+  proved require identical(a, b)
+  claim result
+
+  a.closed_days.put(day, closed)
+  b.closed_days.put(day, ClosedDay {
+    tally: Tally { ..closed.tally, kilos },
+    summary: Summary { ..closed.summary, withheld_kilos },
+  })
+
+  proof_only(look_alike_to_member(member_id, a, b))
+}
+
+// A refusal could give a secret away too, so it's compared as a reply is.
+type Outcome<T, E> = replied(T) | refused(E)
+
+fn outcome<T, E>(call: fn() -> T fails E) -> Outcome<T, E> {
+  :replied(call() catch refusal { return :refused(refusal) })
+}
+
+// ## What any member can ask, including staff
+
+pub fn one_report_tells_nothing(
+  a: State,
+  b: State,
+  user: User,
+  day: Date,
+  id: Text,
+) -> ProofOnly<Bool> fails nothing {
+  proved require look_alike_to_member(user.id, a, b)
+  claim result
+
+  first = outcome(() => reports.one(user, a, day, id))
+  second = outcome(() => reports.one(user, b, day, id))
+  proof_only(identical(first, second))
+}
+
+pub fn setup_tells_nothing(a: State, b: State, user: User, now: Now) -> ProofOnly<Bool>
+    fails nothing {
+  proved require look_alike_to_member(user.id, a, b)
+  claim result
+
+  proof same_own_reports(user.id, a, b)
+  first = outcome(() => reports.setup(user, a, now))
+  second = outcome(() => reports.setup(user, b, now))
+  proof_only(identical(first, second))
+}
+
+pub fn logbook_tells_nothing(a: State, b: State, user: User, month: YearMonth?) -> ProofOnly<Bool>
+    fails nothing {
+  proved require look_alike_to_member(user.id, a, b)
+  claim result
+
+  proof same_own_reports(user.id, a, b)
+  proof same_reported_days(a, b)
+  first = outcome(() => logbook.of_month(user, a, month))
+  second = outcome(() => logbook.of_month(user, b, month))
+  proof_only(identical(first, second))
+}
+
+pub fn news_tells_nothing(a: State, b: State, user: User, day: Date) -> ProofOnly<Bool>
+    fails nothing {
+  proved require look_alike_to_member(user.id, a, b)
+  claim result
+
+  proof same_own_reports(user.id, a, b)
+  proof same_closed_days(a, b)
+  first = outcome(() => news.of_day(user, a, day))
+  second = outcome(() => news.of_day(user, b, day))
+  proof_only(identical(first, second))
+}
+
+pub fn latest_news_tells_nothing(a: State, b: State, user: User) -> ProofOnly<Bool> fails nothing {
+  proved require look_alike_to_member(user.id, a, b)
+  claim result
+
+  proof same_own_reports(user.id, a, b)
+  proof same_closed_days(a, b)
+  first = outcome(() => news.latest(user, a))
+  second = outcome(() => news.latest(user, b))
+  proof_only(identical(first, second))
+}
+
+pub fn sending_tells_nothing(
+  edit a: State,
+  edit b: State,
+  edit tx_a: Tx,
+  edit tx_b: Tx,
+  user: User,
+  now: Now,
+  promised_boats: Int,
+  day: Date,
+  details: Details,
+) -> ProofOnly<Bool> fails nothing {
+  proved require look_alike_to_member(user.id, a, b) and identical(tx_a, tx_b)
+  claim result
+
+  proof same_own_reports(user.id, a, b)
+  first = outcome(() => reports.send(user, edit a, edit tx_a, now, promised_boats, day, details))
+  second = outcome(() => reports.send(user, edit b, edit tx_b, now, promised_boats, day, details))
+  proof_only(identical(first, second) and look_alike_to_member(user.id, a, b))
+}
+
+pub fn correcting_tells_nothing(
+  edit a: State,
+  edit b: State,
+  user: User,
+  day: Date,
+  id: Text,
+  change: Edit<Details>,
+) -> ProofOnly<Bool> fails nothing {
+  proved require look_alike_to_member(user.id, a, b)
+  claim result
+
+  first = outcome(() => reports.correct(user, edit a, day, id, change))
+  second = outcome(() => reports.correct(user, edit b, day, id, change))
+  proof_only(identical(first, second) and look_alike_to_member(user.id, a, b))
+}
+
+pub fn withdrawing_tells_nothing(
+  edit a: State,
+  edit b: State,
+  user: User,
+  seen: Seen<OwnReport>,
+) -> ProofOnly<Bool> fails nothing {
+  proved require look_alike_to_member(user.id, a, b)
+  claim result
+
+  first = outcome(() => reports.withdraw(user, edit a, seen))
+  second = outcome(() => reports.withdraw(user, edit b, seen))
+  proof_only(identical(first, second) and look_alike_to_member(user.id, a, b))
+}
+
+// ## What only staff can ask
+
+pub fn open_days_tell_nothing(a: State, b: State, staff: Staff) -> ProofOnly<Bool> fails nothing {
+  proved require look_alike_to_office(a, b)
+  claim result
+
+  proof same_list_of_days(a, b)
+  proof same_tallies(a, b)
+  first = outcome(() => office.open_days(staff, a))
+  second = outcome(() => office.open_days(staff, b))
+  proof_only(identical(first, second))
+}
+
+pub fn ledger_tells_nothing(a: State, b: State, staff: Staff, month: YearMonth?) -> ProofOnly<Bool>
+    fails nothing {
+  proved require look_alike_to_office(a, b)
+  claim result
+
+  proof same_reported_days(a, b)
+  first = outcome(() => ledger.of_month(staff, a, month))
+  second = outcome(() => ledger.of_month(staff, b, month))
+  proof_only(identical(first, second))
+}
+
+pub fn closing_tells_nothing(
+  edit a: State,
+  edit b: State,
+  staff: Staff,
+  seen: Seen<OpenDay>,
+) -> ProofOnly<Bool> fails nothing {
+  proved require look_alike_to_office(a, b)
+  claim result
+
+  proof same_tallies(a, b)
+  first = outcome(() => office.close(staff, edit a, seen))
+  second = outcome(() => office.close(staff, edit b, seen))
+  proof_only(identical(first, second))
+}

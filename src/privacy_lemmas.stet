@@ -1,0 +1,124 @@
+// The steps that prove the claims in privacy.stet. None of this runs.
+part of privacy
+
+proof fn same_own_reports(member_id: Str, a: State, b: State) {
+  require look_alike_to_member(member_id, a, b)
+  claim every day: Date {
+    identical(a.reports_by(member_id, day), b.reports_by(member_id, day))
+  } by {
+    state.filter_is_walk(a, key => key.0 == day and key.1 == member_id)
+    state.walk_is_filter(b, a.rows_by(member_id, day), key => key.0 == day and key.1 == member_id)
+  }
+}
+
+proof fn same_reported_days(a: State, b: State) {
+  require have_same_report_keys(a, b)
+  claim every limit: Date? {
+    if a.reported_day_before(limit) returns first {
+      if b.reported_day_before(limit) returns second { first == second }
+    }
+  }
+
+  claim every limit: Date? {
+    if a.reported_day_after(limit) returns first {
+      if b.reported_day_after(limit) returns second { first == second }
+    }
+  }
+}
+
+proof fn same_list_of_days(a: State, b: State) {
+  require have_same_report_keys(a, b)
+  claim if a.reported_days() returns first {
+    if b.reported_days() returns second { identical(first, second) }
+  }
+
+  if a.reported_days() returns first {
+    if b.reported_days() returns second {
+      same_steps(a, b, first, second, min(first.size, second.size))
+      prove first.size == second.size
+    }
+  }
+}
+
+proof fn same_steps(a: State, b: State, first: [Date], second: [Date], count: Int) {
+  require have_same_report_keys(a, b) and 0 <= count <= min(first.size, second.size)
+  require every i in 0..=first.size { a.has_step(first.get(i - 1), first.get(i)) }
+  require every i in 0..=second.size { b.has_step(second.get(i - 1), second.get(i)) }
+  claim every i in 0..=count { first.get(i) == second.get(i) }
+
+  if count > 0 { same_steps(a, b, first, second, count - 1) }
+  same_reported_days(a, b)
+  prove first.get(count - 1) == second.get(count - 1)
+  prove a.has_step(first.get(count - 1), first.get(count))
+  prove b.has_step(second.get(count - 1), second.get(count))
+  prove first.get(count) == second.get(count)
+}
+
+proof fn same_closed_days(a: State, b: State) {
+  require every day: Date {
+    (a.closed_days.row(day) is none) == (b.closed_days.row(day) is none)
+  }
+
+  claim every limit: Date? {
+    if a.closed_day_before(limit) returns first {
+      if b.closed_day_before(limit) returns second { first == second }
+    }
+  }
+
+  claim every limit: Date? {
+    if a.closed_day_after(limit) returns first {
+      if b.closed_day_after(limit) returns second { first == second }
+    }
+  }
+}
+
+proof fn same_tallies(a: State, b: State) {
+  require look_alike_to_office(a, b)
+  claim every day: Date {
+    every first: Tally {
+      every second: Tally {
+        if first.is_true_of(a.reports_on(day), a.agreed_boats)
+            and second.is_true_of(b.reports_on(day), b.agreed_boats) {
+          first == second
+        }
+      }
+    }
+  } by {
+    same_weights_on(day, a, b)
+    same_tally(first, second, a.reports_on(day), b.reports_on(day), a.agreed_boats)
+  }
+}
+
+spec fn all_weigh_the_same(ones: [Report], others: [Report]) -> Bool {
+  ones.size == others.size and every i in 0..ones.size { weigh_the_same(ones[i], others[i]) }
+}
+
+proof fn same_weights_on(day: Date, a: State, b: State) {
+  require look_alike_to_office(a, b)
+  claim all_weigh_the_same(a.reports_on(day), b.reports_on(day))
+
+  state.filter_is_walk(a, key => key.0 == day)
+  state.filter_is_walk(b, key => key.0 == day)
+  state.same_keys_same_list(a.rows_on(day).map(row => row.0), b.rows_on(day).map(row => row.0))
+  prove a.rows_on(day).size == b.rows_on(day).size
+  prove every i in 0..a.rows_on(day).size { a.rows_on(day)[i].0 == b.rows_on(day)[i].0 }
+}
+
+proof fn same_tally(
+  first: Tally,
+  second: Tally,
+  ones: [Report],
+  others: [Report],
+  agreed_boats: Int,
+) {
+  require all_weigh_the_same(ones, others)
+  claim if first.is_true_of(ones, agreed_boats) and second.is_true_of(others, agreed_boats) {
+    first == second
+  }
+
+  prove identical(
+    ones.map(state.catch_in).map(it => it.boat_id),
+    others.map(state.catch_in).map(it => it.boat_id),
+  )
+  prove ones.sum(it => it.kilos) == others.sum(it => it.kilos)
+}
