@@ -13,8 +13,10 @@ import server/http
 import server/private_rows
 import server/saved_state
 import ./access
+import ./office
 import ./people
 import ./privacy
+import ./reports
 import ./routes
 import ./state { database }
 
@@ -26,6 +28,14 @@ claim never uses private_rows.read_as except [
 ]
 
 claim never uses private_rows.Private.read_for_index
+
+// Nothing else can wrap a guess at a report, to compare it with a saved one.
+claim never uses private_rows.Private.new except [reports.send, reports.correct]
+
+// Other people's reports are only read for a tally, which says nothing of where they were, and to
+// close their day. So a query that's added later can't make areas for a preview.
+claim never uses access.without_square except [access.tally, access.close_day]
+claim never uses access.close_day except [office.close]
 
 fn main() {
   system.private_file_modes()  // so that this machine's other users can't read what it saves

@@ -21,6 +21,8 @@ export mutation close(staff: Staff, edit db: State, seen: Seen<OpenDay>) {
       and db.closed_days.row(seen.value.day)?.tally == seen.value.tally
   }
 
+  claim identical(db, State { ..old db, closed_days: db.closed_days })
+
   // An open day that has reports can always be closed on its true figures.
   claim if (old db).closed_days.row(seen.value.day) is none
       and seen.value.tally.reports > 0

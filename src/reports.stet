@@ -82,6 +82,9 @@ export mutation send(
       and report_in(stored).promised_boats >= promised_boats
   }
 
+  // The square isn't copied to a table that others can read.
+  claim identical(db, State { ..old db, reports: db.reports })
+
   boat_id = access.own_boat_id(db, user)
   check_is_open(db, day)
   check_is_recent(day, date_in_senegal(now))
@@ -113,6 +116,8 @@ export mutation correct(
       and result.are_those_of(report_in(stored))
   }
 
+  claim identical(db, State { ..old db, reports: db.reports })
+
   saved = access.own_report(db, user, day, id)
   check_is_open(db, day)
   details = change.over(shown(id, day, saved).details)
@@ -128,6 +133,8 @@ export mutation withdraw(user: User, edit db: State, seen: Seen<OwnReport>) {
     db.reports.differs_only_at((old db).reports, (seen.value.day, user.id, seen.value.id))
       and db.reports.row((seen.value.day, user.id, seen.value.id)) is none
   }
+
+  claim identical(db, State { ..old db, reports: db.reports })
 
   OwnReport { id, day, .. } = seen.value
   saved = access.own_report(db, user, day, id)
