@@ -100,7 +100,7 @@ test "the order of the reports makes no difference" (
 // This follows NOTES.md square by square. It has its own list of shapes and its own geometry, so
 // that a slip in grid.stet isn't in both.
 
-data Landing { boat: Int, at: Square, species: Species, kilos: Kilos }
+pub data Landing { boat: Int, at: Square, species: Species, kilos: Kilos }
 
 // A rectangle, measured in squares.
 data Frame { left: Int, top: Int, width: Int, height: Int }
@@ -142,7 +142,7 @@ fn allowed_frames() -> List<Frame> {
 
 fn boats_among(landings: [Landing]) -> Int { Set.of(landings.map(it => it.boat)).size }
 
-fn plain_summary(landings: [Landing], least: Int) -> Summary {
+pub fn plain_summary(landings: [Landing], least: Int) -> Summary {
   var taken = List<Frame>(), waiting: List<Landing> = landings
   for frame in allowed_frames() {
     touched = taken.filter(other => other.squares().any(at => frame.holds(at)))

@@ -1,0 +1,194 @@
+// Plays generated steps on the real server and on plain lists that follow NOTES.md. The two have to
+// accept the same steps, and then show everyone the same figures.
+import calls { Edit, Seen }
+import random
+import time { Date }
+import server/scenarios { TestClient, kill, start }
+import ../share/grid { Square }
+import ../share/merging { Landing, LeastBoats, Summary, plain_summary }
+import ./cooperative { close, secretary, today, yesterday }
+import ./fleet
+import ./ledger { Entry }
+import ./logbook
+import ./main { play }
+import ./news
+import ./office
+import ./people { invited }
+import ./reports { Details, OwnReport }
+import ./state { Tally }
+
+const days: [Date; 2] = [yesterday, today]
+
+data Sent { id: Text, skipper: Int, boat: Int, day: Date, details: Details, promised: LeastBoats }
+
+// Skippers and boats are numbered. At first the last two skippers share a boat.
+data Model {
+  boat_of: List<Int> = [0, 1, 2, 3, 3],
+  agreed: LeastBoats = 3,
+  sent: List<Sent> = [],
+  closed: Map<Date, (Tally, Summary)> = Map(),
+}
+
+fn Model.tally(self, day: Date) -> Tally {
+  sent = @sent.filter(it => it.day == day)
+  Tally {
+    boats: Set.of(sent.map(it => it.boat)).size,
+    reports: sent.size,
+    kilos: sent.sum(it => it.details.kilos),
+    least_boats: max(@agreed, sent.map(it => it.promised).max() else 2),
+  }
+}
+
+fn Model.close(edit self, day: Date) {
+  tally = @tally(day)
+  landings = @sent.filter(it => it.day == day).map(it => {
+    Details { species, kilos, square } = it.details
+    Landing { boat: it.boat, at: square, species, kilos }
+  })
+
+  @closed[day] = (tally, plain_summary(landings, tally.least_boats))
+}
+
+data Cooperative { fatou: TestClient, crew: List<(TestClient, Text)>, boat_ids: List<Text> }
+
+fn found_cooperative(model: Model) -> Cooperative {
+  fatou = secretary()
+  crew = ["ami", "badou", "coumba", "dior", "elhadj"].map(name => invited(name))
+  names: [fleet.BoatName; 4] = ["Jàmm", "Ndar", "Teranga", "Yaakaar"]
+  boat_ids = names.map(name => fatou.send(Server.fleet.add_boat(name)))
+  for i, (_, id) in crew {
+    fatou.send(Server.fleet.add_skipper(boat_ids[model.boat_of[i]], id))
+  }
+
+  Cooperative { fatou, crew, boat_ids }
+}
+
+// All in one corner of the grid, so that most days have areas.
+fn any_details(edit rng: random.Rng) -> Details {
+  Details {
+    species: if rng.below(3) == 0 { :grouper } else { :bonga },
+    kilos: 1 + rng.below(30_000),
+    square: Square { column: rng.below(6), row: rng.below(4) },
+  }
+}
+
+fn send(real: Cooperative, edit model: Model, skipper: Int, day: Date, details: Details) {
+  boat = model.boat_of[skipper]
+  own = model.sent.filter(it => it.skipper == skipper and it.day == day)
+  is_allowed = not model.closed.has(day) and own.size < 12 and own.all(it => it.boat == boat)
+  id = real.crew[skipper].0.send(Server.reports.send(model.agreed, day, details)) catch refusal {
+    expect not is_allowed and refusal.kind is :invalid
+    return
+  }
+
+  expect is_allowed
+  model.sent.push(Sent { id, skipper, boat, day, details, promised: model.agreed })
+}
+
+// Withdraws the report if there are no new details.
+fn change(real: Cooperative, edit model: Model, at: Int, new_details: Details?) {
+  Sent { id, skipper, day, details, promised, .. } = copy model.sent[at]
+  by = real.crew[skipper].0
+  reply = if new_details is some(now) {
+    by.post_call(Server.reports.correct(day, id, Edit.of(details, now)))
+  } else {
+    by.post_call(Server.reports.withdraw(Seen.of(OwnReport { id, day, details })))
+  }
+
+  expect (reply.status() < 300) == not model.closed.has(day)
+  if model.closed.has(day) {
+    expect reply.contains("has closed that day")
+  } else if new_details is some(now) {
+    model.sent[at].details = now
+    model.sent[at].promised = max(promised, model.agreed)
+  } else {
+    model.sent.remove(at)
+  }
+}
+
+fn move_skipper(real: Cooperative, edit model: Model, skipper: Int, boat: Int) {
+  id = real.crew[skipper].1
+  real.fatou.send(Server.fleet.remove_skipper(real.boat_ids[model.boat_of[skipper]], id))
+  real.fatou.send(Server.fleet.add_skipper(real.boat_ids[boat], id))
+  model.boat_of[skipper] = boat
+}
+
+fn close_if_open(real: Cooperative, edit model: Model, day: Date) {
+  if model.closed.has(day) or model.tally(day).reports == 0 { return }
+  close(real.fatou, day)
+  model.close(day)
+}
+
+fn take_a_step(real: Cooperative, edit model: Model, edit rng: random.Rng) {
+  (skipper, day) = (rng.below(5), days[rng.below(2)])
+  match rng.below(20) {
+    0 => move_skipper(real, edit model, skipper, rng.below(4))
+    1 | 2 => {
+      now: LeastBoats = 2 + rng.below(3)
+      expect real.fatou.send(Server.office.set_agreed_boats(Edit.of(model.agreed, now))) == now
+      model.agreed = now
+    }
+    3 => {
+      kill()
+      start([])
+    }
+    4..=7 if not model.sent.is_empty() => {
+      new_details = if rng.below(3) > 0 { some(any_details(edit rng)) } else { none }
+      change(real, edit model, rng.below(model.sent.size), new_details)
+    }
+    else => send(real, edit model, skipper, day, any_details(edit rng))
+  }
+}
+
+fn compare_open_days(real: Cooperative, model: Model) {
+  open = days.filter(day => not model.closed.has(day) and model.tally(day).reports > 0)
+  expect real.fatou.send(Server.office.open_days()).map(it => (it.day, it.tally))
+    == open.map(day => (day, model.tally(day)))
+}
+
+fn compare_closed_day(real: Cooperative, model: Model, day: Date) {
+  (tally, Summary { areas, withheld_kilos }) = model.closed.get(day) else return
+  expect real.fatou.send(Server.ledger.of_month(day.year_month()))?.entries == [
+    Entry {
+      day,
+      boats: tally.boats,
+      reports: tally.reports,
+      published: tally.kilos - withheld_kilos,
+      withheld: withheld_kilos,
+      landed: tally.kilos,
+    },
+  ]
+
+  for skipper, (member, _) in real.crew {
+    own = model.sent.filter(it => it.skipper == skipper and it.day == day)
+    shown = member.send(Server.news.of_day(day))
+    expect shown.areas == areas.sorted_by(area => -area.kilos)
+    expect shown.least_boats == tally.least_boats
+    expect Set.of(shown.own_squares) == Set.of(own.map(it => it.details.square))
+
+    lines = member.send(Server.logbook.of_month(day.year_month()))?.lines else []
+    expect lines.reversed().map(line => (line.id, line.square, line.kilos, line.area))
+      == own.map(it => {
+        Details { square, kilos, .. } = it.details
+        area = areas.first_where(one => one.block.has(square.patch())).map(one => one.block.name())
+        (it.id, square, Int(kilos), area)
+      })
+  }
+}
+
+// Each day is closed partway through, so that late reports, corrections and crashes follow it.
+test "the server agrees with a plain model of two days" (seed: u64) with scenarios {
+  set_time_limit(5m)
+  play(() => {
+    var rng = random.new(seed), model = Model {}
+    real = found_cooperative(model)
+    for step in 0..40 {
+      take_a_step(real, edit model, edit rng)
+      if step == 24 { close_if_open(real, edit model, yesterday) }
+      if step == 34 { close_if_open(real, edit model, today) }
+      compare_open_days(real, model)
+    }
+
+    for day in days { compare_closed_day(real, model, day) }
+  })
+}
