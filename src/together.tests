@@ -1,5 +1,5 @@
 // What happens when people act at the same time, and when the server or the network fails.
-import calls { Seen }
+import calls { Edit, Seen }
 import tasks
 import server/scenarios { TestClient, kill, power_loss, start, stored_rows }
 import ../share/merging { Kilos }
@@ -10,6 +10,7 @@ import ./main { play }
 import ./news { busy_day }
 import ./office
 import ./people { invited }
+import ./reports
 
 // Returns the weight that was accepted.
 fn try_to_report(by: TestClient, kilos: Kilos) -> Int {
@@ -52,6 +53,60 @@ test "a report that races the closing is either counted or refused" with scenari
       expect entry.landed == 100 + accepted.sum()
         and entry.published + entry.withheld == entry.landed
       expect entry.published == if accepted[1] > 0 and accepted[2] > 0 { entry.landed } else { 0 }
+    })
+  })
+}
+
+// Moving a report leaves the day's figures as they were, so the closing always goes through.
+test "a correction that races the closing is either published or refused" with scenarios {
+  set_time_limit(3m)
+  play(() => {
+    fatou = secretary()
+    (ami, badou) = (skipper(fatou, "ami"), skipper(fatou, "badou"))
+    _ = fatou.send(Server.office.set_agreed_boats(Edit.of(3, 2)))
+    (id, _) = (report(ami, "H8", 100), report(badou, "C3", 20))
+    moving = Server.reports.correct(today, id, Edit.of(details("H8", 100), details("C3", 100)))
+    closing = Server.office.close(Seen.of(open_day(fatou)))
+
+    simulate(only: [], () => {
+      replies = tasks.map_index(2, i => if i == 0 {
+        ami.post_call(moving)
+      } else {
+        fatou.post_call(closing)
+      })
+
+      is_moved = replies[0].status() < 300
+      expect replies[1].status() < 300 and (is_moved or replies[0].contains("has closed that day"))
+
+      published = ami.send(Server.news.of_day(today))
+      expect published.areas.sum(area => area.kilos) == if is_moved { 120 } else { 0 }
+      expect published.own_squares.map(it => "{it}") == [if is_moved { "C3" } else { "H8" }]
+    })
+  })
+}
+
+test "a report that races a lowering of the agreed number keeps its promise, or is refused"
+    with scenarios {
+  set_time_limit(3m)
+  play(() => {
+    fatou = secretary()
+    ami = skipper(fatou, "ami")
+    sending = Server.reports.send(3, today, details("C3", 100))
+    lowering = Server.office.set_agreed_boats(Edit.of(3, 2))
+
+    simulate(only: [], () => {
+      replies = tasks.map_index(2, i => if i == 0 {
+        ami.post_call(sending)
+      } else {
+        fatou.post_call(lowering)
+      })
+
+      expect replies[1].status() < 300
+      if replies[0].status() < 300 {
+        expect open_day(fatou).tally.least_boats == 3
+      } else {
+        expect replies[0].contains("has just been lowered") and stored_rows("reports").is_empty()
+      }
     })
   })
 }
