@@ -74,12 +74,15 @@ export mutation send(
       and earlier.all(((_, other)) => other.boat_id == skipper.boat_id)
       and promised_boats <= (old db).agreed_boats)
 
-  // It's saved as it was sent, and is promised no less than its skipper was shown.
+  // It's saved as it was sent, for its skipper's boat, and with the agreed number as its promise.
   claim if succeeds {
     db.reports.differs_only_at((old db).reports, (day, user.id, result))
+      and (old db).reports.row((day, user.id, result)) is none
       and db.reports.row((day, user.id, result)) is some(stored)
+      and stored.owner == user.id
       and details.are_those_of(report_in(stored))
-      and report_in(stored).promised_boats >= promised_boats
+      and db.skippers.row(user.id)?.boat_id == report_in(stored).boat_id
+      and report_in(stored).promised_boats == db.agreed_boats
   }
 
   // The square isn't copied to a table that others can read.
