@@ -120,6 +120,7 @@ pub proof fn blocks_are_complete(block: Block) {
 
 pub spec fn Block.span(self) -> Int { @east - @west + @south - @north }
 
+// A smaller block is always tried before a larger one.
 pub proof fn blocks_get_larger(i: Int, j: Int) {
   require 0 <= i <= j < blocks.size
   claim blocks[i].span() <= blocks[j].span()

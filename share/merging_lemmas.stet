@@ -62,24 +62,18 @@ proof fn subset_has_fewer_boats(few: [Catch], many: [Catch]) {
   pigeonhole(few_boats.keys(), id => id, many_boats.keys())
 }
 
-proof fn no_catches_no_boats(catches: [Catch], block: Block) {
-  require every one in catches { not block.has(one.patch) }
-  claim boats_in(catches, block) == 0
-}
-
 proof fn strays_fill_no_patch(block: Block, catches: [Catch], least: LeastBoats) {
   require block.is_one_patch()
   claim boats_in(strays(catches, least), block) < least
 
   if boats_in(catches, block) < least {
     fewer_catches_fewer_boats(strays(catches, least), block, catches, block)
-  } else {
-    no_catches_no_boats(strays(catches, least), block)
   }
 }
 
 // ## What choose_blocks keeps true
 
+// Each block that has been taken may be published, and is needed at that size.
 spec fn are_justified(chosen: [Block], catches: [Catch], least: Int) -> Bool {
   every block in chosen {
     block.may_be_published()
@@ -120,22 +114,13 @@ spec fn after_taking(block: Block, chosen: [Block]) -> [Block] {
   chosen.filter(smaller => not smaller.overlaps(block)) + [block]
 }
 
+// ## The steps of its loop
+
 proof fn next_block(at: Int) {
   require 0 <= at < grid.blocks.size
   claim grid.blocks[at].may_be_published() and has_all_smaller(grid.blocks[..at], grid.blocks[at])
 
-  grid.blocks_are_complete(grid.blocks[at])
-  prove every other: Block {
-    if other.may_be_published() { grid.blocks.has(other) }
-  } by {
-    grid.blocks_are_complete(other)
-  }
-
-  prove every later in at..grid.blocks.size {
-    grid.blocks[at].span() <= grid.blocks[later].span()
-  } by {
-    grid.blocks_get_larger(at, later)
-  }
+  prove every later in at..grid.blocks.size { grid.blocks[at].span() <= grid.blocks[later].span() }
 }
 
 proof fn passing_over(
@@ -153,8 +138,6 @@ proof fn passing_over(
     // The only areas here are busy patches, so every stray is still waiting.
     fewer_catches_fewer_boats(strays(catches, least), block, left_out(catches, chosen), block)
   }
-
-  prove is_settled(block, chosen, catches, least)
 }
 
 proof fn taking(
@@ -197,9 +180,6 @@ proof fn taking(
 proof fn taken_is_settled(block: Block, chosen: [Block], catches: [Catch], least: LeastBoats) {
   claim is_settled(block, after_taking(block, chosen), catches, least)
 
-  prove after_taking(block, chosen).has(block)
-
-  no_catches_no_boats(left_out(catches, after_taking(block, chosen)), block)
   if block.is_one_patch() { strays_fill_no_patch(block, catches, least) }
 }
 
@@ -215,8 +195,6 @@ proof fn stays_settled(
   claim is_settled(other, after_taking(block, chosen), catches, least)
 
   now = after_taking(block, chosen)
-  prove now.has(block)
-  prove every area in chosen { now.has(area) or area.lies_in(block) }
   fewer_catches_fewer_boats(left_out(catches, now), other, left_out(catches, chosen), other)
 }
 
@@ -227,7 +205,6 @@ proof fn busy_patches_are_covered(chosen: [Block], catches: [Catch], least: Leas
   prove every patch: Patch {
     if not chosen.any(area => area.has(patch)) { boats_in(catches, patch.alone()) < least }
   } by {
-    prove is_settled(patch.alone(), chosen, catches, least)
     fewer_catches_fewer_boats(catches, patch.alone(), left_out(catches, chosen), patch.alone())
   }
 }
@@ -254,13 +231,9 @@ proof fn no_smaller_block_would_do(
     if chosen.first_where(area => not area.is_one_patch() and area.overlaps(smaller))
         is some(area) {
       prove area.lies_in(block)
-      if area == block {
-        no_catches_no_boats(left_out(catches, chosen), block)
-      } else {
+      if area != block {
         rest = other_half(block, area)
         prove is_settled(rest, chosen, catches, least)
-        prove every other in chosen { other == area or not other.overlaps(area) }
-        prove not chosen.any(other => rest.cuts(other))
         fewer_catches_fewer_boats(left_out(catches, chosen), block, left_out(catches, chosen), rest)
       }
     }
@@ -280,8 +253,6 @@ proof fn all_settled(chosen: [Block], catches: [Catch], least: LeastBoats) {
 
   prove every block: Block {
     if block.may_be_published() { is_settled(block, chosen, catches, least) }
-  } by {
-    grid.blocks_are_complete(block)
   }
 
   busy_patches_are_covered(chosen, catches, least)

@@ -35,7 +35,6 @@ proof fn same_list_of_days(a: State, b: State) {
   if a.reported_days() returns first {
     if b.reported_days() returns second {
       same_steps(a, b, first, second, min(first.size, second.size))
-      prove first.size == second.size
     }
   }
 }
@@ -51,7 +50,6 @@ proof fn same_steps(a: State, b: State, first: [Date], second: [Date], count: In
   prove first.get(count - 1) == second.get(count - 1)
   prove a.has_step(first.get(count - 1), first.get(count))
   prove b.has_step(second.get(count - 1), second.get(count))
-  prove first.get(count) == second.get(count)
 }
 
 proof fn same_closed_days(a: State, b: State) {
@@ -100,8 +98,6 @@ proof fn same_weights_on(day: Date, a: State, b: State) {
   state.filter_is_walk(a, key => key.0 == day)
   state.filter_is_walk(b, key => key.0 == day)
   state.same_keys_same_list(a.rows_on(day).map(row => row.0), b.rows_on(day).map(row => row.0))
-  prove a.rows_on(day).size == b.rows_on(day).size
-  prove every i in 0..a.rows_on(day).size { a.rows_on(day)[i].0 == b.rows_on(day)[i].0 }
 }
 
 proof fn same_tally(
@@ -115,10 +111,4 @@ proof fn same_tally(
   claim if first.is_true_of(ones, agreed_boats) and second.is_true_of(others, agreed_boats) {
     first == second
   }
-
-  prove identical(
-    ones.map(state.catch_in).map(it => it.boat_id),
-    others.map(state.catch_in).map(it => it.boat_id),
-  )
-  prove ones.sum(it => it.kilos) == others.sum(it => it.kilos)
 }

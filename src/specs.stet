@@ -71,6 +71,7 @@ spec fn adds_no_second_boat(before: State, after: State) -> Bool {
 
 // ## Walks
 
+// Whether `to` is the next day that has reports, after `from`.
 pub spec fn State.has_step(self, from: Date?, to: Date?) -> Bool {
   @reported_day_after(from) returns _ and @reported_day_after(from) == to
 }
@@ -115,6 +116,7 @@ pub proof fn filter_is_walk(db: State, is_wanted: fn(ReportKey) -> Bool) {
   }
 }
 
+// A walk under part of a key gives the same rows as filtering the whole table does.
 pub proof fn walk_is_filter(db: State, rows: [ReportRow], is_wanted: fn(ReportKey) -> Bool) {
   require db.are_just(rows, is_wanted)
   claim identical(rows, db.reports.entries().filter(row => is_wanted(row.0)))
@@ -122,7 +124,4 @@ pub proof fn walk_is_filter(db: State, rows: [ReportRow], is_wanted: fn(ReportKe
   wanted = db.reports.entries().filter(row => is_wanted(row.0))
   filter_is_walk(db, is_wanted)
   same_keys_same_list(rows.map(row => row.0), wanted.map(row => row.0))
-  prove rows.size == wanted.size
-  prove every i in 0..rows.size { rows[i].0 == wanted[i].0 }
-  prove every i in 0..rows.size { identical(rows[i], wanted[i]) }
 }
