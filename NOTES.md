@@ -5,6 +5,7 @@
 2. **Should a stray boat widen its neighbors' area?** We say no. Boats that still fall short are merged with each other, and are withheld if that isn't enough. Otherwise one stray would blur the day's best news.
 3. **What becomes of a late report?** It's refused, and its skipper is told why. If it were kept, the day's totals would no longer add up to its reports.
 4. **Should an area be withheld if one boat landed nearly all of it?** The brief counts boats and not their shares, so it's published. Someone who watched every boat being weighed could often work out which area a boat was in, though never which square. An area's shape also hints at which of its 2 by 2 parts were fished, but not by whom.
+5. **Is a boat that's removed and added again the same boat?** It counts as a new one. If one skipper reports for it before that and another after, on the same day, it counts as two boats. Refusing to remove it while that day is open would tell the secretary that it had reported, so for now rename a boat and don't replace it.
 
 ## Who may see and do what
 | Person | Sees | Does |
@@ -17,12 +18,14 @@
 
 ## Rules that must always hold
 - Nobody but me sees the square that I reported, not even the secretary or an admin.
+- Nobody can tell what an open day's areas would be.
 - Nobody but me can send, correct or withdraw a report in my name, and it counts for my own boat.
 - Published areas never overlap.
 - Each published area draws on at least the agreed number of different boats. Several reports from one boat count as one boat.
 - A skipper counts for only one boat in a day.
 - Lowering the agreed number never weakens what I was promised when I reported.
 - A day's published and withheld kilograms add up to those reported.
+- A day's news comes from all of its reports and no others. An area widens no further than it must, and only what falls short is withheld.
 - A skipper's boat is always in the fleet.
 - Only the secretary or an admin closes a day, records the agreed number or changes the boats.
 - A closed day never changes, and nor do its reports.
@@ -31,7 +34,7 @@
 - The grid has columns A to H and rows 1 to 8. An area is 2 by 2 squares, 2 by 4 either way, or 4 by 4. Its corner is in column A, C, E or G and an odd row.
 - Smaller areas are tried first. Of those of one size, tall ones come before wide ones, and then the northernmost and the westernmost. None may cut through an area that's already made.
 - An area names a species only if the agreed number of boats caught it there, and never gives its weight. Otherwise the one boat that landed thiof would give itself away.
-- Nobody can preview a day's areas before it's closed, since two previews would show where the latest report was.
+- There's no preview of a day's areas, since two previews would show where the latest report was.
 - The agreed number is from 2 to 10, and starts at 3. A day is closed with the highest of the current number and those that its reports were promised.
 - A report is for today or one of the six days before, in Senegal's time, which is UTC.
 - A report is of 1 to 30,000 whole kilograms, and a skipper sends at most 12 for a day.

@@ -161,7 +161,7 @@ fn lies_in(report: Report, area: Area) -> Bool {
 
 fn count_boats(sent: [Report]) -> Int { Set.of(sent.map(it => it.boat_id)).size }
 
-// Only the rules may call this, as a claim in main.stet makes sure.
+// Only the rules and the proofs may call this, as a claim in main.stet makes sure.
 fn opened(stored: Private<Report>) -> Report {
   stored.read(private_rows.read_as(stored.owner)) else panic("an owner can read their own row")
 }
