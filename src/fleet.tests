@@ -39,6 +39,15 @@ test "no two boats have the same name, however it's typed" with scenarios {
   })
 }
 
+test "a boat can't be listed again with an extra space in its name" with scenarios {
+  play(() => {
+    (fatou, _) = invited("fatou", :secretary)
+    _ = fatou.send(Server.fleet.add_boat("Mame Diarra"))
+    expect fatou.send(Server.fleet.add_boat("Mame  Diarra")) fails e
+      and e.message == "Another boat has that name."
+  })
+}
+
 test "a member sees the boats but can't change them" with scenarios, test_tabs {
   play(() => {
     ((fatou, _), (ami, ami_id)) = (invited("fatou", :secretary), invited("ami"))
