@@ -1,3 +1,4 @@
+import random
 import test_tabs { css }
 import server/scenarios { anonymous }
 import ./main { play }
@@ -45,6 +46,57 @@ test "a boat can't be listed again with an extra space in its name" with scenari
     _ = fatou.send(Server.fleet.add_boat("Mame Diarra"))
     expect fatou.send(Server.fleet.add_boat("Mame  Diarra")) fails e
       and e.message == "Another boat has that name."
+  })
+}
+
+// Spells the words in a way that a phone or a paste might, and that reads the same on a screen.
+fn any_spelling(words: [Str], edit rng: random.Rng) -> BoatName {
+  gaps: [Str] = [" ", "  ", "\u{a0}", "\t", "\u{202f} ", " \u{200b} "]
+  unseen: [Str] = ["", "", "\u{200b}", "\u{200e}", "\u{ad}", "\u{feff}"]
+  var typed = ""
+  for i, word in words {
+    if i > 0 or rng.below(2) == 0 { typed.add(gaps[rng.below(gaps.size)]) }
+    cased = if rng.below(2) == 0 { unicode.upper(word) } else { Text(word) }
+    typed.add(if rng.below(2) == 0 { unicode.nfd(cased) } else { cased })
+    typed.add(unseen[rng.below(unseen.size)])
+  }
+
+  BoatName.of(typed) else panic("these words are short")
+}
+
+test "a name is taken just when no other boat's reads the same" (seed: u64) with scenarios {
+  set_time_limit(2m)
+  play(() => {
+    (fatou, _) = invited("fatou", :secretary)
+    names: List<List<Str>> = [
+      ["Mame", "Diarra"],
+      ["Mamediarra"],
+      ["Mame"],
+      ["Jàmm", "ak", "Xéewal"],
+      ["Jàmm"],
+      ["Jamm"],
+    ]
+    var rng = random.new(seed), listed = Map<Text, Int>()
+    for _ in 0..20 {
+      choice = rng.below(names.size)
+      name = any_spelling(names[choice], edit rng)
+      boats = fatou.send(Server.fleet.list())
+      renamed = boats.get(rng.below(boats.size * 2 + 1))
+      is_free = listed.all((id, other) => other != choice or id == renamed?.id)
+
+      id = (if renamed is some(boat) {
+        _ = fatou.send(Server.fleet.rename_boat(boat.id, Edit.of(boat.name, name)))
+        copy boat.id
+      } else {
+        fatou.send(Server.fleet.add_boat(name))
+      }) catch refusal {
+        expect not is_free and refusal.message == "Another boat has that name."
+        continue
+      }
+
+      expect is_free
+      listed[id] = choice
+    }
   })
 }
 
