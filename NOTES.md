@@ -42,5 +42,6 @@
 - A report is refused if the agreed number is lower than the one that its form showed.
 - A day with no reports can't be closed.
 - If reports change while the secretary is closing a day, they're shown the new figures and asked again.
-- No two boats have the same name. A boat may have several skippers, and can be removed only when it has none.
+- No two boats have the same name. Case, extra spaces and invisible characters don't make a name different, but accents do.
+- A boat may have several skippers, and can be removed only when it has none.
 - A skipper keeps their logbook when they change boats, and the boat's next skipper doesn't get it.

@@ -66,10 +66,24 @@ fn free_name(db: State, id: Str, typed: BoatName) -> BoatName {
   name = BoatName.of(Text(unicode.trim(typed)))
     else fail calls.invalid("Enter a name of up to 40 characters.", field: "name")
 
-  if db.boats.find(it => it.name, unicode.name_key(name)) is some((other_id, _))
-      and other_id != id {
+  if ids_named(name, db.boats.all().to_list()).any(other_id => other_id != id) {
     fail calls.invalid("Another boat has that name.", field: "name")
   }
 
   name
+}
+
+fn ids_named(name: Str, boats: [(Text, state.Boat)]) -> List<Text> {
+  sought = as_read(name)
+  boats.filter(((_, boat)) => as_read(boat.name) == sought).map(((id, _)) => copy id)
+}
+
+// Leaves out what a reader wouldn't notice: case, extra spaces and invisible characters.
+fn as_read(name: Str) -> Text {
+  var visible = ""
+  for character in name.chars {
+    if not unicode.is_default_ignorable(character) { visible.push_char(character) }
+  }
+
+  unicode.name_key(unicode.words(visible).join(" "))
 }

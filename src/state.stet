@@ -26,7 +26,8 @@ pub data Boat { name: BoatName }
 pub data BoatIndexes { name: store.Index<Text> }
 
 pub BoatIndexes is store.Indexes<Text, Boat> {
-  // A boat that was listed twice would count as two.
+  // A boat that was listed twice would count as two. fleet.stet also refuses a name that only reads
+  // the same. This can't, since the server wouldn't start on a fleet that already had such a pair.
   fn add_keys(edit self, _id: Text, boat: Boat) { @name.add_unique(unicode.name_key(boat.name)) }
 }
 
