@@ -179,3 +179,21 @@ test "two skippers of one boat count as one" with scenarios {
     expect ami.send(Server.news.of_day(today)).areas.is_empty()
   })
 }
+
+test "a boat that's removed and added again counts as one" with scenarios {
+  play(() => {
+    fatou = secretary()
+    (ami, badou, (coumba, coumba_id)) =
+      (skipper(fatou, "ami"), skipper(fatou, "badou"), invited("coumba"))
+    _ = (report(ami, "C3", 100), report(badou, "C3", 100))
+
+    boat = copy fatou.send(Server.fleet.list())[0]
+    fatou.send(Server.fleet.remove_skipper(boat.id, boat.skippers[0].id))
+    fatou.send(Server.fleet.remove_boat(Seen.of(fleet.Boat { ..boat, skippers: [] })))
+    fatou.send(Server.fleet.add_skipper(fatou.send(Server.fleet.add_boat(boat.name)), coumba_id))
+    _ = report(coumba, "C3", 100)
+
+    close(fatou)
+    expect ami.send(Server.news.of_day(today)).areas.is_empty()
+  })
+}
