@@ -3,6 +3,7 @@
 import calls { Edit, Seen }
 import random
 import time { Date }
+import unicode
 import server/scenarios { TestClient, kill, start }
 import ../share/grid { Square }
 import ../share/merging { Landing, LeastBoats, Summary, plain_summary }
@@ -21,7 +22,8 @@ const days: [Date; 2] = [yesterday, today]
 
 data Sent { id: Text, skipper: Int, boat: Int, day: Date, details: Details, promised: LeastBoats }
 
-// Skippers and boats are numbered. At first the last two skippers share a boat.
+// Skippers and boats are numbered, and a boat's number is its own whatever its id. At first the
+// last two skippers share a boat.
 data Model {
   boat_of: List<Int> = [0, 1, 2, 3, 3],
   agreed: LeastBoats = 3,
@@ -49,13 +51,14 @@ fn Model.close(edit self, day: Date) {
   @closed[day] = (tally, plain_summary(landings, tally.least_boats))
 }
 
+const boat_names: [fleet.BoatName; 4] = ["Jàmm", "Ndar", "Teranga", "Yaakaar"]
+
 data Cooperative { fatou: TestClient, crew: List<(TestClient, Text)>, boat_ids: List<Text> }
 
 fn found_cooperative(model: Model) -> Cooperative {
   fatou = secretary()
   crew = ["ami", "badou", "coumba", "dior", "elhadj"].map(name => invited(name))
-  names: [fleet.BoatName; 4] = ["Jàmm", "Ndar", "Teranga", "Yaakaar"]
-  boat_ids = names.map(name => fatou.send(Server.fleet.add_boat(name)))
+  boat_ids = boat_names.map(name => fatou.send(Server.fleet.add_boat(name)))
   for i, (_, id) in crew {
     fatou.send(Server.fleet.add_skipper(boat_ids[model.boat_of[i]], id))
   }
@@ -113,15 +116,36 @@ fn move_skipper(real: Cooperative, edit model: Model, skipper: Int, boat: Int) {
   model.boat_of[skipper] = boat
 }
 
+// Takes a boat off the list and enters it again, with its skippers. It's the same boat on the
+// water, so the model doesn't change.
+fn list_again(edit real: Cooperative, model: Model, boat: Int, is_in_capitals: Bool) {
+  id = copy real.boat_ids[boat]
+  aboard = List.filled_by(real.crew.size, i => i).filter(skipper => model.boat_of[skipper] == boat)
+  for skipper in aboard {
+    real.fatou.send(Server.fleet.remove_skipper(id, real.crew[skipper].1))
+  }
+
+  boats = real.fatou.send(Server.fleet.list())
+  listed = boats.first_where(it => it.id == id) else panic("every boat is listed")
+  real.fatou.send(Server.fleet.remove_boat(Seen.of(listed)))
+
+  in_capitals = fleet.BoatName.of(unicode.upper(boat_names[boat])) else panic("it's short")
+  name = if is_in_capitals { in_capitals } else { copy boat_names[boat] }
+  real.boat_ids[boat] = real.fatou.send(Server.fleet.add_boat(name))
+  for skipper in aboard {
+    real.fatou.send(Server.fleet.add_skipper(real.boat_ids[boat], real.crew[skipper].1))
+  }
+}
+
 fn close_if_open(real: Cooperative, edit model: Model, day: Date) {
   if model.closed.has(day) or model.tally(day).reports == 0 { return }
   close(real.fatou, day)
   model.close(day)
 }
 
-fn take_a_step(real: Cooperative, edit model: Model, edit rng: random.Rng) {
+fn take_a_step(edit real: Cooperative, edit model: Model, edit rng: random.Rng) {
   (skipper, day) = (rng.below(5), days[rng.below(2)])
-  match rng.below(20) {
+  match rng.below(22) {
     0 => move_skipper(real, edit model, skipper, rng.below(4))
     1 | 2 => {
       now: LeastBoats = 2 + rng.below(3)
@@ -136,6 +160,7 @@ fn take_a_step(real: Cooperative, edit model: Model, edit rng: random.Rng) {
       new_details = if rng.below(3) > 0 { some(any_details(edit rng)) } else { none }
       change(real, edit model, rng.below(model.sent.size), new_details)
     }
+    8 | 9 => list_again(edit real, model, rng.below(4), rng.below(2) == 0)
     else => send(real, edit model, skipper, day, any_details(edit rng))
   }
 }
@@ -181,9 +206,9 @@ test "the server agrees with a plain model of two days" (seed: u64) with scenari
   set_time_limit(5m)
   play(() => {
     var rng = random.new(seed), model = Model {}
-    real = found_cooperative(model)
+    var real = found_cooperative(model)
     for step in 0..40 {
-      take_a_step(real, edit model, edit rng)
+      take_a_step(edit real, edit model, edit rng)
       if step == 24 { close_if_open(real, edit model, yesterday) }
       if step == 34 { close_if_open(real, edit model, today) }
       compare_open_days(real, model)
