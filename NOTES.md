@@ -5,7 +5,7 @@
 2. **Should a stray boat widen its neighbors' area?** We say no. Boats that still fall short are merged with each other, and are withheld if that isn't enough. Otherwise one stray would blur the day's best news.
 3. **What becomes of a late report?** It's refused, and its skipper is told why. If it were kept, the day's totals would no longer add up to its reports.
 4. **Should an area be withheld if one boat landed nearly all of it?** The brief counts boats and not their shares, so it's published. Someone who watched every boat being weighed could often work out which area a boat was in, though never which square. An area's shape also hints at which of its 2 by 2 parts were fished, but not by whom.
-5. **Is a boat that's removed and added again the same boat?** It counts as a new one. If one skipper reports for it before that and another after, on the same day, it counts as two boats. Refusing to remove it while that day is open would tell the secretary that it had reported, so for now rename a boat and don't replace it.
+5. **How do we know that two entries are one boat?** Only by the name. A boat that's removed and added again under its name is the same boat. One that's entered under another name, even one that differs by an accent, counts as a second boat. So rename a boat and don't replace it. The alternative is to ask for each boat's registration number.
 
 ## Who may see and do what
 | Person | Sees | Does |

@@ -19,7 +19,8 @@ export query list(_user: User, db: State) -> List<Boat> {
 }
 
 export mutation add_boat(_: Staff, edit db: State, edit tx: Tx, name: BoatName) -> Text {
-  id = tx.new_id()
+  id = ids_named(name, db.removed_boats.all().to_list()).last() else tx.new_id()
+  db.removed_boats.remove(id)
   db.boats.insert(id, state.Boat { name: free_name(db, id, name) })
   id
 }
@@ -36,6 +37,7 @@ export mutation remove_boat(_: Staff, edit db: State, seen: Seen<Boat>) {
   seen.check_unchanged(boat)
   if not boat.skippers.is_empty() { fail calls.invalid("Take its skippers off the boat first.") }
   db.boats.remove(id)
+  db.removed_boats.put(id, state.Boat { name: boat.name })
 }
 
 export mutation add_skipper(_: Staff, edit db: State, boat_id: Text, member_id: Text) {

@@ -9,7 +9,7 @@ pub State is saved_state.Stored {
   // This runs after every change, whichever mutation made it. If a rule is broken, nothing is
   // saved. `stet prove` shows that no mutation can break one that has a `proved require`.
   fn rules(before: State, after: State, edit tx: saved_state.Tx) {
-    State { names, boats, skippers, agreed_boats, reports, closed_days } = after
+    State { names, boats, removed_boats, skippers, agreed_boats, reports, closed_days } = after
     is_secretary = tx.role >= Role.secretary.rank()
 
     only_own_name = names.all_changes(before.names, (member_id, _, _) => member_id == tx.user_id)
@@ -18,6 +18,7 @@ pub State is saved_state.Stored {
     proved require kept_names
 
     same_fleet = boats.all_changes(before.boats, (_, _, _) => false)
+      and removed_boats.all_changes(before.removed_boats, (_, _, _) => false)
       and skippers.all_changes(before.skippers, (_, _, _) => false)
     kept_fleet = tx.keeps_rule("only the secretary changes the fleet", same_fleet or is_secretary)
     proved require kept_fleet

@@ -58,6 +58,9 @@ pub type State {
   pub names: store.Table<Text, UserName> = store.Table(),
   pub boats: store.Table<Text, Boat, store.InMemory, BoatIndexes> = store.Table(),  // by id
 
+  // By id. Reports may still count for one of these, so it gets its id back if it's added again.
+  pub removed_boats: store.Table<Text, Boat> = store.Table(),
+
   // By user id.
   pub skippers: store.Table<Text, Skipper, store.InMemory, SkipperIndexes> = store.Table(),
 
