@@ -1,7 +1,7 @@
 // What happens when people act at the same time, and when the server or the network fails.
 import calls { Edit, Seen }
 import tasks
-import server/scenarios { TestClient, kill, power_loss, start, stored_rows }
+import server/scenarios { TestClient, kill, move_clock, power_loss, start, stored_rows }
 import ../share/merging { Kilos }
 import ./cooperative { close, details, open_day, report, secretary, skipper, today }
 import ./fleet
@@ -195,5 +195,25 @@ test "a boat that's removed and added again counts as one" with scenarios {
 
     close(fatou)
     expect ami.send(Server.news.of_day(today)).areas.is_empty()
+  })
+}
+
+test "a skipper who has moved on still reports an earlier day for their old boat" with scenarios {
+  play(() => {
+    fatou = secretary()
+    (ami, badou, (coumba, coumba_id)) =
+      (skipper(fatou, "ami"), skipper(fatou, "badou"), invited("coumba"))
+    shared_boat = copy fatou.send(Server.fleet.list())[0].id
+    fatou.send(Server.fleet.add_skipper(shared_boat, coumba_id))
+    monday = today
+    _ = (report(ami, "C3", 100, day: monday), report(badou, "C3", 100, day: monday))
+
+    move_clock(24h)
+    fatou.send(Server.fleet.remove_skipper(shared_boat, coumba_id))
+    fatou.send(Server.fleet.add_skipper(fatou.send(Server.fleet.add_boat("Ndar")), coumba_id))
+    _ = report(coumba, "C3", 100, day: monday)
+
+    close(fatou, monday)
+    expect ami.send(Server.news.of_day(monday)).areas.is_empty()
   })
 }
