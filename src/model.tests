@@ -4,10 +4,10 @@ import calls { Edit, Seen }
 import random
 import time { Date }
 import unicode
-import server/scenarios { TestClient, kill, start }
+import server/scenarios { TestClient, kill, move_clock, start }
 import ../share/grid { Square }
 import ../share/merging { Landing, LeastBoats, Summary, plain_summary }
-import ./cooperative { close, secretary, today, yesterday }
+import ./cooperative { close, secretary }
 import ./fleet
 import ./ledger { Entry }
 import ./logbook
@@ -18,14 +18,20 @@ import ./people { invited }
 import ./reports { Details, OwnReport }
 import ./state { Tally }
 
-const days: [Date; 2] = [yesterday, today]
+// They're in different months, so that each has a page of the ledger to itself.
+const days: [Date; 2] = [
+  Date { year: 2027, month: 3, day: 31 },
+  Date { year: 2027, month: 4, day: 1 },
+]
 
 data Sent { id: Text, skipper: Int, boat: Int, day: Date, details: Details, promised: LeastBoats }
 
 // Skippers and boats are numbered, and a boat's number is its own whatever its id. At first the
 // last two skippers share a boat.
 data Model {
+  today: Date = days[0],
   boat_of: List<Int> = [0, 1, 2, 3, 3],
+  boat_yesterday: List<Int> = [],
   agreed: LeastBoats = 3,
   sent: List<Sent> = [],
   closed: Map<Date, (Tally, Summary)> = Map(),
@@ -76,9 +82,12 @@ fn any_details(edit rng: random.Rng) -> Details {
 }
 
 fn send(real: Cooperative, edit model: Model, skipper: Int, day: Date, details: Details) {
-  boat = model.boat_of[skipper]
+  boat = if day < model.today { model.boat_yesterday[skipper] } else { model.boat_of[skipper] }
   own = model.sent.filter(it => it.skipper == skipper and it.day == day)
-  is_allowed = not model.closed.has(day) and own.size < 12 and own.all(it => it.boat == boat)
+  is_allowed = day <= model.today
+    and not model.closed.has(day)
+    and own.size < 12
+    and own.all(it => it.boat == boat)
   id = real.crew[skipper].0.send(Server.reports.send(model.agreed, day, details)) catch refusal {
     expect not is_allowed and refusal.kind is :invalid
     return
@@ -137,6 +146,12 @@ fn list_again(edit real: Cooperative, model: Model, boat: Int, is_in_capitals: B
   }
 }
 
+fn pass_midnight(edit model: Model) {
+  move_clock(24h)
+  model.today = days[1]
+  model.boat_yesterday = model.boat_of
+}
+
 fn close_if_open(real: Cooperative, edit model: Model, day: Date) {
   if model.closed.has(day) or model.tally(day).reports == 0 { return }
   close(real.fatou, day)
@@ -145,8 +160,8 @@ fn close_if_open(real: Cooperative, edit model: Model, day: Date) {
 
 fn take_a_step(edit real: Cooperative, edit model: Model, edit rng: random.Rng) {
   (skipper, day) = (rng.below(5), days[rng.below(2)])
-  match rng.below(22) {
-    0 => move_skipper(real, edit model, skipper, rng.below(4))
+  match rng.below(24) {
+    0 | 10 | 11 => move_skipper(real, edit model, skipper, rng.below(4))
     1 | 2 => {
       now: LeastBoats = 2 + rng.below(3)
       expect real.fatou.send(Server.office.set_agreed_boats(Edit.of(model.agreed, now))) == now
@@ -206,11 +221,13 @@ test "the server agrees with a plain model of two days" (seed: u64) with scenari
   set_time_limit(5m)
   play(() => {
     var rng = random.new(seed), model = Model {}
+    move_clock(720h)  // to the first of the days
     var real = found_cooperative(model)
-    for step in 0..40 {
+    for step in 0..50 {
       take_a_step(edit real, edit model, edit rng)
-      if step == 24 { close_if_open(real, edit model, yesterday) }
-      if step == 34 { close_if_open(real, edit model, today) }
+      if step == 9 { pass_midnight(edit model) }
+      if step == 34 { close_if_open(real, edit model, days[0]) }
+      if step == 44 { close_if_open(real, edit model, days[1]) }
       compare_open_days(real, model)
     }
 
