@@ -6,6 +6,7 @@
 3. **What becomes of a late report?** It's refused, and its skipper is told why. If it were kept, the day's totals would no longer add up to its reports.
 4. **Should an area be withheld if one boat landed nearly all of it?** The brief counts boats and not their shares, so it's published. Someone who watched every boat being weighed could often work out which area a boat was in, though never which square. An area's shape also hints at which of its 2 by 2 parts were fished, but not by whom.
 5. **How do we know that two entries are one boat?** Only by the name. A boat that's removed and added again under its name is the same boat. One that's entered under another name, even one that differs by an accent, counts as a second boat. So rename a boat and don't replace it. The alternative is to ask for each boat's registration number.
+6. **Which boat does a skipper count for on the day that they change boats?** The one that they have when they report, or the day's last if they report later. If they had fished that morning on the old one, and its other skipper reports too, one boat counts as two. So change a skipper's boat before they go out on it, and after they've reported for the old one. A report for an earlier day goes by the fleet's list for that day, even if the list was behind. The alternative is to ask the skipper which boat it was.
 
 ## Who may see and do what
 | Person | Sees | Does |
@@ -19,7 +20,8 @@
 ## Rules that must always hold
 - Nobody but me sees the square that I reported, not even the secretary or an admin.
 - Nobody can tell what an open day's areas would be.
-- Nobody but me can send, correct or withdraw a report in my name, and it counts for my own boat.
+- Nobody but me can send, correct or withdraw a report in my name, and it counts for the boat that I had on its day.
+- A change to the fleet never changes which boat a skipper had on a day that's over.
 - Published areas never overlap.
 - Each published area draws on at least the agreed number of different boats. Several reports from one boat count as one boat.
 - A skipper counts for only one boat in a day.
@@ -44,4 +46,5 @@
 - If reports change while the secretary is closing a day, they're shown the new figures and asked again.
 - No two boats have the same name. Case, extra spaces and invisible characters don't make a name different, but accents do.
 - A boat may have several skippers, and can be removed only when it has none.
+- A report for a day on which its skipper had no boat counts for the one that they have now. Someone who has no boat now can't report any day.
 - A skipper keeps their logbook when they change boats, and the boat's next skipper doesn't get it.

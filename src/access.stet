@@ -41,11 +41,14 @@ pub fn own_reports(db: State, user: User, day: Date) -> List<(Text, Report)> {
   })
 }
 
-// The id of the boat that the user reports for.
-pub fn own_boat_id(db: State, user: User) -> Text {
-  db.skippers.get(user.id)?.boat_id else fail calls.forbidden(
+// The id of the boat that the user reports this day for. A new skipper can report the days before
+// the secretary listed them.
+pub fn own_boat_id(db: State, user: User, day: Date) -> Text {
+  skipper = db.skippers.get(user.id) else fail calls.forbidden(
     "Only skippers report catches. Ask the secretary to put you on a boat."
   )
+
+  db.boat_on(user.id, day) else skipper.boat_id
 }
 
 // ## Everyone's reports

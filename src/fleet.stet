@@ -5,6 +5,7 @@ import unicode
 import extra/text_order
 import server/backend { Staff, Tx, User }
 import ./account
+import ./calendar { date_in_senegal }
 import ./state { State }
 
 pub type BoatName = state.BoatName
@@ -40,19 +41,28 @@ export mutation remove_boat(_: Staff, edit db: State, seen: Seen<Boat>) {
   db.removed_boats.put(id, state.Boat { name: boat.name })
 }
 
-export mutation add_skipper(_: Staff, edit db: State, boat_id: Text, member_id: Text) {
+export mutation add_skipper(_: Staff, edit db: State, edit tx: Tx, boat_id: Text, member_id: Text) {
   _ = saved_boat(db, boat_id)
   if not db.names.has(member_id) { fail calls.not_found("They're no longer a member.") }
-  if db.skippers.get(member_id) is some(skipper) and skipper.boat_id != boat_id {
+  if db.skippers.get(member_id) is some(skipper) {
+    if skipper.boat_id == boat_id { return }
     fail calls.invalid("They already skipper another boat.")
   }
 
-  db.skippers.put(member_id, state.Skipper { boat_id })
+  db.skippers.insert(member_id, state.Skipper { boat_id, since: date_in_senegal(tx.now) })
 }
 
 // This names the boat too, so that an old screen can't take someone off the boat they've moved to.
-export mutation remove_skipper(_: Staff, edit db: State, boat_id: Text, member_id: Text) {
-  if db.skippers.get(member_id)?.boat_id == boat_id { db.skippers.remove(member_id) }
+export mutation remove_skipper(
+  _: Staff,
+  edit db: State,
+  edit tx: Tx,
+  boat_id: Text,
+  member_id: Text,
+) {
+  if db.skippers.get(member_id)?.boat_id == boat_id {
+    db.take_off_boat(member_id, date_in_senegal(tx.now))
+  }
 }
 
 fn saved_boat(db: State, id: Str) -> Boat {

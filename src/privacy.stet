@@ -25,6 +25,7 @@ spec fn look_alike_to_member(member_id: Str, a: State, b: State) -> Bool {
   identical(a.names, b.names)
     and identical(a.boats, b.boats)
     and identical(a.skippers, b.skippers)
+    and identical(a.former_boats, b.former_boats)
     and a.agreed_boats == b.agreed_boats
     and have_same_report_keys(a, b)
     and (every key: ReportKey {

@@ -3,6 +3,7 @@ import calls { Edit }
 import test_tabs { BrowserTab, css }
 import server/scenarios { move_clock, stored_rows, wait }
 import ./cooperative { close, open_day, report, secretary, skipper, today, yesterday }
+import ./fleet
 import ./main { play }
 import ./office
 import ./people { invited }
@@ -92,6 +93,24 @@ test "a form that's left open overnight reports for the new day" with scenarios,
     fill_in(tab, "Thiof", "30", "C5")
     tab.click("Send report")
     expect fatou.send(Server.office.open_days()).map(it => "{it.day}") == ["2027-03-02"]
+  })
+}
+
+test "a skipper who has changed boats is told which days count for the old one"
+    with scenarios, test_tabs {
+  play(() => {
+    fatou = secretary()
+    ami = skipper(fatou, "ami")
+    move_clock(24h)
+    old_boat = copy fatou.send(Server.fleet.list())[0]
+    fatou.send(Server.fleet.remove_skipper(old_boat.id, old_boat.skippers[0].id))
+    new_boat_id = fatou.send(Server.fleet.add_boat("Ndar"))
+    fatou.send(Server.fleet.add_skipper(new_boat_id, old_boat.skippers[0].id))
+
+    tab = ami.open_tab("/report")
+    expect tab.has_text(css("main"), "For Ndar.") and tab.count(css(".alert")) == 0
+    tab.type("Day of the catch", "2027-03-01")
+    expect tab.has_text(css(".alert"), "You were on another boat that day")
   })
 }
 

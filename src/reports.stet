@@ -7,9 +7,9 @@ import ../share/grid { Square }
 import ../share/merging { Kilos }
 import ../share/species { Species }
 import ./access
+import ./calendar { date_in_senegal, days_to_report, recent_days }
 import ./state { Report, State, report_in }
 
-const days_to_report = 7
 const most_reports_a_day = 12
 
 // What a skipper fills in.
@@ -29,10 +29,13 @@ pub fn shown(id: Text, day: Date, report: Report) -> OwnReport {
   }
 }
 
-// Senegal keeps UTC all year.
-pub fn date_in_senegal(now: Moment) -> Date { time.date(now) }
-
-pub data RecentDay { key day: Date, is_closed: Bool, reports: List<OwnReport> }
+// `had_other_boat` says that the skipper has changed boats since this day.
+pub data RecentDay {
+  key day: Date,
+  is_closed: Bool,
+  had_other_boat: Bool,
+  reports: List<OwnReport>,
+}
 
 // What the form needs. `boat` is none for a member who isn't a skipper, and `days` are those that
 // are recent enough to report, starting with today.
@@ -40,10 +43,11 @@ pub data Setup { boat: Text?, agreed_boats: Int, today: Date, days: List<RecentD
 
 export query setup(user: User, db: State, now: Now) -> Setup {
   today = date_in_senegal(now)
-  days = List.filled_by(days_to_report, days_ago => {
-    day = Date.from_day_number(today.day_number() - days_ago)
+  days = recent_days(today).map(day => {
+    had_other_boat =
+      db.boat_on(user.id, day) is some(id) and db.skippers.get(user.id)?.boat_id != id
     reports = access.own_reports(db, user, day).map(((id, report)) => shown(id, day, report))
-    RecentDay { day, is_closed: db.closed_days.has(day), reports }
+    RecentDay { day, is_closed: db.closed_days.has(day), had_other_boat, reports }
   })
 
   Setup { boat: db.boat_name_of(user.id), agreed_boats: db.agreed_boats, today, days }
@@ -71,24 +75,27 @@ export mutation send(
       and (old db).closed_days.row(day) is none
       and 0 <= time.date(now).day_number() - day.day_number() <= 6
       and earlier.size < 12
-      and earlier.all(((_, other)) => other.boat_id == skipper.boat_id)
+      and earlier.all(
+        ((_, other)) => other.boat_id == ((old db).boat_on(user.id, day) else skipper.boat_id)
+      )
       and promised_boats <= (old db).agreed_boats)
 
-  // It's saved as it was sent, for its skipper's boat, and with the agreed number as its promise.
+  // It's saved as it was sent, for its skipper's boat that day, and promised the agreed number.
   claim if succeeds {
     db.reports.differs_only_at((old db).reports, (day, user.id, result))
       and (old db).reports.row((day, user.id, result)) is none
       and db.reports.row((day, user.id, result)) is some(stored)
       and stored.owner == user.id
       and details.are_those_of(report_in(stored))
-      and db.skippers.row(user.id)?.boat_id == report_in(stored).boat_id
+      and db.skippers.row(user.id) is some(skipper)
+      and report_in(stored).boat_id == (db.boat_on(user.id, day) else skipper.boat_id)
       and report_in(stored).promised_boats == db.agreed_boats
   }
 
   // The square isn't copied to a table that others can read.
   claim identical(db, State { ..old db, reports: db.reports })
 
-  boat_id = access.own_boat_id(db, user)
+  boat_id = access.own_boat_id(db, user, day)
   check_is_open(db, day)
   check_is_recent(day, date_in_senegal(now))
   check_has_room(access.own_reports(db, user, day), boat_id)

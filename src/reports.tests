@@ -1,8 +1,9 @@
-import server/scenarios { anonymous, stored_rows }
+import server/scenarios { anonymous, move_clock, stored_rows }
 import ./account { signed_in }
 import ./cooperative { details, report, secretary, skipper, today, yesterday }
 import ./fleet
 import ./main { play }
+import ./office
 import ./people { invited }
 
 test "a skipper sends a report, corrects it and withdraws it" with scenarios {
@@ -82,6 +83,40 @@ test "a skipper who changes boats can't count as two that day" with scenarios {
 
     expect report(ami, "C3", 80) fails e and e.message.contains("for another boat")
     _ = report(ami, "C3", 80, day: yesterday)
+  })
+}
+
+test "each of the week's reports counts for the last boat that its skipper had that day"
+    with scenarios {
+  play(() => {
+    (fatou, (ami, ami_id)) = (secretary(), invited("ami"))
+    (jamm, ndar) =
+      (fatou.send(Server.fleet.add_boat("Jàmm")), fatou.send(Server.fleet.add_boat("Ndar")))
+
+    // She's put on Ndar by mistake on the 1st, and then on Jàmm, which she leaves on the 4th.
+    fatou.send(Server.fleet.add_skipper(ndar, ami_id))
+    fatou.send(Server.fleet.remove_skipper(ndar, ami_id))
+    fatou.send(Server.fleet.add_skipper(jamm, ami_id))
+    move_clock(72h)
+    fatou.send(Server.fleet.add_skipper(jamm, ami_id))
+    fatou.send(Server.fleet.remove_skipper(jamm, ami_id))
+    expect report(ami, "C3", 1) fails e and e.kind is :forbidden
+
+    // She has no boat on the 5th, and joins Ndar on the 6th.
+    move_clock(48h)
+    fatou.send(Server.fleet.add_skipper(ndar, ami_id))
+    days = ami.send(Server.reports.setup()).days
+    expect days.filter(it => it.had_other_boat).map(it => it.day.day) == [4, 3, 2, 1]
+
+    // Badou has only ever had Ndar, so a day has two boats if Ami's report counts for Jàmm.
+    (badou, badou_id) = invited("badou")
+    fatou.send(Server.fleet.add_skipper(ndar, badou_id))
+    for recent in days {
+      _ = (report(ami, "C3", 1, day: recent.day), report(badou, "C3", 1, day: recent.day))
+    }
+
+    expect fatou.send(Server.office.open_days()).map(it => (it.day.day, it.tally.boats))
+      == [(28, 1), (1, 2), (2, 2), (3, 2), (4, 2), (5, 1), (6, 1)]
   })
 }
 

@@ -9,7 +9,17 @@ pub State is saved_state.Stored {
   // This runs after every change, whichever mutation made it. If a rule is broken, nothing is
   // saved. `stet prove` shows that no mutation can break one that has a `proved require`.
   fn rules(before: State, after: State, edit tx: saved_state.Tx) {
-    State { names, boats, removed_boats, skippers, agreed_boats, reports, closed_days } = after
+    State {
+      names,
+      boats,
+      removed_boats,
+      skippers,
+      former_boats,
+      agreed_boats,
+      reports,
+      closed_days,
+    } = after
+
     is_secretary = tx.role >= Role.secretary.rank()
 
     only_own_name = names.all_changes(before.names, (member_id, _, _) => member_id == tx.user_id)
@@ -20,6 +30,7 @@ pub State is saved_state.Stored {
     same_fleet = boats.all_changes(before.boats, (_, _, _) => false)
       and removed_boats.all_changes(before.removed_boats, (_, _, _) => false)
       and skippers.all_changes(before.skippers, (_, _, _) => false)
+      and former_boats.all_changes(before.former_boats, (_, _, _) => false)
     kept_fleet = tx.keeps_rule("only the secretary changes the fleet", same_fleet or is_secretary)
     proved require kept_fleet
 
@@ -45,6 +56,12 @@ pub State is saved_state.Stored {
     if not tx.skips_proof {
       proved require adds_no_second_boat(before, after)
     }
+
+    kept_past_days = tx.keeps_rule(
+      "a day that's over keeps its skippers' boats",
+      keep_past_boats(before, after, date_in_senegal(tx.now)),
+    )
+    proved require kept_past_days
 
     kept_promises = tx.keeps_rule(
       "a report is promised the agreed number, and keeps it",
@@ -89,16 +106,35 @@ pub State is saved_state.Stored {
   }
 }
 
+// ## The fleet
+
+fn keep_past_boats(before: State, after: State, today: Date) -> Bool {
+  after.skippers.all_changes(before.skippers, (member_id, _, _) => {
+    have_same_past(member_id, before, after, today)
+  })
+    and after.former_boats.all_changes(before.former_boats, (key, _, _) => {
+      have_same_past(key.0, before, after, today)
+    })
+}
+
+fn have_same_past(member_id: Str, before: State, after: State, today: Date) -> Bool {
+  recent_days(today).all(day => {
+    day >= today or before.boat_on(member_id, day) == after.boat_on(member_id, day)
+  })
+}
+
 // ## Reports
 
-// A correction keeps the boat that the report was sent for.
+// A new report counts for the boat that its skipper had that day, or else for the one they have
+// now. A correction keeps the boat that the report was sent for.
 fn are_for_own_boats(before: State, after: State) -> Bool {
   after.reports.all_changes(before.reports, (key, was, now) => {
     boat_id = opened(now else return true).boat_id
     if was is some(saved) {
       opened(saved).boat_id == boat_id
     } else {
-      after.skippers.get(key.1)?.boat_id == boat_id
+      after.skippers.get(key.1) is some(skipper)
+        and (after.boat_on(key.1, key.0) else skipper.boat_id) == boat_id
     }
   })
 }

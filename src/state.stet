@@ -12,6 +12,7 @@ import server/store
 import ../share/grid { Square }
 import ../share/merging { Area, Catch, Kilos, LeastBoats, Summary }
 import ../share/species { Species }
+import ./calendar { date_in_senegal, recent_days }
 import ./roles { Role }
 
 // A form shows the message that follows each `where`.
@@ -31,7 +32,10 @@ pub BoatIndexes is store.Indexes<Text, Boat> {
   fn add_keys(edit self, _id: Text, boat: Boat) { @name.add_unique(unicode.name_key(boat.name)) }
 }
 
-pub data Skipper { boat_id: Text }
+// `since` is the day that they were put on this boat, or none if that wasn't recorded.
+pub data Skipper { boat_id: Text, since: Date? = none }
+
+fn Skipper.was_aboard_by(self, day: Date) -> Bool { @since is not some(since) or since <= day }
 
 pub data SkipperIndexes { boat: store.Index<Text> }
 
@@ -64,6 +68,9 @@ pub type State {
   // By user id.
   pub skippers: store.Table<Text, Skipper, store.InMemory, SkipperIndexes> = store.Table(),
 
+  // By user id and day, the id of a boat that a skipper has left. Their late reports count for it.
+  pub former_boats: store.Table<(Text, Date), Text> = store.Table(),
+
   pub agreed_boats: LeastBoats = 3,
 
   // By day, skipper and id. Only access.stet and the rules can look inside these.
@@ -91,6 +98,24 @@ pub const store_options: saved_state.Options = saved_state.Options {
 pub fn State.boat_name_of(self, member_id: Str) -> Text? {
   skipper = try @skippers.get(member_id)
   @boats.get(skipper.boat_id)?.name
+}
+
+// The id of the last boat that this member had on a recent day, or none if they had no boat then.
+pub fn State.boat_on(self, member_id: Str, day: Date) -> Text? {
+  if @skippers.get(member_id) is some(skipper) and skipper.was_aboard_by(day) {
+    return skipper.boat_id
+  }
+
+  @former_boats.get((member_id, day))
+}
+
+pub fn State.take_off_boat(edit self, member_id: Str, today: Date) {
+  skipper = @skippers.get(member_id) else return
+  for day in recent_days(today) {
+    if skipper.was_aboard_by(day) { @former_boats.put((member_id, day), skipper.boat_id) }
+  }
+
+  @skippers.remove(member_id)
 }
 
 // ## Stepping from day to day

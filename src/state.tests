@@ -29,6 +29,8 @@ fn put_report(edit db: State, skipper_id: Str, id: Str, report: Report) {
   db.reports.put((monday, skipper_id, id), Private(skipper_id, report))
 }
 
+const change_day = time.date(Moment.epoch())  // The day on which each edit below is made.
+
 // Returns the name of the rule that stops `user_id` from making this edit to the sample.
 fn broken_rule(user_id: Str, role: Int = 0, make_edit: fn(edit State)) -> Text? {
   broken_rule_in(sample_state(), user_id, role, make_edit)
@@ -57,14 +59,29 @@ test "only the secretary changes the fleet" {
   expect broken_rule("ami", db => db.boats.remove("ndar")) == rule
   expect broken_rule("ami", db => db.removed_boats.put("jamm", Boat { name: "Teranga" })) == rule
   expect broken_rule("ami", db => db.skippers.put("ami", Skipper { boat_id: "ndar" })) == rule
+  expect broken_rule("ami", db => db.former_boats.put(("ami", monday), "ndar")) == rule
+}
+
+test "a day that's over keeps its skippers' boats" {
+  rule = "a day that's over keeps its skippers' boats"
+  yesterday = Date { year: 1969, month: 12, day: 31 }
+  newcomer = Skipper { boat_id: "ndar", since: change_day }
+  expect broken_rule("fatou", secretary, db => db.take_off_boat("ami", change_day)) is none
+  expect broken_rule("fatou", secretary, db => db.skippers.put("dior", newcomer)) is none
+  expect broken_rule("fatou", secretary, db => db.skippers.remove("ami")) == rule
+  expect broken_rule("fatou", secretary, db => db.skippers.put("ami", newcomer)) == rule
+  expect broken_rule("fatou", secretary, db => db.former_boats.put(("dior", yesterday), "ndar"))
+    == rule
 }
 
 test "a skipper's boat is in the fleet" {
   rule = "a skipper's boat is in the fleet"
   expect broken_rule("fatou", secretary, db => db.boats.remove("ndar")) is none
   expect broken_rule("fatou", secretary, db => db.boats.remove("jamm")) == rule
-  expect broken_rule("fatou", secretary, db => db.skippers.put("ami", Skipper { boat_id: "gone" }))
-    == rule
+  expect broken_rule("fatou", secretary, db => {
+    db.take_off_boat("ami", change_day)
+    db.skippers.put("ami", Skipper { boat_id: "gone", since: change_day })
+  }) == rule
 }
 
 test "only the secretary records the agreed number" {
@@ -95,6 +112,24 @@ test "a report counts for its skipper's boat" {
   expect broken_rule("ami", db => put_report(edit db, "ami", "first", report_from("ndar"))) == rule
   expect broken_rule("fatou", db => put_report(edit db, "fatou", "new", report_from("jamm")))
     == rule
+}
+
+test "a late report counts for the boat that its skipper had that day" {
+  var moved = sample_state()
+  moved.take_off_boat("badou", monday)
+  moved.skippers.put("badou", Skipper { boat_id: "ndar", since: monday.plus_days(1) })
+  expect broken_rule_in(
+    moved,
+    "badou",
+    0,
+    db => put_report(edit db, "badou", "new", report_from("jamm")),
+  ) is none
+  expect broken_rule_in(
+    moved,
+    "badou",
+    0,
+    db => put_report(edit db, "badou", "new", report_from("ndar")),
+  ) == "a report counts for its skipper's boat"
 }
 
 test "a skipper counts for only one boat in a day" {

@@ -176,6 +176,7 @@
   "site/src/report_screen.Say.for_boat: For {boat}. Send one report for each species and square.": "Pour {boat}. Envoyez une déclaration par espèce et par case.",
   "site/src/report_screen.Say.is_closed: That day has been closed, and takes no more reports.": "Cette journée est clôturée et n’accepte plus de déclarations.",
   "site/src/report_screen.Say.no_boat: Only skippers report catches. Ask the secretary to put you on a boat.": "Seuls les capitaines déclarent des prises. Demandez au secrétariat de vous affecter à une pirogue.",
+  "site/src/report_screen.Say.other_boat: You were on another boat that day, so this report counts for that one.": "Vous étiez sur une autre pirogue ce jour-là, et cette déclaration compte pour elle.",
   "site/src/report_screen.Say.promise: Your catch is only shared as part of a wider area that at least {boats} boats fished. Otherwise it's withheld.": "Votre prise n’est partagée que dans une zone plus large, pêchée par au moins {boats} pirogues. Sinon, elle n’est pas publiée.",
   "site/src/report_screen.Say.send: Send report": "Envoyer la déclaration",
   "site/src/report_screen.Say.sent: Your report has been sent.": "Votre déclaration a été envoyée.",

@@ -17,6 +17,7 @@ table Say                               | text: Literal? {
   today(day: Text)                      | `Today, {day}`
   closed_day(day: Text)                 | `{day} (closed)`
   is_closed                             | `That day has been closed, and takes no more reports.`
+  other_boat | `You were on another boat that day, so this report counts for that one.`
   promise(boats: Int)                   | `Your catch is only shared as part of a wider area that at least {boats} boats fished. Otherwise it's withheld.`
   send                                  | `Send report`
   sent                                  | `Your report has been sent.`
@@ -62,6 +63,7 @@ view ReportForm(setup: Setup) {
     <ReportFields draft={edit @draft}>
       <DayPicker setup={setup} day={@day} on.change={@chosen_day = value}/>
       if @recent?.is_closed == true { <p class="alert warning">{say(:is_closed)}</p> }
+      if @recent?.had_other_boat == true { <p class="alert">{say(:other_boat)}</p> }
       <p class="promise"><Icon name={icons.shield_check}/>{say(:promise(setup.agreed_boats))}</p>
       <button class="primary send">{say(:send)}</button>
     </ReportFields>
