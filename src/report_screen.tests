@@ -96,6 +96,51 @@ test "a form that's left open overnight reports for the new day" with scenarios,
   })
 }
 
+test "a day that was chosen yesterday isn't used for today's catch" with scenarios, test_tabs {
+  play(() => {
+    fatou = secretary()
+    tab = skipper(fatou, "ami").open_tab("/report")
+    tab.type("Day of the catch", "{yesterday}")
+    tab.type("Day of the catch", "{today}")
+    move_clock(24h)
+    wait(5s)
+    fill_in(tab, "Thiof", "30", "C5")
+    tab.click("Send report")
+    expect fatou.send(Server.office.open_days()).map(it => "{it.day}") == ["2027-03-02"]
+  })
+}
+
+test "a catch that couldn't be sent on Monday doesn't become Tuesday's" with scenarios, test_tabs {
+  play(() => {
+    tab = skipper(secretary(), "ami").open_tab("/report")
+    tab.set_network(:offline)
+    fill_in(tab, "Thiof", "30", "C5")
+    tab.click("Send report")
+    wait(1m)
+    move_clock(24h)
+    tab.set_network(:ok)
+    wait(1m)
+    tab.click("Send report")
+    expect stored_rows("reports").is_empty() and tab.value("How many kilograms?") == "30"
+  })
+}
+
+test "Tuesday's catch doesn't become Monday's on a phone that has had no signal"
+    with scenarios, test_tabs {
+  play(() => {
+    tab = skipper(secretary(), "ami").open_tab("/report")
+    tab.set_network(:offline)
+    move_clock(24h)
+    wait(1m)
+    fill_in(tab, "Thiof", "30", "C5")
+    tab.click("Send report")
+    wait(5s)
+    tab.set_network(:ok)
+    wait(1m)
+    expect stored_rows("reports").is_empty() and tab.value("How many kilograms?") == "30"
+  })
+}
+
 test "a skipper who has changed boats is told which days count for the old one"
     with scenarios, test_tabs {
   play(() => {
