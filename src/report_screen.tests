@@ -1,6 +1,7 @@
 // The form for reporting a catch, as a skipper uses it.
 import calls { Edit }
 import test_tabs { BrowserTab, css }
+import time { Date }
 import server/scenarios { move_clock, stored_rows, wait }
 import ./cooperative { close, open_day, report, secretary, skipper, today, yesterday }
 import ./fleet
@@ -138,6 +139,52 @@ test "Tuesday's catch doesn't become Monday's on a phone that has had no signal"
     tab.set_network(:ok)
     wait(1m)
     expect stored_rows("reports").is_empty() and tab.value("How many kilograms?") == "30"
+  })
+}
+
+type Midnight = not_yet | before_filling_in | before_sending
+
+fn pass_midnight(edit date: Date) {
+  move_clock(24h)
+  wait(1m)
+  date = date.plus_days(1) else panic("it's 2027")
+}
+
+// The catch is that of the day on which it's filled in, unless the skipper picks the day before.
+test "wherever midnight falls, a catch is saved for its own day, or its skipper is asked which"
+    with scenarios, test_tabs {
+  set_time_limit(3m)
+  midnight = each(Midnight.not_yet, Midnight.before_filling_in, Midnight.before_sending)
+  (has_signal, has_browsed_days, is_late) =
+    (each(true, false), each(true, false), each(true, false))
+  play(() => {
+    fatou = secretary()
+    tab = skipper(fatou, "ami").open_tab("/report")
+    var date = today
+    if has_browsed_days {
+      for day in [yesterday, today] { tab.type("Day of the catch", "{day}") }
+    }
+
+    if not has_signal { tab.set_network(:offline) }
+    if midnight is :before_filling_in { pass_midnight(edit date) }
+    caught_on = date.plus_days(if is_late { -1 } else { 0 }) else panic("it's 2027")
+    if is_late { tab.type("Day of the catch", "{caught_on}") }
+    fill_in(tab, "Thiof", "30", "C5")
+    if midnight is :before_sending { pass_midnight(edit date) }
+    tab.click("Send report")
+    wait(5s)
+    tab.set_network(:ok)
+    wait(1m)
+
+    is_in_doubt = midnight is :before_sending or (midnight is :before_filling_in and not has_signal)
+    if is_in_doubt and stored_rows("reports").is_empty() {
+      expect tab.has_text(css("main"), "The date has changed")
+      tab.type("Day of the catch", "{caught_on}")
+      tab.click("Send report")
+    }
+
+    expect fatou.send(Server.office.open_days()).map(it => (it.day, it.tally.kilos))
+      == [(caught_on, 30)]
   })
 }
 
