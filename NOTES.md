@@ -39,6 +39,7 @@
 - There's no preview of a day's areas, since two previews would show where the latest report was.
 - The agreed number is from 2 to 10, and starts at 3. A day is closed with the highest of the current number and those that its reports were promised.
 - A report is for today or one of the six days before, in Senegal's time, which is UTC.
+- The form's day goes back to today when the date changes. If a catch has been filled in by then, its skipper has to choose its day, and a form that still shows the old date is refused.
 - A report is of 1 to 30,000 whole kilograms, and a skipper sends at most 12 for a day.
 - Members aren't told how much was withheld, since that may be one boat's catch. Each skipper is told whether their own was.
 - A report is refused if the agreed number is lower than the one that its form showed.

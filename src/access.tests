@@ -5,7 +5,7 @@ import server/two_worlds
 import ../share/species { Species }
 import ./account { joined, signed_in }
 import ./cooperative {
-  close, day_before, details, open_day, report, secretary, skipper, today, yesterday,
+  close, day_before, details, open_day, report, secretary, skipper, terms, today, yesterday,
 }
 import ./main { play }
 import ./news
@@ -50,8 +50,8 @@ test "nobody else can tell where a skipper has reported" with scenarios {
     _ = worlds.secretly_either(
       owner: ami,
       outsiders: [copy badou, fatou, signed_in("admin"), anonymous()],
-      () => ami.post_call(Server.reports.send(3, today, details("C3", 120))),
-      () => ami.post_call(Server.reports.send(3, today, details("H8", 120))),
+      () => ami.post_call(Server.reports.send(terms(3), today, details("C3", 120))),
+      () => ami.post_call(Server.reports.send(terms(3), today, details("H8", 120))),
     )
     use_reports(badou)
   })
@@ -72,8 +72,8 @@ test "nobody can tell what an open day's areas would be" with scenarios {
     _ = worlds.secretly_either(
       owner: ami,
       outsiders: [copy badou, copy fatou],
-      () => ami.post_call(Server.reports.send(3, yesterday, details("C3", 120))),
-      () => ami.post_call(Server.reports.send(3, yesterday, details(elsewhere, 120))),
+      () => ami.post_call(Server.reports.send(terms(3), yesterday, details("C3", 120))),
+      () => ami.post_call(Server.reports.send(terms(3), yesterday, details(elsewhere, 120))),
     )
     expect fatou.post_call(Server.office.close(out_of_date)).contains("changed since you saw it")
     use_reports(badou)
@@ -90,8 +90,8 @@ test "a published area doesn't tell anyone which of its squares a boat was in" w
     _ = worlds.secretly_either(
       owner: ami,
       outsiders: [copy badou, copy fatou],
-      () => ami.post_call(Server.reports.send(3, yesterday, details("C3", 120))),
-      () => ami.post_call(Server.reports.send(3, yesterday, details("D4", 120))),
+      () => ami.post_call(Server.reports.send(terms(3), yesterday, details("C3", 120))),
+      () => ami.post_call(Server.reports.send(terms(3), yesterday, details("D4", 120))),
     )
     close(fatou, yesterday)
     expect badou.send(Server.news.of_day(yesterday)).areas.size == 1
@@ -107,8 +107,8 @@ test "members can't tell where a withheld catch was, or how heavy" with scenario
     _ = worlds.secretly_either(
       owner: ami,
       outsiders: [copy badou],
-      () => ami.post_call(Server.reports.send(3, yesterday, details("A1", 120, :grouper))),
-      () => ami.post_call(Server.reports.send(3, yesterday, details("H8", 900, :octopus))),
+      () => ami.post_call(Server.reports.send(terms(3), yesterday, details("A1", 120, :grouper))),
+      () => ami.post_call(Server.reports.send(terms(3), yesterday, details("H8", 900, :octopus))),
     )
     close(fatou, yesterday)
     use_reports(badou)
@@ -124,8 +124,8 @@ test "the secretary, who is told how much was withheld, can't tell where it was"
     _ = worlds.secretly_either(
       owner: ami,
       outsiders: [copy badou, copy fatou],
-      () => ami.post_call(Server.reports.send(3, yesterday, details("A1", 120, :grouper))),
-      () => ami.post_call(Server.reports.send(3, yesterday, details("H8", 120, :octopus))),
+      () => ami.post_call(Server.reports.send(terms(3), yesterday, details("A1", 120, :grouper))),
+      () => ami.post_call(Server.reports.send(terms(3), yesterday, details("H8", 120, :octopus))),
     )
     close(fatou, yesterday)
     use_reports(badou)

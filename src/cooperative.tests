@@ -8,7 +8,7 @@ import ../share/species { Species }
 import ./fleet
 import ./office { OpenDay }
 import ./people { invited }
-import ./reports { Details }
+import ./reports { Details, Terms }
 
 // A scene starts on the morning of this Monday.
 pub const today = Date { year: 2027, month: 3, day: 1 }
@@ -29,6 +29,11 @@ pub fn details(at: Str, kilos: Kilos, species: Species = :sardinella) -> Details
   Details { species, kilos, square: square(at) }
 }
 
+// Those of a form that shows the true date.
+pub fn terms(promised_boats: Int) -> Terms {
+  Terms { today: time.date(Clock.now()), promised_boats }
+}
+
 // Returns the report's id.
 pub fn report(
   by: TestClient,
@@ -37,7 +42,7 @@ pub fn report(
   species: Species = :sardinella,
   day: Date = today,
 ) -> Text {
-  by.send(Server.reports.send(2, day, details(at, kilos, species)))
+  by.send(Server.reports.send(terms(2), day, details(at, kilos, species)))
 }
 
 pub fn open_day(by: TestClient, day: Date = today) -> OpenDay {

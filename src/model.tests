@@ -7,7 +7,7 @@ import unicode
 import server/scenarios { TestClient, kill, move_clock, start }
 import ../share/grid { Square }
 import ../share/merging { Landing, LeastBoats, Summary, plain_summary }
-import ./cooperative { close, secretary }
+import ./cooperative { close, secretary, terms }
 import ./fleet
 import ./ledger { Entry }
 import ./logbook
@@ -88,7 +88,9 @@ fn send(real: Cooperative, edit model: Model, skipper: Int, day: Date, details: 
     and not model.closed.has(day)
     and own.size < 12
     and own.all(it => it.boat == boat)
-  id = real.crew[skipper].0.send(Server.reports.send(model.agreed, day, details)) catch refusal {
+  id = real.crew[skipper].0.send(
+    Server.reports.send(terms(model.agreed), day, details)
+  ) catch refusal {
     expect not is_allowed and refusal.kind is :invalid
     return
   }

@@ -1,7 +1,7 @@
 import test_tabs { css }
 import server/scenarios { TestClient, stored_rows, wait }
 import ./cooperative {
-  close, day_before, details, open_day, report, secretary, skipper, today, yesterday,
+  close, day_before, details, open_day, report, secretary, skipper, terms, today, yesterday,
 }
 import ./main { play }
 import ./news { busy_day }
@@ -99,7 +99,7 @@ test "a report is refused if its skipper was shown a higher number than today's"
     fatou = secretary()
     ami = skipper(fatou, "ami")
     agree_on(fatou, 3, 2)
-    expect ami.send(Server.reports.send(3, today, details("C3", 100))) fails e
+    expect ami.send(Server.reports.send(terms(3), today, details("C3", 100))) fails e
       and e.message.contains("has just been lowered")
   })
 }

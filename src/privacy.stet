@@ -16,7 +16,7 @@ import ./news
 import ./office
 import ./office { OpenDay }
 import ./reports
-import ./reports { Details, OwnReport }
+import ./reports { Details, OwnReport, Terms }
 import ./state { ClosedDay, Report, ReportKey, State, Tally, report_in }
 
 // The two may differ in all that's inside other skippers' reports, and in each closed day's
@@ -175,7 +175,7 @@ pub fn sending_tells_nothing(
   edit tx_b: Tx,
   user: User,
   now: Now,
-  promised_boats: Int,
+  terms: Terms,
   day: Date,
   details: Details,
 ) -> ProofOnly<Bool> fails nothing {
@@ -183,8 +183,8 @@ pub fn sending_tells_nothing(
   claim result
 
   proof same_own_reports(user.id, a, b)
-  first = outcome(() => reports.send(user, edit a, edit tx_a, now, promised_boats, day, details))
-  second = outcome(() => reports.send(user, edit b, edit tx_b, now, promised_boats, day, details))
+  first = outcome(() => reports.send(user, edit a, edit tx_a, now, terms, day, details))
+  second = outcome(() => reports.send(user, edit b, edit tx_b, now, terms, day, details))
   proof_only(identical(first, second) and look_alike_to_member(user.id, a, b))
 }
 

@@ -142,6 +142,34 @@ test "Tuesday's catch doesn't become Monday's on a phone that has had no signal"
   })
 }
 
+test "a half-filled report keeps its day when its skipper looks at another screen"
+    with scenarios, test_tabs {
+  play(() => {
+    fatou = secretary()
+    tab = skipper(fatou, "ami").open_tab("/report")
+    tab.type("Day of the catch", "{yesterday}")
+    fill_in(tab, "Thiof", "30", "C5")
+    tab.click("Fleet")
+    tab.back()
+    tab.click("Send report")
+    expect open_day(fatou, yesterday).tally.kilos == 30
+  })
+}
+
+test "Monday's half-filled report isn't put back as Tuesday's" with scenarios, test_tabs {
+  play(() => {
+    tab = skipper(secretary(), "ami").open_tab("/report")
+    fill_in(tab, "Thiof", "30", "C5")
+    tab.click("Fleet")
+    move_clock(24h)
+    wait(10s)
+    if each(true, false) { tab.back() } else { tab.click("Report") }
+    wait(5s)
+    expect tab.value("How many kilograms?") == ""
+      and tab.has_text(css("body"), "You had typed: “30”")
+  })
+}
+
 type Midnight = not_yet | before_filling_in | before_sending
 
 fn pass_midnight(edit date: Date) {

@@ -57,13 +57,15 @@ export query one(user: User, db: State, day: Date, id: Text) -> OwnReport {
   shown(id, day, access.own_report(db, user, day, id))
 }
 
-// `promised_boats` is the agreed number that the skipper's screen showed.
+// The date and the agreed number that the skipper's screen showed, which may be out of date.
+pub data Terms { today: Date, promised_boats: Int }
+
 export mutation send(
   user: User,
   edit db: State,
   edit tx: Tx,
   now: Now,
-  promised_boats: Int,
+  terms: Terms,
   day: Date,
   details: Details,
 ) -> Text {
@@ -78,7 +80,8 @@ export mutation send(
       and earlier.all(
         ((_, other)) => other.boat_id == ((old db).boat_on(user.id, day) else skipper.boat_id)
       )
-      and promised_boats <= (old db).agreed_boats)
+      and terms.today == time.date(now)
+      and terms.promised_boats <= (old db).agreed_boats)
 
   // It's saved as it was sent, for its skipper's boat that day, and promised the agreed number.
   claim if succeeds {
@@ -96,14 +99,10 @@ export mutation send(
   claim identical(db, State { ..old db, reports: db.reports })
 
   boat_id = access.own_boat_id(db, user, day)
+  check_still_hold(terms, db, date_in_senegal(now))
   check_is_open(db, day)
   check_is_recent(day, date_in_senegal(now))
   check_has_room(access.own_reports(db, user, day), boat_id)
-  if db.agreed_boats < promised_boats {
-    fail calls.invalid(
-      "The agreed number of boats has just been lowered. Check it before you send again."
-    )
-  }
 
   Details { species, kilos, square } = details
   id = tx.new_id()
@@ -151,6 +150,18 @@ export mutation withdraw(user: User, edit db: State, seen: Seen<OwnReport>) {
   check_is_open(db, day)
   seen.check_unchanged(shown(id, day, saved))
   db.reports.remove((day, user.id, id))
+}
+
+fn check_still_hold(terms: Terms, db: State, today: Date) {
+  if terms.today != today {
+    fail calls.invalid("That wasn't sent, because this page had the wrong date.")
+  }
+
+  if db.agreed_boats < terms.promised_boats {
+    fail calls.invalid(
+      "The agreed number of boats has just been lowered. Check it before you send again."
+    )
+  }
 }
 
 fn check_is_open(db: State, day: Date) {

@@ -1,6 +1,6 @@
 import server/scenarios { anonymous, move_clock, stored_rows }
 import ./account { signed_in }
-import ./cooperative { details, report, secretary, skipper, today, yesterday }
+import ./cooperative { details, report, secretary, skipper, terms, today, yesterday }
 import ./fleet
 import ./main { play }
 import ./office
@@ -123,7 +123,7 @@ test "each of the week's reports counts for the last boat that its skipper had t
 test "a caller can't send a weight or a square that the form wouldn't" with scenarios {
   play(() => {
     ami = skipper(secretary(), "ami")
-    good = Server.reports.send(3, yesterday, details("C3", 120))
+    good = Server.reports.send(terms(3), yesterday, details("C3", 120))
     for (valid, invalid) in [("120", "0"), ("120", "-5"), ("120", "30001"), ("C3", "I9")] {
       expect good.body.contains(valid)
       expect ami.post(good.path, good.body.replace(valid, invalid)).status() == 400

@@ -3,7 +3,7 @@ import calls { Edit, Seen }
 import tasks
 import server/scenarios { TestClient, kill, move_clock, power_loss, start, stored_rows }
 import ../share/merging { Kilos }
-import ./cooperative { close, details, open_day, report, secretary, skipper, today }
+import ./cooperative { close, details, open_day, report, secretary, skipper, terms, today }
 import ./fleet
 import ./ledger
 import ./main { play }
@@ -91,7 +91,7 @@ test "a report that races a lowering of the agreed number keeps its promise, or 
   play(() => {
     fatou = secretary()
     ami = skipper(fatou, "ami")
-    sending = Server.reports.send(3, today, details("C3", 100))
+    sending = Server.reports.send(terms(3), today, details("C3", 100))
     lowering = Server.office.set_agreed_boats(Edit.of(3, 2))
 
     simulate(only: [], () => {

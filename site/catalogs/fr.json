@@ -171,6 +171,7 @@
   "site/src/report_fields.Say.square: Where? Only you will see this square.": "Où ? Personne d’autre ne verra cette case.",
   "site/src/report_fields.Say.squares: Squares": "Cases",
   "site/src/report_screen.Say.catch_in: {species} in {square}": "{species} en {square}",
+  "site/src/report_screen.Say.choose_day: The date has changed. Choose the day of this catch.": "La date a changé. Choisissez le jour de cette prise.",
   "site/src/report_screen.Say.closed_day: {day} (closed)": "{day} (clôturé)",
   "site/src/report_screen.Say.day: Day of the catch": "Jour de la prise",
   "site/src/report_screen.Say.for_boat: For {boat}. Send one report for each species and square.": "Pour {boat}. Envoyez une déclaration par espèce et par case.",
@@ -288,6 +289,7 @@
   "text: That was the same as your earlier try, so it's been saved only once.": "C’était identique à votre essai précédent, et n’a donc été enregistré qu’une fois.",
   "text: That wasn't saved, because the server can't be reached. Please try again.": "Rien n’a été enregistré, car le serveur est injoignable. Réessayez.",
   "text: That wasn't saved, because this has changed since you opened it. Please check it and try again.": "Rien n’a été enregistré, car ceci a changé depuis que vous l’avez ouvert. Vérifiez et réessayez.",
+  "text: That wasn't sent, because this page had the wrong date.": "Rien n’a été envoyé, car cette page affichait la mauvaise date.",
   "text: The agreed number of boats has just been lowered. Check it before you send again.": "Le nombre convenu de pirogues vient d’être baissé. Vérifiez-le avant de renvoyer.",
   "text: The change that this page was checking on was saved after all.": "La modification a finalement bien été enregistrée.",
   "text: The form was busy, so it didn't take what you typed: “{text}”": "Le formulaire était occupé et n’a pas pris votre saisie : « {text} »",

@@ -1,10 +1,11 @@
 // Where a skipper reports a catch.
 import editing { Draft }
+import form_state
 import icons { Icon }
 import messages
 import time { Date }
 import widgets/toasts
-import ../../src/reports { Details, RecentDay, Setup }
+import ../../src/reports { Details, RecentDay, Setup, Terms }
 import ./layout { Shell }
 import ./report_fields { ReportFields }
 import ./words
@@ -16,8 +17,9 @@ table Say                               | text: Literal? {
   day                                   | `Day of the catch`
   today(day: Text)                      | `Today, {day}`
   closed_day(day: Text)                 | `{day} (closed)`
+  choose_day                            | `The date has changed. Choose the day of this catch.`
   is_closed                             | `That day has been closed, and takes no more reports.`
-  other_boat | `You were on another boat that day, so this report counts for that one.`
+  other_boat                            | `You were on another boat that day, so this report counts for that one.`
   promise(boats: Int)                   | `Your catch is only shared as part of a wider area that at least {boats} boats fished. Otherwise it's withheld.`
   send                                  | `Send report`
   sent                                  | `Your report has been sent.`
@@ -46,22 +48,44 @@ view ReportScreen() at "/report" in Shell {
 view ReportForm(setup: Setup) {
   var draft = Draft<Details>.blank()
 
-  // Until another day is chosen this follows today's date, since a phone may be left on overnight.
-  var chosen_day: Date? = none
-  live day = @chosen_day else setup.today
+  // As the form's key, this keeps what was typed on an earlier date from being put back as today's.
+  var opened_on = setup.today
+
+  var today = setup.today
+  var day: Date? = setup.today
   live recent = setup.days.first_where(it => it.day == @day)
 
+  // A phone may be left on overnight. What's in the form by then could be either day's catch.
+  task follow_the_date {
+    restart on setup.today
+
+    if setup.today == @today { return }
+    @today = setup.today
+    @day = if form_state.is_dirty("report") { none } else { some(setup.today) }
+  }
+
+  fn send(details: Details) {
+    caught_on = @day else panic("the form requires a day")
+    terms = Terms { today: @today, promised_boats: setup.agreed_boats }
+    _ = await Server.reports.send(terms, caught_on, details)
+
+    // The date may have changed while this report was on its way.
+    if @day is none { @day = @today }
+  }
+
   <form
+    id="report"
     edits={edit @draft}
-    key={1}
+    key={"{@opened_on}"}
     on.submit={
-      _ = await Server.reports.send(setup.agreed_boats, @day, form)
+      await send(form)
       form.reset()
       toasts.show(say(:sent), kind: :success)
     }
   >
     <ReportFields draft={edit @draft}>
-      <DayPicker setup={setup} day={@day} on.change={@chosen_day = value}/>
+      <DayPicker setup={setup} day={edit @day}/>
+      if @day is none { <p class="alert warning">{say(:choose_day)}</p> }
       if @recent?.is_closed == true { <p class="alert warning">{say(:is_closed)}</p> }
       if @recent?.had_other_boat == true { <p class="alert">{say(:other_boat)}</p> }
       <p class="promise"><Icon name={icons.shield_check}/>{say(:promise(setup.agreed_boats))}</p>
@@ -71,10 +95,11 @@ view ReportForm(setup: Setup) {
   if @recent is some(recent) and not recent.reports.is_empty() { <SentReports recent={recent}/> }
 }
 
-view DayPicker(setup: Setup, day: Date, on.change: Date) {
+view DayPicker(setup: Setup, edit day: Date?) {
   <label>
     {say(:day)}
-    <select value={day} on.change={on.change(value)}>
+    <select value={edit @day} required>
+      if @day is none { <option value=""></option> }
       for recent in setup.days {
         date = words.short_day(recent.day)
         name = if recent.day == setup.today { say(:today(date)) } else { date }
