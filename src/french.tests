@@ -1,8 +1,10 @@
 import test_tabs { css }
 import server/scenarios
-import ./cooperative { close }
+import ./account { signed_in }
+import ./cooperative { close, secretary }
 import ./main { play }
 import ./news { busy_day }
+import ./people
 
 test "a skipper reads the news, and a refusal, in French" with scenarios, test_tabs {
   set_time_limit(2m)
@@ -22,5 +24,17 @@ test "a skipper reads the news, and a refusal, in French" with scenarios, test_t
 
     tab.click("English")
     expect tab.is_visible("Send report")
+  })
+}
+
+test "a secretary who may not change someone's invitation is told so in French"
+    with scenarios, test_tabs {
+  play(() => {
+    signed_in("admin").send(Server.people.invite("Gora", "gora@example.com", :secretary))
+    tab = secretary().open_tab("/people?lang=fr")
+    tab.type("Son nom", "Gora")
+    tab.type("Son e-mail", "gora@example.com")
+    tab.click("Inviter")
+    expect tab.texts(css(".form-error")) == ["Vous n’avez pas le droit de faire cela."]
   })
 }
