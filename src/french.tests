@@ -1,10 +1,11 @@
+import messages
 import test_tabs { css }
 import server/scenarios
 import ./account { signed_in }
 import ./cooperative { close, secretary }
 import ./main { play }
 import ./news { busy_day }
-import ./people
+import ./people { invited }
 
 test "a skipper reads the news, and a refusal, in French" with scenarios, test_tabs {
   set_time_limit(2m)
@@ -36,5 +37,38 @@ test "a secretary who may not change someone's invitation is told so in French"
     tab.type("Son e-mail", "gora@example.com")
     tab.click("Inviter")
     expect tab.texts(css(".form-error")) == ["Vous n’avez pas le droit de faire cela."]
+  })
+}
+
+const catalog: Str = embed "../site/catalogs/fr.json"
+
+// The build doesn't list the server library's refusals among the sentences that need translating.
+test "every refusal of a change to someone's account has its French" with scenarios {
+  set_time_limit(2m)
+  play(() => {
+    (admin, fatou) = (signed_in("admin"), secretary())
+    _ = invited("ami")
+    admin.send(Server.people.invite("Bo", "bo@example.com", :member))
+    admin.send(Server.people.invite("Gora", "gora@example.com", :secretary))
+    everyone = admin.send(Server.people.list()).map(person => (person.id, person.email))
+
+    french = messages.read_catalog(catalog)
+    var refusals = List<Text>()
+    for staff in [fatou, copy admin] {
+      for (id, email) in everyone + [("gone", "no address")] {
+        staff.send(Server.people.invite("Name", email, :member)) catch e {
+          refusals.push(e.message)
+        }
+
+        staff.send(Server.people.set_role(id, :member)) catch e { refusals.push(e.message) }
+        staff.send(Server.people.set_disabled(id, true)) catch e { refusals.push(e.message) }
+        staff.send(Server.people.set_disabled(id, false)) catch e { refusals.push(e.message) }
+        staff.send(Server.people.withdraw(id)) catch e { refusals.push(e.message) }
+      }
+    }
+
+    sentences = Set.of(refusals).into_list()
+    expect sentences.size > 3
+    expect sentences.filter(sentence => not french.has("text: {sentence}")) == []
   })
 }
