@@ -263,6 +263,7 @@
   "text: Something went wrong.": "Une erreur s’est produite.",
   "text: Take its skippers off the boat first.": "Retirez d’abord ses capitaines.",
   "text: That account has been disabled.": "Ce compte a été désactivé.",
+  "text: That account may be in use, so it can't be withdrawn.": "Ce compte est peut-être déjà utilisé, et l’invitation ne peut donc pas être retirée.",
   "text: That account needs a code to sign in, and this page can't take one.": "Ce compte demande un code de connexion, que cette page ne peut pas recevoir.",
   "text: That boat has been removed.": "Cette pirogue a été supprimée.",
   "text: That changed just as you pressed it, so nothing was done. Please check it and press again.": "Cela a changé au moment où vous appuyiez, et rien n’a été fait. Vérifiez et appuyez de nouveau.",
@@ -307,6 +308,7 @@
   "text: There have been too many attempts. Try again later.": "Il y a eu trop de tentatives. Réessayez plus tard.",
   "text: There have been too many tries. Please wait a while, and try again.": "Il y a eu trop d’essais. Patientez un peu, puis réessayez.",
   "text: There's nothing at this address.": "Il n’y a rien à cette adresse.",
+  "text: There's nothing here.": "Il n’y a rien ici.",
   "text: They already skipper another boat.": "Cette personne est déjà capitaine d’une autre pirogue.",
   "text: They're no longer a member.": "Cette personne n’est plus membre.",
   "text: This browser is too old for this page, so parts of it may not work.": "Ce navigateur est trop ancien : une partie de la page peut ne pas fonctionner.",
@@ -331,6 +333,7 @@
   "text: What you had typed here has been put back.": "Ce que vous aviez saisi ici a été rétabli.",
   "text: You aren't allowed to do that.": "Vous n’avez pas le droit de faire cela.",
   "text: You don't have enough storage left for that.": "Il ne vous reste pas assez d’espace.",
+  "text: You don't have permission to do that.": "Vous n’avez pas le droit de faire cela.",
   "text: You need an invitation to join.": "Il faut une invitation pour s’inscrire.",
   "text: You sign in with your organization's account, so you can't add another way to sign in.": "Vous utilisez le compte de votre organisation, et ne pouvez pas ajouter d’autre mode de connexion.",
   "text: You typed {typed}, which this field would take for {value}.": "Vous avez saisi {typed}, que ce champ lirait comme {value}.",
