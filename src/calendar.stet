@@ -8,5 +8,9 @@ pub fn date_in_senegal(now: Moment) -> Date { time.date(now) }
 
 // These start with today.
 pub fn recent_days(today: Date) -> List<Date> {
+  // A rule in rules.stet only covers the days that this returns.
+  claim result.size == 7
+  claim every i in 0..7 { result[i].day_number() == today.day_number() - i }
+
   List.filled_by(days_to_report, days_ago => Date.from_day_number(today.day_number() - days_ago))
 }
