@@ -7,6 +7,8 @@
 4. **Should an area be withheld if one boat landed nearly all of it?** The brief counts boats and not their shares, so it's published. Someone who watched every boat being weighed could often work out which area a boat was in, though never which square. An area's shape also hints at which of its 2 by 2 parts were fished, but not by whom.
 5. **How do we know that two entries are one boat?** Only by the name. A boat that's removed and added again under its name is the same boat. One that's entered under another name, even one that differs by an accent, counts as a second boat. So rename a boat and don't replace it. The alternative is to ask for each boat's registration number.
 6. **Which boat does a skipper count for on the day that they change boats?** The one that they have when they report, or the day's last if they report later. If they had fished that morning on the old one, and its other skipper reports too, one boat counts as two. So change a skipper's boat before they go out on it, and after they've reported for the old one. A report for an earlier day goes by the fleet's list for that day, even if the list was behind. The alternative is to ask the skipper which boat it was.
+7. **Should the secretary see an open day's weight as it grows?** They do, and each step is one report's exact weight. Once the day is closed, they can often tell from the sums which area each report was in, and so whose, if they know who reported when. The alternative is to show the weight only after closing, so that they'd close a day without having checked it.
+8. **Should a token catch count toward the agreed number?** Any report does. With the number at 3, two skippers who each report 1 kg in the same twelve 2 by 2 parts get every lone boat in those parts published, with its exact weight. With the number at 2, one skipper can do that alone. A secretary can do it with made-up boats, and remove them afterward. The alternatives are a least weight for a boat to count, or fewer places for each boat in a day. Both would withhold more honest catches, and neither stops a liar outright.
 
 ## Who may see and do what
 | Person | Sees | Does |

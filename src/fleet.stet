@@ -1,5 +1,5 @@
-// The cooperative's boats. Every member sees the list, so nobody can quietly add a made-up boat to
-// reach the agreed number.
+// The cooperative's boats. Every member sees the list, so a made-up boat can be noticed for as long
+// as it's there.
 import calls { Edit, Seen }
 import unicode
 import extra/text_order
