@@ -25,6 +25,11 @@ pub fn skipper(office: TestClient, name: Str) -> TestClient {
   member
 }
 
+// Ami, Badou, Coumba and Dior, who have a boat each.
+pub fn four_skippers(office: TestClient) -> (TestClient, TestClient, TestClient, TestClient) {
+  (skipper(office, "ami"), skipper(office, "badou"), skipper(office, "coumba"), skipper(office, "dior"))
+}
+
 pub fn details(at: Str, kilos: Kilos, species: Species = :sardinella) -> Details {
   Details { species, kilos, square: square(at) }
 }

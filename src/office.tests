@@ -1,7 +1,9 @@
 import test_tabs { css }
 import server/scenarios { TestClient, stored_rows, wait }
+import ../share/merging { Kilos }
 import ./cooperative {
-  close, day_before, details, open_day, report, secretary, skipper, terms, today, yesterday,
+  close, day_before, details, four_skippers, open_day, report, secretary, skipper, terms, today,
+  yesterday,
 }
 import ./main { play }
 import ./news { busy_day }
@@ -129,6 +131,26 @@ test "the secretary reads a day's weight, and closes it" with scenarios, test_ta
     expect tab.is_visible("Mon Mar 1 has been closed.")
     expect tab.texts(css(".open-day h3")) == ["Sunday, February 28, 2027"]
     expect not ami.open_tab("/").is_visible("Office")
+  })
+}
+
+test "the office counts reports as they come in, and shows no weight" with scenarios, test_tabs {
+  play(() => {
+    fatou = secretary()
+    (ami, badou, coumba, dior) = four_skippers(fatou)
+    tab = fatou.open_tab("/office")
+    catches: List<(TestClient, Text, Kilos)> = [
+      (ami, "C3", 120),
+      (badou, "D4", 75),
+      (coumba, "C4", 40),
+      (dior, "H8", 310),
+    ]
+    for i, (by, square, kilos) in catches {
+      _ = report(by, square, kilos)
+      wait(2s)
+      expect tab.has_text(css(".open-day"), "from {i + 1} boat")
+      expect not tab.has_text(css(".open-day"), "kg")
+    }
   })
 }
 
