@@ -5,7 +5,8 @@ import server/two_worlds
 import ../share/species { Species }
 import ./account { joined, signed_in }
 import ./cooperative {
-  close, day_before, details, open_day, report, secretary, skipper, terms, today, yesterday,
+  close, day_before, details, four_skippers, open_day, report, secretary, skipper, terms, today,
+  yesterday,
 }
 import ./main { play }
 import ./news
@@ -76,6 +77,28 @@ test "nobody can tell what an open day's areas would be" with scenarios {
       () => ami.post_call(Server.reports.send(terms(3), yesterday, details(elsewhere, 120))),
     )
     expect fatou.post_call(Server.office.close(out_of_date)).contains("changed since you saw it")
+    use_reports(badou)
+  })
+}
+
+// Closing is left out here too, since it tells the secretary the day's weight.
+test "nobody else can tell what a report weighs while its day is open" with scenarios {
+  set_time_limit(5m)
+  two_worlds.run(play, except: ["POST /_calls/office/close"], scene: worlds => {
+    (fatou, admin) = (secretary(), signed_in("admin"))
+    (ami, badou, coumba, dior) = four_skippers(fatou)
+    _ = (report(ami, "C3", 120), report(badou, "D4", 75), report(coumba, "C4", 40))
+    out_of_date = Server.office.close(Seen.of(open_day(fatou)))
+    _ = worlds.secretly_either(
+      owner: dior,
+      outsiders: [ami, copy badou, coumba, copy fatou, copy admin],
+      () => dior.post_call(Server.reports.send(terms(3), today, details("H8", 310))),
+      () => dior.post_call(Server.reports.send(terms(3), today, details("H8", 900))),
+    )
+    for staff in [fatou, admin] {
+      expect staff.post_call(out_of_date).contains("changed since you saw it")
+    }
+
     use_reports(badou)
   })
 }

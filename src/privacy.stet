@@ -8,7 +8,7 @@ import time { Date, YearMonth }
 import server/backend { Now, Staff, Tx, User }
 import server/private_rows { Private }
 import ../share/grid { Square }
-import ../share/merging { Summary }
+import ../share/merging { Kilos, Summary }
 import ../share/species { Species }
 import ./ledger
 import ./logbook
@@ -37,14 +37,14 @@ spec fn look_alike_to_member(member_id: Str, a: State, b: State) -> Bool {
     }
 }
 
-// The two may differ in the square and the species of every report.
+// The two may differ in the square, the species and the weight of every report.
 spec fn look_alike_to_office(a: State, b: State) -> Bool {
   a.agreed_boats == b.agreed_boats
     and identical(a.closed_days, b.closed_days)
     and have_same_report_keys(a, b)
     and every key: ReportKey {
       if a.reports.row(key) is some(one) and b.reports.row(key) is some(other) {
-        weigh_the_same(report_in(one), report_in(other))
+        count_the_same(report_in(one), report_in(other))
       }
     }
 }
@@ -53,14 +53,13 @@ spec fn have_same_report_keys(a: State, b: State) -> Bool {
   every key: ReportKey { (a.reports.row(key) is none) == (b.reports.row(key) is none) }
 }
 
-spec fn weigh_the_same(one: Report, other: Report) -> Bool {
+spec fn count_the_same(one: Report, other: Report) -> Bool {
   one.boat_id == other.boat_id
-    and one.kilos == other.kilos
     and one.promised_boats == other.promised_boats
 }
 
 // These two show that the conditions above really do let the secrets differ.
-pub fn squares_may_differ(
+pub fn catches_may_differ(
   edit a: State,
   edit b: State,
   member_id: Str,
@@ -68,12 +67,13 @@ pub fn squares_may_differ(
   report: Report,
   square: Square,
   species: Species,
+  kilos: Kilos,
 ) -> ProofOnly<Bool> {
   proved require identical(a, b) and key.1 != member_id
   claim result
 
   a.reports.put(key, Private(key.1, report))
-  b.reports.put(key, Private(key.1, Report { ..report, square, species }))
+  b.reports.put(key, Private(key.1, Report { ..report, square, species, kilos }))
   proof_only(look_alike_to_member(member_id, a, b) and look_alike_to_office(a, b))
 }
 

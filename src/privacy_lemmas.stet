@@ -77,23 +77,23 @@ proof fn same_tallies(a: State, b: State) {
       every second: Tally {
         if first.is_true_of(a.reports_on(day), a.agreed_boats)
             and second.is_true_of(b.reports_on(day), b.agreed_boats) {
-          first == second
+          first == Tally { ..second, kilos: first.kilos }
         }
       }
     }
   } by {
-    same_weights_on(day, a, b)
+    same_boats_on(day, a, b)
     same_tally(first, second, a.reports_on(day), b.reports_on(day), a.agreed_boats)
   }
 }
 
-spec fn all_weigh_the_same(ones: [Report], others: [Report]) -> Bool {
-  ones.size == others.size and every i in 0..ones.size { weigh_the_same(ones[i], others[i]) }
+spec fn all_count_the_same(ones: [Report], others: [Report]) -> Bool {
+  ones.size == others.size and every i in 0..ones.size { count_the_same(ones[i], others[i]) }
 }
 
-proof fn same_weights_on(day: Date, a: State, b: State) {
+proof fn same_boats_on(day: Date, a: State, b: State) {
   require look_alike_to_office(a, b)
-  claim all_weigh_the_same(a.reports_on(day), b.reports_on(day))
+  claim all_count_the_same(a.reports_on(day), b.reports_on(day))
 
   state.filter_is_walk(a, key => key.0 == day)
   state.filter_is_walk(b, key => key.0 == day)
@@ -107,8 +107,8 @@ proof fn same_tally(
   others: [Report],
   agreed_boats: Int,
 ) {
-  require all_weigh_the_same(ones, others)
+  require all_count_the_same(ones, others)
   claim if first.is_true_of(ones, agreed_boats) and second.is_true_of(others, agreed_boats) {
-    first == second
+    first == Tally { ..second, kilos: first.kilos }
   }
 }
