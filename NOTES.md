@@ -7,7 +7,6 @@
 4. **Should an area be withheld if one boat landed nearly all of it?** The brief counts boats and not their shares, so it's published. Someone who watched every boat being weighed could often work out which area a boat was in, though never which square. An area's shape also hints at which of its 2 by 2 parts were fished, but not by whom.
 5. **How do we know that two entries are one boat?** Only by the name. A boat that's removed and added again under its name is the same boat. One that's entered under another name, even one that differs by an accent, counts as a second boat. So rename a boat and don't replace it. The alternative is to ask for each boat's registration number.
 6. **Which boat does a skipper count for on the day that they change boats?** The one that they have when they report, or the day's last if they report later. If they had fished that morning on the old one, and its other skipper reports too, one boat counts as two. So change a skipper's boat before they go out on it, and after they've reported for the old one. A report for an earlier day goes by the fleet's list for that day, even if the list was behind. The alternative is to ask the skipper which boat it was.
-7. **Should the secretary see an open day's weight as it grows?** They do, and each step is one report's exact weight. Once the day is closed, they can often tell from the sums which area each report was in, and so whose, if they know who reported when. The alternative is to show the weight only after closing, so that they'd close a day without having checked it.
 8. **Should a token catch count toward the agreed number?** Any report does. With the number at 3, two skippers who each report 1 kg in the same twelve 2 by 2 parts get every lone boat in those parts published, with its exact weight. With the number at 2, one skipper can do that alone. A secretary can do it with made-up boats, and remove them afterward. The alternatives are a least weight for a boat to count, or fewer places for each boat in a day. Both would withhold more honest catches, and neither stops a liar outright.
 
 ## Who may see and do what
@@ -16,11 +15,12 @@
 | A visitor | How the merging works, on a made-up day | Signs in. Nobody joins without an invitation |
 | A member | Each closed day's areas, the agreed number, and the boats with their skippers | Changes their password |
 | A skipper, who is a member with a boat | Also their own reports, and whether each was published | Reports a catch, and corrects or withdraws it until its day is closed |
-| The secretary | Also each day's boats, reports and weight landed, how much was withheld, and members' email addresses | Closes days, records the agreed number, keeps the list of boats, and invites and disables members |
+| The secretary | Also each day's boats and reports, each closed day's weight landed and how much of it was withheld, and members' email addresses | Closes days, records the agreed number, keeps the list of boats, and invites and disables members |
 | An admin | What the secretary sees | What the secretary does, and gives out roles |
 
 ## Rules that must always hold
 - Nobody but me sees the square that I reported, not even the secretary or an admin.
+- Until a day is closed, nobody but me can tell what my report weighs, not even the secretary or an admin.
 - Nobody can tell what an open day's areas would be.
 - Nobody but me can send, correct or withdraw a report in my name, and it counts for the boat that I had on its day.
 - A change to the fleet never changes which boat a skipper had on a day that's over.
@@ -28,7 +28,7 @@
 - Each published area draws on at least the agreed number of different boats. Several reports from one boat count as one boat.
 - A skipper counts for only one boat in a day.
 - Lowering the agreed number never weakens what I was promised when I reported.
-- A day's published and withheld kilograms add up to those reported.
+- A closed day's weight landed is the true sum of its reports, and its published and withheld kilograms add up to it.
 - A day's news comes from all of its reports and no others. An area widens no further than it must, and only what falls short is withheld.
 - A skipper's boat is always in the fleet.
 - Only the secretary or an admin closes a day, records the agreed number or changes the boats.
@@ -46,7 +46,8 @@
 - Members aren't told how much was withheld, since that may be one boat's catch. Each skipper is told whether their own was.
 - A report is refused if the agreed number is lower than the one that its form showed.
 - A day with no reports can't be closed.
-- If reports change while the secretary is closing a day, they're shown the new figures and asked again.
+- For an open day, the office shows its reports, its boats and the number that it would close with. If one of those changes while the secretary is closing it, they're shown the new figures and asked again. A corrected weight, species or square doesn't stop them, and the day closes with its reports as they then stand.
+- On closing, the secretary is told the weight landed, whichever month the ledger is showing.
 - No two boats have the same name. Case, extra spaces and invisible characters don't make a name different, but accents do.
 - A boat may have several skippers, and can be removed only when it has none.
 - A report for a day on which its skipper had no boat counts for the one that they have now. Someone who has no boat now can't report any day.

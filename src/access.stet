@@ -4,7 +4,7 @@ import time { Date }
 import server/backend { Staff, User }
 import server/private_rows { Private }
 import ../share/merging { Catch, LeastBoats }
-import ./state { ClosedDay, Report, State, Tally, catch_in, is_highest_promise, report_in }
+import ./state { ClosedDay, Report, State, Tally, Turnout, catch_in, is_highest_promise, report_in }
 
 // ## A skipper's own reports
 
@@ -85,26 +85,22 @@ fn catches_on(db: State, day: Date) -> (List<Catch>, LeastBoats) {
   (catches, least_boats)
 }
 
-pub fn tally(db: State, _: Staff, day: Date) -> Tally {
+pub fn turnout(db: State, _: Staff, day: Date) -> Turnout {
   claim result.is_true_of(db.reports_on(day), db.agreed_boats)
 
   (catches, least_boats) = catches_on(db, day)
-  Tally {
-    boats: merging.count_boats(catches),
-    reports: catches.size,
-    kilos: merging.total_kilos(catches),
-    least_boats,
-  }
+  Turnout { boats: merging.count_boats(catches), reports: catches.size, least_boats }
 }
 
-// This saves the areas and doesn't return them, so that no query can use it for a preview.
+// This saves the areas and the weight, and returns neither, so no query can use it for a preview.
 pub fn close_day(edit db: State, staff: Staff, day: Date) {
   claim db.closed_days.row(day) is some(saved)
     and saved.is_true_of(db.reports_on(day), db.agreed_boats)
 
   (catches, least_boats) = catches_on(db, day)
+  Turnout { boats, reports, .. } = turnout(db, staff, day)
   closed = ClosedDay {
-    tally: tally(db, staff, day),
+    tally: Tally { boats, reports, kilos: merging.total_kilos(catches), least_boats },
     summary: merging.summarize(catches, least_boats),
   }
 

@@ -27,7 +27,12 @@ pub fn skipper(office: TestClient, name: Str) -> TestClient {
 
 // Ami, Badou, Coumba and Dior, who have a boat each.
 pub fn four_skippers(office: TestClient) -> (TestClient, TestClient, TestClient, TestClient) {
-  (skipper(office, "ami"), skipper(office, "badou"), skipper(office, "coumba"), skipper(office, "dior"))
+  (
+    skipper(office, "ami"),
+    skipper(office, "badou"),
+    skipper(office, "coumba"),
+    skipper(office, "dior"),
+  )
 }
 
 pub fn details(at: Str, kilos: Kilos, species: Species = :sardinella) -> Details {
@@ -50,11 +55,17 @@ pub fn report(
   by.send(Server.reports.send(terms(2), day, details(at, kilos, species)))
 }
 
+// The day and the weight of each of a skipper's recent reports, starting with today's.
+pub fn own_weights(by: TestClient) -> List<(Date, Int)> {
+  by.send(Server.reports.setup()).days
+    .flat_map(recent => recent.reports.map(it => (it.day, Int(it.details.kilos))))
+}
+
 pub fn open_day(by: TestClient, day: Date = today) -> OpenDay {
   open_days = by.send(Server.office.open_days())
   copy (open_days.first_where(it => it.day == day) else panic("{day} has no reports to close"))
 }
 
 pub fn close(by: TestClient, day: Date = today) {
-  by.send(Server.office.close(Seen.of(open_day(by, day))))
+  _ = by.send(Server.office.close(Seen.of(open_day(by, day))))
 }

@@ -32,9 +32,9 @@ claim never uses private_rows.Private.read_for_index
 // Nothing else can wrap a guess at a report, to compare it with a saved one.
 claim never uses private_rows.Private.new except [reports.send, reports.correct]
 
-// Other people's reports are only read for a tally, which says nothing of where they were, and to
-// close their day. So a query that's added later can't make areas for a preview.
-claim never uses access.without_square except [access.tally, access.close_day]
+// Other people's reports are only read for a turnout, which has no places or weights, and to close
+// their day. So a query that's added later can't weigh an open day, or make areas for a preview.
+claim never uses access.without_square except [access.turnout, access.close_day]
 claim never uses access.close_day except [office.close]
 
 fn main() {

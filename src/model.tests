@@ -7,7 +7,7 @@ import unicode
 import server/scenarios { TestClient, kill, move_clock, start }
 import ../share/grid { Square }
 import ../share/merging { Landing, LeastBoats, Summary, plain_summary }
-import ./cooperative { close, secretary, terms }
+import ./cooperative { open_day, secretary, terms }
 import ./fleet
 import ./ledger { Entry }
 import ./logbook
@@ -16,7 +16,7 @@ import ./news
 import ./office
 import ./people { invited }
 import ./reports { Details, OwnReport }
-import ./state { Tally }
+import ./state { Tally, Turnout }
 
 // They're in different months, so that each has a page of the ledger to itself.
 const days: [Date; 2] = [
@@ -156,7 +156,8 @@ fn pass_midnight(edit model: Model) {
 
 fn close_if_open(real: Cooperative, edit model: Model, day: Date) {
   if model.closed.has(day) or model.tally(day).reports == 0 { return }
-  close(real.fatou, day)
+  landed = real.fatou.send(Server.office.close(Seen.of(open_day(real.fatou, day))))
+  expect landed == model.tally(day).kilos
   model.close(day)
 }
 
@@ -184,8 +185,11 @@ fn take_a_step(edit real: Cooperative, edit model: Model, edit rng: random.Rng) 
 
 fn compare_open_days(real: Cooperative, model: Model) {
   open = days.filter(day => not model.closed.has(day) and model.tally(day).reports > 0)
-  expect real.fatou.send(Server.office.open_days()).map(it => (it.day, it.tally))
-    == open.map(day => (day, model.tally(day)))
+  expect real.fatou.send(Server.office.open_days()).map(it => (it.day, it.turnout))
+    == open.map(day => {
+      Tally { boats, reports, least_boats, .. } = model.tally(day)
+      (day, Turnout { boats, reports, least_boats })
+    })
 }
 
 fn compare_closed_day(real: Cooperative, model: Model, day: Date) {

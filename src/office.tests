@@ -1,4 +1,4 @@
-import test_tabs { css }
+import test_tabs { becomes_true, css }
 import server/scenarios { TestClient, stored_rows, wait }
 import ../share/merging { Kilos }
 import ./cooperative {
@@ -13,7 +13,15 @@ fn agree_on(office: TestClient, was: LeastBoats, now: LeastBoats) {
   _ = office.send(Server.office.set_agreed_boats(Edit.of(was, now)))
 }
 
-test "the secretary sees each open day's boats, reports and weight" with scenarios {
+// Three boats report from C3–D4, and one from far away. Returns Ami, and her report's id.
+fn four_reports(office: TestClient) -> (TestClient, Text) {
+  (ami, badou, coumba, dior) = four_skippers(office)
+  id = report(ami, "C3", 120)
+  _ = (report(badou, "D4", 75), report(coumba, "C4", 40), report(dior, "H8", 310))
+  (ami, id)
+}
+
+test "the secretary sees each open day's boats, reports and number" with scenarios {
   play(() => {
     fatou = secretary()
     (ami, badou) = (skipper(fatou, "ami"), skipper(fatou, "badou"))
@@ -22,8 +30,8 @@ test "the secretary sees each open day's boats, reports and weight" with scenari
     close(fatou, yesterday)
 
     expect fatou.send(Server.office.open_days()) == [
-      OpenDay { day: day_before, tally: Tally { boats: 1, reports: 1, kilos: 9, least_boats: 3 } },
-      OpenDay { day: today, tally: Tally { boats: 2, reports: 3, kilos: 123, least_boats: 3 } },
+      OpenDay { day: day_before, turnout: Turnout { boats: 1, reports: 1, least_boats: 3 } },
+      OpenDay { day: today, turnout: Turnout { boats: 2, reports: 3, least_boats: 3 } },
     ]
   })
 }
@@ -34,7 +42,7 @@ test "nothing changes a closed day" with scenarios {
     ami = skipper(fatou, "ami")
     own = ami.send(Server.reports.one(today, report(ami, "C3", 100)))
     seen = Seen.of(open_day(fatou))
-    fatou.send(Server.office.close(seen))
+    expect fatou.send(Server.office.close(seen)) == 100
     saved = (stored_rows("closed_days"), stored_rows("reports"))
 
     too_late = "The secretary has closed that day, so nothing can be added to it or changed."
@@ -59,17 +67,30 @@ test "a day isn't closed on figures that are out of date, or with no reports" wi
     expect fatou.send(Server.office.close(Seen.of(seen))) fails e
       and e.message.contains("changed since you saw it")
 
-    empty = OpenDay {
-      day: yesterday,
-      tally: Tally { boats: 0, reports: 0, kilos: 0, least_boats: 3 },
-    }
+    empty = OpenDay { day: yesterday, turnout: Turnout { boats: 0, reports: 0, least_boats: 3 } }
 
     expect fatou.send(Server.office.close(Seen.of(empty))) fails e
       and e.message == "That day has no reports to publish."
   })
 }
 
-test "a skipper can't close a day, see its weight or change the agreed number" with scenarios {
+test "a closing is refused if any one of its three figures is wrong" with scenarios {
+  play(() => {
+    fatou = secretary()
+    _ = four_reports(fatou)
+    shown = open_day(fatou).turnout
+    for turnout in [
+      Turnout { ..shown, boats: 3 },
+      Turnout { ..shown, reports: 5 },
+      Turnout { ..shown, least_boats: 2 },
+    ] {
+      expect fatou.send(Server.office.close(Seen.of(OpenDay { day: today, turnout }))) fails e
+        and e.message.contains("changed since you saw it")
+    }
+  })
+}
+
+test "a skipper can't close a day, see its figures or change the agreed number" with scenarios {
   play(() => {
     fatou = secretary()
     ami = skipper(fatou, "ami")
@@ -87,12 +108,12 @@ test "raising the agreed number protects earlier reports, and lowering it doesn'
     ami = skipper(fatou, "ami")
     _ = report(ami, "C3", 100)
     agree_on(fatou, 3, 5)
-    expect open_day(fatou).tally.least_boats == 5
+    expect open_day(fatou).turnout.least_boats == 5
 
     agree_on(fatou, 5, 2)
     _ = (report(ami, "C3", 100), report(ami, "C3", 100, day: yesterday))
-    expect open_day(fatou).tally.least_boats == 3
-    expect open_day(fatou, yesterday).tally.least_boats == 2
+    expect open_day(fatou).turnout.least_boats == 3
+    expect open_day(fatou, yesterday).turnout.least_boats == 2
   })
 }
 
@@ -108,7 +129,7 @@ test "a report is refused if its skipper was shown a higher number than today's"
 
 // ## Through the page
 
-test "the secretary reads a day's weight, and closes it" with scenarios, test_tabs {
+test "the secretary closes a day, and is told its weight" with scenarios, test_tabs {
   play(() => {
     (fatou, ami) = busy_day()
     _ = report(ami, "C3", 8, day: yesterday)
@@ -116,10 +137,10 @@ test "the secretary reads a day's weight, and closes it" with scenarios, test_ta
     tab.click("Office")
     expect tab.texts(css(".open-day :is(h3, p)")) == [
       "Sunday, February 28, 2027",
-      "8 kg landed, in 1 report from 1 boat",
+      "1 report from 1 boat",
       "An area needs 3 boats, so all of this would be withheld.",
       "Monday, March 1, 2027",
-      "1,376 kg landed, in 8 reports from 4 boats",
+      "8 reports from 4 boats",
       "Each area will draw on at least 3 boats.",
     ]
 
@@ -128,7 +149,7 @@ test "the secretary reads a day's weight, and closes it" with scenarios, test_ta
     expect stored_rows("closed_days").is_empty()
     tab.click("Close Mon Mar 1")
     tab.click("Close the day")
-    expect tab.is_visible("Mon Mar 1 has been closed.")
+    expect tab.is_visible("Mon Mar 1 has been closed, with 1,376 kg landed.")
     expect tab.texts(css(".open-day h3")) == ["Sunday, February 28, 2027"]
     expect not ami.open_tab("/").is_visible("Office")
   })
@@ -151,21 +172,58 @@ test "the office counts reports as they come in, and shows no weight" with scena
       expect tab.has_text(css(".open-day"), "from {i + 1} boat")
       expect not tab.has_text(css(".open-day"), "kg")
     }
+
+    tab.reload()  // Otherwise she's asked again, since the figures changed as she watched.
+    expect tab.is_visible("4 reports from 4 boats")
+    tab.click("Close Mon Mar 1")
+    tab.click("Close the day")
+    expect tab.is_visible("Mon Mar 1 has been closed, with 545 kg landed.")
+    expect tab.texts(css("tbody td")) == ["Mon Mar 1", "4", "4", "235", "310", "545"]
+    expect catches[0].0.open_tab("/").texts(css(".area > *")) == ["C3–D4", "235 kg", "3 boats"]
+  })
+}
+
+test "the weight is told though the ledger shows another month, and the reply is lost"
+    with scenarios, test_tabs {
+  play(() => {
+    fatou = secretary()
+    _ = report(four_reports(fatou).0, "C3", 8, day: yesterday)
+    tab = fatou.open_tab("/office")
+    tab.click("Earlier month")
+    tab.click("Close Mon Mar 1")
+    tab.set_network(:lost_reply(1))
+    tab.click("Close the day")
+    expect becomes_true(20s, () => tab.is_visible("Mon Mar 1 has been closed, with 545 kg landed."))
+    expect tab.is_visible("February 2027")
+  })
+}
+
+test "a correction doesn't stop the closing, and is counted" with scenarios, test_tabs {
+  corrected = each(details("C3", 130), details("D3", 130, :grouper))
+  play(() => {
+    fatou = secretary()
+    (ami, id) = four_reports(fatou)
+    tab = fatou.open_tab("/office")
+    tab.click("Close Mon Mar 1")
+    _ = ami.send(Server.reports.correct(today, id, Edit.of(details("C3", 120), corrected)))
+    wait(2s)
+    tab.click("Close the day")
+    expect tab.is_visible("Mon Mar 1 has been closed, with 555 kg landed.")
+    expect tab.texts(css(".stats dd")) == ["555 kg", "245 kg", "310 kg"]
   })
 }
 
 test "the secretary is asked again if a report comes in as they close" with scenarios, test_tabs {
   play(() => {
     fatou = secretary()
-    ami = skipper(fatou, "ami")
-    _ = report(ami, "C3", 100)
+    (ami, _) = four_reports(fatou)
     tab = fatou.open_tab("/office")
     tab.click("Close Mon Mar 1")
     _ = report(ami, "C3", 50)
     wait(2s)
     tab.click("Close the day")
     expect tab.has_text(css("body"), "has changed since") and stored_rows("closed_days").is_empty()
-    expect tab.is_visible("150 kg")
+    expect tab.is_visible("5 reports from 4 boats")
 
     tab.click("Close Mon Mar 1")
     tab.click("Close the day")

@@ -17,7 +17,7 @@ import ./office
 import ./office { OpenDay }
 import ./reports
 import ./reports { Details, OwnReport, Terms }
-import ./state { ClosedDay, Report, ReportKey, State, Tally, report_in }
+import ./state { ClosedDay, Report, ReportKey, State, Tally, Turnout, report_in }
 
 // The two may differ in all that's inside other skippers' reports, and in each closed day's
 // withheld weight and totals.
@@ -54,8 +54,7 @@ spec fn have_same_report_keys(a: State, b: State) -> Bool {
 }
 
 spec fn count_the_same(one: Report, other: Report) -> Bool {
-  one.boat_id == other.boat_id
-    and one.promised_boats == other.promised_boats
+  one.boat_id == other.boat_id and one.promised_boats == other.promised_boats
 }
 
 // These two show that the conditions above really do let the secrets differ.
@@ -225,7 +224,7 @@ pub fn open_days_tell_nothing(a: State, b: State, staff: Staff) -> ProofOnly<Boo
   claim result
 
   proof same_list_of_days(a, b)
-  proof same_tallies(a, b)
+  proof same_turnouts(a, b)
   first = outcome(() => office.open_days(staff, a))
   second = outcome(() => office.open_days(staff, b))
   proof_only(identical(first, second))
@@ -242,7 +241,8 @@ pub fn ledger_tells_nothing(a: State, b: State, staff: Staff, month: YearMonth?)
   proof_only(identical(first, second))
 }
 
-pub fn closing_tells_nothing(
+// The replies only differ if the day is now closed in both, and each is the weight that it saved.
+pub fn closing_tells_only_the_total(
   edit a: State,
   edit b: State,
   staff: Staff,
@@ -251,8 +251,14 @@ pub fn closing_tells_nothing(
   proved require look_alike_to_office(a, b)
   claim result
 
-  proof same_tallies(a, b)
+  proof same_turnouts(a, b)
   first = outcome(() => office.close(staff, edit a, seen))
   second = outcome(() => office.close(staff, edit b, seen))
-  proof_only(identical(first, second))
+  proof_only(
+    identical(first, second)
+      or (first is :replied(in_a)
+        and second is :replied(in_b)
+        and a.closed_days.row(seen.value.day)?.tally.kilos == in_a
+        and b.closed_days.row(seen.value.day)?.tally.kilos == in_b)
+  )
 }

@@ -70,20 +70,20 @@ proof fn same_closed_days(a: State, b: State) {
   }
 }
 
-proof fn same_tallies(a: State, b: State) {
+proof fn same_turnouts(a: State, b: State) {
   require look_alike_to_office(a, b)
   claim every day: Date {
-    every first: Tally {
-      every second: Tally {
+    every first: Turnout {
+      every second: Turnout {
         if first.is_true_of(a.reports_on(day), a.agreed_boats)
             and second.is_true_of(b.reports_on(day), b.agreed_boats) {
-          first == Tally { ..second, kilos: first.kilos }
+          first == second
         }
       }
     }
   } by {
     same_boats_on(day, a, b)
-    same_tally(first, second, a.reports_on(day), b.reports_on(day), a.agreed_boats)
+    same_turnout(first, second, a.reports_on(day), b.reports_on(day), a.agreed_boats)
   }
 }
 
@@ -100,15 +100,15 @@ proof fn same_boats_on(day: Date, a: State, b: State) {
   state.same_keys_same_list(a.rows_on(day).map(row => row.0), b.rows_on(day).map(row => row.0))
 }
 
-proof fn same_tally(
-  first: Tally,
-  second: Tally,
+proof fn same_turnout(
+  first: Turnout,
+  second: Turnout,
   ones: [Report],
   others: [Report],
   agreed_boats: Int,
 ) {
   require all_count_the_same(ones, others)
   claim if first.is_true_of(ones, agreed_boats) and second.is_true_of(others, agreed_boats) {
-    first == Tally { ..second, kilos: first.kilos }
+    first == second
   }
 }

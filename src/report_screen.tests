@@ -3,7 +3,7 @@ import calls { Edit }
 import test_tabs { BrowserTab, css }
 import time { Date }
 import server/scenarios { move_clock, stored_rows, wait }
-import ./cooperative { close, open_day, report, secretary, skipper, today, yesterday }
+import ./cooperative { close, own_weights, report, secretary, skipper, today, yesterday }
 import ./fleet
 import ./main { play }
 import ./office
@@ -17,8 +17,8 @@ pub fn fill_in(tab: BrowserTab, species: Str, kilos: Str, square: Str) {
 
 test "a skipper reports for today and for yesterday" with scenarios, test_tabs {
   play(() => {
-    fatou = secretary()
-    tab = skipper(fatou, "ami").open_tab("/report")
+    ami = skipper(secretary(), "ami")
+    tab = ami.open_tab("/report")
     expect tab.has_text(css("main"), "at least 3 boats")
     fill_in(tab, "Thiof", "1250", "C5")
     tab.click("Send report")
@@ -29,8 +29,7 @@ test "a skipper reports for today and for yesterday" with scenarios, test_tabs {
     fill_in(tab, "Yaboy", "40", "H1")
     tab.click("Send report")
     expect tab.texts(css(".sent :is(div, strong)")) == ["Yaboy in H1", "40 kg"]
-    expect open_day(fatou, today).tally.kilos == 1250
-      and open_day(fatou, yesterday).tally.kilos == 40
+    expect own_weights(ami) == [(today, 1250), (yesterday, 40)]
   })
 }
 
@@ -145,14 +144,14 @@ test "Tuesday's catch doesn't become Monday's on a phone that has had no signal"
 test "a half-filled report keeps its day when its skipper looks at another screen"
     with scenarios, test_tabs {
   play(() => {
-    fatou = secretary()
-    tab = skipper(fatou, "ami").open_tab("/report")
+    ami = skipper(secretary(), "ami")
+    tab = ami.open_tab("/report")
     tab.type("Day of the catch", "{yesterday}")
     fill_in(tab, "Thiof", "30", "C5")
     tab.click("Fleet")
     tab.back()
     tab.click("Send report")
-    expect open_day(fatou, yesterday).tally.kilos == 30
+    expect own_weights(ami) == [(yesterday, 30)]
   })
 }
 
@@ -186,8 +185,8 @@ test "wherever midnight falls, a catch is saved for its own day, or its skipper 
   (has_signal, has_browsed_days, is_late) =
     (each(true, false), each(true, false), each(true, false))
   play(() => {
-    fatou = secretary()
-    tab = skipper(fatou, "ami").open_tab("/report")
+    ami = skipper(secretary(), "ami")
+    tab = ami.open_tab("/report")
     var date = today
     if has_browsed_days {
       for day in [yesterday, today] { tab.type("Day of the catch", "{day}") }
@@ -211,8 +210,7 @@ test "wherever midnight falls, a catch is saved for its own day, or its skipper 
       tab.click("Send report")
     }
 
-    expect fatou.send(Server.office.open_days()).map(it => (it.day, it.tally.kilos))
-      == [(caught_on, 30)]
+    expect own_weights(ami) == [(caught_on, 30)]
   })
 }
 

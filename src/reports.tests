@@ -115,7 +115,7 @@ test "each of the week's reports counts for the last boat that its skipper had t
       _ = (report(ami, "C3", 1, day: recent.day), report(badou, "C3", 1, day: recent.day))
     }
 
-    expect fatou.send(Server.office.open_days()).map(it => (it.day.day, it.tally.boats))
+    expect fatou.send(Server.office.open_days()).map(it => (it.day.day, it.turnout.boats))
       == [(28, 1), (1, 2), (2, 2), (3, 2), (4, 2), (5, 1), (6, 1)]
   })
 }

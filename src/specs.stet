@@ -40,11 +40,18 @@ pub spec fn is_highest_promise(least: Int, sent: [Report], agreed_boats: Int) ->
     and (least == agreed_boats or sent.any(report => report.promised_boats == least))
 }
 
-pub spec fn Tally.is_true_of(self, sent: [Report], agreed_boats: Int) -> Bool {
+pub spec fn Turnout.is_true_of(self, sent: [Report], agreed_boats: Int) -> Bool {
   @boats == merging.different_boats(sent.map(catch_in))
     and @reports == sent.size
-    and @kilos == sent.sum(report => report.kilos)
     and is_highest_promise(@least_boats, sent, agreed_boats)
+}
+
+pub spec fn Tally.turnout(self) -> Turnout {
+  Turnout { boats: @boats, reports: @reports, least_boats: @least_boats }
+}
+
+spec fn Tally.is_true_of(self, sent: [Report], agreed_boats: Int) -> Bool {
+  @turnout().is_true_of(sent, agreed_boats) and @kilos == sent.sum(report => report.kilos)
 }
 
 // The summary is the one that `summarize` makes, so all of that function's claims hold of it.

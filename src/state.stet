@@ -52,7 +52,10 @@ pub data Report {
   promised_boats: LeastBoats,
 }
 
-// A day's figures, which say nothing of where anyone fished.
+// An open day's figures. They have no weight, since each step in that would be one boat's catch.
+pub data Turnout { boats: Int, reports: Int, least_boats: LeastBoats }
+
+// A closed day's figures, which say nothing of where anyone fished.
 pub data Tally { boats: Int, reports: Int, kilos: Int, least_boats: LeastBoats }
 
 pub data ClosedDay { tally: Tally, summary: Summary }

@@ -3,7 +3,9 @@ import calls { Edit, Seen }
 import tasks
 import server/scenarios { TestClient, kill, move_clock, power_loss, start, stored_rows }
 import ../share/merging { Kilos }
-import ./cooperative { close, details, open_day, report, secretary, skipper, terms, today }
+import ./cooperative {
+  close, details, open_day, own_weights, report, secretary, skipper, terms, today,
+}
 import ./fleet
 import ./ledger
 import ./main { play }
@@ -57,7 +59,7 @@ test "a report that races the closing is either counted or refused" with scenari
   })
 }
 
-// Moving a report leaves the day's figures as they were, so the closing always goes through.
+// A correction leaves the day's figures as they were, so the closing always goes through.
 test "a correction that races the closing is either published or refused" with scenarios {
   set_time_limit(3m)
   play(() => {
@@ -65,7 +67,7 @@ test "a correction that races the closing is either published or refused" with s
     (ami, badou) = (skipper(fatou, "ami"), skipper(fatou, "badou"))
     _ = fatou.send(Server.office.set_agreed_boats(Edit.of(3, 2)))
     (id, _) = (report(ami, "H8", 100), report(badou, "C3", 20))
-    moving = Server.reports.correct(today, id, Edit.of(details("H8", 100), details("C3", 100)))
+    moving = Server.reports.correct(today, id, Edit.of(details("H8", 100), details("C3", 130)))
     closing = Server.office.close(Seen.of(open_day(fatou)))
 
     simulate(only: [], () => {
@@ -79,7 +81,8 @@ test "a correction that races the closing is either published or refused" with s
       expect replies[1].status() < 300 and (is_moved or replies[0].contains("has closed that day"))
 
       published = ami.send(Server.news.of_day(today))
-      expect published.areas.sum(area => area.kilos) == if is_moved { 120 } else { 0 }
+      expect published.areas.sum(area => area.kilos) == if is_moved { 150 } else { 0 }
+      expect replies[1].body == if is_moved { "150" } else { "120" }
       expect published.own_squares.map(it => "{it}") == [if is_moved { "C3" } else { "H8" }]
     })
   })
@@ -103,7 +106,7 @@ test "a report that races a lowering of the agreed number keeps its promise, or 
 
       expect replies[1].status() < 300
       if replies[0].status() < 300 {
-        expect open_day(fatou).tally.least_boats == 3
+        expect open_day(fatou).turnout.least_boats == 3
       } else {
         expect replies[0].contains("has just been lowered") and stored_rows("reports").is_empty()
       }
@@ -129,12 +132,13 @@ test "of two people who close a day at once, one is told that it's done" with sc
 test "a report that's sent again after a crash is counted once" with scenarios {
   play(() => {
     fatou = secretary()
-    same_call = skipper(fatou, "ami").with_header("idempotency-key", "k1")
+    ami = skipper(fatou, "ami")
+    same_call = ami.with_header("idempotency-key", "k1")
     _ = report(same_call, "C3", 100)
     kill()
     start([])
     _ = report(same_call, "C3", 100)
-    expect open_day(fatou).tally.kilos == 100
+    expect open_day(fatou).turnout.reports == 1 and own_weights(ami) == [(today, 100)]
   })
 }
 
@@ -145,7 +149,7 @@ test "whatever fails as a day is closed, it's closed whole or not at all" with s
     closing = Server.office.close(Seen.of(open_day(fatou)))
     simulate(() => { _ = fatou.post_call(closing) })
 
-    if stored_rows("closed_days").is_empty() { fatou.send(closing) }
+    if stored_rows("closed_days").is_empty() { expect fatou.send(closing) == 1_376 }
     expect ami.send(Server.news.of_day(today)).areas.map(area => area.kilos) == [1_000, 299]
   })
 }

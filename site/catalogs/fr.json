@@ -135,8 +135,8 @@
   "site/src/office_screen.Say.close: Close and publish": "Clôturer et publier",
   "site/src/office_screen.Say.close_day: Close {day}": "Clôturer le {day}",
   "site/src/office_screen.Say.close_detail: Its areas are published at once. Boats that haven't reported yet will be left out, and nothing can be corrected afterward.": "Ses zones sont publiées aussitôt. Les pirogues qui n’ont pas encore déclaré ne seront pas comptées, et rien ne pourra être corrigé ensuite.",
-  "site/src/office_screen.Say.closed: {day} has been closed.": "La journée du {day} est clôturée.",
-  "site/src/office_screen.Say.from_boats: landed, in {reports, plural, one {# report} other {# reports}} from {boats, plural, one {# boat} other {# boats}}": "débarqués, en {reports, plural, one {# déclaration} other {# déclarations}} de {boats, plural, one {# pirogue} other {# pirogues}}",
+  "site/src/office_screen.Say.closed: {day} has been closed, with {kilos, number} kg landed.": "La journée du {day} est clôturée. Poids débarqué : {kilos, number} kg.",
+  "site/src/office_screen.Say.from_boats: {reports, plural, one {# report} other {# reports}} from {boats, plural, one {# boat} other {# boats}}": "{reports, plural, one {# déclaration} other {# déclarations}} de {boats, plural, one {# pirogue} other {# pirogues}}",
   "site/src/office_screen.Say.least_boats: Fewest boats in an area": "Minimum de pirogues par zone",
   "site/src/office_screen.Say.none_open: No reports are waiting.": "Aucune déclaration en attente.",
   "site/src/office_screen.Say.open_days: Days to close": "Journées à clôturer",

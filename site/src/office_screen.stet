@@ -18,7 +18,7 @@ table Say                              | text: Literal? {
   people                               | `People`
   open_days                            | `Days to close`
   none_open                            | `No reports are waiting.`
-  from_boats(reports: Int, boats: Int) | `landed, in {reports, plural, one {# report} other {# reports}} from {boats, plural, one {# boat} other {# boats}}`
+  from_boats(reports: Int, boats: Int) | `{reports, plural, one {# report} other {# reports}} from {boats, plural, one {# boat} other {# boats}}`
   too_few(boats: Int)                  | `An area needs {boats} boats, so all of this would be withheld.`
   promised(boats: Int)                 | `Each area will draw on at least {boats} boats.`
   close                                | `Close and publish`
@@ -26,7 +26,7 @@ table Say                              | text: Literal? {
   ask_close(day: Text)                 | `Close {day} for good?`
   close_detail                         | `Its areas are published at once. Boats that haven't reported yet will be left out, and nothing can be corrected afterward.`
   accept_close                         | `Close the day`
-  closed(day: Text)                    | `{day} has been closed.`
+  closed(day: Text, kilos: Int)        | `{day} has been closed, with {kilos, number} kg landed.`
   agreement                            | `The agreed number`
   least_boats                          | `Fewest boats in an area`
   agreement_hint                       | `A higher number hides boats better, but gives wider areas and withholds more. With 2, each of the pair can work out the other's catch. Lowering it doesn't affect a day whose reports were promised more.`
@@ -65,33 +65,30 @@ view OfficeScreen(edit month: YearMonth? = none) at "/office" in Shell {
 view OpenDayCard(open_day: OpenDay) {
   live decision = calls.deciding_on(open_day)
   live day_name = words.short_day(open_day.day)
-  live tally = open_day.tally
+  live turnout = open_day.turnout
 
   <article class="open-day card">
     <div>
       <h3>{locale.date(open_day.day, :full)}</h3>
-      <p class="landed">
-        <strong>{words.kilos(@tally.kilos)}</strong>
-        " {say(:from_boats(@tally.reports, @tally.boats))}"
-      </p>
-      if @tally.boats < @tally.least_boats {
-        <p class="warning">{say(:too_few(@tally.least_boats))}</p>
+      <p class="turnout">{say(:from_boats(@turnout.reports, @turnout.boats))}</p>
+      if @turnout.boats < @turnout.least_boats {
+        <p class="warning">{say(:too_few(@turnout.least_boats))}</p>
       } else {
-        <p class="muted">{say(:promised(@tally.least_boats))}</p>
+        <p class="muted">{say(:promised(@turnout.least_boats))}</p>
       }
     </div>
     <button
       class="primary"
       aria-label={say(:close_day(@day_name))}
       on.click={
-        done = say(:closed(@day_name))
+        name = @day_name
         if await dialog.confirm(
-          say(:ask_close(@day_name)),
+          say(:ask_close(name)),
           detail: say(:close_detail),
           accept: say(:accept_close),
         ) {
-          await Server.office.close(@decision.seen)
-          toasts.show(done, kind: :success)
+          landed = await Server.office.close(@decision.seen)
+          toasts.show(say(:closed(name, landed)), kind: :success)
         }
       }
     >
