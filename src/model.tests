@@ -47,6 +47,13 @@ fn Model.tally(self, day: Date) -> Tally {
   }
 }
 
+// Whether a skipper may go from the first of these lists of their day's squares to the second.
+pub fn keeps_to_three_parts(had: [Square], would_have: [Square]) -> Bool {
+  old_parts = had.map(it => (it.column / 2, it.row / 2))
+  new_parts = would_have.map(it => (it.column / 2, it.row / 2))
+  new_parts.all(it => old_parts.has(it)) or Set.of(new_parts).size <= 3
+}
+
 fn Model.close(edit self, day: Date) {
   tally = @tally(day)
   landings = @sent.filter(it => it.day == day).map(it => {
@@ -84,10 +91,12 @@ fn any_details(edit rng: random.Rng) -> Details {
 fn send(real: Cooperative, edit model: Model, skipper: Int, day: Date, details: Details) {
   boat = if day < model.today { model.boat_yesterday[skipper] } else { model.boat_of[skipper] }
   own = model.sent.filter(it => it.skipper == skipper and it.day == day)
+  had = own.map(it => it.details.square)
   is_allowed = day <= model.today
     and not model.closed.has(day)
     and own.size < 12
     and own.all(it => it.boat == boat)
+    and keeps_to_three_parts(had, had + [details.square])
   id = real.crew[skipper].0.send(
     Server.reports.send(terms(model.agreed), day, details)
   ) catch refusal {
@@ -109,9 +118,17 @@ fn change(real: Cooperative, edit model: Model, at: Int, new_details: Details?) 
     by.post_call(Server.reports.withdraw(Seen.of(OwnReport { id, day, details })))
   }
 
-  expect (reply.status() < 300) == not model.closed.has(day)
+  own = model.sent.filter(it => it.skipper == skipper and it.day == day)
+  is_within_limit = keeps_to_three_parts(
+    own.map(it => it.details.square),
+    own.filter_map(it => if it.id == id { new_details?.square } else { some(it.details.square) }),
+  )
+
+  expect (reply.status() < 300) == (is_within_limit and not model.closed.has(day))
   if model.closed.has(day) {
     expect reply.contains("has closed that day")
+  } else if not is_within_limit {
+    expect reply.contains("at most 3 parts")
   } else if new_details is some(now) {
     model.sent[at].details = now
     model.sent[at].promised = max(promised, model.agreed)

@@ -1,10 +1,18 @@
 // A skipper reports from at most three patches in a day. The page calls a patch a part.
+import calls { Edit, Seen }
+import server/backend
+import server/private_rows { Private }
+import server/saved_state
 import server/scenarios
+import ../share/grid { Square }
+import ./access
 import ./cooperative { close, details, report, secretary, skipper, terms, today }
 import ./ledger
 import ./main { play }
+import ./model { keeps_to_three_parts }
 import ./news
-import ./reports
+import ./reports { Details }
+import ./state { Boat, Report, Skipper, State }
 
 test "two skippers' token reports don't flush out a lone boat" with scenarios {
   play(() => {
@@ -24,4 +32,70 @@ test "two skippers' token reports don't flush out a lone boat" with scenarios {
     expect fatou.send(Server.ledger.of_month(none))?.entries[0].withheld == 846
     expect taken == ["A1 C1 E1", "A1 C1 E1"]
   })
+}
+
+// With only six patches, steps often come back to the same one.
+type NearSquare = Square where it.column < 6 and it.row < 4
+type Step = send(NearSquare) | correct(which: u8, to: NearSquare) | withdraw(which: u8)
+type Saved = List<NearSquare> where it.size <= 12
+
+// Takes the step as Ami, and returns the squares that she'd have if it were accepted.
+fn attempt(step: Step, edit db: State, edit tx: backend.Tx) -> List<Square> {
+  ami = backend.fake_user("ami")
+  own = copy reports.setup(ami, db, tx.now).days[0].reports
+  var wanted = own.map(it => it.details.square)
+  match step {
+    :send(square) => {
+      wanted.push(square)
+      _ = reports.send(ami, edit db, edit tx, tx.now, terms(3), today, Details {
+        species: :bonga,
+        kilos: 1,
+        square,
+      }) catch refusal {
+        expect refusal is calls.CallError(e) and e.kind is :invalid
+      }
+    }
+    :correct(which, square) if not own.is_empty() => {
+      at = Int(which) % own.size
+      wanted[at] = square
+      change = Edit.of(own[at].details, Details { ..own[at].details, square })
+      _ = reports.correct(ami, edit db, today, own[at].id, change) catch refusal {
+        expect refusal is calls.CallError(e) and e.kind is :invalid
+      }
+    }
+    :withdraw(which) if not own.is_empty() => {
+      at = Int(which) % own.size
+      wanted.remove(at)
+      reports.withdraw(ami, edit db, Seen.of(own[at]))
+    }
+    else => {}
+  }
+
+  wanted
+}
+
+fn squares_in(db: State) -> List<Square> {
+  access.own_reports(db, backend.fake_user("ami"), today).map(((_, report)) => report.square)
+}
+
+test "whatever is already saved, just the steps that keep to the limit are taken" (
+  saved: Saved,
+  steps: List<Step>,
+) {
+  var db = State {}, tx = saved_state.fake_tx("ami", Clock.now())
+  db.boats.insert("jamm", Boat { name: "Jàmm" })
+  db.skippers.insert("ami", Skipper { boat_id: "jamm" })
+  for square in saved {
+    earlier = Report { boat_id: "jamm", square, species: :bonga, kilos: 1, promised_boats: 3 }
+    db.reports.insert((today, "ami", tx.new_id()), Private("ami", earlier))
+  }
+
+  for step in steps {
+    before = copy db
+    (had, wanted) = (squares_in(before), attempt(step, edit db, edit tx))
+    is_allowed = wanted.size <= 12 and keeps_to_three_parts(had, wanted)
+    expect squares_in(db) == if is_allowed { wanted } else { had }
+    saved_state.run_rules(before, db, edit tx)
+    expect tx.broken_rule is none
+  }
 }

@@ -57,6 +57,14 @@ pub State is saved_state.Stored {
       proved require adds_no_second_boat(before, after)
     }
 
+    tx.guard_rule(
+      "no report takes a skipper into a fourth patch in a day",
+      keep_to_three_patches(before, after),
+    )
+    if not tx.skips_proof {
+      proved require adds_no_fourth_patch(before, after)
+    }
+
     kept_past_days = tx.keeps_rule(
       "a day that's over keeps its skippers' boats",
       keep_past_boats(before, after, date_in_senegal(tx.now)),
@@ -143,6 +151,19 @@ fn are_for_one_boat(before: State, after: State) -> Bool {
   after.reports.all_changes(before.reports, (key, _, _) => {
     count_boats(after.reports.all().under((key.0, key.1)).map(row => opened(row.value()))) <= 1
   })
+}
+
+// This isn't an invariant, since a skipper may have more patches in reports that an earlier release
+// saved.
+fn keep_to_three_patches(before: State, after: State) -> Bool {
+  after.reports.all_changes(before.reports, (key, _, now) => {
+    patch = opened(now else return true).square.patch()
+    before.patches_of(key.1, key.0).has(patch) or after.patches_of(key.1, key.0).size <= 3
+  })
+}
+
+fn State.patches_of(self, skipper_id: Str, day: Date) -> Set<Patch> {
+  Set.of(@reports.all().under((day, skipper_id)).map(row => opened(row.value()).square.patch()))
 }
 
 fn keep_their_promises(before: State, after: State) -> Bool {

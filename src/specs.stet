@@ -76,6 +76,28 @@ spec fn adds_no_second_boat(before: State, after: State) -> Bool {
   }
 }
 
+// A skipper who gains a patch is left with at most two others that day.
+spec fn adds_no_fourth_patch(before: State, after: State) -> Bool {
+  every key: ReportKey {
+    if after.patch_at(key) is some(gained)
+        and not any id: Text { before.patch_at((key.0, key.1, id)) == gained } {
+      any second: Patch {
+        any third: Patch {
+          every id: Text {
+            if after.patch_at((key.0, key.1, id)) is some(patch) {
+              patch == gained or patch == second or patch == third
+            }
+          }
+        }
+      }
+    }
+  }
+}
+
+spec fn State.patch_at(self, key: ReportKey) -> Patch? {
+  report_in(try @reports.row(key)).square.patch()
+}
+
 // ## Walks
 
 // Whether `to` is the next day that has reports, after `from`.

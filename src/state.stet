@@ -9,7 +9,7 @@ import server/members
 import server/private_rows { Private }
 import server/saved_state
 import server/store
-import ../share/grid { Square }
+import ../share/grid { Patch, Square }
 import ../share/merging { Area, Catch, Kilos, LeastBoats, Summary }
 import ../share/species { Species }
 import ./calendar { date_in_senegal, recent_days }

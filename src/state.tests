@@ -141,6 +141,42 @@ test "a skipper counts for only one boat in a day" {
   expect broken == "a skipper counts for only one boat in a day"
 }
 
+// Reports that Ami has sent for Monday, each with its square's name as its id.
+fn with_reports_in(squares: [Str]) -> State {
+  var db = sample_state()
+  db.reports.remove((monday, "ami", "first"))
+  for at in squares { put_report(edit db, "ami", at, report_at(at)) }
+  db
+}
+
+fn report_at(at: Str) -> Report { Report { ..report_from("jamm"), square: grid.square(at) } }
+
+test "no report takes a skipper into a fourth patch in a day" {
+  rule = "no report takes a skipper into a fourth patch in a day"
+  three = with_reports_in(["A1", "B2", "C1", "E1"])
+  expect broken_rule_in(
+    three,
+    "ami",
+    0,
+    db => put_report(edit db, "ami", each("new", "B2"), report_at("G1")),
+  ) == rule
+  expect broken_rule_in(three, "ami", 0, db => put_report(edit db, "ami", "E1", report_at("G1")))
+    is none
+  expect broken_rule_in(
+    three,
+    "badou",
+    0,
+    db => put_report(edit db, "badou", "new", report_at("G1")),
+  ) is none
+
+  five = with_reports_in(["A1", "C1", "E1", "G1", "A3"])
+  expect broken_rule_in(five, "ami", 0, db => put_report(edit db, "ami", "A3", report_at("H8")))
+    == rule
+  expect broken_rule_in(five, "ami", 0, db => put_report(edit db, "ami", "new", report_at("B2")))
+    is none
+  expect broken_rule_in(five, "ami", 0, db => db.reports.remove((monday, "ami", "A1"))) is none
+}
+
 test "a report is promised the agreed number, and keeps it" {
   rule = "a report is promised the agreed number, and keeps it"
   expect broken_rule(
