@@ -7,7 +7,6 @@
 4. **Should an area be withheld if one boat landed nearly all of it?** The brief counts boats and not their shares, so it's published. Someone who watched every boat being weighed could often work out which area a boat was in, though never which square. An area's shape also hints at which of its 2 by 2 parts were fished, but not by whom.
 5. **How do we know that two entries are one boat?** Only by the name. A boat that's removed and added again under its name is the same boat. One that's entered under another name, even one that differs by an accent, counts as a second boat. So rename a boat and don't replace it. The alternative is to ask for each boat's registration number.
 6. **Which boat does a skipper count for on the day that they change boats?** The one that they have when they report, or the day's last if they report later. If they had fished that morning on the old one, and its other skipper reports too, one boat counts as two. So change a skipper's boat before they go out on it, and after they've reported for the old one. A report for an earlier day goes by the fleet's list for that day, even if the list was behind. The alternative is to ask the skipper which boat it was.
-8. **Should a token catch count toward the agreed number?** Any report does. With the number at 3, two skippers who each report 1 kg in the same twelve 2 by 2 parts get every lone boat in those parts published, with its exact weight. With the number at 2, one skipper can do that alone. A secretary can do it with made-up boats, and remove them afterward. The alternatives are a least weight for a boat to count, or fewer places for each boat in a day. Both would withhold more honest catches, and neither stops a liar outright.
 
 ## Who may see and do what
 | Person | Sees | Does |
@@ -27,6 +26,7 @@
 - Published areas never overlap.
 - Each published area draws on at least the agreed number of different boats. Several reports from one boat count as one boat.
 - A skipper counts for only one boat in a day.
+- No report or correction takes a skipper into a fourth part in a day, and whether mine is taken never depends on where anyone else fished.
 - Lowering the agreed number never weakens what I was promised when I reported.
 - A closed day's weight landed is the true sum of its reports, and its published and withheld kilograms add up to it.
 - A day's news comes from all of its reports and no others. An area widens no further than it must, and only what falls short is withheld.
@@ -42,7 +42,9 @@
 - The agreed number is from 2 to 10, and starts at 3. A day is closed with the highest of the current number and those that its reports were promised.
 - A report is for today or one of the six days before, in Senegal's time, which is UTC.
 - The form's day goes back to today when the date changes. If a catch has been filled in by then, its skipper has to choose its day, and a form that still shows the old date is refused.
-- A report is of 1 to 30,000 whole kilograms, and a skipper sends at most 12 for a day.
+- A report is of 1 to 30,000 whole kilograms, and a skipper sends at most 12 for a day. However light it is, its boat counts toward the agreed number.
+- A part, which the code calls a patch, is one of the grid's sixteen 2 by 2 blocks. A report or a correction is refused if it brings in a part that its skipper didn't have that day, and would leave them with more than three. The refusal gives the limit, and the form keeps what was filled in. Withdrawing or moving a part's last report frees its place.
+- Each skipper's parts are counted alone, even on a boat that has several. Reports that are already saved in more than three parts all stay and count.
 - Members aren't told how much was withheld, since that may be one boat's catch. Each skipper is told whether their own was.
 - A report is refused if the agreed number is lower than the one that its form showed.
 - A day with no reports can't be closed.

@@ -33,6 +33,8 @@ pub fn own_reports(db: State, user: User, day: Date) -> List<(Text, Report)> {
     if db.reports.row((day, user.id, id)) is some(stored) { result.has((id, report_in(stored))) }
   }
 
+  claim every (_, report) in result { db.has_patch(user.id, day, report.square.patch()) }
+
   rows = db.reports.all().under((day, user.id)).to_list()
   proof state.walk_is_filter(db, rows, key => key.0 == day and key.1 == user.id)
   prove identical(rows, db.rows_by(user.id, day))

@@ -1,18 +1,30 @@
 // A skipper reports from at most three patches in a day. The page calls a patch a part.
 import calls { Edit, Seen }
+import test_tabs { css }
 import server/backend
 import server/private_rows { Private }
 import server/saved_state
-import server/scenarios
+import server/scenarios { TestClient }
 import ../share/grid { Square }
 import ./access
-import ./cooperative { close, details, report, secretary, skipper, terms, today }
+import ./cooperative { close, details, report, secretary, skipper, terms, today, yesterday }
+import ./fleet
 import ./ledger
 import ./main { play }
 import ./model { keeps_to_three_parts }
 import ./news
+import ./people { invited }
+import ./report_screen { fill_in }
 import ./reports { Details }
 import ./state { Boat, Report, Skipper, State }
+
+const too_many_parts =
+  "You can report from at most 3 parts in a day. A part is 2 by 2 squares, such as A1–B2."
+
+fn correct(by: TestClient, id: Text, corrected: Details) {
+  was = by.send(Server.reports.one(today, id)).details
+  _ = by.send(Server.reports.correct(today, id, Edit.of(was, corrected)))
+}
 
 test "two skippers' token reports don't flush out a lone boat" with scenarios {
   play(() => {
@@ -33,6 +45,49 @@ test "two skippers' token reports don't flush out a lone boat" with scenarios {
     expect taken == ["A1 C1 E1", "A1 C1 E1"]
   })
 }
+
+test "a fourth part is refused, for that skipper and that day alone" with scenarios, test_tabs {
+  play(() => {
+    fatou = secretary()
+    (ami, (badou, badou_id)) = (skipper(fatou, "ami"), invited("badou"))
+    fatou.send(Server.fleet.add_skipper(fatou.send(Server.fleet.list())[0].id, badou_id))
+    for at in ["A1", "C1", "E1"] { _ = report(ami, at, 10) }
+
+    tab = ami.open_tab("/report")
+    fill_in(tab, "Thiof", "30", "G1")
+    tab.click("Send report")
+    expect tab.texts(css(".form-error")) == [too_many_parts]
+    expect tab.is_checked("Thiof") and tab.is_checked("G1")
+    expect tab.value("How many kilograms?") == "30"
+
+    _ = report(ami, "B2", 10)
+    tab.type("Day of the catch", "{yesterday}")
+    tab.click("Send report")
+    expect tab.texts(css(".sent :is(div, strong)")) == ["Thiof in G1", "30 kg"]
+    expect report(badou, "G1", 10) succeeds
+  })
+}
+
+test "moving or withdrawing a part's last report frees its place" with scenarios, test_tabs {
+  play(() => {
+    ami = skipper(secretary(), "ami")
+    [_, in_b2, in_c1, in_e1] =
+      ["A1", "B2", "C1", "E1"].map(at => report(ami, at, 10)) else panic("there are four")
+
+    tab = ami.open_tab("/logbook/{today}/{in_b2}?lang=fr")
+    tab.click("G1")
+    tab.click("Enregistrer")
+    expect tab.has_text(css(".form-error"), "3 secteurs au plus") and tab.is_checked("G1")
+    expect ami.send(Server.reports.one(today, in_b2)).details == details("B2", 10)
+
+    correct(ami, in_e1, details("G1", 10))
+    expect report(ami, "H8", 10) fails e and e.message == too_many_parts
+    ami.send(Server.reports.withdraw(Seen.of(ami.send(Server.reports.one(today, in_c1)))))
+    expect report(ami, "H8", 10) succeeds
+  })
+}
+
+// ## Generated steps
 
 // With only six patches, steps often come back to the same one.
 type NearSquare = Square where it.column < 6 and it.row < 4

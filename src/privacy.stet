@@ -198,6 +198,7 @@ pub fn correcting_tells_nothing(
   proved require look_alike_to_member(user.id, a, b)
   claim result
 
+  proof same_own_reports(user.id, a, b)
   first = outcome(() => reports.correct(user, edit a, day, id, change))
   second = outcome(() => reports.correct(user, edit b, day, id, change))
   proof_only(identical(first, second) and look_alike_to_member(user.id, a, b))

@@ -1,16 +1,19 @@
 // Sending, correcting and withdrawing a skipper's own reports.
+part reports_lemmas
+
 import calls { Edit, Seen }
 import time { Date }
 import server/backend { Now, Tx, User }
 import server/private_rows { Private }
-import ../share/grid { Square }
+import ../share/grid { Patch, Square }
 import ../share/merging { Kilos }
 import ../share/species { Species }
 import ./access
 import ./calendar { date_in_senegal, days_to_report, recent_days }
-import ./state { Report, State, report_in }
+import ./state { Report, ReportKey, State, adds_no_fourth_patch, report_in }
 
 const most_reports_a_day = 12
+const most_patches_a_day = 3
 
 // What a skipper fills in.
 pub data Details { species: Species, kilos: Kilos, square: Square }
@@ -80,6 +83,7 @@ export mutation send(
       and earlier.all(
         ((_, other)) => other.boat_id == ((old db).boat_on(user.id, day) else skipper.boat_id)
       )
+      and is_within_patch_limit(details.square.patch(), earlier, none)
       and terms.today == time.date(now)
       and terms.promised_boats <= (old db).agreed_boats)
 
@@ -95,6 +99,8 @@ export mutation send(
       and report_in(stored).promised_boats == db.agreed_boats
   }
 
+  claim if succeeds { adds_no_fourth_patch(old db, db) }
+
   // The square isn't copied to a table that others can read.
   claim identical(db, State { ..old db, reports: db.reports })
 
@@ -102,12 +108,15 @@ export mutation send(
   check_still_hold(terms, db, date_in_senegal(now))
   check_is_open(db, day)
   check_is_recent(day, date_in_senegal(now))
-  check_has_room(access.own_reports(db, user, day), boat_id)
+  own = access.own_reports(db, user, day)
+  check_has_room(own, boat_id)
+  check_patch_limit(details.square.patch(), own)
 
   Details { species, kilos, square } = details
   id = tx.new_id()
   report = Report { boat_id, square, species, kilos, promised_boats: db.agreed_boats }
   db.reports.insert((day, user.id, id), Private(user.id, report))
+  proof limit_is_enough(old db, db, (day, user.id, id), details.square.patch(), own, none)
   id
 }
 
@@ -123,6 +132,9 @@ export mutation correct(
     db.reports.differs_only_at((old db).reports, (day, user.id, id))
       and db.reports.row((day, user.id, id)) is some(stored)
       and result.are_those_of(report_in(stored))
+      and (old db).reports.row((day, user.id, id)) is some(was)
+      and report_in(stored).boat_id == report_in(was).boat_id
+      and report_in(stored).promised_boats == max(report_in(was).promised_boats, db.agreed_boats)
   }
 
   claim identical(db, State { ..old db, reports: db.reports })
@@ -130,10 +142,13 @@ export mutation correct(
   saved = access.own_report(db, user, day, id)
   check_is_open(db, day)
   details = change.over(shown(id, day, saved).details)
+  own = access.own_reports(db, user, day)
+  check_patch_limit(details.square.patch(), own, corrected_id: id)
   Details { species, kilos, square } = details
   promised_boats = max(saved.promised_boats, db.agreed_boats)
   report = Report { boat_id: saved.boat_id, square, species, kilos, promised_boats }
   db.reports.put((day, user.id, id), Private(user.id, report))
+  proof limit_is_enough(old db, db, (day, user.id, id), details.square.patch(), own, id)
   details
 }
 
@@ -192,4 +207,46 @@ fn check_has_room(earlier: [(Text, Report)], boat_id: Str) {
   if earlier.any(((_, report)) => report.boat_id != boat_id) {
     fail calls.invalid("You've reported that day for another boat. Withdraw those reports first.")
   }
+}
+
+// Otherwise a few skippers could send token catches from all over the grid, and so have any lone
+// boat's patch published.
+fn check_patch_limit(patch: Patch, own: [(Text, Report)], corrected_id: Text? = none) {
+  claim succeeds == is_within_patch_limit(patch, own, corrected_id)
+
+  if own.any(((_, report)) => report.square.patch() == patch) { return }
+  staying = own.filter(((id, _)) => id != corrected_id)
+  if count_patches(staying) >= most_patches_a_day {
+    fail calls.invalid(
+      "You can report from at most 3 parts in a day. A part is 2 by 2 squares, such as A1–B2."
+    )
+  }
+}
+
+fn count_patches(own: [(Text, Report)]) -> Int {
+  claim (result >= 3) == has_three_different(own.map(((_, report)) => report.square.patch()))
+
+  patches = Set.of(own.map(((_, report)) => report.square.patch()))
+  spec keys = patches.keys()
+  prove if keys.size >= 3 {
+    own.any(it => it.1.square.patch() == keys[0])
+      and own.any(it => it.1.square.patch() == keys[1])
+      and own.any(it => it.1.square.patch() == keys[2])
+  }
+
+  prove every it in own { keys.has(it.1.square.patch()) }
+  patches.size
+}
+
+spec fn is_within_patch_limit(patch: Patch, own: [(Text, Report)], corrected_id: Text?) -> Bool {
+  opaque
+  own.any(((_, report)) => report.square.patch() == patch)
+    or not has_three_different(
+      own.filter(((id, _)) => id != corrected_id).map(((_, report)) => report.square.patch())
+    )
+}
+
+spec fn has_three_different(patches: [Patch]) -> Bool {
+  opaque
+  patches.any(a => patches.any(b => patches.any(c => a != b and a != c and b != c)))
 }

@@ -76,25 +76,38 @@ spec fn adds_no_second_boat(before: State, after: State) -> Bool {
   }
 }
 
-// A skipper who gains a patch is left with at most two others that day.
-spec fn adds_no_fourth_patch(before: State, after: State) -> Bool {
+// A skipper who has a report in a patch that they didn't have that day has at most three.
+pub spec fn adds_no_fourth_patch(before: State, after: State) -> Bool {
   every key: ReportKey {
-    if after.patch_at(key) is some(gained)
-        and not any id: Text { before.patch_at((key.0, key.1, id)) == gained } {
-      any second: Patch {
-        any third: Patch {
-          every id: Text {
-            if after.patch_at((key.0, key.1, id)) is some(patch) {
-              patch == gained or patch == second or patch == third
-            }
-          }
-        }
-      }
+    if after.patch_at(key) is some(patch) {
+      before.has_patch(key.1, key.0, patch) or not after.has_four_patches(key.1, key.0)
     }
   }
 }
 
-spec fn State.patch_at(self, key: ReportKey) -> Patch? {
+pub spec fn State.has_four_patches(self, skipper_id: Str, day: Date) -> Bool {
+  opaque
+  any four: (Patch, Patch, Patch, Patch) {
+    (a, b, c, d) = four
+    a != b
+      and a != c
+      and a != d
+      and b != c
+      and b != d
+      and c != d
+      and @has_patch(skipper_id, day, a)
+      and @has_patch(skipper_id, day, b)
+      and @has_patch(skipper_id, day, c)
+      and @has_patch(skipper_id, day, d)
+  }
+}
+
+pub spec fn State.has_patch(self, skipper_id: Str, day: Date, patch: Patch) -> Bool {
+  opaque
+  any id: Text { @patch_at((day, skipper_id, id)) == patch }
+}
+
+pub spec fn State.patch_at(self, key: ReportKey) -> Patch? {
   report_in(try @reports.row(key)).square.patch()
 }
 

@@ -114,6 +114,24 @@ test "a report that races a lowering of the agreed number keeps its promise, or 
   })
 }
 
+test "of a report and a correction that race for a skipper's third part, one is taken"
+    with scenarios {
+  set_time_limit(3m)
+  play(() => {
+    ami = skipper(secretary(), "ami")
+    (id, _, _) = (report(ami, "A1", 10), report(ami, "B2", 10), report(ami, "C1", 10))
+    sending = Server.reports.send(terms(3), today, details("E1", 10))
+    moving = Server.reports.correct(today, id, Edit.of(details("A1", 10), details("G1", 10)))
+
+    simulate(only: [], () => {
+      replies =
+        tasks.map_index(2, i => if i == 0 { ami.post_call(sending) } else { ami.post_call(moving) })
+      expect replies.count(reply => reply.status() < 300) == 1
+      expect replies.count(reply => reply.contains("at most 3 parts")) == 1
+    })
+  })
+}
+
 test "of two people who close a day at once, one is told that it's done" with scenarios {
   set_time_limit(3m)
   play(() => {

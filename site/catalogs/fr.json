@@ -332,6 +332,7 @@
   "text: Waiting for the server. Please keep this page open.": "En attente du serveur. Gardez cette page ouverte.",
   "text: What you had typed here has been put back.": "Ce que vous aviez saisi ici a été rétabli.",
   "text: You aren't allowed to do that.": "Vous n’avez pas le droit de faire cela.",
+  "text: You can report from at most 3 parts in a day. A part is 2 by 2 squares, such as A1–B2.": "Vous pouvez déclarer dans 3 secteurs au plus par jour. Un secteur fait 2 cases sur 2, comme A1–B2.",
   "text: You don't have enough storage left for that.": "Il ne vous reste pas assez d’espace.",
   "text: You don't have permission to do that.": "Vous n’avez pas le droit de faire cela.",
   "text: You need an invitation to join.": "Il faut une invitation pour s’inscrire.",
