@@ -75,3 +75,23 @@ test "a weight may have one space, just before its last three digits" with scena
       == if language == "en" { some(1_250) } else { none }
   })
 }
+
+test "a spaced weight is taken when it's typed key by key, or put back after Back"
+    with scenarios, test_tabs {
+  goes_away = each(false, true)
+  play(() => {
+    ami = skipper(secretary(), "ami")
+    tab = ami.open_tab("/report")
+    tab.click("Thiof")
+    tab.click("C5")
+    for key in ["1", "space", "2", "5", "0", "0", "backspace"] { tab.press_in(css(".kilos"), key) }
+    if goes_away {
+      tab.click("Fleet")
+      tab.back()
+    }
+
+    expect tab.value(css(".kilos")) == "1 250"
+    tab.press_in(css(".kilos"), "enter")
+    expect own_weights(ami) == [(today, 1_250)] and tab.value(css(".kilos")) == ""
+  })
+}

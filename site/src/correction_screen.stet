@@ -8,7 +8,7 @@ import time { Date }
 import widgets/dialog
 import ../../src/reports
 import ./layout { Shell }
-import ./report_fields { ReportFields }
+import ./report_fields { ReportFields, read_spaced_weight }
 
 table Say         | text: Literal? {
   title           | `Correct a report`
@@ -49,6 +49,7 @@ view CorrectionScreen(day: Date, id: Text) at "/logbook/{day}/{id}" in Shell {
     edits={edit @draft}
     key={id}
     on.submit={
+      read_spaced_weight(edit @draft)
       await Server.reports.correct(day, id, form)
       leave()
     }

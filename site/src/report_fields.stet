@@ -1,6 +1,7 @@
 // The fields of a report, for sending one and for correcting one.
 import editing { Draft }
 import messages
+import unicode
 import ../../share/grid { Square }
 import ../../share/species { Species }
 import ../../src/reports { Details }
@@ -37,6 +38,27 @@ pub view ReportFields(edit draft: Draft<Details>, children: view()) {
     <SquarePicker square={edit @draft.square}/>
     <div class="stack">children()</div>
   </div>
+}
+
+// The field reads any other spelling by itself. A form calls this as it's sent, and not at each key,
+// since Back doesn't refill a form whose draft was changed by a field's handler.
+pub fn read_spaced_weight(edit draft: Draft<Details>) {
+  typed = Text(draft.kilos.text())
+  if spaced_digits(typed) is some(digits) { editing.enter(edit draft.kilos, digits, shown: typed) }
+}
+
+// Returns the digits of a number that has one space before the last three, as French writes it.
+fn spaced_digits(typed: Str) -> Text? {
+  number = unicode.trim(typed)
+  var plain = ""
+  for character in (number.strip_prefix("+") else number).chars {
+    is_space = character is ' ' | '\u{a0}' | '\u{202f}'
+    if is_space { plain.add(" ") } else { plain.add("{try unicode.digit_value(character)}") }
+  }
+
+  (thousands, some(rest)) = plain.cut(' ') else return none
+  if thousands.is_empty() or rest.size != 3 or rest.has(' ') { return none }
+  "{thousands}{rest}"
 }
 
 view SpeciesPicker(edit species: Draft<Species>) {

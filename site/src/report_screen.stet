@@ -7,7 +7,7 @@ import time { Date }
 import widgets/toasts
 import ../../src/reports { Details, RecentDay, Setup, Terms }
 import ./layout { Shell }
-import ./report_fields { ReportFields }
+import ./report_fields { ReportFields, read_spaced_weight }
 import ./words
 
 table Say                               | text: Literal? {
@@ -78,6 +78,7 @@ view ReportForm(setup: Setup) {
     edits={edit @draft}
     key={"{@opened_on}"}
     on.submit={
+      read_spaced_weight(edit @draft)
       await send(form)
       form.reset()
       toasts.show(say(:sent), kind: :success)
