@@ -1,12 +1,7 @@
 # Notes
 
 ## Open questions
-1. **May one square be published on its own, if enough boats fished it?** We say no. If every boat that reported was in that square, everyone would know each boat's spot. So the smallest area is two squares by two.
-2. **Should a stray boat widen its neighbors' area?** We say no. Boats that still fall short are merged with each other, and are withheld if that isn't enough. Otherwise one stray would blur the day's best news.
-3. **What becomes of a late report?** It's refused, and its skipper is told why. If it were kept, the day's totals would no longer add up to its reports.
-4. **Should an area be withheld if one boat landed nearly all of it?** The brief counts boats and not their shares, so it's published. Someone who watched every boat being weighed could often work out which area a boat was in, though never which square. An area's shape also hints at which of its 2 by 2 parts were fished, but not by whom.
-5. **How do we know that two entries are one boat?** Only by the name. A boat that's removed and added again under its name is the same boat. One that's entered under another name, even one that differs by an accent, counts as a second boat. So rename a boat and don't replace it. The alternative is to ask for each boat's registration number.
-6. **Which boat does a skipper count for on the day that they change boats?** The one that they have when they report, or the day's last if they report later. If they had fished that morning on the old one, and its other skipper reports too, one boat counts as two. So change a skipper's boat before they go out on it, and after they've reported for the old one. A report for an earlier day goes by the fleet's list for that day, even if the list was behind. The alternative is to ask the skipper which boat it was.
+None.
 
 ## Who may see and do what
 | Person | Sees | Does |
@@ -35,12 +30,15 @@
 - A closed day never changes, and nor do its reports.
 
 ## Other rules that people will notice
-- The grid has columns A to H and rows 1 to 8. An area is 2 by 2 squares, 2 by 4 either way, or 4 by 4. Its corner is in column A, C, E or G and an odd row.
+- The grid has columns A to H and rows 1 to 8. An area is 2 by 2 squares, 2 by 4 either way, or 4 by 4. Its corner is in column A, C, E or G and an odd row. One square is never published on its own, however many boats fished it, since that could be every boat's spot.
+- A stray boat never widens its neighbors' area, since that would blur the day's best news. Boats that fall short are merged with each other, and are withheld if that isn't enough.
+- An area is published even if one boat landed nearly all of it. As a known limit, someone who watched every boat being weighed could often work out which area a boat was in, though never which square. An area's shape also hints at which of its parts were fished, but not by whom.
 - Smaller areas are tried first. Of those of one size, tall ones come before wide ones, and then the northernmost and the westernmost. None may cut through an area that's already made.
 - An area names a species only if the agreed number of boats caught it there, and never gives its weight. Otherwise the one boat that landed thiof would give itself away.
 - There's no preview of a day's areas, since two previews would show where the latest report was.
 - The agreed number is from 2 to 10, and starts at 3. A day is closed with the highest of the current number and those that its reports were promised.
 - A report is for today or one of the six days before, in Senegal's time, which is UTC.
+- A report for a closed day is refused, and its skipper is told why.
 - The form's day goes back to today when the date changes. If a catch has been filled in by then, its skipper has to choose its day, and a form that still shows the old date is refused.
 - A report is of 1 to 30,000 whole kilograms, and a skipper sends at most 12 for a day. However light it is, its boat counts toward the agreed number.
 - In either language, a weight may be typed with one space before its last three digits, as in 1 250. The space may be plain, no-break or narrow no-break.
@@ -52,6 +50,8 @@
 - For an open day, the office shows its reports, its boats and the number that it would close with. If one of those changes while the secretary is closing it, they're shown the new figures and asked again. A corrected weight, species or square doesn't stop them, and the day closes with its reports as they then stand.
 - On closing, the secretary is told the weight landed, whichever month the ledger is showing.
 - No two boats have the same name. Case, extra spaces and invisible characters don't make a name different, but accents do.
+- A boat is known only by its name, so one that's removed and added again under that name is the same boat. As a known limit, one that's entered under another name counts as a second boat. So rename a boat and don't replace it.
+- On the day that a skipper changes boats, a report counts for the one that they have when they send it, or the day's last if they report later. An earlier day goes by the fleet's list for that day, even if the list was behind. As a known limit, one boat counts as two if they fished that morning on the old one, and its other skipper reports too. So change a skipper's boat after they've reported for the old one, and before they go out on the new.
 - A boat may have several skippers, and can be removed only when it has none.
 - A report for a day on which its skipper had no boat counts for the one that they have now. Someone who has no boat now can't report any day.
 - A skipper keeps their logbook when they change boats, and the boat's next skipper doesn't get it.

@@ -6,6 +6,7 @@ import server/private_rows { Private }
 import server/saved_state
 import server/scenarios { TestClient }
 import ../share/grid { Square }
+import ../share/merging { Catch }
 import ./access
 import ./cooperative { close, details, report, secretary, skipper, terms, today, yesterday }
 import ./fleet
@@ -44,6 +45,21 @@ test "two skippers' token reports don't flush out a lone boat" with scenarios {
     expect fatou.send(Server.ledger.of_month(none))?.entries[0].withheld == 846
     expect taken == ["A1 C1 E1", "A1 C1 E1"]
   })
+}
+
+// README.md warns of this.
+test "three well-placed token reports still get a lone boat published almost anywhere" {
+  var tokens = List<Catch>()
+  for boat_id in ["jamm", "ndar"] {
+    for at in ["C3", "E3", "C5"] {
+      tokens.push(Catch { boat_id, patch: grid.square(at).patch(), species: :bonga, kilos: 1 })
+    }
+  }
+
+  patch = grid.Patch { column: each(0..4), row: each(0..4) }
+  lone = Catch { boat_id: "teranga", patch, species: :grouper, kilos: 840 }
+  expect (merging.summarize(tokens + [lone], 3).withheld_kilos >= 840)
+    == (patch == grid.square("H8").patch())
 }
 
 test "a fourth part is refused, for that skipper and that day alone" with scenarios, test_tabs {
