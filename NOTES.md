@@ -41,7 +41,7 @@ None.
 - A report for a closed day is refused, and its skipper is told why.
 - The form's day goes back to today when the date changes. If a catch has been filled in by then, its skipper has to choose its day, and a form that still shows the old date is refused.
 - A report is of 1 to 30,000 whole kilograms, and a skipper sends at most 12 for a day. However light it is, its boat counts toward the agreed number.
-- In either language, a weight may be typed with one space before its last three digits, as in 1 250. The space may be plain, no-break or narrow no-break.
+- In either language, a weight may be typed with one space before its last three digits, as in 1 250. The space may be plain, no-break or narrow no-break, and the field drops it once the weight has been entered.
 - A part, which the code calls a patch, is one of the grid's sixteen 2 by 2 blocks. A report or a correction is refused if it brings in a part that its skipper didn't have that day, and would leave them with more than three. The refusal gives the limit, and the form keeps what was filled in. Withdrawing or moving a part's last report frees its place.
 - Each skipper's parts are counted alone, even on a boat that has several. Reports that are already saved in more than three parts all stay and count.
 - Members aren't told how much was withheld, since that may be one boat's catch. Each skipper is told whether their own was.

@@ -84,6 +84,21 @@ test "a fourth part is refused, for that skipper and that day alone" with scenar
   })
 }
 
+test "a refused report is still in the form after a look at the logbook" with scenarios, test_tabs {
+  typed = each("1250", "1 250")
+  play(() => {
+    ami = skipper(secretary(), "ami")
+    for at in ["A1", "C1", "E1"] { _ = report(ami, at, 10) }
+    tab = ami.open_tab("/report")
+    fill_in(tab, "Thiof", typed, "G1")
+    tab.click("Send report")
+    expect tab.texts(css(".form-error")) == [too_many_parts]
+    tab.click("Logbook")
+    tab.back()
+    expect tab.value("How many kilograms?") == "1250" and tab.is_checked("G1")
+  })
+}
+
 test "moving or withdrawing a part's last report frees its place" with scenarios, test_tabs {
   play(() => {
     ami = skipper(secretary(), "ami")

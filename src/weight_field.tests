@@ -90,7 +90,7 @@ test "a spaced weight is taken when it's typed key by key, or put back after Bac
       tab.back()
     }
 
-    expect tab.value(css(".kilos")) == "1 250"
+    expect tab.value(css(".kilos")) == if goes_away { "1250" } else { "1 250" }
     tab.press_in(css(".kilos"), "enter")
     expect own_weights(ami) == [(today, 1_250)] and tab.value(css(".kilos")) == ""
   })

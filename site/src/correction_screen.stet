@@ -8,7 +8,7 @@ import time { Date }
 import widgets/dialog
 import ../../src/reports
 import ./layout { Shell }
-import ./report_fields { ReportFields, read_spaced_weight }
+import ./report_fields { ReportFields }
 
 table Say         | text: Literal? {
   title           | `Correct a report`
@@ -46,15 +46,15 @@ view CorrectionScreen(day: Date, id: Text) at "/logbook/{day}/{id}" in Shell {
   <title>{say(:title)}</title>
   <hgroup><h1>{say(:title)}</h1><p>{locale.date(day, :full)}</p></hgroup>
   <form
+    id="correction"
     edits={edit @draft}
     key={id}
     on.submit={
-      read_spaced_weight(edit @draft)
       await Server.reports.correct(day, id, form)
       leave()
     }
   >
-    <ReportFields draft={edit @draft}>
+    <ReportFields form_id="correction" draft={edit @draft}>
       <div class="row">
         <button class="primary">{say(:save)}</button>
         <button type="button" on.click={leave()}>{say(:cancel)}</button>

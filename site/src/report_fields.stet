@@ -1,5 +1,6 @@
 // The fields of a report, for sending one and for correcting one.
 import editing { Draft }
+import form_state
 import messages
 import unicode
 import ../../share/grid { Square }
@@ -18,7 +19,7 @@ table Say | text: Literal? {
 Say is translated
 
 // `children` follow the last field.
-pub view ReportFields(edit draft: Draft<Details>, children: view()) {
+pub view ReportFields(form_id: Str, edit draft: Draft<Details>, children: view()) {
   <div class="report-fields">
     <div class="stack">
       <SpeciesPicker species={edit @draft.species}/>
@@ -27,10 +28,12 @@ pub view ReportFields(edit draft: Draft<Details>, children: view()) {
           {say(:kilos)}
           <input
             class="kilos"
+            name="kilos"
             inputmode="numeric"
             autocomplete="off"
             required
             value={edit @draft.kilos}
+            on.change={await remove_space(form_id, @draft.kilos.text())}
           />
         </label>
       </div>
@@ -40,11 +43,10 @@ pub view ReportFields(edit draft: Draft<Details>, children: view()) {
   </div>
 }
 
-// The field reads any other spelling by itself. A form calls this as it's sent, and not at each key,
-// since Back doesn't refill a form whose draft was changed by a field's handler.
-pub fn read_spaced_weight(edit draft: Draft<Details>) {
-  typed = Text(draft.kilos.text())
-  if spaced_digits(typed) is some(digits) { editing.enter(edit draft.kilos, digits, shown: typed) }
+// The field reads any other spelling by itself. This enters the digits as a person would, since
+// Back doesn't refill a form whose draft was edited by code.
+fn remove_space(form_id: Text, typed: Text) {
+  if spaced_digits(typed) is some(digits) { await form_state.enter(form_id, "kilos", digits) }
 }
 
 // Returns the digits of a number that has one space before the last three, as French writes it.

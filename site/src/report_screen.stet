@@ -7,7 +7,7 @@ import time { Date }
 import widgets/toasts
 import ../../src/reports { Details, RecentDay, Setup, Terms }
 import ./layout { Shell }
-import ./report_fields { ReportFields, read_spaced_weight }
+import ./report_fields { ReportFields }
 import ./words
 
 table Say                               | text: Literal? {
@@ -78,13 +78,12 @@ view ReportForm(setup: Setup) {
     edits={edit @draft}
     key={"{@opened_on}"}
     on.submit={
-      read_spaced_weight(edit @draft)
       await send(form)
       form.reset()
       toasts.show(say(:sent), kind: :success)
     }
   >
-    <ReportFields draft={edit @draft}>
+    <ReportFields form_id="report" draft={edit @draft}>
       <DayPicker setup={setup} day={edit @day}/>
       if @day is none { <p class="alert warning">{say(:choose_day)}</p> }
       if @recent?.is_closed == true { <p class="alert warning">{say(:is_closed)}</p> }
