@@ -9,13 +9,14 @@
 
   --sea: #dff0f4;
   --sea-line: #b4d6df;
+  --part-line: #3f7f92;
   --sand: #efdfb8;
   --shore: #d3bc85;
   --on-sand: #6b5623;
 }
 
 @media screen and (prefers-color-scheme: dark) {
-  :root { --sea: #0e2a35; --sea-line: #204654; --sand: #4d442f; --shore: #756745; --on-sand: #d9c894 }
+  :root { --sea: #0e2a35; --sea-line: #204654; --part-line: #6aa5b8; --sand: #4d442f; --shore: #756745; --on-sand: #d9c894 }
 }
 
 /* A pirogue's painted gunwale. */

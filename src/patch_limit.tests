@@ -118,6 +118,22 @@ test "moving or withdrawing a part's last report frees its place" with scenarios
   })
 }
 
+test "the form outlines each part around its own four squares" with scenarios, test_tabs {
+  set_time_limit(2m)
+  play(() => {
+    tab = skipper(secretary(), "ami").open_tab("/report")
+    tab.resize(360, 800)
+    (parts, squares) = (tab.bounding_boxes(css(".parts > *")), tab.bounding_boxes(css(".square")))
+    names = tab.texts(css(".square"))
+    expect parts.size == 16 and squares.size == 64
+    for i, box in squares {
+      patch = grid.square(names[i]).patch()
+      expect parts.count(part => part.overlaps(box)) == 1
+      expect parts[patch.row * 4 + patch.column].overlaps(box)
+    }
+  })
+}
+
 // ## Generated steps
 
 // With only six patches, steps often come back to the same one.

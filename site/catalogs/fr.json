@@ -167,6 +167,7 @@
   "site/src/people_screen.Say.was_invited: The invitation is on its way. If they're a skipper, put them on a boat in the fleet.": "L’invitation est partie. Si c’est un capitaine, affectez-le à une pirogue de la flotte.",
   "site/src/people_screen.Say.withdraw: Withdraw invitation": "Retirer l’invitation",
   "site/src/report_fields.Say.kilos: How many kilograms?": "Combien de kilos ?",
+  "site/src/report_fields.Say.parts: Bold lines mark the parts. You can report from at most 3 in a day.": "Les traits épais délimitent les secteurs. Vous pouvez déclarer dans 3 au plus par jour.",
   "site/src/report_fields.Say.species: What did you catch?": "Qu’avez-vous pêché ?",
   "site/src/report_fields.Say.square: Where? Only you will see this square.": "Où ? Personne d’autre ne verra cette case.",
   "site/src/report_fields.Say.squares: Squares": "Cases",

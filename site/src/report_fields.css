@@ -32,3 +32,7 @@ legend { margin-block-end: 0.4rem; padding: 0 }
 .square:hover { background: var(--sea-line) }
 .square:has(:checked) { background: var(--primary); color: var(--primary-foreground); font-size: 1rem; font-weight: 700 }
 .square:has(:focus-visible) { outline: 2px solid var(--ring); outline-offset: 1px }
+
+.where :global(.sea) { position: relative }
+.parts { position: absolute; inset: 0; display: grid; grid-template: repeat(4, 1fr) / repeat(4, 1fr); pointer-events: none }
+.parts > div { border: 1px solid var(--part-line) }

@@ -3,7 +3,7 @@ import editing { Draft }
 import form_state
 import messages
 import unicode
-import ../../share/grid { Square }
+import ../../share/grid { Square, patches_across }
 import ../../share/species { Species }
 import ../../src/reports { Details }
 import ./chart { Chart }
@@ -14,6 +14,7 @@ table Say | text: Literal? {
   kilos   | `How many kilograms?`
   square  | `Where? Only you will see this square.`
   squares | `Squares`
+  parts | `Bold lines mark the parts. You can report from at most 3 in a day.`
 }
 
 Say is translated
@@ -103,6 +104,10 @@ view SquarePicker(edit square: Draft<Square>) {
           "{choice}"
         </label>
       }
+      <div class="parts" aria-hidden="true">
+        for _ in 0..patches_across * patches_across { <div></div> }
+      </div>
     </Chart>
+    <small class="muted">{say(:parts)}</small>
   </fieldset>
 }
