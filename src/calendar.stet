@@ -14,3 +14,10 @@ pub fn recent_days(today: Date) -> List<Date> {
 
   List.filled_by(days_to_report, days_ago => Date.from_day_number(today.day_number() - days_ago))
 }
+
+// Whether this day is too old to report. Monday's week ends with Sunday.
+pub fn is_week_over(day: Date, today: Date) -> Bool {
+  claim result == (today.day_number() - day.day_number() >= 7)
+
+  time.days_between(day, today) >= days_to_report
+}

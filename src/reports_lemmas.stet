@@ -16,12 +16,12 @@ proof fn limit_is_enough(
   }
 
   require is_within_patch_limit(patch, own, corrected_id) and (corrected_id else key.2) == key.2
-  require after.reports.differs_only_at(before.reports, key) and after.patch_at(key) == patch
+  require after.reports.differs_only_at(before.reports, key) and after.is_in_patch(key, patch)
   claim adds_no_fourth_patch(before, after)
 
   staying = own.filter(((id, _)) => id != corrected_id).map(((_, report)) => report.square.patch())
   prove every id: Text {
-    if id != key.2 and after.patch_at((key.0, key.1, id)) is some(other) { staying.has(other) }
+    if id != key.2 and after.sent_at((key.0, key.1, id), false) is some(other) { staying.has(other.square.patch()) }
   }
 
   prove every other: Patch {

@@ -17,6 +17,7 @@ pub State is saved_state.Stored {
       former_boats,
       agreed_boats,
       reports,
+      late_catches,
       closed_days,
     } = after
 
@@ -40,34 +41,47 @@ pub State is saved_state.Stored {
     )
     proved require kept_agreement
 
-    only_own_reports = reports.all_changes(before.reports, (key, _, stored) => {
-      key.1 == tx.user_id and (stored?.owner else tx.user_id) == tx.user_id
-    })
-
+    only_own_reports = are_changed_by(tx.user_id, before.reports, reports)
+      and are_changed_by(tx.user_id, before.late_catches, late_catches)
     kept_own_reports =
       tx.keeps_rule("only its skipper sends, corrects or withdraws a report", only_own_reports)
     proved require kept_own_reports
 
-    kept_own_boats =
-      tx.keeps_rule("a report counts for its skipper's boat", are_for_own_boats(before, after))
+    kept_own_boats = tx.keeps_rule(
+      "a report counts for its skipper's boat",
+      are_for_own_boats(before.reports, reports, after)
+        and are_for_own_boats(before.late_catches, late_catches, after),
+    )
     proved require kept_own_boats
 
-    tx.guard_rule("a skipper counts for only one boat in a day", are_for_one_boat(before, after))
+    tx.guard_rule(
+      "a skipper counts for only one boat in a day",
+      are_for_one_boat(before.reports, reports, after)
+        and are_for_one_boat(before.late_catches, late_catches, after),
+    )
     if not tx.skips_proof {
       proved require adds_no_second_boat(before, after)
     }
 
     tx.guard_rule(
       "no report takes a skipper into a fourth patch in a day",
-      keep_to_three_patches(before, after),
+      reports.all_changes(
+        before.reports,
+        (key, _, now) => keeps_to_three_patches(key, now, before, after),
+      )
+        and late_catches.all_changes(
+          before.late_catches,
+          (key, _, now) => keeps_to_three_patches(key, now, before, after),
+        ),
     )
     if not tx.skips_proof {
       proved require adds_no_fourth_patch(before, after)
     }
 
+    today = date_in_senegal(tx.now)
     kept_past_days = tx.keeps_rule(
       "a day that's over keeps its skippers' boats",
-      keep_past_boats(before, after, date_in_senegal(tx.now)),
+      keep_past_boats(before, after, today),
     )
     proved require kept_past_days
 
@@ -85,6 +99,14 @@ pub State is saved_state.Stored {
       and reports.all_changes(before.reports, (key, _, _) => not closed_days.has(key.0))
     kept_fixed = tx.keeps_rule("a closed day never changes, and nor do its reports", is_fixed)
     proved require kept_fixed
+
+    are_in_time = late_catches.all_changes(before.late_catches, (key, was, _) => {
+      (was is not none or before.closed_days.has(key.0)) and not is_week_over(key.0, today)
+    })
+
+    kept_final =
+      tx.keeps_rule("a late catch is for a closed day, and is fixed once that's final", are_in_time)
+    proved require kept_final
 
     tx.guard_rule(
       "a day's news is true to its reports, and keeps their promises",
@@ -131,39 +153,55 @@ fn have_same_past(member_id: Str, before: State, after: State, today: Date) -> B
   })
 }
 
-// ## Reports
+// ## Reports and late catches
+
+fn are_changed_by(user_id: Str, before: Reports, after: Reports) -> Bool {
+  after.all_changes(before, (key, _, stored) => {
+    key.1 == user_id and (stored?.owner else user_id) == user_id
+  })
+}
 
 // A new report counts for the boat that its skipper had that day, or else for the one they have
 // now. A correction keeps the boat that the report was sent for.
-fn are_for_own_boats(before: State, after: State) -> Bool {
-  after.reports.all_changes(before.reports, (key, was, now) => {
+fn are_for_own_boats(before: Reports, after: Reports, db: State) -> Bool {
+  after.all_changes(before, (key, was, now) => {
     boat_id = opened(now else return true).boat_id
     if was is some(saved) {
       opened(saved).boat_id == boat_id
     } else {
-      after.skippers.get(key.1) is some(skipper)
-        and (after.boat_on(key.1, key.0) else skipper.boat_id) == boat_id
+      db.is_boat_of(key.1, key.0, boat_id)
     }
   })
 }
 
-fn are_for_one_boat(before: State, after: State) -> Bool {
-  after.reports.all_changes(before.reports, (key, _, _) => {
-    count_boats(after.reports.all().under((key.0, key.1)).map(row => opened(row.value()))) <= 1
-  })
+fn State.is_boat_of(self, skipper_id: Str, day: Date, boat_id: Str) -> Bool {
+  @skippers.get(skipper_id) is some(skipper)
+    and (@boat_on(skipper_id, day) else skipper.boat_id) == boat_id
+}
+
+fn are_for_one_boat(before: Reports, after: Reports, db: State) -> Bool {
+  after.all_changes(before, (key, _, _) => count_boats(db.sent_by(key.1, key.0)) <= 1)
 }
 
 // This isn't an invariant, since a skipper may have more patches in reports that an earlier release
 // saved.
-fn keep_to_three_patches(before: State, after: State) -> Bool {
-  after.reports.all_changes(before.reports, (key, _, now) => {
-    patch = opened(now else return true).square.patch()
-    before.patches_of(key.1, key.0).has(patch) or after.patches_of(key.1, key.0).size <= 3
-  })
+fn keeps_to_three_patches(
+  key: ReportKey,
+  now: Private<Report>?,
+  before: State,
+  after: State,
+) -> Bool {
+  patch = opened(now else return true).square.patch()
+  before.patches_of(key.1, key.0).has(patch) or after.patches_of(key.1, key.0).size <= 3
 }
 
 fn State.patches_of(self, skipper_id: Str, day: Date) -> Set<Patch> {
-  Set.of(@reports.all().under((day, skipper_id)).map(row => opened(row.value()).square.patch()))
+  Set.of(@sent_by(skipper_id, day).map(report => report.square.patch()))
+}
+
+fn State.sent_by(self, skipper_id: Str, day: Date) -> List<Report> {
+  @reports.all().under((day, skipper_id)).map(row => opened(row.value()))
+    + @late_catches.all().under((day, skipper_id)).map(row => opened(row.value()))
 }
 
 fn keep_their_promises(before: State, after: State) -> Bool {

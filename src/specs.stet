@@ -2,7 +2,6 @@
 // with the walks in access.stet. None of this runs.
 part of state
 
-pub type ReportKey = (Date, Text, Text)
 pub type ReportRow = (ReportKey, Private<Report>)
 
 pub spec fn report_in(stored: Private<Report>) -> Report { opened(stored) }
@@ -63,24 +62,31 @@ pub spec fn ClosedDay.is_true_of(self, sent: [Report], agreed_boats: Int) -> Boo
   }
 }
 
-// Each new report is for the same boat as its skipper's other reports that day.
+// Each new report or late catch is for the same boat as all its skipper's others that day.
 spec fn adds_no_second_boat(before: State, after: State) -> Bool {
   every key: ReportKey {
-    if before.reports.row(key) is none and after.reports.row(key) is some(added) {
-      every id: Text {
-        if after.reports.row((key.0, key.1, id)) is some(other) {
-          report_in(other).boat_id == report_in(added).boat_id
+    every is_late: Bool {
+      if before.sent_at(key, is_late) is none and after.sent_at(key, is_late) is some(added) {
+        every id: Text {
+          every is_other_late: Bool {
+            if after.sent_at((key.0, key.1, id), is_other_late) is some(other) {
+              other.boat_id == added.boat_id
+            }
+          }
         }
       }
     }
   }
 }
 
-// A skipper who has a report in a patch that they didn't have that day has at most three.
+// A skipper who has a report or a late catch in a patch that they didn't have that day has at most
+// three.
 pub spec fn adds_no_fourth_patch(before: State, after: State) -> Bool {
   every key: ReportKey {
-    if after.patch_at(key) is some(patch) {
-      before.has_patch(key.1, key.0, patch) or not after.has_four_patches(key.1, key.0)
+    every patch: Patch {
+      if after.is_in_patch(key, patch) {
+        before.has_patch(key.1, key.0, patch) or not after.has_four_patches(key.1, key.0)
+      }
     }
   }
 }
@@ -104,11 +110,15 @@ pub spec fn State.has_four_patches(self, skipper_id: Str, day: Date) -> Bool {
 
 pub spec fn State.has_patch(self, skipper_id: Str, day: Date, patch: Patch) -> Bool {
   opaque
-  any id: Text { @patch_at((day, skipper_id, id)) == patch }
+  any id: Text { @is_in_patch((day, skipper_id, id), patch) }
 }
 
-pub spec fn State.patch_at(self, key: ReportKey) -> Patch? {
-  report_in(try @reports.row(key)).square.patch()
+pub spec fn State.is_in_patch(self, key: ReportKey, patch: Patch) -> Bool {
+  @sent_at(key, false)?.square.patch() == patch or @sent_at(key, true)?.square.patch() == patch
+}
+
+pub spec fn State.sent_at(self, key: ReportKey, is_late: Bool) -> Report? {
+  report_in(try if is_late { @late_catches.row(key) } else { @reports.row(key) })
 }
 
 // ## Walks

@@ -12,7 +12,7 @@ import server/store
 import ../share/grid { Patch, Square }
 import ../share/merging { Area, Catch, Kilos, LeastBoats, Summary }
 import ../share/species { Species }
-import ./calendar { date_in_senegal, recent_days }
+import ./calendar { date_in_senegal, is_week_over, recent_days }
 import ./roles { Role }
 
 // A form shows the message that follows each `where`.
@@ -43,7 +43,7 @@ pub SkipperIndexes is store.Indexes<Text, Skipper> {
   fn add_keys(edit self, _id: Text, skipper: Skipper) { @boat.add(skipper.boat_id) }
 }
 
-// `promised_boats` is the agreed number that its skipper was shown when they sent it.
+// `promised_boats` is the agreed number when it was sent. It plays no part in a late catch.
 pub data Report {
   boat_id: Text,
   square: Square,
@@ -51,6 +51,9 @@ pub data Report {
   kilos: Kilos,
   promised_boats: LeastBoats,
 }
+
+pub type ReportKey = (Date, Text, Text)
+pub type Reports = store.Table<ReportKey, Private<Report>>
 
 // An open day's figures. They have no weight, since each step in that would be one boat's catch.
 pub data Turnout { boats: Int, reports: Int, least_boats: LeastBoats }
@@ -71,13 +74,17 @@ pub type State {
   // By user id.
   pub skippers: store.Table<Text, Skipper, store.InMemory, SkipperIndexes> = store.Table(),
 
-  // By user id and day, the id of a boat that a skipper has left. Their late reports count for it.
+  // By user id and day, the id of a boat that a skipper has left. That day's reports count for it.
   pub former_boats: store.Table<(Text, Date), Text> = store.Table(),
 
   pub agreed_boats: LeastBoats = 3,
 
   // By day, skipper and id. Only access.stet and the rules can look inside these.
   pub reports: store.Table<(Date, Text, Text), Private<Report>> = store.Table(),
+
+  // The reports that came after their day was closed. They're kept apart, so that none can reach a
+  // day's news or its counts.
+  pub late_catches: Reports = store.Table(),
 
   pub closed_days: store.Table<Date, ClosedDay> = store.Table(),
 }

@@ -29,15 +29,21 @@ fn put_report(edit db: State, skipper_id: Str, id: Str, report: Report) {
   db.reports.put((monday, skipper_id, id), Private(skipper_id, report))
 }
 
-const change_day = time.date(Moment.epoch())  // The day on which each edit below is made.
+const change_day = time.date(Moment.epoch())  // The day of each edit that gives no time.
 
 // Returns the name of the rule that stops `user_id` from making this edit to the sample.
 fn broken_rule(user_id: Str, role: Int = 0, make_edit: fn(edit State)) -> Text? {
   broken_rule_in(sample_state(), user_id, role, make_edit)
 }
 
-fn broken_rule_in(before: State, user_id: Str, role: Int, make_edit: fn(edit State)) -> Text? {
-  var after = copy before, tx = saved_state.fake_tx(user_id, Moment.epoch(), role)
+fn broken_rule_in(
+  before: State,
+  user_id: Str,
+  role: Int,
+  at: Moment = Moment.epoch(),
+  make_edit: fn(edit State),
+) -> Text? {
+  var after = copy before, tx = saved_state.fake_tx(user_id, at, role)
   make_edit(edit after)
   saved_state.run_rules(before, after, edit tx)
   tx.broken_rule.map(error => Text(error.text()))
@@ -309,4 +315,56 @@ test "a closed day's figures can't be replaced, even by true ones" {
     secretary,
     db => db.closed_days.put(monday, without_species),
   ) == "a closed day never changes, and nor do its reports"
+}
+
+// ## Late catches
+
+fn put_late(edit db: State, skipper_id: Str, id: Str, report: Report) {
+  db.late_catches.put((monday, skipper_id, id), Private(skipper_id, report))
+}
+
+// Ami has a report in C3, and late catches in A1 and C1.
+fn late_monday() -> State {
+  var db = closed_monday()
+  for at in ["A1", "C1"] { put_late(edit db, "ami", at, report_at(at)) }
+  db
+}
+
+fn broken_by_late(user_id: Str, at: Moment = end_of_sunday(), make_edit: fn(edit State)) -> Text? {
+  broken_rule_in(late_monday(), user_id, secretary, at: at, make_edit)
+}
+
+fn end_of_sunday() -> Moment {
+  time.parse("2027-03-07T23:59:59.999Z") else panic("it's a time")
+}
+
+test "a late catch is for a closed day, and is fixed once that's final" {
+  rule = "a late catch is for a closed day, and is fixed once that's final"
+  expect broken_rule("ami", db => put_late(edit db, "ami", "new", report_at("A1"))) == rule
+  for at in [end_of_sunday(), end_of_sunday() + 1ms] {
+    broken = if at > end_of_sunday() { some(rule) } else { none }
+    for id in ["new", "A1"] {
+      expect broken_by_late("ami", at: at, db => put_late(edit db, "ami", id, report_at("B2")))
+        == broken
+    }
+
+    expect broken_by_late("ami", at: at, db => db.late_catches.remove((monday, "ami", "A1")))
+      == broken
+  }
+}
+
+test "a late catch has a report's rules on its skipper, its boat and its patches" {
+  not_own = "only its skipper sends, corrects or withdraws a report"
+  expect broken_by_late("badou", db => put_late(edit db, "ami", "new", report_at("A1"))) == not_own
+  expect broken_by_late("badou", db => db.late_catches.remove((monday, "ami", "A1"))) == not_own
+  expect broken_by_late("badou", db => put_late(edit db, "badou", "new", report_from("ndar")))
+    == "a report counts for its skipper's boat"
+  expect broken_rule_in(closed_monday(), "ami", secretary, db => {
+    db.skippers.put("ami", Skipper { boat_id: "ndar" })
+    put_late(edit db, "ami", "new", report_from("ndar"))
+  }) == "a skipper counts for only one boat in a day"
+
+  expect broken_by_late("ami", db => put_late(edit db, "ami", "new", report_at("H8")))
+    == "no report takes a skipper into a fourth patch in a day"
+  expect broken_by_late("ami", db => put_late(edit db, "ami", "C1", report_at("H8"))) is none
 }
