@@ -4,7 +4,9 @@ import time { Date }
 import server/backend { Staff, User }
 import server/private_rows { Private }
 import ../share/merging { Catch, LeastBoats }
-import ./state { ClosedDay, Report, State, Tally, Turnout, catch_in, is_highest_promise, report_in }
+import ./state {
+  ClosedDay, Report, Reports, State, Tally, Turnout, catch_in, is_highest_promise, report_in,
+}
 
 // ## A skipper's own reports
 
@@ -16,9 +18,10 @@ pub fn opened_by(user: User, stored: Private<Report>) -> Report? {
   stored.read(private_rows.read_as(user.id))
 }
 
-// Someone else's report gets the same refusal as one that doesn't exist.
+// Finds a report or a late catch. Someone else's gets the same refusal as one that doesn't exist.
 pub fn own_report(db: State, user: User, day: Date, id: Str) -> Report {
-  if db.reports.get((day, user.id, id)) is some(stored)
+  rows = (db.reports.get((day, user.id, id)), db.late_catches.get((day, user.id, id)))
+  if rows is (some(stored), none) | (none, some(stored))
       and opened_by(user, stored) is some(report) {
     return report
   }
@@ -26,18 +29,28 @@ pub fn own_report(db: State, user: User, day: Date, id: Str) -> Report {
   fail calls.not_found("That report isn't in your logbook.")
 }
 
-// The user's reports for a day, with their ids, oldest first.
+// The user's reports for a day, with their ids, oldest first. Late catches aren't among them.
 pub fn own_reports(db: State, user: User, day: Date) -> List<(Text, Report)> {
-  claim result == db.reports_by(user.id, day)
+  own_rows(db.reports, user, day)
+}
+
+pub fn own_late_catches(db: State, user: User, day: Date) -> List<(Text, Report)> {
+  own_rows(db.late_catches, user, day)
+}
+
+fn own_rows(reports: Reports, user: User, day: Date) -> List<(Text, Report)> {
+  claim result == state.reports_by(reports, user.id, day)
   claim every id: Text {
-    if db.reports.row((day, user.id, id)) is some(stored) { result.has((id, report_in(stored))) }
+    if reports.row((day, user.id, id)) is some(stored) { result.has((id, report_in(stored))) }
   }
 
-  claim every (_, report) in result { db.has_patch(user.id, day, report.square.patch()) }
+  claim every (id, report) in result {
+    reports.row((day, user.id, id)) is some(stored) and report == report_in(stored)
+  }
 
-  rows = db.reports.all().under((day, user.id)).to_list()
-  proof state.walk_is_filter(db, rows, key => key.0 == day and key.1 == user.id)
-  prove identical(rows, db.rows_by(user.id, day))
+  rows = reports.all().under((day, user.id)).to_list()
+  proof state.walk_is_filter(reports, rows, key => key.0 == day and key.1 == user.id)
+  prove identical(rows, state.rows_by(reports, user.id, day))
   rows.map(((key, stored)) => {
     (key.2, opened_by(user, stored) else panic("a report is saved under its owner's id"))
   })
@@ -72,7 +85,7 @@ fn catches_on(db: State, day: Date) -> (List<Catch>, LeastBoats) {
   claim is_highest_promise(result.1, db.reports_on(day), db.agreed_boats)
 
   rows = db.reports.all().under(day).to_list()
-  proof state.walk_is_filter(db, rows, key => key.0 == day)
+  proof state.walk_is_filter(db.reports, rows, key => key.0 == day)
   prove identical(rows, db.rows_on(day))
   var catches = List<Catch>(), least_boats = db.agreed_boats
   for at, (_, stored) in rows {

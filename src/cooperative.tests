@@ -35,6 +35,15 @@ pub fn four_skippers(office: TestClient) -> (TestClient, TestClient, TestClient,
   )
 }
 
+// The skippers of boats P, Q, R, S and T, who have one each.
+pub data Five { p: TestClient, q: TestClient, r: TestClient, s: TestClient, t: TestClient }
+
+pub fn five_skippers(office: TestClient) -> Five {
+  [p, q, r, s, t] =
+    ["p", "q", "r", "s", "t"].map(name => skipper(office, name)) else panic("there are five")
+  Five { p, q, r, s, t }
+}
+
 pub fn details(at: Str, kilos: Kilos, species: Species = :sardinella) -> Details {
   Details { species, kilos, square: square(at) }
 }
@@ -52,7 +61,7 @@ pub fn report(
   species: Species = :sardinella,
   day: Date = today,
 ) -> Text {
-  by.send(Server.reports.send(terms(2), day, details(at, kilos, species)))
+  by.send(Server.reports.send(terms(2), day, details(at, kilos, species))).id
 }
 
 // The day and the weight of each of a skipper's recent reports, starting with today's.

@@ -21,7 +21,12 @@ test "a skipper reads the news, and a refusal, in French" with scenarios, test_t
     tab.type("Combien de kilos\u{a0}?", "30")
     tab.click("C5")
     tab.click("Envoyer la déclaration")
-    expect tab.has_text(css(".form-error"), "Le secrétariat a clôturé cette journée")
+    expect tab.has_text(css("body"), "votre prise est enregistrée comme tardive")
+    tab.click("Thiof")
+    tab.type("Combien de kilos\u{a0}?", "30")
+    tab.click("H1")
+    tab.click("Envoyer la déclaration")
+    expect tab.has_text(css(".form-error"), "3 secteurs au plus")
 
     tab.click("English")
     expect tab.is_visible("Send report")

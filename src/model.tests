@@ -15,7 +15,7 @@ import ./main { play }
 import ./news
 import ./office
 import ./people { invited }
-import ./reports { Details, OwnReport }
+import ./reports { Details, OwnReport, Receipt }
 import ./state { Tally, Turnout }
 
 // They're in different months, so that each has a page of the ledger to itself.
@@ -24,7 +24,15 @@ const days: [Date; 2] = [
   Date { year: 2027, month: 4, day: 1 },
 ]
 
-data Sent { id: Text, skipper: Int, boat: Int, day: Date, details: Details, promised: LeastBoats }
+data Sent {
+  id: Text,
+  skipper: Int,
+  boat: Int,
+  day: Date,
+  details: Details,
+  promised: LeastBoats,
+  is_late: Bool,
+}
 
 // Skippers and boats are numbered, and a boat's number is its own whatever its id. At first the
 // last two skippers share a boat.
@@ -38,7 +46,7 @@ data Model {
 }
 
 fn Model.tally(self, day: Date) -> Tally {
-  sent = @sent.filter(it => it.day == day)
+  sent = @sent.filter(it => it.day == day and not it.is_late)
   Tally {
     boats: Set.of(sent.map(it => it.boat)).size,
     reports: sent.size,
@@ -93,24 +101,23 @@ fn send(real: Cooperative, edit model: Model, skipper: Int, day: Date, details: 
   own = model.sent.filter(it => it.skipper == skipper and it.day == day)
   had = own.map(it => it.details.square)
   is_allowed = day <= model.today
-    and not model.closed.has(day)
     and own.size < 12
     and own.all(it => it.boat == boat)
     and keeps_to_three_parts(had, had + [details.square])
-  id = real.crew[skipper].0.send(
+  Receipt { id, is_late } = real.crew[skipper].0.send(
     Server.reports.send(terms(model.agreed), day, details)
   ) catch refusal {
     expect not is_allowed and refusal.kind is :invalid
     return
   }
 
-  expect is_allowed
-  model.sent.push(Sent { id, skipper, boat, day, details, promised: model.agreed })
+  expect is_allowed and is_late == model.closed.has(day)
+  model.sent.push(Sent { id, skipper, boat, day, details, promised: model.agreed, is_late })
 }
 
 // Withdraws the report if there are no new details.
 fn change(real: Cooperative, edit model: Model, at: Int, new_details: Details?) {
-  Sent { id, skipper, day, details, promised, .. } = copy model.sent[at]
+  Sent { id, skipper, day, details, promised, is_late, .. } = copy model.sent[at]
   by = real.crew[skipper].0
   reply = if new_details is some(now) {
     by.post_call(Server.reports.correct(day, id, Edit.of(details, now)))
@@ -124,8 +131,9 @@ fn change(real: Cooperative, edit model: Model, at: Int, new_details: Details?) 
     own.filter_map(it => if it.id == id { new_details?.square } else { some(it.details.square) }),
   )
 
-  expect (reply.status() < 300) == (is_within_limit and not model.closed.has(day))
-  if model.closed.has(day) {
+  is_fixed = model.closed.has(day) and not is_late
+  expect (reply.status() < 300) == (is_within_limit and not is_fixed)
+  if is_fixed {
     expect reply.contains("has closed that day")
   } else if not is_within_limit {
     expect reply.contains("at most 3 parts")
@@ -223,7 +231,7 @@ fn compare_closed_day(real: Cooperative, model: Model, day: Date) {
   ]
 
   for skipper, (member, _) in real.crew {
-    own = model.sent.filter(it => it.skipper == skipper and it.day == day)
+    own = model.sent.filter(it => it.skipper == skipper and it.day == day and not it.is_late)
     shown = member.send(Server.news.of_day(day))
     expect shown.areas == areas.sorted_by(area => -area.kilos)
     expect shown.least_boats == tally.least_boats

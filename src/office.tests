@@ -45,9 +45,9 @@ test "nothing changes a closed day" with scenarios {
     expect fatou.send(Server.office.close(seen)) == 100
     saved = (stored_rows("closed_days"), stored_rows("reports"))
 
-    too_late = "The secretary has closed that day, so nothing can be added to it or changed."
+    too_late = "The secretary has closed that day with this report, so it can't be changed."
     change = Edit.of(own.details, details("A1", 5))
-    expect report(ami, "C3", 50) fails e and e.message == too_late
+    expect ami.send(Server.reports.send(terms(3), today, details("C3", 50))).is_late
     expect ami.send(Server.reports.correct(today, own.id, change)) fails e and e.message == too_late
     expect ami.send(Server.reports.withdraw(Seen.of(own))) fails e and e.message == too_late
     expect fatou.send(Server.office.close(seen)) fails e

@@ -149,7 +149,7 @@ fn attempt(step: Step, edit db: State, edit tx: backend.Tx) -> List<Square> {
   match step {
     :send(square) => {
       wanted.push(square)
-      _ = reports.send(ami, edit db, edit tx, tx.now, terms(3), today, Details {
+      _ = reports.send(ami, edit db, edit tx, terms(3), today, Details {
         species: :bonga,
         kilos: 1,
         square,
@@ -161,14 +161,14 @@ fn attempt(step: Step, edit db: State, edit tx: backend.Tx) -> List<Square> {
       at = Int(which) % own.size
       wanted[at] = square
       change = Edit.of(own[at].details, Details { ..own[at].details, square })
-      _ = reports.correct(ami, edit db, today, own[at].id, change) catch refusal {
+      _ = reports.correct(ami, edit db, edit tx, today, own[at].id, change) catch refusal {
         expect refusal is calls.CallError(e) and e.kind is :invalid
       }
     }
     :withdraw(which) if not own.is_empty() => {
       at = Int(which) % own.size
       wanted.remove(at)
-      reports.withdraw(ami, edit db, Seen.of(own[at]))
+      reports.withdraw(ami, edit db, edit tx, Seen.of(own[at]))
     }
     else => {}
   }

@@ -17,10 +17,12 @@ import ./office
 import ./office { OpenDay }
 import ./reports
 import ./reports { Details, OwnReport, Terms }
-import ./state { ClosedDay, Report, ReportKey, State, Tally, Turnout, report_in }
+import ./state {
+  ClosedDay, Report, ReportKey, Reports, State, Tally, Turnout, report_in, reports_by,
+}
 
-// The two may differ in all that's inside other skippers' reports, and in each closed day's
-// withheld weight and totals.
+// The two may differ in all that's inside other skippers' reports, in whether they have any late
+// catches, and in each closed day's withheld weight and totals.
 spec fn look_alike_to_member(member_id: Str, a: State, b: State) -> Bool {
   identical(a.names, b.names)
     and identical(a.boats, b.boats)
@@ -28,9 +30,8 @@ spec fn look_alike_to_member(member_id: Str, a: State, b: State) -> Bool {
     and identical(a.former_boats, b.former_boats)
     and a.agreed_boats == b.agreed_boats
     and have_same_report_keys(a, b)
-    and (every key: ReportKey {
-      if key.1 == member_id { identical(a.reports.row(key), b.reports.row(key)) }
-    })
+    and have_same_own_rows(member_id, a.reports, b.reports)
+    and have_same_own_rows(member_id, a.late_catches, b.late_catches)
     and every day: Date {
       identical(a.closed_days.row(day)?.summary.areas, b.closed_days.row(day)?.summary.areas)
         and a.closed_days.row(day)?.tally.least_boats == b.closed_days.row(day)?.tally.least_boats
@@ -47,6 +48,12 @@ spec fn look_alike_to_office(a: State, b: State) -> Bool {
         count_the_same(report_in(one), report_in(other))
       }
     }
+}
+
+spec fn have_same_own_rows(member_id: Str, a: Reports, b: Reports) -> Bool {
+  every key: ReportKey {
+    if key.1 == member_id { identical(a.row(key), b.row(key)) }
+  }
 }
 
 spec fn have_same_report_keys(a: State, b: State) -> Bool {
@@ -173,7 +180,6 @@ pub fn sending_tells_nothing(
   edit tx_a: Tx,
   edit tx_b: Tx,
   user: User,
-  now: Now,
   terms: Terms,
   day: Date,
   details: Details,
@@ -182,14 +188,15 @@ pub fn sending_tells_nothing(
   claim result
 
   proof same_own_reports(user.id, a, b)
-  first = outcome(() => reports.send(user, edit a, edit tx_a, now, terms, day, details))
-  second = outcome(() => reports.send(user, edit b, edit tx_b, now, terms, day, details))
+  first = outcome(() => reports.send(user, edit a, edit tx_a, terms, day, details))
+  second = outcome(() => reports.send(user, edit b, edit tx_b, terms, day, details))
   proof_only(identical(first, second) and look_alike_to_member(user.id, a, b))
 }
 
 pub fn correcting_tells_nothing(
   edit a: State,
   edit b: State,
+  edit tx: Tx,
   user: User,
   day: Date,
   id: Text,
@@ -199,22 +206,23 @@ pub fn correcting_tells_nothing(
   claim result
 
   proof same_own_reports(user.id, a, b)
-  first = outcome(() => reports.correct(user, edit a, day, id, change))
-  second = outcome(() => reports.correct(user, edit b, day, id, change))
+  first = outcome(() => reports.correct(user, edit a, edit tx, day, id, change))
+  second = outcome(() => reports.correct(user, edit b, edit tx, day, id, change))
   proof_only(identical(first, second) and look_alike_to_member(user.id, a, b))
 }
 
 pub fn withdrawing_tells_nothing(
   edit a: State,
   edit b: State,
+  edit tx: Tx,
   user: User,
   seen: Seen<OwnReport>,
 ) -> ProofOnly<Bool> fails nothing {
   proved require look_alike_to_member(user.id, a, b)
   claim result
 
-  first = outcome(() => reports.withdraw(user, edit a, seen))
-  second = outcome(() => reports.withdraw(user, edit b, seen))
+  first = outcome(() => reports.withdraw(user, edit a, edit tx, seen))
+  second = outcome(() => reports.withdraw(user, edit b, edit tx, seen))
   proof_only(identical(first, second) and look_alike_to_member(user.id, a, b))
 }
 

@@ -4,11 +4,27 @@ part of privacy
 proof fn same_own_reports(member_id: Str, a: State, b: State) {
   require look_alike_to_member(member_id, a, b)
   claim every day: Date {
-    identical(a.reports_by(member_id, day), b.reports_by(member_id, day))
+    identical(reports_by(a.reports, member_id, day), reports_by(b.reports, member_id, day))
+      and identical(
+        reports_by(a.late_catches, member_id, day),
+        reports_by(b.late_catches, member_id, day),
+      )
   } by {
-    state.filter_is_walk(a, key => key.0 == day and key.1 == member_id)
-    state.walk_is_filter(b, a.rows_by(member_id, day), key => key.0 == day and key.1 == member_id)
+    same_own_rows(member_id, day, a.reports, b.reports)
+    same_own_rows(member_id, day, a.late_catches, b.late_catches)
   }
+}
+
+proof fn same_own_rows(member_id: Str, day: Date, a: Reports, b: Reports) {
+  require have_same_own_rows(member_id, a, b)
+  claim identical(reports_by(a, member_id, day), reports_by(b, member_id, day))
+
+  state.filter_is_walk(a, key => key.0 == day and key.1 == member_id)
+  state.walk_is_filter(
+    b,
+    state.rows_by(a, member_id, day),
+    key => key.0 == day and key.1 == member_id,
+  )
 }
 
 proof fn same_reported_days(a: State, b: State) {
@@ -95,8 +111,8 @@ proof fn same_boats_on(day: Date, a: State, b: State) {
   require look_alike_to_office(a, b)
   claim all_count_the_same(a.reports_on(day), b.reports_on(day))
 
-  state.filter_is_walk(a, key => key.0 == day)
-  state.filter_is_walk(b, key => key.0 == day)
+  state.filter_is_walk(a.reports, key => key.0 == day)
+  state.filter_is_walk(b.reports, key => key.0 == day)
   state.same_keys_same_list(a.rows_on(day).map(row => row.0), b.rows_on(day).map(row => row.0))
 }
 

@@ -59,12 +59,33 @@ test "a skipper is told if the day closes while they fill in the form" with scen
     fatou = secretary()
     tab = skipper(fatou, "ami").open_tab("/report")
     _ = report(skipper(fatou, "badou"), "A1", 5)
-    fill_in(tab, "Thiof", "30", "C5")
-    close(fatou)
+    fill_in(tab, "Thiof", "80", "D4")
+    tab.set_network(:late_request(1s))
     tab.click("Send report")
-    expect tab.has_text(css(".form-error"), "The secretary has closed that day")
-    expect tab.value("How many kilograms?") == "30" and stored_rows("reports").size == 1
-    expect tab.is_visible("That day has been closed, and takes no more reports.")
+    close(fatou)
+    tab.set_network(:ok)
+    wait(3s)
+    expect tab.is_visible(
+      "That day had been closed, so your catch was taken as late. It won't be in the news."
+    )
+    expect tab.texts(css(".sent li > *")) == ["Thiof in D4", "Late", "80 kg", "Edit"]
+    expect stored_rows("reports").size == 1 and stored_rows("late_catches").size == 1
+  })
+}
+
+test "the form says beforehand that a closed day's catch won't be in the news"
+    with scenarios, test_tabs {
+  play(() => {
+    fatou = secretary()
+    ami = skipper(fatou, "ami")
+    _ = report(ami, "A1", 5)
+    close(fatou)
+    tab = ami.open_tab("/report")
+    expect tab.texts(css(".alert"))
+      == ["That day has been closed, so this will be a late catch. It won't be in the news."]
+    expect tab.has_text(css(".promise"), "late total") and not tab.is_visible("Edit")
+    tab.type("Day of the catch", "{yesterday}")
+    expect tab.count(css(".alert")) == 0 and tab.has_text(css(".promise"), "at least 3 boats")
   })
 }
 

@@ -1,4 +1,4 @@
-// Sending, correcting and withdrawing a skipper's own reports.
+// Sending, correcting and withdrawing a skipper's own reports and late catches.
 part reports_lemmas
 
 import calls { Edit, Seen }
@@ -9,8 +9,8 @@ import ../share/grid { Patch, Square }
 import ../share/merging { Kilos }
 import ../share/species { Species }
 import ./access
-import ./calendar { date_in_senegal, days_to_report, recent_days }
-import ./state { Report, ReportKey, State, adds_no_fourth_patch, report_in }
+import ./calendar { date_in_senegal, is_week_over, recent_days }
+import ./state { Report, ReportKey, State, adds_no_fourth_patch, report_in, reports_by }
 
 const most_reports_a_day = 12
 const most_patches_a_day = 3
@@ -38,6 +38,7 @@ pub data RecentDay {
   is_closed: Bool,
   had_other_boat: Bool,
   reports: List<OwnReport>,
+  late_catches: List<OwnReport>,
 }
 
 // What the form needs. `boat` is none for a member who isn't a skipper, and `days` are those that
@@ -50,7 +51,8 @@ export query setup(user: User, db: State, now: Now) -> Setup {
     had_other_boat =
       db.boat_on(user.id, day) is some(id) and db.skippers.get(user.id)?.boat_id != id
     reports = access.own_reports(db, user, day).map(((id, report)) => shown(id, day, report))
-    RecentDay { day, is_closed: db.closed_days.has(day), had_other_boat, reports }
+    late_catches = access.own_late_catches(db, user, day).map(((id, late)) => shown(id, day, late))
+    RecentDay { day, is_closed: db.closed_days.has(day), had_other_boat, reports, late_catches }
   })
 
   Setup { boat: db.boat_name_of(user.id), agreed_boats: db.agreed_boats, today, days }
@@ -63,35 +65,43 @@ export query one(user: User, db: State, day: Date, id: Text) -> OwnReport {
 // The date and the agreed number that the skipper's screen showed, which may be out of date.
 pub data Terms { today: Date, promised_boats: Int }
 
+// A late catch is one whose day had been closed when it came.
+pub data Receipt { id: Text, is_late: Bool }
+
 export mutation send(
   user: User,
   edit db: State,
   edit tx: Tx,
-  now: Now,
   terms: Terms,
   day: Date,
   details: Details,
-) -> Text {
-  spec earlier = (old db).reports_by(user.id, day)
+) -> Receipt {
+  spec earlier =
+    reports_by((old db).reports, user.id, day) + reports_by((old db).late_catches, user.id, day)
+  spec was_closed = (old db).closed_days.row(day) is not none
 
   // The rules would all hold if every report were refused, so this says just when one is taken.
   claim succeeds
     == ((old db).skippers.row(user.id) is some(skipper)
-      and (old db).closed_days.row(day) is none
-      and 0 <= time.date(now).day_number() - day.day_number() <= 6
+      and 0 <= time.date(old tx.now).day_number() - day.day_number() <= 6
       and earlier.size < 12
       and earlier.all(
         ((_, other)) => other.boat_id == ((old db).boat_on(user.id, day) else skipper.boat_id)
       )
       and is_within_patch_limit(details.square.patch(), earlier, none)
-      and terms.today == time.date(now)
-      and terms.promised_boats <= (old db).agreed_boats)
+      and terms.today == time.date(old tx.now)
+      and (was_closed or terms.promised_boats <= (old db).agreed_boats))
+
+  // It's saved once, and its skipper is told whether it was late.
+  claim if succeeds {
+    result.is_late == was_closed
+      and (old db).sent_at((day, user.id, result.id), was_closed) is none
+      and changes_only(old db, db, (day, user.id, result.id), was_closed)
+  }
 
   // It's saved as it was sent, for its skipper's boat that day, and promised the agreed number.
   claim if succeeds {
-    db.reports.differs_only_at((old db).reports, (day, user.id, result))
-      and (old db).reports.row((day, user.id, result)) is none
-      and db.reports.row((day, user.id, result)) is some(stored)
+    db.row_at((day, user.id, result.id), was_closed) is some(stored)
       and stored.owner == user.id
       and details.are_those_of(report_in(stored))
       and db.skippers.row(user.id) is some(skipper)
@@ -102,109 +112,167 @@ export mutation send(
   claim if succeeds { adds_no_fourth_patch(old db, db) }
 
   // The square isn't copied to a table that others can read.
-  claim identical(db, State { ..old db, reports: db.reports })
+  claim identical(db, State { ..old db, reports: db.reports, late_catches: db.late_catches })
 
   boat_id = access.own_boat_id(db, user, day)
-  check_still_hold(terms, db, date_in_senegal(now))
-  check_is_open(db, day)
-  check_is_recent(day, date_in_senegal(now))
-  own = access.own_reports(db, user, day)
-  check_has_room(own, boat_id)
+  (today, is_late) = (date_in_senegal(tx.now), db.closed_days.has(day))
+  check_is_today(terms.today, today)
+  if not is_late { check_still_promised(terms.promised_boats, db) }
+  check_is_recent(day, today)
+  own = all_own(db, user, day)
+  check_has_room(own, boat_id, is_late)
   check_patch_limit(details.square.patch(), own)
 
   Details { species, kilos, square } = details
   id = tx.new_id()
-  report = Report { boat_id, square, species, kilos, promised_boats: db.agreed_boats }
-  db.reports.insert((day, user.id, id), Private(user.id, report))
-  proof limit_is_enough(old db, db, (day, user.id, id), details.square.patch(), own, none)
-  id
+  stored =
+    Private(user.id, Report { boat_id, square, species, kilos, promised_boats: db.agreed_boats })
+  if is_late {
+    db.late_catches.insert((day, user.id, id), stored)
+  } else {
+    db.reports.insert((day, user.id, id), stored)
+  }
+
+  proof limit_is_enough(old db, db, (day, user.id, id), is_late, details.square.patch(), own, none)
+  Receipt { id, is_late }
 }
 
 export mutation correct(
   user: User,
   edit db: State,
+  edit tx: Tx,
   day: Date,
   id: Text,
   change: Edit<Details>,
 ) -> Details {
+  spec was_late = (old db).late_catches.row((day, user.id, id)) is not none
+
   // The report is saved as its skipper is told it was, and no other changes.
   claim if succeeds {
-    db.reports.differs_only_at((old db).reports, (day, user.id, id))
-      and db.reports.row((day, user.id, id)) is some(stored)
-      and result.are_those_of(report_in(stored))
-      and (old db).reports.row((day, user.id, id)) is some(was)
-      and report_in(stored).boat_id == report_in(was).boat_id
-      and report_in(stored).promised_boats == max(report_in(was).promised_boats, db.agreed_boats)
+    changes_only(old db, db, (day, user.id, id), was_late)
+      and db.sent_at((day, user.id, id), was_late) is some(now)
+      and result.are_those_of(now)
+      and (old db).sent_at((day, user.id, id), was_late) is some(was)
+      and now.boat_id == was.boat_id
+      and now.promised_boats == max(was.promised_boats, db.agreed_boats)
   }
 
-  claim identical(db, State { ..old db, reports: db.reports })
+  claim identical(db, State { ..old db, reports: db.reports, late_catches: db.late_catches })
 
   saved = access.own_report(db, user, day, id)
-  check_is_open(db, day)
+  is_late = db.late_catches.has((day, user.id, id))
+  check_may_change(db, day, is_late, date_in_senegal(tx.now))
   details = change.over(shown(id, day, saved).details)
-  own = access.own_reports(db, user, day)
+  own = all_own(db, user, day)
   check_patch_limit(details.square.patch(), own, corrected_id: id)
   Details { species, kilos, square } = details
   promised_boats = max(saved.promised_boats, db.agreed_boats)
-  report = Report { boat_id: saved.boat_id, square, species, kilos, promised_boats }
-  db.reports.put((day, user.id, id), Private(user.id, report))
-  proof limit_is_enough(old db, db, (day, user.id, id), details.square.patch(), own, id)
+  stored =
+    Private(user.id, Report { boat_id: saved.boat_id, square, species, kilos, promised_boats })
+  if is_late {
+    db.late_catches.put((day, user.id, id), stored)
+  } else {
+    db.reports.put((day, user.id, id), stored)
+  }
+
+  proof limit_is_enough(old db, db, (day, user.id, id), is_late, details.square.patch(), own, id)
   details
 }
 
-export mutation withdraw(user: User, edit db: State, seen: Seen<OwnReport>) {
+export mutation withdraw(user: User, edit db: State, edit tx: Tx, seen: Seen<OwnReport>) {
+  spec key = (seen.value.day, user.id, seen.value.id)
   claim if succeeds {
-    db.reports.differs_only_at((old db).reports, (seen.value.day, user.id, seen.value.id))
-      and db.reports.row((seen.value.day, user.id, seen.value.id)) is none
+    changes_only(old db, db, key, (old db).late_catches.row(key) is not none)
+      and db.reports.row(key) is none
+      and db.late_catches.row(key) is none
   }
 
-  claim identical(db, State { ..old db, reports: db.reports })
+  claim identical(db, State { ..old db, reports: db.reports, late_catches: db.late_catches })
 
   OwnReport { id, day, .. } = seen.value
   saved = access.own_report(db, user, day, id)
-  check_is_open(db, day)
+  is_late = db.late_catches.has((day, user.id, id))
+  check_may_change(db, day, is_late, date_in_senegal(tx.now))
   seen.check_unchanged(shown(id, day, saved))
-  db.reports.remove((day, user.id, id))
+  if is_late {
+    db.late_catches.remove((day, user.id, id))
+  } else {
+    db.reports.remove((day, user.id, id))
+  }
 }
 
-fn check_still_hold(terms: Terms, db: State, today: Date) {
-  if terms.today != today {
+// Among the reports and the late catches together, only this one row may differ.
+spec fn changes_only(before: State, after: State, key: ReportKey, is_late: Bool) -> Bool {
+  if is_late {
+    after.late_catches.differs_only_at(before.late_catches, key)
+      and identical(after.reports, before.reports)
+  } else {
+    after.reports.differs_only_at(before.reports, key)
+      and identical(after.late_catches, before.late_catches)
+  }
+}
+
+// The limits count reports and late catches together.
+fn all_own(db: State, user: User, day: Date) -> List<(Text, Report)> {
+  access.own_reports(db, user, day) + access.own_late_catches(db, user, day)
+}
+
+fn check_is_today(shown_date: Date, today: Date) {
+  if shown_date != today {
     fail calls.invalid("That wasn't sent, because this page had the wrong date.")
   }
+}
 
-  if db.agreed_boats < terms.promised_boats {
+fn check_still_promised(promised_boats: Int, db: State) {
+  if db.agreed_boats < promised_boats {
     fail calls.invalid(
       "The agreed number of boats has just been lowered. Check it before you send again."
     )
   }
 }
 
-fn check_is_open(db: State, day: Date) {
-  if db.closed_days.has(day) {
+fn check_may_change(db: State, day: Date, is_late: Bool, today: Date) {
+  if is_late {
+    check_week_is_on(day, today)
+  } else if db.closed_days.has(day) {
     fail calls.invalid(
-      "The secretary has closed that day, so nothing can be added to it or changed."
+      "The secretary has closed that day with this report, so it can't be changed."
     )
   }
 }
 
+fn check_week_is_on(day: Date, today: Date) {
+  if is_week_over(day, today) {
+    fail calls.invalid("That day's week is over, so this can't be added or changed.")
+  }
+}
+
 fn check_is_recent(day: Date, today: Date) {
-  days_ago = time.days_between(day, today)
-  if days_ago < 0 {
+  if day > today {
     fail calls.invalid("That day hasn't come yet.", field: "day")
   }
 
-  if days_ago >= days_to_report {
+  if is_week_over(day, today) {
     fail calls.invalid("A catch has to be reported within a week.", field: "day")
   }
 }
 
-fn check_has_room(earlier: [(Text, Report)], boat_id: Str) {
+// A closed day's reports can't be corrected or withdrawn, so its refusals don't suggest that.
+fn check_has_room(earlier: [(Text, Report)], boat_id: Str, is_late: Bool) {
   if earlier.size >= most_reports_a_day {
+    if is_late {
+      fail calls.invalid("You've sent all 12 reports for that day, counting late catches.")
+    }
+
     fail calls.invalid("You've sent all 12 reports for that day. Correct one of them instead.")
   }
 
   // Otherwise one skipper could pass for several boats.
   if earlier.any(((_, report)) => report.boat_id != boat_id) {
+    if is_late {
+      fail calls.invalid("You've reported that day for another boat, and can count for only one.")
+    }
+
     fail calls.invalid("You've reported that day for another boat. Withdraw those reports first.")
   }
 }

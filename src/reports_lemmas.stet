@@ -6,22 +6,29 @@ proof fn limit_is_enough(
   before: State,
   after: State,
   key: ReportKey,
+  is_late: Bool,
   patch: Patch,
   own: [(Text, Report)],
   corrected_id: Text?,
 ) {
   require every (_, report) in own { before.has_patch(key.1, key.0, report.square.patch()) }
   require every id: Text {
-    if before.reports.row((key.0, key.1, id)) is some(stored) { own.has((id, report_in(stored))) }
+    every is_other_late: Bool {
+      if before.sent_at((key.0, key.1, id), is_other_late) is some(other) { own.has((id, other)) }
+    }
   }
 
-  require is_within_patch_limit(patch, own, corrected_id) and (corrected_id else key.2) == key.2
-  require after.reports.differs_only_at(before.reports, key) and after.is_in_patch(key, patch)
+  require is_within_patch_limit(patch, own, corrected_id)
+  require if corrected_id is some(id) { id == key.2 and before.sent_at(key, not is_late) is none }
+  require changes_only(before, after, key, is_late)
+  require after.sent_at(key, is_late)?.square.patch() == patch
   claim adds_no_fourth_patch(before, after)
 
   staying = own.filter(((id, _)) => id != corrected_id).map(((_, report)) => report.square.patch())
   prove every id: Text {
-    if id != key.2 and after.sent_at((key.0, key.1, id), false) is some(other) { staying.has(other.square.patch()) }
+    every other: Patch {
+      if other != patch and after.is_in_patch((key.0, key.1, id), other) { staying.has(other) }
+    }
   }
 
   prove every other: Patch {

@@ -16,14 +16,14 @@ pub spec fn State.reports_on(self, day: Date) -> [Report] {
   @rows_on(day).map(((_, stored)) => report_in(stored))
 }
 
-pub spec fn State.rows_by(self, skipper_id: Str, day: Date) -> [ReportRow] {
-  @reports.entries().filter(((key, _)) => key.0 == day and key.1 == skipper_id)
+pub spec fn rows_by(reports: Reports, skipper_id: Str, day: Date) -> [ReportRow] {
+  reports.entries().filter(((key, _)) => key.0 == day and key.1 == skipper_id)
 }
 
 // One skipper's reports for this day, with their ids.
-pub spec fn State.reports_by(self, skipper_id: Str, day: Date) -> [(Text, Report)] {
+pub spec fn reports_by(reports: Reports, skipper_id: Str, day: Date) -> [(Text, Report)] {
   opaque
-  @rows_by(skipper_id, day).map(((key, stored)) => (key.2, report_in(stored)))
+  rows_by(reports, skipper_id, day).map(((key, stored)) => (key.2, report_in(stored)))
 }
 
 // All that the merging may know of a report.
@@ -118,7 +118,11 @@ pub spec fn State.is_in_patch(self, key: ReportKey, patch: Patch) -> Bool {
 }
 
 pub spec fn State.sent_at(self, key: ReportKey, is_late: Bool) -> Report? {
-  report_in(try if is_late { @late_catches.row(key) } else { @reports.row(key) })
+  report_in(try @row_at(key, is_late))
+}
+
+pub spec fn State.row_at(self, key: ReportKey, is_late: Bool) -> Private<Report>? {
+  if is_late { @late_catches.row(key) } else { @reports.row(key) }
 }
 
 // ## Walks
@@ -144,20 +148,24 @@ pub proof fn same_keys_same_list(a: [ReportKey], b: [ReportKey]) {
 }
 
 // Whether these are the table's rows with the wanted keys, in order.
-pub spec fn State.are_just(self, rows: [ReportRow], is_wanted: fn(ReportKey) -> Bool) -> Bool {
+pub spec fn are_just(
+  reports: Reports,
+  rows: [ReportRow],
+  is_wanted: fn(ReportKey) -> Bool,
+) -> Bool {
   are_in_order(rows.map(row => row.0))
     and (every row in rows {
-      is_wanted(row.0) and identical(@reports.row(row.0), some(row.1))
+      is_wanted(row.0) and identical(reports.row(row.0), some(row.1))
     })
     and every key: ReportKey {
-      if is_wanted(key) and @reports.row(key) is not none { rows.map(row => row.0).has(key) }
+      if is_wanted(key) and reports.row(key) is not none { rows.map(row => row.0).has(key) }
     }
 }
 
-pub proof fn filter_is_walk(db: State, is_wanted: fn(ReportKey) -> Bool) {
-  claim db.are_just(db.reports.entries().filter(row => is_wanted(row.0)), is_wanted)
+pub proof fn filter_is_walk(reports: Reports, is_wanted: fn(ReportKey) -> Bool) {
+  claim are_just(reports, reports.entries().filter(row => is_wanted(row.0)), is_wanted)
 
-  all = db.reports.entries()
+  all = reports.entries()
   wanted = all.filter(row => is_wanted(row.0))
   prove every i in 0..all.size {
     every j in 0..i { all[j].0 < all[i].0 }
@@ -169,11 +177,11 @@ pub proof fn filter_is_walk(db: State, is_wanted: fn(ReportKey) -> Bool) {
 }
 
 // A walk under part of a key gives the same rows as filtering the whole table does.
-pub proof fn walk_is_filter(db: State, rows: [ReportRow], is_wanted: fn(ReportKey) -> Bool) {
-  require db.are_just(rows, is_wanted)
-  claim identical(rows, db.reports.entries().filter(row => is_wanted(row.0)))
+pub proof fn walk_is_filter(reports: Reports, rows: [ReportRow], is_wanted: fn(ReportKey) -> Bool) {
+  require are_just(reports, rows, is_wanted)
+  claim identical(rows, reports.entries().filter(row => is_wanted(row.0)))
 
-  wanted = db.reports.entries().filter(row => is_wanted(row.0))
-  filter_is_walk(db, is_wanted)
+  wanted = reports.entries().filter(row => is_wanted(row.0))
+  filter_is_walk(reports, is_wanted)
   same_keys_same_list(rows.map(row => row.0), wanted.map(row => row.0))
 }

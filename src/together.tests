@@ -14,14 +14,13 @@ import ./office
 import ./people { invited }
 import ./reports
 
-// Returns the weight that was accepted.
+// Returns the weight that was in time.
 fn try_to_report(by: TestClient, kilos: Kilos) -> Int {
-  _ = report(by, "C3", kilos) catch refusal {
-    expect refusal.message.contains("has closed that day")
-    return 0
+  if by.send(Server.reports.send(terms(3), today, details("C3", kilos))).is_late {
+    0
+  } else {
+    kilos
   }
-
-  kilos
 }
 
 // Keeps reading the day's figures and closing it, as the secretary would, until that works.
@@ -36,7 +35,7 @@ fn close_despite_changes(by: TestClient) {
   }
 }
 
-test "a report that races the closing is either counted or refused" with scenarios {
+test "a report that races the closing is either counted or late" with scenarios {
   set_time_limit(3m)
   play(() => {
     fatou = secretary()
@@ -55,6 +54,7 @@ test "a report that races the closing is either counted or refused" with scenari
       expect entry.landed == 100 + accepted.sum()
         and entry.published + entry.withheld == entry.landed
       expect entry.published == if accepted[1] > 0 and accepted[2] > 0 { entry.landed } else { 0 }
+      expect stored_rows("late_catches").size == accepted[..3].count(kilos => kilos == 0)
     })
   })
 }
@@ -179,7 +179,7 @@ test "a closed day outlasts a power cut, and changes to the fleet" with scenario
     published = ami.send(Server.news.of_day(today))
     power_loss()
     start([])
-    expect report(ami, "A1", 5) fails e and e.message.contains("has closed that day")
+    expect ami.send(Server.reports.send(terms(3), today, details("A1", 5))).is_late
 
     for boat in fatou.send(Server.fleet.list()) {
       fatou.send(Server.fleet.remove_skipper(boat.id, boat.skippers[0].id))

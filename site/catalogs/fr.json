@@ -176,13 +176,16 @@
   "site/src/report_screen.Say.closed_day: {day} (closed)": "{day} (clôturé)",
   "site/src/report_screen.Say.day: Day of the catch": "Jour de la prise",
   "site/src/report_screen.Say.for_boat: For {boat}. Send one report for each species and square.": "Pour {boat}. Envoyez une déclaration par espèce et par case.",
-  "site/src/report_screen.Say.is_closed: That day has been closed, and takes no more reports.": "Cette journée est clôturée et n’accepte plus de déclarations.",
+  "site/src/report_screen.Say.is_closed: That day has been closed, so this will be a late catch. It won't be in the news.": "Cette journée est clôturée : ce sera une prise tardive, qui ne figurera pas dans les nouvelles.",
+  "site/src/report_screen.Say.late: Late": "Tardive",
+  "site/src/report_screen.Say.late_promise: Once the day's week is over, its weight is added to that day's late total in the secretary's ledger.": "Une fois la semaine de cette journée écoulée, son poids s’ajoute au total tardif du jour, dans le registre du secrétariat.",
   "site/src/report_screen.Say.no_boat: Only skippers report catches. Ask the secretary to put you on a boat.": "Seuls les capitaines déclarent des prises. Demandez au secrétariat de vous affecter à une pirogue.",
   "site/src/report_screen.Say.other_boat: You were on another boat that day, so this report counts for that one.": "Vous étiez sur une autre pirogue ce jour-là, et cette déclaration compte pour elle.",
   "site/src/report_screen.Say.promise: Your catch is only shared as part of a wider area that at least {boats} boats fished. Otherwise it's withheld.": "Votre prise n’est partagée que dans une zone plus large, pêchée par au moins {boats} pirogues. Sinon, elle n’est pas publiée.",
   "site/src/report_screen.Say.send: Send report": "Envoyer la déclaration",
   "site/src/report_screen.Say.sent: Your report has been sent.": "Votre déclaration a été envoyée.",
   "site/src/report_screen.Say.sent_for: Your reports for {day}": "Vos déclarations du {day}",
+  "site/src/report_screen.Say.sent_late: That day had been closed, so your catch was taken as late. It won't be in the news.": "Cette journée était clôturée : votre prise est enregistrée comme tardive. Elle ne figurera pas dans les nouvelles.",
   "site/src/report_screen.Say.title: Report a catch": "Déclarer une prise",
   "site/src/report_screen.Say.today: Today, {day}": "Aujourd’hui, {day}",
   "site/src/reset_screens.Say.back: Back": "Retour",
@@ -274,6 +277,7 @@
   "text: That day has no reports to publish.": "Cette journée n’a aucune déclaration à publier.",
   "text: That day hasn't been closed, so it has no news.": "Cette journée n’est pas clôturée, et n’a donc pas de nouvelles.",
   "text: That day hasn't come yet.": "Ce jour n’est pas encore arrivé.",
+  "text: That day's week is over, so this can't be added or changed.": "La semaine de cette journée est écoulée : on ne peut plus ajouter ni changer ceci.",
   "text: That didn't get through, and wasn't saved. Please try again.": "L’envoi a échoué et rien n’a été enregistré. Réessayez.",
   "text: That didn't go through, because this has changed since you saw it. Please check it and try again.": "Rien n’a été fait, car ceci a changé depuis que vous l’avez vu. Vérifiez et réessayez.",
   "text: That email address already has an account. If it's yours, sign in.": "Cette adresse a déjà un compte. Si c’est le vôtre, connectez-vous.",
@@ -300,7 +304,7 @@
   "text: The password is too long. It can be at most {count} bytes.": "Le mot de passe est trop long : {count} octets au plus.",
   "text: The password is too long. It can have at most {count} characters.": "Le mot de passe est trop long : {count} caractères au plus.",
   "text: The password is too short. It needs at least {count} characters.": "Le mot de passe est trop court : {count} caractères au moins.",
-  "text: The secretary has closed that day, so nothing can be added to it or changed.": "Le secrétariat a clôturé cette journée : on ne peut plus rien y ajouter ni changer.",
+  "text: The secretary has closed that day with this report, so it can't be changed.": "Le secrétariat a clôturé cette journée avec cette déclaration : on ne peut plus la changer.",
   "text: The server can't be reached. Please try again.": "Le serveur est injoignable. Réessayez.",
   "text: The server didn't answer. Please try again.": "Le serveur n’a pas répondu. Réessayez.",
   "text: The server isn't answering, so your change may not have been saved. This page will keep checking.": "Le serveur ne répond pas : votre modification n’a peut-être pas été enregistrée. La page continue de vérifier.",
@@ -342,7 +346,9 @@
   "text: You're signed in now. Please try again.": "Votre session est maintenant ouverte. Réessayez.",
   "text: You're signed out on this device. Waiting for the server.": "La session est fermée sur cet appareil. En attente du serveur.",
   "text: You've already been invited. To choose a password, open the link in your invitation. If that's lost or has expired, ask to be invited again.": "Vous avez déjà reçu une invitation. Ouvrez son lien pour choisir un mot de passe. S’il est perdu ou a expiré, demandez-en une nouvelle.",
+  "text: You've reported that day for another boat, and can count for only one.": "Vous avez déclaré ce jour-là pour une autre pirogue, et ne pouvez compter que pour une seule.",
   "text: You've reported that day for another boat. Withdraw those reports first.": "Vous avez déclaré ce jour-là pour une autre pirogue. Retirez d’abord ces déclarations.",
+  "text: You've sent all 12 reports for that day, counting late catches.": "Vous avez envoyé vos 12 déclarations pour ce jour, prises tardives comprises.",
   "text: You've sent all 12 reports for that day. Correct one of them instead.": "Vous avez envoyé vos 12 déclarations pour ce jour. Corrigez plutôt l’une d’elles.",
   "text: Your account has been created. Please sign in.": "Votre compte a été créé. Connectez-vous.",
   "text: Your earlier try may have been saved, so this one wasn't sent. Please check, and try again if you still need to.": "Votre essai précédent a peut-être été enregistré, donc celui-ci n’a pas été envoyé. Vérifiez, et réessayez au besoin.",

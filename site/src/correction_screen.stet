@@ -1,4 +1,5 @@
-// Where a skipper corrects or withdraws a report, until its day is closed.
+// Where a skipper corrects or withdraws a report, until its day is closed, or a late catch, until
+// its day is final.
 import calls
 import editing { Draft }
 import locale

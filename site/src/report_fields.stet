@@ -14,7 +14,7 @@ table Say | text: Literal? {
   kilos   | `How many kilograms?`
   square  | `Where? Only you will see this square.`
   squares | `Squares`
-  parts | `Bold lines mark the parts. You can report from at most 3 in a day.`
+  parts   | `Bold lines mark the parts. You can report from at most 3 in a day.`
 }
 
 Say is translated

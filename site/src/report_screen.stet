@@ -5,7 +5,7 @@ import icons { Icon }
 import messages
 import time { Date }
 import widgets/toasts
-import ../../src/reports { Details, RecentDay, Setup, Terms }
+import ../../src/reports { Details, OwnReport, Receipt, RecentDay, Setup, Terms }
 import ./layout { Shell }
 import ./report_fields { ReportFields }
 import ./words
@@ -18,11 +18,14 @@ table Say                               | text: Literal? {
   today(day: Text)                      | `Today, {day}`
   closed_day(day: Text)                 | `{day} (closed)`
   choose_day                            | `The date has changed. Choose the day of this catch.`
-  is_closed                             | `That day has been closed, and takes no more reports.`
+  is_closed                             | `That day has been closed, so this will be a late catch. It won't be in the news.`
   other_boat                            | `You were on another boat that day, so this report counts for that one.`
   promise(boats: Int)                   | `Your catch is only shared as part of a wider area that at least {boats} boats fished. Otherwise it's withheld.`
+  late_promise                          | `Once the day's week is over, its weight is added to that day's late total in the secretary's ledger.`
   send                                  | `Send report`
   sent                                  | `Your report has been sent.`
+  sent_late                             | `That day had been closed, so your catch was taken as late. It won't be in the news.`
+  late                                  | `Late`
   correct                               | `Edit`
   sent_for(day: Text)                   | `Your reports for {day}`
   catch_in(species: Text, square: Text) | `{species} in {square}`
@@ -64,13 +67,14 @@ view ReportForm(setup: Setup) {
     @day = if form_state.is_dirty("report") { none } else { some(setup.today) }
   }
 
-  fn send(details: Details) {
+  fn send(details: Details) -> Receipt {
     caught_on = @day else panic("the form requires a day")
     terms = Terms { today: @today, promised_boats: setup.agreed_boats }
-    _ = await Server.reports.send(terms, caught_on, details)
+    receipt = await Server.reports.send(terms, caught_on, details)
 
     // The date may have changed while this report was on its way.
     if @day is none { @day = @today }
+    receipt
   }
 
   <form
@@ -78,9 +82,13 @@ view ReportForm(setup: Setup) {
     edits={edit @draft}
     key={"{@opened_on}"}
     on.submit={
-      await send(form)
+      receipt = await send(form)
       form.reset()
-      toasts.show(say(:sent), kind: :success)
+      if receipt.is_late {
+        toasts.show(say(:sent_late), kind: :warning, duration: 15s)
+      } else {
+        toasts.show(say(:sent), kind: :success)
+      }
     }
   >
     <ReportFields form_id="report" draft={edit @draft}>
@@ -88,11 +96,16 @@ view ReportForm(setup: Setup) {
       if @day is none { <p class="alert warning">{say(:choose_day)}</p> }
       if @recent?.is_closed == true { <p class="alert warning">{say(:is_closed)}</p> }
       if @recent?.had_other_boat == true { <p class="alert">{say(:other_boat)}</p> }
-      <p class="promise"><Icon name={icons.shield_check}/>{say(:promise(setup.agreed_boats))}</p>
+      <p class="promise">
+        <Icon name={icons.shield_check}/>
+        {say(if @recent?.is_closed == true { :late_promise } else { :promise(setup.agreed_boats) })}
+      </p>
       <button class="primary send">{say(:send)}</button>
     </ReportFields>
   </form>
-  if @recent is some(recent) and not recent.reports.is_empty() { <SentReports recent={recent}/> }
+  if @recent is some(recent) and recent.reports.size + recent.late_catches.size > 0 {
+    <SentReports recent={recent}/>
+  }
 }
 
 view DayPicker(setup: Setup, edit day: Date?) {
@@ -116,15 +129,24 @@ view SentReports(recent: RecentDay) {
     <h2>{say(:sent_for(words.short_day(recent.day)))}</h2>
     <ul class="list sent">
       for report in recent.reports {
-        details = report.details
-        <li>
-          <div>{say(:catch_in(words.local_name(details.species), "{details.square}"))}</div>
-          <strong>{words.kilos(details.kilos)}</strong>
-          if not recent.is_closed {
-            <a href="/logbook/{report.day}/{report.id}">{say(:correct)}</a>
-          }
-        </li>
+        <SentReport report={report} is_late={false} may_change={not recent.is_closed}/>
+      }
+      for late in recent.late_catches {
+        <SentReport report={late} is_late={true} may_change={true}/>
       }
     </ul>
   </section>
+}
+
+view SentReport(report: OwnReport, is_late: Bool, may_change: Bool) {
+  live details = report.details
+
+  <li>
+    <div>{say(:catch_in(words.local_name(@details.species), "{@details.square}"))}</div>
+    if is_late { <span class="badge warning">{say(:late)}</span> }
+    <strong>{words.kilos(@details.kilos)}</strong>
+    if may_change {
+      <a href="/logbook/{report.day}/{report.id}">{say(:correct)}</a>
+    }
+  </li>
 }
