@@ -2,7 +2,7 @@ import messages
 import test_tabs { css }
 import server/scenarios
 import ./account { signed_in }
-import ./cooperative { close, secretary }
+import ./cooperative { close, report, secretary, skipper, today }
 import ./main { play }
 import ./news { busy_day }
 import ./people { invited }
@@ -30,6 +30,19 @@ test "a skipper reads the news, and a refusal, in French" with scenarios, test_t
 
     tab.click("English")
     expect tab.is_visible("Send report")
+  })
+}
+
+test "a skipper is told in French why a closed day's report can't be corrected"
+    with scenarios, test_tabs {
+  play(() => {
+    fatou = secretary()
+    ami = skipper(fatou, "ami")
+    tab = ami.open_tab("/logbook/{today}/{report(ami, "C3", 120)}?lang=fr")
+    tab.click("Thiof")
+    close(fatou)
+    tab.click("Enregistrer")
+    expect tab.has_text(css(".form-error"), "Le secrétariat a clôturé cette journée")
   })
 }
 

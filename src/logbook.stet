@@ -1,23 +1,25 @@
-// A skipper's own reports, and what became of each.
+// A skipper's own reports and late catches, and what became of each.
 import fields
 import time { Date, YearMonth }
-import server/backend { User }
+import server/backend { Now, User }
 import ../share/grid { Square }
 import ../share/merging { Area }
 import ../share/species { Species }
 import ./access
+import ./calendar { date_in_senegal, is_week_over }
 import ./months { Months }
 import ./state { Report, State }
 
-// `area` names the area that the catch was published in. A closed day's line without one was
-// withheld.
+// `area` names the area that the catch was published in. A line without one was withheld, unless
+// it's late or may still be changed.
 pub data Line {
   id: Text,
   day: Date,
   species: Species,
   kilos: Int,
   square: Square,
-  is_closed: Bool,
+  is_late: Bool,
+  may_change: Bool,
   area: Text?,
 }
 
@@ -26,11 +28,12 @@ pub Line is fields.Fields
 pub data Logbook { months: Months, lines: List<Line> }
 
 // Returns none until the cooperative's first report has come.
-export query of_month(user: User, db: State, month: YearMonth?) -> Logbook? {
+export query of_month(user: User, db: State, now: Now, month: YearMonth?) -> Logbook? {
   around = try months.around(db, month)
   lines_by_day = around.days().map(day => {
     areas = db.closed_days.get(day)?.summary.areas
-    lines_of(access.own_reports(db, user, day), day, areas)
+    late_lines(access.own_late_catches(db, user, day), day, date_in_senegal(now))
+      + lines_of(access.own_reports(db, user, day), day, areas)
   })
 
   Logbook { months: around, lines: lines_by_day.flatten() }
@@ -42,6 +45,15 @@ fn lines_of(own: [(Text, Report)], day: Date, areas: List<Area>?) -> List<Line> 
     Report { species, kilos, square, .. } = report
     area =
       (areas else []).first_where(it => it.block.has(square.patch())).map(it => it.block.name())
-    Line { id, day, species, kilos, square, is_closed: areas is not none, area }
+    Line { id, day, species, kilos, square, is_late: false, may_change: areas is none, area }
+  })
+}
+
+// Newest first.
+fn late_lines(own: [(Text, Report)], day: Date, today: Date) -> List<Line> {
+  may_change = not is_week_over(day, today)
+  own.reversed().map(((id, report)) => {
+    Report { species, kilos, square, .. } = report
+    Line { id, day, species, kilos, square, is_late: true, may_change, area: none }
   })
 }

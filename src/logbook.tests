@@ -1,6 +1,8 @@
 import test_tabs { css, role }
-import server/scenarios { stored_rows }
-import ./cooperative { close, report, secretary, skipper, today, yesterday }
+import server/scenarios { stored_rows, wait }
+import ./cooperative {
+  close, end_of_week, move_clock_to, report, secretary, skipper, today, yesterday,
+}
 import ./main { play }
 import ./news { busy_day }
 import ./report_screen { fill_in }
@@ -63,5 +65,25 @@ test "a correction that comes after the day has closed is refused" with scenario
     tab.click("Save")
     expect tab.has_text(css(".form-error"), "The secretary has closed that day")
     expect fatou.open_tab(address).is_visible("That report isn't in your logbook.")
+  })
+}
+
+test "a late catch is in the totals and the grid, and can be edited until its day is final"
+    with scenarios, test_tabs {
+  play(() => {
+    (fatou, ami) = busy_day()
+    close(fatou)
+    _ = report(ami, "A1", 7, :catfish)  // This square is in a published area.
+    tab = ami.open_tab("/logbook")
+    expect tab.texts(css("tbody td"))[..5] == ["Mon Mar 1", "Kong", "A1", "7 kg", "Late Edit"]
+    expect tab.texts(css(".stats dd")) == ["626 kg", "1"]
+      and tab.is_visible(role(:img, "A1: 107 kg"))
+
+    tab.click("Edit Kong in A1")
+    tab.type("How many kilograms?", "9")
+    tab.click("Save")
+    move_clock_to(end_of_week())
+    wait(5s)
+    expect tab.texts(css("tbody td"))[..5] == ["Mon Mar 1", "Kong", "A1", "9 kg", "Late"]
   })
 }

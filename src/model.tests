@@ -238,11 +238,11 @@ fn compare_closed_day(real: Cooperative, model: Model, day: Date) {
     expect Set.of(shown.own_squares) == Set.of(own.map(it => it.details.square))
 
     lines = member.send(Server.logbook.of_month(day.year_month()))?.lines else []
-    expect lines.reversed().map(line => (line.id, line.square, line.kilos, line.area))
-      == own.map(it => {
+    expect lines.reversed().map(line => (line.id, line.square, line.kilos, line.is_late, line.area))
+      == model.sent.filter(it => it.skipper == skipper and it.day == day).map(it => {
         Details { square, kilos, .. } = it.details
         area = areas.first_where(one => one.block.has(square.patch())).map(one => one.block.name())
-        (it.id, square, Int(kilos), area)
+        (it.id, square, Int(kilos), it.is_late, if it.is_late { none } else { area })
       })
   }
 }

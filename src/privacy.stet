@@ -139,15 +139,15 @@ pub fn setup_tells_nothing(a: State, b: State, user: User, now: Now) -> ProofOnl
   proof_only(identical(first, second))
 }
 
-pub fn logbook_tells_nothing(a: State, b: State, user: User, month: YearMonth?) -> ProofOnly<Bool>
+pub fn logbook_tells_nothing(a: State, b: State, user: User, now: Now, month: YearMonth?) -> ProofOnly<Bool>
     fails nothing {
   proved require look_alike_to_member(user.id, a, b)
   claim result
 
   proof same_own_reports(user.id, a, b)
   proof same_reported_days(a, b)
-  first = outcome(() => logbook.of_month(user, a, month))
-  second = outcome(() => logbook.of_month(user, b, month))
+  first = outcome(() => logbook.of_month(user, a, now, month))
+  second = outcome(() => logbook.of_month(user, b, now, month))
   proof_only(identical(first, second))
 }
 

@@ -105,6 +105,7 @@
   "site/src/logbook_screen.Say.days_at_sea: Days at sea": "Jours en mer",
   "site/src/logbook_screen.Say.grounds: Kilograms in each of your squares": "Kilos dans chacune de vos cases",
   "site/src/logbook_screen.Say.kilos: Weight": "Poids",
+  "site/src/logbook_screen.Say.late: Late": "Tardive",
   "site/src/logbook_screen.Say.no_reports: You have no reports in this month.": "Vous n’avez aucune déclaration pour ce mois.",
   "site/src/logbook_screen.Say.not_yet: Not yet": "Pas encore",
   "site/src/logbook_screen.Say.outcome: Shared as": "Zone publiée",

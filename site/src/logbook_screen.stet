@@ -26,6 +26,7 @@ table Say                                     | text: Literal? {
   square                                      | `Square`
   outcome                                     | `Shared as`
   withheld                                    | `Withheld`
+  late | `Late`
   correct                                     | `Edit`
   not_yet                                     | `Not yet`
   correct_report(species: Text, square: Text) | `Edit {species} in {square}`
@@ -112,10 +113,15 @@ view Lines(lines: List<Line>) {
 view Outcome(line: Line) {
   if line.area is some(area) {
     <a href="/days/{line.day}">{area}</a>
-  } else if line.is_closed {
-    <span class="badge">{say(:withheld)}</span>
+  } else if line.is_late {
+    <span class="badge warning">{say(:late)}</span>
+  } else if line.may_change {
+    <span class="muted">{say(:not_yet)}</span>
   } else {
-    <span class="muted">"{say(:not_yet)} "</span>
+    <span class="badge">{say(:withheld)}</span>
+  }
+  if line.may_change {
+    " "
     <a
       class="button small"
       href="/logbook/{line.day}/{line.id}"
