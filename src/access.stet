@@ -121,3 +121,15 @@ pub fn close_day(edit db: State, staff: Staff, day: Date) {
 
   db.closed_days.insert(day, closed)
 }
+
+// The weight of a day's late catches. It's none until the day is settled, since until then each
+// step in it would be one boat's catch.
+pub fn late_kilos(db: State, _: Staff, day: Date) -> Int? {
+  claim (result is none) == (not db.is_settled(day))
+  claim if result is some(kilos) { kilos == db.late_kilos_on(day) }
+
+  if not db.is_settled(day) { return none }
+  rows = db.late_catches.all().under(day).to_list()
+  proof state.walk_is_filter(db.late_catches, rows, key => key.0 == day)
+  rows.sum(((_, stored)) => Int(without_square(stored).0.kilos))
+}

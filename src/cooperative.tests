@@ -1,7 +1,7 @@
 // The people and the steps that scenes share.
 import calls { Seen }
 import time { Date }
-import server/scenarios { TestClient, move_clock }
+import server/scenarios { TestClient, move_clock, wait }
 import ../share/grid { square }
 import ../share/merging { Kilos }
 import ../share/species { Species }
@@ -18,7 +18,11 @@ pub const day_before = Date { year: 2027, month: 2, day: 27 }
 // Monday's week ends at this moment, which is 00:00 on 8 March.
 pub fn end_of_week() -> Moment { time.parse("2027-03-08T00:00:00Z") else panic("it's a time") }
 
-pub fn move_clock_to(moment: Moment) { move_clock(moment - Clock.now()) }
+// The server's job takes up to two seconds to notice a jump.
+pub fn move_clock_to(moment: Moment) {
+  move_clock(moment - Clock.now())
+  wait(2s)
+}
 
 pub fn secretary() -> TestClient { invited("fatou", :secretary).0 }
 

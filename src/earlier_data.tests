@@ -1,4 +1,4 @@
-// Starts the server on reports that today's rules wouldn't have let anyone send.
+// Starts the server on data that earlier releases saved.
 import calls { Edit }
 import time { Date }
 import server/members
@@ -7,16 +7,16 @@ import server/saved_state
 import server/scenarios
 import server/store
 import ../share/grid { square }
-import ../share/merging { LeastBoats }
+import ../share/merging { LeastBoats, Summary }
 import ./account { signed_in }
 import ./cooperative { close, details, report, secretary, today }
 import ./ledger { Entry }
 import ./main
 import ./reports
 import ./roles { Role }
-import ./state { Boat, BoatIndexes, ClosedDay, Report, Skipper, SkipperIndexes, UserName }
+import ./state { Boat, BoatIndexes, ClosedDay, Report, Skipper, SkipperIndexes, Tally, UserName }
 
-// What was saved before a skipper's patches were limited. It has no rules.
+// What was saved before there were late catches, notices or a limit on patches. It has no rules.
 type EarlierState {
   names: store.Table<Text, UserName> = store.Table(),
   boats: store.Table<Text, Boat, store.InMemory, BoatIndexes> = store.Table(),
@@ -39,7 +39,11 @@ EarlierState is saved_state.Stored {
 
 const earlier_database = saved_state.Database<EarlierState>.new()
 
-// Makes the first admin a skipper, with 10 kg in five patches. A report's id is its square's name.
+const six_days_ago = Date { year: 2027, month: 2, day: 23 }
+const seven_days_ago = Date { year: 2027, month: 2, day: 22 }
+
+// Makes the first admin a skipper, with 10 kg in five patches today, and in one on each of two
+// closed days. A report's id is its square's name.
 fn save_earlier_data() {
   with saved_state.Store = earlier_database.open(state.store_options) {
     members.add_admin_from_env_with(
@@ -51,7 +55,8 @@ fn save_earlier_data() {
         edit db = draft.state
         db.boats.insert("jamm", Boat { name: "Jàmm" })
         db.skippers.insert(admin.id, Skipper { boat_id: "jamm" })
-        for at in ["A1", "C1", "E1", "G1", "A3"] {
+        places = ["A1", "C1", "E1", "G1", "A3"].map(at => (today, at))
+        for (day, at) in places + [(six_days_ago, "A1"), (seven_days_ago, "A1")] {
           saved = Report {
             boat_id: "jamm",
             square: square(at),
@@ -60,7 +65,14 @@ fn save_earlier_data() {
             promised_boats: 3,
           }
 
-          db.reports.insert((today, admin.id, at), Private(admin.id, saved))
+          db.reports.insert((day, admin.id, at), Private(admin.id, saved))
+        }
+
+        for day in [six_days_ago, seven_days_ago] {
+          db.closed_days.insert(day, ClosedDay {
+            tally: Tally { boats: 1, reports: 1, kilos: 10, least_boats: 3 },
+            summary: Summary { areas: [], withheld_kilos: 10 },
+          })
         }
       },
     )
@@ -88,7 +100,32 @@ test "reports that were saved in five parts stay, can be corrected, and count" w
     )
 
     close(fatou)
-    expect fatou.send(Server.ledger.of_month(none))?.entries
-      == [Entry { day: today, boats: 1, reports: 6, published: 0, withheld: 75, landed: 75 }]
+    expect fatou.send(Server.ledger.of_month(none))?.entries == [
+      Entry {
+        day: today,
+        boats: 1,
+        reports: 6,
+        published: 0,
+        withheld: 75,
+        landed: 75,
+        late: none,
+      },
+    ]
+  })
+}
+
+test "a saved day that's 6 days old takes a late catch, and one that's 7 is final" with scenarios {
+  scenarios.run(save_and_serve, settings: main.scene_settings(), () => {
+    admin = signed_in("admin")
+    february = Server.ledger.of_month(six_days_ago.year_month())
+    expect admin.send(february)?.entries.map(it => it.late) == [none, some(0)]
+    _ = report(admin, "C3", 25, day: six_days_ago)
+    expect report(admin, "C3", 40, day: seven_days_ago) fails e
+      and e.message.contains("within a week")
+
+    scenarios.move_clock(24h)
+    scenarios.wait(2s)
+    expect admin.send(february)?.entries.map(it => (it.landed, it.late))
+      == [(10, some(25)), (10, some(0))]
   })
 }

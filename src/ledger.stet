@@ -1,25 +1,37 @@
-// The secretary's record of the weight landed on each closed day.
+// The secretary's record of the weight landed on each closed day, and of what came late.
 import fields
 import time { Date, YearMonth }
 import server/backend { Staff }
+import ./access
 import ./months { Months }
 import ./state { ClosedDay, State }
 
-pub data Entry { day: Date, boats: Int, reports: Int, published: Int, withheld: Int, landed: Int }
+// `late` is none until the day is final, and is never part of `landed`.
+pub data Entry {
+  day: Date,
+  boats: Int,
+  reports: Int,
+  published: Int,
+  withheld: Int,
+  landed: Int,
+  late: Int?,
+}
 
 pub Entry is fields.Fields
 
 pub data Ledger { months: Months, entries: List<Entry> }
 
 // Returns none until the first report has come.
-export query of_month(_: Staff, db: State, month: YearMonth?) -> Ledger? {
+export query of_month(staff: Staff, db: State, month: YearMonth?) -> Ledger? {
   around = try months.around(db, month)
-  entries =
-    around.days().filter_map(day => db.closed_days.get(day).map(closed => entry(day, closed)))
+  entries = around.days().filter_map(day => {
+    entry(day, try db.closed_days.get(day), access.late_kilos(db, staff, day))
+  })
+
   Ledger { months: around, entries }
 }
 
-fn entry(day: Date, closed: ClosedDay) -> Entry {
+fn entry(day: Date, closed: ClosedDay, late: Int?) -> Entry {
   Entry {
     day,
     boats: closed.tally.boats,
@@ -27,5 +39,6 @@ fn entry(day: Date, closed: ClosedDay) -> Entry {
     published: closed.summary.areas.sum(area => area.kilos),
     withheld: closed.summary.withheld_kilos,
     landed: closed.tally.kilos,
+    late,
   }
 }

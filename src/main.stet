@@ -18,6 +18,7 @@ import ./people
 import ./privacy
 import ./reports
 import ./routes
+import ./settling
 import ./state { database }
 
 // Nothing else can look inside a saved report.
@@ -32,9 +33,10 @@ claim never uses private_rows.Private.read_for_index
 // Nothing else can wrap a guess at a report, to compare it with a saved one.
 claim never uses private_rows.Private.new except [reports.send, reports.correct]
 
-// Other people's reports are only read for a turnout, which has no places or weights, and to close
-// their day. So a query that's added later can't weigh an open day, or make areas for a preview.
-claim never uses access.without_square except [access.turnout, access.close_day]
+// Other people's reports are only read for a turnout, which has no places or weights, to close
+// their day, and for a settled day's late weight. So a query that's added later can't weigh an open
+// day or its late catches, or make areas for a preview.
+claim never uses access.without_square except [access.turnout, access.close_day, access.late_kilos]
 claim never uses access.close_day except [office.close]
 
 fn main() {
@@ -47,6 +49,7 @@ fn main() {
     // After a deploy, a returning visitor then downloads only what has changed in the scripts.
     earlier_pages.remember(edit page, database.upload_folder().path)
     people.add_first_admin()
+    settling.settle_now()
 
     // Up to four cores serve requests. They share what's provided above, and each has its own
     // copy of anything that's created inside this call (stet doc SERVICE.cores).

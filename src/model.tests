@@ -227,6 +227,7 @@ fn compare_closed_day(real: Cooperative, model: Model, day: Date) {
       published: tally.kilos - withheld_kilos,
       withheld: withheld_kilos,
       landed: tally.kilos,
+      late: none,
     },
   ]
 

@@ -178,7 +178,7 @@ test "the office counts reports as they come in, and shows no weight" with scena
     tab.click("Close Mon Mar 1")
     tab.click("Close the day")
     expect tab.is_visible("Mon Mar 1 has been closed, with 545 kg landed.")
-    expect tab.texts(css("tbody td")) == ["Mon Mar 1", "4", "4", "235", "310", "545"]
+    expect tab.texts(css("tbody td")) == ["Mon Mar 1", "4", "4", "235", "310", "545", "Not yet"]
     expect catches[0].0.open_tab("/").texts(css(".area > *")) == ["C3–D4", "235 kg", "3 boats"]
   })
 }
@@ -209,7 +209,7 @@ test "a correction doesn't stop the closing, and is counted" with scenarios, tes
     wait(2s)
     tab.click("Close the day")
     expect tab.is_visible("Mon Mar 1 has been closed, with 555 kg landed.")
-    expect tab.texts(css(".stats dd")) == ["555 kg", "245 kg", "310 kg"]
+    expect tab.texts(css(".stats dd")) == ["555 kg", "245 kg", "310 kg", "0 kg", "555 kg"]
   })
 }
 

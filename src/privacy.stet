@@ -29,6 +29,7 @@ spec fn look_alike_to_member(member_id: Str, a: State, b: State) -> Bool {
     and identical(a.skippers, b.skippers)
     and identical(a.former_boats, b.former_boats)
     and a.agreed_boats == b.agreed_boats
+    and a.settled_through == b.settled_through
     and have_same_report_keys(a, b)
     and have_same_own_rows(member_id, a.reports, b.reports)
     and have_same_own_rows(member_id, a.late_catches, b.late_catches)
@@ -38,7 +39,8 @@ spec fn look_alike_to_member(member_id: Str, a: State, b: State) -> Bool {
     }
 }
 
-// The two may differ in the square, the species and the weight of every report.
+// The two may differ in the square, the species and the weight of every report, and in which late
+// catches they have.
 spec fn look_alike_to_office(a: State, b: State) -> Bool {
   a.agreed_boats == b.agreed_boats
     and identical(a.closed_days, b.closed_days)
@@ -48,6 +50,13 @@ spec fn look_alike_to_office(a: State, b: State) -> Bool {
         count_the_same(report_in(one), report_in(other))
       }
     }
+}
+
+// The ledger may also tell the sum of a day's late catches, once it's settled.
+spec fn have_same_final_weights(a: State, b: State) -> Bool {
+  a.settled_through == b.settled_through and every day: Date {
+    if a.is_settled(day) { a.late_kilos_on(day) == b.late_kilos_on(day) }
+  }
 }
 
 spec fn have_same_own_rows(member_id: Str, a: Reports, b: Reports) -> Bool {
@@ -139,8 +148,13 @@ pub fn setup_tells_nothing(a: State, b: State, user: User, now: Now) -> ProofOnl
   proof_only(identical(first, second))
 }
 
-pub fn logbook_tells_nothing(a: State, b: State, user: User, now: Now, month: YearMonth?) -> ProofOnly<Bool>
-    fails nothing {
+pub fn logbook_tells_nothing(
+  a: State,
+  b: State,
+  user: User,
+  now: Now,
+  month: YearMonth?,
+) -> ProofOnly<Bool> fails nothing {
   proved require look_alike_to_member(user.id, a, b)
   claim result
 
@@ -241,7 +255,7 @@ pub fn open_days_tell_nothing(a: State, b: State, staff: Staff) -> ProofOnly<Boo
 
 pub fn ledger_tells_nothing(a: State, b: State, staff: Staff, month: YearMonth?) -> ProofOnly<Bool>
     fails nothing {
-  proved require look_alike_to_office(a, b)
+  proved require look_alike_to_office(a, b) and have_same_final_weights(a, b)
   claim result
 
   proof same_reported_days(a, b)

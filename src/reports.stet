@@ -90,7 +90,11 @@ export mutation send(
       )
       and is_within_patch_limit(details.square.patch(), earlier, none)
       and terms.today == time.date(old tx.now)
-      and (was_closed or terms.promised_boats <= (old db).agreed_boats))
+      and (if was_closed {
+        not (old db).is_settled(day)
+      } else {
+        terms.promised_boats <= (old db).agreed_boats
+      }))
 
   // It's saved once, and its skipper is told whether it was late.
   claim if succeeds {
@@ -117,8 +121,13 @@ export mutation send(
   boat_id = access.own_boat_id(db, user, day)
   (today, is_late) = (date_in_senegal(tx.now), db.closed_days.has(day))
   check_is_today(terms.today, today)
-  if not is_late { check_still_promised(terms.promised_boats, db) }
   check_is_recent(day, today)
+  if is_late {
+    check_week_is_on(db, day, today)
+  } else {
+    check_still_promised(terms.promised_boats, db)
+  }
+
   own = all_own(db, user, day)
   check_has_room(own, boat_id, is_late)
   check_patch_limit(details.square.patch(), own)
@@ -233,7 +242,7 @@ fn check_still_promised(promised_boats: Int, db: State) {
 
 fn check_may_change(db: State, day: Date, is_late: Bool, today: Date) {
   if is_late {
-    check_week_is_on(day, today)
+    check_week_is_on(db, day, today)
   } else if db.closed_days.has(day) {
     fail calls.invalid(
       "The secretary has closed that day with this report, so it can't be changed."
@@ -241,8 +250,8 @@ fn check_may_change(db: State, day: Date, is_late: Bool, today: Date) {
   }
 }
 
-fn check_week_is_on(day: Date, today: Date) {
-  if is_week_over(day, today) {
+fn check_week_is_on(db: State, day: Date, today: Date) {
+  if is_week_over(day, today) or db.is_settled(day) {
     fail calls.invalid("That day's week is over, so this can't be added or changed.")
   }
 }

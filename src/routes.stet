@@ -11,6 +11,7 @@ import ./office
 import ./people
 import ./reports
 import ./reset
+import ./settling
 import ./state { database }
 
 // To keep one user from filling the server, add `calls_per_tenant` (`stet doc OVERLOAD`).
@@ -34,6 +35,7 @@ pub fn add(edit router: backend.Router) {
   backend.add_sign_out(edit router, database)
   router.background(() => account_mail.send_codes(database))
   router.background(() => account_mail.send_links(database))
+  router.background(() => settling.settle_each_midnight())
 }
 
 // Says who sent each request.

@@ -19,6 +19,7 @@ pub State is saved_state.Stored {
       reports,
       late_catches,
       closed_days,
+      settled_through,
     } = after
 
     is_secretary = tx.role >= Role.secretary.rank()
@@ -101,12 +102,23 @@ pub State is saved_state.Stored {
     proved require kept_fixed
 
     are_in_time = late_catches.all_changes(before.late_catches, (key, was, _) => {
-      (was is not none or before.closed_days.has(key.0)) and not is_week_over(key.0, today)
+      (was is not none or before.closed_days.has(key.0))
+        and not is_week_over(key.0, today)
+        and not after.is_settled(key.0)
     })
 
     kept_final =
       tx.keeps_rule("a late catch is for a closed day, and is fixed once that's final", are_in_time)
     proved require kept_final
+
+    kept_settled = tx.keeps_rule(
+      "a day is settled only once its week is over, and stays so",
+      settled_through == before.settled_through
+        or (settled_through is some(last)
+          and is_week_over(last, today)
+          and not before.is_settled(last)),
+    )
+    proved require kept_settled
 
     tx.guard_rule(
       "a day's news is true to its reports, and keeps their promises",

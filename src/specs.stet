@@ -16,6 +16,13 @@ pub spec fn State.reports_on(self, day: Date) -> [Report] {
   @rows_on(day).map(((_, stored)) => report_in(stored))
 }
 
+pub spec fn State.late_kilos_on(self, day: Date) -> Int {
+  opaque
+  @late_catches.entries()
+    .filter(((key, _)) => key.0 == day)
+    .sum(((_, stored)) => report_in(stored).kilos)
+}
+
 pub spec fn rows_by(reports: Reports, skipper_id: Str, day: Date) -> [ReportRow] {
   reports.entries().filter(((key, _)) => key.0 == day and key.1 == skipper_id)
 }

@@ -87,6 +87,9 @@ pub type State {
   pub late_catches: Reports = store.Table(),
 
   pub closed_days: store.Table<Date, ClosedDay> = store.Table(),
+
+  // The latest day whose week is on record as over. settling.stet says why that's saved.
+  pub settled_through: Date? = none,
 }
 
 pub State is store.Tables
@@ -103,6 +106,8 @@ pub const store_options: saved_state.Options = saved_state.Options {
     top_role: Role.admin.rank(),
   },
 }
+
+pub fn State.is_settled(self, day: Date) -> Bool { @settled_through is some(last) and day <= last }
 
 // Returns none if this member isn't a skipper.
 pub fn State.boat_name_of(self, member_id: Str) -> Text? {

@@ -368,3 +368,21 @@ test "a late catch has a report's rules on its skipper, its boat and its patches
     == "no report takes a skipper into a fourth patch in a day"
   expect broken_by_late("ami", db => put_late(edit db, "ami", "C1", report_at("H8"))) is none
 }
+
+test "a day is settled only once its week is over, and stays so" {
+  rule = "a day is settled only once its week is over, and stays so"
+  expect broken_by_late("", db => { db.settled_through = monday }) == rule
+  expect broken_by_late("", at: end_of_sunday() + 1ms, db => { db.settled_through = monday })
+    is none
+
+  var settled = late_monday()
+  settled.settled_through = monday
+  for earlier in [none, monday.plus_days(-1)] {
+    expect broken_rule_in(settled, "", 0, at: end_of_sunday(), db => {
+      db.settled_through = earlier
+    }) == rule
+  }
+
+  expect broken_rule_in(settled, "ami", 0, db => db.late_catches.remove((monday, "ami", "A1")))
+    == "a late catch is for a closed day, and is fixed once that's final"
+}

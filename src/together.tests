@@ -1,10 +1,13 @@
 // What happens when people act at the same time, and when the server or the network fails.
 import calls { Edit, Seen }
 import tasks
-import server/scenarios { TestClient, kill, move_clock, power_loss, start, stored_rows }
+import server/scenarios {
+  TestClient, kill, move_clock, power_loss, set_disk_fault, start, stored_rows,
+}
 import ../share/merging { Kilos }
 import ./cooperative {
-  close, details, open_day, own_weights, report, secretary, skipper, terms, today,
+  close, details, end_of_week, move_clock_to, open_day, own_weights, report, secretary, skipper,
+  terms, today,
 }
 import ./fleet
 import ./ledger
@@ -54,8 +57,33 @@ test "a report that races the closing is either counted or late" with scenarios 
       expect entry.landed == 100 + accepted.sum()
         and entry.published + entry.withheld == entry.landed
       expect entry.published == if accepted[1] > 0 and accepted[2] > 0 { entry.landed } else { 0 }
-      expect stored_rows("late_catches").size == accepted[..3].count(kilos => kilos == 0)
+
+      move_clock_to(end_of_week())
+      expect fatou.send(Server.ledger.of_month(none))?.entries[0].late == 7 - accepted.sum()
     })
+  })
+}
+
+test "a day isn't shown as final without a late catch that's still being saved" with scenarios {
+  play(() => {
+    (fatou, ami) = busy_day()
+    close(fatou)
+    move_clock_to(end_of_week() - 3s)
+    sending = Server.reports.send(terms(3), today, details("A1", 50))
+    set_disk_fault(:slow(3s))
+    _ = tasks.map_index(2, i => {
+      if i == 0 {
+        expect ami.send(sending).is_late
+      } else {
+        for _ in 0..40 {
+          expect fatou.send(Server.ledger.of_month(none))?.entries[0].late is none | some(50)
+          _ = tasks.sleep(250ms)
+        }
+      }
+    })
+
+    set_disk_fault(:ok)
+    expect fatou.send(Server.ledger.of_month(none))?.entries[0].late == 50
   })
 }
 

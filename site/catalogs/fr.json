@@ -92,9 +92,12 @@
   "site/src/ledger_section.Say.boats: Boats": "Pirogues",
   "site/src/ledger_section.Say.day: Day": "Jour",
   "site/src/ledger_section.Say.download: Download": "Télécharger",
+  "site/src/ledger_section.Say.in_all: In all": "En tout",
   "site/src/ledger_section.Say.in_kilos: {heading} (kg)": "{heading} (kg)",
   "site/src/ledger_section.Say.landed: Landed": "Débarqué",
+  "site/src/ledger_section.Say.late: Late": "Tardif",
   "site/src/ledger_section.Say.no_days: No day has been closed in this month.": "Aucune journée clôturée pour ce mois.",
+  "site/src/ledger_section.Say.not_yet: Not yet": "Pas encore",
   "site/src/ledger_section.Say.published: Published": "Publié",
   "site/src/ledger_section.Say.reports: Reports": "Déclarations",
   "site/src/ledger_section.Say.title: Closed days": "Journées clôturées",

@@ -1,4 +1,4 @@
-// A month of closed days, with what was landed, published and withheld.
+// A month of closed days, with what was landed, published, withheld and late.
 import browser
 import csv
 import icons { Icon }
@@ -17,6 +17,9 @@ table Say                 | text: Literal? {
   landed                  | `Landed`
   published               | `Published`
   withheld                | `Withheld`
+  late                    | `Late`
+  in_all                  | `In all`
+  not_yet                 | `Not yet`
   day                     | `Day`
   boats                   | `Boats`
   reports                 | `Reports`
@@ -28,6 +31,8 @@ Say is translated
 pub view LedgerSection(ledger: Ledger, on.pick: YearMonth) {
   var query = data_table.Query { page_size: 31 }  // so that a month is one page
   live entries = ledger.entries
+  live landed_kilos = @entries.sum(it => it.landed)
+  live late_kilos = @entries.filter_map(it => it.late).sum()
   live columns = [
     data_table.column("day", say(:day)),
     data_table.column("boats", say(:boats)),
@@ -35,6 +40,7 @@ pub view LedgerSection(ledger: Ledger, on.pick: YearMonth) {
     data_table.column("published", say(:in_kilos(say(:published)))),
     data_table.column("withheld", say(:in_kilos(say(:withheld)))),
     data_table.column("landed", say(:in_kilos(say(:landed)))),
+    data_table.column("late", say(:in_kilos(say(:late)))),
   ]
   live days = data_table.table(
     @entries,
@@ -57,9 +63,11 @@ pub view LedgerSection(ledger: Ledger, on.pick: YearMonth) {
       </button>
     </header>
     <dl class="stats">
-      <div><dt>{say(:landed)}</dt><dd>{words.kilos(@entries.sum(it => it.landed))}</dd></div>
+      <div><dt>{say(:landed)}</dt><dd>{words.kilos(@landed_kilos)}</dd></div>
       <div><dt>{say(:published)}</dt><dd>{words.kilos(@entries.sum(it => it.published))}</dd></div>
       <div><dt>{say(:withheld)}</dt><dd>{words.kilos(@entries.sum(it => it.withheld))}</dd></div>
+      <div><dt>{say(:late)}</dt><dd>{words.kilos(@late_kilos)}</dd></div>
+      <div><dt>{say(:in_all)}</dt><dd>{words.kilos(@landed_kilos + @late_kilos)}</dd></div>
     </dl>
     <data_table.Table table={@days} label={say(:title)} empty={say(:no_days)}>
       view cell(entry, field) {
@@ -68,6 +76,11 @@ pub view LedgerSection(ledger: Ledger, on.pick: YearMonth) {
           "published" => "{locale.number(entry.published)}"
           "withheld" => "{locale.number(entry.withheld)}"
           "landed" => "{locale.number(entry.landed)}"
+          "late" => if entry.late is some(late) {
+            {locale.number(late)}
+          } else {
+            <span class="muted">{say(:not_yet)}</span>
+          }
           else => "{@days.cell_text(entry, field)}"
         }
       }
@@ -79,8 +92,17 @@ fn download(ledger: Ledger, headings: [Text]) {
   var sheet = csv.Writer.for_people(',')
   sheet.write_row(headings)
   for entry in ledger.entries.reversed() {
-    Entry { day, boats, reports, published, withheld, landed } = entry
-    sheet.write_row(["{day}", "{boats}", "{reports}", "{published}", "{withheld}", "{landed}"])
+    Entry { day, boats, reports, published, withheld, landed, late } = entry
+    late_cell = late.map(kilos => "{kilos}") else ""
+    sheet.write_row([
+      "{day}",
+      "{boats}",
+      "{reports}",
+      "{published}",
+      "{withheld}",
+      "{landed}",
+      late_cell,
+    ])
   }
 
   // Without this mark at the start, Excel garbles accented letters.

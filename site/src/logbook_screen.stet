@@ -26,7 +26,7 @@ table Say                                     | text: Literal? {
   square                                      | `Square`
   outcome                                     | `Shared as`
   withheld                                    | `Withheld`
-  late | `Late`
+  late                                        | `Late`
   correct                                     | `Edit`
   not_yet                                     | `Not yet`
   correct_report(species: Text, square: Text) | `Edit {species} in {square}`
