@@ -1,11 +1,13 @@
-// Who may look inside a report. Queries and mutations get their reports from these functions.
+// Who may look inside a report or a notice. Queries and mutations get their reports from these
+// functions.
 import calls
 import time { Date }
 import server/backend { Staff, User }
 import server/private_rows { Private }
 import ../share/merging { Catch, LeastBoats }
 import ./state {
-  ClosedDay, Report, Reports, State, Tally, Turnout, catch_in, is_highest_promise, report_in,
+  ClosedDay, NoticeKind, Report, Reports, State, Tally, Turnout, catch_in, is_highest_promise,
+  report_in,
 }
 
 // ## A skipper's own reports
@@ -54,6 +56,13 @@ fn own_rows(reports: Reports, user: User, day: Date) -> List<(Text, Report)> {
   rows.map(((key, stored)) => {
     (key.2, opened_by(user, stored) else panic("a report is saved under its owner's id"))
   })
+}
+
+pub fn own_notice(db: State, user: User, day: Date) -> NoticeKind? {
+  claim if result is not none { db.notices.row((user.id, day))?.kind.owner == user.id }
+
+  notice = try db.notices.get((user.id, day))
+  notice.kind.read(private_rows.read_as(user.id))
 }
 
 // The id of the boat that the user reports this day for. A new skipper can report the days before

@@ -1,12 +1,13 @@
 import calls { Edit, Seen }
+import time
 import server/access_test { Customer }
 import server/scenarios { TestClient, anonymous }
 import server/two_worlds
 import ../share/species { Species }
 import ./account { joined, signed_in }
 import ./cooperative {
-  close, day_before, details, four_skippers, open_day, report, secretary, skipper, terms, today,
-  yesterday,
+  close, day_before, details, four_skippers, give_notice, open_day, report, secretary, skipper,
+  terms, today, yesterday,
 }
 import ./main { play }
 import ./news
@@ -155,8 +156,10 @@ test "the secretary, who is told how much was withheld, can't tell where it was"
   })
 }
 
-// The tests above can't make up a square, so they copy these calls. One report is left.
+// The tests above can't make up a square, so they copy these calls. One report is left, and a
+// notice.
 fn use_reports(by: TestClient) {
+  give_notice(by, :caught_nothing, day: time.Date { ..day_before, day: 26 })
   _ = report(by, "C4", 70)
   id = report(by, "C3", 50)
   _ = by.send(Server.reports.correct(today, id, Edit.of(details("C3", 50), details("D3", 60))))

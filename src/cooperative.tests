@@ -6,6 +6,7 @@ import ../share/grid { square }
 import ../share/merging { Kilos }
 import ../share/species { Species }
 import ./fleet
+import ./notices
 import ./office { OpenDay }
 import ./people { invited }
 import ./reports { Details, Terms }
@@ -71,6 +72,10 @@ pub fn report(
   day: Date = today,
 ) -> Text {
   by.send(Server.reports.send(terms(2), day, details(at, kilos, species))).id
+}
+
+pub fn give_notice(by: TestClient, kind: notices.Kind, day: Date = today) {
+  by.send(Server.notices.give(time.date(Clock.now()), day, kind))
 }
 
 // The day and the weight of each of a skipper's recent reports, starting with today's.

@@ -13,6 +13,7 @@ import server/http
 import server/private_rows
 import server/saved_state
 import ./access
+import ./notices
 import ./office
 import ./people
 import ./privacy
@@ -21,17 +22,18 @@ import ./routes
 import ./settling
 import ./state { database }
 
-// Nothing else can look inside a saved report.
+// Nothing else can look inside a saved report, or tell a notice's kind.
 claim never uses private_rows.read_as except [
   access.opened_by,
+  access.own_notice,
   access.without_square,
   state.State.rules,
 ]
 
 claim never uses private_rows.Private.read_for_index
 
-// Nothing else can wrap a guess at a report, to compare it with a saved one.
-claim never uses private_rows.Private.new except [reports.send, reports.correct]
+// Nothing else can wrap a guess at either, to compare it with a saved one.
+claim never uses private_rows.Private.new except [reports.send, reports.correct, notices.give]
 
 // Other people's reports are only read for a turnout, which has no places or weights, to close
 // their day, and for a settled day's late weight. So a query that's added later can't weigh an open

@@ -13,6 +13,7 @@ import ../share/species { Species }
 import ./ledger
 import ./logbook
 import ./news
+import ./notices
 import ./office
 import ./office { OpenDay }
 import ./reports
@@ -22,7 +23,7 @@ import ./state {
 }
 
 // The two may differ in all that's inside other skippers' reports, in whether they have any late
-// catches, and in each closed day's withheld weight and totals.
+// catches or notices, and in each closed day's withheld weight and totals.
 spec fn look_alike_to_member(member_id: Str, a: State, b: State) -> Bool {
   identical(a.names, b.names)
     and identical(a.boats, b.boats)
@@ -33,6 +34,9 @@ spec fn look_alike_to_member(member_id: Str, a: State, b: State) -> Bool {
     and have_same_report_keys(a, b)
     and have_same_own_rows(member_id, a.reports, b.reports)
     and have_same_own_rows(member_id, a.late_catches, b.late_catches)
+    and (every day: Date {
+      identical(a.notices.row((member_id, day)), b.notices.row((member_id, day)))
+    })
     and every day: Date {
       identical(a.closed_days.row(day)?.summary.areas, b.closed_days.row(day)?.summary.areas)
         and a.closed_days.row(day)?.tally.least_boats == b.closed_days.row(day)?.tally.least_boats
@@ -40,7 +44,7 @@ spec fn look_alike_to_member(member_id: Str, a: State, b: State) -> Bool {
 }
 
 // The two may differ in the square, the species and the weight of every report, and in which late
-// catches they have.
+// catches and notices they have.
 spec fn look_alike_to_office(a: State, b: State) -> Bool {
   a.agreed_boats == b.agreed_boats
     and identical(a.closed_days, b.closed_days)
@@ -237,6 +241,38 @@ pub fn withdrawing_tells_nothing(
 
   first = outcome(() => reports.withdraw(user, edit a, edit tx, seen))
   second = outcome(() => reports.withdraw(user, edit b, edit tx, seen))
+  proof_only(identical(first, second) and look_alike_to_member(user.id, a, b))
+}
+
+pub fn giving_notice_tells_nothing(
+  edit a: State,
+  edit b: State,
+  edit tx: Tx,
+  user: User,
+  shown_date: Date,
+  day: Date,
+  kind: notices.Kind,
+) -> ProofOnly<Bool> fails nothing {
+  proved require look_alike_to_member(user.id, a, b)
+  claim result
+
+  first = outcome(() => notices.give(user, edit a, edit tx, shown_date, day, kind))
+  second = outcome(() => notices.give(user, edit b, edit tx, shown_date, day, kind))
+  proof_only(identical(first, second) and look_alike_to_member(user.id, a, b))
+}
+
+pub fn taking_back_tells_nothing(
+  edit a: State,
+  edit b: State,
+  edit tx: Tx,
+  user: User,
+  day: Date,
+) -> ProofOnly<Bool> fails nothing {
+  proved require look_alike_to_member(user.id, a, b)
+  claim result
+
+  first = outcome(() => notices.take_back(user, edit a, edit tx, day))
+  second = outcome(() => notices.take_back(user, edit b, edit tx, day))
   proof_only(identical(first, second) and look_alike_to_member(user.id, a, b))
 }
 

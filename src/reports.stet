@@ -10,6 +10,7 @@ import ../share/merging { Kilos }
 import ../share/species { Species }
 import ./access
 import ./calendar { date_in_senegal, is_week_over, recent_days }
+import ./notices { Kind }
 import ./state { Report, ReportKey, State, adds_no_fourth_patch, report_in, reports_by }
 
 const most_reports_a_day = 12
@@ -39,6 +40,7 @@ pub data RecentDay {
   had_other_boat: Bool,
   reports: List<OwnReport>,
   late_catches: List<OwnReport>,
+  notice: Kind?,
 }
 
 // What the form needs. `boat` is none for a member who isn't a skipper, and `days` are those that
@@ -52,7 +54,15 @@ export query setup(user: User, db: State, now: Now) -> Setup {
       db.boat_on(user.id, day) is some(id) and db.skippers.get(user.id)?.boat_id != id
     reports = access.own_reports(db, user, day).map(((id, report)) => shown(id, day, report))
     late_catches = access.own_late_catches(db, user, day).map(((id, late)) => shown(id, day, late))
-    RecentDay { day, is_closed: db.closed_days.has(day), had_other_boat, reports, late_catches }
+    notice = access.own_notice(db, user, day)
+    RecentDay {
+      day,
+      is_closed: db.closed_days.has(day),
+      had_other_boat,
+      reports,
+      late_catches,
+      notice,
+    }
   })
 
   Setup { boat: db.boat_name_of(user.id), agreed_boats: db.agreed_boats, today, days }
@@ -115,8 +125,19 @@ export mutation send(
 
   claim if succeeds { adds_no_fourth_patch(old db, db) }
 
+  // It takes the place of its skipper's notice for that day.
+  claim if succeeds {
+    db.notices.differs_only_at((old db).notices, (user.id, day))
+      and db.notices.row((user.id, day)) is none
+  }
+
   // The square isn't copied to a table that others can read.
-  claim identical(db, State { ..old db, reports: db.reports, late_catches: db.late_catches })
+  claim identical(db, State {
+    ..old db,
+    reports: db.reports,
+    late_catches: db.late_catches,
+    notices: db.notices,
+  })
 
   boat_id = access.own_boat_id(db, user, day)
   (today, is_late) = (date_in_senegal(tx.now), db.closed_days.has(day))
@@ -142,6 +163,7 @@ export mutation send(
     db.reports.insert((day, user.id, id), stored)
   }
 
+  db.notices.remove((user.id, day))
   proof limit_is_enough(old db, db, (day, user.id, id), is_late, details.square.patch(), own, none)
   Receipt { id, is_late }
 }
@@ -226,7 +248,7 @@ fn all_own(db: State, user: User, day: Date) -> List<(Text, Report)> {
   access.own_reports(db, user, day) + access.own_late_catches(db, user, day)
 }
 
-fn check_is_today(shown_date: Date, today: Date) {
+pub fn check_is_today(shown_date: Date, today: Date) {
   if shown_date != today {
     fail calls.invalid("That wasn't sent, because this page had the wrong date.")
   }
@@ -250,17 +272,20 @@ fn check_may_change(db: State, day: Date, is_late: Bool, today: Date) {
   }
 }
 
-fn check_week_is_on(db: State, day: Date, today: Date) {
+pub fn check_week_is_on(db: State, day: Date, today: Date) {
   if is_week_over(day, today) or db.is_settled(day) {
     fail calls.invalid("That day's week is over, so this can't be added or changed.")
   }
 }
 
-fn check_is_recent(day: Date, today: Date) {
+pub fn check_has_come(day: Date, today: Date) {
   if day > today {
     fail calls.invalid("That day hasn't come yet.", field: "day")
   }
+}
 
+fn check_is_recent(day: Date, today: Date) {
+  check_has_come(day, today)
   if is_week_over(day, today) {
     fail calls.invalid("A catch has to be reported within a week.", field: "day")
   }

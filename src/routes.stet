@@ -7,6 +7,7 @@ import ./fleet
 import ./ledger
 import ./logbook
 import ./news
+import ./notices
 import ./office
 import ./people
 import ./reports
@@ -28,6 +29,7 @@ pub fn add(edit router: backend.Router) {
   ledger.add_routes(edit router)
   logbook.add_routes(edit router)
   news.add_routes(edit router)
+  notices.add_routes(edit router)
   office.add_routes(edit router)
   people.add_routes(edit router)
   reports.add_routes(edit router)

@@ -18,6 +18,7 @@ pub State is saved_state.Stored {
       agreed_boats,
       reports,
       late_catches,
+      notices,
       closed_days,
       settled_through,
     } = after
@@ -85,6 +86,30 @@ pub State is saved_state.Stored {
       keep_past_boats(before, after, today),
     )
     proved require kept_past_days
+
+    only_own_notices = notices.all_changes(before.notices, (key, _, now) => {
+      key.0 == tx.user_id
+        and (now?.kind.owner else tx.user_id) == tx.user_id
+        and 0 <= time.days_between(key.1, today) <= 6
+    })
+
+    kept_own_notices = tx.keeps_rule(
+      "only its skipper changes a notice, and only in its day's week",
+      only_own_notices,
+    )
+    proved require kept_own_notices
+
+    kept_notice_boats = tx.keeps_rule(
+      "a notice counts for its skipper's boat",
+      are_notices_for_own_boats(before, after),
+    )
+    proved require kept_notice_boats
+
+    kept_apart = tx.keeps_rule(
+      "no skipper has both a notice and a catch for a day",
+      adds_no_notice_and_catch(before, after),
+    )
+    proved require kept_apart
 
     kept_promises = tx.keeps_rule(
       "a report is promised the agreed number, and keeps it",
@@ -221,6 +246,32 @@ fn keep_their_promises(before: State, after: State) -> Bool {
     least = max(after.agreed_boats, was.map(saved => opened(saved).promised_boats) else 0)
     now is not some(stored) or opened(stored).promised_boats >= least
   })
+}
+
+// ## Notices
+
+fn are_notices_for_own_boats(before: State, after: State) -> Bool {
+  after.notices.all_changes(before.notices, (key, was, now) => {
+    boat_id = now?.boat_id else return true
+    if was is some(saved) {
+      saved.boat_id == boat_id
+    } else {
+      after.is_boat_of(key.0, key.1, boat_id)
+    }
+  })
+}
+
+fn adds_no_notice_and_catch(before: State, after: State) -> Bool {
+  after.notices.all_changes(
+    before.notices,
+    (key, _, now) => now is none or not after.has_sent(key.0, key.1),
+  )
+    and adds_none_beside_a_notice(before.reports, after.reports, after)
+    and adds_none_beside_a_notice(before.late_catches, after.late_catches, after)
+}
+
+fn adds_none_beside_a_notice(before: Reports, after: Reports, db: State) -> Bool {
+  after.all_changes(before, (key, was, _) => was is not none or not db.notices.has((key.1, key.0)))
 }
 
 // ## Closed days

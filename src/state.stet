@@ -55,6 +55,17 @@ pub data Report {
 pub type ReportKey = (Date, Text, Text)
 pub type Reports = store.Table<ReportKey, Private<Report>>
 
+pub type NoticeKind = stayed_ashore | caught_nothing
+
+// A skipper's word that they have nothing to report. The roll call needs only its boat.
+pub data Notice { boat_id: Text, kind: Private<NoticeKind> }
+
+pub data NoticeIndexes { day: store.Index<Date> }
+
+pub NoticeIndexes is store.Indexes<(Text, Date), Notice> {
+  fn add_keys(edit self, key: (Text, Date), _notice: Notice) { @day.add(key.1) }
+}
+
 // An open day's figures. They have no weight, since each step in that would be one boat's catch.
 pub data Turnout { boats: Int, reports: Int, least_boats: LeastBoats }
 
@@ -85,6 +96,9 @@ pub type State {
   // The reports that came after their day was closed. They're kept apart, so that none can reach a
   // day's news or its counts.
   pub late_catches: Reports = store.Table(),
+
+  // By skipper and day.
+  pub notices: store.Table<(Text, Date), Notice, store.InMemory, NoticeIndexes> = store.Table(),
 
   pub closed_days: store.Table<Date, ClosedDay> = store.Table(),
 
@@ -122,6 +136,16 @@ pub fn State.boat_on(self, member_id: Str, day: Date) -> Text? {
   }
 
   @former_boats.get((member_id, day))
+}
+
+// Whether this member has a report or a late catch for the day.
+pub fn State.has_sent(self, member_id: Str, day: Date) -> Bool {
+  claim result == any id: Text {
+    @reports.row((day, member_id, id)) is not none
+      or @late_catches.row((day, member_id, id)) is not none
+  }
+
+  @reports.count_under((day, member_id)) > 0 or @late_catches.count_under((day, member_id)) > 0
 }
 
 pub fn State.take_off_boat(edit self, member_id: Str, today: Date) {

@@ -386,3 +386,55 @@ test "a day is settled only once its week is over, and stays so" {
   expect broken_rule_in(settled, "ami", 0, db => db.late_catches.remove((monday, "ami", "A1")))
     == "a late catch is for a closed day, and is fixed once that's final"
 }
+
+// ## Notices
+
+fn put_notice(edit db: State, skipper_id: Str, day: Date, boat_id: Text = "jamm") {
+  db.notices.put((skipper_id, day), Notice {
+    boat_id,
+    kind: Private(skipper_id, NoticeKind.caught_nothing),
+  })
+}
+
+// Badou has given notice for Monday.
+fn broken_by_notice(
+  user_id: Str,
+  at: Moment = end_of_sunday(),
+  make_edit: fn(edit State),
+) -> Text? {
+  var db = sample_state()
+  put_notice(edit db, "badou", monday)
+  broken_rule_in(db, user_id, secretary, at: at, make_edit)
+}
+
+test "only its skipper changes a notice, and only in its day's week" {
+  rule = "only its skipper changes a notice, and only in its day's week"
+  expect broken_by_notice("badou", db => db.notices.remove(("badou", monday))) is none
+  expect broken_by_notice("ami", db => db.notices.remove(("badou", monday))) == rule
+  expect broken_by_notice(
+    "badou",
+    at: end_of_sunday() + 1ms,
+    db => db.notices.remove(("badou", monday)),
+  ) == rule
+  expect broken_by_notice("badou", db => put_notice(edit db, "badou", Date { ..monday, day: 7 }))
+    is none
+  expect broken_by_notice("badou", db => put_notice(edit db, "badou", Date { ..monday, day: 8 }))
+    == rule
+}
+
+test "a notice counts for its skipper's boat" {
+  day = Date { ..monday, day: each(1, 2) }
+  expect broken_by_notice("badou", db => put_notice(edit db, "badou", day, boat_id: "ndar"))
+    == "a notice counts for its skipper's boat"
+}
+
+test "no skipper has both a notice and a catch for a day" {
+  rule = "no skipper has both a notice and a catch for a day"
+  expect broken_by_notice("ami", db => put_notice(edit db, "ami", monday)) == rule
+  expect broken_by_notice("badou", db => put_report(edit db, "badou", "new", report_from("jamm")))
+    == rule
+  expect broken_by_late("badou", db => {
+    put_notice(edit db, "badou", monday)
+    put_late(edit db, "badou", "new", report_from("jamm"))
+  }) == rule
+}

@@ -350,6 +350,7 @@
   "text: You're signed in now. Please try again.": "Votre session est maintenant ouverte. Réessayez.",
   "text: You're signed out on this device. Waiting for the server.": "La session est fermée sur cet appareil. En attente du serveur.",
   "text: You've already been invited. To choose a password, open the link in your invitation. If that's lost or has expired, ask to be invited again.": "Vous avez déjà reçu une invitation. Ouvrez son lien pour choisir un mot de passe. S’il est perdu ou a expiré, demandez-en une nouvelle.",
+  "text: You've reported a catch for that day, so it can't have a notice.": "Vous avez déclaré une prise pour ce jour-là : il ne peut pas avoir d’avis.",
   "text: You've reported that day for another boat, and can count for only one.": "Vous avez déclaré ce jour-là pour une autre pirogue, et ne pouvez compter que pour une seule.",
   "text: You've reported that day for another boat. Withdraw those reports first.": "Vous avez déclaré ce jour-là pour une autre pirogue. Retirez d’abord ces déclarations.",
   "text: You've sent all 12 reports for that day, counting late catches.": "Vous avez envoyé vos 12 déclarations pour ce jour, prises tardives comprises.",
