@@ -1,4 +1,4 @@
-// A skipper's own reports and late catches, and what became of each.
+// A skipper's own reports, late catches and notices, and what became of each.
 import fields
 import time { Date, YearMonth }
 import server/backend { Now, User }
@@ -8,6 +8,7 @@ import ../share/species { Species }
 import ./access
 import ./calendar { date_in_senegal, is_week_over }
 import ./months { Months }
+import ./notices { Kind }
 import ./state { Report, State }
 
 // `area` names the area that the catch was published in. A line without one was withheld, unless
@@ -25,18 +26,29 @@ pub data Line {
 
 pub Line is fields.Fields
 
-pub data Logbook { months: Months, lines: List<Line> }
+pub data NoticeLine { key day: Date, kind: Kind, may_change: Bool }
 
-// Returns none until the cooperative's first report has come.
+pub data Logbook { months: Months, lines: List<Line>, notices: List<NoticeLine> }
+
+// Returns none until the cooperative's first report has come, or this member's first notice.
 export query of_month(user: User, db: State, now: Now, month: YearMonth?) -> Logbook? {
-  around = try months.around(db, month)
+  around = try months.around(db, month, skipper_id: user.id)
+  today = date_in_senegal(now)
   lines_by_day = around.days().map(day => {
     areas = db.closed_days.get(day)?.summary.areas
-    late_lines(access.own_late_catches(db, user, day), day, date_in_senegal(now))
+    late_lines(access.own_late_catches(db, user, day), day, today)
       + lines_of(access.own_reports(db, user, day), day, areas)
   })
 
-  Logbook { months: around, lines: lines_by_day.flatten() }
+  notice_lines = around.days().filter_map(day => {
+    NoticeLine {
+      day,
+      kind: try access.own_notice(db, user, day),
+      may_change: not is_week_over(day, today),
+    }
+  })
+
+  Logbook { months: around, lines: lines_by_day.flatten(), notices: notice_lines }
 }
 
 // Newest first. `areas` is none if the day is still open.

@@ -6,13 +6,26 @@ import ./state { State }
 pub data Months { shown: YearMonth, earlier: YearMonth?, later: YearMonth? }
 
 // If no month is asked for, this picks the latest that has reports, and is none if there are none.
-pub fn around(db: State, asked: YearMonth?) -> Months? {
-  shown = asked else try month_of(db.reported_day_before(none))
+// A logbook passes its skipper, whose own notices then count as reports do.
+pub fn around(db: State, asked: YearMonth?, skipper_id: Text? = none) -> Months? {
+  shown = asked else try month_of(day_before(db, none, skipper_id))
   Months {
     shown,
-    earlier: month_of(db.reported_day_before(shown.first_day())),
-    later: month_of(db.reported_day_after(shown.last_day())),
+    earlier: month_of(day_before(db, shown.first_day(), skipper_id)),
+    later: month_of(day_after(db, shown.last_day(), skipper_id)),
   }
+}
+
+fn day_before(db: State, limit: Date?, skipper_id: Text?) -> Date? {
+  reported = db.reported_day_before(limit)
+  noticed = db.notice_day_before(skipper_id else return reported, limit) else return reported
+  max(noticed, reported else noticed)
+}
+
+fn day_after(db: State, limit: Date, skipper_id: Text?) -> Date? {
+  reported = db.reported_day_after(limit)
+  noticed = db.notice_day_after(skipper_id else return reported, limit) else return reported
+  min(noticed, reported else noticed)
 }
 
 // From the last to the first.

@@ -1,12 +1,17 @@
 import calls { Seen }
-import server/scenarios { TestClient, stored_rows }
+import test_tabs { css }
+import server/scenarios { TestClient, move_clock, stored_rows, wait }
 import ./cooperative {
   close, end_of_week, give_notice, move_clock_to, open_day, report, secretary, skipper, today,
   yesterday,
 }
 import ./fleet
+import ./ledger
+import ./logbook
 import ./main { play }
+import ./months { Months }
 import ./people { invited }
+import ./report_screen { fill_in }
 
 fn own_notices(by: TestClient) -> List<(Date, Kind)> {
   by.send(Server.reports.setup()).days.filter_map(it => (it.day, try it.notice))
@@ -79,5 +84,84 @@ test "someone with no boat can't give a notice, but can change or take back thei
     for member in [ami, invited("badou").0] {
       expect give_notice(member, :stayed_ashore) fails e and e.kind is :forbidden
     }
+  })
+}
+
+test "a month that has only notices is in their skipper's logbook alone" with scenarios {
+  play(() => {
+    fatou = secretary()
+    (ami, badou) = (skipper(fatou, "ami"), skipper(fatou, "badou"))
+    (february, march) = (yesterday.year_month(), today.year_month())
+    give_notice(ami, :stayed_ashore, day: yesterday)
+    give_notice(badou, :stayed_ashore)
+    expect ami.send(Server.logbook.of_month(none))?.months
+      == Months { shown: february, earlier: none, later: none }
+    expect badou.send(Server.logbook.of_month(none))?.months
+      == Months { shown: march, earlier: none, later: none }
+    expect fatou.send(Server.ledger.of_month(none)) is none
+
+    _ = report(badou, "C3", 10, day: yesterday)
+    expect badou.send(Server.logbook.of_month(none))?.months
+      == Months { shown: march, earlier: february, later: none }
+    expect badou.send(Server.logbook.of_month(february))?.months.later == march
+    expect ami.send(Server.logbook.of_month(february))?.months.later is none
+  })
+}
+
+// ## Through the page
+
+test "a skipper gives notice, changes it from the logbook, and takes it back"
+    with scenarios, test_tabs {
+  play(() => {
+    ami = skipper(secretary(), "ami")
+    tab = ami.open_tab("/report")
+    tab.click("Nothing to report?")
+    expect tab.count(css(".notices li")) == 7
+    tab.click("Stayed ashore, Mon Mar 1")
+    expect tab.texts(css("[aria-pressed=true]")) == ["Stayed ashore"]
+    tab.click("Logbook")
+    expect tab.texts(css(".notices li > *")) == ["Mon Mar 1", "Stayed ashore", "Edit"]
+    expect tab.texts(css(".stats dd")) == ["0 kg", "0"]
+
+    tab.click("Edit the notice for Mon Mar 1")
+    tab.click("Caught nothing, Mon Mar 1")
+    tab.click("Logbook")
+    expect tab.texts(css(".notices li > *")) == ["Mon Mar 1", "Caught nothing", "Edit"]
+    expect tab.texts(css(".stats dd")) == ["0 kg", "1"]
+
+    tab.click("Edit the notice for Mon Mar 1")
+    tab.click("Take back, Mon Mar 1")
+    expect tab.count(css("[aria-pressed=true]")) == 0 and stored_rows("notices").is_empty()
+  })
+}
+
+test "the form warns that a report removes a notice, and none is offered afterward"
+    with scenarios, test_tabs {
+  play(() => {
+    ami = skipper(secretary(), "ami")
+    give_notice(ami, :stayed_ashore)
+    tab = ami.open_tab("/report")
+    expect tab.texts(css(".alert"))
+      == ["Sending this removes your notice for that day, “Stayed ashore”."]
+    fill_in(tab, "Thiof", "60", "E5")
+    tab.click("Send report")
+    tab.click("Nothing to report?")
+    expect tab.texts(css(".notices li:first-child > *"))
+      == ["Today, Mon Mar 1", "You've reported a catch."]
+  })
+}
+
+test "Tuesday's notice doesn't become Monday's on a phone that has had no signal"
+    with scenarios, test_tabs {
+  play(() => {
+    tab = skipper(secretary(), "ami").open_tab("/report/nothing")
+    tab.set_network(:offline)
+    move_clock(24h)
+    wait(1m)
+    tab.click("Stayed ashore, Mon Mar 1")
+    wait(5s)
+    tab.set_network(:ok)
+    wait(1m)
+    expect tab.has_text(css("body"), "had the wrong date") and stored_rows("notices").is_empty()
   })
 }

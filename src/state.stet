@@ -168,6 +168,26 @@ pub fn State.reported_day_after(self, limit: Date?) -> Date? {
   @reports.all().after(limit).limit(1).keys().first().map(key => key.0)
 }
 
+pub fn State.notice_day_before(self, member_id: Str, limit: Date?) -> Date? {
+  own = @notices.all().under(member_id)
+  own.before(limit.map(day => (Text(member_id), day)))
+    .reversed()
+    .limit(1)
+    .keys()
+    .first()
+    .map(key => key.1)
+}
+
+pub fn State.notice_day_after(self, member_id: Str, limit: Date) -> Date? {
+  @notices.all()
+    .under(member_id)
+    .after((member_id, limit))
+    .limit(1)
+    .keys()
+    .first()
+    .map(key => key.1)
+}
+
 pub fn State.closed_day_before(self, limit: Date?) -> Date? {
   @closed_days.all().before(limit).reversed().limit(1).keys().first()
 }

@@ -102,6 +102,7 @@
   "site/src/ledger_section.Say.reports: Reports": "Déclarations",
   "site/src/ledger_section.Say.title: Closed days": "Journées clôturées",
   "site/src/ledger_section.Say.withheld: Withheld": "Non publié",
+  "site/src/logbook_screen.Say.change_notice: Edit the notice for {day}": "Modifier l’avis du {day}",
   "site/src/logbook_screen.Say.correct: Edit": "Modifier",
   "site/src/logbook_screen.Say.correct_report: Edit {species} in {square}": "Modifier {species} en {square}",
   "site/src/logbook_screen.Say.day: Day": "Jour",
@@ -111,6 +112,7 @@
   "site/src/logbook_screen.Say.late: Late": "Tardive",
   "site/src/logbook_screen.Say.no_reports: You have no reports in this month.": "Vous n’avez aucune déclaration pour ce mois.",
   "site/src/logbook_screen.Say.not_yet: Not yet": "Pas encore",
+  "site/src/logbook_screen.Say.notices: Days with nothing to report": "Jours sans rien à déclarer",
   "site/src/logbook_screen.Say.outcome: Shared as": "Zone publiée",
   "site/src/logbook_screen.Say.private: Only you can see this page.": "Personne d’autre ne peut voir cette page.",
   "site/src/logbook_screen.Say.report: Report a catch": "Déclarer une prise",
@@ -132,6 +134,14 @@
   "site/src/news_screen.Say.published: {kilos, number} kg in {areas, plural, one {# area} other {# areas}}": "{kilos, number} kg dans {areas, plural, one {# zone} other {# zones}}",
   "site/src/news_screen.Say.show_mine: Show my squares": "Afficher mes cases",
   "site/src/news_screen.Say.title: Where the fish ran": "Où le poisson a donné",
+  "site/src/notice_screen.Say.for_day: {choice}, {day}": "{choice}, {day}",
+  "site/src/notice_screen.Say.no_boat: Only skippers give notice. Ask the secretary to put you on a boat.": "Seuls les capitaines donnent un avis. Demandez au secrétariat de vous affecter à une pirogue.",
+  "site/src/notice_screen.Say.other_boat: You were on another boat that day.": "Vous étiez sur une autre pirogue ce jour-là.",
+  "site/src/notice_screen.Say.purpose: A notice tells the office that it needn't wait for your boat. Only you can see which kind you gave.": "Un avis dit au bureau de ne pas attendre votre pirogue. Personne d’autre ne voit lequel vous avez donné.",
+  "site/src/notice_screen.Say.reported: You've reported a catch.": "Vous avez déclaré une prise.",
+  "site/src/notice_screen.Say.take_back: Take back": "Retirer",
+  "site/src/notice_screen.Say.title: Nothing to report": "Rien à déclarer",
+  "site/src/notice_screen.Say.today: Today, {day}": "Aujourd’hui, {day}",
   "site/src/office_screen.Say.accept_close: Close the day": "Clôturer la journée",
   "site/src/office_screen.Say.agreement: The agreed number": "Le nombre convenu",
   "site/src/office_screen.Say.agreement_hint: A higher number hides boats better, but gives wider areas and withholds more. With 2, each of the pair can work out the other's catch. Lowering it doesn't affect a day whose reports were promised more.": "Un nombre plus élevé cache mieux les pirogues, mais élargit les zones et publie moins. À 2, chacune peut déduire la prise de l’autre. Le baisser ne change rien pour une journée dont les déclarations ont reçu une promesse plus forte.",
@@ -184,8 +194,10 @@
   "site/src/report_screen.Say.late: Late": "Tardive",
   "site/src/report_screen.Say.late_promise: Once the day's week is over, its weight is added to that day's late total in the secretary's ledger.": "Une fois la semaine de cette journée écoulée, son poids s’ajoute au total tardif du jour, dans le registre du secrétariat.",
   "site/src/report_screen.Say.no_boat: Only skippers report catches. Ask the secretary to put you on a boat.": "Seuls les capitaines déclarent des prises. Demandez au secrétariat de vous affecter à une pirogue.",
+  "site/src/report_screen.Say.nothing: Nothing to report?": "Rien à déclarer ?",
   "site/src/report_screen.Say.other_boat: You were on another boat that day, so this report counts for that one.": "Vous étiez sur une autre pirogue ce jour-là, et cette déclaration compte pour elle.",
   "site/src/report_screen.Say.promise: Your catch is only shared as part of a wider area that at least {boats} boats fished. Otherwise it's withheld.": "Votre prise n’est partagée que dans une zone plus large, pêchée par au moins {boats} pirogues. Sinon, elle n’est pas publiée.",
+  "site/src/report_screen.Say.replaces_notice: Sending this removes your notice for that day, “{kind}”.": "Cet envoi retire votre avis pour ce jour, « {kind} ».",
   "site/src/report_screen.Say.send: Send report": "Envoyer la déclaration",
   "site/src/report_screen.Say.sent: Your report has been sent.": "Votre déclaration a été envoyée.",
   "site/src/report_screen.Say.sent_for: Your reports for {day}": "Vos déclarations du {day}",
@@ -228,6 +240,7 @@
   "site/src/words.Say.boats: {count, plural, one {# boat} other {# boats}}": "{count, plural, one {# pirogue} other {# pirogues}}",
   "site/src/words.Say.bonga: Bonga shad": "Ethmalose",
   "site/src/words.Say.catfish: Sea catfish": "Mâchoiron",
+  "site/src/words.Say.caught_nothing: Caught nothing": "Rien pêché",
   "site/src/words.Say.cutlassfish: Cutlassfish": "Ceinture",
   "site/src/words.Say.cuttlefish: Cuttlefish": "Seiche",
   "site/src/words.Say.grouper: White grouper": "Mérou blanc",
@@ -238,6 +251,7 @@
   "site/src/words.Say.octopus: Octopus": "Poulpe",
   "site/src/words.Say.other: Other": "Autre",
   "site/src/words.Say.sardinella: Sardinella": "Sardinelle",
+  "site/src/words.Say.stayed_ashore: Stayed ashore": "Resté à terre",
   "text: (what you haven't saved will be lost)": "(ce qui n’est pas enregistré sera perdu)",
   "text: A catch has to be reported within a week.": "Une prise doit être déclarée dans les sept jours.",
   "text: A change made by the previous account may or may not have been saved.": "Une modification du compte précédent n’a peut-être pas été enregistrée.",

@@ -10,6 +10,7 @@ import ./fleet_screen
 import ./how_screen
 import ./logbook_screen
 import ./news_screen
+import ./notice_screen
 import ./office_screen
 import ./people_screen
 import ./report_screen

@@ -1,10 +1,10 @@
-// A skipper's own month: where they fished, and what became of each report.
+// A skipper's own month: where they fished, what became of each report, and their notices.
 import icons { Icon }
 import locale
 import messages
 import time { YearMonth }
 import extra/data_table
-import ../../src/logbook { Line }
+import ../../src/logbook { Line, NoticeLine }
 import ./chart { Chart }
 import ./layout { Shell }
 import ./month_picker { MonthPicker }
@@ -29,6 +29,8 @@ table Say                                     | text: Literal? {
   late                                        | `Late`
   correct                                     | `Edit`
   not_yet                                     | `Not yet`
+  notices                                     | `Days with nothing to report`
+  change_notice(day: Text)                    | `Edit the notice for {day}`
   correct_report(species: Text, square: Text) | `Edit {species} in {square}`
 }
 
@@ -37,6 +39,7 @@ Say is translated
 view LogbookScreen(edit month: YearMonth? = none) at "/logbook" in Shell {
   live book = await Server.logbook.of_month(@month)
   live lines = @book?.lines else []
+  live notices = @book?.notices else []
 
   <title>{say(:title)}</title>
   <header>
@@ -48,23 +51,30 @@ view LogbookScreen(edit month: YearMonth? = none) at "/logbook" in Shell {
       <MonthPicker months={book.months} on.pick={@month = value}/>
     }
   </header>
-  if @lines.is_empty() {
+  if @lines.is_empty() and @notices.is_empty() {
     <div class="empty">
       <p>{say(:no_reports)}</p>
       <a class="button primary" href="/report">{say(:report)}</a>
     </div>
   } else {
     <div class="logbook">
-      <div class="stack"><Totals lines={@lines}/><Grounds lines={@lines}/></div>
-      <div class="stack"><Lines lines={@lines}/></div>
+      <div class="stack"><Totals lines={@lines} notices={@notices}/><Grounds lines={@lines}/></div>
+      <div class="stack">
+        if not @lines.is_empty() { <Lines lines={@lines}/> }
+        if not @notices.is_empty() { <Notices notices={@notices}/> }
+      </div>
     </div>
   }
 }
 
-view Totals(lines: [Line]) {
+view Totals(lines: [Line], notices: [NoticeLine]) {
+  live days_at_sea = Set.of(
+    lines.map(it => it.day) + notices.filter(it => it.kind is :caught_nothing).map(it => it.day)
+  )
+
   <dl class="stats">
     <div><dt>{say(:landed)}</dt><dd>{words.kilos(lines.sum(it => it.kilos))}</dd></div>
-    <div><dt>{say(:days_at_sea)}</dt><dd>"{Set.of(lines.map(it => it.day)).size}"</dd></div>
+    <div><dt>{say(:days_at_sea)}</dt><dd>"{@days_at_sea.size}"</dd></div>
   </dl>
 }
 
@@ -130,4 +140,22 @@ view Outcome(line: Line) {
       {say(:correct)}
     </a>
   }
+}
+
+view Notices(notices: [NoticeLine]) {
+  <h2>{say(:notices)}</h2>
+  <ul class="list notices">
+    for notice in notices {
+      date = words.short_day(notice.day)
+      <li>
+        <div>{date}</div>
+        <span>{words.notice(notice.kind)}</span>
+        if notice.may_change {
+          <a class="button small" href="/report/nothing" aria-label={say(:change_notice(date))}>
+            {say(:correct)}
+          </a>
+        }
+      </li>
+    }
+  </ul>
 }

@@ -14,6 +14,8 @@ table Say                               | text: Literal? {
   title                                 | `Report a catch`
   for_boat(boat: Text)                  | `For {boat}. Send one report for each species and square.`
   no_boat                               | `Only skippers report catches. Ask the secretary to put you on a boat.`
+  nothing                               | `Nothing to report?`
+  replaces_notice(kind: Text)           | `Sending this removes your notice for that day, “{kind}”.`
   day                                   | `Day of the catch`
   today(day: Text)                      | `Today, {day}`
   closed_day(day: Text)                 | `{day} (closed)`
@@ -37,10 +39,15 @@ view ReportScreen() at "/report" in Shell {
   live setup = await Server.reports.setup()
 
   <title>{say(:title)}</title>
-  <hgroup>
-    <h1>{say(:title)}</h1>
-    if @setup.boat is some(boat) { <p>{say(:for_boat(boat))}</p> }
-  </hgroup>
+  <header>
+    <hgroup>
+      <h1>{say(:title)}</h1>
+      if @setup.boat is some(boat) { <p>{say(:for_boat(boat))}</p> }
+    </hgroup>
+    if @setup.boat is not none {
+      <a class="button" href="/report/nothing">{say(:nothing)}</a>
+    }
+  </header>
   if @setup.boat is none {
     <p class="empty">{say(:no_boat)}</p>
   } else {
@@ -96,6 +103,9 @@ view ReportForm(setup: Setup) {
       if @day is none { <p class="alert warning">{say(:choose_day)}</p> }
       if @recent?.is_closed == true { <p class="alert warning">{say(:is_closed)}</p> }
       if @recent?.had_other_boat == true { <p class="alert">{say(:other_boat)}</p> }
+      if @recent?.notice is some(kind) {
+        <p class="alert">{say(:replaces_notice(words.notice(kind)))}</p>
+      }
       <p class="promise">
         <Icon name={icons.shield_check}/>
         {say(if @recent?.is_closed == true { :late_promise } else { :promise(setup.agreed_boats) })}

@@ -1,12 +1,15 @@
-// How every screen writes weights, days and species.
+// How every screen writes weights, days, species and notices.
 import locale
 import messages
 import time { Date }
 import ../../share/species { Species }
+import ../../src/notices { Kind }
 
 table Say           | text: Literal? {
   kilos(count: Int) | `{count, number} kg`
   boats(count: Int) | `{count, plural, one {# boat} other {# boats}}`
+  stayed_ashore     | `Stayed ashore`
+  caught_nothing    | `Caught nothing`
   sardinella        | `Sardinella`
   bonga             | `Bonga shad`
   horse_mackerel    | `Horse mackerel`
@@ -30,6 +33,13 @@ pub fn boats(count: Int) -> Text { say(:boats(count)) }
 // As in "Mon Mar 1".
 pub fn short_day(day: Date) -> Text {
   "{locale.date(day, :short_weekday)} {locale.date(day, :month_and_day)}"
+}
+
+pub fn notice(kind: Kind) -> Text {
+  say(match kind {
+    :stayed_ashore => :stayed_ashore
+    :caught_nothing => :caught_nothing
+  })
 }
 
 // The name that's used on the beach.
