@@ -116,6 +116,15 @@ pub fn turnout(db: State, _: Staff, day: Date) -> Turnout {
   Turnout { boats: merging.count_boats(catches), reports: catches.size, least_boats }
 }
 
+// The ids of the boats that a report or a notice counts for. It doesn't say which of the two.
+pub fn boats_heard_from(db: State, _: Staff, day: Date) -> Set<Text> {
+  claim every boat_id: Text { result.has(boat_id) == db.has_heard_from(boat_id, day) }
+
+  reported = catches_on(db, day).0.map(it => it.boat_id)
+  noticed = db.notices.all_with_key(it => it.day, day).values().map(it => it.boat_id)
+  Set.of(reported + noticed)
+}
+
 // This saves the areas and the weight, and returns neither, so no query can use it for a preview.
 pub fn close_day(edit db: State, staff: Staff, day: Date) {
   claim db.closed_days.row(day) is some(saved)

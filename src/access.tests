@@ -194,6 +194,7 @@ fn set_up_users(name: Str) -> Customer {
       "/_calls/people/*",
       "/_calls/office/*",
       "/_calls/ledger/*",
+      "/_calls/roll_call/*",
       "/_calls/fleet/* except /_calls/fleet/list",
     ],
     refused: [(signed_out, "/_calls/account/my_name"), (clerk, only_for_admins)],

@@ -45,13 +45,22 @@ pub fn four_skippers(office: TestClient) -> (TestClient, TestClient, TestClient,
   )
 }
 
-// The skippers of boats P, Q, R, S and T, who have one each.
+// The skippers of "Boat of p" to "Boat of t".
 pub data Five { p: TestClient, q: TestClient, r: TestClient, s: TestClient, t: TestClient }
 
 pub fn five_skippers(office: TestClient) -> Five {
   [p, q, r, s, t] =
     ["p", "q", "r", "s", "t"].map(name => skipper(office, name)) else panic("there are five")
   Five { p, q, r, s, t }
+}
+
+// P, Q and R report 235 kg from C3–D4, S gives this notice, and T is silent. Returns P's report's
+// id.
+pub fn Five.start_monday(self, kind: notices.Kind = :caught_nothing) -> Text {
+  id = report(@p, "C3", 120)
+  _ = (report(@q, "D4", 75), report(@r, "C4", 40))
+  give_notice(@s, kind)
+  id
 }
 
 pub fn details(at: Str, kilos: Kilos, species: Species = :sardinella) -> Details {

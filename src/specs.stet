@@ -132,6 +132,28 @@ pub spec fn State.row_at(self, key: ReportKey, is_late: Bool) -> Private<Report>
   if is_late { @late_catches.row(key) } else { @reports.row(key) }
 }
 
+// ## The roll call
+
+pub spec fn State.missing_names(self, day: Date) -> [Text] {
+  opaque
+  @boats.entries()
+    .filter(((id, _)) => @expects(id, day) and not @has_heard_from(id, day))
+    .map(((_, boat)) => Text(boat.name))
+}
+
+// Some skipper would now report this day for the boat.
+pub spec fn State.expects(self, boat_id: Str, day: Date) -> Bool {
+  any member_id: Text {
+    @skippers.row(member_id) is some(skipper)
+      and (@boat_on(member_id, day) else skipper.boat_id) == boat_id
+  }
+}
+
+pub spec fn State.has_heard_from(self, boat_id: Str, day: Date) -> Bool {
+  @reports_on(day).any(report => report.boat_id == boat_id)
+    or any member_id: Text { @notices.row((member_id, day))?.boat_id == boat_id }
+}
+
 // ## Walks
 
 // Whether `to` is the next day that has reports, after `from`.

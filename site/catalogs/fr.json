@@ -148,10 +148,12 @@
   "site/src/office_screen.Say.ask_close: Close {day} for good?": "Clôturer définitivement le {day} ?",
   "site/src/office_screen.Say.close: Close and publish": "Clôturer et publier",
   "site/src/office_screen.Say.close_day: Close {day}": "Clôturer le {day}",
-  "site/src/office_screen.Say.close_detail: Its areas are published at once. Boats that haven't reported yet will be left out, and nothing can be corrected afterward.": "Ses zones sont publiées aussitôt. Les pirogues qui n’ont pas encore déclaré ne seront pas comptées, et rien ne pourra être corrigé ensuite.",
+  "site/src/office_screen.Say.close_detail: Its areas are published at once. Catches that come later will be left out of the news, and its reports can't be corrected afterward.": "Ses zones sont publiées aussitôt. Les prises déclarées plus tard ne figureront pas dans les nouvelles, et ses déclarations ne pourront plus être corrigées.",
   "site/src/office_screen.Say.closed: {day} has been closed, with {kilos, number} kg landed.": "La journée du {day} est clôturée. Poids débarqué : {kilos, number} kg.",
   "site/src/office_screen.Say.from_boats: {reports, plural, one {# report} other {# reports}} from {boats, plural, one {# boat} other {# boats}}": "{reports, plural, one {# déclaration} other {# déclarations}} de {boats, plural, one {# pirogue} other {# pirogues}}",
   "site/src/office_screen.Say.least_boats: Fewest boats in an area": "Minimum de pirogues par zone",
+  "site/src/office_screen.Say.missing: {boats, plural, =0 {Every boat has been heard from.} one {# boat hasn't been heard from.} other {# boats haven't been heard from.}}": "{boats, plural, =0 {Toutes les pirogues ont répondu.} one {# pirogue n’a pas encore répondu.} other {# pirogues n’ont pas encore répondu.}}",
+  "site/src/office_screen.Say.no_reports: No reports yet": "Pas encore de déclaration",
   "site/src/office_screen.Say.none_open: No reports are waiting.": "Aucune déclaration en attente.",
   "site/src/office_screen.Say.open_days: Days to close": "Journées à clôturer",
   "site/src/office_screen.Say.promised: Each area will draw on at least {boats} boats.": "Chaque zone réunira au moins {boats} pirogues.",

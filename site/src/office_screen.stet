@@ -1,4 +1,4 @@
-// The secretary's days to close, and the agreed number of boats.
+// The secretary's days to close, their roll calls, and the agreed number of boats.
 import calls
 import editing { Draft }
 import locale
@@ -9,6 +9,7 @@ import widgets/toasts
 import ../../share/merging { LeastBoats }
 import ../../src/ledger
 import ../../src/office { OpenDay }
+import ../../src/roll_call { RollCall }
 import ./layout { Shell }
 import ./ledger_section { LedgerSection }
 import ./words
@@ -21,10 +22,12 @@ table Say                              | text: Literal? {
   from_boats(reports: Int, boats: Int) | `{reports, plural, one {# report} other {# reports}} from {boats, plural, one {# boat} other {# boats}}`
   too_few(boats: Int)                  | `An area needs {boats} boats, so all of this would be withheld.`
   promised(boats: Int)                 | `Each area will draw on at least {boats} boats.`
+  no_reports                           | `No reports yet`
+  missing(boats: Int)                  | `{boats, plural, =0 {Every boat has been heard from.} one {# boat hasn't been heard from.} other {# boats haven't been heard from.}}`
   close                                | `Close and publish`
   close_day(day: Text)                 | `Close {day}`
   ask_close(day: Text)                 | `Close {day} for good?`
-  close_detail                         | `Its areas are published at once. Boats that haven't reported yet will be left out, and nothing can be corrected afterward.`
+  close_detail                         | `Its areas are published at once. Catches that come later will be left out of the news, and its reports can't be corrected afterward.`
   accept_close                         | `Close the day`
   closed(day: Text, kilos: Int)        | `{day} has been closed, with {kilos, number} kg landed.`
   agreement                            | `The agreed number`
@@ -38,6 +41,7 @@ Say is translated
 
 view OfficeScreen(edit month: YearMonth? = none) at "/office" in Shell {
   live open_days = await Server.office.open_days()
+  live roll_calls = await Server.roll_call.of_open_days()
   live agreed_boats = await Server.office.agreed_boats()
   live landings = await Server.ledger.of_month(@month)
 
@@ -50,7 +54,15 @@ view OfficeScreen(edit month: YearMonth? = none) at "/office" in Shell {
     <section class="wide">
       <h2>{say(:open_days)}</h2>
       if @open_days.is_empty() { <p class="empty">{say(:none_open)}</p> }
-      for open_day in @open_days { <OpenDayCard open_day={open_day}/> }
+      for open_day in @open_days {
+        <OpenDayCard
+          open_day={open_day}
+          missing={@roll_calls.first_where(it => it.day == open_day.day)?.missing}
+        />
+      }
+      for call in @roll_calls if not @open_days.any(it => it.day == call.day) {
+        <QuietDayCard call={call}/>
+      }
     </section>
     <section>
       <h2>{say(:agreement)}</h2>
@@ -62,7 +74,9 @@ view OfficeScreen(edit month: YearMonth? = none) at "/office" in Shell {
   }
 }
 
-view OpenDayCard(open_day: OpenDay) {
+// `missing` is none once the day's week is over. It's no part of the decision, so a change in it
+// doesn't ask again.
+view OpenDayCard(open_day: OpenDay, missing: List<Text>?) {
   live decision = calls.deciding_on(open_day)
   live day_name = words.short_day(open_day.day)
   live turnout = open_day.turnout
@@ -82,9 +96,10 @@ view OpenDayCard(open_day: OpenDay) {
       aria-label={say(:close_day(@day_name))}
       on.click={
         name = @day_name
+        how_many = missing.map(boats => "{say(:missing(boats.size))} ") else ""
         if await dialog.confirm(
           say(:ask_close(name)),
-          detail: say(:close_detail),
+          detail: how_many + say(:close_detail),
           accept: say(:accept_close),
         ) {
           landed = await Server.office.close(@decision.seen)
@@ -94,7 +109,27 @@ view OpenDayCard(open_day: OpenDay) {
     >
       {say(:close)}
     </button>
+    if missing is some(boats) { <MissingBoats names={boats}/> }
   </article>
+}
+
+// Today has a roll call before it has any reports.
+view QuietDayCard(call: RollCall) {
+  <article class="open-day card">
+    <div><h3>{locale.date(call.day, :full)}</h3><p class="muted">{say(:no_reports)}</p></div>
+    <MissingBoats names={call.missing}/>
+  </article>
+}
+
+view MissingBoats(names: List<Text>) {
+  <div class="roll-call">
+    <strong>{say(:missing(names.size))}</strong>
+    if not names.is_empty() {
+      <ul>
+        for i, name in names key i { <li>{name}</li> }
+      </ul>
+    }
+  </div>
 }
 
 view AgreementForm(boats: LeastBoats) {
