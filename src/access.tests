@@ -6,14 +6,15 @@ import server/two_worlds
 import ../share/species { Species }
 import ./account { joined, signed_in }
 import ./cooperative {
-  close, day_before, details, four_skippers, give_notice, open_day, report, secretary, skipper,
-  terms, today, yesterday,
+  close, day_before, details, end_of_week, five_skippers, four_skippers, move_clock_to, give_notice,
+  open_day, report, secretary, skipper, terms, today, yesterday,
 }
 import ./main { play }
 import ./news
 import ./office
 import ./people { invited }
 import ./reports
+import ./notices
 
 // This fails if a user can see or change what's another's, or use what's only for staff. It finds
 // each export by itself. What the app is meant to share is listed here.
@@ -156,6 +157,77 @@ test "the secretary, who is told how much was withheld, can't tell where it was"
   })
 }
 
+test "nobody else can tell which kind of notice a skipper gave" with scenarios {
+  set_time_limit(5m)
+  two_worlds.run(play, worlds => {
+    fatou = secretary()
+    (ami, badou) = (skipper(fatou, "ami"), skipper(fatou, "badou"))
+    _ = worlds.secretly_either(
+      owner: ami,
+      outsiders: [copy badou, fatou, signed_in("admin")],
+      () => ami.post_call(Server.notices.give(today, today, :stayed_ashore)),
+      () => ami.post_call(Server.notices.give(today, today, :caught_nothing)),
+    )
+    use_reports(badou)
+  })
+}
+
+// In the second world, T's late catch is another one, or there are none and S stayed ashore.
+test "until a day is final, nobody else can tell anything about its late catches" with scenarios {
+  set_time_limit(5m)
+  has_any = each(true, false)
+  two_worlds.run(play, worlds => {
+    (fatou, admin) = (secretary(), signed_in("admin"))
+    five = five_skippers(fatou)
+    withdraw_an_invitation(fatou)
+    _ = five.start_monday()
+    close(fatou)
+    outsiders = [fatou, admin, copy five.p, copy five.q, copy five.r]
+    sent = worlds.secretly_either(
+      owner: five.t,
+      outsiders: outsiders,
+      () => {
+        _ = report(five.s, "H8", 60)
+        five.t.post_call(Server.reports.send(terms(3), today, details("C3", 500)))
+      },
+      () => {
+        if not has_any {
+          return five.s.post_call(Server.notices.give(today, today, :stayed_ashore))
+        }
+
+        _ = report(five.s, "H8", 60)
+        five.t.post_call(Server.reports.send(terms(3), today, details("A8", 900, :octopus)))
+      },
+    )
+    for outsider in outsiders {
+      expect outsider.post_call(Server.reports.one(today, sent.text_at("id"))).status() == 404
+    }
+
+    use_reports(five.p)
+    move_clock_to(end_of_week() - 1h)
+  })
+}
+
+test "a final day tells the secretary only its late weight, and members nothing" with scenarios {
+  set_time_limit(5m)
+  is_secretary = each(true, false)
+  two_worlds.run(play, worlds => {
+    fatou = secretary()
+    (ami, badou) = (skipper(fatou, "ami"), skipper(fatou, "badou"))
+    withdraw_an_invitation(fatou)
+    use_reports(badou)
+    close(fatou)
+    other = details("A8", if is_secretary { 500 } else { 900 }, :octopus)
+    _ = worlds.secretly_either(
+      owner: ami,
+      outsiders: [if is_secretary { fatou } else { badou }],
+      () => ami.post_call(Server.reports.send(terms(3), today, details("C3", 500))),
+      () => ami.post_call(Server.reports.send(terms(3), today, other)),
+    )
+    move_clock_to(end_of_week())
+  })
+}
+
 // The tests above can't make up a square, so they copy these calls. One report is left, and a
 // notice.
 fn use_reports(by: TestClient) {
@@ -164,6 +236,14 @@ fn use_reports(by: TestClient) {
   id = report(by, "C3", 50)
   _ = by.send(Server.reports.correct(today, id, Edit.of(details("C3", 50), details("D3", 60))))
   by.send(Server.reports.withdraw(Seen.of(by.send(Server.reports.one(today, id)))))
+}
+
+// A scene that skips a week can't make up this call either.
+fn withdraw_an_invitation(by: TestClient) {
+  by.send(Server.people.invite("Bo", "bo@example.com", :member))
+  bo = copy (by.send(Server.people.list()).first_where(it => it.is_invited)
+    else panic("Bo is invited"))
+  by.send(Server.people.withdraw(bo.id))
 }
 
 // List what a lower role may use after `except`, so that a route that's added later is refused too.

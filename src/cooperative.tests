@@ -54,12 +54,12 @@ pub fn five_skippers(office: TestClient) -> Five {
   Five { p, q, r, s, t }
 }
 
-// P, Q and R report 235 kg from C3–D4, S gives this notice, and T is silent. Returns P's report's
+// P, Q and R report 235 kg from C3–D4, S caught nothing, and T is silent. Returns P's report's
 // id.
-pub fn Five.start_monday(self, kind: notices.Kind = :caught_nothing) -> Text {
+pub fn Five.start_monday(self) -> Text {
   id = report(@p, "C3", 120)
   _ = (report(@q, "D4", 75), report(@r, "C4", 40))
-  give_notice(@s, kind)
+  give_notice(@s, :caught_nothing)
   id
 }
 

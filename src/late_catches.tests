@@ -1,11 +1,87 @@
 // A report for a closed day is taken as a late catch, until that day is final.
 import calls { Edit, Seen }
-import server/scenarios { stored_rows }
-import ./cooperative { close, details, report, secretary, skipper, terms, today }
+import test_tabs { css }
+import server/scenarios { TestClient, kill, start, stored_rows }
+import ./cooperative {
+  Five, close, details, end_of_week, five_skippers, give_notice, move_clock_to, report, secretary,
+  skipper, terms, today,
+}
 import ./fleet
 import ./main { play }
+import ./news
 import ./office
 import ./reports
+
+// Closes Monday with 235 kg, and then T sends 500 kg and S 60. Returns P's and T's ids.
+fn send_two_late_catches(fatou: TestClient, five: Five) -> (Text, Text) {
+  from_p = five.start_monday()
+  close(fatou)
+  published = five.t.send(Server.news.of_day(today))
+  from_t = five.t.send(Server.reports.send(terms(3), today, details("C3", 500)))
+  expect from_t.is_late
+    and five.s.send(Server.reports.send(terms(3), today, details("H8", 60))).is_late
+  expect five.t.send(Server.news.of_day(today)) == published and published.own_squares.is_empty()
+  (from_p, from_t.id)
+}
+
+test "a late catch is in its logbook, and in neither the news nor the ledger yet"
+    with scenarios, test_tabs {
+  play(() => {
+    fatou = secretary()
+    five = five_skippers(fatou)
+    (from_p, _) = send_two_late_catches(fatou, five)
+    expect stored_rows("notices").is_empty()
+    change = Edit.of(details("C3", 120), details("C3", 130))
+    expect five.p.send(Server.reports.correct(today, from_p, change)) fails e
+      and e.message.contains("has closed that day")
+
+    tab = five.t.open_tab("/")
+    expect tab.texts(css(".area > *")) == ["C3–D4", "235 kg", "3 boats"]
+      and not tab.is_visible("Show my squares")
+    tab.click("Logbook")
+    expect tab.texts(css("tbody td")) == ["Mon Mar 1", "Yaboy", "C3", "500 kg", "Late Edit"]
+
+    office_tab = fatou.open_tab("/office")
+    expect office_tab.texts(css("tbody td"))
+      == ["Mon Mar 1", "3", "3", "235", "0", "235", "Not yet"]
+    expect office_tab.texts(css(".stats dd")) == ["235 kg", "235 kg", "0 kg", "0 kg", "235 kg"]
+  })
+}
+
+test "a late catch can be corrected until Sunday ends, and then it's in the ledger for good"
+    with scenarios, test_tabs {
+  play(() => {
+    fatou = secretary()
+    five = five_skippers(fatou)
+    (_, id) = send_two_late_catches(fatou, five)
+    move_clock_to(end_of_week() - 1m)
+    _ = five.t.send(
+      Server.reports.correct(today, id, Edit.of(details("C3", 500), details("C3", 450)))
+    )
+
+    move_clock_to(end_of_week())
+    own = five.t.send(Server.reports.one(today, id))
+    expect report(five.t, "C3", 5) fails e and e.message.contains("within a week")
+    expect five.t.send(
+      Server.reports.correct(today, id, Edit.of(own.details, details("C3", 5)))
+    ) fails e and e.message.contains("week is over")
+    expect five.t.send(Server.reports.withdraw(Seen.of(own))) fails e
+      and e.message.contains("week is over")
+    expect give_notice(skipper(fatou, "u"), :stayed_ashore) fails e
+      and e.message.contains("week is over")
+
+    if each(true, false) {
+      kill()
+      start([])
+    }
+
+    tab = fatou.open_tab("/office")
+    expect tab.texts(css("tbody td")) == ["Mon Mar 1", "3", "3", "235", "0", "235", "510"]
+    expect tab.texts(css(".stats dd")) == ["235 kg", "235 kg", "0 kg", "510 kg", "745 kg"]
+    tab.click("Download")
+    expect tab.downloads()[0].text().lines()[1..] == ["2027-03-01,3,3,235,0,235,510"]
+  })
+}
 
 test "the 12 a day and the three parts count reports and late catches together" with scenarios {
   play(() => {

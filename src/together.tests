@@ -6,8 +6,8 @@ import server/scenarios {
 }
 import ../share/merging { Kilos }
 import ./cooperative {
-  close, details, end_of_week, move_clock_to, open_day, own_weights, report, secretary, skipper,
-  terms, today,
+  close, details, end_of_week, give_notice, move_clock_to, open_day, own_weights, report, secretary,
+  skipper, terms, today,
 }
 import ./fleet
 import ./ledger
@@ -156,6 +156,29 @@ test "of a report and a correction that race for a skipper's third part, one is 
         tasks.map_index(2, i => if i == 0 { ami.post_call(sending) } else { ami.post_call(moving) })
       expect replies.count(reply => reply.status() < 300) == 1
       expect replies.count(reply => reply.contains("at most 3 parts")) == 1
+    })
+  })
+}
+
+test "a notice that races its skipper's report and the closing never stays beside it"
+    with scenarios {
+  set_time_limit(3m)
+  play(() => {
+    fatou = secretary()
+    ami = skipper(fatou, "ami")
+    _ = report(skipper(fatou, "badou"), "C3", 100)
+
+    simulate(only: [], () => {
+      _ = tasks.map_index(3, i => match i {
+        0 => give_notice(ami, :caught_nothing) catch refusal {
+          expect refusal.message.contains("reported a catch")
+        }
+        1 => { _ = report(ami, "C3", 20) }
+        else => close_despite_changes(fatou)
+      })
+
+      expect stored_rows("notices").is_empty()
+      expect stored_rows("reports").size + stored_rows("late_catches").size == 2
     })
   })
 }
