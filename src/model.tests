@@ -4,18 +4,20 @@ import calls { Edit, Seen }
 import random
 import time { Date }
 import unicode
-import server/scenarios { TestClient, kill, move_clock, start }
+import server/scenarios { TestClient, kill, move_clock, start, wait }
 import ../share/grid { Square }
 import ../share/merging { Landing, LeastBoats, Summary, plain_summary }
-import ./cooperative { open_day, secretary, terms }
+import ./cooperative { give_notice, open_day, secretary, terms }
 import ./fleet
 import ./ledger { Entry }
 import ./logbook
 import ./main { play }
 import ./news
+import ./notices { Kind }
 import ./office
 import ./people { invited }
 import ./reports { Details, OwnReport, Receipt }
+import ./roll_call
 import ./state { Tally, Turnout }
 
 // They're in different months, so that each has a page of the ledger to itself.
@@ -34,16 +36,25 @@ data Sent {
   is_late: Bool,
 }
 
+data Given { boat: Int, kind: Kind }
+
 // Skippers and boats are numbered, and a boat's number is its own whatever its id. At first the
 // last two skippers share a boat.
 data Model {
   today: Date = days[0],
   boat_of: List<Int> = [0, 1, 2, 3, 3],
-  boat_yesterday: List<Int> = [],
+  past_boats: Map<Date, List<Int>> = Map(),
   agreed: LeastBoats = 3,
   sent: List<Sent> = [],
+  notices: Map<(Int, Date), Given> = Map(),  // by skipper and day
   closed: Map<Date, (Tally, Summary)> = Map(),
 }
+
+fn Model.boat_on(self, skipper: Int, day: Date) -> Int {
+  if @past_boats.get(day) is some(boats) { boats[skipper] } else { @boat_of[skipper] }
+}
+
+fn Model.is_in_week(self, day: Date) -> Bool { 0 <= time.days_between(day, @today) < 7 }
 
 fn Model.tally(self, day: Date) -> Tally {
   sent = @sent.filter(it => it.day == day and not it.is_late)
@@ -97,10 +108,10 @@ fn any_details(edit rng: random.Rng) -> Details {
 }
 
 fn send(real: Cooperative, edit model: Model, skipper: Int, day: Date, details: Details) {
-  boat = if day < model.today { model.boat_yesterday[skipper] } else { model.boat_of[skipper] }
+  boat = model.boat_on(skipper, day)
   own = model.sent.filter(it => it.skipper == skipper and it.day == day)
   had = own.map(it => it.details.square)
-  is_allowed = day <= model.today
+  is_allowed = model.is_in_week(day)
     and own.size < 12
     and own.all(it => it.boat == boat)
     and keeps_to_three_parts(had, had + [details.square])
@@ -113,6 +124,33 @@ fn send(real: Cooperative, edit model: Model, skipper: Int, day: Date, details: 
 
   expect is_allowed and is_late == model.closed.has(day)
   model.sent.push(Sent { id, skipper, boat, day, details, promised: model.agreed, is_late })
+  _ = model.notices.swap_remove((skipper, day))
+}
+
+// Takes the notice back if there's no kind.
+fn set_notice(real: Cooperative, edit model: Model, skipper: Int, day: Date, kind: Kind?) {
+  by = real.crew[skipper].0
+  is_allowed = model.is_in_week(day)
+    and (kind is none or not model.sent.any(it => it.skipper == skipper and it.day == day))
+  {
+    if kind is some(given) {
+      give_notice(by, given, day: day)
+    } else {
+      by.send(Server.notices.take_back(day))
+    }
+  } catch refusal {
+    expect not is_allowed and refusal.kind is :invalid
+    return
+  }
+
+  expect is_allowed
+  was = model.notices.swap_remove((skipper, day))
+  if kind is some(given) {
+    model.notices[(skipper, day)] = Given {
+      boat: was?.boat else model.boat_on(skipper, day),
+      kind: given,
+    }
+  }
 }
 
 // Withdraws the report if there are no new details.
@@ -131,10 +169,10 @@ fn change(real: Cooperative, edit model: Model, at: Int, new_details: Details?) 
     own.filter_map(it => if it.id == id { new_details?.square } else { some(it.details.square) }),
   )
 
-  is_fixed = model.closed.has(day) and not is_late
+  is_fixed = if is_late { not model.is_in_week(day) } else { model.closed.has(day) }
   expect (reply.status() < 300) == (is_within_limit and not is_fixed)
   if is_fixed {
-    expect reply.contains("has closed that day")
+    expect reply.contains(if is_late { "week is over" } else { "has closed that day" })
   } else if not is_within_limit {
     expect reply.contains("at most 3 parts")
   } else if new_details is some(now) {
@@ -173,10 +211,11 @@ fn list_again(edit real: Cooperative, model: Model, boat: Int, is_in_capitals: B
   }
 }
 
-fn pass_midnight(edit model: Model) {
-  move_clock(24h)
-  model.today = days[1]
-  model.boat_yesterday = model.boat_of
+fn pass_days(edit model: Model, count: Int) {
+  move_clock(24h * count)
+  wait(2s)
+  model.past_boats[model.today] = model.boat_of
+  model.today = model.today.plus_days(count) else panic("it's 2027")
 }
 
 fn close_if_open(real: Cooperative, edit model: Model, day: Date) {
@@ -188,7 +227,7 @@ fn close_if_open(real: Cooperative, edit model: Model, day: Date) {
 
 fn take_a_step(edit real: Cooperative, edit model: Model, edit rng: random.Rng) {
   (skipper, day) = (rng.below(5), days[rng.below(2)])
-  match rng.below(24) {
+  match rng.below(29) {
     0 | 10 | 11 => move_skipper(real, edit model, skipper, rng.below(4))
     1 | 2 => {
       now: LeastBoats = 2 + rng.below(3)
@@ -204,6 +243,7 @@ fn take_a_step(edit real: Cooperative, edit model: Model, edit rng: random.Rng) 
       change(real, edit model, rng.below(model.sent.size), new_details)
     }
     8 | 9 => list_again(edit real, model, rng.below(4), rng.below(2) == 0)
+    24..=28 => set_notice(real, edit model, skipper, day, Kind.all.get(rng.below(3)))
     else => send(real, edit model, skipper, day, any_details(edit rng))
   }
 }
@@ -217,8 +257,37 @@ fn compare_open_days(real: Cooperative, model: Model) {
     })
 }
 
-fn compare_closed_day(real: Cooperative, model: Model, day: Date) {
-  (tally, Summary { areas, withheld_kilos }) = model.closed.get(day) else return
+fn compare_roll_calls(real: Cooperative, model: Model) {
+  to_close = days.reversed()
+    .filter(day => day < model.today and model.is_in_week(day) and model.tally(day).reports > 0)
+  expected = ([model.today] + to_close).filter(day => not model.closed.has(day)).map(day => {
+    missing = [0, 1, 2, 3].filter(boat => {
+      [0, 1, 2, 3, 4].any(skipper => model.boat_on(skipper, day) == boat)
+        and not model.sent.any(it => it.day == day and it.boat == boat)
+        and not model.notices.any((key, given) => key.1 == day and given.boat == boat)
+    })
+
+    (day, missing.map(boat => unicode.upper(boat_names[boat])))
+  })
+
+  expect real.fatou.send(Server.roll_call.of_open_days())
+      .map(it => (it.day, it.missing.map(name => unicode.upper(name))))
+    == expected
+}
+
+fn compare_notices(real: Cooperative, model: Model, day: Date) {
+  for skipper, (member, _) in real.crew {
+    shown = member.send(Server.logbook.of_month(day.year_month()))?.notices else []
+    expect shown.first().map(it => (it.day, it.kind, it.may_change))
+      == model.notices.get((skipper, day)).map(it => (day, it.kind, model.is_in_week(day)))
+  }
+}
+
+fn compare_ledger(real: Cooperative, model: Model, day: Date) {
+  (tally, Summary { withheld_kilos, .. }) = model.closed.get(day) else return
+
+  // Every kilogram that wasn't landed has to be late.
+  in_all = model.sent.filter(it => it.day == day).sum(it => it.details.kilos)
   expect real.fatou.send(Server.ledger.of_month(day.year_month()))?.entries == [
     Entry {
       day,
@@ -227,10 +296,13 @@ fn compare_closed_day(real: Cooperative, model: Model, day: Date) {
       published: tally.kilos - withheld_kilos,
       withheld: withheld_kilos,
       landed: tally.kilos,
-      late: none,
+      late: if model.is_in_week(day) { none } else { some(in_all - tally.kilos) },
     },
   ]
+}
 
+fn compare_closed_day(real: Cooperative, model: Model, day: Date) {
+  (tally, Summary { areas, .. }) = model.closed.get(day) else return
   for skipper, (member, _) in real.crew {
     own = model.sent.filter(it => it.skipper == skipper and it.day == day and not it.is_late)
     shown = member.send(Server.news.of_day(day))
@@ -248,21 +320,29 @@ fn compare_closed_day(real: Cooperative, model: Model, day: Date) {
   }
 }
 
-// Each day is closed partway through, so that late reports, corrections and crashes follow it.
+// Each day is closed partway through, so that late catches, corrections and crashes follow it. Then
+// each gets to the last day of its week, and past it.
 test "the server agrees with a plain model of two days" (seed: u64) with scenarios {
   set_time_limit(5m)
   play(() => {
     var rng = random.new(seed), model = Model {}
     move_clock(720h)  // to the first of the days
     var real = found_cooperative(model)
-    for step in 0..50 {
+    for step in 0..68 {
       take_a_step(edit real, edit model, edit rng)
-      if step == 9 { pass_midnight(edit model) }
+      if step == 9 { pass_days(edit model, 1) }
       if step == 34 { close_if_open(real, edit model, days[0]) }
       if step == 44 { close_if_open(real, edit model, days[1]) }
+      if step == 49 { pass_days(edit model, 5) }
+      if step is 55 | 63 { pass_days(edit model, 1) }
       compare_open_days(real, model)
+      compare_roll_calls(real, model)
+      for day in days { compare_ledger(real, model, day) }
     }
 
-    for day in days { compare_closed_day(real, model, day) }
+    for day in days {
+      compare_closed_day(real, model, day)
+      compare_notices(real, model, day)
+    }
   })
 }
