@@ -59,7 +59,7 @@ fn own_rows(reports: Reports, user: User, day: Date) -> List<(Text, Report)> {
 }
 
 pub fn own_notice(db: State, user: User, day: Date) -> NoticeKind? {
-  claim if result is not none { db.notices.row((user.id, day))?.kind.owner == user.id }
+  claim identical(result, db.notice_by(user.id, day))
 
   notice = try db.notices.get((user.id, day))
   notice.kind.read(private_rows.read_as(user.id))
@@ -121,7 +121,13 @@ pub fn boats_heard_from(db: State, _: Staff, day: Date) -> Set<Text> {
   claim every boat_id: Text { result.has(boat_id) == db.has_heard_from(boat_id, day) }
 
   reported = catches_on(db, day).0.map(it => it.boat_id)
-  noticed = db.notices.all_with_key(it => it.day, day).values().map(it => it.boat_id)
+  keys = db.notices.all_with_key(it => it.day, day).keys()
+  prove every member_id: Text {
+    if db.notices.row((member_id, day)) is not none { keys.has((member_id, day)) }
+  }
+
+  prove every key in keys { key.1 == day }
+  noticed = keys.filter_map(key => db.notices.get(key)?.boat_id)
   Set.of(reported + noticed)
 }
 
@@ -143,8 +149,7 @@ pub fn close_day(edit db: State, staff: Staff, day: Date) {
 // The weight of a day's late catches. It's none until the day is settled, since until then each
 // step in it would be one boat's catch.
 pub fn late_kilos(db: State, _: Staff, day: Date) -> Int? {
-  claim (result is none) == (not db.is_settled(day))
-  claim if result is some(kilos) { kilos == db.late_kilos_on(day) }
+  claim if db.is_settled(day) { result == db.late_kilos_on(day) } else { result is none }
 
   if not db.is_settled(day) { return none }
   rows = db.late_catches.all().under(day).to_list()

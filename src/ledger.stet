@@ -24,10 +24,10 @@ pub data Ledger { months: Months, entries: List<Entry> }
 // Returns none until the first report has come.
 export query of_month(staff: Staff, db: State, month: YearMonth?) -> Ledger? {
   around = try months.around(db, month)
-  entries = around.days().filter_map(day => {
-    entry(day, try db.closed_days.get(day), access.late_kilos(db, staff, day))
-  })
-
+  closed_days =
+    around.days().filter_map(day => db.closed_days.get(day).map(closed => (day, closed)))
+  entries =
+    closed_days.map(((day, closed)) => entry(day, closed, access.late_kilos(db, staff, day)))
   Ledger { months: around, entries }
 }
 

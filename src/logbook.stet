@@ -34,21 +34,19 @@ pub data Logbook { months: Months, lines: List<Line>, notices: List<NoticeLine> 
 export query of_month(user: User, db: State, now: Now, month: YearMonth?) -> Logbook? {
   around = try months.around(db, month, skipper_id: user.id)
   today = date_in_senegal(now)
-  lines_by_day = around.days().map(day => {
-    areas = db.closed_days.get(day)?.summary.areas
-    late_lines(access.own_late_catches(db, user, day), day, today)
-      + lines_of(access.own_reports(db, user, day), day, areas)
-  })
+  by_day = around.days().map(day => of_day(db, user, day, today))
+  Logbook {
+    months: around,
+    lines: by_day.flat_map(it => it.0),
+    notices: by_day.filter_map(it => it.1),
+  }
+}
 
-  notice_lines = around.days().filter_map(day => {
-    NoticeLine {
-      day,
-      kind: try access.own_notice(db, user, day),
-      may_change: not is_week_over(day, today),
-    }
-  })
-
-  Logbook { months: around, lines: lines_by_day.flatten(), notices: notice_lines }
+fn of_day(db: State, user: User, day: Date, today: Date) -> (List<Line>, NoticeLine?) {
+  areas = db.closed_days.get(day)?.summary.areas
+  lines = late_lines(access.own_late_catches(db, user, day), day, today)
+    + lines_of(access.own_reports(db, user, day), day, areas)
+  (lines, notice_line(access.own_notice(db, user, day), day, today))
 }
 
 // Newest first. `areas` is none if the day is still open.
@@ -68,4 +66,8 @@ fn late_lines(own: [(Text, Report)], day: Date, today: Date) -> List<Line> {
     Report { species, kilos, square, .. } = report
     Line { id, day, species, kilos, square, is_late: true, may_change, area: none }
   })
+}
+
+fn notice_line(kind: Kind?, day: Date, today: Date) -> NoticeLine? {
+  NoticeLine { day, kind: try kind, may_change: not is_week_over(day, today) }
 }

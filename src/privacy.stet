@@ -1,6 +1,6 @@
 // Proves that no reply depends on what its reader may not see, by making each call on two States
-// that differ in it. Nothing calls this code. Add a function for each new export that reads reports
-// or closed days.
+// that differ in it. Nothing calls this code. Add a function for each new export that reads
+// reports, late catches, notices or closed days.
 part privacy_lemmas
 
 import calls { Edit, Seen }
@@ -12,14 +12,16 @@ import ../share/merging { Kilos, Summary }
 import ../share/species { Species }
 import ./ledger
 import ./logbook
+import ./months
 import ./news
 import ./notices
 import ./office
 import ./office { OpenDay }
 import ./reports
 import ./reports { Details, OwnReport, Terms }
+import ./roll_call
 import ./state {
-  ClosedDay, Report, ReportKey, Reports, State, Tally, Turnout, report_in, reports_by,
+  ClosedDay, Notice, Report, ReportKey, Reports, State, Tally, Turnout, report_in, reports_by,
 }
 
 // The two may differ in all that's inside other skippers' reports, in whether they have any late
@@ -63,6 +65,18 @@ spec fn have_same_final_weights(a: State, b: State) -> Bool {
   }
 }
 
+// The roll call may also tell the fleet, and which boat each of an open day's notices counts for.
+spec fn have_same_boats_to_call(a: State, b: State) -> Bool {
+  identical(a.boats, b.boats)
+    and identical(a.skippers, b.skippers)
+    and identical(a.former_boats, b.former_boats)
+    and every key: (Text, Date) {
+      if a.closed_days.row(key.1) is none {
+        a.notices.row(key)?.boat_id == b.notices.row(key)?.boat_id
+      }
+    }
+}
+
 spec fn have_same_own_rows(member_id: Str, a: Reports, b: Reports) -> Bool {
   every key: ReportKey {
     if key.1 == member_id { identical(a.row(key), b.row(key)) }
@@ -77,7 +91,7 @@ spec fn count_the_same(one: Report, other: Report) -> Bool {
   one.boat_id == other.boat_id and one.promised_boats == other.promised_boats
 }
 
-// These two show that the conditions above really do let the secrets differ.
+// These show that the conditions above really do let the secrets differ.
 pub fn catches_may_differ(
   edit a: State,
   edit b: State,
@@ -94,6 +108,49 @@ pub fn catches_may_differ(
   a.reports.put(key, Private(key.1, report))
   b.reports.put(key, Private(key.1, Report { ..report, square, species, kilos }))
   proof_only(look_alike_to_member(member_id, a, b) and look_alike_to_office(a, b))
+}
+
+// Here one has a late catch, and the other still has its skipper's notice.
+pub fn late_catches_may_differ(
+  edit a: State,
+  edit b: State,
+  member_id: Str,
+  key: ReportKey,
+  report: Report,
+  notice: Notice,
+) -> ProofOnly<Bool> {
+  proved require identical(a, b) and key.1 != member_id
+  proved require a.closed_days.row(key.0) is not none and not a.is_settled(key.0)
+  claim result
+
+  a.late_catches.put(key, Private(key.1, report))
+  b.notices.put((key.1, key.0), notice)
+  proof_only(
+    look_alike_to_member(member_id, a, b)
+      and look_alike_to_office(a, b)
+      and have_same_final_weights(a, b)
+      and have_same_boats_to_call(a, b)
+  )
+}
+
+pub fn kinds_of_notice_may_differ(
+  edit a: State,
+  edit b: State,
+  member_id: Str,
+  key: (Text, Date),
+  boat_id: Text,
+) -> ProofOnly<Bool> {
+  proved require identical(a, b) and key.0 != member_id
+  claim result
+
+  a.notices.put(key, Notice { boat_id, kind: Private(key.0, notices.Kind.stayed_ashore) })
+  b.notices.put(key, Notice { boat_id, kind: Private(key.0, notices.Kind.caught_nothing) })
+  proof_only(
+    look_alike_to_member(member_id, a, b)
+      and look_alike_to_office(a, b)
+      and have_same_final_weights(a, b)
+      and have_same_boats_to_call(a, b)
+  )
 }
 
 pub fn withheld_weights_may_differ(
@@ -163,7 +220,8 @@ pub fn logbook_tells_nothing(
   claim result
 
   proof same_own_reports(user.id, a, b)
-  proof same_reported_days(a, b)
+  proof same_own_notices(user.id, a, b)
+  proof same_months(user.id, a, b, month)
   first = outcome(() => logbook.of_month(user, a, now, month))
   second = outcome(() => logbook.of_month(user, b, now, month))
   proof_only(identical(first, second))
@@ -189,6 +247,18 @@ pub fn latest_news_tells_nothing(a: State, b: State, user: User) -> ProofOnly<Bo
   proof same_closed_days(a, b)
   first = outcome(() => news.latest(user, a))
   second = outcome(() => news.latest(user, b))
+  proof_only(identical(first, second))
+}
+
+// Not even the reader's own late catches and notices are in the news.
+pub fn news_leaves_out_late_catches(a: State, b: State, user: User, day: Date) -> ProofOnly<Bool>
+    fails nothing {
+  proved require identical(a.reports, b.reports) and identical(a.closed_days, b.closed_days)
+  claim result
+
+  proof same_closed_days(a, b)
+  first = outcome(() => (news.of_day(user, a, day), news.latest(user, a)))
+  second = outcome(() => (news.of_day(user, b, day), news.latest(user, b)))
   proof_only(identical(first, second))
 }
 
@@ -297,6 +367,18 @@ pub fn ledger_tells_nothing(a: State, b: State, staff: Staff, month: YearMonth?)
   proof same_reported_days(a, b)
   first = outcome(() => ledger.of_month(staff, a, month))
   second = outcome(() => ledger.of_month(staff, b, month))
+  proof_only(identical(first, second))
+}
+
+pub fn roll_call_tells_only_the_boats(a: State, b: State, staff: Staff, now: Now) -> ProofOnly<Bool>
+    fails nothing {
+  proved require look_alike_to_office(a, b) and have_same_boats_to_call(a, b)
+  claim result
+
+  proof same_missing_boats(a, b)
+  prove every day: Date { a.is_reported(day) == b.is_reported(day) }
+  first = outcome(() => roll_call.of_open_days(staff, a, now))
+  second = outcome(() => roll_call.of_open_days(staff, b, now))
   proof_only(identical(first, second))
 }
 

@@ -15,6 +15,13 @@ proof fn same_own_reports(member_id: Str, a: State, b: State) {
   }
 }
 
+proof fn same_own_notices(member_id: Str, a: State, b: State) {
+  require look_alike_to_member(member_id, a, b)
+  claim every day: Date {
+    identical(a.notice_by(member_id, day), b.notice_by(member_id, day))
+  }
+}
+
 proof fn same_own_rows(member_id: Str, day: Date, a: Reports, b: Reports) {
   require have_same_own_rows(member_id, a, b)
   claim identical(reports_by(a, member_id, day), reports_by(b, member_id, day))
@@ -40,6 +47,31 @@ proof fn same_reported_days(a: State, b: State) {
       if b.reported_day_after(limit) returns second { first == second }
     }
   }
+}
+
+proof fn same_notice_days(member_id: Str, a: State, b: State) {
+  require look_alike_to_member(member_id, a, b)
+  claim every limit: Date? {
+    if a.notice_day_before(member_id, limit) returns first {
+      if b.notice_day_before(member_id, limit) returns second { first == second }
+    }
+  }
+
+  claim every limit: Date? {
+    if a.notice_day_after(member_id, limit) returns first {
+      if b.notice_day_after(member_id, limit) returns second { first == second }
+    }
+  }
+}
+
+proof fn same_months(member_id: Text, a: State, b: State, asked: YearMonth?) {
+  require look_alike_to_member(member_id, a, b)
+  claim if months.around(a, asked, skipper_id: member_id) returns first {
+    if months.around(b, asked, skipper_id: member_id) returns second { identical(first, second) }
+  }
+
+  same_reported_days(a, b)
+  same_notice_days(member_id, a, b)
 }
 
 proof fn same_list_of_days(a: State, b: State) {
@@ -127,4 +159,23 @@ proof fn same_turnout(
   claim if first.is_true_of(ones, agreed_boats) and second.is_true_of(others, agreed_boats) {
     first == second
   }
+}
+
+proof fn same_missing_boats(a: State, b: State) {
+  require look_alike_to_office(a, b) and have_same_boats_to_call(a, b)
+  claim every day: Date {
+    if a.closed_days.row(day) is none { identical(a.missing_names(day), b.missing_names(day)) }
+  } by {
+    if a.closed_days.row(day) is none { same_answers(day, a, b) }
+  }
+}
+
+proof fn same_answers(day: Date, a: State, b: State) {
+  require look_alike_to_office(a, b)
+    and have_same_boats_to_call(a, b)
+    and a.closed_days.row(day) is none
+  claim every id: Text { a.expects(id, day) == b.expects(id, day) }
+  claim every id: Text { a.has_heard_from(id, day) == b.has_heard_from(id, day) }
+
+  same_boats_on(day, a, b)
 }

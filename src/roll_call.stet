@@ -13,24 +13,38 @@ pub data RollCall { key day: Date, missing: List<Text> }
 // would show who had sent a late catch.
 export query of_open_days(staff: Staff, db: State, now: Now) -> List<RollCall> {
   today = date_in_senegal(now)
-  days = recent_days(today).filter(day => {
-    not db.closed_days.has(day) and (day == today or db.reports.count_under(day) > 0)
-  })
+  calls = recent_days(today).map(day => of_day(db, staff, day, today))
+  calls.filter_map(call => call)
+}
 
-  days.map(day => RollCall { day, missing: in_fleet_order(missing_on(db, staff, day)) })
+fn of_day(db: State, staff: Staff, day: Date, today: Date) -> RollCall? {
+  if db.closed_days.has(day) or (day != today and not has_reports(db, day)) { return none }
+  RollCall { day, missing: in_fleet_order(missing_on(db, staff, day)) }
+}
+
+fn has_reports(db: State, day: Date) -> Bool {
+  claim result == db.is_reported(day)
+
+  db.reports.count_under(day) > 0
 }
 
 fn missing_on(db: State, staff: Staff, day: Date) -> List<Text> {
   claim result == db.missing_names(day)
 
   heard = access.boats_heard_from(db, staff, day)
-  expected = Set.of(
-    db.skippers.all().to_list().map(((id, skipper)) => db.boat_on(id, day) else skipper.boat_id)
-  )
+  expected = expected_on(db, day)
   db.boats.all()
     .to_list()
     .filter(((id, _)) => expected.has(id) and not heard.has(id))
     .map(((_, boat)) => Text(boat.name))
+}
+
+fn expected_on(db: State, day: Date) -> Set<Text> {
+  claim every boat_id: Text { result.has(boat_id) == db.expects(boat_id, day) }
+
+  Set.of(
+    db.skippers.all().to_list().map(((id, skipper)) => db.boat_on(id, day) else skipper.boat_id)
+  )
 }
 
 fn in_fleet_order(take names: List<Text>) -> List<Text> {

@@ -1,11 +1,10 @@
 // Records that a day's week is over, and the ledger goes by that record. If it went by the clock, a
 // final day could still change: a late catch from just before midnight may be on its way to the
 // disk, and a clock can be set back.
-import time { Date }
 import server/jobs
 import server/rules
 import server/saved_state { Tx }
-import ./calendar { date_in_senegal, days_to_report }
+import ./calendar { date_in_senegal, is_week_over }
 import ./state { State, database }
 
 // Runs until the server stops.
@@ -19,7 +18,11 @@ pub fn settle_now() {
 // This stops at a day that has reports, so a clock that's wrongly years ahead spares the days to
 // come.
 fn settle(edit db: State, edit tx: Tx) {
-  first_recent = Date.from_day_number(date_in_senegal(tx.now).day_number() - days_to_report + 1)
-  day = db.reported_day_before(first_recent) else return
-  if not db.is_settled(day) { db.settled_through = day }
+  today = date_in_senegal(tx.now)
+  var latest = db.reported_day_before(none)
+  while latest is some(day) and not is_week_over(day, today) {
+    latest = db.reported_day_before(day)
+  }
+
+  if latest is some(day) and not db.is_settled(day) { db.settled_through = day }
 }

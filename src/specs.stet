@@ -33,6 +33,13 @@ pub spec fn reports_by(reports: Reports, skipper_id: Str, day: Date) -> [(Text, 
   rows_by(reports, skipper_id, day).map(((key, stored)) => (key.2, report_in(stored)))
 }
 
+// The kind of a skipper's own notice for this day.
+pub spec fn State.notice_by(self, skipper_id: Str, day: Date) -> NoticeKind? {
+  opaque
+  notice = try @notices.row((skipper_id, day))
+  notice.kind.read(private_rows.read_as(skipper_id))
+}
+
 // All that the merging may know of a report.
 pub spec fn catch_in(report: Report) -> Catch {
   Report { boat_id, square, species, kilos, .. } = report
@@ -134,6 +141,11 @@ pub spec fn State.row_at(self, key: ReportKey, is_late: Bool) -> Private<Report>
 
 // ## The roll call
 
+pub spec fn State.is_reported(self, day: Date) -> Bool {
+  opaque
+  any key: ReportKey { key.0 == day and @reports.row(key) is not none }
+}
+
 pub spec fn State.missing_names(self, day: Date) -> [Text] {
   opaque
   @boats.entries()
@@ -143,6 +155,7 @@ pub spec fn State.missing_names(self, day: Date) -> [Text] {
 
 // Some skipper would now report this day for the boat.
 pub spec fn State.expects(self, boat_id: Str, day: Date) -> Bool {
+  opaque
   any member_id: Text {
     @skippers.row(member_id) is some(skipper)
       and (@boat_on(member_id, day) else skipper.boat_id) == boat_id
@@ -150,6 +163,7 @@ pub spec fn State.expects(self, boat_id: Str, day: Date) -> Bool {
 }
 
 pub spec fn State.has_heard_from(self, boat_id: Str, day: Date) -> Bool {
+  opaque
   @reports_on(day).any(report => report.boat_id == boat_id)
     or any member_id: Text { @notices.row((member_id, day))?.boat_id == boat_id }
 }

@@ -178,14 +178,9 @@ pub fn State.notice_day_before(self, member_id: Str, limit: Date?) -> Date? {
     .map(key => key.1)
 }
 
-pub fn State.notice_day_after(self, member_id: Str, limit: Date) -> Date? {
-  @notices.all()
-    .under(member_id)
-    .after((member_id, limit))
-    .limit(1)
-    .keys()
-    .first()
-    .map(key => key.1)
+pub fn State.notice_day_after(self, member_id: Str, limit: Date?) -> Date? {
+  own = @notices.all().under(member_id)
+  own.after(limit.map(day => (Text(member_id), day))).limit(1).keys().first().map(key => key.1)
 }
 
 pub fn State.closed_day_before(self, limit: Date?) -> Date? {
