@@ -2,7 +2,7 @@ import messages
 import test_tabs { css }
 import server/scenarios
 import ./account { signed_in }
-import ./cooperative { close, report, secretary, skipper, today }
+import ./cooperative { close, five_skippers, report, secretary, skipper, today, yesterday }
 import ./main { play }
 import ./news { busy_day }
 import ./people { invited }
@@ -43,6 +43,31 @@ test "a skipper is told in French why a closed day's report can't be corrected"
     close(fatou)
     tab.click("Enregistrer")
     expect tab.has_text(css(".form-error"), "Le secrétariat a clôturé cette journée")
+  })
+}
+
+test "notices, late catches and the roll call are in French, and fit a phone"
+    with scenarios, test_tabs {
+  set_time_limit(2m)
+  play(() => {
+    fatou = secretary()
+    five = five_skippers(fatou)
+    _ = five.start_monday()
+    close(fatou)
+    _ = (report(five.t, "C3", 500), report(five.p, "C3", 10, day: yesterday))
+    for (by, address, sentence) in [
+      (copy five.s, "/report/nothing", "Rien pêché"),
+      (copy five.s, "/logbook", "Jours sans rien à déclarer"),
+      (copy five.t, "/logbook", "En retard"),
+      (copy five.t, "/report", "ce sera une prise tardive"),
+      (copy fatou, "/office", "4 pirogues n’ont pas encore répondu."),
+      (copy fatou, "/office", "En tout"),
+    ] {
+      tab = by.open_tab("{address}?lang=fr")
+      tab.resize(360, 800)
+      expect tab.has_text(css("main"), sentence) and not tab.overflows_horizontally(css("main"))
+      tab.close()
+    }
   })
 }
 

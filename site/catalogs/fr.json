@@ -95,7 +95,7 @@
   "site/src/ledger_section.Say.in_all: In all": "En tout",
   "site/src/ledger_section.Say.in_kilos: {heading} (kg)": "{heading} (kg)",
   "site/src/ledger_section.Say.landed: Landed": "Débarqué",
-  "site/src/ledger_section.Say.late: Late": "Tardif",
+  "site/src/ledger_section.Say.late: Late": "En retard",
   "site/src/ledger_section.Say.no_days: No day has been closed in this month.": "Aucune journée clôturée pour ce mois.",
   "site/src/ledger_section.Say.not_yet: Not yet": "Pas encore",
   "site/src/ledger_section.Say.published: Published": "Publié",
@@ -109,7 +109,7 @@
   "site/src/logbook_screen.Say.days_at_sea: Days at sea": "Jours en mer",
   "site/src/logbook_screen.Say.grounds: Kilograms in each of your squares": "Kilos dans chacune de vos cases",
   "site/src/logbook_screen.Say.kilos: Weight": "Poids",
-  "site/src/logbook_screen.Say.late: Late": "Tardive",
+  "site/src/logbook_screen.Say.late: Late": "En retard",
   "site/src/logbook_screen.Say.no_reports: You have no reports in this month.": "Vous n’avez aucune déclaration pour ce mois.",
   "site/src/logbook_screen.Say.not_yet: Not yet": "Pas encore",
   "site/src/logbook_screen.Say.notices: Days with nothing to report": "Jours sans rien à déclarer",
@@ -193,7 +193,7 @@
   "site/src/report_screen.Say.day: Day of the catch": "Jour de la prise",
   "site/src/report_screen.Say.for_boat: For {boat}. Send one report for each species and square.": "Pour {boat}. Envoyez une déclaration par espèce et par case.",
   "site/src/report_screen.Say.is_closed: That day has been closed, so this will be a late catch. It won't be in the news.": "Cette journée est clôturée : ce sera une prise tardive, qui ne figurera pas dans les nouvelles.",
-  "site/src/report_screen.Say.late: Late": "Tardive",
+  "site/src/report_screen.Say.late: Late": "En retard",
   "site/src/report_screen.Say.late_promise: Once the day's week is over, its weight is added to that day's late total in the secretary's ledger.": "Une fois la semaine de cette journée écoulée, son poids s’ajoute au total tardif du jour, dans le registre du secrétariat.",
   "site/src/report_screen.Say.no_boat: Only skippers report catches. Ask the secretary to put you on a boat.": "Seuls les capitaines déclarent des prises. Demandez au secrétariat de vous affecter à une pirogue.",
   "site/src/report_screen.Say.nothing: Nothing to report?": "Rien à déclarer ?",
