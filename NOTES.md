@@ -80,4 +80,5 @@ A day's *week* is over once it's too old to report, so Monday's ends with Sunday
 - It's in the logbook's totals and grid, marked as late and never with an area. It's nowhere in the news, not even under "Show my squares".
 - The last column of the ledger and its download is "Late (kg)". Until a day is final it says "Not yet", and is empty in the download, whether or not any has come. Then it's the sum, or 0. The other columns never change.
 - The month's "Late" comes from its final days, and "In all" is that plus "Landed".
+- A day's late weight appears once the server has saved that its week is over, a moment after midnight. From then on the day stays final, even if the clock is set back.
 - A day that's closed after its week is over is final at once, with 0 late.
