@@ -1,8 +1,8 @@
 # Notes
 
 ## Open questions
-- Should a skipper who reported, and was moved to another boat that same day, be able to send a late catch for it? For now it's refused, as a report would be, since a skipper counts for one boat in a day. But they can't withdraw a closed day's reports to make way for it, so that catch is lost.
-- Should a skipper whose account is disabled, or who hasn't accepted their invitation, make their boat expected? For now they do, until they're taken off the boat.
+- Is it enough for the fisheries service that late weight is under "Other" in "By species"? The lines have to add up to "In all", but nobody else may tell a late catch's species, and its line would rise by its weight as its day became final. So for now a species' own line leaves out what came late. Changing that means giving up the rule, and telling skippers first.
+- Should a species that few boats landed have its own line? For now it does, as the ticket sets no least number. So the secretary can learn what the one boat that landed thiof caught, and often its area, though never its square. The form still tells skippers that a catch "is only shared as part of a wider area".
 
 ## Who may see and do what
 | Person | Sees | Does |
@@ -10,7 +10,7 @@
 | A visitor | How the merging works, on a made-up day | Signs in. Nobody joins without an invitation |
 | A member | Each closed day's areas, the agreed number, and the boats with their skippers | Changes their password |
 | A skipper, who is a member with a boat | Also their own reports, late catches and notices, and whether each report was published | Reports a catch, and corrects or withdraws it until its day is closed, or a late one until its day is final. Gives, changes or takes back a notice until its day's week is over |
-| The secretary | Also each day's boats and reports, the roll call, each closed day's weight landed and how much of it was withheld, each final day's late weight, and members' email addresses | Closes days, records the agreed number, keeps the list of boats, and invites and disables members |
+| The secretary | Also each day's boats and reports, the roll call, each closed day's weight landed and how much of it was withheld, each final day's late weight, each month's weight by species, and members' email addresses | Closes days, records the agreed number, keeps the list of boats, and invites and disables members |
 | An admin | What the secretary sees | What the secretary does, and gives out roles |
 
 ## Rules that must always hold
@@ -35,6 +35,8 @@ A day's *week* is over once it's too old to report, so Monday's ends with Sunday
 - A closed day never changes, and nor do the reports that it was closed with.
 - Every kilogram that I report for a closed day counts exactly once, as published, withheld or late, and a final day's figures never change.
 - No notice or late catch changes any day's news, or counts toward the agreed number.
+- The lines of "By species" add up to the month's "In all", with no kilogram counted twice.
+- Only the secretary and admins see "By species".
 
 ## Other rules that people will notice
 - The grid has columns A to H and rows 1 to 8. An area is 2 by 2 squares, 2 by 4 either way, or 4 by 4. Its corner is in column A, C, E or G and an odd row. One square is never published on its own, however many boats fished it, since that could be every boat's spot.
@@ -58,6 +60,7 @@ A day's *week* is over once it's too old to report, so Monday's ends with Sunday
 - No two boats have the same name. Case, extra spaces and invisible characters don't make a name different, but accents do.
 - A boat is known only by its name, so one that's removed and added again under that name is the same boat. As a known limit, one that's entered under another name counts as a second boat. So rename a boat and don't replace it.
 - On the day that a skipper changes boats, a report counts for the one that they have when they send it, or the day's last if they report later. An earlier day goes by the fleet's list for that day, even if the list was behind. As a known limit, one boat counts as two if they fished that morning on the old one, and its other skipper reports too. So change a skipper's boat after they've reported for the old one, and before they go out on the new.
+- As a known limit, a skipper who reported for one boat can't add a late catch for another that day. A closed day's reports can't be withdrawn to make way for it, so that catch is lost.
 - A boat may have several skippers, and can be removed only when it has none.
 - A report for a day on which its skipper had no boat counts for the one that they have now. Someone who has no boat now can't report any day.
 - A skipper keeps their logbook when they change boats, and the boat's next skipper doesn't get it.
@@ -72,6 +75,7 @@ A day's *week* is over once it's too old to report, so Monday's ends with Sunday
 ### The roll call
 - The office names the boats that haven't been heard from, in the fleet's order, or says that all have. It does so for today, unless that's closed, and for each day to close whose week isn't over.
 - A boat is expected if it's in the fleet, and is the one that some skipper would now report that day for. It's been heard from while any report or notice counts for it.
+- As a known limit, a skipper who is disabled, or hasn't yet joined, makes their boat expected until they're taken off it.
 - The question before closing says how many boats were missing when it was asked, unless the day's week is over. Missing boats never stop a closing, and a change in the roll call alone doesn't ask again.
 
 ### Late catches
@@ -82,3 +86,9 @@ A day's *week* is over once it's too old to report, so Monday's ends with Sunday
 - The month's "Late" comes from its final days, and "In all" is that plus "Landed".
 - A day's late weight appears once the server has saved that its week is over, a moment after midnight. From then on the day stays final, even if the clock is set back.
 - A day that's closed after its week is over is final at once, with 0 late.
+
+### By species
+- The office has this table under the month's figures, for the month that the ledger is showing. A month with no closed day has none.
+- A species' line is its weight in the reports of that month's closed days, published or withheld, however few boats landed it. A catch belongs to the month of its own day, whenever that was closed.
+- "Other" has the rest of "In all", which is what was reported as "other" and all of the final days' late weight. When the month has any late weight, a note under the table says that it's there.
+- The heaviest comes first, ties go in the form's order, and "Other" is always last. There's no line for 0 kg.
