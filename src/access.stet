@@ -5,6 +5,7 @@ import time { Date }
 import server/backend { Staff, User }
 import server/private_rows { Private }
 import ../share/merging { Catch, LeastBoats }
+import ../share/species { Species }
 import ./state {
   ClosedDay, NoticeKind, Report, Reports, State, Tally, Turnout, catch_in, is_highest_promise,
   report_in,
@@ -144,6 +145,18 @@ pub fn close_day(edit db: State, staff: Staff, day: Date) {
   }
 
   db.closed_days.insert(day, closed)
+}
+
+// Each species' weight in the reports of those days that are closed, in the form's order. It leaves
+// out late catches, whose species is private for good.
+pub fn landed_by_species(db: State, _: Staff, days: [Date]) -> List<(Species, Int)> {
+  closed = days.map(day => if db.closed_days.has(day) { catches_on(db, day).0 } else { [] })
+  Species.all.map(species => {
+    (
+      species,
+      closed.sum(catches => catches.filter(it => it.species == species).sum(it => it.kilos)),
+    )
+  })
 }
 
 // The weight of a day's late catches. It's none until the day is settled, since until then each

@@ -140,17 +140,25 @@ test "members can't tell where a withheld catch was, or how heavy" with scenario
   })
 }
 
+// She's told each species' weight too, so Coumba lands whichever of the two Ami doesn't.
 test "the secretary, who is told how much was withheld, can't tell where it was" with scenarios {
   set_time_limit(5m)
   two_worlds.run(play, worlds => {
     fatou = secretary()
-    (ami, badou) = (skipper(fatou, "ami"), skipper(fatou, "badou"))
+    (ami, badou, coumba) =
+      (skipper(fatou, "ami"), skipper(fatou, "badou"), skipper(fatou, "coumba"))
     _ = report(badou, "A1", 10, day: yesterday)
     _ = worlds.secretly_either(
       owner: ami,
       outsiders: [copy badou, copy fatou],
-      () => ami.post_call(Server.reports.send(terms(3), yesterday, details("A1", 120, :grouper))),
-      () => ami.post_call(Server.reports.send(terms(3), yesterday, details("H8", 120, :octopus))),
+      () => {
+        _ = report(coumba, "E5", 120, :octopus, day: yesterday)
+        ami.post_call(Server.reports.send(terms(3), yesterday, details("A1", 120, :grouper)))
+      },
+      () => {
+        _ = report(coumba, "E5", 120, :grouper, day: yesterday)
+        ami.post_call(Server.reports.send(terms(3), yesterday, details("H8", 120, :octopus)))
+      },
     )
     close(fatou, yesterday)
     use_reports(badou)

@@ -10,7 +10,7 @@ import ../share/grid { square }
 import ../share/merging { LeastBoats, Summary }
 import ./account { signed_in }
 import ./cooperative { close, details, report, secretary, today }
-import ./ledger { Entry }
+import ./ledger { Entry, SpeciesLine }
 import ./main
 import ./reports
 import ./roles { Role }
@@ -127,5 +127,12 @@ test "a saved day that's 6 days old takes a late catch, and one that's 7 is fina
     scenarios.wait(2s)
     expect admin.send(february)?.entries.map(it => (it.landed, it.late))
       == [(10, some(25)), (10, some(0))]
+  })
+}
+
+test "days that an earlier release closed count by species" with scenarios {
+  scenarios.run(save_and_serve, settings: main.scene_settings(), () => {
+    expect signed_in("admin").send(Server.ledger.of_month(six_days_ago.year_month()))?.by_species
+      == [SpeciesLine { species: :sardinella, kilos: 20 }]
   })
 }

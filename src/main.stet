@@ -36,12 +36,14 @@ claim never uses private_rows.Private.read_for_index
 claim never uses private_rows.Private.new except [reports.send, reports.correct, notices.give]
 
 // Other people's reports are only read for a turnout and a roll call, which have no places or
-// weights, to close their day, and for a settled day's late weight. So a query that's added later
-// can't weigh an open day or its late catches, or make areas for a preview.
+// weights, to close their day, for closed days' weights by species, and for a settled day's late
+// weight. So a query that's added later can't weigh an open day or its late catches, or make areas
+// for a preview.
 claim never uses access.without_square except [
   access.turnout,
   access.boats_heard_from,
   access.close_day,
+  access.landed_by_species,
   access.late_kilos,
 ]
 
