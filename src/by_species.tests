@@ -1,12 +1,13 @@
 // The month's weight by species, which only the office sees.
 import calls { Edit, Seen }
+import test_tabs { BrowserTab, becomes_true, css }
 import time { Date }
 import server/scenarios { TestClient, anonymous, kill, move_clock, start }
 import ../share/species { Species }
 import ./account { signed_in }
 import ./cooperative {
   Five, close, details, end_of_week, five_skippers, give_notice, move_clock_to, report, secretary,
-  today, yesterday,
+  skipper, today, yesterday,
 }
 import ./ledger
 import ./main { play }
@@ -129,5 +130,79 @@ test "late weight joins Other once its day is final, whatever its species" with 
     expect lines(fatou) == [(:sardinella, 235), (:other, 7)]
     move_clock_to(end_of_week())
     expect lines(fatou) == [(:sardinella, 235), (:other, 307)]
+  })
+}
+
+// ## On the page
+
+fn cells(tab: BrowserTab) -> List<Text> { tab.texts(css(".by-species td")) }
+
+fn in_all(tab: BrowserTab) -> Text { tab.texts(css(".stats dd"))[4] }
+
+test "the office shows the lines, which add up to In all and aren't in the download"
+    with scenarios, test_tabs {
+  play(() => {
+    fatou = secretary()
+    close_two_days(fatou, five_skippers(fatou))
+    for staff in [fatou, signed_in("admin")] {
+      tab = staff.open_tab("/office")
+      expect tab.texts(css(".by-species :is(h3, th)")) == ["By species", "Species", "Weight (kg)"]
+      expect cells(tab) == ["Yaboy", "535", "Thiof", "60"] and in_all(tab) == "595 kg"
+      tab.click("Download")
+      expect tab.downloads()[0].text().lines() == [
+        "Day,Boats,Reports,Published (kg),Withheld (kg),Landed (kg),Late (kg)",
+        "2027-03-01,3,6,295,0,295,",
+        "2027-03-02,3,3,300,0,300,",
+      ]
+    }
+  })
+}
+
+test "the table follows the ledger's month, and there's none until a day is closed"
+    with scenarios, test_tabs {
+  play(() => {
+    fatou = secretary()
+    ami = skipper(fatou, "ami")
+    _ = report(ami, "G7", 90, :octopus, day: yesterday)
+    _ = (
+      report(ami, "D4", 600, :other),
+      report(ami, "D4", 150, :grouper),
+      report(ami, "D4", 150, :bonga),
+    )
+    close(fatou, yesterday)
+    tab = fatou.open_tab("/office")
+    expect tab.is_visible("March 2027") and tab.count(css(".by-species")) == 0
+
+    close(fatou)
+    expect becomes_true(5s, () => tab.is_visible("By species"))
+    expect cells(tab) == ["Cobo", "150", "Thiof", "150", "Other", "600"] and in_all(tab) == "900 kg"
+    tab.click("Earlier month")
+    expect cells(tab) == ["Yaranka", "90"]
+  })
+}
+
+test "the table says when Other has late weight, in French too, and fits a phone"
+    with scenarios, test_tabs {
+  set_time_limit(2m)
+  play(() => {
+    fatou = secretary()
+    five = five_skippers(fatou)
+    _ = five.start_monday()
+    close(fatou)
+    _ = report(five.t, "C3", 1_500, :grouper)
+    note = "“Other” includes the late weight, since a late catch's species is private."
+    tab = fatou.open_tab("/office")
+    expect cells(tab) == ["Yaboy", "235"] and not tab.is_visible(note)
+
+    move_clock_to(end_of_week())
+    expect becomes_true(5s, () => tab.is_visible(note))
+    expect cells(tab) == ["Yaboy", "235", "Other", "1,500"] and in_all(tab) == "1,735 kg"
+
+    tab.click("Français")
+    tab.resize(360, 800)
+    expect tab.texts(css(".by-species :is(h3, th)")) == ["Par espèce", "Espèce", "Poids (kg)"]
+    expect cells(tab)[2] == "Autre" and tab.has_text(css(".by-species"), "prise tardive")
+    expect not tab.overflows_horizontally(css("main"))
+      and not tab.overflows_horizontally(css(".by-species > div"))
   })
 }

@@ -42,7 +42,7 @@ test "a late catch is in its logbook, and in neither the news nor the ledger yet
     expect tab.texts(css("tbody td")) == ["Mon Mar 1", "Yaboy", "C3", "500 kg", "Late Edit"]
 
     office_tab = fatou.open_tab("/office")
-    expect office_tab.texts(css("tbody td"))
+    expect office_tab.texts(css(".closed-days td"))
       == ["Mon Mar 1", "3", "3", "235", "0", "235", "Not yet"]
     expect office_tab.texts(css(".stats dd")) == ["235 kg", "235 kg", "0 kg", "0 kg", "235 kg"]
   })
@@ -76,7 +76,7 @@ test "a late catch can be corrected until Sunday ends, and then it's in the ledg
     }
 
     tab = fatou.open_tab("/office")
-    expect tab.texts(css("tbody td")) == ["Mon Mar 1", "3", "3", "235", "0", "235", "510"]
+    expect tab.texts(css(".closed-days td")) == ["Mon Mar 1", "3", "3", "235", "0", "235", "510"]
     expect tab.texts(css(".stats dd")) == ["235 kg", "235 kg", "0 kg", "510 kg", "745 kg"]
     tab.click("Download")
     expect tab.downloads()[0].text().lines()[1..] == ["2027-03-01,3,3,235,0,235,510"]

@@ -23,6 +23,8 @@ pub Entry is fields.Fields
 
 pub data SpeciesLine { species: Species, kilos: Int }
 
+pub SpeciesLine is fields.Fields
+
 // The entries and the lines are in one reply, so that a page never has them from different moments.
 pub data Ledger { months: Months, entries: List<Entry>, by_species: List<SpeciesLine> }
 

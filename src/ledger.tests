@@ -15,7 +15,8 @@ test "the ledger adds up each month's closed days, and can be downloaded"
     for day in [today, yesterday, day_before] { close(fatou, day) }
     tab.reload()
     expect tab.texts(css(".stats dd")) == ["1,376 kg", "1,299 kg", "77 kg", "0 kg", "1,376 kg"]
-    expect tab.texts(css("tbody td")) == ["Mon Mar 1", "4", "8", "1,299", "77", "1,376", "Not yet"]
+    expect tab.texts(css(".closed-days td"))
+      == ["Mon Mar 1", "4", "8", "1,299", "77", "1,376", "Not yet"]
     expect tab.is_disabled("Later month")
 
     tab.click("Earlier month")
@@ -47,7 +48,7 @@ test "the month's late weight comes from its final days alone" with scenarios, t
     move_clock_to(end_of_week() - 48h)  // Saturday's week is over, and Sunday's isn't.
     tab = fatou.open_tab("/office?month=2027-02")
     expect tab.texts(css(".stats :is(dt, dd)"))[6..] == ["Late", "1,200 kg", "In all", "1,220 kg"]
-    expect tab.texts(css("tbody td:last-child")) == ["Not yet", "1,200"]
+    expect tab.texts(css(".closed-days td:last-child")) == ["Not yet", "1,200"]
     tab.click("Download")
     expect tab.downloads()[0].text().lines()[1..]
       == ["2027-02-27,1,1,0,10,10,1200", "2027-02-28,1,1,0,10,10,"]

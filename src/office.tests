@@ -178,7 +178,8 @@ test "the office counts reports as they come in, and shows no weight" with scena
     tab.click("Close Mon Mar 1")
     tab.click("Close the day")
     expect tab.is_visible("Mon Mar 1 has been closed, with 545 kg landed.")
-    expect tab.texts(css("tbody td")) == ["Mon Mar 1", "4", "4", "235", "310", "545", "Not yet"]
+    expect tab.texts(css(".closed-days td"))
+      == ["Mon Mar 1", "4", "4", "235", "310", "545", "Not yet"]
     expect catches[0].0.open_tab("/").texts(css(".area > *")) == ["C3–D4", "235 kg", "3 boats"]
   })
 }

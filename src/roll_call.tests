@@ -71,7 +71,8 @@ test "notices don't count as boats, and one that comes during the closing doesn'
     wait(3s)
     expect tab.has_text(css(".roll-call"), "Every boat has been heard from.")
     tab.click("Close the day")
-    expect tab.texts(css("tbody td")) == ["Mon Mar 1", "2", "2", "0", "195", "195", "Not yet"]
+    expect tab.texts(css(".closed-days td"))
+      == ["Mon Mar 1", "2", "2", "0", "195", "195", "Not yet"]
     expect five.p.send(Server.news.of_day(today)).areas.is_empty()
   })
 }

@@ -90,17 +90,21 @@
   "site/src/layout.Say.report: Report": "Déclarer",
   "site/src/layout.Say.sign_in_again: Sign in again": "Reconnectez-vous",
   "site/src/ledger_section.Say.boats: Boats": "Pirogues",
+  "site/src/ledger_section.Say.by_species: By species": "Par espèce",
   "site/src/ledger_section.Say.day: Day": "Jour",
   "site/src/ledger_section.Say.download: Download": "Télécharger",
   "site/src/ledger_section.Say.in_all: In all": "En tout",
   "site/src/ledger_section.Say.in_kilos: {heading} (kg)": "{heading} (kg)",
   "site/src/ledger_section.Say.landed: Landed": "Débarqué",
   "site/src/ledger_section.Say.late: Late": "En retard",
+  "site/src/ledger_section.Say.late_is_other: “Other” includes the late weight, since a late catch's species is private.": "« Autre » comprend le poids en retard, car l’espèce d’une prise tardive reste confidentielle.",
   "site/src/ledger_section.Say.no_days: No day has been closed in this month.": "Aucune journée clôturée pour ce mois.",
   "site/src/ledger_section.Say.not_yet: Not yet": "Pas encore",
   "site/src/ledger_section.Say.published: Published": "Publié",
   "site/src/ledger_section.Say.reports: Reports": "Déclarations",
+  "site/src/ledger_section.Say.species: Species": "Espèce",
   "site/src/ledger_section.Say.title: Closed days": "Journées clôturées",
+  "site/src/ledger_section.Say.weight: Weight": "Poids",
   "site/src/ledger_section.Say.withheld: Withheld": "Non publié",
   "site/src/logbook_screen.Say.change_notice: Edit the notice for {day}": "Modifier l’avis du {day}",
   "site/src/logbook_screen.Say.correct: Edit": "Modifier",

@@ -1,4 +1,5 @@
-// A month of closed days, with what was landed, published, withheld and late.
+// A month of closed days, with what was landed, published, withheld and late, and its weight by
+// species.
 import browser
 import csv
 import icons { Icon }
@@ -6,7 +7,7 @@ import locale
 import messages
 import time { YearMonth }
 import extra/data_table
-import ../../src/ledger { Entry, Ledger }
+import ../../src/ledger { Entry, Ledger, SpeciesLine }
 import ./month_picker { MonthPicker }
 import ./words
 
@@ -23,6 +24,10 @@ table Say                 | text: Literal? {
   day                     | `Day`
   boats                   | `Boats`
   reports                 | `Reports`
+  by_species | `By species`
+  species | `Species`
+  weight | `Weight`
+  late_is_other | `“Other” includes the late weight, since a late catch's species is private.`
   in_kilos(heading: Text) | `{heading} (kg)`
 }
 
@@ -69,7 +74,10 @@ pub view LedgerSection(ledger: Ledger, on.pick: YearMonth) {
       <div><dt>{say(:late)}</dt><dd>{words.kilos(@late_kilos)}</dd></div>
       <div><dt>{say(:in_all)}</dt><dd>{words.kilos(@landed_kilos + @late_kilos)}</dd></div>
     </dl>
-    <data_table.Table table={@days} label={say(:title)} empty={say(:no_days)}>
+    if not @entries.is_empty() {
+      <BySpecies lines={ledger.by_species} has_late={@late_kilos > 0}/>
+    }
+    <data_table.Table class="closed-days" table={@days} label={say(:title)} empty={say(:no_days)}>
       view cell(entry, field) {
         match field {
           "day" => <a href="/days/{entry.day}">{words.short_day(entry.day)}</a>
@@ -86,6 +94,27 @@ pub view LedgerSection(ledger: Ledger, on.pick: YearMonth) {
       }
     </data_table.Table>
   </section>
+}
+
+view BySpecies(lines: List<SpeciesLine>, has_late: Bool) {
+  live columns = [
+    data_table.column("species", say(:species), sortable: false),
+    data_table.column("kilos", say(:in_kilos(say(:weight))), sortable: false),
+  ]
+  live table = data_table.table(lines, line => "{line.species.name}", @columns)
+
+  <div class="by-species">
+    <h3>{say(:by_species)}</h3>
+    <data_table.Table table={@table} label={say(:by_species)} cards={false}>
+      view cell(line, field) {
+        match field {
+          "species" => "{words.local_name(line.species)}"
+          else => "{locale.number(line.kilos)}"
+        }
+      }
+    </data_table.Table>
+    if has_late { <small class="muted">{say(:late_is_other)}</small> }
+  </div>
 }
 
 fn download(ledger: Ledger, headings: [Text]) {
