@@ -7,6 +7,7 @@ import unicode
 import server/scenarios { TestClient, kill, move_clock, start, wait }
 import ../share/grid { Square }
 import ../share/merging { Landing, LeastBoats, Summary, plain_summary }
+import ../share/species { Species }
 import ./cooperative { give_notice, open_day, secretary, terms }
 import ./fleet
 import ./ledger { Entry }
@@ -101,7 +102,11 @@ fn found_cooperative(model: Model) -> Cooperative {
 // All in one corner of the grid, so that most days have areas.
 fn any_details(edit rng: random.Rng) -> Details {
   Details {
-    species: if rng.below(3) == 0 { :grouper } else { :bonga },
+    species: match rng.below(7) {
+      0 => :other
+      1 | 2 => :grouper
+      else => :bonga
+    },
     kilos: 1 + rng.below(30_000),
     square: Square { column: rng.below(6), row: rng.below(4) },
   }
@@ -301,6 +306,24 @@ fn compare_ledger(real: Cooperative, model: Model, day: Date) {
   ]
 }
 
+// Puts each catch on one line, where the server works out "Other" by subtracting.
+fn compare_species(real: Cooperative, model: Model, day: Date) {
+  var weights = Map<Species, Int>()
+  for sent in model.sent {
+    if sent.day != day or not model.closed.has(day) { continue }
+    if sent.is_late and model.is_in_week(day) { continue }
+    line = if sent.is_late { Species.other } else { sent.details.species }
+    weights.get_or_insert(line, 0) += sent.details.kilos
+  }
+
+  expected = weights
+    .map((species, kilos) => (species, kilos))
+    .sorted_by(((species, kilos)) => (species is :other, -kilos, Int(species)))
+  expect real.fatou.send(Server.ledger.of_month(day.year_month()))?.by_species
+      .map(it => (it.species, it.kilos))
+    == expected
+}
+
 fn compare_closed_day(real: Cooperative, model: Model, day: Date) {
   (tally, Summary { areas, .. }) = model.closed.get(day) else return
   for skipper, (member, _) in real.crew {
@@ -337,7 +360,10 @@ test "the server agrees with a plain model of two days" (seed: u64) with scenari
       if step is 55 | 63 { pass_days(edit model, 1) }
       compare_open_days(real, model)
       compare_roll_calls(real, model)
-      for day in days { compare_ledger(real, model, day) }
+      for day in days {
+        compare_ledger(real, model, day)
+        compare_species(real, model, day)
+      }
     }
 
     for day in days {

@@ -59,7 +59,10 @@ test "a report that races the closing is either counted or late" with scenarios 
       expect entry.published == if accepted[1] > 0 and accepted[2] > 0 { entry.landed } else { 0 }
 
       move_clock_to(end_of_week())
-      expect fatou.send(Server.ledger.of_month(none))?.entries[0].late == 7 - accepted.sum()
+      month = fatou.send(Server.ledger.of_month(none)) else panic("there are reports")
+      expect month.entries[0].late == 7 - accepted.sum()
+      expect month.by_species[0].kilos == entry.landed
+        and month.by_species.sum(it => it.kilos) == 107
     })
   })
 }
