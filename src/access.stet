@@ -150,13 +150,27 @@ pub fn close_day(edit db: State, staff: Staff, day: Date) {
 // Each species' weight in the reports of those days that are closed, in the form's order. It leaves
 // out late catches, whose species is private for good.
 pub fn landed_by_species(db: State, _: Staff, days: [Date]) -> List<(Species, Int)> {
-  closed = days.map(day => if db.closed_days.has(day) { catches_on(db, day).0 } else { [] })
+  claim result == Species.all.map(species => (species, db.closed_kilos_over(species, days)))
+
+  by_day = days.map(day => closed_weights(db, day))
+  Species.all.map(species => (species, by_day.sum(weights => weights[Int(species)])))
+}
+
+fn closed_weights(db: State, day: Date) -> List<Int> {
+  claim result.size == Species.all.size
+  claim every species: Species { result[Int(species)] == db.closed_kilos_of(species, day) }
+
+  if not db.closed_days.has(day) { return Species.all.map(_ => 0) }
+  (catches, _) = catches_on(db, day)
   Species.all.map(species => {
-    (
-      species,
-      closed.sum(catches => catches.filter(it => it.species == species).sum(it => it.kilos)),
-    )
+    kilos = kilos_of(species, catches)
+    prove kilos == db.closed_kilos_of(species, day)
+    kilos
   })
+}
+
+fn kilos_of(species: Species, catches: [Catch]) -> Int {
+  catches.sum(it => if it.species == species { Int(it.kilos) } else { 0 })
 }
 
 // The weight of a day's late catches. It's none until the day is settled, since until then each

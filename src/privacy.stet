@@ -65,6 +65,16 @@ spec fn have_same_final_weights(a: State, b: State) -> Bool {
   }
 }
 
+// Its lines by species may also tell each species' weight in a closed day's reports. Late catches
+// are no part of that.
+spec fn have_same_species_weights(a: State, b: State) -> Bool {
+  every day: Date {
+    every species: Species {
+      a.closed_kilos_of(species, day) == b.closed_kilos_of(species, day)
+    }
+  }
+}
+
 // The roll call may also tell the fleet, and which boat each of an open day's notices counts for.
 spec fn have_same_boats_to_call(a: State, b: State) -> Bool {
   identical(a.boats, b.boats)
@@ -110,6 +120,32 @@ pub fn catches_may_differ(
   proof_only(look_alike_to_member(member_id, a, b) and look_alike_to_office(a, b))
 }
 
+// A closed day's squares may differ, and so may all that's in an open day's reports.
+pub proof fn species_weights_keep_the_rest(a: State, b: State) {
+  require look_alike_to_office(a, b)
+  require every key: ReportKey {
+    if a.closed_days.row(key.0) is not none
+        and a.sent_at(key, false) is some(one)
+        and b.sent_at(key, false) is some(other) {
+      one.species == other.species and one.kilos == other.kilos
+    }
+  }
+
+  claim every day: Date {
+    every species: Species {
+      a.closed_kilos_of(species, day) == b.closed_kilos_of(species, day)
+    }
+  } by {
+    state.filter_is_walk(a.reports, key => key.0 == day)
+    state.filter_is_walk(b.reports, key => key.0 == day)
+    state.same_keys_same_list(a.rows_on(day).map(row => row.0), b.rows_on(day).map(row => row.0))
+    if a.closed_days.row(day) is not none {
+      prove a.reports_on(day).map(it => (it.species, it.kilos))
+        == b.reports_on(day).map(it => (it.species, it.kilos))
+    }
+  }
+}
+
 // Here one has a late catch, and the other still has its skipper's notice.
 pub fn late_catches_may_differ(
   edit a: State,
@@ -129,6 +165,7 @@ pub fn late_catches_may_differ(
     look_alike_to_member(member_id, a, b)
       and look_alike_to_office(a, b)
       and have_same_final_weights(a, b)
+      and have_same_species_weights(a, b)
       and have_same_boats_to_call(a, b)
   )
 }
@@ -149,6 +186,7 @@ pub fn kinds_of_notice_may_differ(
     look_alike_to_member(member_id, a, b)
       and look_alike_to_office(a, b)
       and have_same_final_weights(a, b)
+      and have_same_species_weights(a, b)
       and have_same_boats_to_call(a, b)
   )
 }
@@ -359,12 +397,35 @@ pub fn open_days_tell_nothing(a: State, b: State, staff: Staff) -> ProofOnly<Boo
   proof_only(identical(first, second))
 }
 
+// This is all of the ledger but its lines by species.
 pub fn ledger_tells_nothing(a: State, b: State, staff: Staff, month: YearMonth?) -> ProofOnly<Bool>
     fails nothing {
   proved require look_alike_to_office(a, b) and have_same_final_weights(a, b)
   claim result
 
   proof same_reported_days(a, b)
+  first = outcome(() => ledger.of_month(staff, a, month).map(it => (it.months, it.entries)))
+  second = outcome(() => ledger.of_month(staff, b, month).map(it => (it.months, it.entries)))
+  proof_only(identical(first, second))
+}
+
+pub fn ledger_tells_only_the_species_weights(
+  a: State,
+  b: State,
+  staff: Staff,
+  month: YearMonth?,
+) -> ProofOnly<Bool> fails nothing {
+  proved require look_alike_to_office(a, b) and have_same_final_weights(a, b)
+  proved require have_same_species_weights(a, b)
+  claim result
+
+  proof same_reported_days(a, b)
+  prove every species: Species {
+    every days: List<Date> {
+      a.closed_kilos_over(species, days) == b.closed_kilos_over(species, days)
+    }
+  }
+
   first = outcome(() => ledger.of_month(staff, a, month))
   second = outcome(() => ledger.of_month(staff, b, month))
   proof_only(identical(first, second))

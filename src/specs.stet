@@ -23,6 +23,18 @@ pub spec fn State.late_kilos_on(self, day: Date) -> Int {
     .sum(((_, stored)) => report_in(stored).kilos)
 }
 
+// What a day's reports weigh of one species, or 0 if the day is open.
+pub spec fn State.closed_kilos_of(self, species: Species, day: Date) -> Int {
+  opaque
+  if @closed_days.row(day) is none { return 0 }
+  @reports_on(day).sum(report => if report.species == species { report.kilos } else { 0 })
+}
+
+pub spec fn State.closed_kilos_over(self, species: Species, days: [Date]) -> Int {
+  opaque
+  days.sum(day => @closed_kilos_of(species, day))
+}
+
 pub spec fn rows_by(reports: Reports, skipper_id: Str, day: Date) -> [ReportRow] {
   reports.entries().filter(((key, _)) => key.0 == day and key.1 == skipper_id)
 }

@@ -24,10 +24,10 @@ table Say                 | text: Literal? {
   day                     | `Day`
   boats                   | `Boats`
   reports                 | `Reports`
-  by_species | `By species`
-  species | `Species`
-  weight | `Weight`
-  late_is_other | `“Other” includes the late weight, since a late catch's species is private.`
+  by_species              | `By species`
+  species                 | `Species`
+  weight                  | `Weight`
+  late_is_other           | `“Other” includes the late weight, since a late catch's species is private.`
   in_kilos(heading: Text) | `{heading} (kg)`
 }
 
