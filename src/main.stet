@@ -37,8 +37,8 @@ claim never uses private_rows.Private.new except [reports.send, reports.correct,
 
 // Other people's reports are only read for a turnout and a roll call, which have no places or
 // weights, to close their day, for closed days' weights by species, and for a settled day's late
-// weight. So a query that's added later can't weigh an open day or its late catches, or make areas
-// for a preview.
+// weight. So a query that's added later can't make areas for a preview, nor weigh an open day or
+// its late catches, short of faking a copy of the data.
 claim never uses access.without_square except [
   access.turnout,
   access.boats_heard_from,
