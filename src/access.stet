@@ -153,7 +153,11 @@ pub fn landed_by_species(db: State, _: Staff, days: [Date]) -> List<(Species, In
   claim result == Species.all.map(species => (species, db.closed_kilos_over(species, days)))
 
   by_day = days.map(day => closed_weights(db, day))
-  Species.all.map(species => (species, by_day.sum(weights => weights[Int(species)])))
+  Species.all.map(species => {
+    kilos = by_day.sum(weights => weights[Int(species)])
+    prove kilos == db.closed_kilos_over(species, days)
+    (species, kilos)
+  })
 }
 
 fn closed_weights(db: State, day: Date) -> List<Int> {
