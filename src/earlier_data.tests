@@ -7,11 +7,13 @@ import server/saved_state
 import server/scenarios
 import server/store
 import ../share/grid { square }
-import ../share/merging { LeastBoats, Summary }
+import ../share/merging { Kilos, LeastBoats, Summary }
 import ./account { signed_in }
 import ./cooperative { close, details, report, secretary, today }
+import ./fleet { expect_p_counts_once, remove }
 import ./ledger { Entry, SpeciesLine }
 import ./main
+import ./people { invited }
 import ./reports
 import ./roles { Role }
 import ./state { Boat, BoatIndexes, ClosedDay, Report, Skipper, SkipperIndexes, Tally, UserName }
@@ -42,51 +44,51 @@ const earlier_database = saved_state.Database<EarlierState>.new()
 const six_days_ago = Date { year: 2027, month: 2, day: 23 }
 const seven_days_ago = Date { year: 2027, month: 2, day: 22 }
 
-// Makes the first admin a skipper, with 10 kg in five patches today, and in one on each of two
-// closed days. A report's id is its square's name.
-fn save_earlier_data() {
+// `fill` is given the first admin's id.
+fn save_and_serve(fill: fn(edit EarlierState, Str)) -> u8 {
+  save_earlier_data(fill) catch e { panic("the data wasn't saved: {e}") }
+  main.main()
+}
+
+fn save_earlier_data(fill: fn(edit EarlierState, Str)) {
   with saved_state.Store = earlier_database.open(state.store_options) {
     members.add_admin_from_env_with(
       "ADMIN_EMAIL",
       "ADMIN_PASSWORD",
       earlier_database,
       Role.admin.rank(),
-      (draft, admin) => {
-        edit db = draft.state
-        db.boats.insert("jamm", Boat { name: "Jàmm" })
-        db.skippers.insert(admin.id, Skipper { boat_id: "jamm" })
-        places = ["A1", "C1", "E1", "G1", "A3"].map(at => (today, at))
-        for (day, at) in places + [(six_days_ago, "A1"), (seven_days_ago, "A1")] {
-          saved = Report {
-            boat_id: "jamm",
-            square: square(at),
-            species: :sardinella,
-            kilos: 10,
-            promised_boats: 3,
-          }
-
-          db.reports.insert((day, admin.id, at), Private(admin.id, saved))
-        }
-
-        for day in [six_days_ago, seven_days_ago] {
-          db.closed_days.insert(day, ClosedDay {
-            tally: Tally { boats: 1, reports: 1, kilos: 10, least_boats: 3 },
-            summary: Summary { areas: [], withheld_kilos: 10 },
-          })
-        }
-      },
+      (draft, admin) => fill(edit draft.state, admin.id),
     )
     earlier_database.close()
   }
 }
 
-fn save_and_serve() -> u8 {
-  save_earlier_data() catch e { panic("the reports weren't saved: {e}") }
-  main.main()
+fn sardinella(boat_id: Text, at: Str, kilos: Kilos) -> Report {
+  Report { boat_id, square: square(at), species: :sardinella, kilos, promised_boats: 3 }
+}
+
+// Makes the first admin a skipper, with 10 kg in five patches today, and in one on each of two
+// closed days. A report's id is its square's name.
+fn serve_reports() -> u8 {
+  save_and_serve((db, admin_id) => {
+    db.boats.insert("jamm", Boat { name: "Jàmm" })
+    db.skippers.insert(admin_id, Skipper { boat_id: "jamm" })
+    places = ["A1", "C1", "E1", "G1", "A3"].map(at => (today, at))
+    for (day, at) in places + [(six_days_ago, "A1"), (seven_days_ago, "A1")] {
+      db.reports.insert((day, admin_id, at), Private(admin_id, sardinella("jamm", at, 10)))
+    }
+
+    for day in [six_days_ago, seven_days_ago] {
+      db.closed_days.insert(day, ClosedDay {
+        tally: Tally { boats: 1, reports: 1, kilos: 10, least_boats: 3 },
+        summary: Summary { areas: [], withheld_kilos: 10 },
+      })
+    }
+  })
 }
 
 test "reports that were saved in five parts stay, can be corrected, and count" with scenarios {
-  scenarios.run(save_and_serve, settings: main.scene_settings(), () => {
+  scenarios.run(serve_reports, settings: main.scene_settings(), () => {
     (skipper, fatou) = (signed_in("admin"), secretary())
     _ = report(skipper, "B2", 10)
     expect report(skipper, "H8", 10) fails e and e.message.contains("at most 3 parts")
@@ -115,7 +117,7 @@ test "reports that were saved in five parts stay, can be corrected, and count" w
 }
 
 test "a saved day that's 6 days old takes a late catch, and one that's 7 is final" with scenarios {
-  scenarios.run(save_and_serve, settings: main.scene_settings(), () => {
+  scenarios.run(serve_reports, settings: main.scene_settings(), () => {
     admin = signed_in("admin")
     february = Server.ledger.of_month(six_days_ago.year_month())
     expect admin.send(february)?.entries.map(it => it.late) == [none, some(0)]
@@ -131,8 +133,34 @@ test "a saved day that's 6 days old takes a late catch, and one that's 7 is fina
 }
 
 test "days that an earlier release closed count by species" with scenarios {
-  scenarios.run(save_and_serve, settings: main.scene_settings(), () => {
+  scenarios.run(serve_reports, settings: main.scene_settings(), () => {
     expect signed_in("admin").send(Server.ledger.of_month(six_days_ago.year_month()))?.by_species
       == [SpeciesLine { species: :sardinella, kilos: 20 }]
+  })
+}
+
+// The first admin has reported for P, and someone else for Q. Two other boats were removed under
+// P's name, one with an id before its own and one after.
+fn serve_namesakes() -> u8 {
+  save_and_serve((db, admin_id) => {
+    for id in ["a", "z"] { db.removed_boats.insert(id, Boat { name: "P" }) }
+    db.boats.insert("p", Boat { name: "P" })
+    db.boats.insert("q", Boat { name: "Q" })
+    db.names.insert(admin_id, "Admin")
+    db.skippers.insert(admin_id, Skipper { boat_id: "p" })
+    db.skippers.insert("coumba", Skipper { boat_id: "q" })
+    db.reports.insert((today, admin_id, "1"), Private(admin_id, sardinella("p", "C3", 100)))
+    db.reports.insert((today, "coumba", "2"), Private("coumba", sardinella("q", "C3", 40)))
+  })
+}
+
+test "a boat that's added again counts once, whatever an earlier release removed" with scenarios {
+  scenarios.run(serve_namesakes, settings: main.scene_settings(), () => {
+    (admin, (badou, badou_id)) = (signed_in("admin"), invited("badou"))
+    admin.send(Server.fleet.add_skipper("p", badou_id))
+    crew = remove(admin, "p")
+    again = admin.send(Server.fleet.add_boat("P"))
+    for id in crew { admin.send(Server.fleet.add_skipper(again, id)) }
+    expect_p_counts_once(admin, admin, badou)
   })
 }
