@@ -1,6 +1,6 @@
 import random
 import test_tabs { css }
-import server/scenarios { TestClient, anonymous, kill, start }
+import server/scenarios { TestClient, anonymous, kill, move_clock, start }
 import ./cooperative { close, open_day, report, secretary, skipper, today }
 import ./ledger
 import ./main { play }
@@ -201,5 +201,47 @@ test "a boat that's added again counts once, though another was removed under it
     again = fatou.send(Server.fleet.add_boat("P"))
     for id in crew { fatou.send(Server.fleet.add_skipper(again, id)) }
     expect_p_counts_once(fatou, ami, badou)
+  })
+}
+
+// With so few names, boats often take each other's. The clock goes back too, since the order in
+// which they were removed mustn't depend on it.
+test "adding a name brings back the last boat that was removed under it, or else a new one" (
+  seed: u64,
+) with scenarios {
+  set_time_limit(2m)
+  play(() => {
+    fatou = secretary()
+    names: List<List<Str>> = [["Mame", "Diarra"], ["Jàmm"], ["Jamm"]]
+    var rng = random.new(seed), known = Set<Text>()
+
+    // For each name, the boat that has it, and those that were removed under it, oldest first.
+    var listed: List<Text?> = List.filled(names.size, none)
+    var removed = List.filled(names.size, List<Text>())
+    for _ in 0..60 {
+      if rng.below(20) == 0 {
+        kill()
+        move_clock(-5m)
+        start([])
+      }
+
+      (choice, other) = (rng.below(names.size), rng.below(names.size))
+      if listed[choice].take() is some(id) {
+        if listed[other] is none and other != choice {
+          boats = fatou.send(Server.fleet.list())
+          was = boats.first_where(it => it.id == id)?.name else panic("it's listed")
+          renaming = Edit.of(was, any_spelling(names[other], edit rng))
+          _ = fatou.send(Server.fleet.rename_boat(id, renaming))
+          listed[other] = id
+        } else {
+          _ = remove(fatou, id)
+          removed[choice].push(id)
+        }
+      } else {
+        id = fatou.send(Server.fleet.add_boat(any_spelling(names[choice], edit rng)))
+        if removed[choice].pop() is some(last) { expect id == last } else { expect known.add(id) }
+        listed[choice] = id
+      }
+    }
   })
 }
