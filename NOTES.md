@@ -31,6 +31,7 @@ A day's *week* is over once it's too old to report, so Monday's ends with Sunday
 - A closed day's weight landed is the true sum of its reports, and its published and withheld kilograms add up to it.
 - A day's news comes from all of its reports and no others. An area widens no further than it must, and only what falls short is withheld.
 - A skipper's boat is always in the fleet.
+- A boat that's removed and added again under its name is the same boat.
 - Only the secretary or an admin closes a day, records the agreed number or changes the boats.
 - A closed day never changes, and nor do the reports that it was closed with.
 - Every kilogram that I report for a closed day counts exactly once, as published, withheld or late, and a final day's figures never change.
@@ -58,7 +59,7 @@ A day's *week* is over once it's too old to report, so Monday's ends with Sunday
 - For an open day, the office shows its reports, its boats and the number that it would close with. If one of those changes while the secretary is closing it, they're shown the new figures and asked again. A corrected weight, species or square doesn't stop them, and the day closes with its reports as they then stand.
 - On closing, the secretary is told the weight landed, whichever month the ledger is showing.
 - No two boats have the same name. Case, extra spaces and invisible characters don't make a name different, but accents do.
-- A boat is known only by its name, so one that's removed and added again under that name is the same boat. As a known limit, one that's entered under another name counts as a second boat. So rename a boat and don't replace it.
+- A boat is known only by its name. Adding a name brings back the last boat that was removed under it and hasn't come back since. Of those that were removed before their order was recorded, it may be any. As a known limit, one that's entered under another name counts as a second boat. So rename a boat and don't replace it.
 - On the day that a skipper changes boats, a report counts for the one that they have when they send it, or the day's last if they report later. An earlier day goes by the fleet's list for that day, even if the list was behind. As a known limit, one boat counts as two if they fished that morning on the old one, and its other skipper reports too. So change a skipper's boat after they've reported for the old one, and before they go out on the new.
 - As a known limit, a skipper who reported for one boat can't add a late catch for another that day. A closed day's reports can't be withdrawn to make way for it, so that catch is lost.
 - A boat may have several skippers, and can be removed only when it has none.

@@ -20,7 +20,7 @@ export query list(_user: User, db: State) -> List<Boat> {
 }
 
 export mutation add_boat(_: Staff, edit db: State, edit tx: Tx, name: BoatName) -> Text {
-  id = ids_named(name, db.removed_boats.all().to_list()).last() else tx.new_id()
+  id = last_removed(db, name) else tx.new_id()
   db.removed_boats.remove(id)
   db.boats.insert(id, state.Boat { name: free_name(db, id, name) })
   id
@@ -38,7 +38,8 @@ export mutation remove_boat(_: Staff, edit db: State, seen: Seen<Boat>) {
   seen.check_unchanged(boat)
   if not boat.skippers.is_empty() { fail calls.invalid("Take its skippers off the boat first.") }
   db.boats.remove(id)
-  db.removed_boats.put(id, state.Boat { name: boat.name })
+  latest = db.removed_boats.all().values().map(it => it.order).max() else 0
+  db.removed_boats.put(id, state.RemovedBoat { name: boat.name, order: latest + 1 })
 }
 
 export mutation add_skipper(_: Staff, edit db: State, edit tx: Tx, boat_id: Text, member_id: Text) {
@@ -78,16 +79,19 @@ fn free_name(db: State, id: Str, typed: BoatName) -> BoatName {
   name = BoatName.of(Text(unicode.trim(typed)))
     else fail calls.invalid("Enter a name of up to 40 characters.", field: "name")
 
-  if ids_named(name, db.boats.all().to_list()).any(other_id => other_id != id) {
+  (sought, boats) = (as_read(name), db.boats.all().to_list())
+  if boats.any(((other_id, other)) => other_id != id and as_read(other.name) == sought) {
     fail calls.invalid("Another boat has that name.", field: "name")
   }
 
   name
 }
 
-fn ids_named(name: Str, boats: [(Text, state.Boat)]) -> List<Text> {
+// Several removed boats may have one name, since another boat can be renamed to it once it's free.
+fn last_removed(db: State, name: Str) -> Text? {
   sought = as_read(name)
-  boats.filter(((_, boat)) => as_read(boat.name) == sought).map(((id, _)) => copy id)
+  namesakes = db.removed_boats.all().to_list().filter(((_, boat)) => as_read(boat.name) == sought)
+  namesakes.max_by(((_, boat)) => boat.order).map(((id, _)) => copy id)
 }
 
 // Leaves out what a reader wouldn't notice: case, extra spaces and invisible characters.

@@ -9,7 +9,7 @@ import ../share/grid { Square }
 import ../share/merging { Landing, LeastBoats, Summary, plain_summary }
 import ../share/species { Species }
 import ./cooperative { give_notice, open_day, secretary, terms }
-import ./fleet
+import ./fleet { remove }
 import ./ledger { Entry }
 import ./logbook
 import ./main { play }
@@ -91,7 +91,14 @@ data Cooperative { fatou: TestClient, crew: List<(TestClient, Text)>, boat_ids: 
 fn found_cooperative(model: Model) -> Cooperative {
   fatou = secretary()
   crew = ["ami", "badou", "coumba", "dior", "elhadj"].map(name => invited(name))
-  boat_ids = boat_names.map(name => fatou.send(Server.fleet.add_boat(name)))
+  boat_ids = boat_names.map(name => {
+    // Each boat takes its name from one that has been removed.
+    id = fatou.send(Server.fleet.add_boat("Misspelled"))
+    _ = remove(fatou, fatou.send(Server.fleet.add_boat(name)))
+    _ = fatou.send(Server.fleet.rename_boat(id, Edit.of("Misspelled", name)))
+    id
+  })
+
   for i, (_, id) in crew {
     fatou.send(Server.fleet.add_skipper(boat_ids[model.boat_of[i]], id))
   }
@@ -197,22 +204,13 @@ fn move_skipper(real: Cooperative, edit model: Model, skipper: Int, boat: Int) {
 
 // Takes a boat off the list and enters it again, with its skippers. It's the same boat on the
 // water, so the model doesn't change.
-fn list_again(edit real: Cooperative, model: Model, boat: Int, is_in_capitals: Bool) {
-  id = copy real.boat_ids[boat]
-  aboard = List.filled_by(real.crew.size, i => i).filter(skipper => model.boat_of[skipper] == boat)
-  for skipper in aboard {
-    real.fatou.send(Server.fleet.remove_skipper(id, real.crew[skipper].1))
-  }
-
-  boats = real.fatou.send(Server.fleet.list())
-  listed = boats.first_where(it => it.id == id) else panic("every boat is listed")
-  real.fatou.send(Server.fleet.remove_boat(Seen.of(listed)))
-
+fn list_again(edit real: Cooperative, boat: Int, is_in_capitals: Bool) {
+  aboard = remove(real.fatou, real.boat_ids[boat])
   in_capitals = fleet.BoatName.of(unicode.upper(boat_names[boat])) else panic("it's short")
   name = if is_in_capitals { in_capitals } else { copy boat_names[boat] }
   real.boat_ids[boat] = real.fatou.send(Server.fleet.add_boat(name))
-  for skipper in aboard {
-    real.fatou.send(Server.fleet.add_skipper(real.boat_ids[boat], real.crew[skipper].1))
+  for id in aboard {
+    real.fatou.send(Server.fleet.add_skipper(real.boat_ids[boat], id))
   }
 }
 
@@ -247,7 +245,7 @@ fn take_a_step(edit real: Cooperative, edit model: Model, edit rng: random.Rng) 
       new_details = if rng.below(3) > 0 { some(any_details(edit rng)) } else { none }
       change(real, edit model, rng.below(model.sent.size), new_details)
     }
-    8 | 9 => list_again(edit real, model, rng.below(4), rng.below(2) == 0)
+    8 | 9 => list_again(edit real, rng.below(4), rng.below(2) == 0)
     24..=28 => set_notice(real, edit model, skipper, day, Kind.all.get(rng.below(3)))
     else => send(real, edit model, skipper, day, any_details(edit rng))
   }

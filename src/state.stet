@@ -32,6 +32,9 @@ pub BoatIndexes is store.Indexes<Text, Boat> {
   fn add_keys(edit self, _id: Text, boat: Boat) { @name.add_unique(unicode.name_key(boat.name)) }
 }
 
+// `order` is higher for a boat that was removed later, and is 0 if that wasn't recorded.
+pub data RemovedBoat { name: BoatName, order: Int = 0 }
+
 // `since` is the day that they were put on this boat, or none if that wasn't recorded.
 pub data Skipper { boat_id: Text, since: Date? = none }
 
@@ -80,7 +83,7 @@ pub type State {
   pub boats: store.Table<Text, Boat, store.InMemory, BoatIndexes> = store.Table(),  // by id
 
   // By id. Reports may still count for one of these, so it gets its id back if it's added again.
-  pub removed_boats: store.Table<Text, Boat> = store.Table(),
+  pub removed_boats: store.Table<Text, RemovedBoat> = store.Table(),
 
   // By user id.
   pub skippers: store.Table<Text, Skipper, store.InMemory, SkipperIndexes> = store.Table(),

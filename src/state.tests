@@ -63,7 +63,8 @@ test "only the secretary changes the fleet" {
   expect broken_rule("ami", db => db.boats.put(each("new", "jamm"), Boat { name: "Teranga" }))
     == rule
   expect broken_rule("ami", db => db.boats.remove("ndar")) == rule
-  expect broken_rule("ami", db => db.removed_boats.put("jamm", Boat { name: "Teranga" })) == rule
+  expect broken_rule("ami", db => db.removed_boats.put("jamm", RemovedBoat { name: "Teranga" }))
+    == rule
   expect broken_rule("ami", db => db.skippers.put("ami", Skipper { boat_id: "ndar" })) == rule
   expect broken_rule("ami", db => db.former_boats.put(("ami", monday), "ndar")) == rule
 }
