@@ -235,6 +235,61 @@ test "wherever midnight falls, a catch is saved for its own day, or its skipper 
   })
 }
 
+test "the evening's catch isn't saved for the day that the morning's was sent for"
+    with scenarios, test_tabs {
+  play(() => {
+    ami = skipper(secretary(), "ami")
+    tab = ami.open_tab("/report")
+    tab.type("Day of the catch", "{yesterday}")
+    fill_in(tab, "Thiof", "30", "C5")
+    tab.click("Send report")
+    confirmation = tab.texts(css(".toast"))
+    expect tab.is_visible("Your reports for Sun Feb 28")
+    expect tab.texts(css(".sent :is(div, strong)")) == ["Thiof in C5", "30 kg"]
+
+    move_clock(9h)
+    wait(1m)
+    tab.click("Report")
+    fill_in(tab, "Yaboy", "400", "C3")
+    tab.click("Send report")
+    expect own_weights(ami) == [(yesterday, 30)]
+    expect confirmation == ["Your report for Sunday, February 28, 2027 has been sent."]
+    expect tab.texts(css(".alert")) == ["Choose the day of this catch."]
+    expect tab.is_checked("Yaboy") and tab.is_checked("C3")
+    expect tab.value("How many kilograms?") == "400"
+
+    tab.type("Day of the catch", "{today}")
+    tab.click("Send report")
+    expect own_weights(ami) == [(today, 400), (yesterday, 30)]
+  })
+}
+
+test "the form stays on today, but not on a late catch's earlier day" with scenarios, test_tabs {
+  play(() => {
+    fatou = secretary()
+    _ = report(skipper(fatou, "badou"), "A1", 5, day: yesterday)
+    close(fatou, yesterday)
+    ami = skipper(fatou, "ami")
+    tab = ami.open_tab("/report")
+    for kilos in ["30", "40"] {
+      fill_in(tab, "Thiof", kilos, "C5")
+      tab.click("Send report")
+      expect tab.is_visible("Your report for Monday, March 1, 2027 has been sent.")
+      wait(1m)
+    }
+
+    expect own_weights(ami) == [(today, 30), (today, 40)]
+    tab.type("Day of the catch", "{yesterday}")
+    fill_in(tab, "Thiof", "50", "C5")
+    tab.click("Send report")
+    expect tab.is_visible(
+      "Sunday, February 28, 2027 had been closed, so your catch was taken as late. It won't be in the news."
+    )
+    expect tab.value("Day of the catch") == ""
+    expect tab.texts(css(".sent li > *")) == ["Thiof in C5", "Late", "50 kg", "Edit"]
+  })
+}
+
 test "a skipper who has changed boats is told which days count for the old one"
     with scenarios, test_tabs {
   play(() => {
