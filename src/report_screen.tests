@@ -1,5 +1,6 @@
 // The form for reporting a catch, as a skipper uses it.
 import calls { Edit }
+import random
 import test_tabs { BrowserTab, css }
 import time { Date }
 import server/scenarios { move_clock, stored_rows, wait }
@@ -8,6 +9,7 @@ import ./fleet
 import ./main { play }
 import ./office
 import ./people { invited }
+import ./reports
 
 pub fn fill_in(tab: BrowserTab, species: Str, kilos: Str, square: Str) {
   tab.click(species)
@@ -287,6 +289,61 @@ test "the form stays on today, but not on a late catch's earlier day" with scena
     )
     expect tab.value("Day of the catch") == ""
     expect tab.texts(css(".sent li > *")) == ["Thiof in C5", "Late", "50 kg", "Edit"]
+  })
+}
+
+// Each of these keeps the form, or has the page put back what was in it.
+fn wander(tab: BrowserTab, edit rng: random.Rng) {
+  match rng.below(5) {
+    0 => tab.click("Report")
+    1 => tab.reload()
+    2 => for link in ["Français", "English"] { tab.click(link) }
+    else => {
+      tab.click("Fleet")
+      if rng.below(2) == 0 { tab.back() } else { tab.click("Report") }
+    }
+  }
+
+  wait(5s)
+}
+
+// Yesterday is closed, so its catches are late. Each catch has a weight of its own.
+test "a catch is saved for today, or for the day that was chosen for that very catch" (seed: u64)
+    with scenarios, test_tabs {
+  set_time_limit(3m)
+  play(() => {
+    fatou = secretary()
+    _ = report(skipper(fatou, "badou"), "A1", 5, day: yesterday)
+    close(fatou, yesterday)
+    ami = skipper(fatou, "ami")
+    tab = ami.open_tab("/report")
+    var rng = random.new(seed), date = today
+    for kilos in 1..=8 {
+      if kilos == 6 { pass_midnight(edit date) }
+      if rng.below(2) == 0 { wander(tab, edit rng) }
+      chosen = if rng.below(2) == 0 { date.plus_days(-rng.below(3)) } else { none }
+      if chosen is some(day) { tab.type("Day of the catch", "{day}") }
+      fill_in(tab, "Thiof", "{kilos}", "C5")
+      is_asked = tab.value("Day of the catch") == ""
+
+      is_reply_lost = rng.below(3) == 0
+      if is_reply_lost { tab.set_network(:lost_reply(1)) }
+      tab.click("Send report")
+      if is_reply_lost and rng.below(2) == 0 { wander(tab, edit rng) }
+      wait(20s)
+      tab.set_network(:ok)
+
+      saved_for = ami.send(Server.reports.setup()).days
+        .filter(it => (it.reports + it.late_catches).any(sent => sent.details.kilos == kilos))
+        .map(it => it.day)
+      if is_asked {
+        expect chosen is none and saved_for.is_empty()
+        tab.type("Day of the catch", "{date}")
+        tab.click("Send report")
+      } else {
+        expect saved_for == [chosen else date]
+      }
+    }
   })
 }
 
