@@ -22,6 +22,7 @@ A day's *week* is over once it's too old to report, so Monday's ends with Sunday
 - Nobody else can tell my late catch's square or species, or anything about it before its day is final.
 - Nobody else can tell which kind of notice I gave.
 - Nobody but me can send, correct or withdraw a report, a late catch or a notice in my name, and it counts for the boat that I had on its day.
+- A catch is only saved for an earlier day if its skipper chose that day for it, or the form showed that day as today.
 - A change to the fleet never changes which boat a skipper had on a day that's over.
 - Published areas never overlap.
 - Each published area draws on at least the agreed number of different boats. Several reports from one boat count as one boat.
@@ -48,6 +49,7 @@ A day's *week* is over once it's too old to report, so Monday's ends with Sunday
 - There's no preview of a day's areas, since two previews would show where the latest report was.
 - The agreed number is from 2 to 10, and starts at 3. A day is closed with the highest of the current number and those that its reports were promised.
 - A report is for today or one of the six days before, in Senegal's time, which is UTC.
+- After a report or a late catch is sent for an earlier day, the form has no day, and sends nothing until one is chosen. It asks for the day, and meanwhile still lists the reports of the one just sent. After a catch for today it stays on today, and it starts on today when it's opened again. Every confirmation names the catch's day.
 - The form's day goes back to today when the date changes. If a catch has been filled in by then, its skipper has to choose its day, and a form that still shows the old date is refused.
 - A report is of 1 to 30,000 whole kilograms, and a skipper sends at most 12 for a day. However light it is, its boat counts toward the agreed number.
 - In either language, a weight may be typed with one space before its last three digits, as in 1 250. The space may be plain, no-break or narrow no-break, and the field drops it once the weight has been entered.

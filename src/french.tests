@@ -21,6 +21,7 @@ test "a skipper reads the news, and a refusal, in French" with scenarios, test_t
     tab.type("Combien de kilos\u{a0}?", "30")
     tab.click("C5")
     tab.click("Envoyer la déclaration")
+    expect tab.has_text(css("body"), "La journée du lundi 1 mars 2027 était clôturée")
     expect tab.has_text(css("body"), "votre prise est enregistrée comme tardive")
     tab.click("Thiof")
     tab.type("Combien de kilos\u{a0}?", "30")
@@ -30,6 +31,19 @@ test "a skipper reads the news, and a refusal, in French" with scenarios, test_t
 
     tab.click("English")
     expect tab.is_visible("Send report")
+  })
+}
+
+test "a catch for an earlier day is confirmed in French, with its day" with scenarios, test_tabs {
+  play(() => {
+    tab = skipper(secretary(), "ami").open_tab("/report?lang=fr")
+    tab.type("Jour de la prise", "{yesterday}")
+    tab.click("Thiof")
+    tab.type("Combien de kilos\u{a0}?", "30")
+    tab.click("C5")
+    tab.click("Envoyer la déclaration")
+    expect tab.is_visible("Votre déclaration du dimanche 28 février 2027 a été envoyée.")
+    expect tab.texts(css(".alert")) == ["Choisissez le jour de cette prise."]
   })
 }
 

@@ -68,7 +68,7 @@ test "a skipper is told if the day closes while they fill in the form" with scen
     tab.set_network(:ok)
     wait(3s)
     expect tab.is_visible(
-      "That day had been closed, so your catch was taken as late. It won't be in the news."
+      "Monday, March 1, 2027 had been closed, so your catch was taken as late. It won't be in the news."
     )
     expect tab.texts(css(".sent li > *")) == ["Thiof in D4", "Late", "80 kg", "Edit"]
     expect stored_rows("reports").size == 1 and stored_rows("late_catches").size == 1
@@ -245,7 +245,7 @@ test "the evening's catch isn't saved for the day that the morning's was sent fo
     tab.type("Day of the catch", "{yesterday}")
     fill_in(tab, "Thiof", "30", "C5")
     tab.click("Send report")
-    confirmation = tab.texts(css(".toast"))
+    expect tab.is_visible("Your report for Sunday, February 28, 2027 has been sent.")
     expect tab.is_visible("Your reports for Sun Feb 28")
     expect tab.texts(css(".sent :is(div, strong)")) == ["Thiof in C5", "30 kg"]
 
@@ -255,7 +255,6 @@ test "the evening's catch isn't saved for the day that the morning's was sent fo
     fill_in(tab, "Yaboy", "400", "C3")
     tab.click("Send report")
     expect own_weights(ami) == [(yesterday, 30)]
-    expect confirmation == ["Your report for Sunday, February 28, 2027 has been sent."]
     expect tab.texts(css(".alert")) == ["Choose the day of this catch."]
     expect tab.is_checked("Yaboy") and tab.is_checked("C3")
     expect tab.value("How many kilograms?") == "400"
@@ -289,6 +288,47 @@ test "the form stays on today, but not on a late catch's earlier day" with scena
     )
     expect tab.value("Day of the catch") == ""
     expect tab.texts(css(".sent li > *")) == ["Thiof in C5", "Late", "50 kg", "Edit"]
+  })
+}
+
+// A form that's waiting for its reply is still filled in.
+test "after a catch for an earlier day, midnight does what it does to any form" with scenarios, test_tabs {
+  (is_filled_in, is_reply_late) = each((false, false), (true, false), (false, true))
+  play(() => {
+    ami = skipper(secretary(), "ami")
+    tab = ami.open_tab("/report")
+    tab.type("Day of the catch", "{yesterday}")
+    fill_in(tab, "Thiof", "30", "C5")
+    if is_reply_late { tab.set_network(:lost_reply(1)) }
+    tab.click("Send report")
+    if is_filled_in { fill_in(tab, "Yaboy", "400", "C3") }
+    move_clock(15h)
+    wait(1m)
+
+    expect own_weights(ami) == [(yesterday, 30)] and tab.count(css(".sent")) == 0
+    if is_filled_in or is_reply_late {
+      expect tab.value("Day of the catch") == ""
+      expect tab.texts(css(".alert")) == ["The date has changed. Choose the day of this catch."]
+    } else {
+      expect tab.value("Day of the catch") == "2027-03-02" and tab.count(css(".alert")) == 0
+    }
+  })
+}
+
+test "a second catch that's half filled in is still there after Back" with scenarios, test_tabs {
+  first_day = each(today, yesterday)
+  play(() => {
+    ami = skipper(secretary(), "ami")
+    tab = ami.open_tab("/report")
+    tab.type("Day of the catch", "{first_day}")
+    fill_in(tab, "Thiof", "30", "C5")
+    tab.click("Send report")
+    tab.type("Day of the catch", "{today}")
+    fill_in(tab, "Yaboy", "400", "C3")
+    tab.click("Fleet")
+    tab.back()
+    tab.click("Send report")
+    expect own_weights(ami).has((today, 400))
   })
 }
 

@@ -192,8 +192,9 @@
   "site/src/report_fields.Say.square: Where? Only you will see this square.": "Où ? Personne d’autre ne verra cette case.",
   "site/src/report_fields.Say.squares: Squares": "Cases",
   "site/src/report_screen.Say.catch_in: {species} in {square}": "{species} en {square}",
-  "site/src/report_screen.Say.choose_day: The date has changed. Choose the day of this catch.": "La date a changé. Choisissez le jour de cette prise.",
+  "site/src/report_screen.Say.choose_day: Choose the day of this catch.": "Choisissez le jour de cette prise.",
   "site/src/report_screen.Say.closed_day: {day} (closed)": "{day} (clôturé)",
+  "site/src/report_screen.Say.date_changed: The date has changed. Choose the day of this catch.": "La date a changé. Choisissez le jour de cette prise.",
   "site/src/report_screen.Say.day: Day of the catch": "Jour de la prise",
   "site/src/report_screen.Say.for_boat: For {boat}. Send one report for each species and square.": "Pour {boat}. Envoyez une déclaration par espèce et par case.",
   "site/src/report_screen.Say.is_closed: That day has been closed, so this will be a late catch. It won't be in the news.": "Cette journée est clôturée : ce sera une prise tardive, qui ne figurera pas dans les nouvelles.",
@@ -205,9 +206,9 @@
   "site/src/report_screen.Say.promise: Your catch is only shared as part of a wider area that at least {boats} boats fished. Otherwise it's withheld.": "Votre prise n’est partagée que dans une zone plus large, pêchée par au moins {boats} pirogues. Sinon, elle n’est pas publiée.",
   "site/src/report_screen.Say.replaces_notice: Sending this removes your notice for that day, “{kind}”.": "Cet envoi retire votre avis pour ce jour, « {kind} ».",
   "site/src/report_screen.Say.send: Send report": "Envoyer la déclaration",
-  "site/src/report_screen.Say.sent: Your report has been sent.": "Votre déclaration a été envoyée.",
+  "site/src/report_screen.Say.sent: Your report for {day} has been sent.": "Votre déclaration du {day} a été envoyée.",
   "site/src/report_screen.Say.sent_for: Your reports for {day}": "Vos déclarations du {day}",
-  "site/src/report_screen.Say.sent_late: That day had been closed, so your catch was taken as late. It won't be in the news.": "Cette journée était clôturée : votre prise est enregistrée comme tardive. Elle ne figurera pas dans les nouvelles.",
+  "site/src/report_screen.Say.sent_late: {day} had been closed, so your catch was taken as late. It won't be in the news.": "La journée du {day} était clôturée : votre prise est enregistrée comme tardive. Elle ne figurera pas dans les nouvelles.",
   "site/src/report_screen.Say.title: Report a catch": "Déclarer une prise",
   "site/src/report_screen.Say.today: Today, {day}": "Aujourd’hui, {day}",
   "site/src/reset_screens.Say.back: Back": "Retour",

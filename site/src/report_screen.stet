@@ -2,6 +2,7 @@
 import editing { Draft }
 import form_state
 import icons { Icon }
+import locale
 import messages
 import time { Date }
 import widgets/toasts
@@ -19,14 +20,15 @@ table Say                               | text: Literal? {
   day                                   | `Day of the catch`
   today(day: Text)                      | `Today, {day}`
   closed_day(day: Text)                 | `{day} (closed)`
-  choose_day                            | `The date has changed. Choose the day of this catch.`
+  choose_day                            | `Choose the day of this catch.`
+  date_changed                          | `The date has changed. Choose the day of this catch.`
   is_closed                             | `That day has been closed, so this will be a late catch. It won't be in the news.`
   other_boat                            | `You were on another boat that day, so this report counts for that one.`
   promise(boats: Int)                   | `Your catch is only shared as part of a wider area that at least {boats} boats fished. Otherwise it's withheld.`
   late_promise                          | `Once the day's week is over, its weight is added to that day's late total in the secretary's ledger.`
   send                                  | `Send report`
-  sent                                  | `Your report has been sent.`
-  sent_late                             | `That day had been closed, so your catch was taken as late. It won't be in the news.`
+  sent(day: Text)                       | `Your report for {day} has been sent.`
+  sent_late(day: Text)                  | `{day} had been closed, so your catch was taken as late. It won't be in the news.`
   late                                  | `Late`
   correct                               | `Edit`
   sent_for(day: Text)                   | `Your reports for {day}`
@@ -65,23 +67,36 @@ view ReportForm(setup: Setup) {
   var day: Date? = setup.today
   live recent = setup.days.first_where(it => it.day == @day)
 
+  // The earlier day that a catch was just sent for. It's cleared as soon as another day is chosen,
+  // since Back doesn't refill a form while one of its vars has been changed by code.
+  var just_sent: Date? = none
+  live listed = setup.days.first_where(it => it.day == @day or it.day == @just_sent)
+
   // A phone may be left on overnight. What's in the form by then could be either day's catch.
   task follow_the_date {
     restart on setup.today
 
     if setup.today == @today { return }
     @today = setup.today
+    @just_sent = none
     @day = if form_state.is_dirty("report") { none } else { some(setup.today) }
   }
 
-  fn send(details: Details) -> Receipt {
+  fn send(details: Details) {
     caught_on = @day else panic("the form requires a day")
     terms = Terms { today: @today, promised_boats: setup.agreed_boats }
     receipt = await Server.reports.send(terms, caught_on, details)
 
-    // The date may have changed while this report was on its way.
-    if @day is none { @day = @today }
-    receipt
+    if terms.today != @today {
+      // The date changed while this report was on its way.
+      @day = @today
+    } else if caught_on < @today {
+      // That day was chosen for this catch, and not for the next.
+      @day = none
+      @just_sent = caught_on
+    }
+
+    confirm(receipt, caught_on)
   }
 
   <form
@@ -89,18 +104,17 @@ view ReportForm(setup: Setup) {
     edits={edit @draft}
     key={"{@opened_on}"}
     on.submit={
-      receipt = await send(form)
+      await send(form)
       form.reset()
-      if receipt.is_late {
-        toasts.show(say(:sent_late), kind: :warning, duration: 15s)
-      } else {
-        toasts.show(say(:sent), kind: :success)
-      }
     }
   >
     <ReportFields form_id="report" draft={edit @draft}>
-      <DayPicker setup={setup} day={edit @day}/>
-      if @day is none { <p class="alert warning">{say(:choose_day)}</p> }
+      <DayPicker setup={setup} day={edit @day} on.choose={@just_sent = none}/>
+      if @just_sent is not none {
+        <p class="alert">{say(:choose_day)}</p>
+      } else if @day is none {
+        <p class="alert warning">{say(:date_changed)}</p>
+      }
       if @recent?.is_closed == true { <p class="alert warning">{say(:is_closed)}</p> }
       if @recent?.had_other_boat == true { <p class="alert">{say(:other_boat)}</p> }
       if @recent?.notice is some(kind) {
@@ -113,15 +127,24 @@ view ReportForm(setup: Setup) {
       <button class="primary send">{say(:send)}</button>
     </ReportFields>
   </form>
-  if @recent is some(recent) and recent.reports.size + recent.late_catches.size > 0 {
-    <SentReports recent={recent}/>
+  if @listed is some(listed) and listed.reports.size + listed.late_catches.size > 0 {
+    <SentReports recent={listed}/>
   }
 }
 
-view DayPicker(setup: Setup, edit day: Date?) {
+fn confirm(receipt: Receipt, caught_on: Date) {
+  day = locale.date(caught_on, :full)
+  if receipt.is_late {
+    toasts.show(say(:sent_late(day)), kind: :warning, duration: 15s)
+  } else {
+    toasts.show(say(:sent(day)), kind: :success)
+  }
+}
+
+view DayPicker(setup: Setup, edit day: Date?, on.choose) {
   <label>
     {say(:day)}
-    <select value={edit @day} required>
+    <select value={edit @day} on.change={on.choose()} required>
       if @day is none { <option value=""></option> }
       for recent in setup.days {
         date = words.short_day(recent.day)
