@@ -2,7 +2,7 @@
 
 ## Open questions
 - Is it enough for the fisheries service that late weight is under "Other" in "By species"? The lines have to add up to "In all", but nobody else may tell a late catch's species, and its line would rise by its weight as its day became final. So for now a species' own line leaves out what came late. Changing that means giving up the rule, and telling skippers first.
-- Should a species that few boats landed have its own line? For now it does, as the ticket sets no least number. So the secretary can learn what the one boat that landed thiof caught, and often its area, though never its square. The form still tells skippers that a catch "is only shared as part of a wider area".
+- Should a species that few boats landed have its own line? For now it does, as the ticket sets no least number. So the secretary can learn what the one boat that landed thiof caught, and often its area, though never its square.
 
 ## Who may see and do what
 | Person | Sees | Does |
@@ -56,6 +56,7 @@ A day's *week* is over once it's too old to report, so Monday's ends with Sunday
 - A part, which the code calls a patch, is one of the grid's sixteen 2 by 2 blocks. A report or a correction is refused if it brings in a part that its skipper didn't have that day, and would leave them with more than three. The refusal gives the limit, and the form keeps what was filled in. Withdrawing or moving a part's last report frees its place. The form's grid marks the parts' borders.
 - Each skipper's parts are counted alone, even on a boat that has several. Reports that are already saved in more than three parts all stay and count.
 - Members aren't told how much was withheld, since that may be one boat's catch. Each skipper is told whether their own was.
+- The form promises that members only see a catch as part of an area that the agreed number of boats fished. It also says that the office, from its totals, may be able to tell the catch and its area, but never its square.
 - A report is refused if the agreed number is lower than the one that its form showed.
 - A day with no reports can't be closed.
 - For an open day, the office shows its reports, its boats and the number that it would close with. If one of those changes while the secretary is closing it, they're shown the new figures and asked again. A corrected weight, species or square doesn't stop them, and the day closes with its reports as they then stand.

@@ -203,7 +203,7 @@
   "site/src/report_screen.Say.no_boat: Only skippers report catches. Ask the secretary to put you on a boat.": "Seuls les capitaines déclarent des prises. Demandez au secrétariat de vous affecter à une pirogue.",
   "site/src/report_screen.Say.nothing: Nothing to report?": "Rien à déclarer ?",
   "site/src/report_screen.Say.other_boat: You were on another boat that day, so this report counts for that one.": "Vous étiez sur une autre pirogue ce jour-là, et cette déclaration compte pour elle.",
-  "site/src/report_screen.Say.promise: Your catch is only shared as part of a wider area that at least {boats} boats fished. Otherwise it's withheld.": "Votre prise n’est partagée que dans une zone plus large, pêchée par au moins {boats} pirogues. Sinon, elle n’est pas publiée.",
+  "site/src/report_screen.Say.promise: Members only see your catch as part of a wider area that at least {boats} boats fished. Otherwise it's withheld from them. The office gets totals by day and by species, so it may be able to tell your catch and its area, but never your square.": "Les membres ne voient votre prise que dans une zone plus large, pêchée par au moins {boats} pirogues. Sinon, elle ne leur est pas montrée. Le secrétariat reçoit des totaux par jour et par espèce, et pourrait donc en déduire votre prise et sa zone, mais jamais votre case.",
   "site/src/report_screen.Say.replaces_notice: Sending this removes your notice for that day, “{kind}”.": "Cet envoi retire votre avis pour ce jour, « {kind} ».",
   "site/src/report_screen.Say.send: Send report": "Envoyer la déclaration",
   "site/src/report_screen.Say.sent: Your report for {day} has been sent.": "Votre déclaration du {day} a été envoyée.",

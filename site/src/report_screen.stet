@@ -24,7 +24,7 @@ table Say                               | text: Literal? {
   date_changed                          | `The date has changed. Choose the day of this catch.`
   is_closed                             | `That day has been closed, so this will be a late catch. It won't be in the news.`
   other_boat                            | `You were on another boat that day, so this report counts for that one.`
-  promise(boats: Int)                   | `Your catch is only shared as part of a wider area that at least {boats} boats fished. Otherwise it's withheld.`
+  promise(boats: Int)                   | `Members only see your catch as part of a wider area that at least {boats} boats fished. Otherwise it's withheld from them. The office gets totals by day and by species, so it may be able to tell your catch and its area, but never your square.`
   late_promise                          | `Once the day's week is over, its weight is added to that day's late total in the secretary's ledger.`
   send                                  | `Send report`
   sent(day: Text)                       | `Your report for {day} has been sent.`
