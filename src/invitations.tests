@@ -1,7 +1,8 @@
 // Inviting an address whose invitation hasn't been accepted.
+import random
 import test_tabs { BrowserTab, css }
 import server/scenarios { Checkpoint, TestClient, anonymous, checkpoint, move_clock, wait }
-import ./account { mailed_code, signed_in }
+import ./account { UserName, mailed_code, signed_in }
 import ./cooperative { secretary }
 import ./fleet
 import ./main { play }
@@ -10,7 +11,7 @@ import ./reset
 import ./roles { Role }
 
 const already_invited =
-  "That address is already invited, with another name or role. Withdraw that invitation first."
+  "That address is already invited, with another name or role. Its invitation must be withdrawn first."
 
 // The name, role and boat of whoever has this address at example.com.
 fn standing(staff: TestClient, mailbox: Str) -> (Text, Role, Text?)? {
@@ -96,5 +97,70 @@ test "inviting a secretary again doesn't make them a member" with scenarios {
     expect standing(admin, "desk") == ("Clerk", :secretary, none) and count_mails(start) == 1
     admin.send(Server.people.invite("Clerk", "desk@example.com", :secretary))
     expect standing(admin, "desk") == ("Clerk", :secretary, none) and count_mails(start) == 2
+  })
+}
+
+// Each row's spellings are one name.
+const spellings: List<List<UserName>> = [
+  ["Awa Sène", "AWA SÈNE", " awa   sène ", "Awa\u{a0}Se\u{300}ne"],
+  ["Awa Sene"],
+  ["AwaSène"],
+]
+
+// `name` is a row of `spellings`.
+data Invitee { name: Int, role: Role, is_disabled: Bool = false }
+
+test "an invitation adds someone, sends a new link or is refused, and changes nobody" (seed: u64)
+    with scenarios {
+  set_time_limit(3m)
+  play(() => {
+    admin = signed_in("admin")
+    boat_id = admin.send(Server.fleet.add_boat("P"))
+    var rng = random.new(seed), invitees = Map<Text, Invitee>()
+    for _ in 0..30 {
+      mailbox = if rng.below(2) == 0 { "home" } else { "desk" }
+      (name, role) = (rng.below(spellings.size), Role.all[rng.below(Role.all.size)])
+      if rng.below(3) == 0 and edit invitees.get(mailbox) is some(invitee) {
+        id = id_of(admin, mailbox)
+        match rng.below(5) {
+          0 => admin.send(Server.fleet.add_skipper(boat_id, id))
+          1 => move_clock(192h)
+          2 => {
+            admin.send(Server.people.set_role(id, role))
+            invitee.role = role
+          }
+          3 => {
+            invitee.is_disabled = not invitee.is_disabled
+            admin.send(Server.people.set_disabled(id, invitee.is_disabled))
+          }
+          else => {
+            admin.send(Server.people.withdraw(id))
+            _ = invitees.swap_remove(mailbox)
+          }
+        }
+
+        continue
+      }
+
+      was = copy invitees.get(mailbox)
+      asked = if was is some(same) and rng.below(3) == 0 { same } else { Invitee { name, role } }
+      typed = spellings[asked.name][rng.below(spellings[asked.name].size)]
+      address = if was is none { "{mailbox}@example.com" } else { "{mailbox}@Example.COM" }
+      (before, since) = (admin.send(Server.people.list()), checkpoint())
+      reply = admin.post_call(Server.people.invite(typed, address, asked.role))
+      after = admin.send(Server.people.list())
+
+      is_another = was is some(first) and (first.name != asked.name or first.role != asked.role)
+      is_sent = not is_another and was?.is_disabled != true
+      expect (reply.status() < 300) == is_sent and reply.contains(already_invited) == is_another
+      expect count_mails(since) == if is_sent { 1 } else { 0 }
+      if was is none {
+        expect after[..before.size] == before[..]
+        expect standing(admin, mailbox) == (typed, asked.role, none)
+        invitees[mailbox] = asked
+      } else {
+        expect after == before
+      }
+    }
   })
 }

@@ -67,6 +67,10 @@ data Invitation { name: UserName, email: Text, role: Role }
 
 Invitation is backend.Change {
   fn save(self, staff: Staff, edit db: State, edit tx: Tx) {
+    // It gives no boat, and a role only to someone new. `State.rules` keeps it from replacing a name.
+    claim identical(db, State { ..old db, names: db.names })
+    claim before members.set_role(_, id, _, _, _) { (old db).names.row(id) is none }
+
     if @role is not :member { roles.check_at_least(staff.role, :admin) }
     member = password_reset.invite(edit tx, @email, members.as_staff(staff), database)
     members.set_role(edit tx, member.id, @role.rank(), members.as_staff(staff), database)

@@ -30,6 +30,13 @@ pub State is saved_state.Stored {
       tx.keeps_rule("only the secretary can set someone else's name", only_own_name or is_secretary)
     proved require kept_names
 
+    replaces_no_name = names.all_changes(before.names, (member_id, was, now) => {
+      member_id == tx.user_id or was is none or now is none or was == now
+    })
+
+    kept_given_names = tx.keeps_rule("nobody replaces someone else's name", replaces_no_name)
+    proved require kept_given_names
+
     same_fleet = boats.all_changes(before.boats, (_, _, _) => false)
       and removed_boats.all_changes(before.removed_boats, (_, _, _) => false)
       and skippers.all_changes(before.skippers, (_, _, _) => false)

@@ -56,6 +56,15 @@ test "only the secretary can set someone else's name" {
     == "only the secretary can set someone else's name"
 }
 
+test "nobody replaces someone else's name" {
+  var named = sample_state()
+  named.names.insert("ami", "Ami")
+  expect broken_rule_in(named, "ami", 0, db => db.names.put("ami", "Aminata")) is none
+  expect broken_rule_in(named, "fatou", secretary, db => db.names.remove("ami")) is none
+  expect broken_rule_in(named, "fatou", secretary, db => db.names.put("ami", "Badou"))
+    == "nobody replaces someone else's name"
+}
+
 test "only the secretary changes the fleet" {
   rule = "only the secretary changes the fleet"
   expect broken_rule("fatou", secretary, db => db.boats.put("new", Boat { name: "Teranga" }))
