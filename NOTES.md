@@ -33,6 +33,7 @@ A day's *week* is over once it's too old to report, so Monday's ends with Sunday
 - A day's news comes from all of its reports and no others. An area widens no further than it must, and only what falls short is withheld.
 - A skipper's boat is always in the fleet.
 - A boat that's removed and added again under its name is the same boat.
+- No invitation changes the name, role or boat of someone who's already invited.
 - Only the secretary or an admin closes a day, records the agreed number or changes the boats.
 - A closed day never changes, and nor do the reports that it was closed with.
 - Every kilogram that I report for a closed day counts exactly once, as published, withheld or late, and a final day's figures never change.
@@ -68,6 +69,11 @@ A day's *week* is over once it's too old to report, so Monday's ends with Sunday
 - A boat may have several skippers, and can be removed only when it has none.
 - A report for a day on which its skipper had no boat counts for the one that they have now. Someone who has no boat now can't report any day.
 - A skipper keeps their logbook when they change boats, and the boat's next skipper doesn't get it.
+
+### People
+- While an address's invitation is unaccepted, even if it has expired, inviting it with the same name and role only sends a new link, and the old one stops working. Names are compared as boats' are, and the first spelling stays.
+- Any other name or role is refused, saying that the address is already invited and that its invitation must be withdrawn first. A refusal changes nothing, sends no mail, and keeps what was typed. Only an admin can withdraw a secretary's or an admin's invitation.
+- An invitee who has been disabled gets no new link until they're enabled.
 
 ### Nothing to report
 - A skipper can give notice that they "stayed ashore" or "caught nothing". They have one a day at most, and can give, change or take it back from that day until its week is over, even if it's closed.

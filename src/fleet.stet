@@ -6,6 +6,7 @@ import extra/text_order
 import server/backend { Staff, Tx, User }
 import ./account
 import ./calendar { date_in_senegal }
+import ./spelling { as_read }
 import ./state { State }
 
 pub type BoatName = state.BoatName
@@ -92,14 +93,4 @@ fn last_removed(db: State, name: Str) -> Text? {
   sought = as_read(name)
   namesakes = db.removed_boats.all().to_list().filter(((_, boat)) => as_read(boat.name) == sought)
   namesakes.max_by(((_, boat)) => boat.order).map(((id, _)) => copy id)
-}
-
-// Leaves out what a reader wouldn't notice: case, extra spaces and invisible characters.
-fn as_read(name: Str) -> Text {
-  var visible = ""
-  for character in name.chars {
-    if not unicode.is_default_ignorable(character) { visible.push_char(character) }
-  }
-
-  unicode.name_key(unicode.words(visible).join(" "))
 }

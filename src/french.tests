@@ -88,12 +88,26 @@ test "notices, late catches and the roll call are in French, and fit a phone"
 test "a secretary who may not change someone's invitation is told so in French"
     with scenarios, test_tabs {
   play(() => {
-    signed_in("admin").send(Server.people.invite("Gora", "gora@example.com", :secretary))
-    tab = secretary().open_tab("/people?lang=fr")
+    admin = signed_in("admin")
+    admin.send(Server.people.invite("Gora", "gora@example.com", :secretary))
+    (fatou, fatou_id) = invited("fatou", :admin)
+    tab = fatou.open_tab("/people?lang=fr")
     tab.type("Son nom", "Gora")
     tab.type("Son e-mail", "gora@example.com")
+    tab.type("Son rôle", "secretary")
+
+    // Only a page that's behind offers a secretary that role.
+    tab.set_network(:late_request(1s))
     tab.click("Inviter")
+    admin.send(Server.people.set_role(fatou_id, :secretary))
+    scenarios.wait(20s)
     expect tab.texts(css(".form-error")) == ["Vous n’avez pas le droit de faire cela."]
+
+    tab.type("Son rôle", "member")
+    tab.click("Inviter")
+    expect tab.texts(css(".form-error")) == [
+      "Cette adresse est déjà invitée, avec un autre nom ou un autre rôle. Son invitation doit d’abord être retirée.",
+    ]
   })
 }
 

@@ -1,5 +1,6 @@
 // Inviting an address whose invitation hasn't been accepted.
 import random
+import tasks
 import test_tabs { BrowserTab, css }
 import server/scenarios { Checkpoint, TestClient, anonymous, checkpoint, move_clock, wait }
 import ./account { UserName, mailed_code, signed_in }
@@ -10,8 +11,7 @@ import ./people { id_of }
 import ./reset
 import ./roles { Role }
 
-const already_invited =
-  "That address is already invited, with another name or role. Its invitation must be withdrawn first."
+const already_invited = "That address is already invited, with another name or role. Its invitation must be withdrawn first."
 
 // The name, role and boat of whoever has this address at example.com.
 fn standing(staff: TestClient, mailbox: Str) -> (Text, Role, Text?)? {
@@ -100,6 +100,25 @@ test "inviting a secretary again doesn't make them a member" with scenarios {
   })
 }
 
+test "of two people who are invited at one address at once, just one is" with scenarios {
+  set_time_limit(2m)
+  play(() => {
+    staff = [signed_in("admin"), secretary()]
+    wanted: List<(UserName, Role)> = [("Clerk", :secretary), ("Skipper", :member)]
+    since = checkpoint()
+    simulate(only: [], () => {
+      were_refused = tasks.map_index(2, i => {
+        inviting = Server.people.invite(wanted[i].0, "home@example.com", wanted[i].1)
+        staff[i].post_call(inviting).contains(already_invited)
+      })
+
+      expect were_refused[0] != were_refused[1]
+      (name, role) = wanted[if were_refused[0] { 1 } else { 0 }]
+      expect standing(staff[0], "home") == (name, role, none) and count_mails(since) == 1
+    })
+  })
+}
+
 // Each row's spellings are one name.
 const spellings: List<List<UserName>> = [
   ["Awa Sène", "AWA SÈNE", " awa   sène ", "Awa\u{a0}Se\u{300}ne"],
@@ -114,7 +133,7 @@ test "an invitation adds someone, sends a new link or is refused, and changes no
     with scenarios {
   set_time_limit(3m)
   play(() => {
-    admin = signed_in("admin")
+    var admin = signed_in("admin")
     boat_id = admin.send(Server.fleet.add_boat("P"))
     var rng = random.new(seed), invitees = Map<Text, Invitee>()
     for _ in 0..30 {
@@ -124,7 +143,10 @@ test "an invitation adds someone, sends a new link or is refused, and changes no
         id = id_of(admin, mailbox)
         match rng.below(5) {
           0 => admin.send(Server.fleet.add_skipper(boat_id, id))
-          1 => move_clock(192h)
+          1 => {
+            move_clock(192h)
+            admin = signed_in("admin")  // A session only lasts for 30 days.
+          }
           2 => {
             admin.send(Server.people.set_role(id, role))
             invitee.role = role

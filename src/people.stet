@@ -4,6 +4,7 @@
 //
 // Nothing here sets a password or an address, since whoever can do that can sign in as anyone, and
 // read what's private to them. People choose their own passwords, by a link that's mailed to them.
+import calls
 import fields
 import server/backend { After, Staff, Tx }
 import server/members
@@ -14,6 +15,7 @@ import ./account_mail
 import ./calendar { date_in_senegal }
 import ./roles
 import ./roles { Role }
+import ./spelling { as_read }
 import ./state { database, State }
 
 // If the role went to whoever joined first, a stranger could take over a new server. If no admin
@@ -67,15 +69,27 @@ data Invitation { name: UserName, email: Text, role: Role }
 
 Invitation is backend.Change {
   fn save(self, staff: Staff, edit db: State, edit tx: Tx) {
-    // It gives no boat, and a role only to someone new. `State.rules` keeps it from replacing a name.
+    // It gives no boat, and a role only to someone new. `State.rules` covers the names.
     claim identical(db, State { ..old db, names: db.names })
     claim before members.set_role(_, id, _, _, _) { (old db).names.row(id) is none }
 
     if @role is not :member { roles.check_at_least(staff.role, :admin) }
+    if tx.members.by_name(@email) is some(holder) and holder.invited and not @is_for(holder, db) {
+      fail calls.invalid(
+        "That address is already invited, with another name or role. Its invitation must be withdrawn first."
+      )
+    }
+
     member = password_reset.invite(edit tx, @email, members.as_staff(staff), database)
+    if db.names.has(member.id) { return }  // They only needed a new link.
     members.set_role(edit tx, member.id, @role.rank(), members.as_staff(staff), database)
-    db.names.put(member.id, @name)
+    db.names.insert(member.id, @name)
   }
+}
+
+// A family may share an address, so that alone doesn't say who is meant.
+fn Invitation.is_for(self, member: members.Member, db: State) -> Bool {
+  as_read(@name) == as_read(account.name_of(db, member.id)) and @role.rank() == member.role
 }
 
 // Removes someone who hasn't accepted, which ends their link and frees their address.

@@ -294,6 +294,7 @@
   "text: That account has been disabled.": "Ce compte a été désactivé.",
   "text: That account may be in use, so it can't be withdrawn.": "Ce compte est peut-être déjà utilisé, et l’invitation ne peut donc pas être retirée.",
   "text: That account needs a code to sign in, and this page can't take one.": "Ce compte demande un code de connexion, que cette page ne peut pas recevoir.",
+  "text: That address is already invited, with another name or role. Its invitation must be withdrawn first.": "Cette adresse est déjà invitée, avec un autre nom ou un autre rôle. Son invitation doit d’abord être retirée.",
   "text: That boat has been removed.": "Cette pirogue a été supprimée.",
   "text: That changed just as you pressed it, so nothing was done. Please check it and press again.": "Cela a changé au moment où vous appuyiez, et rien n’a été fait. Vérifiez et appuyez de nouveau.",
   "text: That code is wrong or has expired.": "Ce code est faux ou a expiré.",
