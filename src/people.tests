@@ -1,5 +1,5 @@
-import test_tabs { css, open_tab }
-import server/scenarios { TestClient, anonymous, checkpoint }
+import test_tabs { BrowserTab, css, open_tab }
+import server/scenarios { TestClient, anonymous, checkpoint, wait }
 import ./account { mailed_code, signed_in }
 import ./cooperative { secretary, skipper }
 import ./fleet
@@ -84,5 +84,27 @@ test "the secretary sees each person's boat, and withdraws an invitation"
     tab.click("Options for bo@example.com")
     tab.click("Withdraw invitation")
     expect fatou.send(Server.fleet.list()).map(boat => boat.skippers.size) == [1, 0]
+  })
+}
+
+// Returns the names that the search leaves in the table.
+fn search(tab: BrowserTab, words: Str) -> List<Text> {
+  tab.type(css("input[type=search]"), words)
+  wait(1s)
+  tab.texts(css("tbody td")).chunks(5).filter(cells => cells.size == 5).map(cells => copy cells[0])
+}
+
+test "the search finds a role by its word in the page's language" with scenarios, test_tabs {
+  set_time_limit(2m)
+  play(() => {
+    fatou = secretary()
+    _ = (invited("ami"), invited("bo"))
+    tab = fatou.open_tab("/people?lang=fr")
+    expect search(tab, "Secrétaire") == ["fatou"]
+    expect search(tab, "Membre") == ["ami", "bo"]
+    expect search(tab, "secretary").is_empty()
+    tab.click("English")
+    expect search(tab, "Secretary") == ["fatou"]
+    expect search(tab, "Secrétaire").is_empty()
   })
 }
