@@ -74,6 +74,7 @@ A day's *week* is over once it's too old to report, so Monday's ends with Sunday
 - While an address's invitation is unaccepted, even if it has expired, inviting it with the same name and role only sends a new link, and the old one stops working. Names are compared as boats' are, and the first spelling stays.
 - Any other name or role is refused, saying that the address is already invited and that its invitation must be withdrawn first. A refusal changes nothing, sends no mail, and keeps what was typed. Only an admin can withdraw a secretary's or an admin's invitation.
 - An invitee who has been disabled gets no new link until they're enabled.
+- The search finds a role by the word that the page shows, and not by the other language's.
 
 ### Nothing to report
 - A skipper can give notice that they "stayed ashore" or "caught nothing". They have one a day at most, and can give, change or take it back from that day until its week is over, even if it's closed.

@@ -102,9 +102,9 @@ test "the search finds a role by its word in the page's language" with scenarios
     tab = fatou.open_tab("/people?lang=fr")
     expect search(tab, "Secrétaire") == ["fatou"]
     expect search(tab, "Membre") == ["ami", "bo"]
-    expect search(tab, "secretary").is_empty()
+    expect search(tab, "member").is_empty() and search(tab, "secretary").is_empty()
     tab.click("English")
-    expect search(tab, "Secretary") == ["fatou"]
-    expect search(tab, "Secrétaire").is_empty()
+    expect search(tab, "Secretary") == ["fatou"] and search(tab, "Member") == ["ami", "bo"]
+    expect search(tab, "Secrétaire").is_empty() and search(tab, "Membre").is_empty()
   })
 }

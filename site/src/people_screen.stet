@@ -59,11 +59,14 @@ view PeopleScreen() at "/people" in Shell {
 }
 
 view PeopleTable(everyone: List<Person>, is_admin: Bool) {
+  // Without these, the search would go by each role's name in the code.
+  live role_names =
+    Role.all.map(role => data_table.FilterOption { value: role.name, label: role_name(role) })
   live columns = [
     data_table.column("name", say(:name)),
     data_table.column("email", say(:email)),
     data_table.column("boat", say(:boat)),
-    data_table.column("role", say(:role)),
+    data_table.column("role", say(:role), options: @role_names),
     data_table.actions_column(say(:options)),
   ]
   live table = data_table.table(everyone, person => person.id, @columns, default_sort: "name")
