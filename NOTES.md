@@ -1,8 +1,7 @@
 # Notes
 
 ## Open questions
-- Is it enough for the fisheries service that late weight is under "Other" in "By species"? The lines have to add up to "In all", but nobody else may tell a late catch's species, and its line would rise by its weight as its day became final. So for now a species' own line leaves out what came late. Changing that means giving up the rule, and telling skippers first.
-- Should a species that few boats landed have its own line? For now it does, as the ticket sets no least number. So the secretary can learn what the one boat that landed thiof caught, and often its area, though never its square.
+None.
 
 ## Who may see and do what
 | Person | Sees | Does |
@@ -43,12 +42,12 @@ A day's *week* is over once it's too old to report, so Monday's ends with Sunday
 
 ## Other rules that people will notice
 - The grid has columns A to H and rows 1 to 8. An area is 2 by 2 squares, 2 by 4 either way, or 4 by 4. Its corner is in column A, C, E or G and an odd row. One square is never published on its own, however many boats fished it, since that could be every boat's spot.
-- A stray boat never widens its neighbors' area, since that would blur the day's best news. Boats that fall short are merged with each other, and are withheld if that isn't enough.
-- An area is published even if one boat landed nearly all of it. As a known limit, someone who watched every boat being weighed could often work out which area a boat was in, though never which square. An area's shape also hints at which of its parts were fished, but not by whom.
+- Boats that fall short, or strays, are merged with each other, and are withheld if that isn't enough. A neighboring area is never widened just to make up their number, since that would blur the day's best news. But if the strays are enough by themselves, their wider area takes in any part inside it, even one that had enough boats.
+- An area is published even if one boat landed nearly all of it. As a known limit, someone who watched every boat being weighed could often work out which area a boat was in, though never which square. Seeing one very big catch unloaded may be enough. An area's shape also hints at which of its parts were fished, but not by whom.
 - Smaller areas are tried first. Of those of one size, tall ones come before wide ones, and then the northernmost and the westernmost. None may cut through an area that's already made.
 - An area names a species only if the agreed number of boats caught it there, and never gives its weight. Otherwise the one boat that landed thiof would give itself away.
 - There's no preview of a day's areas, since two previews would show where the latest report was.
-- The agreed number is from 2 to 10, and starts at 3. A day is closed with the highest of the current number and those that its reports were promised.
+- The agreed number is from 2 to 10, and starts at 3. A day is closed with the highest of the current number and those that its reports were promised. As a known limit, a number that was raised by mistake holds for any day that got a report meanwhile, and the office can't tell whose that was.
 - A report is for today or one of the six days before, in Senegal's time, which is UTC.
 - After a report or a late catch is sent for an earlier day, the form has no day, and sends nothing until one is chosen. It asks for the day, and meanwhile still lists the reports of the one just sent. After a catch for today it stays on today, and it starts on today when it's opened again. Every confirmation names the catch's day.
 - The form's day goes back to today when the date changes. If a catch has been filled in by then, its skipper has to choose its day, and a form that still shows the old date is refused.
@@ -62,9 +61,11 @@ A day's *week* is over once it's too old to report, so Monday's ends with Sunday
 - A day with no reports can't be closed.
 - For an open day, the office shows its reports, its boats and the number that it would close with. If one of those changes while the secretary is closing it, they're shown the new figures and asked again. A corrected weight, species or square doesn't stop them, and the day closes with its reports as they then stand.
 - On closing, the secretary is told the weight landed, whichever month the ledger is showing.
-- No two boats have the same name. Case, extra spaces and invisible characters don't make a name different, but accents do.
+- No two boats have the same name. Case, extra spaces and invisible characters don't make a name different, but accents do. As a known limit, so does the kind of apostrophe, so "N'Dar" and "N’Dar" are two boats.
 - A boat is known only by its name. Adding a name brings back the last boat that was removed under it and hasn't come back since. Of those that were removed before their order was recorded, it may be any. As a known limit, one that's entered under another name counts as a second boat. So rename a boat and don't replace it.
 - On the day that a skipper changes boats, a report counts for the one that they have when they send it, or the day's last if they report later. An earlier day goes by the fleet's list for that day, even if the list was behind. As a known limit, one boat counts as two if they fished that morning on the old one, and its other skipper reports too. So change a skipper's boat after they've reported for the old one, and before they go out on the new.
+- As a known limit, a skipper who was listed on the wrong boat can't be put right for a day that's over, so their real boat may count as two that day.
+- As a known limit, a skipper who is moved after reporting can't report for the new boat that day without withdrawing those reports, and the roll call may name it as missing.
 - As a known limit, a skipper who reported for one boat can't add a late catch for another that day. A closed day's reports can't be withdrawn to make way for it, so that catch is lost.
 - A boat may have several skippers, and can be removed only when it has none.
 - A report for a day on which its skipper had no boat counts for the one that they have now. Someone who has no boat now can't report any day.
@@ -75,6 +76,7 @@ A day's *week* is over once it's too old to report, so Monday's ends with Sunday
 - Any other name or role is refused, saying that the address is already invited and that its invitation must be withdrawn first. A refusal changes nothing, sends no mail, and keeps what was typed. Only an admin can withdraw a secretary's or an admin's invitation.
 - An invitee who has been disabled gets no new link until they're enabled.
 - The search finds a role by the word that the page shows, and not by the other language's.
+- As a known limit, two members with one name look the same in "Add a skipper", and nobody can change a name once its owner has joined.
 
 ### Nothing to report
 - A skipper can give notice that they "stayed ashore" or "caught nothing". They have one a day at most, and can give, change or take it back from that day until its week is over, even if it's closed.
@@ -95,11 +97,11 @@ A day's *week* is over once it's too old to report, so Monday's ends with Sunday
 - It's in the logbook's totals and grid, marked as late and never with an area. It's nowhere in the news, not even under "Show my squares".
 - The last column of the ledger and its download is "Late (kg)". Until a day is final it says "Not yet", and is empty in the download, whether or not any has come. Then it's the sum, or 0. The other columns never change.
 - The month's "Late" comes from its final days, and "In all" is that plus "Landed".
-- A day's late weight appears once the server has saved that its week is over, a moment after midnight. From then on the day stays final, even if the clock is set back.
+- A day's late weight appears once the server has saved that its week is over, a moment after midnight. From then on the day stays final, even if the clock is set back. As a known limit, a clock that's ahead makes days final early, for good.
 - A day that's closed after its week is over is final at once, with 0 late.
 
 ### By species
 - The office has this table under the month's figures, for the month that the ledger is showing. A month with no closed day has none.
-- A species' line is its weight in the reports of that month's closed days, published or withheld, however few boats landed it. A catch belongs to the month of its own day, whenever that was closed.
-- "Other" has the rest of "In all", which is what was reported as "other" and all of the final days' late weight. When the month has any late weight, a note under the table says that it's there.
+- A species' line is its weight in the reports of that month's closed days, published or withheld, however few boats landed it. So the secretary may be able to tell one boat's catch and its area. A catch belongs to the month of its own day, whenever that was closed.
+- "Other" has the rest of "In all", which is what was reported as "other" and all of the final days' late weight, since nobody else may tell a late catch's species. So a species' own line leaves out what came late. When the month has any late weight, a note under the table says that it's there.
 - The heaviest comes first, ties go in the form's order, and "Other" is always last. There's no line for 0 kg.
