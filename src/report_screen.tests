@@ -292,7 +292,8 @@ test "the form stays on today, but not on a late catch's earlier day" with scena
 }
 
 // A form that's waiting for its reply is still filled in.
-test "after a catch for an earlier day, midnight does what it does to any form" with scenarios, test_tabs {
+test "after a catch for an earlier day, midnight does what it does to any form"
+    with scenarios, test_tabs {
   (is_filled_in, is_reply_late) = each((false, false), (true, false), (false, true))
   play(() => {
     ami = skipper(secretary(), "ami")
