@@ -349,9 +349,10 @@ fn wander(tab: BrowserTab, edit rng: random.Rng) {
 }
 
 // Yesterday is closed, so its catches are late. Each catch has a weight of its own.
-test "a catch is saved for today, or for the day that was chosen for that very catch" (seed: u64)
+test "a catch is saved for today, or for the day that was chosen for that very catch"
     with scenarios, test_tabs {
   set_time_limit(3m)
+  seed = u64(each(0..24))  // Each run takes seconds.
   play(() => {
     fatou = secretary()
     _ = report(skipper(fatou, "badou"), "A1", 5, day: yesterday)
