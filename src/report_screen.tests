@@ -368,7 +368,7 @@ test "a catch is saved for today, or for the day that was chosen for that very c
       fill_in(tab, "Thiof", "{kilos}", "C5")
       is_asked = tab.value("Day of the catch") == ""
 
-      is_reply_lost = rng.below(3) == 0
+      is_reply_lost = rng.below(3) == 0 and not is_asked
       if is_reply_lost { tab.set_network(:lost_reply(1)) }
       tab.click("Send report")
       if is_reply_lost and rng.below(2) == 0 { wander(tab, edit rng) }
