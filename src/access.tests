@@ -4,15 +4,15 @@ import server/access_test { Customer }
 import server/scenarios { TestClient, anonymous }
 import server/two_worlds
 import ../share/species { Species }
-import ./account { joined, signed_in }
+import ./account { joined }
 import ./cooperative {
-  close, day_before, details, end_of_week, five_skippers, four_skippers, move_clock_to, give_notice,
-  open_day, report, secretary, skipper, terms, today, yesterday,
+  close, day_before, details, end_of_week, five_skippers, four_skippers, give_notice, invited,
+  move_clock_to, open_day, report, secretary, signed_in, skipper, terms, today, yesterday,
 }
 import ./main { play }
 import ./news
 import ./office
-import ./people { invited }
+import ./people
 import ./reports
 import ./notices
 

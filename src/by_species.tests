@@ -4,14 +4,12 @@ import test_tabs { BrowserTab, becomes_true, css }
 import time { Date }
 import server/scenarios { TestClient, anonymous, kill, move_clock, start }
 import ../share/species { Species }
-import ./account { signed_in }
 import ./cooperative {
-  Five, close, details, end_of_week, five_skippers, give_notice, move_clock_to, report, secretary,
-  skipper, today, yesterday,
+  Five, busy_day, close, details, end_of_week, five_skippers, give_notice, move_clock_to, report,
+  secretary, signed_in, skipper, today, yesterday,
 }
 import ./ledger
 import ./main { play }
-import ./news { busy_day }
 import ./reports
 
 const tuesday = Date { year: 2027, month: 3, day: 2 }

@@ -8,12 +8,13 @@ import server/scenarios
 import server/store
 import ../share/grid { square }
 import ../share/merging { Kilos, LeastBoats, Summary }
-import ./account { signed_in }
-import ./cooperative { close, details, report, secretary, today }
-import ./fleet { expect_p_counts_once, remove }
+import ./cooperative {
+  close, details, expect_p_counts_once, invited, remove_from_fleet, report, secretary, signed_in,
+  today,
+}
+import ./fleet
 import ./ledger { Entry, SpeciesLine }
 import ./main
-import ./people { invited }
 import ./reports
 import ./roles { Role }
 import ./state { Boat, BoatIndexes, ClosedDay, Report, Skipper, SkipperIndexes, Tally, UserName }
@@ -158,7 +159,7 @@ test "a boat that's added again counts once, whatever an earlier release removed
   scenarios.run(serve_namesakes, settings: main.scene_settings(), () => {
     (admin, (badou, badou_id)) = (signed_in("admin"), invited("badou"))
     admin.send(Server.fleet.add_skipper("p", badou_id))
-    crew = remove(admin, "p")
+    crew = remove_from_fleet(admin, "p")
     again = admin.send(Server.fleet.add_boat("P"))
     for id in crew { admin.send(Server.fleet.add_skipper(again, id)) }
     expect_p_counts_once(admin, admin, badou)

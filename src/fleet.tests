@@ -1,12 +1,11 @@
 import random
 import test_tabs { css }
 import server/scenarios { TestClient, anonymous, kill, move_clock, start }
-import ./cooperative { close, open_day, report, secretary, skipper, today }
-import ./ledger
+import ./cooperative {
+  close, expect_p_counts_once, invited, open_day, remove_from_fleet, report, secretary, skipper,
+  today,
+}
 import ./main { play }
-import ./news
-import ./people { invited }
-import ./roll_call
 
 test "the secretary adds, renames and removes a boat" with scenarios, test_tabs {
   play(() => {
@@ -156,27 +155,6 @@ test "a skipper has one boat, which stays in the fleet, whatever an old screen s
 
 // ## A boat that's added again
 
-// Takes the boat's skippers off it first. Returns their ids.
-pub fn remove(office: TestClient, id: Str) -> List<Text> {
-  boats = office.send(Server.fleet.list())
-  boat = boats.first_where(it => it.id == id) else panic("that boat isn't listed")
-  for aboard in boat.skippers { office.send(Server.fleet.remove_skipper(id, aboard.id)) }
-  office.send(Server.fleet.remove_boat(Seen.of(Boat { ..boat, skippers: [] })))
-  boat.skippers.map(aboard => copy aboard.id)
-}
-
-// P and one other boat have reported 140 kg from C3, and `first` sent P's share of that.
-pub fn expect_p_counts_once(office: TestClient, first: TestClient, second: TestClient) {
-  expect office.send(Server.roll_call.of_open_days()).map(it => it.missing.size) == [0]
-  _ = (report(first, "C3", 5), report(second, "C3", 20))
-  turnout = open_day(office).turnout
-  expect turnout.boats == 2 and turnout.reports == 4
-
-  close(office)
-  expect first.send(Server.news.of_day(today)).areas.is_empty()
-  expect office.send(Server.ledger.of_month(none))?.entries.map(it => it.withheld) == [165]
-}
-
 test "a boat that's added again counts once, though another was removed under its name"
     with scenarios {
   (is_p_added_first, does_restart) = (each(false, true), each(false, true))
@@ -185,14 +163,14 @@ test "a boat that's added again counts once, though another was removed under it
     names: List<BoatName> = if is_p_added_first { ["P", "PP"] } else { ["PP", "P"] }
     ids = names.map(name => fatou.send(Server.fleet.add_boat(name)))
     (kept, mistake) = if is_p_added_first { (ids[1], ids[0]) } else { (ids[0], ids[1]) }
-    _ = remove(fatou, mistake)
+    _ = remove_from_fleet(fatou, mistake)
     _ = fatou.send(Server.fleet.rename_boat(kept, Edit.of("PP", "P")))
 
     ((ami, ami_id), (badou, badou_id)) = (invited("ami"), invited("badou"))
     for id in [ami_id, badou_id] { fatou.send(Server.fleet.add_skipper(kept, id)) }
     _ = (report(ami, "C3", 100), report(skipper(fatou, "q"), "C3", 40))
 
-    crew = remove(fatou, kept)
+    crew = remove_from_fleet(fatou, kept)
     if does_restart {
       kill()
       start([])
@@ -234,7 +212,7 @@ test "adding a name brings back the last boat that was removed under it, or else
           _ = fatou.send(Server.fleet.rename_boat(id, renaming))
           listed[other] = id
         } else {
-          _ = remove(fatou, id)
+          _ = remove_from_fleet(fatou, id)
           removed[choice].push(id)
         }
       } else {

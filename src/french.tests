@@ -1,11 +1,11 @@
 import messages
 import test_tabs { css }
 import server/scenarios
-import ./account { signed_in }
-import ./cooperative { close, five_skippers, report, secretary, skipper, today, yesterday }
+import ./cooperative {
+  busy_day, close, five_skippers, invited, report, secretary, signed_in, skipper, today, yesterday,
+}
 import ./main { play }
-import ./news { busy_day }
-import ./people { invited }
+import ./people
 
 test "a skipper reads the news, and a refusal, in French" with scenarios, test_tabs {
   set_time_limit(2m)

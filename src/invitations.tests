@@ -3,11 +3,11 @@ import random
 import tasks
 import test_tabs { BrowserTab, css }
 import server/scenarios { Checkpoint, TestClient, anonymous, checkpoint, move_clock, wait }
-import ./account { UserName, mailed_code, signed_in }
-import ./cooperative { secretary }
+import ./account { UserName }
+import ./cooperative { id_of, mailed_code, secretary, signed_in }
 import ./fleet
 import ./main { play }
-import ./people { id_of }
+import ./people
 import ./reset
 import ./roles { Role }
 

@@ -1,8 +1,9 @@
 import test_tabs { css }
 import server/scenarios
-import ./cooperative { close, day_before, move_clock_to, end_of_week, report, today, yesterday }
+import ./cooperative {
+  busy_day, close, day_before, end_of_week, move_clock_to, report, today, yesterday,
+}
 import ./main { play }
-import ./news { busy_day }
 
 test "the ledger adds up each month's closed days, and can be downloaded"
     with scenarios, test_tabs {

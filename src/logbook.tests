@@ -1,11 +1,10 @@
 import test_tabs { css, role }
 import server/scenarios { stored_rows, wait }
 import ./cooperative {
-  close, end_of_week, move_clock_to, report, secretary, skipper, today, yesterday,
+  busy_day, close, end_of_week, fill_in, move_clock_to, report, secretary, skipper, today,
+  yesterday,
 }
 import ./main { play }
-import ./news { busy_day }
-import ./report_screen { fill_in }
 
 test "a logbook has its skipper's reports, and what became of each" with scenarios, test_tabs {
   play(() => {

@@ -8,15 +8,14 @@ import server/scenarios { TestClient, kill, move_clock, start, wait }
 import ../share/grid { Square }
 import ../share/merging { Landing, LeastBoats, Summary, plain_summary }
 import ../share/species { Species }
-import ./cooperative { give_notice, open_day, secretary, terms }
-import ./fleet { remove }
+import ./cooperative { give_notice, invited, open_day, remove_from_fleet, secretary, terms }
+import ./fleet
 import ./ledger { Entry }
 import ./logbook
 import ./main { play }
 import ./news
 import ./notices { Kind }
 import ./office
-import ./people { invited }
 import ./reports { Details, OwnReport, Receipt }
 import ./roll_call
 import ./state { Tally, Turnout }
@@ -94,7 +93,7 @@ fn found_cooperative(model: Model) -> Cooperative {
   boat_ids = boat_names.map(name => {
     // Each boat takes its name from one that has been removed.
     id = fatou.send(Server.fleet.add_boat("Misspelled"))
-    _ = remove(fatou, fatou.send(Server.fleet.add_boat(name)))
+    _ = remove_from_fleet(fatou, fatou.send(Server.fleet.add_boat(name)))
     _ = fatou.send(Server.fleet.rename_boat(id, Edit.of("Misspelled", name)))
     id
   })
@@ -205,7 +204,7 @@ fn move_skipper(real: Cooperative, edit model: Model, skipper: Int, boat: Int) {
 // Takes a boat off the list and enters it again, with its skippers. It's the same boat on the
 // water, so the model doesn't change.
 fn list_again(edit real: Cooperative, boat: Int, is_in_capitals: Bool) {
-  aboard = remove(real.fatou, real.boat_ids[boat])
+  aboard = remove_from_fleet(real.fatou, real.boat_ids[boat])
   in_capitals = fleet.BoatName.of(unicode.upper(boat_names[boat])) else panic("it's short")
   name = if is_in_capitals { in_capitals } else { copy boat_names[boat] }
   real.boat_ids[boat] = real.fatou.send(Server.fleet.add_boat(name))

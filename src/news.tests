@@ -1,30 +1,9 @@
 import test_tabs { BrowserTab, becomes_true, css, role }
 import server/scenarios { TestClient, anonymous, move_clock }
-import ./cooperative { close, day_before, report, secretary, skipper, today, yesterday }
-import ./main { play }
-import ./people { invited }
-
-// Four boats report today. Three fish near A1, with one thiof among their yaboy. Three also try a
-// stretch from G5 to H8, for a different fish each. Dior's 77 kg, alone in E1, has to be withheld.
-// Returns the secretary, and Ami.
-pub fn busy_day() -> (TestClient, TestClient) {
-  fatou = secretary()
-  [ami, badou, coumba, dior] = ["ami", "badou", "coumba", "dior"].map(name => skipper(fatou, name))
-    else panic("there are four")
-  _ = (
-    report(ami, "A1", 100),
-    report(badou, "B2", 120),
-    report(coumba, "A2", 60),
-    report(ami, "B1", 19, :grouper),
-  )
-  _ = (
-    report(ami, "G5", 500, :bonga),
-    report(badou, "H8", 400, :mullet),
-    report(dior, "G7", 100, :octopus),
-  )
-  _ = report(dior, "E1", 77)
-  (fatou, ami)
+import ./cooperative {
+  busy_day, close, day_before, invited, report, secretary, skipper, today, yesterday,
 }
+import ./main { play }
 
 test "a member reads each area's place, shade and figures" with scenarios, test_tabs {
   play(() => {

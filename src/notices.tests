@@ -2,16 +2,14 @@ import calls { Seen }
 import test_tabs { css }
 import server/scenarios { TestClient, move_clock, stored_rows, wait }
 import ./cooperative {
-  close, end_of_week, give_notice, move_clock_to, open_day, report, secretary, skipper, today,
-  yesterday,
+  close, end_of_week, fill_in, give_notice, invited, move_clock_to, open_day, report, secretary,
+  skipper, today, yesterday,
 }
 import ./fleet
 import ./ledger
 import ./logbook
 import ./main { play }
 import ./months { Months }
-import ./people { invited }
-import ./report_screen { fill_in }
 
 fn own_notices(by: TestClient) -> List<(Date, Kind)> {
   by.send(Server.reports.setup()).days.filter_map(it => (it.day, try it.notice))

@@ -2,11 +2,10 @@ import test_tabs { becomes_true, css }
 import server/scenarios { TestClient, stored_rows, wait }
 import ../share/merging { Kilos }
 import ./cooperative {
-  close, day_before, details, four_skippers, open_day, report, secretary, skipper, terms, today,
-  yesterday,
+  busy_day, close, day_before, details, four_skippers, open_day, report, secretary, skipper, terms,
+  today, yesterday,
 }
 import ./main { play }
-import ./news { busy_day }
 import ./reports
 
 fn agree_on(office: TestClient, was: LeastBoats, now: LeastBoats) {

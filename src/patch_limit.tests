@@ -8,14 +8,14 @@ import server/scenarios { TestClient }
 import ../share/grid { Square }
 import ../share/merging { Catch }
 import ./access
-import ./cooperative { close, details, report, secretary, skipper, terms, today, yesterday }
+import ./cooperative {
+  close, details, fill_in, invited, report, secretary, skipper, terms, today, yesterday,
+}
 import ./fleet
 import ./ledger
 import ./main { play }
 import ./model { keeps_to_three_parts }
 import ./news
-import ./people { invited }
-import ./report_screen { fill_in }
 import ./reports { Details }
 import ./state { Boat, Report, Skipper, State }
 

@@ -3,12 +3,11 @@ import calls { Edit }
 import test_tabs { css }
 import server/scenarios { wait }
 import ../share/merging { LeastBoats }
-import ./cooperative { close, report, secretary, skipper, today, yesterday }
+import ./cooperative { close, fill_in, report, secretary, skipper, today, yesterday }
 import ./ledger { SpeciesLine }
 import ./main { play }
 import ./news
 import ./office
-import ./report_screen { fill_in }
 
 fn english_promise(boats: Int) -> Text {
   "Members only see your catch as part of a wider area that at least {boats} boats fished. "

@@ -4,18 +4,13 @@ import random
 import test_tabs { BrowserTab, css }
 import time { Date }
 import server/scenarios { move_clock, stored_rows, wait }
-import ./cooperative { close, own_weights, report, secretary, skipper, today, yesterday }
+import ./cooperative {
+  close, fill_in, invited, own_weights, report, secretary, skipper, today, yesterday,
+}
 import ./fleet
 import ./main { play }
 import ./office
-import ./people { invited }
 import ./reports
-
-pub fn fill_in(tab: BrowserTab, species: Str, kilos: Str, square: Str) {
-  tab.click(species)
-  tab.type("How many kilograms?", kilos)
-  tab.click(square)
-}
 
 test "a skipper reports for today and for yesterday" with scenarios, test_tabs {
   play(() => {

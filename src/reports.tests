@@ -1,10 +1,10 @@
 import server/scenarios { anonymous, move_clock, stored_rows }
-import ./account { signed_in }
-import ./cooperative { details, report, secretary, skipper, terms, today, yesterday }
+import ./cooperative {
+  details, invited, report, secretary, signed_in, skipper, terms, today, yesterday,
+}
 import ./fleet
 import ./main { play }
 import ./office
-import ./people { invited }
 
 test "a skipper sends a report, corrects it and withdraws it" with scenarios {
   play(() => {

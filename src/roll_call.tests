@@ -1,17 +1,15 @@
 import calls { Seen }
 import test_tabs { css }
 import server/scenarios { TestClient, anonymous, move_clock, wait }
-import ./account { signed_in }
 import ./cooperative {
-  end_of_week, five_skippers, give_notice, move_clock_to, report, secretary, skipper, today,
-  yesterday,
+  end_of_week, five_skippers, give_notice, invited, move_clock_to, report, secretary, signed_in,
+  skipper, today, yesterday,
 }
 import ./fleet
 import ./main { play }
 import ./news
 import ./notices
 import ./office { OpenDay }
-import ./people { invited }
 import ./reports
 import ./state { Turnout }
 

@@ -2,10 +2,9 @@
 import calls { Seen }
 import time
 import server/scenarios { TestClient, kill, start, wait }
-import ./cooperative { close, end_of_week, move_clock_to, report, today }
+import ./cooperative { busy_day, close, end_of_week, move_clock_to, report, today }
 import ./ledger
 import ./main { play }
-import ./news { busy_day }
 import ./reports
 
 fn late_weights(office: TestClient) -> List<Int?> {

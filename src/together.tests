@@ -6,15 +6,14 @@ import server/scenarios {
 }
 import ../share/merging { Kilos }
 import ./cooperative {
-  close, details, end_of_week, give_notice, move_clock_to, open_day, own_weights, report, secretary,
-  skipper, terms, today,
+  busy_day, close, details, end_of_week, give_notice, invited, move_clock_to, open_day, own_weights,
+  report, secretary, skipper, terms, today,
 }
 import ./fleet
 import ./ledger
 import ./main { play }
-import ./news { busy_day }
+import ./news
 import ./office
-import ./people { invited }
 import ./reports
 
 // Returns the weight that was in time.
