@@ -6,8 +6,9 @@ import server/two_worlds
 import ../share/species { Species }
 import ./account { joined }
 import ./cooperative {
-  close, day_before, details, end_of_week, five_skippers, four_skippers, give_notice, invited,
-  move_clock_to, open_day, report, secretary, signed_in, skipper, terms, today, yesterday,
+  close, correct, day_before, details, end_of_week, five_skippers, four_skippers, give_notice,
+  invited, move_clock_to, open_day, report, secretary, signed_in, skipper, terms, today, withdraw,
+  yesterday,
 }
 import ./main { play }
 import ./news
@@ -242,8 +243,8 @@ fn use_reports(by: TestClient) {
   give_notice(by, :caught_nothing, day: time.Date { ..day_before, day: 26 })
   _ = report(by, "C4", 70)
   id = report(by, "C3", 50)
-  _ = by.send(Server.reports.correct(today, id, Edit.of(details("C3", 50), details("D3", 60))))
-  by.send(Server.reports.withdraw(Seen.of(by.send(Server.reports.one(today, id)))))
+  correct(by, id, details("C3", 50), details("D3", 60))
+  withdraw(by, id)
 }
 
 // A scene that skips a week can't make up this call either.

@@ -5,12 +5,11 @@ import time { Date }
 import server/scenarios { TestClient, anonymous, kill, move_clock, start }
 import ../share/species { Species }
 import ./cooperative {
-  Five, busy_day, close, details, end_of_week, five_skippers, give_notice, move_clock_to, report,
-  secretary, signed_in, skipper, today, yesterday,
+  Five, busy_day, close, correct, details, end_of_week, five_skippers, give_notice, move_clock_to,
+  report, secretary, signed_in, skipper, today, withdraw, yesterday,
 }
 import ./ledger
 import ./main { play }
-import ./reports
 
 const tuesday = Date { year: 2027, month: 3, day: 2 }
 
@@ -105,10 +104,8 @@ test "a corrected report counts as it stands, and a withdrawn one or a notice no
     Five { p, q, r, s, t } = five_skippers(fatou)
     (from_p, from_s) = (report(p, "C3", 100), report(s, "C3", 80, :barracuda))
     _ = (report(q, "C3", 100), report(r, "C3", 100))
-    _ = p.send(
-      Server.reports.correct(today, from_p, Edit.of(details("C3", 100), details("C3", 130)))
-    )
-    s.send(Server.reports.withdraw(Seen.of(s.send(Server.reports.one(today, from_s)))))
+    correct(p, from_p, details("C3", 100), details("C3", 130))
+    withdraw(s, from_s)
     give_notice(t, :caught_nothing)
     close(fatou)
     expect lines(fatou) == [(:sardinella, 330)]

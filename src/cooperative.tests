@@ -1,7 +1,7 @@
 // The people and the steps that scenes share. `Server.FILE.NAME(…)` makes the call that the page
 // would. A client's `send` returns its result, or fails as it would on the page, and `post_call`
 // returns the whole reply.
-import calls { Seen }
+import calls { Edit, Seen }
 import test_tabs { BrowserTab }
 import time { Date }
 import server/scenarios {
@@ -9,7 +9,7 @@ import server/scenarios {
   wait,
 }
 import ../share/grid { square }
-import ../share/merging { Kilos }
+import ../share/merging { Kilos, LeastBoats }
 import ../share/species { Species }
 import ./account
 import ./fleet
@@ -77,6 +77,13 @@ pub fn skipper(office: TestClient, name: Str) -> TestClient {
   member
 }
 
+// Returns a new member, who shares the boat of the skipper called `first`.
+pub fn second_skipper(office: TestClient, name: Str, first: Str) -> TestClient {
+  (member, id) = invited(name)
+  office.send(Server.fleet.add_skipper(boat_of(office, first).id, id))
+  member
+}
+
 // Ami, Badou, Coumba and Dior, who have a boat each.
 pub fn four_skippers(office: TestClient) -> (TestClient, TestClient, TestClient, TestClient) {
   (
@@ -97,6 +104,26 @@ pub fn five_skippers(office: TestClient) -> Five {
 }
 
 // ## The fleet
+
+pub fn boat_of(office: TestClient, name: Str) -> fleet.Boat {
+  boats = office.send(Server.fleet.list())
+  copy (boats.first_where(boat => boat.skippers.any(it => it.name == name))
+    else panic("{name} has no boat"))
+}
+
+pub fn put_on_new_boat(office: TestClient, name: Str, boat_name: fleet.BoatName) {
+  boat_id = office.send(Server.fleet.add_boat(boat_name))
+  office.send(Server.fleet.add_skipper(boat_id, id_of(office, name)))
+}
+
+pub fn take_off_boat(office: TestClient, name: Str) {
+  office.send(Server.fleet.remove_skipper(boat_of(office, name).id, id_of(office, name)))
+}
+
+pub fn move_to_new_boat(office: TestClient, name: Str, boat_name: fleet.BoatName) {
+  take_off_boat(office, name)
+  put_on_new_boat(office, name, boat_name)
+}
 
 // Takes the boat's skippers off it first. Returns their ids.
 pub fn remove_from_fleet(office: TestClient, id: Str) -> List<Text> {
@@ -141,6 +168,16 @@ pub fn report(
   by.send(Server.reports.send(terms(2), day, details(at, kilos, species))).id
 }
 
+// Corrects one of Monday's reports or late catches.
+pub fn correct(by: TestClient, id: Text, was: Details, now: Details) {
+  _ = by.send(Server.reports.correct(today, id, Edit.of(was, now)))
+}
+
+// Withdraws one of Monday's reports or late catches.
+pub fn withdraw(by: TestClient, id: Text) {
+  by.send(Server.reports.withdraw(Seen.of(by.send(Server.reports.one(today, id)))))
+}
+
 pub fn give_notice(by: TestClient, kind: notices.Kind, day: Date = today) {
   by.send(Server.notices.give(time.date(Clock.now()), day, kind))
 }
@@ -152,6 +189,11 @@ pub fn own_weights(by: TestClient) -> List<(Date, Int)> {
 }
 
 // ## The office
+
+pub fn agree_on(office: TestClient, was: LeastBoats, now: LeastBoats) {
+  saved = office.send(Server.office.set_agreed_boats(Edit.of(was, now)))
+  expect saved == now
+}
 
 pub fn open_day(by: TestClient, day: Date = today) -> OpenDay {
   open_days = by.send(Server.office.open_days())

@@ -9,13 +9,12 @@ import server/store
 import ../share/grid { square }
 import ../share/merging { Kilos, LeastBoats, Summary }
 import ./cooperative {
-  close, details, expect_p_counts_once, invited, remove_from_fleet, report, secretary, signed_in,
-  today,
+  close, correct, details, expect_p_counts_once, invited, remove_from_fleet, report, secretary,
+  signed_in, today,
 }
 import ./fleet
 import ./ledger { Entry, SpeciesLine }
 import ./main
-import ./reports
 import ./roles { Role }
 import ./state { Boat, BoatIndexes, ClosedDay, Report, Skipper, SkipperIndexes, Tally, UserName }
 
@@ -94,13 +93,10 @@ test "reports that were saved in five parts stay, can be corrected, and count" w
     _ = report(skipper, "B2", 10)
     expect report(skipper, "H8", 10) fails e and e.message.contains("at most 3 parts")
     in_a3 = details("A3", 10)
-    expect skipper.send(
-      Server.reports.correct(today, "A3", Edit.of(in_a3, details("H8", 10)))
-    ) fails e and e.message.contains("at most 3 parts")
-    _ = skipper.send(Server.reports.correct(today, "A3", Edit.of(in_a3, details("B4", 10))))
-    _ = skipper.send(
-      Server.reports.correct(today, "G1", Edit.of(details("G1", 10), details("G1", 25)))
-    )
+    expect correct(skipper, "A3", in_a3, details("H8", 10)) fails e
+      and e.message.contains("at most 3 parts")
+    correct(skipper, "A3", in_a3, details("B4", 10))
+    correct(skipper, "G1", details("G1", 10), details("G1", 25))
 
     close(fatou)
     expect fatou.send(Server.ledger.of_month(none))?.entries == [

@@ -2,10 +2,11 @@ import random
 import test_tabs { css }
 import server/scenarios { TestClient, anonymous, kill, move_clock, start }
 import ./cooperative {
-  close, expect_p_counts_once, invited, open_day, remove_from_fleet, report, secretary, skipper,
-  today,
+  boat_of, close, expect_p_counts_once, invited, move_to_new_boat, open_day, put_on_new_boat,
+  remove_from_fleet, report, second_skipper, secretary, skipper, today,
 }
 import ./main { play }
+import ./news
 
 test "the secretary adds, renames and removes a boat" with scenarios, test_tabs {
   play(() => {
@@ -153,7 +154,51 @@ test "a skipper has one boat, which stays in the fleet, whatever an old screen s
   })
 }
 
-// ## A boat that's added again
+// ## Each boat counts once
+
+test "two skippers of one boat count as one" with scenarios {
+  play(() => {
+    fatou = secretary()
+    (ami, badou) = (skipper(fatou, "ami"), skipper(fatou, "badou"))
+    coumba = second_skipper(fatou, "coumba", "ami")
+    for member in [copy ami, badou, coumba] { _ = report(member, "C3", 100) }
+    close(fatou)
+    expect ami.send(Server.news.of_day(today)).areas.is_empty()
+  })
+}
+
+test "a skipper who has moved on still reports an earlier day for their old boat" with scenarios {
+  play(() => {
+    fatou = secretary()
+    (ami, badou) = (skipper(fatou, "ami"), skipper(fatou, "badou"))
+    coumba = second_skipper(fatou, "coumba", "ami")
+    monday = today
+    _ = (report(ami, "C3", 100, day: monday), report(badou, "C3", 100, day: monday))
+
+    move_clock(24h)
+    move_to_new_boat(fatou, "coumba", "Ndar")
+    _ = report(coumba, "C3", 100, day: monday)
+
+    close(fatou, monday)
+    expect ami.send(Server.news.of_day(monday)).areas.is_empty()
+  })
+}
+
+test "a boat that's removed and added again counts as one" with scenarios {
+  play(() => {
+    fatou = secretary()
+    (ami, badou, (coumba, _)) = (skipper(fatou, "ami"), skipper(fatou, "badou"), invited("coumba"))
+    _ = (report(ami, "C3", 100), report(badou, "C3", 100))
+
+    boat = boat_of(fatou, "ami")
+    _ = remove_from_fleet(fatou, boat.id)
+    put_on_new_boat(fatou, "coumba", boat.name)
+    _ = report(coumba, "C3", 100)
+
+    close(fatou)
+    expect ami.send(Server.news.of_day(today)).areas.is_empty()
+  })
+}
 
 test "a boat that's added again counts once, though another was removed under its name"
     with scenarios {

@@ -4,7 +4,7 @@ import tasks
 import test_tabs { BrowserTab, css }
 import server/scenarios { Checkpoint, TestClient, anonymous, checkpoint, move_clock, wait }
 import ./account { UserName }
-import ./cooperative { id_of, mailed_code, secretary, signed_in }
+import ./cooperative { id_of, mailed_code, put_on_new_boat, secretary, signed_in }
 import ./fleet
 import ./main { play }
 import ./people
@@ -33,7 +33,7 @@ fn accept(code: Str) {
 fn invite_skipper_one(fatou: TestClient) -> Text {
   since = checkpoint()
   fatou.send(Server.people.invite("Skipper One", "home@example.com", :member))
-  fatou.send(Server.fleet.add_skipper(fatou.send(Server.fleet.add_boat("P")), id_of(fatou, "home")))
+  put_on_new_boat(fatou, "home", "P")
   mailed_code("home", since)
 }
 

@@ -3,13 +3,11 @@ import calls { Edit, Seen }
 import test_tabs { css }
 import server/scenarios { TestClient, kill, start, stored_rows }
 import ./cooperative {
-  Five, close, details, end_of_week, five_skippers, give_notice, move_clock_to, report, secretary,
-  skipper, terms, today,
+  Five, agree_on, close, correct, details, end_of_week, five_skippers, give_notice, move_clock_to,
+  put_on_new_boat, report, secretary, skipper, take_off_boat, terms, today, withdraw,
 }
-import ./fleet
 import ./main { play }
 import ./news
-import ./office
 import ./reports
 
 // Closes Monday with 235 kg, and then T sends 500 kg and S 60. Returns P's and T's ids.
@@ -31,8 +29,7 @@ test "a late catch is in its logbook, and in neither the news nor the ledger yet
     five = five_skippers(fatou)
     (from_p, _) = send_two_late_catches(fatou, five)
     expect stored_rows("notices").is_empty()
-    change = Edit.of(details("C3", 120), details("C3", 130))
-    expect five.p.send(Server.reports.correct(today, from_p, change)) fails e
+    expect correct(five.p, from_p, details("C3", 120), details("C3", 130)) fails e
       and e.message.contains("has closed that day")
 
     tab = five.t.open_tab("/")
@@ -55,18 +52,13 @@ test "a late catch can be corrected until Sunday ends, and then it's in the ledg
     five = five_skippers(fatou)
     (_, id) = send_two_late_catches(fatou, five)
     move_clock_to(end_of_week() - 1m)
-    _ = five.t.send(
-      Server.reports.correct(today, id, Edit.of(details("C3", 500), details("C3", 450)))
-    )
+    correct(five.t, id, details("C3", 500), details("C3", 450))
 
     move_clock_to(end_of_week())
-    own = five.t.send(Server.reports.one(today, id))
     expect report(five.t, "C3", 5) fails e and e.message.contains("within a week")
-    expect five.t.send(
-      Server.reports.correct(today, id, Edit.of(own.details, details("C3", 5)))
-    ) fails e and e.message.contains("week is over")
-    expect five.t.send(Server.reports.withdraw(Seen.of(own))) fails e
+    expect correct(five.t, id, details("C3", 450), details("C3", 5)) fails e
       and e.message.contains("week is over")
+    expect withdraw(five.t, id) fails e and e.message.contains("week is over")
     expect give_notice(skipper(fatou, "u"), :stayed_ashore) fails e
       and e.message.contains("week is over")
 
@@ -95,10 +87,9 @@ test "the 12 a day and the three parts count reports and late catches together" 
     expect report(ami, "B2", 10) fails e
       and e.message == "You've sent all 12 reports for that day, counting late catches."
 
-    moved = Edit.of(details("B2", 10), details("G1", 10))
-    expect ami.send(Server.reports.correct(today, ids[0], moved)) fails e
+    expect correct(ami, ids[0], details("B2", 10), details("G1", 10)) fails e
       and e.message.contains("at most 3 parts")
-    ami.send(Server.reports.withdraw(Seen.of(ami.send(Server.reports.one(today, ids[0])))))
+    withdraw(ami, ids[0])
     expect report(ami, "B2", 10) succeeds
     expect stored_rows("reports").size == 3 and stored_rows("late_catches").size == 9
   })
@@ -110,7 +101,7 @@ test "a late catch is taken though the agreed number has just been lowered" with
     ami = skipper(fatou, "ami")
     _ = report(ami, "C3", 10)
     close(fatou)
-    _ = fatou.send(Server.office.set_agreed_boats(Edit.of(3, 2)))
+    agree_on(fatou, 3, 2)
     expect ami.send(Server.reports.send(terms(3), today, details("C3", 20))).is_late
   })
 }
@@ -121,12 +112,9 @@ test "a late catch doesn't make its skipper count for a second boat" with scenar
     ami = skipper(fatou, "ami")
     _ = report(ami, "C3", 10)
     close(fatou)
-    boat = copy fatou.send(Server.fleet.list())[0]
-    fatou.send(Server.fleet.remove_skipper(boat.id, boat.skippers[0].id))
+    take_off_boat(fatou, "ami")
     expect report(ami, "C3", 20) fails e and e.kind is :forbidden
-    fatou.send(
-      Server.fleet.add_skipper(fatou.send(Server.fleet.add_boat("Ndar")), boat.skippers[0].id)
-    )
+    put_on_new_boat(fatou, "ami", "Ndar")
     expect report(ami, "C3", 20) fails e
       and e.message == "You've reported that day for another boat, and can count for only one."
   })

@@ -8,7 +8,9 @@ import server/scenarios { TestClient, kill, move_clock, start, wait }
 import ../share/grid { Square }
 import ../share/merging { Landing, LeastBoats, Summary, plain_summary }
 import ../share/species { Species }
-import ./cooperative { give_notice, invited, open_day, remove_from_fleet, secretary, terms }
+import ./cooperative {
+  agree_on, give_notice, invited, open_day, remove_from_fleet, secretary, terms,
+}
 import ./fleet
 import ./ledger { Entry }
 import ./logbook
@@ -233,7 +235,7 @@ fn take_a_step(edit real: Cooperative, edit model: Model, edit rng: random.Rng) 
     0 | 10 | 11 => move_skipper(real, edit model, skipper, rng.below(4))
     1 | 2 => {
       now: LeastBoats = 2 + rng.below(3)
-      expect real.fatou.send(Server.office.set_agreed_boats(Edit.of(model.agreed, now))) == now
+      agree_on(real.fatou, model.agreed, now)
       model.agreed = now
     }
     3 => {

@@ -3,9 +3,8 @@ import test_tabs { css }
 import server/scenarios { TestClient, move_clock, stored_rows, wait }
 import ./cooperative {
   close, end_of_week, fill_in, give_notice, invited, move_clock_to, open_day, report, secretary,
-  skipper, today, yesterday,
+  skipper, take_off_boat, today, withdraw, yesterday,
 }
-import ./fleet
 import ./ledger
 import ./logbook
 import ./main { play }
@@ -45,7 +44,7 @@ test "a report or a late catch removes that day's notice, and a new one is refus
 
     id = report(ami, "E5", 60)
     expect give_notice(ami, :stayed_ashore) fails e and e.message.contains("reported a catch")
-    ami.send(Server.reports.withdraw(Seen.of(ami.send(Server.reports.one(today, id)))))
+    withdraw(ami, id)
     expect own_notices(ami) == [(yesterday, :caught_nothing)]
     expect give_notice(ami, :stayed_ashore) succeeds
   })
@@ -75,8 +74,7 @@ test "someone with no boat can't give a notice, but can change or take back thei
     fatou = secretary()
     ami = skipper(fatou, "ami")
     give_notice(ami, :stayed_ashore)
-    boat = copy fatou.send(Server.fleet.list())[0]
-    fatou.send(Server.fleet.remove_skipper(boat.id, boat.skippers[0].id))
+    take_off_boat(fatou, "ami")
     give_notice(ami, :caught_nothing)
     ami.send(Server.notices.take_back(today))
     for member in [ami, invited("badou").0] {

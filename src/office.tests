@@ -2,15 +2,11 @@ import test_tabs { becomes_true, css }
 import server/scenarios { TestClient, stored_rows, wait }
 import ../share/merging { Kilos }
 import ./cooperative {
-  busy_day, close, day_before, details, four_skippers, open_day, report, secretary, skipper, terms,
-  today, yesterday,
+  agree_on, busy_day, close, correct, day_before, details, four_skippers, open_day, report,
+  secretary, skipper, terms, today, withdraw, yesterday,
 }
 import ./main { play }
 import ./reports
-
-fn agree_on(office: TestClient, was: LeastBoats, now: LeastBoats) {
-  _ = office.send(Server.office.set_agreed_boats(Edit.of(was, now)))
-}
 
 // Three boats report from C3–D4, and one from far away. Returns Ami, and her report's id.
 fn four_reports(office: TestClient) -> (TestClient, Text) {
@@ -39,16 +35,15 @@ test "nothing changes a closed day" with scenarios {
   play(() => {
     fatou = secretary()
     ami = skipper(fatou, "ami")
-    own = ami.send(Server.reports.one(today, report(ami, "C3", 100)))
+    id = report(ami, "C3", 100)
     seen = Seen.of(open_day(fatou))
     expect fatou.send(Server.office.close(seen)) == 100
     saved = (stored_rows("closed_days"), stored_rows("reports"))
 
     too_late = "The secretary has closed that day with this report, so it can't be changed."
-    change = Edit.of(own.details, details("A1", 5))
     expect ami.send(Server.reports.send(terms(3), today, details("C3", 50))).is_late
-    expect ami.send(Server.reports.correct(today, own.id, change)) fails e and e.message == too_late
-    expect ami.send(Server.reports.withdraw(Seen.of(own))) fails e and e.message == too_late
+    expect correct(ami, id, details("C3", 100), details("A1", 5)) fails e and e.message == too_late
+    expect withdraw(ami, id) fails e and e.message == too_late
     expect fatou.send(Server.office.close(seen)) fails e
       and e.message == "That day has already been closed."
     agree_on(fatou, 3, 2)
@@ -205,7 +200,7 @@ test "a correction doesn't stop the closing, and is counted" with scenarios, tes
     (ami, id) = four_reports(fatou)
     tab = fatou.open_tab("/office")
     tab.click("Close Mon Mar 1")
-    _ = ami.send(Server.reports.correct(today, id, Edit.of(details("C3", 120), corrected)))
+    correct(ami, id, details("C3", 120), corrected)
     wait(2s)
     tab.click("Close the day")
     expect tab.is_visible("Mon Mar 1 has been closed, with 555 kg landed.")

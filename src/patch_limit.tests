@@ -9,9 +9,9 @@ import ../share/grid { Square }
 import ../share/merging { Catch }
 import ./access
 import ./cooperative {
-  close, details, fill_in, invited, report, secretary, skipper, terms, today, yesterday,
+  close, correct, details, fill_in, invited, report, second_skipper, secretary, skipper, terms,
+  today, withdraw, yesterday,
 }
-import ./fleet
 import ./ledger
 import ./main { play }
 import ./model { keeps_to_three_parts }
@@ -21,11 +21,6 @@ import ./state { Boat, Report, Skipper, State }
 
 const too_many_parts =
   "You can report from at most 3 parts in a day. A part is 2 by 2 squares, such as A1–B2."
-
-fn correct(by: TestClient, id: Text, corrected: Details) {
-  was = by.send(Server.reports.one(today, id)).details
-  _ = by.send(Server.reports.correct(today, id, Edit.of(was, corrected)))
-}
 
 test "two skippers' token reports don't flush out a lone boat" with scenarios {
   play(() => {
@@ -65,8 +60,7 @@ test "three well-placed token reports still get a lone boat published almost any
 test "a fourth part is refused, for that skipper and that day alone" with scenarios, test_tabs {
   play(() => {
     fatou = secretary()
-    (ami, (badou, badou_id)) = (skipper(fatou, "ami"), invited("badou"))
-    fatou.send(Server.fleet.add_skipper(fatou.send(Server.fleet.list())[0].id, badou_id))
+    (ami, badou) = (skipper(fatou, "ami"), second_skipper(fatou, "badou", "ami"))
     for at in ["A1", "C1", "E1"] { _ = report(ami, at, 10) }
 
     tab = ami.open_tab("/report")
@@ -111,9 +105,9 @@ test "moving or withdrawing a part's last report frees its place" with scenarios
     expect tab.has_text(css(".form-error"), "3 secteurs au plus") and tab.is_checked("G1")
     expect ami.send(Server.reports.one(today, in_b2)).details == details("B2", 10)
 
-    correct(ami, in_e1, details("G1", 10))
+    correct(ami, in_e1, details("E1", 10), details("G1", 10))
     expect report(ami, "H8", 10) fails e and e.message == too_many_parts
-    ami.send(Server.reports.withdraw(Seen.of(ami.send(Server.reports.one(today, in_c1)))))
+    withdraw(ami, in_c1)
     expect report(ami, "H8", 10) succeeds
   })
 }

@@ -1,6 +1,6 @@
 import test_tabs { BrowserTab, css, open_tab }
 import server/scenarios { TestClient, anonymous, checkpoint, wait }
-import ./cooperative { id_of, invited, mailed_code, secretary, signed_in, skipper }
+import ./cooperative { id_of, invited, mailed_code, put_on_new_boat, secretary, signed_in, skipper }
 import ./fleet
 import ./main { play }
 import ./people
@@ -54,9 +54,7 @@ test "the secretary sees each person's boat, and withdraws an invitation"
     fatou = secretary()
     _ = skipper(fatou, "ami")
     fatou.send(Server.people.invite("bo", "bo@example.com", :member))
-    fatou.send(
-      Server.fleet.add_skipper(fatou.send(Server.fleet.add_boat("Ndar")), id_of(fatou, "bo"))
-    )
+    put_on_new_boat(fatou, "bo", "Ndar")
 
     tab = fatou.open_tab("/people")
     expect tab.texts(css("tbody td")).chunks(5).map(cells => cells[..4].join(" | ")) == [

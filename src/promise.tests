@@ -3,11 +3,10 @@ import calls { Edit }
 import test_tabs { css }
 import server/scenarios { wait }
 import ../share/merging { LeastBoats }
-import ./cooperative { close, fill_in, report, secretary, skipper, today, yesterday }
+import ./cooperative { agree_on, close, fill_in, report, secretary, skipper, today, yesterday }
 import ./ledger { SpeciesLine }
 import ./main { play }
 import ./news
-import ./office
 
 fn english_promise(boats: Int) -> Text {
   "Members only see your catch as part of a wider area that at least {boats} boats fished. "
@@ -47,7 +46,8 @@ test "whatever number is agreed, the form gives the whole promise in both langua
     (english, french) = (ami.open_tab("/report?lang=en"), ami.open_tab("/report?lang=fr"))
     var agreed: LeastBoats = 3
     for boats in 2..=10 {
-      agreed = fatou.send(Server.office.set_agreed_boats(Edit.of(agreed, boats)))
+      agree_on(fatou, agreed, boats)
+      agreed = boats
       wait(5s)
       expect english.texts(css(".promise")) == [english_promise(boats)]
       expect french.texts(css(".promise")) == [french_promise(boats)]

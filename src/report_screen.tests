@@ -5,9 +5,9 @@ import test_tabs { BrowserTab, css }
 import time { Date }
 import server/scenarios { move_clock, stored_rows, wait }
 import ./cooperative {
-  close, fill_in, invited, own_weights, report, secretary, skipper, today, yesterday,
+  agree_on, close, fill_in, invited, move_to_new_boat, own_weights, report, secretary, skipper,
+  today, yesterday,
 }
-import ./fleet
 import ./main { play }
 import ./office
 import ./reports
@@ -93,7 +93,7 @@ test "a report isn't sent under a weaker promise than its form showed" with scen
     fill_in(tab, "Thiof", "30", "C5")
     tab.set_network(:late_request(5s))
     tab.click("Send report")
-    _ = fatou.send(Server.office.set_agreed_boats(Edit.of(3, 2)))
+    agree_on(fatou, 3, 2)
     tab.set_network(:ok)
     wait(20s)
     expect tab.has_text(css(".form-error"), "has just been lowered")
@@ -390,10 +390,7 @@ test "a skipper who has changed boats is told which days count for the old one"
     fatou = secretary()
     ami = skipper(fatou, "ami")
     move_clock(24h)
-    old_boat = copy fatou.send(Server.fleet.list())[0]
-    fatou.send(Server.fleet.remove_skipper(old_boat.id, old_boat.skippers[0].id))
-    new_boat_id = fatou.send(Server.fleet.add_boat("Ndar"))
-    fatou.send(Server.fleet.add_skipper(new_boat_id, old_boat.skippers[0].id))
+    move_to_new_boat(fatou, "ami", "Ndar")
 
     tab = ami.open_tab("/report")
     expect tab.has_text(css("main"), "For Ndar.") and tab.count(css(".alert")) == 0

@@ -1,6 +1,7 @@
 import server/scenarios { anonymous, move_clock, stored_rows }
 import ./cooperative {
-  details, invited, report, secretary, signed_in, skipper, terms, today, yesterday,
+  details, invited, move_to_new_boat, report, second_skipper, secretary, signed_in, skipper,
+  take_off_boat, terms, today, yesterday,
 }
 import ./fleet
 import ./main { play }
@@ -29,8 +30,7 @@ test "a skipper sends a report, corrects it and withdraws it" with scenarios {
 test "nobody else can read or change a report, not even its boat's other skipper" with scenarios {
   play(() => {
     fatou = secretary()
-    (ami, (badou, badou_id)) = (skipper(fatou, "ami"), invited("badou"))
-    fatou.send(Server.fleet.add_skipper(fatou.send(Server.fleet.list())[0].id, badou_id))
+    (ami, badou) = (skipper(fatou, "ami"), second_skipper(fatou, "badou", "ami"))
     own = ami.send(Server.reports.one(yesterday, report(ami, "C3", 120, day: yesterday)))
 
     for other in [badou, fatou, signed_in("admin")] {
@@ -76,10 +76,7 @@ test "a skipper who changes boats can't count as two that day" with scenarios {
     fatou = secretary()
     ami = skipper(fatou, "ami")
     _ = report(ami, "C3", 120)
-    first_boat = copy fatou.send(Server.fleet.list())[0]
-    ami_id = first_boat.skippers[0].id
-    fatou.send(Server.fleet.remove_skipper(first_boat.id, ami_id))
-    fatou.send(Server.fleet.add_skipper(fatou.send(Server.fleet.add_boat("Ndar")), ami_id))
+    move_to_new_boat(fatou, "ami", "Ndar")
 
     expect report(ami, "C3", 80) fails e and e.message.contains("for another boat")
     _ = report(ami, "C3", 80, day: yesterday)
@@ -95,11 +92,11 @@ test "each of the week's reports counts for the last boat that its skipper had t
 
     // She's put on Ndar by mistake on the 1st, and then on Jàmm, which she leaves on the 4th.
     fatou.send(Server.fleet.add_skipper(ndar, ami_id))
-    fatou.send(Server.fleet.remove_skipper(ndar, ami_id))
+    take_off_boat(fatou, "ami")
     fatou.send(Server.fleet.add_skipper(jamm, ami_id))
     move_clock(72h)
     fatou.send(Server.fleet.add_skipper(jamm, ami_id))
-    fatou.send(Server.fleet.remove_skipper(jamm, ami_id))
+    take_off_boat(fatou, "ami")
     expect report(ami, "C3", 1) fails e and e.kind is :forbidden
 
     // She has no boat on the 5th, and joins Ndar on the 6th.
@@ -109,8 +106,7 @@ test "each of the week's reports counts for the last boat that its skipper had t
     expect days.filter(it => it.had_other_boat).map(it => it.day.day) == [4, 3, 2, 1]
 
     // Badou has only ever had Ndar, so a day has two boats if Ami's report counts for Jàmm.
-    (badou, badou_id) = invited("badou")
-    fatou.send(Server.fleet.add_skipper(ndar, badou_id))
+    badou = second_skipper(fatou, "badou", "ami")
     for recent in days {
       _ = (report(ami, "C3", 1, day: recent.day), report(badou, "C3", 1, day: recent.day))
     }

@@ -2,15 +2,15 @@ import calls { Seen }
 import test_tabs { css }
 import server/scenarios { TestClient, anonymous, move_clock, wait }
 import ./cooperative {
-  end_of_week, five_skippers, give_notice, invited, move_clock_to, report, secretary, signed_in,
-  skipper, today, yesterday,
+  boat_of, end_of_week, five_skippers, give_notice, invited, move_clock_to, move_to_new_boat,
+  remove_from_fleet, report, second_skipper, secretary, signed_in, skipper, today, withdraw,
+  yesterday,
 }
 import ./fleet
 import ./main { play }
 import ./news
 import ./notices
 import ./office { OpenDay }
-import ./reports
 import ./state { Turnout }
 
 // Each roll call's day of the month and its boats, as in "1: p q".
@@ -75,10 +75,6 @@ test "notices don't count as boats, and one that comes during the closing doesn'
   })
 }
 
-fn withdraw(by: TestClient, id: Text) {
-  by.send(Server.reports.withdraw(Seen.of(by.send(Server.reports.one(today, id)))))
-}
-
 test "a boat has been heard from while any report or notice counts for it" with scenarios {
   is_notice_first = each(true, false)
   play(() => {
@@ -90,8 +86,7 @@ test "a boat has been heard from while any report or notice counts for it" with 
     withdraw(five.s, from_s)
     expect called(fatou) == ["1: p q r s t"]
 
-    (second, second_id) = invited("pape")
-    fatou.send(Server.fleet.add_skipper(fatou.send(Server.fleet.list())[0].id, second_id))
+    second = second_skipper(fatou, "pape", "p")
     from_p = report(five.p, "C3", 120)
     give_notice(second, :stayed_ashore)
     for takes_notice in [is_notice_first, not is_notice_first] {
@@ -114,17 +109,14 @@ test "each day's roll call expects the boat that a skipper would report that day
     five = five_skippers(fatou)
     _ = report(five.p, "C3", 120)
     move_clock(24h)
-    t = copy fatou.send(Server.fleet.list())[4]
-    fatou.send(Server.fleet.remove_skipper(t.id, t.skippers[0].id))
-    fatou.send(
-      Server.fleet.add_skipper(fatou.send(Server.fleet.add_boat("Boat of u")), t.skippers[0].id)
-    )
+    old_boat = boat_of(fatou, "t")
+    move_to_new_boat(fatou, "t", "Boat of u")
     expect called(fatou) == ["2: p q r s u", "1: q r s t"]
     give_notice(five.t, :stayed_ashore)
     expect called(fatou) == ["2: p q r s u", "1: q r s"]
 
     five.t.send(Server.notices.take_back(today))
-    fatou.send(Server.fleet.remove_boat(Seen.of(fleet.Boat { ..t, skippers: [] })))
+    _ = remove_from_fleet(fatou, old_boat.id)
     expect called(fatou) == ["2: p q r s u", "1: q r s"]
   })
 }

@@ -2,10 +2,9 @@
 import calls { Seen }
 import time
 import server/scenarios { TestClient, kill, start, wait }
-import ./cooperative { busy_day, close, end_of_week, move_clock_to, report, today }
+import ./cooperative { busy_day, close, end_of_week, move_clock_to, report, today, withdraw }
 import ./ledger
 import ./main { play }
-import ./reports
 
 fn late_weights(office: TestClient) -> List<Int?> {
   office.send(Server.ledger.of_month(today.year_month()))?.entries.map(it => it.late) else []
@@ -30,12 +29,11 @@ test "a final day stays final if the clock is set back" with scenarios {
   play(() => {
     (fatou, ami) = busy_day()
     close(fatou)
-    late = ami.send(Server.reports.one(today, report(ami, "A1", 50)))
+    id = report(ami, "A1", 50)
     move_clock_to(end_of_week())
     move_clock_to(end_of_week() - 1h)
     expect report(ami, "A1", 5) fails e and e.message.contains("week is over")
-    expect ami.send(Server.reports.withdraw(Seen.of(late))) fails e
-      and e.message.contains("week is over")
+    expect withdraw(ami, id) fails e and e.message.contains("week is over")
     expect late_weights(fatou) == [some(50)]
   })
 }

@@ -6,8 +6,8 @@ import server/scenarios {
 }
 import ../share/merging { Kilos }
 import ./cooperative {
-  busy_day, close, details, end_of_week, give_notice, invited, move_clock_to, open_day, own_weights,
-  report, secretary, skipper, terms, today,
+  agree_on, busy_day, close, details, end_of_week, give_notice, invited, move_clock_to, open_day,
+  own_weights, remove_from_fleet, report, secretary, skipper, terms, today,
 }
 import ./fleet
 import ./ledger
@@ -95,7 +95,7 @@ test "a correction that races the closing is either published or refused" with s
   play(() => {
     fatou = secretary()
     (ami, badou) = (skipper(fatou, "ami"), skipper(fatou, "badou"))
-    _ = fatou.send(Server.office.set_agreed_boats(Edit.of(3, 2)))
+    agree_on(fatou, 3, 2)
     (id, _) = (report(ami, "H8", 100), report(badou, "C3", 20))
     moving = Server.reports.correct(today, id, Edit.of(details("H8", 100), details("C3", 130)))
     closing = Server.office.close(Seen.of(open_day(fatou)))
@@ -234,61 +234,7 @@ test "a closed day outlasts a power cut, and changes to the fleet" with scenario
     start([])
     expect ami.send(Server.reports.send(terms(3), today, details("A1", 5))).is_late
 
-    for boat in fatou.send(Server.fleet.list()) {
-      fatou.send(Server.fleet.remove_skipper(boat.id, boat.skippers[0].id))
-      fatou.send(Server.fleet.remove_boat(Seen.of(fleet.Boat { ..boat, skippers: [] })))
-    }
-
+    for boat in fatou.send(Server.fleet.list()) { _ = remove_from_fleet(fatou, boat.id) }
     expect ami.send(Server.news.of_day(today)) == published
-  })
-}
-
-test "two skippers of one boat count as one" with scenarios {
-  play(() => {
-    fatou = secretary()
-    (ami, badou, (coumba, coumba_id)) =
-      (skipper(fatou, "ami"), skipper(fatou, "badou"), invited("coumba"))
-    fatou.send(Server.fleet.add_skipper(fatou.send(Server.fleet.list())[0].id, coumba_id))
-    for member in [copy ami, badou, coumba] { _ = report(member, "C3", 100) }
-    close(fatou)
-    expect ami.send(Server.news.of_day(today)).areas.is_empty()
-  })
-}
-
-test "a boat that's removed and added again counts as one" with scenarios {
-  play(() => {
-    fatou = secretary()
-    (ami, badou, (coumba, coumba_id)) =
-      (skipper(fatou, "ami"), skipper(fatou, "badou"), invited("coumba"))
-    _ = (report(ami, "C3", 100), report(badou, "C3", 100))
-
-    boat = copy fatou.send(Server.fleet.list())[0]
-    fatou.send(Server.fleet.remove_skipper(boat.id, boat.skippers[0].id))
-    fatou.send(Server.fleet.remove_boat(Seen.of(fleet.Boat { ..boat, skippers: [] })))
-    fatou.send(Server.fleet.add_skipper(fatou.send(Server.fleet.add_boat(boat.name)), coumba_id))
-    _ = report(coumba, "C3", 100)
-
-    close(fatou)
-    expect ami.send(Server.news.of_day(today)).areas.is_empty()
-  })
-}
-
-test "a skipper who has moved on still reports an earlier day for their old boat" with scenarios {
-  play(() => {
-    fatou = secretary()
-    (ami, badou, (coumba, coumba_id)) =
-      (skipper(fatou, "ami"), skipper(fatou, "badou"), invited("coumba"))
-    shared_boat = copy fatou.send(Server.fleet.list())[0].id
-    fatou.send(Server.fleet.add_skipper(shared_boat, coumba_id))
-    monday = today
-    _ = (report(ami, "C3", 100, day: monday), report(badou, "C3", 100, day: monday))
-
-    move_clock(24h)
-    fatou.send(Server.fleet.remove_skipper(shared_boat, coumba_id))
-    fatou.send(Server.fleet.add_skipper(fatou.send(Server.fleet.add_boat("Ndar")), coumba_id))
-    _ = report(coumba, "C3", 100, day: monday)
-
-    close(fatou, monday)
-    expect ami.send(Server.news.of_day(monday)).areas.is_empty()
   })
 }

@@ -3,7 +3,7 @@ import calls { Seen }
 import test_tabs { css }
 import server/scenarios { TestClient }
 import ../share/merging { Kilos }
-import ./cooperative { own_weights, report, secretary, skipper, today }
+import ./cooperative { own_weights, report, secretary, skipper, today, withdraw }
 import ./main { play }
 import ./reports
 
@@ -34,7 +34,7 @@ fn saved_weight(by: TestClient, form: Form, language: Str, typed: Str) -> Int? {
   tab.close()
 
   own = copy by.send(Server.reports.setup()).days[0].reports
-  for one in own { by.send(Server.reports.withdraw(Seen.of(one))) }
+  for one in own { withdraw(by, one.id) }
   saved = own.first_where(it => it.details.species is :grouper).map(it => Int(it.details.kilos))
   expect is_refused == (saved is none)
   saved
