@@ -1,4 +1,4 @@
-import test_tabs { BrowserTab, open_tab }
+import test_tabs { BrowserTab, css, open_tab }
 import server/scenarios {
   Checkpoint, Reply, TestClient, anonymous, as_user, becomes_true, checkpoint, last_as_reply,
 }
@@ -54,5 +54,18 @@ test "nobody joins without the code that was mailed to their address" with scena
     refusal = if anyone_may_join { "That code is wrong" } else { "You need an invitation" }
     expect post_join("bo", code).contains(refusal)
     expect anonymous().send(Server.account.sign_in("bo@example.com", "a-password")) fails _
+  })
+}
+
+test "a visitor can only sign in, and is refused if they ask to join" with scenarios, test_tabs {
+  play(() => {
+    tab = open_tab("/logbook")
+    expect tab.texts(css("button")) == ["Sign in"] and not tab.is_visible("Create an account")
+    tab.visit("/nowhere")
+    expect tab.is_visible("There's nothing at this address.")
+    expect tab.attribute("Back to the news", "href") == "/"
+
+    refusal = post_join("ann", none)
+    expect refusal.status() == 403 and refusal.contains("You need an invitation to join.")
   })
 }

@@ -67,6 +67,10 @@ pub fn id_of(staff: TestClient, name: Str) -> Text {
   copy (everyone.first_where(it => it.email == "{name}@example.com") else panic("not listed")).id
 }
 
+pub fn set_disabled(staff: TestClient, name: Str, is_disabled: Bool) {
+  staff.send(Server.people.set_disabled(id_of(staff, name), is_disabled))
+}
+
 pub fn secretary() -> TestClient { invited("fatou", :secretary).0 }
 
 // Returns a new member, who skippers a new boat.

@@ -3,9 +3,10 @@ import calls { Edit, Seen }
 import test_tabs { css }
 import server/scenarios { TestClient, kill, start, stored_rows }
 import ./cooperative {
-  Five, agree_on, close, correct, details, end_of_week, five_skippers, give_notice, move_clock_to,
-  put_on_new_boat, report, secretary, skipper, take_off_boat, terms, today, withdraw,
+  Five, agree_on, close, correct, details, end_of_week, fill_in, five_skippers, give_notice,
+  move_clock_to, put_on_new_boat, report, secretary, skipper, take_off_boat, terms, today, withdraw,
 }
+import ./ledger
 import ./main { play }
 import ./news
 import ./reports
@@ -72,6 +73,30 @@ test "a late catch can be corrected until Sunday ends, and then it's in the ledg
     expect tab.texts(css(".stats dd")) == ["235 kg", "235 kg", "0 kg", "510 kg", "745 kg"]
     tab.click("Download")
     expect tab.downloads()[0].text().lines()[1..] == ["2027-03-01,3,3,235,0,235,510"]
+  })
+}
+
+test "of a closed day's catches only a late one can be edited, and once withdrawn it doesn't count"
+    with scenarios, test_tabs {
+  play(() => {
+    fatou = secretary()
+    p = skipper(fatou, "p")
+    _ = report(p, "C3", 10)
+    close(fatou)
+    tab = p.open_tab("/report")
+    fill_in(tab, "Thiof", "50", "C3")
+    tab.click("Send report")
+    expect tab.texts(css("option"))[0] == "Today, Mon Mar 1 (closed)"
+    expect tab.texts(css(".sent li > *"))
+      == ["Yaboy in C3", "10 kg", "Thiof in C3", "Late", "50 kg", "Edit"]
+
+    tab.click("Edit")
+    tab.click("Withdraw")
+    tab.click("Withdraw report")
+    expect tab.texts(css("tbody td")) == ["Mon Mar 1", "Yaboy", "C3", "10 kg", "Withheld"]
+    move_clock_to(end_of_week())
+    expect fatou.send(Server.ledger.of_month(none))?.entries.map(it => (it.landed, it.late))
+      == [(10, some(0))]
   })
 }
 

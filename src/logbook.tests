@@ -34,6 +34,18 @@ test "a logbook has its skipper's reports, and what became of each" with scenari
   })
 }
 
+test "the grid shortens a weight of 10,000 kg or more, and the rest of the logbook doesn't"
+    with scenarios, test_tabs {
+  play(() => {
+    p = skipper(secretary(), "p")
+    _ = (report(p, "A1", 9_999), report(p, "C1", 12_000))
+    tab = p.open_tab("/logbook")
+    expect tab.texts(css(".ground")) == ["9,999", "12K"]
+    expect tab.texts(css("tbody td:nth-child(4)")) == ["12,000 kg", "9,999 kg"]
+    expect tab.texts(css(".stats :is(dt, dd)"))[..2] == ["Landed", "21,999 kg"]
+  })
+}
+
 test "a skipper corrects a report, and then withdraws it" with scenarios, test_tabs {
   play(() => {
     ami = skipper(secretary(), "ami")

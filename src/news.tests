@@ -1,7 +1,8 @@
 import test_tabs { BrowserTab, becomes_true, css, role }
 import server/scenarios { TestClient, anonymous, move_clock }
 import ./cooperative {
-  busy_day, close, day_before, invited, report, secretary, skipper, today, yesterday,
+  Five, busy_day, close, day_before, five_skippers, invited, report, secretary, skipper, today,
+  yesterday,
 }
 import ./main { play }
 
@@ -21,6 +22,36 @@ test "a member reads each area's place, shade and figures" with scenarios, test_
     ]
     expect tab.has_text(css("main"), "Each area draws on at least 3 boats.")
     expect not tab.is_visible("Show my squares") and not tab.is_visible("Thiof")
+  })
+}
+
+test "a shade begins at its own weight, and the weight per boat is rounded to the nearest"
+    with scenarios, test_tabs {
+  play(() => {
+    fatou = secretary()
+    Five { p, q, r, s, t } = five_skippers(fatou)
+    _ = (report(p, "A1", 97), report(p, "C1", 98), report(p, "E1", 2_997))
+    for at in ["A1", "C1", "E1"] { _ = (report(q, at, 1), report(r, at, 1)) }
+    _ = (report(s, "G1", 2_998), report(t, "G1", 1), report(skipper(fatou, "u"), "G1", 1))
+    close(fatou)
+
+    tab = p.open_tab("/")
+    expect tab.texts(css(".areas :is(h3, strong, small)")) == [
+      "G1–H2", "3,000 kg", "3 boats, about 1,000 kg each",
+      "E1–F2", "2,999 kg", "3 boats, about 1,000 kg each",
+      "C1–D2", "100 kg", "3 boats, about 33 kg each",
+      "A1–B2", "99 kg", "3 boats, about 33 kg each",
+    ]
+    for (area, shade, key) in [
+      ("G1–H2", 4, "3,000+"),
+      ("E1–F2", 3, "1,000+"),
+      ("C1–D2", 1, "100+"),
+      ("A1–B2", 0, "Under 100"),
+    ] {
+      expect tab.texts(css(".area.shade-{shade} .area-name")) == [area]
+      expect tab.texts(css(".areas li:has(.shade-{shade}) h3")) == [area]
+      expect tab.texts(css(".legend li:has(.shade-{shade})")) == [key]
+    }
   })
 }
 

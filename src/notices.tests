@@ -131,6 +131,20 @@ test "a skipper gives notice, changes it from the logbook, and takes it back"
   })
 }
 
+test "someone who has left their boat is offered just the days that they gave notice for"
+    with scenarios, test_tabs {
+  play(() => {
+    fatou = secretary()
+    p = skipper(fatou, "p")
+    give_notice(p, :stayed_ashore, day: yesterday)
+    take_off_boat(fatou, "p")
+    tab = p.open_tab("/report/nothing")
+    expect tab.texts(css(".notices strong")) == ["Sun Feb 28"]
+    tab.click("Take back, Sun Feb 28")
+    expect tab.is_visible("Only skippers give notice. Ask the secretary to put you on a boat.")
+  })
+}
+
 test "the form warns that a report removes a notice, and none is offered afterward"
     with scenarios, test_tabs {
   play(() => {

@@ -1,12 +1,12 @@
 // The form for reporting a catch, as a skipper uses it.
 import calls { Edit }
 import random
-import test_tabs { BrowserTab, css }
+import test_tabs { BrowserTab, becomes_true, css }
 import time { Date }
 import server/scenarios { move_clock, stored_rows, wait }
 import ./cooperative {
-  agree_on, close, fill_in, invited, move_to_new_boat, own_weights, report, secretary, skipper,
-  today, yesterday,
+  agree_on, close, day_before, fill_in, invited, move_to_new_boat, own_weights, report, secretary,
+  set_disabled, sign_in_by_form, signed_in, skipper, today, yesterday,
 }
 import ./main { play }
 import ./office
@@ -260,6 +260,30 @@ test "the evening's catch isn't saved for the day that the morning's was sent fo
   })
 }
 
+test "the form lists the day just sent for, until another is chosen or the page is reloaded"
+    with scenarios, test_tabs {
+  play(() => {
+    tab = skipper(secretary(), "p").open_tab("/report")
+    (alerts, listed) = (css(".alert"), css("section h2, .sent :is(div, strong)"))
+    tab.type("Day of the catch", "{yesterday}")
+    fill_in(tab, "Thiof", "30", "C5")
+    tab.click("Send report")
+    expect tab.texts(alerts) == ["Choose the day of this catch."]
+    expect tab.texts(listed) == ["Your reports for Sun Feb 28", "Thiof in C5", "30 kg"]
+
+    tab.type("Day of the catch", "{day_before}")
+    expect tab.count(alerts) == 0 and tab.count(listed) == 0
+    fill_in(tab, "Yaboy", "40", "C3")
+    tab.click("Send report")
+    expect tab.texts(alerts) == ["Choose the day of this catch."]
+    expect tab.texts(listed) == ["Your reports for Sat Feb 27", "Yaboy in C3", "40 kg"]
+
+    tab.reload()
+    expect tab.value("Day of the catch") == "{today}"
+    expect tab.count(alerts) == 0 and tab.count(listed) == 0
+  })
+}
+
 test "the form stays on today, but not on a late catch's earlier day" with scenarios, test_tabs {
   play(() => {
     fatou = secretary()
@@ -325,6 +349,25 @@ test "a second catch that's half filled in is still there after Back" with scena
     tab.back()
     tab.click("Send report")
     expect own_weights(ami).has((today, 400))
+  })
+}
+
+test "a filled-in form is hidden when its session ends, and is there after signing in"
+    with scenarios, test_tabs {
+  play(() => {
+    fatou = secretary()
+    tab = skipper(fatou, "p").open_tab("/report")
+    fill_in(tab, "Thiof", "30", "C5")
+    set_disabled(fatou, "p", true)
+    expect becomes_true(1m, () => tab.is_visible("Your session has ended."))
+    expect not tab.is_visible("Send report") and not tab.is_visible("C5")
+
+    set_disabled(fatou, "p", false)
+    sign_in_by_form(tab, "p", "a-password")
+    expect tab.is_checked("Thiof") and tab.is_checked("C5")
+    expect tab.value("How many kilograms?") == "30"
+    tab.click("Send report")
+    expect own_weights(signed_in("p")) == [(today, 30)]
   })
 }
 

@@ -3,8 +3,8 @@ import test_tabs { css }
 import server/scenarios { TestClient, anonymous, move_clock, wait }
 import ./cooperative {
   boat_of, end_of_week, five_skippers, give_notice, invited, move_clock_to, move_to_new_boat,
-  remove_from_fleet, report, second_skipper, secretary, signed_in, skipper, today, withdraw,
-  yesterday,
+  remove_from_fleet, report, second_skipper, secretary, set_disabled, signed_in, skipper,
+  take_off_boat, today, withdraw, yesterday,
 }
 import ./fleet
 import ./main { play }
@@ -118,6 +118,23 @@ test "each day's roll call expects the boat that a skipper would report that day
     five.t.send(Server.notices.take_back(today))
     _ = remove_from_fleet(fatou, old_boat.id)
     expect called(fatou) == ["2: p q r s u", "1: q r s"]
+  })
+}
+
+test "a disabled skipper's boat is expected, and nobody who's disabled is offered as a skipper"
+    with scenarios, test_tabs {
+  play(() => {
+    fatou = secretary()
+    _ = (skipper(fatou, "p"), invited("ami"), invited("badou"))
+    for name in ["p", "badou"] { set_disabled(fatou, name, true) }
+    expect fatou.open_tab("/office").texts(css(".roll-call li")) == ["Boat of p"]
+
+    tab = fatou.open_tab("/fleet")
+    tab.click("Add a skipper to Boat of p")
+    expect tab.texts(css("dialog option")) == ["Choose a member", "Admin", "fatou", "ami"]
+
+    take_off_boat(fatou, "p")
+    expect fatou.open_tab("/office").is_visible("Every boat has been heard from.")
   })
 }
 
