@@ -13,11 +13,11 @@ test "blocks are named by their corners, and get larger" {
     == ["A1–B2", "G7–H8", "A1–B4", "A1–D2", "E5–H8"]
 }
 
-test "blocks overlap if they share a patch, and one cuts another if it leaves a patch out" (
+test "blocks overlap if they share a part, and one cuts another if it leaves a part out" (
   a: Block,
   b: Block,
 ) {
-  patches = shaped(1, 1).map(block => block.first_square().patch())
-  expect a.overlaps(b) == patches.any(patch => a.has(patch) and b.has(patch))
-  expect a.cuts(b) == (a.overlaps(b) and patches.any(patch => b.has(patch) and not a.has(patch)))
+  parts = shaped(1, 1).map(block => block.first_square().part())
+  expect a.overlaps(b) == parts.any(part => a.has(part) and b.has(part))
+  expect a.cuts(b) == (a.overlaps(b) and parts.any(part => b.has(part) and not a.has(part)))
 }

@@ -2,7 +2,7 @@
 // the page uses it to show how that works.
 part merging_lemmas
 
-import ./grid { Block, Patch }
+import ./grid { Block, Part }
 import ./species { Species }
 
 pub type Kilos = Int where 1 <= it <= 30_000, "Enter whole kilograms, from 1 to 30,000."
@@ -11,7 +11,7 @@ pub type Kilos = Int where 1 <= it <= 30_000, "Enter whole kilograms, from 1 to 
 pub type LeastBoats = Int where 2 <= it <= 10, "Choose a number from 2 to 10."
 
 // A report without its square. Merging never sees a square, so it can't give one away.
-pub data Catch { boat_id: Text, patch: Patch, species: Species, kilos: Kilos }
+pub data Catch { boat_id: Text, part: Part, species: Species, kilos: Kilos }
 
 // `species` has only those that enough boats caught here, and none of their weights.
 pub data Area { block: Block, boats: Int, kilos: Int, species: List<Species> }
@@ -19,11 +19,11 @@ pub data Area { block: Block, boats: Int, kilos: Int, species: List<Species> }
 pub data Summary { areas: List<Area>, withheld_kilos: Int }
 
 pub fn summarize(catches: [Catch], least: LeastBoats) -> Summary {
-  // No patch of sea is in two areas.
+  // No part of the grid is in two areas.
   claim every i in 0..result.areas.size {
     every j in 0..i {
-      every patch: Patch {
-        not (result.areas[i].block.has(patch) and result.areas[j].block.has(patch))
+      every part: Part {
+        not (result.areas[i].block.has(part) and result.areas[j].block.has(part))
       }
     }
   }
@@ -34,7 +34,7 @@ pub fn summarize(catches: [Catch], least: LeastBoats) -> Summary {
   }
 
   claim every area in result.areas {
-    area.kilos == catches.filter(it => area.block.has(it.patch)).sum(it => it.kilos)
+    area.kilos == catches.filter(it => area.block.has(it.part)).sum(it => it.kilos)
   }
 
   // No species is named that few boats landed, since that would show where those boats were.
@@ -63,8 +63,8 @@ pub fn summarize(catches: [Catch], least: LeastBoats) -> Summary {
   claim leaves_only_too_few(result.areas.map(area => area.block), catches, least)
 
   // Where enough boats fished side by side, members are always told.
-  claim every patch: Patch {
-    if boats_in(catches, patch.alone()) >= least { result.areas.any(area => area.block.has(patch)) }
+  claim every part: Part {
+    if boats_in(catches, part.alone()) >= least { result.areas.any(area => area.block.has(part)) }
   }
 
   chosen = choose_blocks(catches, least)
@@ -89,7 +89,7 @@ fn choose_blocks(catches: [Catch], least: LeastBoats) -> List<Block> {
   }
 
   claim leaves_only_too_few(result, catches, least)
-  claim covers_busy_patches(result, catches, least)
+  claim covers_busy_parts(result, catches, least)
 
   var chosen = List<Block>()
   for at, block in grid.blocks {
@@ -151,11 +151,11 @@ pub fn count_boats(catches: [Catch]) -> Int {
 pub fn total_kilos(catches: [Catch]) -> Int { catches.sum(it => it.kilos) }
 
 fn inside(catches: [Catch], block: Block) -> List<Catch> {
-  catches.filter(it => block.has(it.patch))
+  catches.filter(it => block.has(it.part))
 }
 
 fn outside(catches: [Catch], blocks: [Block]) -> List<Catch> {
-  catches.filter(it => not blocks.any(block => block.has(it.patch)))
+  catches.filter(it => not blocks.any(block => block.has(it.part)))
 }
 
 // ## What the claims mean
@@ -166,7 +166,7 @@ pub spec fn different_boats(catches: [Catch]) -> Int {
 }
 
 spec fn boats_in(catches: [Catch], block: Block) -> Int {
-  different_boats(catches.filter(it => block.has(it.patch)))
+  different_boats(catches.filter(it => block.has(it.part)))
 }
 
 spec fn is_common(named: Species, block: Block, catches: [Catch], least: Int) -> Bool {
@@ -175,12 +175,12 @@ spec fn is_common(named: Species, block: Block, catches: [Catch], least: Int) ->
 }
 
 spec fn left_out(catches: [Catch], blocks: [Block]) -> [Catch] {
-  catches.filter(it => not blocks.any(block => block.has(it.patch)))
+  catches.filter(it => not blocks.any(block => block.has(it.part)))
 }
 
-// The catches in patches that have too few boats to be an area by themselves.
+// The catches in parts that have too few boats to be an area by themselves.
 spec fn strays(catches: [Catch], least: Int) -> [Catch] {
-  catches.filter(it => boats_in(catches, it.patch.alone()) < least)
+  catches.filter(it => boats_in(catches, it.part.alone()) < least)
 }
 
 // No more areas can be made from what's left out, without cutting through one.
@@ -192,11 +192,11 @@ spec fn leaves_only_too_few(blocks: [Block], catches: [Catch], least: Int) -> Bo
   }
 }
 
-// A block is only wider than a patch for the sake of its strays. There are enough of them in it,
-// and too few in each smaller part of it.
+// A block is only wider than a part for the sake of its strays. There are enough of them in it,
+// and too few in each smaller block inside it.
 spec fn is_no_wider_than_needed(block: Block, catches: [Catch], least: Int) -> Bool {
   opaque
-  (block.is_one_patch() or boats_in(strays(catches, least), block) >= least)
+  (block.is_one_part() or boats_in(strays(catches, least), block) >= least)
     and every smaller: Block {
       if smaller.lies_in(block) and smaller != block {
         boats_in(strays(catches, least), smaller) < least

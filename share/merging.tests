@@ -2,7 +2,7 @@ import random
 import ./grid { Square, square }
 
 fn caught(boat_id: Text, at: Str, kilos: Kilos, species: Species = :sardinella) -> Catch {
-  Catch { boat_id, patch: square(at).patch(), species, kilos }
+  Catch { boat_id, part: square(at).part(), species, kilos }
 }
 
 // Gives one line for each area, and then what was withheld.
@@ -70,26 +70,26 @@ test "a species is named only if enough boats caught it in that area" {
 type FewBoats = Int where 0 <= it <= 5
 type SmallLeast = Int where 2 <= it <= 4
 
-fn generated_day(reports: [(FewBoats, Patch, Kilos)]) -> List<Catch> {
-  reports.map(((boat, patch, kilos)) => Catch { boat_id: "{boat}", patch, species: :bonga, kilos })
+fn generated_day(reports: [(FewBoats, Part, Kilos)]) -> List<Catch> {
+  reports.map(((boat, part, kilos)) => Catch { boat_id: "{boat}", part, species: :bonga, kilos })
 }
 
 test "nothing is withheld that could have made an area" (
-  reports: [(FewBoats, Patch, Kilos)],
+  reports: [(FewBoats, Part, Kilos)],
   least: SmallLeast,
 ) {
   catches = generated_day(reports)
   areas = summarize(catches, least).areas
-  withheld = catches.filter(one => not areas.any(area => area.block.has(one.patch)))
+  withheld = catches.filter(one => not areas.any(area => area.block.has(one.part)))
   for frame in allowed_frames() {
     block = frame.as_block()
     if areas.any(area => block.cuts(area.block)) { continue }
-    expect Set.of(withheld.filter(it => block.has(it.patch)).map(it => it.boat_id)).size < least
+    expect Set.of(withheld.filter(it => block.has(it.part)).map(it => it.boat_id)).size < least
   }
 }
 
 test "the order of the reports makes no difference" (
-  reports: [(FewBoats, Patch, Kilos)],
+  reports: [(FewBoats, Part, Kilos)],
   least: SmallLeast,
 ) {
   catches = generated_day(reports)
@@ -194,8 +194,8 @@ test "three boats are merged as the plain model merges them, wherever they are" 
   set_time_limit(2m)
   for placing in 0..16 * 16 * 16 {
     landings = List.filled_by(3, boat => {
-      patch = placing / 16.pow(boat) % 16
-      at = Square { column: patch % 4 * 2 + boat % 2, row: patch / 4 * 2 + boat / 2 }
+      part = placing / 16.pow(boat) % 16
+      at = Square { column: part % 4 * 2 + boat % 2, row: part / 4 * 2 + boat / 2 }
       Landing { boat, at, species: :bonga, kilos: 1 << boat }
     })
 

@@ -10,11 +10,11 @@ spec fn are_apart(blocks: [Block]) -> Bool {
 }
 
 spec fn kilos_in(catches: [Catch], block: Block) -> Int {
-  catches.filter(it => block.has(it.patch)).sum(it => it.kilos)
+  catches.filter(it => block.has(it.part)).sum(it => it.kilos)
 }
 
 spec fn kilos_outside(catches: [Catch], blocks: [Block]) -> Int {
-  catches.filter(it => not blocks.any(block => block.has(it.patch))).sum(it => it.kilos)
+  catches.filter(it => not blocks.any(block => block.has(it.part))).sum(it => it.kilos)
 }
 
 // Each block moves its own kilograms, and no others, out of what's withheld.
@@ -42,14 +42,14 @@ proof fn last_block_adds_up(catches: [Catch], blocks: [Block]) {
 
 proof fn fewer_catches_fewer_boats(few: [Catch], small: Block, many: [Catch], large: Block) {
   require every one in few {
-    if small.has(one.patch) { many.has(one) and large.has(one.patch) }
+    if small.has(one.part) { many.has(one) and large.has(one.part) }
   }
 
   claim boats_in(few, small) <= boats_in(many, large)
 
   subset_has_fewer_boats(
-    few.filter(it => small.has(it.patch)),
-    many.filter(it => large.has(it.patch)),
+    few.filter(it => small.has(it.part)),
+    many.filter(it => large.has(it.part)),
   )
 }
 
@@ -62,8 +62,8 @@ proof fn subset_has_fewer_boats(few: [Catch], many: [Catch]) {
   pigeonhole(few_boats.keys(), id => id, many_boats.keys())
 }
 
-proof fn strays_fill_no_patch(block: Block, catches: [Catch], least: LeastBoats) {
-  require block.is_one_patch()
+proof fn strays_fill_no_part(block: Block, catches: [Catch], least: LeastBoats) {
+  require block.is_one_part()
   claim boats_in(strays(catches, least), block) < least
 
   if boats_in(catches, block) < least {
@@ -87,16 +87,16 @@ spec fn is_settled(block: Block, chosen: [Block], catches: [Catch], least: Int) 
   opaque
   (chosen.any(area => block.cuts(area)) or boats_in(left_out(catches, chosen), block) < least)
     and (boats_in(strays(catches, least), block) < least
-      or chosen.any(area => not area.is_one_patch() and area.overlaps(block)))
+      or chosen.any(area => not area.is_one_part() and area.overlaps(block)))
 }
 
 spec fn are_settled(tried: [Block], chosen: [Block], catches: [Catch], least: Int) -> Bool {
   every block in tried { is_settled(block, chosen, catches, least) }
 }
 
-spec fn covers_busy_patches(chosen: [Block], catches: [Catch], least: Int) -> Bool {
-  every patch: Patch {
-    if boats_in(catches, patch.alone()) >= least { chosen.any(area => area.has(patch)) }
+spec fn covers_busy_parts(chosen: [Block], catches: [Catch], least: Int) -> Bool {
+  every part: Part {
+    if boats_in(catches, part.alone()) >= least { chosen.any(area => area.has(part)) }
   }
 }
 
@@ -134,8 +134,8 @@ proof fn passing_over(
   require not can_be_taken(block, chosen, catches, least)
   claim are_settled(tried + [block], chosen, catches, least)
 
-  if not chosen.any(area => not area.is_one_patch() and area.overlaps(block)) {
-    // The only areas here are busy patches, so every stray is still waiting.
+  if not chosen.any(area => not area.is_one_part() and area.overlaps(block)) {
+    // The only areas here are busy parts, so every stray is still waiting.
     fewer_catches_fewer_boats(strays(catches, least), block, left_out(catches, chosen), block)
   }
 }
@@ -154,9 +154,9 @@ proof fn taking(
   claim are_settled(tried + [block], after_taking(block, chosen), catches, least)
 
   fewer_catches_fewer_boats(left_out(catches, chosen), block, catches, block)
-  if not block.is_one_patch() {
-    prove every patch: Patch { is_settled(patch.alone(), chosen, catches, least) }
-    busy_patches_are_covered(chosen, catches, least)
+  if not block.is_one_part() {
+    prove every part: Part { is_settled(part.alone(), chosen, catches, least) }
+    busy_parts_are_covered(chosen, catches, least)
     fewer_catches_fewer_boats(left_out(catches, chosen), block, strays(catches, least), block)
   }
 
@@ -180,7 +180,7 @@ proof fn taking(
 proof fn taken_is_settled(block: Block, chosen: [Block], catches: [Catch], least: LeastBoats) {
   claim is_settled(block, after_taking(block, chosen), catches, least)
 
-  if block.is_one_patch() { strays_fill_no_patch(block, catches, least) }
+  if block.is_one_part() { strays_fill_no_part(block, catches, least) }
 }
 
 // Taking a block only makes areas larger, and leaves fewer catches waiting.
@@ -198,18 +198,18 @@ proof fn stays_settled(
   fewer_catches_fewer_boats(left_out(catches, now), other, left_out(catches, chosen), other)
 }
 
-proof fn busy_patches_are_covered(chosen: [Block], catches: [Catch], least: LeastBoats) {
-  require every patch: Patch { is_settled(patch.alone(), chosen, catches, least) }
-  claim covers_busy_patches(chosen, catches, least)
+proof fn busy_parts_are_covered(chosen: [Block], catches: [Catch], least: LeastBoats) {
+  require every part: Part { is_settled(part.alone(), chosen, catches, least) }
+  claim covers_busy_parts(chosen, catches, least)
 
-  prove every patch: Patch {
-    if not chosen.any(area => area.has(patch)) { boats_in(catches, patch.alone()) < least }
+  prove every part: Part {
+    if not chosen.any(area => area.has(part)) { boats_in(catches, part.alone()) < least }
   } by {
-    fewer_catches_fewer_boats(catches, patch.alone(), left_out(catches, chosen), patch.alone())
+    fewer_catches_fewer_boats(catches, part.alone(), left_out(catches, chosen), part.alone())
   }
 }
 
-// If half of a block had enough strays, a pair of patches in it would be an area already. What's
+// If half of a block had enough strays, a pair of parts in it would be an area already. What's
 // still waiting would then all be in the other pair, which has been tried and has too few.
 proof fn no_smaller_block_would_do(
   smaller: Block,
@@ -224,12 +224,11 @@ proof fn no_smaller_block_would_do(
   require smaller.lies_in(block) and smaller != block
   claim boats_in(strays(catches, least), smaller) < least
 
-  if smaller.is_one_patch() {
-    strays_fill_no_patch(smaller, catches, least)
+  if smaller.is_one_part() {
+    strays_fill_no_part(smaller, catches, least)
   } else {
     prove is_settled(smaller, chosen, catches, least)
-    if chosen.first_where(area => not area.is_one_patch() and area.overlaps(smaller))
-        is some(area) {
+    if chosen.first_where(area => not area.is_one_part() and area.overlaps(smaller)) is some(area) {
       prove area.lies_in(block)
       if area != block {
         rest = other_half(block, area)
@@ -249,11 +248,11 @@ spec fn other_half(block: Block, half: Block) -> Block {
 
 proof fn all_settled(chosen: [Block], catches: [Catch], least: LeastBoats) {
   require are_settled(grid.blocks, chosen, catches, least)
-  claim leaves_only_too_few(chosen, catches, least) and covers_busy_patches(chosen, catches, least)
+  claim leaves_only_too_few(chosen, catches, least) and covers_busy_parts(chosen, catches, least)
 
   prove every block: Block {
     if block.may_be_published() { is_settled(block, chosen, catches, least) }
   }
 
-  busy_patches_are_covered(chosen, catches, least)
+  busy_parts_are_covered(chosen, catches, least)
 }

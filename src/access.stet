@@ -86,7 +86,7 @@ fn without_square(stored: Private<Report>) -> (Catch, LeastBoats) {
   report =
     stored.read(private_rows.read_as(stored.owner)) else panic("an owner can read their own row")
   Report { boat_id, square, species, kilos, promised_boats } = report
-  (Catch { boat_id, patch: square.patch(), species, kilos }, promised_boats)
+  (Catch { boat_id, part: square.part(), species, kilos }, promised_boats)
 }
 
 // A day's catches, and the fewest boats that its areas may have.

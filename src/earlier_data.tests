@@ -18,7 +18,7 @@ import ./main
 import ./roles { Role }
 import ./state { Boat, BoatIndexes, ClosedDay, Report, Skipper, SkipperIndexes, Tally, UserName }
 
-// What was saved before there were late catches, notices or a limit on patches. It has no rules.
+// What was saved before there were late catches, notices or a limit on parts. It has no rules.
 type EarlierState {
   names: store.Table<Text, UserName> = store.Table(),
   boats: store.Table<Text, Boat, store.InMemory, BoatIndexes> = store.Table(),
@@ -67,7 +67,7 @@ fn sardinella(boat_id: Text, at: Str, kilos: Kilos) -> Report {
   Report { boat_id, square: square(at), species: :sardinella, kilos, promised_boats: 3 }
 }
 
-// Makes the first admin a skipper, with 10 kg in five patches today, and in one on each of two
+// Makes the first admin a skipper, with 10 kg in five parts today, and in one on each of two
 // closed days. A report's id is its square's name.
 fn serve_reports() -> u8 {
   save_and_serve((db, admin_id) => {

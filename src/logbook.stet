@@ -53,8 +53,7 @@ fn of_day(db: State, user: User, day: Date, today: Date) -> (List<Line>, NoticeL
 fn lines_of(own: [(Text, Report)], day: Date, areas: List<Area>?) -> List<Line> {
   own.reversed().map(((id, report)) => {
     Report { species, kilos, square, .. } = report
-    area =
-      (areas else []).first_where(it => it.block.has(square.patch())).map(it => it.block.name())
+    area = (areas else []).first_where(it => it.block.has(square.part())).map(it => it.block.name())
     Line { id, day, species, kilos, square, is_late: false, may_change: areas is none, area }
   })
 }

@@ -336,7 +336,7 @@ fn compare_closed_day(real: Cooperative, model: Model, day: Date) {
     expect lines.reversed().map(line => (line.id, line.square, line.kilos, line.is_late, line.area))
       == model.sent.filter(it => it.skipper == skipper and it.day == day).map(it => {
         Details { square, kilos, .. } = it.details
-        area = areas.first_where(one => one.block.has(square.patch())).map(one => one.block.name())
+        area = areas.first_where(one => one.block.has(square.part())).map(one => one.block.name())
         (it.id, square, Int(kilos), it.is_late, if it.is_late { none } else { area })
       })
   }

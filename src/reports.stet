@@ -5,16 +5,16 @@ import calls { Edit, Seen }
 import time { Date }
 import server/backend { Now, Tx, User }
 import server/private_rows { Private }
-import ../share/grid { Patch, Square }
+import ../share/grid { Part, Square }
 import ../share/merging { Kilos }
 import ../share/species { Species }
 import ./access
 import ./calendar { date_in_senegal, is_week_over, recent_days }
 import ./notices { Kind }
-import ./state { Report, ReportKey, State, adds_no_fourth_patch, report_in, reports_by }
+import ./state { Report, ReportKey, State, adds_no_fourth_part, report_in, reports_by }
 
 const most_reports_a_day = 12
-const most_patches_a_day = 3
+const most_parts_a_day = 3
 
 // What a skipper fills in.
 pub data Details { species: Species, kilos: Kilos, square: Square }
@@ -98,7 +98,7 @@ export mutation send(
       and earlier.all(
         ((_, other)) => other.boat_id == ((old db).boat_on(user.id, day) else skipper.boat_id)
       )
-      and is_within_patch_limit(details.square.patch(), earlier, none)
+      and is_within_part_limit(details.square.part(), earlier, none)
       and terms.today == time.date(old tx.now)
       and (if was_closed {
         not (old db).is_settled(day)
@@ -123,7 +123,7 @@ export mutation send(
       and report_in(stored).promised_boats == db.agreed_boats
   }
 
-  claim if succeeds { adds_no_fourth_patch(old db, db) }
+  claim if succeeds { adds_no_fourth_part(old db, db) }
 
   // It takes the place of its skipper's notice for that day.
   claim if succeeds {
@@ -151,7 +151,7 @@ export mutation send(
 
   own = all_own(db, user, day)
   check_has_room(own, boat_id, is_late)
-  check_patch_limit(details.square.patch(), own)
+  check_part_limit(details.square.part(), own)
 
   Details { species, kilos, square } = details
   id = tx.new_id()
@@ -164,7 +164,7 @@ export mutation send(
   }
 
   db.notices.remove((user.id, day))
-  proof limit_is_enough(old db, db, (day, user.id, id), is_late, details.square.patch(), own, none)
+  proof limit_is_enough(old db, db, (day, user.id, id), is_late, details.square.part(), own, none)
   Receipt { id, is_late }
 }
 
@@ -195,7 +195,7 @@ export mutation correct(
   check_may_change(db, day, is_late, date_in_senegal(tx.now))
   details = change.over(shown(id, day, saved).details)
   own = all_own(db, user, day)
-  check_patch_limit(details.square.patch(), own, corrected_id: id)
+  check_part_limit(details.square.part(), own, corrected_id: id)
   Details { species, kilos, square } = details
   promised_boats = max(saved.promised_boats, db.agreed_boats)
   stored =
@@ -206,7 +206,7 @@ export mutation correct(
     db.reports.put((day, user.id, id), stored)
   }
 
-  proof limit_is_enough(old db, db, (day, user.id, id), is_late, details.square.patch(), own, id)
+  proof limit_is_enough(old db, db, (day, user.id, id), is_late, details.square.part(), own, id)
   details
 }
 
@@ -312,43 +312,43 @@ fn check_has_room(earlier: [(Text, Report)], boat_id: Str, is_late: Bool) {
 }
 
 // Otherwise a few skippers could send token catches from all over the grid, and so have any lone
-// boat's patch published.
-fn check_patch_limit(patch: Patch, own: [(Text, Report)], corrected_id: Text? = none) {
-  claim succeeds == is_within_patch_limit(patch, own, corrected_id)
+// boat's part published.
+fn check_part_limit(part: Part, own: [(Text, Report)], corrected_id: Text? = none) {
+  claim succeeds == is_within_part_limit(part, own, corrected_id)
 
-  if own.any(((_, report)) => report.square.patch() == patch) { return }
+  if own.any(((_, report)) => report.square.part() == part) { return }
   staying = own.filter(((id, _)) => id != corrected_id)
-  if count_patches(staying) >= most_patches_a_day {
+  if count_parts(staying) >= most_parts_a_day {
     fail calls.invalid(
       "You can report from at most 3 parts in a day. A part is 2 by 2 squares, such as A1–B2."
     )
   }
 }
 
-fn count_patches(own: [(Text, Report)]) -> Int {
-  claim (result >= 3) == has_three_different(own.map(((_, report)) => report.square.patch()))
+fn count_parts(own: [(Text, Report)]) -> Int {
+  claim (result >= 3) == has_three_different(own.map(((_, report)) => report.square.part()))
 
-  patches = Set.of(own.map(((_, report)) => report.square.patch()))
-  spec keys = patches.keys()
+  parts = Set.of(own.map(((_, report)) => report.square.part()))
+  spec keys = parts.keys()
   prove if keys.size >= 3 {
-    own.any(it => it.1.square.patch() == keys[0])
-      and own.any(it => it.1.square.patch() == keys[1])
-      and own.any(it => it.1.square.patch() == keys[2])
+    own.any(it => it.1.square.part() == keys[0])
+      and own.any(it => it.1.square.part() == keys[1])
+      and own.any(it => it.1.square.part() == keys[2])
   }
 
-  prove every it in own { keys.has(it.1.square.patch()) }
-  patches.size
+  prove every it in own { keys.has(it.1.square.part()) }
+  parts.size
 }
 
-spec fn is_within_patch_limit(patch: Patch, own: [(Text, Report)], corrected_id: Text?) -> Bool {
+spec fn is_within_part_limit(part: Part, own: [(Text, Report)], corrected_id: Text?) -> Bool {
   opaque
-  own.any(((_, report)) => report.square.patch() == patch)
+  own.any(((_, report)) => report.square.part() == part)
     or not has_three_different(
-      own.filter(((id, _)) => id != corrected_id).map(((_, report)) => report.square.patch())
+      own.filter(((id, _)) => id != corrected_id).map(((_, report)) => report.square.part())
     )
 }
 
-spec fn has_three_different(patches: [Patch]) -> Bool {
+spec fn has_three_different(parts: [Part]) -> Bool {
   opaque
-  patches.any(a => patches.any(b => patches.any(c => a != b and a != c and b != c)))
+  parts.any(a => parts.any(b => parts.any(c => a != b and a != c and b != c)))
 }

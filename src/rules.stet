@@ -73,18 +73,18 @@ pub State is saved_state.Stored {
     }
 
     tx.guard_rule(
-      "no report takes a skipper into a fourth patch in a day",
+      "no report takes a skipper into a fourth part in a day",
       reports.all_changes(
         before.reports,
-        (key, _, now) => keeps_to_three_patches(key, now, before, after),
+        (key, _, now) => keeps_to_three_parts(key, now, before, after),
       )
         and late_catches.all_changes(
           before.late_catches,
-          (key, _, now) => keeps_to_three_patches(key, now, before, after),
+          (key, _, now) => keeps_to_three_parts(key, now, before, after),
         ),
     )
     if not tx.skips_proof {
-      proved require adds_no_fourth_patch(before, after)
+      proved require adds_no_fourth_part(before, after)
     }
 
     today = date_in_senegal(tx.now)
@@ -227,20 +227,20 @@ fn are_for_one_boat(before: Reports, after: Reports, db: State) -> Bool {
   after.all_changes(before, (key, _, _) => count_boats(db.sent_by(key.1, key.0)) <= 1)
 }
 
-// This isn't an invariant, since a skipper may have more patches in reports that an earlier release
+// This isn't an invariant, since a skipper may have more parts in reports that an earlier release
 // saved.
-fn keeps_to_three_patches(
+fn keeps_to_three_parts(
   key: ReportKey,
   now: Private<Report>?,
   before: State,
   after: State,
 ) -> Bool {
-  patch = opened(now else return true).square.patch()
-  before.patches_of(key.1, key.0).has(patch) or after.patches_of(key.1, key.0).size <= 3
+  part = opened(now else return true).square.part()
+  before.parts_of(key.1, key.0).has(part) or after.parts_of(key.1, key.0).size <= 3
 }
 
-fn State.patches_of(self, skipper_id: Str, day: Date) -> Set<Patch> {
-  Set.of(@sent_by(skipper_id, day).map(report => report.square.patch()))
+fn State.parts_of(self, skipper_id: Str, day: Date) -> Set<Part> {
+  Set.of(@sent_by(skipper_id, day).map(report => report.square.part()))
 }
 
 fn State.sent_by(self, skipper_id: Str, day: Date) -> List<Report> {

@@ -55,7 +55,7 @@ pub spec fn State.notice_by(self, skipper_id: Str, day: Date) -> NoticeKind? {
 // All that the merging may know of a report.
 pub spec fn catch_in(report: Report) -> Catch {
   Report { boat_id, square, species, kilos, .. } = report
-  Catch { boat_id, patch: square.patch(), species, kilos }
+  Catch { boat_id, part: square.part(), species, kilos }
 }
 
 // The highest of the number that's agreed now and those that the reports were promised.
@@ -105,21 +105,21 @@ spec fn adds_no_second_boat(before: State, after: State) -> Bool {
   }
 }
 
-// A skipper who has a report or a late catch in a patch that they didn't have that day has at most
+// A skipper who has a report or a late catch in a part that they didn't have that day has at most
 // three.
-pub spec fn adds_no_fourth_patch(before: State, after: State) -> Bool {
+pub spec fn adds_no_fourth_part(before: State, after: State) -> Bool {
   every key: ReportKey {
-    every patch: Patch {
-      if after.is_in_patch(key, patch) {
-        before.has_patch(key.1, key.0, patch) or not after.has_four_patches(key.1, key.0)
+    every part: Part {
+      if after.is_in_part(key, part) {
+        before.has_part(key.1, key.0, part) or not after.has_four_parts(key.1, key.0)
       }
     }
   }
 }
 
-pub spec fn State.has_four_patches(self, skipper_id: Str, day: Date) -> Bool {
+pub spec fn State.has_four_parts(self, skipper_id: Str, day: Date) -> Bool {
   opaque
-  any four: (Patch, Patch, Patch, Patch) {
+  any four: (Part, Part, Part, Part) {
     (a, b, c, d) = four
     a != b
       and a != c
@@ -127,20 +127,20 @@ pub spec fn State.has_four_patches(self, skipper_id: Str, day: Date) -> Bool {
       and b != c
       and b != d
       and c != d
-      and @has_patch(skipper_id, day, a)
-      and @has_patch(skipper_id, day, b)
-      and @has_patch(skipper_id, day, c)
-      and @has_patch(skipper_id, day, d)
+      and @has_part(skipper_id, day, a)
+      and @has_part(skipper_id, day, b)
+      and @has_part(skipper_id, day, c)
+      and @has_part(skipper_id, day, d)
   }
 }
 
-pub spec fn State.has_patch(self, skipper_id: Str, day: Date, patch: Patch) -> Bool {
+pub spec fn State.has_part(self, skipper_id: Str, day: Date, part: Part) -> Bool {
   opaque
-  any id: Text { @is_in_patch((day, skipper_id, id), patch) }
+  any id: Text { @is_in_part((day, skipper_id, id), part) }
 }
 
-pub spec fn State.is_in_patch(self, key: ReportKey, patch: Patch) -> Bool {
-  @sent_at(key, false)?.square.patch() == patch or @sent_at(key, true)?.square.patch() == patch
+pub spec fn State.is_in_part(self, key: ReportKey, part: Part) -> Bool {
+  @sent_at(key, false)?.square.part() == part or @sent_at(key, true)?.square.part() == part
 }
 
 pub spec fn State.sent_at(self, key: ReportKey, is_late: Bool) -> Report? {
@@ -231,7 +231,7 @@ pub proof fn filter_is_walk(reports: Reports, is_wanted: fn(ReportKey) -> Bool) 
   }
 }
 
-// A walk under part of a key gives the same rows as filtering the whole table does.
+// A walk under the start of a key gives the same rows as filtering the whole table does.
 pub proof fn walk_is_filter(reports: Reports, rows: [ReportRow], is_wanted: fn(ReportKey) -> Bool) {
   require are_just(reports, rows, is_wanted)
   claim identical(rows, reports.entries().filter(row => is_wanted(row.0)))

@@ -9,7 +9,7 @@ import server/members
 import server/private_rows { Private }
 import server/saved_state
 import server/store
-import ../share/grid { Patch, Square }
+import ../share/grid { Part, Square }
 import ../share/merging { Area, Catch, Kilos, LeastBoats, Summary }
 import ../share/species { Species }
 import ./calendar { date_in_senegal, is_week_over, recent_days }
@@ -46,7 +46,7 @@ pub SkipperIndexes is store.Indexes<Text, Skipper> {
   fn add_keys(edit self, _id: Text, skipper: Skipper) { @boat.add(skipper.boat_id) }
 }
 
-// `promised_boats` is the agreed number when it was sent. It plays no part in a late catch.
+// `promised_boats` is the agreed number when it was sent. It doesn't apply to a late catch.
 pub data Report {
   boat_id: Text,
   square: Square,

@@ -167,8 +167,8 @@ fn with_reports_in(squares: [Str]) -> State {
 
 fn report_at(at: Str) -> Report { Report { ..report_from("jamm"), square: grid.square(at) } }
 
-test "no report takes a skipper into a fourth patch in a day" {
-  rule = "no report takes a skipper into a fourth patch in a day"
+test "no report takes a skipper into a fourth part in a day" {
+  rule = "no report takes a skipper into a fourth part in a day"
   three = with_reports_in(["A1", "B2", "C1", "E1"])
   expect broken_rule_in(
     three,
@@ -363,7 +363,7 @@ test "a late catch is for a closed day, and is fixed once that's final" {
   }
 }
 
-test "a late catch has a report's rules on its skipper, its boat and its patches" {
+test "a late catch has a report's rules on its skipper, its boat and its parts" {
   not_own = "only its skipper sends, corrects or withdraws a report"
   expect broken_by_late("badou", db => put_late(edit db, "ami", "new", report_at("A1"))) == not_own
   expect broken_by_late("badou", db => db.late_catches.remove((monday, "ami", "A1"))) == not_own
@@ -375,7 +375,7 @@ test "a late catch has a report's rules on its skipper, its boat and its patches
   }) == "a skipper counts for only one boat in a day"
 
   expect broken_by_late("ami", db => put_late(edit db, "ami", "new", report_at("H8")))
-    == "no report takes a skipper into a fourth patch in a day"
+    == "no report takes a skipper into a fourth part in a day"
   expect broken_by_late("ami", db => put_late(edit db, "ami", "C1", report_at("H8"))) is none
 }
 

@@ -31,7 +31,7 @@ const first_boats: List<Square> =
 
 fn catches_of(boats: [Square]) -> List<Catch> {
   List.filled_by(boats.size, i => {
-    Catch { boat_id: "{i}", patch: boats[i].patch(), species: :other, kilos: kilos_per_boat }
+    Catch { boat_id: "{i}", part: boats[i].part(), species: :other, kilos: kilos_per_boat }
   })
 }
 

@@ -3,7 +3,7 @@ import editing { Draft }
 import form_state
 import messages
 import unicode
-import ../../share/grid { Square, patches_across }
+import ../../share/grid { Square, parts_across }
 import ../../share/species { Species }
 import ../../src/reports { Details }
 import ./chart { Chart }
@@ -105,7 +105,7 @@ view SquarePicker(edit square: Draft<Square>) {
         </label>
       }
       <div class="parts" aria-hidden="true">
-        for _ in 0..patches_across * patches_across { <div></div> }
+        for _ in 0..parts_across * parts_across { <div></div> }
       </div>
     </Chart>
     <small class="muted">{say(:parts)}</small>

@@ -1,4 +1,4 @@
-// A skipper reports from at most three patches in a day. The page calls a patch a part.
+// A skipper reports from at most three parts in a day.
 import calls { Edit, Seen }
 import test_tabs { css }
 import server/backend
@@ -47,14 +47,14 @@ test "three well-placed token reports still get a lone boat published almost any
   var tokens = List<Catch>()
   for boat_id in ["jamm", "ndar"] {
     for at in ["C3", "E3", "C5"] {
-      tokens.push(Catch { boat_id, patch: grid.square(at).patch(), species: :bonga, kilos: 1 })
+      tokens.push(Catch { boat_id, part: grid.square(at).part(), species: :bonga, kilos: 1 })
     }
   }
 
-  patch = grid.Patch { column: each(0..4), row: each(0..4) }
-  lone = Catch { boat_id: "teranga", patch, species: :grouper, kilos: 840 }
+  part = grid.Part { column: each(0..4), row: each(0..4) }
+  lone = Catch { boat_id: "teranga", part, species: :grouper, kilos: 840 }
   expect (merging.summarize(tokens + [lone], 3).withheld_kilos >= 840)
-    == (patch == grid.square("H8").patch())
+    == (part == grid.square("H8").part())
 }
 
 test "a fourth part is refused, for that skipper and that day alone" with scenarios, test_tabs {
@@ -117,20 +117,21 @@ test "the form outlines each part around its own four squares" with scenarios, t
   play(() => {
     tab = skipper(secretary(), "ami").open_tab("/report")
     tab.resize(360, 800)
-    (parts, squares) = (tab.bounding_boxes(css(".parts > *")), tab.bounding_boxes(css(".square")))
+    (outlines, squares) =
+      (tab.bounding_boxes(css(".parts > *")), tab.bounding_boxes(css(".square")))
     names = tab.texts(css(".square"))
-    expect parts.size == 16 and squares.size == 64
+    expect outlines.size == 16 and squares.size == 64
     for i, box in squares {
-      patch = grid.square(names[i]).patch()
-      expect parts.count(part => part.overlaps(box)) == 1
-      expect parts[patch.row * 4 + patch.column].overlaps(box)
+      part = grid.square(names[i]).part()
+      expect outlines.count(outline => outline.overlaps(box)) == 1
+      expect outlines[part.row * 4 + part.column].overlaps(box)
     }
   })
 }
 
 // ## Generated steps
 
-// With only six patches, steps often come back to the same one.
+// With only six parts, steps often come back to the same one.
 type NearSquare = Square where it.column < 6 and it.row < 4
 type Step = send(NearSquare) | correct(which: u8, to: NearSquare) | withdraw(which: u8)
 type Saved = List<NearSquare> where it.size <= 12
