@@ -95,7 +95,7 @@ fn choose_blocks(catches: [Catch], least: LeastBoats) -> List<Block> {
   for at, block in grid.blocks {
     invariant are_apart(chosen)
     invariant are_justified(chosen, catches, least)
-    invariant are_settled(grid.blocks[..at], chosen, catches, least)
+    invariant are_ruled_out(grid.blocks[..at], chosen, catches, least)
 
     proof next_block(at)
     if chosen.any(earlier => block.cuts(earlier)) {
@@ -113,7 +113,7 @@ fn choose_blocks(catches: [Catch], least: LeastBoats) -> List<Block> {
     }
   }
 
-  proof all_settled(chosen, catches, least)
+  proof all_ruled_out(chosen, catches, least)
   chosen
 }
 

@@ -83,15 +83,15 @@ spec fn are_justified(chosen: [Block], catches: [Catch], least: Int) -> Bool {
 }
 
 // A block that has been tried can't be taken now. If it has enough strays, a wide area is in it.
-spec fn is_settled(block: Block, chosen: [Block], catches: [Catch], least: Int) -> Bool {
+spec fn is_ruled_out(block: Block, chosen: [Block], catches: [Catch], least: Int) -> Bool {
   opaque
   (chosen.any(area => block.cuts(area)) or boats_in(left_out(catches, chosen), block) < least)
     and (boats_in(strays(catches, least), block) < least
       or chosen.any(area => not area.is_one_part() and area.overlaps(block)))
 }
 
-spec fn are_settled(tried: [Block], chosen: [Block], catches: [Catch], least: Int) -> Bool {
-  every block in tried { is_settled(block, chosen, catches, least) }
+spec fn are_ruled_out(tried: [Block], chosen: [Block], catches: [Catch], least: Int) -> Bool {
+  every block in tried { is_ruled_out(block, chosen, catches, least) }
 }
 
 spec fn covers_busy_parts(chosen: [Block], catches: [Catch], least: Int) -> Bool {
@@ -130,9 +130,9 @@ proof fn passing_over(
   catches: [Catch],
   least: LeastBoats,
 ) {
-  require are_justified(chosen, catches, least) and are_settled(tried, chosen, catches, least)
+  require are_justified(chosen, catches, least) and are_ruled_out(tried, chosen, catches, least)
   require not can_be_taken(block, chosen, catches, least)
-  claim are_settled(tried + [block], chosen, catches, least)
+  claim are_ruled_out(tried + [block], chosen, catches, least)
 
   if not chosen.any(area => not area.is_one_part() and area.overlaps(block)) {
     // The only areas here are busy parts, so every stray is still waiting.
@@ -148,14 +148,14 @@ proof fn taking(
   least: LeastBoats,
 ) {
   require block.may_be_published() and has_all_smaller(tried, block) and are_apart(chosen)
-  require are_justified(chosen, catches, least) and are_settled(tried, chosen, catches, least)
+  require are_justified(chosen, catches, least) and are_ruled_out(tried, chosen, catches, least)
   require can_be_taken(block, chosen, catches, least)
   claim are_justified(after_taking(block, chosen), catches, least)
-  claim are_settled(tried + [block], after_taking(block, chosen), catches, least)
+  claim are_ruled_out(tried + [block], after_taking(block, chosen), catches, least)
 
   fewer_catches_fewer_boats(left_out(catches, chosen), block, catches, block)
   if not block.is_one_part() {
-    prove every part: Part { is_settled(part.alone(), chosen, catches, least) }
+    prove every part: Part { is_ruled_out(part.alone(), chosen, catches, least) }
     busy_parts_are_covered(chosen, catches, least)
     fewer_catches_fewer_boats(left_out(catches, chosen), block, strays(catches, least), block)
   }
@@ -169,37 +169,37 @@ proof fn taking(
   }
 
   prove is_no_wider_than_needed(block, catches, least)
-  taken_is_settled(block, chosen, catches, least)
+  taken_is_ruled_out(block, chosen, catches, least)
   prove every other in tried {
-    is_settled(other, after_taking(block, chosen), catches, least)
+    is_ruled_out(other, after_taking(block, chosen), catches, least)
   } by {
-    stays_settled(other, block, chosen, catches, least)
+    stays_ruled_out(other, block, chosen, catches, least)
   }
 }
 
-proof fn taken_is_settled(block: Block, chosen: [Block], catches: [Catch], least: LeastBoats) {
-  claim is_settled(block, after_taking(block, chosen), catches, least)
+proof fn taken_is_ruled_out(block: Block, chosen: [Block], catches: [Catch], least: LeastBoats) {
+  claim is_ruled_out(block, after_taking(block, chosen), catches, least)
 
   if block.is_one_part() { strays_fill_no_part(block, catches, least) }
 }
 
 // Taking a block only makes areas larger, and leaves fewer catches waiting.
-proof fn stays_settled(
+proof fn stays_ruled_out(
   other: Block,
   block: Block,
   chosen: [Block],
   catches: [Catch],
   least: LeastBoats,
 ) {
-  require is_settled(other, chosen, catches, least) and not chosen.any(area => block.cuts(area))
-  claim is_settled(other, after_taking(block, chosen), catches, least)
+  require is_ruled_out(other, chosen, catches, least) and not chosen.any(area => block.cuts(area))
+  claim is_ruled_out(other, after_taking(block, chosen), catches, least)
 
   now = after_taking(block, chosen)
   fewer_catches_fewer_boats(left_out(catches, now), other, left_out(catches, chosen), other)
 }
 
 proof fn busy_parts_are_covered(chosen: [Block], catches: [Catch], least: LeastBoats) {
-  require every part: Part { is_settled(part.alone(), chosen, catches, least) }
+  require every part: Part { is_ruled_out(part.alone(), chosen, catches, least) }
   claim covers_busy_parts(chosen, catches, least)
 
   prove every part: Part {
@@ -220,19 +220,20 @@ proof fn no_smaller_block_would_do(
   least: LeastBoats,
 ) {
   require block.may_be_published() and has_all_smaller(tried, block) and are_apart(chosen)
-  require are_settled(tried, chosen, catches, least) and can_be_taken(block, chosen, catches, least)
+  require are_ruled_out(tried, chosen, catches, least)
+    and can_be_taken(block, chosen, catches, least)
   require smaller.lies_in(block) and smaller != block
   claim boats_in(strays(catches, least), smaller) < least
 
   if smaller.is_one_part() {
     strays_fill_no_part(smaller, catches, least)
   } else {
-    prove is_settled(smaller, chosen, catches, least)
+    prove is_ruled_out(smaller, chosen, catches, least)
     if chosen.first_where(area => not area.is_one_part() and area.overlaps(smaller)) is some(area) {
       prove area.lies_in(block)
       if area != block {
         rest = other_half(block, area)
-        prove is_settled(rest, chosen, catches, least)
+        prove is_ruled_out(rest, chosen, catches, least)
         fewer_catches_fewer_boats(left_out(catches, chosen), block, left_out(catches, chosen), rest)
       }
     }
@@ -246,12 +247,12 @@ spec fn other_half(block: Block, half: Block) -> Block {
   Block { ..block, north: block.south }
 }
 
-proof fn all_settled(chosen: [Block], catches: [Catch], least: LeastBoats) {
-  require are_settled(grid.blocks, chosen, catches, least)
+proof fn all_ruled_out(chosen: [Block], catches: [Catch], least: LeastBoats) {
+  require are_ruled_out(grid.blocks, chosen, catches, least)
   claim leaves_only_too_few(chosen, catches, least) and covers_busy_parts(chosen, catches, least)
 
   prove every block: Block {
-    if block.may_be_published() { is_settled(block, chosen, catches, least) }
+    if block.may_be_published() { is_ruled_out(block, chosen, catches, least) }
   }
 
   busy_parts_are_covered(chosen, catches, least)

@@ -177,12 +177,12 @@ fn kilos_of(species: Species, catches: [Catch]) -> Int {
   catches.sum(it => if it.species == species { Int(it.kilos) } else { 0 })
 }
 
-// The weight of a day's late catches. It's none until the day is settled, since until then each
+// The weight of a day's late catches. It's none until the day is final, since until then each
 // step in it would be one boat's catch.
 pub fn late_kilos(db: State, _: Staff, day: Date) -> Int? {
-  claim if db.is_settled(day) { result == db.late_kilos_on(day) } else { result is none }
+  claim if db.is_final(day) { result == db.late_kilos_on(day) } else { result is none }
 
-  if not db.is_settled(day) { return none }
+  if not db.is_final(day) { return none }
   rows = db.late_catches.all().under(day).to_list()
   proof state.walk_is_filter(db.late_catches, rows, key => key.0 == day)
   rows.sum(((_, stored)) => Int(without_square(stored).0.kilos))

@@ -13,13 +13,13 @@ import server/http
 import server/private_rows
 import server/saved_state
 import ./access
+import ./final_days
 import ./notices
 import ./office
 import ./people
 import ./privacy
 import ./reports
 import ./routes
-import ./settling
 import ./state { database }
 
 // Nothing else can look inside a saved report, or tell a notice's kind.
@@ -36,7 +36,7 @@ claim never uses private_rows.Private.read_for_index
 claim never uses private_rows.Private.new except [reports.send, reports.correct, notices.give]
 
 // Other people's reports are only read for a turnout and a roll call, which have no places or
-// weights, to close their day, for closed days' weights by species, and for a settled day's late
+// weights, to close their day, for closed days' weights by species, and for a final day's late
 // weight. So a query that's added later can't make areas for a preview, nor weigh an open day or
 // its late catches, short of faking a copy of the data.
 claim never uses access.without_square except [
@@ -59,7 +59,7 @@ fn main() {
     // After a deploy, a returning visitor then downloads only what has changed in the scripts.
     earlier_pages.remember(edit page, database.upload_folder().path)
     people.add_first_admin()
-    settling.settle_now()
+    final_days.mark_now()
 
     // Up to four cores serve requests. They share what's provided above, and each has its own
     // copy of anything that's created inside this call (stet doc SERVICE.cores).

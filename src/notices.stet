@@ -65,5 +65,5 @@ export mutation take_back(user: User, edit db: State, edit tx: Tx, day: Date) {
 }
 
 spec fn is_in_week(db: State, day: Date, today: Date) -> Bool {
-  0 <= today.day_number() - day.day_number() <= 6 and not db.is_settled(day)
+  0 <= today.day_number() - day.day_number() <= 6 and not db.is_final(day)
 }

@@ -40,10 +40,10 @@ test "nothing changes a closed day" with scenarios {
     expect fatou.send(Server.office.close(seen)) == 100
     saved = (stored_rows("closed_days"), stored_rows("reports"))
 
-    too_late = "The secretary has closed that day with this report, so it can't be changed."
+    refusal = "The secretary has closed that day with this report, so it can't be changed."
     expect ami.send(Server.reports.send(terms(3), today, details("C3", 50))).is_late
-    expect correct(ami, id, details("C3", 100), details("A1", 5)) fails e and e.message == too_late
-    expect withdraw(ami, id) fails e and e.message == too_late
+    expect correct(ami, id, details("C3", 100), details("A1", 5)) fails e and e.message == refusal
+    expect withdraw(ami, id) fails e and e.message == refusal
     expect fatou.send(Server.office.close(seen)) fails e
       and e.message == "That day has already been closed."
     agree_on(fatou, 3, 2)

@@ -32,7 +32,7 @@ spec fn look_alike_to_member(member_id: Str, a: State, b: State) -> Bool {
     and identical(a.skippers, b.skippers)
     and identical(a.former_boats, b.former_boats)
     and a.agreed_boats == b.agreed_boats
-    and a.settled_through == b.settled_through
+    and a.final_through == b.final_through
     and have_same_report_keys(a, b)
     and have_same_own_rows(member_id, a.reports, b.reports)
     and have_same_own_rows(member_id, a.late_catches, b.late_catches)
@@ -58,10 +58,10 @@ spec fn look_alike_to_office(a: State, b: State) -> Bool {
     }
 }
 
-// The ledger may also tell the sum of a day's late catches, once it's settled.
+// The ledger may also tell the sum of a day's late catches, once it's final.
 spec fn have_same_final_weights(a: State, b: State) -> Bool {
-  a.settled_through == b.settled_through and every day: Date {
-    if a.is_settled(day) { a.late_kilos_on(day) == b.late_kilos_on(day) }
+  a.final_through == b.final_through and every day: Date {
+    if a.is_final(day) { a.late_kilos_on(day) == b.late_kilos_on(day) }
   }
 }
 
@@ -156,7 +156,7 @@ pub fn late_catches_may_differ(
   notice: Notice,
 ) -> ProofOnly<Bool> {
   proved require identical(a, b) and key.1 != member_id
-  proved require a.closed_days.row(key.0) is not none and not a.is_settled(key.0)
+  proved require a.closed_days.row(key.0) is not none and not a.is_final(key.0)
   claim result
 
   a.late_catches.put(key, Private(key.1, report))

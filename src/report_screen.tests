@@ -200,7 +200,7 @@ test "wherever midnight falls, a catch is saved for its own day, or its skipper 
     with scenarios, test_tabs {
   set_time_limit(3m)
   midnight = each(Midnight.not_yet, Midnight.before_filling_in, Midnight.before_sending)
-  (has_signal, has_browsed_days, is_late) =
+  (has_signal, has_browsed_days, is_for_day_before) =
     (each(true, false), each(true, false), each(true, false))
   play(() => {
     ami = skipper(secretary(), "ami")
@@ -212,8 +212,8 @@ test "wherever midnight falls, a catch is saved for its own day, or its skipper 
 
     if not has_signal { tab.set_network(:offline) }
     if midnight is :before_filling_in { pass_midnight(edit date) }
-    caught_on = date.plus_days(if is_late { -1 } else { 0 }) else panic("it's 2027")
-    if is_late { tab.type("Day of the catch", "{caught_on}") }
+    caught_on = date.plus_days(if is_for_day_before { -1 } else { 0 }) else panic("it's 2027")
+    if is_for_day_before { tab.type("Day of the catch", "{caught_on}") }
     fill_in(tab, "Thiof", "30", "C5")
     if midnight is :before_sending { pass_midnight(edit date) }
     tab.click("Send report")
@@ -313,20 +313,20 @@ test "the form stays on today, but not on a late catch's earlier day" with scena
 // A form that's waiting for its reply is still filled in.
 test "after a catch for an earlier day, midnight does what it does to any form"
     with scenarios, test_tabs {
-  (is_filled_in, is_reply_late) = each((false, false), (true, false), (false, true))
+  (is_filled_in, is_reply_lost) = each((false, false), (true, false), (false, true))
   play(() => {
     ami = skipper(secretary(), "ami")
     tab = ami.open_tab("/report")
     tab.type("Day of the catch", "{yesterday}")
     fill_in(tab, "Thiof", "30", "C5")
-    if is_reply_late { tab.set_network(:lost_reply(1)) }
+    if is_reply_lost { tab.set_network(:lost_reply(1)) }
     tab.click("Send report")
     if is_filled_in { fill_in(tab, "Yaboy", "400", "C3") }
     move_clock(15h)
     wait(1m)
 
     expect own_weights(ami) == [(yesterday, 30)] and tab.count(css(".sent")) == 0
-    if is_filled_in or is_reply_late {
+    if is_filled_in or is_reply_lost {
       expect tab.value("Day of the catch") == ""
       expect tab.texts(css(".alert")) == ["The date has changed. Choose the day of this catch."]
     } else {

@@ -101,7 +101,7 @@ export mutation send(
       and is_within_part_limit(details.square.part(), earlier, none)
       and terms.today == time.date(old tx.now)
       and (if was_closed {
-        not (old db).is_settled(day)
+        not (old db).is_final(day)
       } else {
         terms.promised_boats <= (old db).agreed_boats
       }))
@@ -273,7 +273,7 @@ fn check_may_change(db: State, day: Date, is_late: Bool, today: Date) {
 }
 
 pub fn check_week_is_on(db: State, day: Date, today: Date) {
-  if is_week_over(day, today) or db.is_settled(day) {
+  if is_week_over(day, today) or db.is_final(day) {
     fail calls.invalid("That day's week is over, so this can't be added or changed.")
   }
 }

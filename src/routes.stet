@@ -3,6 +3,7 @@ import server/backend
 import server/http
 import ./account
 import ./account_mail
+import ./final_days
 import ./fleet
 import ./ledger
 import ./logbook
@@ -13,7 +14,6 @@ import ./people
 import ./reports
 import ./reset
 import ./roll_call
-import ./settling
 import ./state { database }
 
 // To keep one user from filling the server, add `calls_per_tenant` (`stet doc OVERLOAD`).
@@ -39,7 +39,7 @@ pub fn add(edit router: backend.Router) {
   backend.add_sign_out(edit router, database)
   router.background(() => account_mail.send_codes(database))
   router.background(() => account_mail.send_links(database))
-  router.background(() => settling.settle_each_midnight())
+  router.background(() => final_days.mark_each_midnight())
 }
 
 // Says who sent each request.

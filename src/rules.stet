@@ -20,7 +20,7 @@ pub State is saved_state.Stored {
       late_catches,
       notices,
       closed_days,
-      settled_through,
+      final_through,
     } = after
 
     is_secretary = tx.role >= Role.secretary.rank()
@@ -136,21 +136,21 @@ pub State is saved_state.Stored {
     are_in_time = late_catches.all_changes(before.late_catches, (key, was, _) => {
       (was is not none or before.closed_days.has(key.0))
         and not is_week_over(key.0, today)
-        and not after.is_settled(key.0)
+        and not after.is_final(key.0)
     })
 
     kept_final =
       tx.keeps_rule("a late catch is for a closed day, and is fixed once that's final", are_in_time)
     proved require kept_final
 
-    kept_settled = tx.keeps_rule(
-      "a day is settled only once its week is over, and stays so",
-      settled_through == before.settled_through
-        or (settled_through is some(last)
+    kept_mark = tx.keeps_rule(
+      "a day is marked final only once its week is over, and stays so",
+      final_through == before.final_through
+        or (final_through is some(last)
           and is_week_over(last, today)
-          and not before.is_settled(last)),
+          and not before.is_final(last)),
     )
-    proved require kept_settled
+    proved require kept_mark
 
     tx.guard_rule(
       "a day's news is true to its reports, and keeps their promises",

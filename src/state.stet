@@ -105,11 +105,11 @@ pub type State {
 
   pub closed_days: store.Table<Date, ClosedDay> = store.Table(),
 
-  // The latest day whose week is on record as over. settling.stet says why that's saved.
-  pub settled_through: Date? = none,
+  // Every day up to this one has been marked final. final_days.stet says why that's saved.
+  pub final_through: Date? = none,
 }
 
-pub State is store.Tables
+pub State is store.Tables { final_through as "settled_through" }
 
 pub const database = saved_state.Database<State>.new()
 
@@ -124,7 +124,8 @@ pub const store_options: saved_state.Options = saved_state.Options {
   },
 }
 
-pub fn State.is_settled(self, day: Date) -> Bool { @settled_through is some(last) and day <= last }
+// If this is true of an open day, that day is final as soon as it's closed.
+pub fn State.is_final(self, day: Date) -> Bool { @final_through is some(last) and day <= last }
 
 // Returns none if this member isn't a skipper.
 pub fn State.boat_name_of(self, member_id: Str) -> Text? {

@@ -130,7 +130,7 @@ test "a report counts for its skipper's boat" {
     == rule
 }
 
-test "a late report counts for the boat that its skipper had that day" {
+test "a report for an earlier day counts for the boat that its skipper had that day" {
   var moved = sample_state()
   moved.take_off_boat("badou", monday)
   moved.skippers.put("badou", Skipper { boat_id: "ndar", since: monday.plus_days(1) })
@@ -268,7 +268,7 @@ test "a closed day never changes, and nor do its reports" {
     closed_monday(),
     "ami",
     0,
-    db => put_report(edit db, "ami", "late", report_from("jamm")),
+    db => put_report(edit db, "ami", "new", report_from("jamm")),
   ) == rule
 }
 
@@ -379,21 +379,19 @@ test "a late catch has a report's rules on its skipper, its boat and its parts" 
   expect broken_by_late("ami", db => put_late(edit db, "ami", "C1", report_at("H8"))) is none
 }
 
-test "a day is settled only once its week is over, and stays so" {
-  rule = "a day is settled only once its week is over, and stays so"
-  expect broken_by_late("", db => { db.settled_through = monday }) == rule
-  expect broken_by_late("", at: end_of_sunday() + 1ms, db => { db.settled_through = monday })
-    is none
+test "a day is marked final only once its week is over, and stays so" {
+  rule = "a day is marked final only once its week is over, and stays so"
+  expect broken_by_late("", db => { db.final_through = monday }) == rule
+  expect broken_by_late("", at: end_of_sunday() + 1ms, db => { db.final_through = monday }) is none
 
-  var settled = late_monday()
-  settled.settled_through = monday
+  var marked = late_monday()
+  marked.final_through = monday
   for earlier in [none, monday.plus_days(-1)] {
-    expect broken_rule_in(settled, "", 0, at: end_of_sunday(), db => {
-      db.settled_through = earlier
-    }) == rule
+    expect broken_rule_in(marked, "", 0, at: end_of_sunday(), db => { db.final_through = earlier })
+      == rule
   }
 
-  expect broken_rule_in(settled, "ami", 0, db => db.late_catches.remove((monday, "ami", "A1")))
+  expect broken_rule_in(marked, "ami", 0, db => db.late_catches.remove((monday, "ami", "A1")))
     == "a late catch is for a closed day, and is fixed once that's final"
 }
 
