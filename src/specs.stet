@@ -88,6 +88,15 @@ pub spec fn ClosedDay.is_true_of(self, sent: [Report], agreed_boats: Int) -> Boo
   }
 }
 
+// Whichever mutation closes a day, it saves the merging of all that day's reports.
+spec fn closes_with_true_figures(before: State, after: State) -> Bool {
+  every day: Date {
+    if before.closed_days.row(day) is none and after.closed_days.row(day) is some(closed) {
+      closed.tally.reports > 0 and closed.is_true_of(after.reports_on(day), after.agreed_boats)
+    }
+  }
+}
+
 // Each new report or late catch is for the same boat as all its skipper's others that day.
 spec fn adds_no_second_boat(before: State, after: State) -> Bool {
   every key: ReportKey {
