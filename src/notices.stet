@@ -5,7 +5,7 @@ import server/backend { Tx, User }
 import server/private_rows { Private }
 import ./access
 import ./calendar { date_in_senegal }
-import ./reports { check_has_come, check_is_today, check_week_is_on }
+import ./day_checks { check_has_come, check_is_today, check_week_is_on }
 import ./state { Notice, State }
 
 pub type Kind = state.NoticeKind

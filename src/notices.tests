@@ -9,6 +9,7 @@ import ./ledger
 import ./logbook
 import ./main { play }
 import ./months { Months }
+import ./reports
 
 fn own_notices(by: TestClient) -> List<(Date, Kind)> {
   by.send(Server.reports.setup()).days.filter_map(it => (it.day, try it.notice))

@@ -9,7 +9,8 @@ import ../share/grid { Part, Square }
 import ../share/merging { Kilos }
 import ../share/species { Species }
 import ./access
-import ./calendar { date_in_senegal, is_week_over, recent_days }
+import ./calendar { date_in_senegal, recent_days }
+import ./day_checks { check_is_recent, check_is_today, check_week_is_on }
 import ./notices { Kind }
 import ./state { Report, ReportKey, State, adds_no_fourth_part, report_in, reports_by }
 
@@ -150,7 +151,8 @@ export mutation send(
   }
 
   own = all_own(db, user, day)
-  check_has_room(own, boat_id, is_late)
+  check_daily_limit(own, is_late)
+  check_same_boat(own, boat_id, is_late)
   check_part_limit(details.square.part(), own)
 
   Details { species, kilos, square } = details
@@ -248,12 +250,6 @@ fn all_own(db: State, user: User, day: Date) -> List<(Text, Report)> {
   access.own_reports(db, user, day) + access.own_late_catches(db, user, day)
 }
 
-pub fn check_is_today(shown_date: Date, today: Date) {
-  if shown_date != today {
-    fail calls.invalid("That wasn't sent, because this page had the wrong date.")
-  }
-}
-
 fn check_still_promised(promised_boats: Int, db: State) {
   if db.agreed_boats < promised_boats {
     fail calls.invalid(
@@ -272,43 +268,25 @@ fn check_may_change(db: State, day: Date, is_late: Bool, today: Date) {
   }
 }
 
-pub fn check_week_is_on(db: State, day: Date, today: Date) {
-  if is_week_over(day, today) or db.is_final(day) {
-    fail calls.invalid("That day's week is over, so this can't be added or changed.")
+// A closed day's reports can't be corrected or withdrawn, so neither this refusal nor the next
+// suggests that for a late catch.
+fn check_daily_limit(own: [(Text, Report)], is_late: Bool) {
+  if own.size < most_reports_a_day { return }
+  if is_late {
+    fail calls.invalid("You've sent all 12 reports for that day, counting late catches.")
   }
+
+  fail calls.invalid("You've sent all 12 reports for that day. Correct one of them instead.")
 }
 
-pub fn check_has_come(day: Date, today: Date) {
-  if day > today {
-    fail calls.invalid("That day hasn't come yet.", field: "day")
-  }
-}
-
-fn check_is_recent(day: Date, today: Date) {
-  check_has_come(day, today)
-  if is_week_over(day, today) {
-    fail calls.invalid("A catch has to be reported within a week.", field: "day")
-  }
-}
-
-// A closed day's reports can't be corrected or withdrawn, so its refusals don't suggest that.
-fn check_has_room(earlier: [(Text, Report)], boat_id: Str, is_late: Bool) {
-  if earlier.size >= most_reports_a_day {
-    if is_late {
-      fail calls.invalid("You've sent all 12 reports for that day, counting late catches.")
-    }
-
-    fail calls.invalid("You've sent all 12 reports for that day. Correct one of them instead.")
+// Otherwise one skipper could pass for several boats.
+fn check_same_boat(own: [(Text, Report)], boat_id: Str, is_late: Bool) {
+  if own.all(((_, report)) => report.boat_id == boat_id) { return }
+  if is_late {
+    fail calls.invalid("You've reported that day for another boat, and can count for only one.")
   }
 
-  // Otherwise one skipper could pass for several boats.
-  if earlier.any(((_, report)) => report.boat_id != boat_id) {
-    if is_late {
-      fail calls.invalid("You've reported that day for another boat, and can count for only one.")
-    }
-
-    fail calls.invalid("You've reported that day for another boat. Withdraw those reports first.")
-  }
+  fail calls.invalid("You've reported that day for another boat. Withdraw those reports first.")
 }
 
 // Otherwise a few skippers could send token catches from all over the grid, and so have any lone

@@ -82,7 +82,7 @@ fn report_rules(before: State, after: State, edit tx: saved_state.Tx) {
   )
   proved require kept_own_boats
 
-  // Proved as `adds_no_second_boat`, which follows from `check_has_room` in reports.stet.
+  // Proved as `adds_no_second_boat`, which follows from `check_same_boat` in reports.stet.
   tx.guard_rule(
     "a skipper counts for only one boat in a day",
     are_for_one_boat(before.reports, reports, after)
