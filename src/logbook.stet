@@ -42,28 +42,25 @@ export query of_month(user: User, db: State, now: Now, month: YearMonth?) -> Log
   }
 }
 
+// What a day's reports have in common, or its late catches. `areas` are those that they may be in.
+data Standing { is_late: Bool, may_change: Bool, areas: List<Area> }
+
 fn of_day(db: State, user: User, day: Date, today: Date) -> (List<Line>, NoticeLine?) {
   areas = db.closed_days.get(day)?.summary.areas
-  lines = late_lines(access.own_late_catches(db, user, day), day, today)
-    + lines_of(access.own_reports(db, user, day), day, areas)
+  in_time = Standing { is_late: false, may_change: areas is none, areas: areas else [] }
+  late = Standing { is_late: true, may_change: not is_week_over(day, today), areas: [] }
+  lines = lines_of(access.own_late_catches(db, user, day), day, late)
+    + lines_of(access.own_reports(db, user, day), day, in_time)
   (lines, notice_line(access.own_notice(db, user, day), day, today))
 }
 
-// Newest first. `areas` is none if the day is still open.
-fn lines_of(own: [(Text, Report)], day: Date, areas: List<Area>?) -> List<Line> {
-  own.reversed().map(((id, report)) => {
-    Report { species, kilos, square, .. } = report
-    area = (areas else []).first_where(it => it.block.has(square.part())).map(it => it.block.name())
-    Line { id, day, species, kilos, square, is_late: false, may_change: areas is none, area }
-  })
-}
-
 // Newest first.
-fn late_lines(own: [(Text, Report)], day: Date, today: Date) -> List<Line> {
-  may_change = not is_week_over(day, today)
+fn lines_of(own: [(Text, Report)], day: Date, standing: Standing) -> List<Line> {
+  Standing { is_late, may_change, areas } = standing
   own.reversed().map(((id, report)) => {
     Report { species, kilos, square, .. } = report
-    Line { id, day, species, kilos, square, is_late: true, may_change, area: none }
+    area = areas.first_where(it => it.block.has(square.part())).map(it => it.block.name())
+    Line { id, day, species, kilos, square, is_late, may_change, area }
   })
 }
 

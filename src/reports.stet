@@ -159,12 +159,7 @@ export mutation send(
   id = tx.new_id()
   stored =
     Private(user.id, Report { boat_id, square, species, kilos, promised_boats: db.agreed_boats })
-  if is_late {
-    db.late_catches.insert((day, user.id, id), stored)
-  } else {
-    db.reports.insert((day, user.id, id), stored)
-  }
-
+  db.table_for(is_late).insert((day, user.id, id), stored)
   db.notices.remove((user.id, day))
   proof limit_is_enough(old db, db, (day, user.id, id), is_late, details.square.part(), own, none)
   Receipt { id, is_late }
@@ -192,9 +187,7 @@ export mutation correct(
 
   claim identical(db, State { ..old db, reports: db.reports, late_catches: db.late_catches })
 
-  saved = access.own_report(db, user, day, id)
-  is_late = db.late_catches.has((day, user.id, id))
-  check_may_change(db, day, is_late, date_in_senegal(tx.now))
+  (saved, is_late) = own_to_change(db, user, day, id, date_in_senegal(tx.now))
   details = change.over(shown(id, day, saved).details)
   own = all_own(db, user, day)
   check_part_limit(details.square.part(), own, corrected_id: id)
@@ -202,12 +195,7 @@ export mutation correct(
   promised_boats = max(saved.promised_boats, db.agreed_boats)
   stored =
     Private(user.id, Report { boat_id: saved.boat_id, square, species, kilos, promised_boats })
-  if is_late {
-    db.late_catches.put((day, user.id, id), stored)
-  } else {
-    db.reports.put((day, user.id, id), stored)
-  }
-
+  db.table_for(is_late).put((day, user.id, id), stored)
   proof limit_is_enough(old db, db, (day, user.id, id), is_late, details.square.part(), own, id)
   details
 }
@@ -223,15 +211,9 @@ export mutation withdraw(user: User, edit db: State, edit tx: Tx, seen: Seen<Own
   claim identical(db, State { ..old db, reports: db.reports, late_catches: db.late_catches })
 
   OwnReport { id, day, .. } = seen.value
-  saved = access.own_report(db, user, day, id)
-  is_late = db.late_catches.has((day, user.id, id))
-  check_may_change(db, day, is_late, date_in_senegal(tx.now))
+  (saved, is_late) = own_to_change(db, user, day, id, date_in_senegal(tx.now))
   seen.check_unchanged(shown(id, day, saved))
-  if is_late {
-    db.late_catches.remove((day, user.id, id))
-  } else {
-    db.reports.remove((day, user.id, id))
-  }
+  db.table_for(is_late).remove((day, user.id, id))
 }
 
 // Among the reports and the late catches together, only this one row may differ.
@@ -250,20 +232,26 @@ fn all_own(db: State, user: User, day: Date) -> List<(Text, Report)> {
   access.own_reports(db, user, day) + access.own_late_catches(db, user, day)
 }
 
-fn check_still_promised(promised_boats: Int, db: State) {
-  if db.agreed_boats < promised_boats {
-    fail calls.invalid(
-      "The agreed number of boats has just been lowered. Check it before you send again."
-    )
-  }
-}
-
-fn check_may_change(db: State, day: Date, is_late: Bool, today: Date) {
+// Finds one of the user's catches, and says whether it's late. It refuses a report once its day is
+// closed, and a late catch once its day is final.
+fn own_to_change(db: State, user: User, day: Date, id: Str, today: Date) -> (Report, Bool) {
+  saved = access.own_report(db, user, day, id)
+  is_late = db.late_catches.has((day, user.id, id))
   if is_late {
     check_week_is_on(db, day, today)
   } else if db.closed_days.has(day) {
     fail calls.invalid(
       "The secretary has closed that day with this report, so it can't be changed."
+    )
+  }
+
+  (saved, is_late)
+}
+
+fn check_still_promised(promised_boats: Int, db: State) {
+  if db.agreed_boats < promised_boats {
+    fail calls.invalid(
+      "The agreed number of boats has just been lowered. Check it before you send again."
     )
   }
 }

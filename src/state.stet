@@ -55,7 +55,9 @@ pub data Report {
   promised_boats: LeastBoats,
 }
 
-pub type ReportKey = (Date, Text, Text)
+pub type ReportKey = (Date, Text, Text)  // The day, the skipper's id and the report's own.
+
+// Only access.stet and the rules can look inside these rows.
 pub type Reports = store.Table<ReportKey, Private<Report>>
 
 pub type NoticeKind = stayed_ashore | caught_nothing
@@ -93,8 +95,7 @@ pub type State {
 
   pub agreed_boats: LeastBoats = 3,
 
-  // By day, skipper and id. Only access.stet and the rules can look inside these.
-  pub reports: store.Table<(Date, Text, Text), Private<Report>> = store.Table(),
+  pub reports: Reports = store.Table(),
 
   // The reports that came after their day was closed. They're kept apart, so that none can reach a
   // day's news or its counts.
@@ -140,6 +141,11 @@ pub fn State.boat_on(self, member_id: Str, day: Date) -> Text? {
   }
 
   @former_boats.get((member_id, day))
+}
+
+// Reports and late catches are saved alike, and differ only in which table has them.
+pub fn State.table_for(edit self, is_late: Bool) -> edit Reports {
+  if is_late { @late_catches } else { @reports }
 }
 
 // Whether this member has a report or a late catch for the day.
