@@ -66,7 +66,6 @@ form:has(.report-fields) { max-width: none }
 .sign-in-again[open] { display: grid; gap: 1rem }
 .sign-in-again > .row { order: -1 }
 .sign-in-again::backdrop { background: var(--background) }
-fieldset[name=code] { display: contents }
 main .brand { display: flex; align-items: center; gap: 0.5rem; color: inherit; font: 700 1.1rem var(--font-heading); text-decoration: none }
 main .brand svg { box-sizing: content-box; padding: 0.35rem; border-radius: var(--radius); background: var(--primary); color: var(--primary-foreground) }
 .language { margin-inline-end: 0.5rem; color: var(--muted-foreground); font-size: 0.85rem }

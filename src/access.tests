@@ -4,7 +4,7 @@ import server/access_test { Customer }
 import server/scenarios { TestClient, anonymous }
 import server/two_worlds
 import ../share/species { Species }
-import ./account { joined }
+import ./account
 import ./cooperative {
   close, correct, day_before, details, end_of_week, five_skippers, four_skippers, give_notice,
   invited, move_clock_to, open_day, report, secretary, signed_in, skipper, terms, today, withdraw,
@@ -265,7 +265,7 @@ const only_for_admins = """
 // prints a line to add here, and a release waits for that.
 fn set_up_users(name: Str) -> Customer {
   admin = signed_in("admin")
-  (user, signed_out) = (skipper(admin, name), joined("old-{name}"))
+  (user, signed_out) = (skipper(admin, name), invited("old-{name}").0)
   expect signed_out.post("/_calls/sign_out", "").status() == 204
   ((clerk, _), (leaver, leaver_id)) =
     (invited("clerk-{name}", :secretary), invited("left-{name}", :secretary))

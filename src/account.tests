@@ -2,39 +2,13 @@ import test_tabs { BrowserTab, css, open_tab }
 import server/scenarios {
   Checkpoint, Reply, TestClient, anonymous, as_user, becomes_true, checkpoint, last_as_reply,
 }
-import ./cooperative { invited, mailed_code, sign_in_by_form }
+import ./cooperative { invited, mailed_code, sign_in_by_form, signed_in }
 import ./main { play }
-
-pub fn joined(name: Str) -> TestClient {
-  if not anyone_may_join { return invited(name).0 }
-  since = checkpoint()
-  _ = post_join(name, none)
-  as_user(name).with_login(post_join(name, mailed_code(name, since)))
-}
-
-fn post_join(name: Str, code: Text?) -> Reply {
-  anonymous().post_call(Server.account.join(name, "{name}@example.com", "a-password", code))
-}
-
-pub fn join_by_form(tab: BrowserTab, name: Str) {
-  if not anyone_may_join {
-    _ = invited(name)
-    return sign_in_by_form(tab, name, "a-password")
-  }
-
-  tab.click("Create an account")
-  tab.type("Email", "{name}@example.com")
-  tab.type("Name", name)
-  tab.type("Password", "a-password")
-  since = checkpoint()
-  tab.click("Join")
-  tab.type("Code", mailed_code(name, since))
-  tab.click("Join")
-}
+import ./people
 
 test "signing in takes the right password, which its owner can change" with scenarios, test_tabs {
   play(() => {
-    (_, tab) = (joined("ann"), open_tab("/"))
+    (_, tab) = (invited("ann"), open_tab("/"))
     sign_in_by_form(tab, "ann", "a-wrong-one")
     expect tab.is_visible("Those details don't match an account.")
     sign_in_by_form(tab, "ann", "a-password")
@@ -46,26 +20,22 @@ test "signing in takes the right password, which its owner can change" with scen
   })
 }
 
-test "nobody joins without the code that was mailed to their address" with scenarios {
-  play(() => {
-    since = checkpoint()
-    _ = post_join("ann", none)
-    code = if anyone_may_join { mailed_code("ann", since) } else { "" }
-    refusal = if anyone_may_join { "That code is wrong" } else { "You need an invitation" }
-    expect post_join("bo", code).contains(refusal)
-    expect anonymous().send(Server.account.sign_in("bo@example.com", "a-password")) fails _
-  })
-}
-
-test "a visitor can only sign in, and is refused if they ask to join" with scenarios, test_tabs {
+test "a visitor is only offered the sign-in form" with scenarios, test_tabs {
   play(() => {
     tab = open_tab("/logbook")
     expect tab.texts(css("button")) == ["Sign in"] and not tab.is_visible("Create an account")
     tab.visit("/nowhere")
     expect tab.is_visible("There's nothing at this address.")
     expect tab.attribute("Back to the news", "href") == "/"
+  })
+}
 
-    refusal = post_join("ann", none)
-    expect refusal.status() == 403 and refusal.contains("You need an invitation to join.")
+test "anyone who asks to join is refused, with a code or without" with scenarios {
+  code = each(none, some(""), some("123456"))
+  play(() => {
+    reply = anonymous().post_call(Server.account.join("bo", "bo@example.com", "a-password", code))
+    expect reply.status() == 403 and reply.contains("You need an invitation to join.")
+    expect signed_in("admin").send(Server.people.list()).size == 1
+    expect anonymous().send(Server.account.sign_in("bo@example.com", "a-password")) fails _
   })
 }

@@ -226,15 +226,8 @@
   "site/src/shading.Say.under: Under {kilos, number}": "< {kilos, number}",
   "site/src/sign_in.Say.again: Sign in again": "Reconnectez-vous",
   "site/src/sign_in.Say.as_visitor: Continue as a visitor": "Continuer sans compte",
-  "site/src/sign_in.Say.back: Back": "Retour",
-  "site/src/sign_in.Say.code: Code": "Code",
-  "site/src/sign_in.Say.code_sent: We've emailed you a code.": "Nous vous avons envoyé un code par e-mail.",
-  "site/src/sign_in.Say.create: Create an account": "Créer un compte",
   "site/src/sign_in.Say.ended: Your session has ended.": "Votre session a pris fin.",
-  "site/src/sign_in.Say.join: Join": "S’inscrire",
-  "site/src/sign_in.Say.name: Name": "Nom",
   "site/src/sign_in.Say.sign_in: Sign in": "Se connecter",
-  "site/src/sign_in.Say.uncertain: Your account may have been created. If you can't sign in, try again.": "Votre compte a peut-être été créé. Si vous ne pouvez pas vous connecter, réessayez.",
   "site/src/week_strip.Say.all: All species": "Toutes",
   "site/src/week_strip.Say.days: Days": "Jours",
   "site/src/week_strip.Say.earlier: Earlier days": "Jours précédents",
@@ -297,7 +290,6 @@
   "text: That address is already invited, with another name or role. Its invitation must be withdrawn first.": "Cette adresse est déjà invitée, avec un autre nom ou un autre rôle. Son invitation doit d’abord être retirée.",
   "text: That boat has been removed.": "Cette pirogue a été supprimée.",
   "text: That changed just as you pressed it, so nothing was done. Please check it and press again.": "Cela a changé au moment où vous appuyiez, et rien n’a été fait. Vérifiez et appuyez de nouveau.",
-  "text: That code is wrong or has expired.": "Ce code est faux ou a expiré.",
   "text: That could be two numbers. Write {whole} or {decimal}.": "Ce nombre est ambigu. Écrivez {whole} ou {decimal}.",
   "text: That day has already been closed.": "Cette journée est déjà clôturée.",
   "text: That day has no reports to publish.": "Cette journée n’a aucune déclaration à publier.",
@@ -326,7 +318,6 @@
   "text: The change that this page was checking on was saved after all.": "La modification a finalement bien été enregistrée.",
   "text: The form was busy, so it didn't take what you typed: “{text}”": "Le formulaire était occupé et n’a pas pris votre saisie : « {text} »",
   "text: The form was busy, so your last press didn't count.": "Le formulaire était occupé : votre dernier appui n’a pas compté.",
-  "text: The password can't be the name that you sign in with.": "Le mot de passe ne peut pas être votre identifiant.",
   "text: The password is too long. It can be at most {count} bytes.": "Le mot de passe est trop long : {count} octets au plus.",
   "text: The password is too long. It can have at most {count} characters.": "Le mot de passe est trop long : {count} caractères au plus.",
   "text: The password is too short. It needs at least {count} characters.": "Le mot de passe est trop court : {count} caractères au moins.",
@@ -371,13 +362,11 @@
   "text: You typed {typed}, which this field would take for {value}.": "Vous avez saisi {typed}, que ce champ lirait comme {value}.",
   "text: You're signed in now. Please try again.": "Votre session est maintenant ouverte. Réessayez.",
   "text: You're signed out on this device. Waiting for the server.": "La session est fermée sur cet appareil. En attente du serveur.",
-  "text: You've already been invited. To choose a password, open the link in your invitation. If that's lost or has expired, ask to be invited again.": "Vous avez déjà reçu une invitation. Ouvrez son lien pour choisir un mot de passe. S’il est perdu ou a expiré, demandez-en une nouvelle.",
   "text: You've reported a catch for that day, so it can't have a notice.": "Vous avez déclaré une prise pour ce jour-là : il ne peut pas avoir d’avis.",
   "text: You've reported that day for another boat, and can count for only one.": "Vous avez déclaré ce jour-là pour une autre pirogue, et ne pouvez compter que pour une seule.",
   "text: You've reported that day for another boat. Withdraw those reports first.": "Vous avez déclaré ce jour-là pour une autre pirogue. Retirez d’abord ces déclarations.",
   "text: You've sent all 12 reports for that day, counting late catches.": "Vous avez envoyé vos 12 déclarations pour ce jour, prises tardives comprises.",
   "text: You've sent all 12 reports for that day. Correct one of them instead.": "Vous avez envoyé vos 12 déclarations pour ce jour. Corrigez plutôt l’une d’elles.",
-  "text: Your account has been created. Please sign in.": "Votre compte a été créé. Connectez-vous.",
   "text: Your earlier try may have been saved, so this one wasn't sent. Please check, and try again if you still need to.": "Votre essai précédent a peut-être été enregistré, donc celui-ci n’a pas été envoyé. Vérifiez, et réessayez au besoin.",
   "text: Your earlier try was saved, so this one wasn't sent. Please check.": "Votre essai précédent a été enregistré, donc celui-ci n’a pas été envoyé. Vérifiez.",
   "text: Your last change may not have been saved before you left. Please check.": "Votre dernière modification n’a peut-être pas été enregistrée avant votre départ. Vérifiez.",
