@@ -1,6 +1,8 @@
 import test_tabs { BrowserTab, css, open_tab }
 import server/scenarios { TestClient, anonymous, checkpoint, wait }
-import ./cooperative { id_of, invited, mailed_code, put_on_new_boat, secretary, signed_in, skipper }
+import ./cooperative {
+  id_of, invited, mailed_code, put_on_new_boat, secretary, set_disabled, signed_in, skipper,
+}
 import ./fleet
 import ./main { play }
 import ./people
@@ -67,6 +69,26 @@ test "the secretary sees each person's boat, and withdraws an invitation"
     tab.click("Options for bo@example.com")
     tab.click("Withdraw invitation")
     expect fatou.send(Server.fleet.list()).map(boat => boat.skippers.size) == [1, 0]
+  })
+}
+
+test "a role's name and its badges have gaps between them" with scenarios, test_tabs {
+  set_time_limit(2m)
+  language = each("en", "fr")
+  play(() => {
+    admin = signed_in("admin")
+    admin.send(Server.people.invite("bo", "bo@example.com", :secretary))
+    set_disabled(admin, "bo", true)
+    tab = admin.open_tab("/people?lang={language}")
+    for width in [1280, 360] {
+      tab.resize(width, 800)
+      boxes = tab.bounding_boxes(css("td:has(.badge) span"))
+      expect boxes.size == 3 and not tab.overflows_horizontally(css("main"))
+      for i in 1..3 {
+        (left, right) = (boxes[i - 1], boxes[i])
+        expect right.x >= left.x + left.width + 4.0 or right.y >= left.y + left.height
+      }
+    }
   })
 }
 

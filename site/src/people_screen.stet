@@ -85,7 +85,8 @@ view PeopleTable(everyone: List<Person>, is_admin: Bool) {
 }
 
 view Standing(person: Person) {
-  "{role_name(person.role)} "
+  <span>{role_name(person.role)}</span>
+  " "
   if person.is_invited { <span class="badge">{say(:invited)}</span> }
   if person.is_disabled { <span class="badge warning">{say(:disabled)}</span> }
 }
