@@ -145,7 +145,6 @@
   "site/src/notice_screen.Say.reported: You've reported a catch.": "Vous avez déclaré une prise.",
   "site/src/notice_screen.Say.take_back: Take back": "Retirer",
   "site/src/notice_screen.Say.title: Nothing to report": "Rien à déclarer",
-  "site/src/notice_screen.Say.today: Today, {day}": "Aujourd’hui, {day}",
   "site/src/office_screen.Say.accept_close: Close the day": "Clôturer la journée",
   "site/src/office_screen.Say.agreement: The agreed number": "Le nombre convenu",
   "site/src/office_screen.Say.agreement_hint: A higher number hides boats better, but gives wider areas and withholds more. With 2, each of the pair can work out the other's catch. Lowering it doesn't affect a day whose reports were promised more.": "Un nombre plus élevé cache mieux les pirogues, mais élargit les zones et publie moins. À 2, chacune peut déduire la prise de l’autre. Le baisser ne change rien pour une journée dont les déclarations ont reçu une promesse plus forte.",
@@ -210,7 +209,6 @@
   "site/src/report_screen.Say.sent_for: Your reports for {day}": "Vos déclarations du {day}",
   "site/src/report_screen.Say.sent_late: {day} had been closed, so your catch was taken as late. It won't be in the news.": "La journée du {day} était clôturée : votre prise est enregistrée comme tardive. Elle ne figurera pas dans les nouvelles.",
   "site/src/report_screen.Say.title: Report a catch": "Déclarer une prise",
-  "site/src/report_screen.Say.today: Today, {day}": "Aujourd’hui, {day}",
   "site/src/reset_screens.Say.back: Back": "Retour",
   "site/src/reset_screens.Say.choose: Choose a password": "Choisissez un mot de passe",
   "site/src/reset_screens.Say.forgot: Forgot your password?": "Mot de passe oublié ?",
@@ -252,6 +250,7 @@
   "site/src/words.Say.other: Other": "Autre",
   "site/src/words.Say.sardinella: Sardinella": "Sardinelle",
   "site/src/words.Say.stayed_ashore: Stayed ashore": "Resté à terre",
+  "site/src/words.Say.today: Today, {day}": "Aujourd’hui, {day}",
   "text: (what you haven't saved will be lost)": "(ce qui n’est pas enregistré sera perdu)",
   "text: A catch has to be reported within a week.": "Une prise doit être déclarée dans les sept jours.",
   "text: A change made by the previous account may or may not have been saved.": "Une modification du compte précédent n’a peut-être pas été enregistrée.",

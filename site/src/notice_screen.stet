@@ -10,7 +10,6 @@ table Say                          | text: Literal? {
   title                            | `Nothing to report`
   purpose                          | `A notice tells the office that it needn't wait for your boat. Only you can see which kind you gave.`
   no_boat                          | `Only skippers give notice. Ask the secretary to put you on a boat.`
-  today(day: Text)                 | `Today, {day}`
   other_boat                       | `You were on another boat that day.`
   reported                         | `You've reported a catch.`
   take_back                        | `Take back`
@@ -41,9 +40,7 @@ view NoticeRow(recent: RecentDay, today: Date) {
 
   <li>
     <div>
-      <strong>
-        if recent.day == today { {say(:today(@date))} } else { {@date} }
-      </strong>
+      <strong>{words.recent_day(recent.day, today)}</strong>
       if recent.had_other_boat { <small>{say(:other_boat)}</small> }
     </div>
     if recent.notice is not none {

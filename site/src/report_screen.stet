@@ -18,7 +18,6 @@ table Say                               | text: Literal? {
   nothing                               | `Nothing to report?`
   replaces_notice(kind: Text)           | `Sending this removes your notice for that day, “{kind}”.`
   day                                   | `Day of the catch`
-  today(day: Text)                      | `Today, {day}`
   closed_day(day: Text)                 | `{day} (closed)`
   choose_day                            | `Choose the day of this catch.`
   date_changed                          | `The date has changed. Choose the day of this catch.`
@@ -57,43 +56,66 @@ view ReportScreen() at "/report" in Shell {
   }
 }
 
+// The form's day is in one of these states. A catch can only be sent in the first. In the others
+// the field is empty, and an alert says why.
+// - `chosen`: it's on today, or on a day that the skipper picked. Picking one always leads here.
+// - `just_sent`: a catch has been sent for this earlier day, which wasn't picked for the next one.
+// - `date_changed`: midnight found the form filled in, so its catch could be either day's.
+type FormDay = chosen(Date) | just_sent(Date) | date_changed
+
+table FormDay.in_field(self) -> Date? {
+  :chosen(day) => day
+  else         => none
+}
+
+// The day whose reports are listed under the form.
+table FormDay.in_list(self) -> Date? {
+  :chosen(day)    => day
+  :just_sent(day) => day
+  :date_changed   => none
+}
+
+// These two let the picker be tied to the state itself. If a handler set it instead, Back and a
+// reload would no longer refill the form.
+FormDay is Shown {
+  fn text(self) -> Text { if self is :chosen(day) { "{day}" } else { "" } }
+}
+
+FormDay is FromText {
+  fn read(text: Str) -> FormDay? { :chosen(try Date.parse(text)) }
+}
+
 view ReportForm(setup: Setup) {
   var draft = Draft<Details>.blank()
+  var day = FormDay.chosen(setup.today)
+  live recent = setup.days.first_where(it => it.day == @day.in_field())
+  live listed = setup.days.first_where(it => it.day == @day.in_list())
 
-  // As the form's key, this keeps what was typed on an earlier date from being put back as today's.
-  var opened_on = setup.today
+  // This never changes. It keeps what was typed on an earlier date from being put back as today's.
+  var form_key = "{setup.today}"
 
+  // The last `setup.today` that the task has seen, by which it and `send` notice midnight.
   var today = setup.today
-  var day: Date? = setup.today
-  live recent = setup.days.first_where(it => it.day == @day)
 
-  // The earlier day that a catch was just sent for. It's cleared as soon as another day is chosen,
-  // since Back doesn't refill a form while one of its vars has been changed by code.
-  var just_sent: Date? = none
-  live listed = setup.days.first_where(it => it.day == @day or it.day == @just_sent)
-
-  // A phone may be left on overnight. What's in the form by then could be either day's catch.
+  // A phone may be left on overnight.
   task follow_the_date {
     restart on setup.today
 
     if setup.today == @today { return }
     @today = setup.today
-    @just_sent = none
-    @day = if form_state.is_dirty("report") { none } else { some(setup.today) }
+    @day = if form_state.is_dirty("report") { :date_changed } else { :chosen(@today) }
   }
 
   fn send(details: Details) {
-    caught_on = @day else panic("the form requires a day")
+    caught_on = @day.in_field() else panic("the form requires a day")
     terms = Terms { today: @today, promised_boats: setup.agreed_boats }
     receipt = await Server.reports.send(terms, caught_on, details)
 
     if terms.today != @today {
       // The date changed while this report was on its way.
-      @day = @today
+      @day = :chosen(@today)
     } else if caught_on < @today {
-      // That day was chosen for this catch, and not for the next.
-      @day = none
-      @just_sent = caught_on
+      @day = :just_sent(caught_on)
     }
 
     confirm(receipt, caught_on)
@@ -102,18 +124,18 @@ view ReportForm(setup: Setup) {
   <form
     id="report"
     edits={edit @draft}
-    key={"{@opened_on}"}
+    key={@form_key}
     on.submit={
       await send(form)
       form.reset()
     }
   >
     <ReportFields form_id="report" draft={edit @draft}>
-      <DayPicker setup={setup} day={edit @day} on.choose={@just_sent = none}/>
-      if @just_sent is not none {
-        <p class="alert">{say(:choose_day)}</p>
-      } else if @day is none {
-        <p class="alert warning">{say(:date_changed)}</p>
+      <DayPicker setup={setup} day={edit @day}/>
+      match @day {
+        :chosen(_) => {}
+        :just_sent(_) => <p class="alert">{say(:choose_day)}</p>
+        :date_changed => <p class="alert warning">{say(:date_changed)}</p>
       }
       if @recent?.is_closed == true { <p class="alert warning">{say(:is_closed)}</p> }
       if @recent?.had_other_boat == true { <p class="alert">{say(:other_boat)}</p> }
@@ -141,14 +163,13 @@ fn confirm(receipt: Receipt, caught_on: Date) {
   }
 }
 
-view DayPicker(setup: Setup, edit day: Date?, on.choose) {
+view DayPicker(setup: Setup, edit day: FormDay) {
   <label>
     {say(:day)}
-    <select value={edit @day} on.change={on.choose()} required>
-      if @day is none { <option value=""></option> }
+    <select value={edit @day} required>
+      if @day is not :chosen(_) { <option value=""></option> }
       for recent in setup.days {
-        date = words.short_day(recent.day)
-        name = if recent.day == setup.today { say(:today(date)) } else { date }
+        name = words.recent_day(recent.day, setup.today)
         <option value="{recent.day}">
           if recent.is_closed { {say(:closed_day(name))} } else { {name} }
         </option>

@@ -8,6 +8,7 @@ import ../../src/notices { Kind }
 table Say           | text: Literal? {
   kilos(count: Int) | `{count, number} kg`
   boats(count: Int) | `{count, plural, one {# boat} other {# boats}}`
+  today(day: Text)  | `Today, {day}`
   stayed_ashore     | `Stayed ashore`
   caught_nothing    | `Caught nothing`
   sardinella        | `Sardinella`
@@ -33,6 +34,11 @@ pub fn boats(count: Int) -> Text { say(:boats(count)) }
 // As in "Mon Mar 1".
 pub fn short_day(day: Date) -> Text {
   "{locale.date(day, :short_weekday)} {locale.date(day, :month_and_day)}"
+}
+
+// As in "Today, Mon Mar 1", or just "Sun Feb 28".
+pub fn recent_day(day: Date, today: Date) -> Text {
+  if day == today { say(:today(short_day(day))) } else { short_day(day) }
 }
 
 pub fn notice(kind: Kind) -> Text {
