@@ -78,7 +78,9 @@ table FormDay.in_list(self) -> Date? {
 // These two let the picker be tied to the state itself. If a handler set it instead, Back and a
 // reload would no longer refill the form.
 FormDay is Shown {
-  fn text(self) -> Text { if self is :chosen(day) { "{day}" } else { "" } }
+  fn text(self) -> Text {
+    if self is :chosen(day) { "{day}" } else { "" }
+  }
 }
 
 FormDay is FromText {
