@@ -1,4 +1,4 @@
-import calls { Edit, Seen }
+import calls { Seen }
 import time
 import server/access_test { Customer }
 import server/scenarios { TestClient, anonymous }

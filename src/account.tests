@@ -1,8 +1,6 @@
-import test_tabs { BrowserTab, css, open_tab }
-import server/scenarios {
-  Checkpoint, Reply, TestClient, anonymous, as_user, becomes_true, checkpoint, last_as_reply,
-}
-import ./cooperative { invited, mailed_code, sign_in_by_form, signed_in }
+import test_tabs { css, open_tab }
+import server/scenarios { anonymous }
+import ./cooperative { invited, sign_in_by_form, signed_in }
 import ./main { play }
 import ./people
 

@@ -1,5 +1,4 @@
 // The month's weight by species, which only the office sees.
-import calls { Edit, Seen }
 import test_tabs { BrowserTab, becomes_true, css }
 import time { Date }
 import server/scenarios { TestClient, anonymous, kill, move_clock, start }

@@ -1,5 +1,4 @@
 // Starts the server on data that earlier releases saved.
-import calls { Edit }
 import time { Date }
 import server/members
 import server/private_rows { Private }

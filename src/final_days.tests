@@ -1,5 +1,4 @@
 // Days become final whatever happens to the server or its clock.
-import calls { Seen }
 import time
 import server/scenarios { TestClient, kill, start, wait }
 import ./cooperative { busy_day, close, end_of_week, move_clock_to, report, today, withdraw }

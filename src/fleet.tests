@@ -1,8 +1,8 @@
 import random
 import test_tabs { css }
-import server/scenarios { TestClient, anonymous, kill, move_clock, start }
+import server/scenarios { anonymous, kill, move_clock, start }
 import ./cooperative {
-  boat_of, close, expect_p_counts_once, invited, move_to_new_boat, open_day, put_on_new_boat,
+  boat_of, close, expect_p_counts_once, invited, move_to_new_boat, put_on_new_boat,
   remove_from_fleet, report, second_skipper, secretary, skipper, today,
 }
 import ./main { play }

@@ -1,5 +1,5 @@
 // A report for a closed day is taken as a late catch, until that day is final.
-import calls { Edit, Seen }
+import calls { Edit }
 import test_tabs { css }
 import server/scenarios { TestClient, kill, start, stored_rows }
 import ./cooperative {

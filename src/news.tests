@@ -1,5 +1,5 @@
 import test_tabs { BrowserTab, becomes_true, css, role }
-import server/scenarios { TestClient, anonymous, move_clock }
+import server/scenarios { anonymous, move_clock }
 import ./cooperative {
   Five, busy_day, close, day_before, five_skippers, invited, report, secretary, skipper, today,
   yesterday,

@@ -1,4 +1,3 @@
-import calls { Seen }
 import test_tabs { css }
 import server/scenarios { TestClient, move_clock, stored_rows, wait }
 import ./cooperative {

@@ -4,13 +4,13 @@ import test_tabs { css }
 import server/backend
 import server/private_rows { Private }
 import server/saved_state
-import server/scenarios { TestClient }
+import server/scenarios
 import ../share/grid { Square }
 import ../share/merging { Catch }
 import ./access
 import ./cooperative {
-  close, correct, details, fill_in, invited, report, second_skipper, secretary, skipper, terms,
-  today, withdraw, yesterday,
+  close, correct, details, fill_in, report, second_skipper, secretary, skipper, terms, today,
+  withdraw, yesterday,
 }
 import ./ledger
 import ./main { play }

@@ -1,5 +1,5 @@
-import test_tabs { BrowserTab, css, open_tab }
-import server/scenarios { TestClient, anonymous, checkpoint, wait }
+import test_tabs { BrowserTab, css }
+import server/scenarios { anonymous, checkpoint, wait }
 import ./cooperative {
   id_of, invited, mailed_code, put_on_new_boat, secretary, set_disabled, signed_in, skipper,
 }

@@ -1,5 +1,4 @@
 // What the form promises a skipper about who will see their catch.
-import calls { Edit }
 import test_tabs { css }
 import server/scenarios { wait }
 import ../share/merging { LeastBoats }

@@ -1,9 +1,7 @@
 // What happens when people act at the same time, and when the server or the network fails.
 import calls { Edit, Seen }
 import tasks
-import server/scenarios {
-  TestClient, kill, move_clock, power_loss, set_disk_fault, start, stored_rows,
-}
+import server/scenarios { TestClient, kill, power_loss, set_disk_fault, start, stored_rows }
 import ../share/merging { Kilos }
 import ./cooperative {
   agree_on, busy_day, close, details, end_of_week, give_notice, invited, move_clock_to, open_day,

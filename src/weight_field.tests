@@ -1,5 +1,4 @@
 // How a weight may be typed.
-import calls { Seen }
 import test_tabs { css }
 import server/scenarios { TestClient }
 import ../share/merging { Kilos }
